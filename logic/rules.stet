@@ -1,0 +1,161 @@
+// If-then rules, and what follows from them.
+
+// If all of the premises hold, then so does the conclusion.
+pub data Rule<Fact: Key + Copy + Owned> { premises: List<Fact>, conclusion: Fact }
+
+// A list of rules with indexes into it, so that a walk visits only the rules that it needs.
+pub type RuleSet<Fact: Key + Copy + Owned> {
+  pub readonly list: List<Rule<Fact>>,
+  unconditional: List<Size>,
+  by_premise: Map<Fact, List<Size>>,
+}
+  claim every number, rule in @list {
+    if rule.premises.is_empty() { @unconditional.has(number) }
+  }
+
+  claim every number, rule in @list {
+    every premise in rule.premises { is_filed(@by_premise, premise, number) }
+  }
+
+pub fn RuleSet.new() -> RuleSet<Fact> {
+  claim result.list.is_empty()
+
+  RuleSet { list: [], unconditional: [], by_premise: Map() }
+}
+
+pub fn RuleSet.add(edit self, take rule: Rule<Fact>) {
+  claim @list == old @list + [old rule]
+
+  number = @list.size
+  if rule.premises.is_empty() { @unconditional.push(number) }
+  file_under(edit @by_premise, rule.premises, number)
+  @list.push(rule)
+}
+
+fn file_under<Fact: Key + Copy + Owned>(
+  edit index: Map<Fact, List<Size>>,
+  facts: [Fact],
+  number: Size,
+) {
+  claim every fact in facts { is_filed(index, fact, number) }
+  claim every fact: Fact {
+    every other: Size {
+      if is_filed(old index, fact, other) { is_filed(index, fact, other) }
+    }
+  }
+
+  for at, fact in facts {
+    invariant every done in facts[..at] { is_filed(index, done, number) }
+    invariant every key: Fact {
+      every other: Size {
+        if is_filed(old index, key, other) { is_filed(index, key, other) }
+      }
+    }
+
+    index.get_or_insert(fact, []).push(number)
+  }
+}
+
+// Returns everything that follows from the assumed facts, including themselves.
+pub fn RuleSet.consequences(self, assumed: [Fact]) -> Set<Fact> {
+  claim every fact: Fact { result.has(fact) == follows(@list, assumed, fact) }
+
+  var facts = Set.of(assumed), queue = @first_to_try(assumed), next = 0
+
+  // How many of a waiting rule's first premises are known to hold. Without this, a rule with
+  // thousands of premises would be read from its start for each of them.
+  var progress = Map<Size, Size>()
+  while next < queue.size {
+    invariant every fact in assumed { facts.has(fact) }
+    invariant every fact in facts { follows(@list, assumed, fact) }
+    invariant every number, rule in @list { obeys(facts, rule) or queue[next..].has(number) }
+    invariant every number, met in progress {
+      number < @list.size and has_first(facts, @list[number].premises, met)
+    }
+
+    number = queue[next]
+    next += 1
+    rule = @list[number]
+    if facts.has(rule.conclusion) { continue }
+
+    var met = progress.get(number) else 0
+    while met < rule.premises.size and facts.has(rule.premises[met]) {
+      invariant has_first(facts, rule.premises, met)
+
+      met += 1
+    }
+
+    if met < rule.premises.size {
+      progress[number] = met
+    } else {
+      facts.add(rule.conclusion)
+      if @by_premise.get(rule.conclusion) is some(numbers) { queue.extend(numbers) }
+    }
+  }
+
+  prove is_possible(@list, assumed, facts)
+  facts
+}
+
+// Returns the numbers of the rules that might apply before anything has been derived.
+fn RuleSet.first_to_try(self, assumed: [Fact]) -> List<Size> {
+  claim every number in @unconditional { result.has(number) }
+  claim every fact in assumed {
+    every number: Size {
+      if is_filed(@by_premise, fact, number) { result.has(number) }
+    }
+  }
+
+  var queue = copy @unconditional
+  for at, fact in assumed {
+    invariant every number in @unconditional { queue.has(number) }
+    invariant every done in assumed[..at] {
+      every number: Size {
+        if is_filed(@by_premise, done, number) { queue.has(number) }
+      }
+    }
+
+    if @by_premise.get(fact) is some(numbers) { queue.extend(numbers) }
+  }
+
+  queue
+}
+
+// A fact follows if it's true in every world where the assumed facts and the rules are.
+pub spec fn follows<Fact: Key + Copy + Owned>(
+  rules: [Rule<Fact>],
+  assumed: [Fact],
+  fact: Fact,
+) -> Bool {
+  every world: Set<Fact> {
+    if is_possible(rules, assumed, world) { world.has(fact) }
+  }
+}
+
+spec fn is_possible<Fact: Key + Copy + Owned>(
+  rules: [Rule<Fact>],
+  assumed: [Fact],
+  world: Set<Fact>,
+) -> Bool {
+  (every fact in assumed { world.has(fact) }) and every rule in rules { obeys(world, rule) }
+}
+
+spec fn obeys<Fact: Key + Copy + Owned>(world: Set<Fact>, rule: Rule<Fact>) -> Bool {
+  world.has(rule.conclusion) or any premise in rule.premises { not world.has(premise) }
+}
+
+spec fn is_filed<Fact: Key + Copy + Owned>(
+  index: Map<Fact, List<Size>>,
+  fact: Fact,
+  number: Int,
+) -> Bool {
+  index.get(fact) is some(numbers) and any filed in numbers { filed == number }
+}
+
+spec fn has_first<Fact: Key + Copy + Owned>(
+  facts: Set<Fact>,
+  premises: [Fact],
+  count: Int,
+) -> Bool {
+  count <= premises.size and every at in 0..count { facts.has(premises[at]) }
+}
