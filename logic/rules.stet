@@ -17,6 +17,9 @@ pub type RuleSet<Fact: Key + Copy + Owned> {
     every premise in rule.premises { is_filed(@by_premise, premise, number) }
   }
 
+// All that follows from some assumed facts, and the numbers of the rules that led there, in order.
+data Chain<Fact: Key + Copy + Owned> { facts: Set<Fact>, applied: List<Size> }
+
 pub fn RuleSet.new() -> RuleSet<Fact> {
   claim result.list.is_empty()
 
@@ -60,7 +63,49 @@ fn file_under<Fact: Key + Copy + Owned>(
 pub fn RuleSet.consequences(self, assumed: [Fact]) -> Set<Fact> {
   claim every fact: Fact { result.has(fact) == follows(@list, assumed, fact) }
 
-  var facts = Set.of(assumed), queue = @first_to_try(assumed), next = 0
+  @chain(assumed).facts
+}
+
+// Returns rules that lead from the assumed facts to the goals, in an order in which they apply.
+internal fn RuleSet.derivation(self, assumed: [Fact], goals: [Fact]) -> List<Rule<Fact>> {
+  proved require every goal in goals { follows(@list, assumed, goal) }
+  claim is_derivation(result, @list, assumed, goals)
+
+  applied = @chain(assumed).applied
+  var needed = Set.of(goals), last_first = List<Rule<Fact>>()
+  for at, number in reverse applied {
+    invariant every fact in needed { @is_reached(assumed, applied, at, fact) }
+    invariant every goal in goals {
+      needed.has(goal) or any step in last_first { step.conclusion == goal }
+    }
+
+    invariant every step in last_first { @list.has(step) }
+    invariant every i, step in last_first {
+      every premise in step.premises {
+        needed.has(premise)
+          or any j in i + 1..last_first.size { last_first[j].conclusion == premise }
+      }
+    }
+
+    rule = @list[number]
+    if needed.swap_remove(rule.conclusion) {
+      needed.extend(rule.premises)
+      last_first.push(rule)
+    }
+  }
+
+  last_first.reversed()
+}
+
+fn RuleSet.chain(self, assumed: [Fact]) -> Chain<Fact> {
+  claim every fact: Fact { result.facts.has(fact) == follows(@list, assumed, fact) }
+  claim every fact in result.facts {
+    @is_reached(assumed, result.applied, result.applied.size, fact)
+  }
+
+  claim @apply_in_order(assumed, result.applied)
+
+  var facts = Set.of(assumed), applied = List<Size>(), queue = @first_to_try(assumed), next = 0
 
   // How many of a waiting rule's first premises are known to hold. Without this, a rule with
   // thousands of premises would be read from its start for each of them.
@@ -68,6 +113,8 @@ pub fn RuleSet.consequences(self, assumed: [Fact]) -> Set<Fact> {
   while next < queue.size {
     invariant every fact in assumed { facts.has(fact) }
     invariant every fact in facts { follows(@list, assumed, fact) }
+    invariant every fact in facts { @is_reached(assumed, applied, applied.size, fact) }
+    invariant @apply_in_order(assumed, applied)
     invariant every number, rule in @list { obeys(facts, rule) or queue[next..].has(number) }
     invariant every number, met in progress {
       number < @list.size and has_first(facts, @list[number].premises, met)
@@ -89,12 +136,13 @@ pub fn RuleSet.consequences(self, assumed: [Fact]) -> Set<Fact> {
       progress[number] = met
     } else {
       facts.add(rule.conclusion)
+      applied.push(number)
       if @by_premise.get(rule.conclusion) is some(numbers) { queue.extend(numbers) }
     }
   }
 
   prove is_possible(@list, assumed, facts)
-  facts
+  Chain { facts, applied }
 }
 
 // Returns the numbers of the rules that might apply before anything has been derived.
@@ -142,6 +190,44 @@ spec fn is_possible<Fact: Key + Copy + Owned>(
 
 spec fn obeys<Fact: Key + Copy + Owned>(world: Set<Fact>, rule: Rule<Fact>) -> Bool {
   world.has(rule.conclusion) or any premise in rule.premises { not world.has(premise) }
+}
+
+// Each step is one of the rules and relies only on what came before it, and every goal is reached.
+pub spec fn is_derivation<Fact: Key + Copy + Owned>(
+  steps: [Rule<Fact>],
+  rules: [Rule<Fact>],
+  assumed: [Fact],
+  goals: [Fact],
+) -> Bool {
+  (every step in steps { rules.has(step) })
+    and (every at, step in steps {
+      every premise in step.premises { is_known(assumed, steps, at, premise) }
+    })
+    and every goal in goals { is_known(assumed, steps, steps.size, goal) }
+}
+
+// Whether a fact is assumed, or concluded by one of the first `count` steps.
+spec fn is_known<Fact: Key + Copy + Owned>(
+  assumed: [Fact],
+  steps: [Rule<Fact>],
+  count: Int,
+  fact: Fact,
+) -> Bool {
+  assumed.has(fact) or any at, step in steps { at < count and step.conclusion == fact }
+}
+
+// The same, for steps that are given by their numbers.
+spec fn RuleSet.is_reached(self, assumed: [Fact], applied: [Size], count: Int, fact: Fact) -> Bool {
+  assumed.has(fact) or any at, number in applied {
+    at < count and number < @list.size and @list[number].conclusion == fact
+  }
+}
+
+spec fn RuleSet.apply_in_order(self, assumed: [Fact], applied: [Size]) -> Bool {
+  every at, number in applied {
+    number < @list.size
+      and every premise in @list[number].premises { @is_reached(assumed, applied, at, premise) }
+  }
 }
 
 spec fn is_filed<Fact: Key + Copy + Owned>(

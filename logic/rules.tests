@@ -30,3 +30,18 @@ test "a circle of rules doesn't support itself" {
   expect what_follows("a>b b>a c>c", "") == ""
   expect what_follows("a>b b>a", "b") == "ab"
 }
+
+test "a derivation has just the rules that lead to the goals, each after those it relies on" {
+  rules = rules_of("bc>d a>x b>c a>b d>y")
+  expect rules.derivation(['a'], ['d']) == rules_of("a>b b>c bc>d").list
+}
+
+test "a step that two goals share is taken once" {
+  rules = rules_of("a>b b>c b>d")
+  expect rules.derivation(['a'], ['c', 'd', 'c']) == rules.list
+}
+
+test "a derivation doesn't go around a circle" {
+  rules = rules_of("c>b b>c a>b c>a")
+  expect rules.derivation(['a'], ['a', 'c']) == rules_of("a>b b>c").list
+}
