@@ -8,6 +8,7 @@ pub type RuleSet<Fact: Key + Copy + Owned> {
   pub readonly list: List<Rule<Fact>>,
   unconditional: List<Size>,
   by_premise: Map<Fact, List<Size>>,
+  by_conclusion: Map<Fact, List<Size>>,
 }
   claim every number, rule in @list {
     if rule.premises.is_empty() { @unconditional.has(number) }
@@ -17,13 +18,16 @@ pub type RuleSet<Fact: Key + Copy + Owned> {
     every premise in rule.premises { is_filed(@by_premise, premise, number) }
   }
 
+// The facts and the rules that lie behind some goals. The facts begin with the goals, in order.
+pub data Ancestry<Fact: Key + Copy + Owned> { facts: Set<Fact>, rule_numbers: List<Size> }
+
 // All that follows from some assumed facts, and the numbers of the rules that led there, in order.
 data Chain<Fact: Key + Copy + Owned> { facts: Set<Fact>, applied: List<Size> }
 
 pub fn RuleSet.new() -> RuleSet<Fact> {
   claim result.list.is_empty()
 
-  RuleSet { list: [], unconditional: [], by_premise: Map() }
+  RuleSet { list: [], unconditional: [], by_premise: Map(), by_conclusion: Map() }
 }
 
 pub fn RuleSet.add(edit self, take rule: Rule<Fact>) {
@@ -32,6 +36,7 @@ pub fn RuleSet.add(edit self, take rule: Rule<Fact>) {
   number = @list.size
   if rule.premises.is_empty() { @unconditional.push(number) }
   file_under(edit @by_premise, rule.premises, number)
+  @by_conclusion.get_or_insert(rule.conclusion, []).push(number)
   @list.push(rule)
 }
 
@@ -57,6 +62,28 @@ fn file_under<Fact: Key + Copy + Owned>(
 
     index.get_or_insert(fact, []).push(number)
   }
+}
+
+// Walks backward from the goals, through the rules that are usable.
+pub fn RuleSet.trace_back(
+  self,
+  goals: [Fact],
+  is_usable: fn(Rule<Fact>) -> Bool,
+) -> Ancestry<Fact> {
+  var facts = Set.of(goals), rule_numbers = List<Size>(), next = 0
+  while next < facts.size {
+    if @by_conclusion.get(facts.key_at(next)) is some(numbers) {
+      for number in numbers {
+        if not is_usable(@list[number]) { continue }
+        facts.extend(@list[number].premises)
+        rule_numbers.push(number)
+      }
+    }
+
+    next += 1
+  }
+
+  Ancestry { facts, rule_numbers }
 }
 
 // Returns everything that follows from the assumed facts, including themselves.
