@@ -1,0 +1,74 @@
+// The facts that hold under some assumptions, kept up to date as those are made and taken back.
+import ./problem { FactId, Problem }
+
+type Reason = assumed | rule(Size)
+
+pub type World {
+  problem: read Problem,
+  // Why each fact holds, or none if it doesn't.
+  reasons: List<Reason?>,
+  // For each rule, how many things it's still waiting for.
+  missing: List<Size>,
+  // The facts that hold, in the order in which they came to.
+  pub readonly trail: List<FactId>,
+}
+
+pub fn World.new(problem: Problem, assumed: [FactId]) -> World {
+  from problem
+
+  var world = World {
+    problem,
+    reasons: List.filled(problem.fact_count(), none),
+    missing: problem.rules.map(rule => rule.premises.size),
+    trail: [],
+  }
+
+  for number, rule in problem.rules {
+    if rule.premises.is_empty() { world.add(rule.conclusion, :rule(number)) }
+  }
+
+  world.assume_all(assumed)
+  world
+}
+
+pub fn World.has(self, fact: FactId) -> Bool { @reasons[fact] is not none }
+pub fn World.has_goals(self) -> Bool { @problem.goals.all(goal => @has(goal)) }
+pub fn World.is_contradictory(self) -> Bool { @has(@problem.contradiction) }
+pub fn World.rule_applies(self, number: Size) -> Bool { @missing[number] == 0 }
+
+pub fn World.assume(edit self, fact: FactId) { @add(fact, :assumed) }
+
+pub fn World.assume_all(edit self, facts: [FactId]) {
+  for fact in facts { @assume(fact) }
+}
+
+// Goes back to when the trail had this size.
+pub fn World.undo_to(edit self, mark: Size) {
+  for fact in @trail[mark..] {
+    @reasons[fact] = none
+    for number in @problem.by_premise[fact] { @missing[number] += 1 }
+  }
+
+  @trail.truncate(mark)
+}
+
+// Adds a fact, and all that then follows.
+fn World.add(edit self, fact: FactId, reason: Reason) {
+  problem = @problem
+  var next = @trail.size
+  @record(fact, reason)
+  while next < @trail.size {
+    for number in problem.by_premise[@trail[next]] {
+      @missing[number] -= 1
+      if @missing[number] == 0 { @record(problem.rules[number].conclusion, :rule(number)) }
+    }
+
+    next += 1
+  }
+}
+
+fn World.record(edit self, fact: FactId, reason: Reason) {
+  if @has(fact) { return }
+  @reasons[fact] = reason
+  @trail.push(fact)
+}
