@@ -9,7 +9,7 @@ pub type FactId = Size
 // candidates have the first ids, so `costs` has an item for each of them and no others.
 pub type Problem {
   pub readonly costs: List<Cost>,
-  pub readonly goals: List<FactId>,
+  pub readonly goals: Set<FactId>,
   // An extra fact, which follows from any forbidden combination and anything that was ruled out.
   pub readonly contradiction: FactId,
   pub readonly rules: List<Rule<FactId>>,
@@ -44,7 +44,7 @@ pub fn pose<Fact: Key + Copy + Owned>(
   contradiction = relevant.facts.size
   var problem = Problem {
     costs: candidates.map(fact => model.costs[fact]),
-    goals: distinct_ids(relevant.facts, evidence.seen),
+    goals: Set.of(distinct_ids(relevant.facts, evidence.seen)),
     contradiction,
     rules: [],
     by_premise: List.filled(contradiction + 1, []),

@@ -8,7 +8,7 @@ test "the candidates are the assumable facts behind what was seen, in the model'
 test "rules and conflicts that can't matter are left out" {
   model = model_of("a=7 z=1 aa>s aq>s a>x z>y !az")
   problem = pose(model, Evidence<Char> { seen: ['s', 's'], ruled_out: ['y'] }, ['a'])
-  expect problem.costs == [7] and problem.goals == [1]
+  expect problem.costs == [7] and problem.goals.keys() == [1]
   expect problem.rules == [Rule<FactId> { premises: [0], conclusion: 1 }]
 }
 

@@ -1,0 +1,93 @@
+// Sizes up one branch of the search.
+import ./problem { FactId, Problem }
+import ./world { World }
+
+// Stands for the explanations that have all of the assumed candidates and none of the rejected.
+pub data Branch { assumed: List<FactId> = [], rejected: List<FactId> = [] }
+
+// A branch is complete if its assumed candidates are an explanation, which is then its only one.
+// An open branch holds the candidate to decide on next.
+pub type Outlook = dead_end | complete | open(FactId)
+
+pub fn assess(problem: Problem, branch: Branch) -> Outlook {
+  known = World.new(problem, branch.assumed)
+  if known.is_contradictory() { return :dead_end }
+
+  var is_available = List.filled(problem.costs.size, true)
+  for candidate in branch.rejected { is_available[candidate] = false }
+  var possible = copy known
+  for candidate, available in is_available {
+    if available { possible.assume(candidate) }
+  }
+
+  if not possible.has_goals() { return :dead_end }
+
+  var blank = World.new(problem, [])
+  if not could_all_be_needed(problem, branch.assumed, edit blank, possible) { return :dead_end }
+
+  goal = problem.goals.keys().first_where(goal => not known.has(goal)) else return :complete
+  :open(cause_of(problem, goal, known, possible, is_available))
+}
+
+// Walks backward from a goal that isn't explained yet, to a candidate that could help.
+fn cause_of(
+  problem: Problem,
+  goal: FactId,
+  known: World,
+  possible: World,
+  is_available: [Bool],
+) -> FactId {
+  var wanted = Set.of([goal]), next = 0
+  loop {
+    fact = wanted.key_at(next)
+    next += 1
+    if is_available.get(fact) == true { return fact }
+    for number in problem.by_conclusion[fact] {
+      if not possible.rule_applies(number) { continue }
+      wanted.extend(problem.rules[number].premises.filter(premise => not known.has(premise)))
+    }
+  }
+}
+
+// Returns false if one of these assumptions will be spare, whatever else is assumed later. `others`
+// has the branch's other assumptions. Leaving each one out in turn would take n * n assumptions,
+// and doing it by halves takes n log n.
+fn could_all_be_needed(
+  problem: Problem,
+  assumed: [FactId],
+  edit others: World,
+  possible: World,
+) -> Bool {
+  if assumed.size <= 1 {
+    return assumed.all(fact => could_be_needed(problem, fact, others, possible))
+  }
+
+  left = assumed[..assumed.size / 2]
+  right = assumed[assumed.size / 2..]
+  mark = others.trail.size
+  for (tested, kept) in [(left, right), (right, left)] {
+    others.assume_all(kept)
+    passed = could_all_be_needed(problem, tested, edit others, possible)
+    others.undo_to(mark)
+    if not passed { return false }
+  }
+
+  true
+}
+
+// An assumption can only be needed if a path of rules leads from it to a goal, and the other
+// assumptions give no fact on that path.
+fn could_be_needed(problem: Problem, assumption: FactId, others: World, possible: World) -> Bool {
+  var effects = Set.of([assumption]), next = 0
+  while next < effects.size {
+    fact = effects.key_at(next)
+    next += 1
+    if others.has(fact) { continue }
+    if problem.goals.has(fact) { return true }
+    for number in problem.by_premise[fact] {
+      if possible.rule_applies(number) { effects.add(problem.rules[number].conclusion) }
+    }
+  }
+
+  false
+}

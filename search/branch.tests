@@ -1,0 +1,30 @@
+import ./problem { find_candidates, pose }
+import /logic/model { Evidence }
+import /shorthand { model_of }
+
+// The candidates' ids count from 0, in the order in which the model gives their costs.
+fn outlook(text: Str, seen: Str, branch: Branch) -> Outlook {
+  model = model_of(text)
+  evidence = Evidence { seen: seen.char_list() }
+  assess(pose(model, evidence, find_candidates(model, evidence.seen)), branch)
+}
+
+test "a branch is open until its assumptions explain everything" {
+  expect outlook("a=1 b=1 ab>s", "s", Branch { assumed: [0] }) is :open(_)
+  expect outlook("a=1 b=1 ab>s", "s", Branch { assumed: [0, 1] }) == :complete
+}
+
+test "a branch ends if it's contradictory, or has rejected what a goal needs" {
+  expect outlook("a=1 b=1 ab>s !ab", "s", Branch { assumed: [0, 1] }) == :dead_end
+  expect outlook("a=1 b=1 ab>s", "s", Branch { rejected: [1] }) == :dead_end
+}
+
+test "a branch ends as soon as one of its assumptions is sure to be spare" {
+  expect outlook("a=1 b=1 c=1 a>s b>s b>t c>u", "stu", Branch { assumed: [0, 1] }) == :dead_end
+}
+
+test "an assumption that's spare now is kept if a later one could need it" {
+  model = "a=1 b=1 c=1 d=1 a>s b>s b>t ac>u d>u"
+  expect outlook(model, "stu", Branch { assumed: [0, 1] }) is :open(_)
+  expect outlook(model, "stu", Branch { assumed: [0, 1], rejected: [2] }) == :dead_end
+}
