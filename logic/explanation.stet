@@ -21,7 +21,7 @@ pub fn confirm<Fact: Key + Copy + Owned>(
 ) -> Explanation<Fact>? {
   claim (result is not none) == explains(model, evidence, assumptions)
   claim if result is some(found) {
-    found.assumptions == assumptions and found.is_right(model, evidence)
+    found.assumptions == assumptions and is_right(found, model, evidence)
   }
 
   cost = try total_cost(model, assumptions)
@@ -70,12 +70,16 @@ pub spec fn explains<Fact: Key + Copy + Owned>(
     }
 }
 
-pub spec fn Explanation.is_right(self, model: Model<Fact>, evidence: Evidence<Fact>) -> Bool {
-  explains(model, evidence, @assumptions)
-    and @cost == price(model, @assumptions)
-    and is_derivation(@derivation, model.rules.list, @assumptions, evidence.seen)
+pub spec fn is_right<Fact: Key + Copy + Owned>(
+  found: Explanation<Fact>,
+  model: Model<Fact>,
+  evidence: Evidence<Fact>,
+) -> Bool {
+  explains(model, evidence, found.assumptions)
+    and found.cost == price(model, found.assumptions)
+    and is_derivation(found.derivation, model.rules.list, found.assumptions, evidence.seen)
     and every fact: Fact {
-      @predictions.has(fact) == follows(model.rules.list, @assumptions, fact)
+      found.predictions.has(fact) == follows(model.rules.list, found.assumptions, fact)
     }
 }
 

@@ -6,7 +6,7 @@ pub type Cost = Int where it >= 0
 
 // The rules, the facts that may be assumed and the forbidden combinations.
 pub type Model<Fact: Key + Copy + Owned> {
-  pub readonly rules: RuleSet<Fact>,
+  internal readonly rules: RuleSet<Fact>,
   pub readonly costs: Map<Fact, Cost>,
   pub readonly forbidden: List<List<Fact>>,
 }
@@ -50,3 +50,6 @@ pub fn Model.forbid(edit self, combination: [Fact]) {
 
   @forbidden.push(combination)
 }
+
+// This isn't a method, so that the indexes stay out of the package's interface.
+pub fn rules_of<Fact: Key + Copy + Owned>(model: Model<Fact>) -> read RuleSet<Fact> { model.rules }

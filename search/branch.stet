@@ -67,6 +67,8 @@ fn could_all_be_needed(
   mark = others.trail.size
   for (tested, kept) in [(left, right), (right, left)] {
     others.assume_all(kept)
+
+    // allow(may-not-terminate): each call gets half of the list.
     passed = could_all_be_needed(problem, tested, edit others, possible)
     others.undo_to(mark)
     if not passed { return false }

@@ -1,6 +1,6 @@
 // The part of a model that bears on some evidence, with numbers in place of the user's facts. The
 // search works on this, so its steps take no longer in a model that has many other rules.
-import /logic/model { Cost, Evidence, Model }
+import /logic/model { Cost, Evidence, Model, rules_of }
 import /logic/rules { Rule }
 
 pub type FactId = Size
@@ -21,7 +21,7 @@ pub fn Problem.fact_count(self) -> Size { @by_premise.size }
 
 // Returns the candidates, in the order in which the model first allowed them.
 pub fn find_candidates<Fact: Key + Copy + Owned>(model: Model<Fact>, seen: [Fact]) -> List<Fact> {
-  behind = model.rules.trace_back(seen, _ => true).facts
+  behind = rules_of(model).trace_back(seen, _ => true).facts
   positions = behind.filter_map(fact => model.costs.position(fact)).sorted()
   positions.map(position => model.costs.key_at(position))
 }
@@ -31,12 +31,14 @@ pub fn pose<Fact: Key + Copy + Owned>(
   evidence: Evidence<Fact>,
   candidates: [Fact],
 ) -> Problem {
+  rules = rules_of(model)
+
   // A rule or a conflict can be left out if even all the candidates together don't bring it about.
-  reachable = model.rules.consequences(candidates)
+  reachable = rules.consequences(candidates)
   conflicts = (evidence.ruled_out.map(fact => List.filled(1, fact)) + model.forbidden).filter(
     facts => facts.all(fact => reachable.has(fact))
   )
-  relevant = model.rules.trace_back(
+  relevant = rules.trace_back(
     candidates + evidence.seen + conflicts.flat_map(facts => facts),
     rule => rule.premises.all(fact => reachable.has(fact)),
   )
@@ -52,7 +54,7 @@ pub fn pose<Fact: Key + Copy + Owned>(
   }
 
   for number in relevant.rule_numbers {
-    rule = model.rules.list[number]
+    rule = rules.list[number]
     problem.add_rule(
       distinct_ids(relevant.facts, rule.premises),
       id_of(relevant.facts, rule.conclusion),

@@ -1,0 +1,67 @@
+import ./shorthand { letters, model_of }
+
+// Lists every explanation with its cost, as in "c=4 ab=5".
+fn answers(text: Str, seen: Str, ruled_out: Str = "") -> Text {
+  model = model_of(text)
+  search = explain(model, seen.char_list(), ruled_out.char_list())
+  search.map(found => "{letters(found.assumptions)}={found.cost}").join(" ")
+}
+
+test "a cause of two symptoms is paid for once, and beats two cheaper causes" {
+  expect answers("a=3 b=3 c=5 a>s b>t c>s c>t", "st") == "c=5 ab=6"
+}
+
+test "an explanation with two derivations comes once" {
+  expect answers("a=1 a>m a>n m>s n>s", "s") == "a=1"
+}
+
+test "a free assumption is only made where it's needed" {
+  expect answers("a=0 b=2 c=1 a>s b>s b>t c>t", "st") == "ac=1 b=2"
+}
+
+test "an assumption isn't made if another one derives it" {
+  expect answers("a=1 b=2 b>a ab>s", "s") == "b=2"
+}
+
+test "an observation may itself be assumed" { expect answers("s=9 a=2 a>s", "s") == "a=2 s=9" }
+
+test "a circle of rules explains nothing by itself" {
+  expect answers("s>t t>s", "s") == ""
+  expect answers("a=1 b=2 a>b b>a b>s s>a", "s") == "a=1 b=2"
+}
+
+test "a side effect that was ruled out removes an explanation" {
+  expect answers("a=1 b=2 a>s b>s a>m m>x", "s", ruled_out: "x") == "b=2"
+  expect answers("a=1 b=2 c=4 a>s b>t c>t ab>x", "st", ruled_out: "x") == "ac=5"
+  expect answers("a=1 b=2 a>s b>s", "s", ruled_out: "a") == "b=2"
+}
+
+test "a forbidden combination is avoided, but a part of it is allowed" {
+  expect answers("a=1 b=2 c=4 a>s b>t c>t b>m !ams", "st") == "ac=5"
+}
+
+test "what needs no assumptions has one explanation, which is free" {
+  expect answers("a=0 a>s >s", each("", "s")) == "=0"
+  expect answers("", "") == "=0"
+}
+
+test "evidence that can't be accounted for has no explanations" {
+  expect answers("a=1 a>s", "sz") == ""
+  expect answers("a=1 a>s", "s", ruled_out: "s") == ""
+  expect answers(">x", "", ruled_out: "x") == ""
+}
+
+test "costs add up exactly, even past the largest Int" {
+  most = Int.max_value()
+  expect answers("a={most} b={most} c={most - 1} ab>s ac>s", "s")
+    == "ac=18446744073709551613 ab=18446744073709551614"
+}
+
+test "a search carries on from where it stopped" {
+  model = model_of("a=1 b=2 c=3 a>s b>s c>s")
+  var search = explain(model, seen: ['s'])
+  expect search.next_few(0).is_empty()
+  expect search.next_few(2).map(found => found.cost) == [1, 2]
+  expect search.next_few(2).map(found => found.cost) == [3]
+  expect search.next() is none
+}
