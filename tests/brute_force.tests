@@ -1,0 +1,136 @@
+// Compares the package with a plain reading of the spec, which tries every set of assumptions.
+import abduce
+import random { Rng }
+
+data Puzzle {
+  rules: List<(List<Int>, Int)>,
+  assumable: Map<Int, abduce.Cost>,
+  forbidden: List<List<Int>>,
+  seen: List<Int>,
+  ruled_out: List<Int>,
+}
+
+// A set of facts is a number, with a bit for each fact.
+fn mask_of(facts: [Int]) -> Int {
+  var mask = 0
+  for fact in facts { mask |= 1 << fact }
+  mask
+}
+
+fn includes(mask: Int, facts: [Int]) -> Bool { (mask_of(facts) & ~mask) == 0 }
+
+fn Puzzle.derived_from(self, assumed: Int) -> Int {
+  var known = assumed
+  loop {
+    before = known
+    for (premises, conclusion) in @rules {
+      if includes(known, premises) { known |= 1 << conclusion }
+    }
+
+    if known == before { return known }
+  }
+}
+
+// Returns every explanation's assumptions, with their cost.
+fn Puzzle.solve(self) -> Map<Int, i128> {
+  var subsets: List<List<Int>> = [[]]
+  for fact, _ in @assumable { subsets.append(subsets.map(subset => subset + [fact])) }
+
+  var answers = Map<Int, i128>()
+  for subset in subsets {
+    assumed = mask_of(subset)
+    known = @derived_from(assumed)
+    if not includes(known, @seen) or (known & mask_of(@ruled_out)) != 0 { continue }
+    if @forbidden.any(combination => includes(known, combination)) { continue }
+    if subset.any(fact => includes(@derived_from(assumed & ~(1 << fact)), @seen)) { continue }
+    answers[assumed] = subset.sum(fact => i128(@assumable[fact]))
+  }
+
+  answers
+}
+
+// Returns how many explanations there were.
+fn compare(puzzle: Puzzle) -> Int {
+  var model = abduce.Model<Int>.new()
+  for (premises, conclusion) in puzzle.rules { model.add_rule(premises, conclusion) }
+  for fact, cost in puzzle.assumable { model.may_assume(fact, cost) }
+  for combination in puzzle.forbidden { model.forbid(combination) }
+
+  all_found = abduce.explain(model, puzzle.seen, puzzle.ruled_out).list()
+  expected = puzzle.solve()
+  expect Map.of(all_found, found => (mask_of(found.assumptions), found.cost)) == expected
+  expect all_found.map(found => found.cost) == expected.values().sorted()
+
+  for found in all_found {
+    var known = mask_of(found.assumptions)
+    expect mask_of(found.predictions.keys()) == puzzle.derived_from(known)
+    for at, step in found.derivation {
+      expect puzzle.rules.has((step.premises, step.conclusion))
+      expect includes(known, step.premises) and not includes(known, [step.conclusion])
+      expect puzzle.seen.has(step.conclusion)
+        or found.derivation[at + 1..].any(later => later.premises.has(step.conclusion))
+      known |= 1 << step.conclusion
+    }
+
+    expect includes(known, puzzle.seen)
+  }
+
+  all_found.size
+}
+
+type Few = Int where 0 <= it < 6
+
+fn widened(facts: [Few]) -> List<Int> { facts.map(fact => Int(fact)) }
+
+test "any tiny model has the explanations that brute force finds" (
+  rules: List<(List<Few>, Few)>,
+  costs: List<(Few, abduce.Cost)>,
+  forbidden: List<[Few; 3]>,
+  seen: List<Few>,
+  ruled_out: Few?,
+) {
+  _ = compare(Puzzle {
+    rules: rules.map(((premises, conclusion)) => (widened(premises), Int(conclusion))),
+    assumable: Map.of(costs, ((fact, cost)) => (Int(fact), cost)),
+    forbidden: forbidden.map(facts => widened(facts)),
+    seen: widened(seen),
+    ruled_out: if ruled_out is some(fact) { [fact] } else { [] },
+  })
+}
+
+fn draw(edit rng: Rng, count: Size, low: Int, high: Int) -> List<Int> {
+  List.filled_by(count, _ => low + rng.below(high - low))
+}
+
+// Wholly random models seldom have rival explanations. In these, most rules lead up from the causes
+// (0 to 7) toward the symptoms (12 to 17), and a few lead anywhere, which makes circles.
+fn tangled_puzzle(seed: Int) -> Puzzle {
+  var rng = random.new(seed), rules = List<(List<Int>, Int)>()
+  for conclusion in draw(edit rng, 20 + seed % 25, 8, 18) {
+    count = [1, 1, 1, 2, 2, 3][rng.below(6)]
+    rules.push((draw(edit rng, count, 0, conclusion), conclusion))
+  }
+
+  for conclusion in draw(edit rng, seed % 7, 0, 18) {
+    count = [0, 1, 1, 2, 2, 2, 3][rng.below(7)]
+    rules.push((draw(edit rng, count, 0, 18), conclusion))
+  }
+
+  cost_limit = [2, 5, 100][rng.below(3)]
+  causes = List.filled_by(8, fact => Int(fact)) + draw(edit rng, 1, 8, 18)
+  Puzzle {
+    rules,
+    assumable: Map.of(causes, fact => (fact, abduce.Cost(rng.below(cost_limit)))),
+    forbidden: List.filled_by(seed % 4, at => draw(edit rng, 2 + at % 2, 0, 12)),
+    seen: draw(edit rng, 1 + seed % 11 / 2, 12, 18),
+    ruled_out: draw(edit rng, seed % 3, 4, 12),
+  }
+}
+
+test "tangled models have the explanations that brute force finds" {
+  set_time_limit(120s)
+  counts = List.filled_by(3000, seed => compare(tangled_puzzle(seed)))
+
+  // The comparison would show little if the puzzles were trivial.
+  expect counts.count(count => count >= 4) > 750
+}
