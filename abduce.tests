@@ -65,3 +65,22 @@ test "a search carries on from where it stopped" {
   expect search.next_few(2).map(found => found.cost) == [3]
   expect search.next() is none
 }
+
+// Each symptom has two causes of its own, so there are 2 to the power of `count` explanations.
+fn independent_symptoms(count: Size) -> (Model<Text>, List<Text>) {
+  var model = Model<Text>.new()
+  for n in 0..count {
+    for cause in ["left {n}", "right {n}"] {
+      model.may_assume(cause, 1)
+      model.add_rule([cause], "symptom {n}")
+    }
+  }
+
+  (model, List.filled_by(count, n => "symptom {n}"))
+}
+
+test "the first few of a vast number of tied explanations come at once" {
+  (model, symptoms) = independent_symptoms(60)
+  var search = explain(model, symptoms)
+  expect search.next_few(3).map(found => found.cost) == [60, 60, 60]
+}

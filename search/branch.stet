@@ -1,4 +1,5 @@
 // Sizes up one branch of the search.
+import ./bound { Estimate, Options, estimate }
 import ./problem { FactId, Problem }
 import ./world { World }
 
@@ -6,47 +7,31 @@ import ./world { World }
 pub data Branch { assumed: List<FactId> = [], rejected: List<FactId> = [] }
 
 // A branch is complete if its assumed candidates are an explanation, which is then its only one.
-// An open branch holds the candidate to decide on next.
-pub type Outlook = dead_end | complete | open(FactId)
+pub type Outlook = dead_end | complete | open(Estimate)
 
 pub fn assess(problem: Problem, branch: Branch) -> Outlook {
   known = World.new(problem, branch.assumed)
   if known.is_contradictory() { return :dead_end }
 
-  var is_available = List.filled(problem.costs.size, true)
-  for candidate in branch.rejected { is_available[candidate] = false }
-  var possible = copy known
-  for candidate, available in is_available {
-    if available { possible.assume(candidate) }
-  }
-
-  if not possible.has_goals() { return :dead_end }
+  options = find_options(problem, branch, known)
+  if not options.world.has_goals() { return :dead_end }
 
   var blank = World.new(problem, [])
-  if not could_all_be_needed(problem, branch.assumed, edit blank, possible) { return :dead_end }
+  if not could_all_be_needed(problem, branch.assumed, edit blank, options.world) {
+    return :dead_end
+  }
 
-  goal = problem.goals.keys().first_where(goal => not known.has(goal)) else return :complete
-  :open(cause_of(problem, goal, known, possible, is_available))
+  if known.has_goals() { :complete } else { :open(estimate(problem, known, options)) }
 }
 
-// Walks backward from a goal that isn't explained yet, to a candidate that could help.
-fn cause_of(
-  problem: Problem,
-  goal: FactId,
-  known: World,
-  possible: World,
-  is_available: [Bool],
-) -> FactId {
-  var wanted = Set.of([goal]), next = 0
-  loop {
-    fact = wanted.key_at(next)
-    next += 1
-    if is_available.get(fact) == true { return fact }
-    for number in problem.by_conclusion[fact] {
-      if not possible.rule_applies(number) { continue }
-      wanted.extend(problem.rules[number].premises.filter(premise => not known.has(premise)))
-    }
+fn find_options(problem: Problem, branch: Branch, known: World) -> Options {
+  var is_available = List.filled(problem.costs.size, true), world = copy known
+  for candidate in branch.rejected { is_available[candidate] = false }
+  for candidate in problem.cheapest_first {
+    if is_available[candidate] { world.assume(candidate) }
   }
+
+  Options { is_available, world }
 }
 
 // Returns false if one of these assumptions will be spare, whatever else is assumed later. `others`

@@ -28,3 +28,13 @@ test "an assumption that's spare now is kept if a later one could need it" {
   expect outlook(model, "stu", Branch { assumed: [0, 1] }) is :open(_)
   expect outlook(model, "stu", Branch { assumed: [0, 1], rejected: [2] }) == :dead_end
 }
+
+fn bound(text: Str, seen: Str) -> i128? {
+  if outlook(text, seen, Branch {}) is :open(found) { found.extra_cost } else { none }
+}
+
+test "the bound adds up separate causes, and counts a shared one once" {
+  expect bound("a=2 b=3 a>s b>t", "st") == 5
+  expect bound("a=2 b=3 c=9 ab>s c>s", "s") == 5
+  expect bound("a=3 b=3 c=4 a>s b>t c>s c>t", "st") == 4
+}

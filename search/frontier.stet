@@ -20,7 +20,7 @@ data Entry {
 
 pub fn Frontier.new(take problem: Problem) -> Frontier {
   var frontier = Frontier { problem, decisions: [], queue: Heap() }
-  frontier.enqueue(none)
+  frontier.enqueue(none, 0)
   frontier
 }
 
@@ -32,19 +32,23 @@ pub fn Frontier.step(edit self) -> List<FactId>? {
   candidate = entry.split_on else return @branch_at(entry.last_decision).assumed.sorted()
   for is_assumed in [false, true] {
     @decisions.push(Decision { candidate, is_assumed, previous: entry.last_decision })
-    @enqueue(@decisions.size - 1)
+    @enqueue(@decisions.size - 1, entry.bound)
   }
 
   none
 }
 
-fn Frontier.enqueue(edit self, last_decision: Size?) {
+fn Frontier.enqueue(edit self, last_decision: Size?, parent_bound: i128) {
   branch = @branch_at(last_decision)
   spent = branch.assumed.sum(candidate => i128(@problem.costs[candidate]))
   entry = match assess(@problem, branch) {
     :dead_end => return
     :complete => Entry { bound: spent, last_decision, split_on: none }
-    :open(candidate) => Entry { bound: spent, last_decision, split_on: candidate }
+    :open(estimate) => Entry {
+      bound: max(spent + estimate.extra_cost, parent_bound),
+      last_decision,
+      split_on: estimate.split_on,
+    }
   }
 
   @queue.push(entry, comes_first)

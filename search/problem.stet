@@ -9,6 +9,7 @@ pub type FactId = Size
 // candidates have the first ids, so `costs` has an item for each of them and no others.
 pub type Problem {
   pub readonly costs: List<Cost>,
+  pub readonly cheapest_first: List<FactId>,
   pub readonly goals: Set<FactId>,
   // An extra fact, which follows from any forbidden combination and anything that was ruled out.
   pub readonly contradiction: FactId,
@@ -43,9 +44,11 @@ pub fn pose<Fact: Key + Copy + Owned>(
     rule => rule.premises.all(fact => reachable.has(fact)),
   )
 
+  costs = candidates.map(fact => model.costs[fact])
   contradiction = relevant.facts.size
   var problem = Problem {
-    costs: candidates.map(fact => model.costs[fact]),
+    costs,
+    cheapest_first: List.filled_by(costs.size, id => FactId(id)).sorted_by(id => costs[id]),
     goals: Set.of(distinct_ids(relevant.facts, evidence.seen)),
     contradiction,
     rules: [],

@@ -3,10 +3,13 @@ import ./problem { FactId, Problem }
 
 type Reason = assumed | rule(Size)
 
+// Why a fact holds, and where it is in the trail.
+data Origin { reason: Reason, position: Size }
+
 pub type World {
   problem: read Problem,
-  // Why each fact holds, or none if it doesn't.
-  reasons: List<Reason?>,
+  // A fact that doesn't hold has none.
+  origins: List<Origin?>,
   // For each rule, how many things it's still waiting for.
   missing: List<Size>,
   // The facts that hold, in the order in which they came to.
@@ -18,7 +21,7 @@ pub fn World.new(problem: Problem, assumed: [FactId]) -> World {
 
   var world = World {
     problem,
-    reasons: List.filled(problem.fact_count(), none),
+    origins: List.filled(problem.fact_count(), none),
     missing: problem.rules.map(rule => rule.premises.size),
     trail: [],
   }
@@ -31,10 +34,32 @@ pub fn World.new(problem: Problem, assumed: [FactId]) -> World {
   world
 }
 
-pub fn World.has(self, fact: FactId) -> Bool { @reasons[fact] is not none }
+pub fn World.has(self, fact: FactId) -> Bool { @origins[fact] is not none }
 pub fn World.has_goals(self) -> Bool { @problem.goals.all(goal => @has(goal)) }
 pub fn World.is_contradictory(self) -> Bool { @has(@problem.contradiction) }
 pub fn World.rule_applies(self, number: Size) -> Bool { @missing[number] == 0 }
+
+// Returns where a fact that holds is in the trail.
+pub fn World.position(self, fact: FactId) -> Size { @origin(fact).position }
+
+// Returns the assumptions that the goals were derived from, of those that were made since the trail
+// had the size `mark`. The goals all have to hold.
+pub fn World.assumptions_behind_goals(self, mark: Size) -> List<FactId> {
+  var needed = copy @problem.goals, assumptions = List<FactId>(), next = 0
+  while next < needed.size {
+    fact = needed.key_at(next)
+    next += 1
+    if @position(fact) < mark { continue }
+    match @origin(fact).reason {
+      :assumed => assumptions.push(fact)
+      :rule(number) => needed.extend(@problem.rules[number].premises)
+    }
+  }
+
+  assumptions
+}
+
+fn World.origin(self, fact: FactId) -> Origin { @origins[fact] else panic("the fact has to hold") }
 
 pub fn World.assume(edit self, fact: FactId) { @add(fact, :assumed) }
 
@@ -45,7 +70,7 @@ pub fn World.assume_all(edit self, facts: [FactId]) {
 // Goes back to when the trail had this size.
 pub fn World.undo_to(edit self, mark: Size) {
   for fact in @trail[mark..] {
-    @reasons[fact] = none
+    @origins[fact] = none
     for number in @problem.by_premise[fact] { @missing[number] += 1 }
   }
 
@@ -69,6 +94,6 @@ fn World.add(edit self, fact: FactId, reason: Reason) {
 
 fn World.record(edit self, fact: FactId, reason: Reason) {
   if @has(fact) { return }
-  @reasons[fact] = reason
+  @origins[fact] = Origin { reason, position: @trail.size }
   @trail.push(fact)
 }

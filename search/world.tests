@@ -25,5 +25,5 @@ test "undoing an assumption leaves no trace of it" {
   world.assume_all([each(0..3), each(0..3)])
   world.undo_to(before.trail.size)
   expect world.trail == before.trail
-  expect world.reasons == before.reasons and world.missing == before.missing
+  expect world.origins == before.origins and world.missing == before.missing
 }

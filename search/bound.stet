@@ -1,0 +1,68 @@
+// A lower bound on what it will cost to explain the goals that a branch hasn't explained yet.
+//
+// Walking backward from such a goal finds a landmark: a set of candidates, at least one of which
+// has to be assumed. So the branch will cost at least as much more as the cheapest of them. That
+// amount is taken off the price of each, so that a cause that's shared is never charged for twice.
+// Those that are now free are assumed, and this repeats until every goal holds. It's a form of the
+// landmark-cut heuristic that planners use.
+import ./problem { FactId, Problem }
+import ./world { World }
+
+pub data Estimate { extra_cost: i128, split_on: FactId }
+
+// What a branch could still do. `world` has every available candidate assumed, cheapest first.
+pub data Options { is_available: List<Bool>, world: World }
+
+// `known` has to lack a goal, and the options have to reach them all.
+pub fn estimate(problem: Problem, known: World, options: Options) -> Estimate {
+  var world = copy known, unpaid = copy problem.costs, extra_cost: i128 = 0
+
+  // For each candidate that became free, the size of the landmark in which it did.
+  var rivals = Map<FactId, Size>()
+  for goal in narrowest_first(problem, known, options) {
+    while not world.has(goal) {
+      landmark = find_landmark(problem, goal, world, options)
+      payment = landmark.map(candidate => unpaid[candidate]).min()
+        else panic("a goal that can be reached has a candidate behind it")
+      extra_cost += payment
+      for candidate in landmark {
+        unpaid[candidate] -= payment
+        if unpaid[candidate] > 0 { continue }
+        world.assume(candidate)
+        rivals[candidate] = landmark.size
+      }
+    }
+  }
+
+  // Deciding first where there's least choice keeps the search narrow.
+  used = world.assumptions_behind_goals(known.trail.size).sorted_by(candidate => rivals[candidate])
+  Estimate { extra_cost, split_on: used[0] }
+}
+
+// Returns the unexplained goals. Small landmarks overlap less, so putting them first gives a
+// higher bound.
+fn narrowest_first(problem: Problem, known: World, options: Options) -> List<FactId> {
+  unexplained = problem.goals.keys().filter(goal => not known.has(goal))
+  sized = unexplained.map(goal => (find_landmark(problem, goal, known, options).size, goal))
+  sized.sorted().map(((_, goal)) => goal)
+}
+
+// A rule needs all of its premises, so it's enough to follow one that's missing. This follows the
+// one that came last to the options' world, since that needs the most expensive assumption.
+fn find_landmark(problem: Problem, goal: FactId, world: World, options: Options) -> List<FactId> {
+  var wanted = Set.of([goal]), landmark = List<FactId>(), next = 0
+  while next < wanted.size {
+    fact = wanted.key_at(next)
+    next += 1
+    if options.is_available.get(fact) == true { landmark.push(fact) }
+    for number in problem.by_conclusion[fact] {
+      if not options.world.rule_applies(number) { continue }
+      hardest = problem.rules[number].premises.max_by(
+        premise => (not world.has(premise), options.world.position(premise))
+      )
+      wanted.add(hardest else panic("a rule with no premises has already been applied"))
+    }
+  }
+
+  landmark
+}
