@@ -84,3 +84,16 @@ test "the first few of a vast number of tied explanations come at once" {
   var search = explain(model, symptoms)
   expect search.next_few(3).map(found => found.cost) == [60, 60, 60]
 }
+
+test "a conflict is found without trying every way to explain the other symptoms" {
+  var (model, symptoms) = independent_symptoms(60)
+  for n in 0..3 {
+    for effect in ["hot", "cold"] {
+      model.may_assume("cause {n} of {effect}", 1)
+      model.add_rule(["cause {n} of {effect}"], effect)
+    }
+  }
+
+  model.forbid(["hot", "cold"])
+  expect explain(model, symptoms + ["hot", "cold"]).first() is none
+}

@@ -36,7 +36,19 @@ pub fn estimate(problem: Problem, known: World, options: Options) -> Estimate {
 
   // Deciding first where there's least choice keeps the search narrow.
   used = world.assumptions_behind_goals(known.trail.size).sorted_by(candidate => rivals[candidate])
-  Estimate { extra_cost, split_on: used[0] }
+  Estimate { extra_cost, split_on: first_to_clash(known, used) else used[0] }
+}
+
+// The bound overlooks conflicts among the candidates that it uses. Such a conflict is best settled
+// now, or it would be met again after every combination of the other decisions.
+fn first_to_clash(known: World, candidates: [FactId]) -> FactId? {
+  var world = copy known
+  for candidate in candidates {
+    world.assume(candidate)
+    if world.is_contradictory() { return candidate }
+  }
+
+  none
 }
 
 // Returns the unexplained goals. Small landmarks overlap less, so putting them first gives a

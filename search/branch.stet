@@ -10,10 +10,11 @@ pub data Branch { assumed: List<FactId> = [], rejected: List<FactId> = [] }
 pub type Outlook = dead_end | complete | open(Estimate)
 
 pub fn assess(problem: Problem, branch: Branch) -> Outlook {
-  known = World.new(problem, branch.assumed)
+  var known = World.new(problem, branch.assumed)
   if known.is_contradictory() { return :dead_end }
 
-  options = find_options(problem, branch, known)
+  doomed = known.block_doomed_facts()
+  options = find_options(problem, branch, known, doomed)
   if not options.world.has_goals() { return :dead_end }
 
   var blank = World.new(problem, [])
@@ -24,9 +25,11 @@ pub fn assess(problem: Problem, branch: Branch) -> Outlook {
   if known.has_goals() { :complete } else { :open(estimate(problem, known, options)) }
 }
 
-fn find_options(problem: Problem, branch: Branch, known: World) -> Options {
-  var is_available = List.filled(problem.costs.size, true), world = copy known
+fn find_options(problem: Problem, branch: Branch, known: World, doomed: Set<FactId>) -> Options {
+  var is_available = List.filled_by(problem.costs.size, candidate => not doomed.has(candidate))
   for candidate in branch.rejected { is_available[candidate] = false }
+
+  var world = copy known
   for candidate in problem.cheapest_first {
     if is_available[candidate] { world.assume(candidate) }
   }

@@ -38,3 +38,9 @@ test "the bound adds up separate causes, and counts a shared one once" {
   expect bound("a=2 b=3 c=9 ab>s c>s", "s") == 5
   expect bound("a=3 b=3 c=4 a>s b>t c>s c>t", "st") == 4
 }
+
+test "the bound passes over a cause or a step that would lead to a conflict" {
+  expect bound("a=1 b=7 a>s b>s a>m m>x !x", "s") == 7
+  expect bound("a=1 b=1 c=7 ab>m m>s c>s m>x !x", "s") == 7
+  expect outlook("a=1 b=1 a>s b>t !ab", "st", Branch { assumed: [0] }) == :dead_end
+}

@@ -10,7 +10,7 @@ pub type World {
   problem: read Problem,
   // A fact that doesn't hold has none.
   origins: List<Origin?>,
-  // For each rule, how many things it's still waiting for.
+  // For each rule, how many of its premises don't hold, plus one if it's blocked.
   missing: List<Size>,
   // The facts that hold, in the order in which they came to.
   pub readonly trail: List<FactId>,
@@ -65,6 +65,29 @@ pub fn World.assume(edit self, fact: FactId) { @add(fact, :assumed) }
 
 pub fn World.assume_all(edit self, facts: [FactId]) {
   for fact in facts { @assume(fact) }
+}
+
+// Finds facts that would lead to the contradiction if they were added, and stops every rule that
+// concludes one. It follows only the rules that lack a single premise, so it may miss some.
+pub fn World.block_doomed_facts(edit self) -> Set<FactId> {
+  problem = @problem
+  var doomed = Set.of([problem.contradiction]), next = 0
+  while next < doomed.size {
+    for number in problem.by_conclusion[doomed.key_at(next)] {
+      if @missing[number] != 1 { continue }
+      doomed.extend(problem.rules[number].premises.filter(premise => not @has(premise)))
+    }
+
+    next += 1
+  }
+
+  // The contradiction's own rules stay, to reveal the conflicts that were missed.
+  doomed.swap_remove(problem.contradiction)
+  for fact in doomed {
+    for number in problem.by_conclusion[fact] { @missing[number] += 1 }
+  }
+
+  doomed
 }
 
 // Goes back to when the trail had this size.
