@@ -33,6 +33,9 @@ pub type Search<Fact: Key + Copy + Owned> {
   last_cost: i128,
 }
 
+// How a limited search ended. After `paused`, there may or may not be more explanations.
+pub type Progress<Fact: Key + Copy + Owned> = found(Explanation<Fact>) | finished | paused
+
 // Starts a search for the sets of assumptions that derive everything that was seen, nothing that
 // was ruled out and no forbidden combination, and that have no assumption to spare.
 pub fn explain<Fact: Key + Copy + Owned>(
@@ -77,6 +80,21 @@ pub fn Search.next_few(edit self, count: Size) -> List<Explanation<Fact>> {
   }
 
   batch
+}
+
+// Like `next`, but pauses after `max_steps` steps, and a later call carries on from there. A hard
+// model can need exponentially many steps, so use this where the search has to be on time.
+pub fn Search.next_within(edit self, max_steps: Size) -> Progress<Fact> {
+  claim if result is :found(found) { @yielded([found], old self) } else { @yielded([], old self) }
+
+  for _ in 0..max_steps {
+    invariant @yielded([], old self)
+
+    if @frontier.is_exhausted() { break }
+    if @step() is some(found) { return :found(found) }
+  }
+
+  if @frontier.is_exhausted() { :finished } else { :paused }
 }
 
 // The frontier's answers aren't taken on trust. Each is checked against the user's own model.

@@ -97,3 +97,36 @@ test "a conflict is found without trying every way to explain the other symptoms
   model.forbid(["hot", "cold"])
   expect explain(model, symptoms + ["hot", "cold"]).first() is none
 }
+
+test "a search that keeps pausing finds the same explanations" {
+  (model, symptoms) = independent_symptoms(4)
+  var search = explain(model, symptoms), all_found = List<List<Text>>(), pauses = 0
+  expect search.next_within(0) is :paused
+
+  max_steps = each(1, 3)
+  loop {
+    match search.next_within(max_steps) {
+      :found(found) => all_found.push(found.assumptions)
+      :paused => pauses += 1
+      :finished => break
+    }
+  }
+
+  expect all_found.size == 16 and pauses > 0
+  expect all_found == explain(model, symptoms).map(found => found.assumptions)
+}
+
+test "a step limit gets control back from a hopeless search" {
+  // There's no way to put 15 pigeons in 14 holes, but it takes billions of steps to find that out.
+  var model = Model<Text>.new()
+  for pigeon in 0..15 {
+    for hole in 0..14 {
+      model.may_assume("{pigeon} in {hole}", 1)
+      model.add_rule(["{pigeon} in {hole}"], "{pigeon} housed")
+      for other in 0..pigeon { model.forbid(["{pigeon} in {hole}", "{other} in {hole}"]) }
+    }
+  }
+
+  var search = explain(model, List.filled_by(15, pigeon => "{pigeon} housed"))
+  expect search.next_within(100) is :paused
+}
