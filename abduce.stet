@@ -8,6 +8,7 @@
 //
 //     var search = abduce.explain(model, seen: ["wet grass"])
 //     leaders = search.next_few(3)
+//     to_check = abduce.suggest(leaders)
 //
 // A fact can be of any type that can be a Map's key, such as Text or a variant of your own.
 
@@ -16,6 +17,7 @@ pub module
 import ./logic/explanation { confirm, is_right }
 import ./logic/model as models { Evidence }
 import ./logic/rules
+import ./logic/suggestion { best_split, effects_then_causes, is_no_better, tells_apart }
 import ./search/frontier { Frontier }
 import ./search/problem { find_candidates, pose }
 
@@ -23,6 +25,7 @@ pub type Model<Fact: Key + Copy + Owned> = models.Model<Fact>
 pub type Cost = models.Cost
 pub type Rule<Fact: Key + Copy + Owned> = rules.Rule<Fact>
 pub type Explanation<Fact: Key + Copy + Owned> = explanation.Explanation<Fact>
+pub type Suggestion<Fact: Key + Copy + Owned> = suggestion.Suggestion<Fact>
 
 // Yields each explanation once, from the cheapest up. It only searches when it's asked for one.
 pub type Search<Fact: Key + Copy + Owned> {
@@ -95,6 +98,27 @@ pub fn Search.next_within(edit self, max_steps: Size) -> Progress<Fact> {
   }
 
   if @frontier.is_exhausted() { :finished } else { :paused }
+}
+
+// Suggests the fact whose outcome would split these explanations most evenly. A tie goes to an
+// effect over an assumption. It returns none if they all predict the same facts.
+pub fn suggest<Fact: Key + Copy + Owned>(leaders: [Explanation<Fact>]) -> Suggestion<Fact>? {
+  claim if result is some(best) { tells_apart(best, leaders) }
+  claim every fact: Fact { is_no_better(fact, result, leaders) }
+
+  best_split(leaders, effects_then_causes(leaders))
+}
+
+// Like `suggest`, but only considers the facts that can be observed. A tie goes to the earlier one,
+// so list the easiest checks first.
+pub fn suggest_among<Fact: Key + Copy + Owned>(
+  leaders: [Explanation<Fact>],
+  observable: [Fact],
+) -> Suggestion<Fact>? {
+  claim if result is some(best) { observable.has(best.fact) and tells_apart(best, leaders) }
+  claim every fact in observable { is_no_better(fact, result, leaders) }
+
+  best_split(leaders, observable)
 }
 
 // The frontier's answers aren't taken on trust. Each is checked against the user's own model.
