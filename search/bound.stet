@@ -8,7 +8,8 @@
 import ./problem { FactId, Problem }
 import ./world { World }
 
-pub data Estimate { extra_cost: i128, split_on: FactId }
+// `split_on` has the candidates to try assuming next, and is never empty.
+pub data Estimate { extra_cost: i128, split_on: List<FactId> }
 
 // What a branch could still do. `world` has every available candidate assumed, cheapest first.
 pub data Options { is_available: List<Bool>, world: World }
@@ -34,15 +35,46 @@ pub fn estimate(problem: Problem, known: World, options: Options) -> Estimate {
     }
   }
 
-  // Deciding first where there's least choice keeps the search narrow.
-  used = world.assumptions_behind_goals(known.trail.size).sorted_by(candidate => rivals[candidate])
-  Estimate { extra_cost, split_on: first_to_clash(known, used) else used[0] }
+  // Candidates with no rival come first, and then the expensive ones, which move the bound most.
+  used = world.assumptions_behind_goals(known.trail.size)
+    .sorted_by(candidate => (rivals[candidate] > 1, -problem.costs[candidate], rivals[candidate]))
+
+  world.undo_to(known.trail.size)
+  plan = without_spares(edit world, used)
+  if first_to_clash(edit world, plan) is some(candidate) {
+    return Estimate { extra_cost, split_on: [candidate] }
+  }
+
+  // A plan that meets the bound is probably the branch's cheapest explanation, so it's tried whole.
+  Estimate {
+    extra_cost,
+    split_on: if problem.cost_of(plan) == extra_cost { plan } else { [plan[0]] },
+  }
+}
+
+// Given candidates that bring a world to its goals, returns some that do so with none to spare. It
+// leaves the world as it was.
+fn without_spares(edit world: World, candidates: [FactId]) -> List<FactId> {
+  if world.has_goals() { return [] }
+  if candidates.size <= 1 { return candidates }
+
+  half = candidates.size / 2
+  mark = world.trail.size
+  world.assume_all(candidates[..half])
+
+  // allow(may-not-terminate): each call gets half of the list.
+  right = without_spares(edit world, candidates[half..])
+  world.undo_to(mark)
+
+  world.assume_all(right)
+  left = without_spares(edit world, candidates[..half])
+  world.undo_to(mark)
+  left + right
 }
 
 // The bound overlooks conflicts among the candidates that it uses. Such a conflict is best settled
 // now, or it would be met again after every combination of the other decisions.
-fn first_to_clash(known: World, candidates: [FactId]) -> FactId? {
-  var world = copy known
+fn first_to_clash(edit world: World, candidates: [FactId]) -> FactId? {
   for candidate in candidates {
     world.assume(candidate)
     if world.is_contradictory() { return candidate }

@@ -1,7 +1,7 @@
 // A best-first search for sets of candidates.
 //
-// Each step splits the most promising branch in two, by assuming a candidate or rejecting it. The
-// halves have no explanation in common, so none is found twice, however many derivations it has.
+// It splits the most promising branch by assuming candidates or rejecting them. The parts have no
+// explanation in common, so none is found twice, however many derivations it has.
 import ./branch { Branch, assess }
 import ./problem { FactId, Problem }
 
@@ -10,18 +10,20 @@ pub type Frontier { problem: Problem, decisions: List<Decision>, queue: Heap<Ent
 // Branches share their earlier decisions, so each is stored as the position of its last one.
 data Decision { candidate: FactId, is_assumed: Bool, previous: Size? }
 
+// An open branch holds the candidates to split it on.
+type Status = unassessed | open(List<FactId>) | complete
+
 data Entry {
   // No explanation in the branch costs less. For a complete branch, this is its exact cost.
   bound: i128,
   last_decision: Size?,
-  // This is none if the branch is complete.
-  split_on: FactId?,
+  assumed_count: Size,
+  status: Status = :unassessed,
 }
 
 pub fn Frontier.new(take problem: Problem) -> Frontier {
-  var frontier = Frontier { problem, decisions: [], queue: Heap() }
-  frontier.enqueue(none, 0)
-  frontier
+  root = Entry { bound: 0, last_decision: none, assumed_count: 0 }
+  Frontier { problem, decisions: [], queue: Heap.of([root], comes_first) }
 }
 
 pub fn Frontier.is_exhausted(self) -> Bool { @queue.is_empty() }
@@ -29,29 +31,57 @@ pub fn Frontier.is_exhausted(self) -> Bool { @queue.is_empty() }
 // Takes up the most promising branch. If that's complete, this returns its candidates, in order.
 pub fn Frontier.step(edit self) -> List<FactId>? {
   entry = try @queue.pop(comes_first)
-  candidate = entry.split_on else return @branch_at(entry.last_decision).assumed.sorted()
-  for is_assumed in [false, true] {
-    @decisions.push(Decision { candidate, is_assumed, previous: entry.last_decision })
-    @enqueue(@decisions.size - 1, entry.bound)
+  match entry.status {
+    :unassessed => _ = @assess_and_queue(entry)
+    :open(candidates) => @split(entry, candidates)
+    :complete => return @branch_at(entry.last_decision).assumed.sorted()
   }
 
   none
 }
 
-fn Frontier.enqueue(edit self, last_decision: Size?, parent_bound: i128) {
-  branch = @branch_at(last_decision)
-  spent = branch.assumed.sum(candidate => i128(@problem.costs[candidate]))
-  entry = match assess(@problem, branch) {
-    :dead_end => return
-    :complete => Entry { bound: spent, last_decision, split_on: none }
+// One part assumes all the candidates. Each of the others rejects one, and assumes those before it.
+fn Frontier.split(edit self, entry: Entry, candidates: [FactId]) {
+  var assuming = entry
+  for at, candidate in candidates {
+    rejecting = @decide(assuming, candidate, is_assumed: false)
+    assuming = @decide(assuming, candidate, is_assumed: true)
+
+    // The search dives into the part that assumes them all, or failing that, the one beside it.
+    if at == candidates.size - 1 and @assess_and_queue(assuming) != entry.bound {
+      _ = @assess_and_queue(rejecting)
+    } else {
+      @queue.push(rejecting, comes_first)
+    }
+  }
+}
+
+fn Frontier.decide(edit self, parent: Entry, candidate: FactId, is_assumed: Bool) -> Entry {
+  @decisions.push(Decision { candidate, is_assumed, previous: parent.last_decision })
+  Entry {
+    bound: parent.bound,
+    last_decision: @decisions.size - 1,
+    assumed_count: parent.assumed_count + Int(is_assumed),
+  }
+}
+
+// Returns the branch's new bound, or none if it's a dead end and has been dropped.
+fn Frontier.assess_and_queue(edit self, entry: Entry) -> i128? {
+  branch = @branch_at(entry.last_decision)
+  spent = @problem.cost_of(branch.assumed)
+  assessed = match assess(@problem, branch) {
+    :dead_end => return none
+    :complete => Entry { ..entry, bound: spent, status: :complete }
     :open(estimate) => Entry {
-      bound: max(spent + estimate.extra_cost, parent_bound),
-      last_decision,
-      split_on: estimate.split_on,
+      ..entry,
+      bound: max(spent + estimate.extra_cost, entry.bound),
+      status: :open(estimate.split_on),
     }
   }
 
-  @queue.push(entry, comes_first)
+  bound = assessed.bound
+  @queue.push(assessed, comes_first)
+  bound
 }
 
 fn Frontier.branch_at(self, last_decision: Size?) -> Branch {
@@ -66,9 +96,15 @@ fn Frontier.branch_at(self, last_decision: Size?) -> Branch {
   branch
 }
 
-// A tie goes to the newer branch. Where many explanations cost the same, the search then finishes
-// one before it starts on the rest.
-fn comes_first(a: Entry, b: Entry) -> Bool {
-  if a.bound != b.bound { return a.bound < b.bound }
-  (a.last_decision else -1) > (b.last_decision else -1)
+fn comes_first(a: Entry, b: Entry) -> Bool { (a.bound, a.tie_break()) < (b.bound, b.tie_break()) }
+
+// Where many branches tie, the search carries on with its latest dive. If that comes to nothing, it
+// starts again near the top, since the branches nearby tend to fail for the same reason.
+fn Entry.tie_break(self) -> (Int, Int) {
+  serial = @last_decision else 0
+  match @status {
+    :complete => (-2, serial)
+    :open(_) => (-1, -serial)
+    :unassessed => (@assumed_count, serial)
+  }
 }

@@ -20,6 +20,10 @@ pub type Problem {
 
 pub fn Problem.fact_count(self) -> Size { @by_premise.size }
 
+pub fn Problem.cost_of(self, candidates: [FactId]) -> i128 {
+  candidates.sum(id => i128(@costs[id]))
+}
+
 // Returns the candidates, in the order in which the model first allowed them.
 pub fn find_candidates<Fact: Key + Copy + Owned>(model: Model<Fact>, seen: [Fact]) -> List<Fact> {
   behind = rules_of(model).trace_back(seen, _ => true).facts
