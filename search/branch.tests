@@ -1,6 +1,6 @@
 import ./problem { find_candidates, pose }
-import /logic/model { Evidence }
-import /shorthand { model_of }
+import ../logic/model { Evidence }
+import ../shorthand { model_of }
 
 // The candidates' ids count from 0, in the order in which the model gives their costs.
 fn outlook(text: Str, seen: Str, branch: Branch) -> Outlook {

@@ -1,7 +1,7 @@
 // The part of a model that bears on some evidence, with numbers in place of the user's facts. The
 // search works on this, so its steps take no longer in a model that has many other rules.
-import /logic/model { Cost, Evidence, Model, rules_of }
-import /logic/rules { Rule }
+import ../logic/model { Cost, Evidence, Model, rules_of }
+import ../logic/rules { Rule }
 
 pub type FactId = Size
 

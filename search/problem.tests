@@ -1,4 +1,4 @@
-import /shorthand { letters, model_of }
+import ../shorthand { letters, model_of }
 
 test "the candidates are the assumable facts behind what was seen, in the model's order" {
   model = model_of("c=1 z=1 a=1 s=1 a>m mc>s z>y")

@@ -1,6 +1,6 @@
 import ./problem { pose }
-import /logic/model { Evidence }
-import /shorthand { model_of }
+import ../logic/model { Evidence }
+import ../shorthand { model_of }
 
 // The candidates a, b and c have the ids 0, 1 and 2.
 fn sample() -> Problem {

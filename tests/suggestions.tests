@@ -1,5 +1,5 @@
 import abduce { Explanation, Suggestion, explain, suggest, suggest_among }
-import /shorthand { model_of }
+import ../shorthand { model_of }
 
 fn leaders_for_s(text: Str) -> List<Explanation<Char>> {
   model = model_of(text)
