@@ -60,6 +60,7 @@ pub Search<Fact: Key + Copy + Owned> is Iterator {
   // Returns the cheapest explanation that hasn't been returned yet, or none if there are no more.
   fn next(edit self) -> Explanation<Fact>? {
     claim if result is some(found) { @yielded([found], old self) } else { @yielded([], old self) }
+    claim if result is none { @frontier.is_exhausted() }
 
     while not @frontier.is_exhausted() {
       invariant @yielded([], old self)
@@ -74,6 +75,7 @@ pub Search<Fact: Key + Copy + Owned> is Iterator {
 // Returns the next `count` explanations, or as many as are left.
 pub fn Search.next_few(edit self, count: Size) -> List<Explanation<Fact>> {
   claim @yielded(result, old self)
+  claim result.size == count or (result.size < count and @frontier.is_exhausted())
 
   var batch = List<Explanation<Fact>>()
   while batch.size < count and @next() is some(found) {
@@ -89,6 +91,7 @@ pub fn Search.next_few(edit self, count: Size) -> List<Explanation<Fact>> {
 // model can need exponentially many steps, so use this where the search has to be on time.
 pub fn Search.next_within(edit self, max_steps: Size) -> Progress<Fact> {
   claim if result is :found(found) { @yielded([found], old self) } else { @yielded([], old self) }
+  claim if result is :finished { @frontier.is_exhausted() }
 
   for _ in 0..max_steps {
     invariant @yielded([], old self)
