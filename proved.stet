@@ -5,10 +5,10 @@ import ./logic/suggestion { Suggestion, tells_apart }
 
 // Nobody is sent to check something that they've already reported.
 pub proof fn never_asks_again(
-  model: Model<Text>,
-  evidence: Evidence<Text>,
-  leaders: [Explanation<Text>],
-  check: Suggestion<Text>,
+  model: Model<Int>,
+  evidence: Evidence<Int>,
+  leaders: [Explanation<Int>],
+  check: Suggestion<Int>,
 ) {
   require every leader in leaders { is_right(leader, model, evidence) }
   require tells_apart(check, leaders)
@@ -17,11 +17,11 @@ pub proof fn never_asks_again(
 
 // If the fact is then seen, the leaders that are still explanations are just those in `if_seen`.
 pub proof fn once_seen(
-  model: Model<Text>,
-  before: Evidence<Text>,
-  after: Evidence<Text>,
-  leaders: [Explanation<Text>],
-  check: Suggestion<Text>,
+  model: Model<Int>,
+  before: Evidence<Int>,
+  after: Evidence<Int>,
+  leaders: [Explanation<Int>],
+  check: Suggestion<Int>,
 ) {
   require every leader in leaders { is_right(leader, model, before) }
   require tells_apart(check, leaders)
@@ -33,11 +33,11 @@ pub proof fn once_seen(
 
 // If it's ruled out, they're just those in `if_ruled_out`.
 pub proof fn once_ruled_out(
-  model: Model<Text>,
-  before: Evidence<Text>,
-  after: Evidence<Text>,
-  leaders: [Explanation<Text>],
-  check: Suggestion<Text>,
+  model: Model<Int>,
+  before: Evidence<Int>,
+  after: Evidence<Int>,
+  leaders: [Explanation<Int>],
+  check: Suggestion<Int>,
 ) {
   require every leader in leaders { is_right(leader, model, before) }
   require tells_apart(check, leaders)
