@@ -12,3 +12,14 @@
 4. Its cost is the exact sum of its assumptions' costs, with each paid for once.
 5. Explanations come from the cheapest up. None is skipped, and none comes twice.
 6. An observation that's suggested really does tell the leaders apart.
+
+## Other rules
+- Explanations that cost the same come in no promised order, but the same calls always give the same order.
+- An explanation lists its assumptions in the order in which the model first allowed them.
+- Where there are several derivations, an explanation gives one, which needn't be the shortest.
+- Allowing a fact a second time replaces its cost.
+- A negative cost or an empty forbidden combination is the caller's mistake, and panics.
+- A fact that was seen has to be derived like any other, or assumed if the model allows that. It isn't a free premise.
+- If what was seen needs no assumptions, the only explanation is the empty one, at a cost of 0.
+- Evidence that contradicts itself, or the rules with no premises, has no explanations. Nor does a seen fact that the model never mentions. None of these is an error.
+- All leaders count equally toward a suggestion, whatever they cost. In `suggest` a tie goes to an effect over an assumption, and in `suggest_among` to the fact that's listed first.

@@ -1,2 +1,87 @@
 # abduce
-Works backward from observations, through if-then rules, to the cheapest sets of assumptions that would account for them.
+Works backward from observations, through if-then rules, to the cheapest sets of assumptions that would account for them. An assumption is paid for once however much it explains, so one cause of several symptoms tends to beat a separate cause for each. It also suggests what to check next.
+
+Add it to your project with `stet add PATH/TO/THIS/FOLDER local/abduce`.
+
+```stet
+import local/abduce
+
+fn main() {
+  var model = abduce.Model<Text>.new()
+  model.may_assume("rain", 5)
+  model.may_assume("sprinkler", 3)
+  model.may_assume("street cleaning", 4)
+  model.add_rule(["rain"], "wet grass")
+  model.add_rule(["rain"], "wet road")
+  model.add_rule(["rain"], "wet roof")
+  model.add_rule(["sprinkler"], "wet grass")
+  model.add_rule(["street cleaning"], "wet road")
+  model.forbid(["rain", "sprinkler"])
+
+  var search = abduce.explain(model, seen: ["wet grass", "wet road"], ruled_out: [])
+  leaders = search.next_few(3)
+  for found in leaders {
+    Console.print("{found.cost}: {found.assumptions.join(" and ")}")
+    for step in found.derivation {
+      Console.print("  {step.premises.join(" and ")} -> {step.conclusion}")
+    }
+  }
+
+  if abduce.suggest(leaders) is some(check) { Console.print("Check for: {check.fact}") }
+}
+```
+```text
+5: rain
+  rain -> wet grass
+  rain -> wet road
+7: sprinkler and street cleaning
+  sprinkler -> wet grass
+  street cleaning -> wet road
+Check for: wet roof
+```
+
+Add the answer to `seen` or `ruled_out`, and call `explain` again. demo/main.stet does that in a loop, to find out why a car won't start.
+
+A fact can be of any type that can be a Map's key, such as Text or a variant of your own. Rules have no variables and no negation, and may form circles.
+
+| Call | What it does |
+|-|-|
+| `model.add_rule(premises, conclusion)` | If all the premises hold, so does the conclusion. With no premises, it states something that you already know. |
+| `model.may_assume(fact, cost)` | Lets a fact be assumed. The cost is an Int that's 0 or more. Check one from outside with `abduce.Cost.of(n)`. |
+| `model.forbid(facts)` | These can't all hold at once, whether assumed or derived. |
+| `explain(model, seen, ruled_out)` | Starts a search, which borrows the model. `ruled_out` can be left out. |
+| `search.next()`, `search.next_few(count)` | Return the next explanations, from the cheapest up. A `for` loop works too. |
+| `search.next_within(max_steps)` | Returns `:found(explanation)`, `:finished` or `:paused`. A paused search can be resumed. |
+| `suggest(leaders)` | Returns the `fact` that splits them most evenly, with the positions of those that stand `if_seen` and `if_ruled_out`. |
+| `suggest_among(leaders, observable)` | The same, from just the facts that you can check. |
+
+An explanation has its `assumptions`, their total `cost` (an i128, so it can't overflow), its `derivation`, and its `predictions`, which are all the facts that follow from it.
+
+## Speed
+The problem is NP-hard, so some models take exponential time and memory. If you can't vouch for a model, call `next_within` in a loop, and stop at your own deadline. These are the times for the first ten explanations, on one core. The first four are in test/large_models.stet.
+
+| Model | Time |
+|-|-:|
+| 2,000 causes, 100,000 rules and 20 symptoms | 0.01 s |
+| A 64-bit adder with 8 stuck gates | 0.2 s |
+| A chain of 100,000 rules, with a cause at each link | 1 s |
+| A random fault tree with 5 layers, 15,000 rules and 5 symptoms | 0.2 s |
+| The same tree, if every cause costs 1 | 36 s |
+
+## What's proved, checked and tested
+**Checked on every call.** The search isn't proved. Each explanation is checked against your model before you get it, and one that failed would cause a panic. It's proved that the check can't be skipped, and that whatever passes it:
+- derives everything that was seen, nothing that was ruled out and no forbidden combination
+- assumes only what may be assumed, and has no assumption that it could do without
+- costs exactly the sum of its assumptions, and no less than the explanation before it
+- has a derivation that reaches every observation by your rules, with each step resting on assumptions and earlier steps
+- predicts exactly what follows from its assumptions
+
+**Proved.**
+- A suggestion tells the leaders apart, and no other fact on offer splits them more evenly. There's one whenever such a fact would split them at all.
+- For leaders from one search, it's never something that you've already seen or ruled out. The leaders that are still explanations after each outcome are exactly those that it lists.
+
+The proofs are checked with Int as the type of fact.
+
+**Only tested.**
+- That the search ends, and finds every explanation exactly once, so that the first really is the cheapest. It's compared with brute force on thousands of small models.
+- That a derivation has no needless step, and how ties are broken.
