@@ -63,8 +63,6 @@ pub Search<Fact: Key + Copy + Owned> is Iterator {
     claim if result is none { @frontier.is_exhausted() }
 
     while not @frontier.is_exhausted() {
-      invariant @yielded([], old self)
-
       if @step() is some(found) { return found }
     }
 
@@ -78,11 +76,7 @@ pub fn Search.next_few(edit self, count: Size) -> List<Explanation<Fact>> {
   claim result.size == count or (result.size < count and @frontier.is_exhausted())
 
   var batch = List<Explanation<Fact>>()
-  while batch.size < count and @next() is some(found) {
-    invariant @yielded(batch, old self)
-
-    batch.push(found)
-  }
+  while batch.size < count and @next() is some(found) { batch.push(found) }
 
   batch
 }

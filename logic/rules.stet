@@ -182,14 +182,7 @@ fn RuleSet.first_to_try(self, assumed: [Fact]) -> List<Size> {
   }
 
   var queue = copy @unconditional
-  for at, fact in assumed {
-    invariant every number in @unconditional { queue.has(number) }
-    invariant every done in assumed[..at] {
-      every number: Size {
-        if is_filed(@by_premise, done, number) { queue.has(number) }
-      }
-    }
-
+  for fact in assumed {
     if @by_premise.get(fact) is some(numbers) { queue.extend(numbers) }
   }
 

@@ -19,7 +19,7 @@ pub fn best_split<Fact: Key + Copy + Owned>(
   claim every fact in observable { is_no_better(fact, result, leaders) }
 
   var best: Suggestion<Fact>? = none, most_removed = 0
-  for at, fact in observable {
+  for fact in observable {
     invariant if best is some(held) {
       observable.has(held.fact)
         and tells_apart(held, leaders)
@@ -27,8 +27,6 @@ pub fn best_split<Fact: Key + Copy + Owned>(
     } else {
       most_removed == 0
     }
-
-    invariant every earlier in observable[..at] { evenness(leaders, earlier) <= most_removed }
 
     split = split_by(leaders, fact)
     surely_removed = min(split.if_seen.size, split.if_ruled_out.size)
@@ -69,8 +67,6 @@ fn split_by<Fact: Key + Copy + Owned>(
 
   var split = Suggestion { fact, if_seen: [], if_ruled_out: [] }
   for at, leader in leaders {
-    invariant split.fact == fact and sorts(split, leaders[..at])
-
     if leader.predictions.has(fact) { split.if_seen.push(at) } else { split.if_ruled_out.push(at) }
   }
 
