@@ -2,35 +2,41 @@ import ./problem { find_candidates, pose }
 import ../logic/model { Evidence }
 import ../shorthand { model_of }
 
-// The candidates' ids count from 0, in the order in which the model gives their costs.
-fn outlook(text: Str, seen: Str, branch: Branch) -> Outlook {
+fn outlook(text: Str, seen: Str, assumed: Str = "", rejected: Str = "") -> Outlook {
   model = model_of(text)
   evidence = Evidence { seen: seen.char_list() }
-  assess(pose(model, evidence, find_candidates(model, evidence.seen)), branch)
+  candidates = find_candidates(model, evidence.seen)
+  var branch = Branch {}
+  for id, letter in candidates {
+    if assumed.char_list().has(letter) { branch.assumed.push(id) }
+    if rejected.char_list().has(letter) { branch.rejected.push(id) }
+  }
+
+  assess(pose(model, evidence, candidates), branch)
 }
 
 test "a branch is open until its assumptions explain everything" {
-  expect outlook("a=1 b=1 ab>s", "s", Branch { assumed: [0] }) is :open(_)
-  expect outlook("a=1 b=1 ab>s", "s", Branch { assumed: [0, 1] }) == :complete
+  expect outlook("a=1 b=1 ab>s", "s", assumed: "a") is :open(_)
+  expect outlook("a=1 b=1 ab>s", "s", assumed: "ab") == :complete
 }
 
 test "a branch ends if it's contradictory, or has rejected what a goal needs" {
-  expect outlook("a=1 b=1 ab>s !ab", "s", Branch { assumed: [0, 1] }) == :dead_end
-  expect outlook("a=1 b=1 ab>s", "s", Branch { rejected: [1] }) == :dead_end
+  expect outlook("a=1 b=1 ab>s !ab", "s", assumed: "ab") == :dead_end
+  expect outlook("a=1 b=1 ab>s", "s", rejected: "b") == :dead_end
 }
 
 test "a branch ends as soon as one of its assumptions is sure to be spare" {
-  expect outlook("a=1 b=1 c=1 a>s b>s b>t c>u", "stu", Branch { assumed: [0, 1] }) == :dead_end
+  expect outlook("a=1 b=1 c=1 a>s b>s b>t c>u", "stu", assumed: "ab") == :dead_end
 }
 
 test "an assumption that's spare now is kept if a later one could need it" {
   model = "a=1 b=1 c=1 d=1 a>s b>s b>t ac>u d>u"
-  expect outlook(model, "stu", Branch { assumed: [0, 1] }) is :open(_)
-  expect outlook(model, "stu", Branch { assumed: [0, 1], rejected: [2] }) == :dead_end
+  expect outlook(model, "stu", assumed: "ab") is :open(_)
+  expect outlook(model, "stu", assumed: "ab", rejected: "c") == :dead_end
 }
 
 fn bound(text: Str, seen: Str) -> i128? {
-  if outlook(text, seen, Branch {}) is :open(found) { found.extra_cost } else { none }
+  if outlook(text, seen) is :open(found) { found.extra_cost } else { none }
 }
 
 test "the bound adds up separate causes, and counts a shared one once" {
@@ -42,5 +48,5 @@ test "the bound adds up separate causes, and counts a shared one once" {
 test "the bound passes over a cause or a step that would lead to a conflict" {
   expect bound("a=1 b=7 a>s b>s a>m m>x !x", "s") == 7
   expect bound("a=1 b=1 c=7 ab>m m>s c>s m>x !x", "s") == 7
-  expect outlook("a=1 b=1 a>s b>t !ab", "st", Branch { assumed: [0] }) == :dead_end
+  expect outlook("a=1 b=1 a>s b>t !ab", "st", assumed: "a") == :dead_end
 }
