@@ -46,19 +46,11 @@ fn file_under<Fact: Key + Copy + Owned>(
   number: Size,
 ) {
   claim every fact in facts { is_filed(index, fact, number) }
-  claim every fact: Fact {
-    every other: Size {
-      if is_filed(old index, fact, other) { is_filed(index, fact, other) }
-    }
-  }
+  claim keeps_entries(old index, index)
 
   for at, fact in facts {
     invariant every done in facts[..at] { is_filed(index, done, number) }
-    invariant every key: Fact {
-      every other: Size {
-        if is_filed(old index, key, other) { is_filed(index, key, other) }
-      }
-    }
+    invariant keeps_entries(old index, index)
 
     index.get_or_insert(fact, []).push(number)
   }
@@ -264,4 +256,15 @@ spec fn has_first<Fact: Key + Copy + Owned>(
   count: Int,
 ) -> Bool {
   count <= premises.size and every at in 0..count { facts.has(premises[at]) }
+}
+
+spec fn keeps_entries<Fact: Key + Copy + Owned>(
+  before: Map<Fact, List<Size>>,
+  after: Map<Fact, List<Size>>,
+) -> Bool {
+  every fact: Fact {
+    every number: Size {
+      if is_filed(before, fact, number) { is_filed(after, fact, number) }
+    }
+  }
 }
