@@ -134,3 +134,43 @@ test "tangled models have the explanations that brute force finds" {
   // The comparison would show little if the puzzles were trivial.
   expect counts.count(count => count >= 4) > 750
 }
+
+// The same models, as a user would have them after some checks. Symptoms that weren't seen are
+// ruled out, or are forbidden together with another fact, which may be one that was seen.
+fn with_absent_symptoms(seed: Int) -> Puzzle {
+  var puzzle = tangled_puzzle(seed), rng = random.new(-1 - seed)
+  var unseen = List.filled_by(6, at => 12 + at).filter(fact => not puzzle.seen.has(fact))
+  rng.shuffle(edit unseen)
+  for symptom in unseen.first_items(1 + rng.below(2)) {
+    match rng.below(4) {
+      0 | 1 => puzzle.ruled_out.push(symptom)
+      2 => puzzle.forbidden.push([symptom] + draw(edit rng, 1, 12, 18))
+      else => puzzle.forbidden.push([symptom] + draw(edit rng, 1, 0, 12))
+    }
+  }
+
+  // A symptom that was seen can be forbidden too, together with a cause or a step on the way.
+  if rng.below(3) == 0 {
+    puzzle.forbidden.push([puzzle.seen[0]] + draw(edit rng, 1, 0, 12))
+  }
+
+  puzzle
+}
+
+test "ruling out and forbidding symptoms leaves the explanations that brute force finds" {
+  set_time_limit(120s)
+  var narrowed = 0
+  for seed in 0..3000 {
+    count = compare(with_absent_symptoms(seed))
+    if 0 < count < tangled_puzzle(seed).solve().size { narrowed += 1 }
+  }
+
+  // The checks have to matter, by removing some of a puzzle's explanations but not all.
+  expect narrowed > 500
+}
+
+test "a symptom that's both seen and ruled out has no explanations" {
+  var puzzle = tangled_puzzle(each(0..50))
+  puzzle.ruled_out.push(puzzle.seen[0])
+  expect compare(puzzle) == 0
+}
