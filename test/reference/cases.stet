@@ -1,0 +1,41 @@
+// A model and its evidence as plain lists, which both the package and a reference solver can read.
+import abduce
+
+pub data Case {
+  rules: List<(List<Text>, Text)> = [],
+  costs: Map<Text, Int> = Map(),
+  forbidden: List<List<Text>> = [],
+  seen: List<Text> = [],
+  ruled_out: List<Text> = [],
+}
+
+// An explanation's cost, and its assumptions in alphabetical order.
+pub type Answer = (Int, List<Text>)
+
+pub fn Case.add_rule(edit self, premises: [Text], conclusion: Str) {
+  @rules.push((premises, conclusion))
+}
+
+pub fn Case.may_assume(edit self, fact: Str, cost: Int) { @costs[fact] = cost }
+pub fn Case.forbid(edit self, combination: [Text]) { @forbidden.push(combination) }
+
+pub fn Case.model(self) -> abduce.Model<Text> {
+  var model = abduce.Model<Text>.new()
+  for (premises, conclusion) in @rules { model.add_rule(premises, conclusion) }
+  for fact, cost in @costs { model.may_assume(fact, cost) }
+  for combination in @forbidden { model.forbid(combination) }
+
+  model
+}
+
+// Returns the package's first `count` explanations and any that tie with the last, sorted.
+pub fn Case.leading_answers(self, count: Size) -> List<Answer> {
+  model = @model()
+  var answers = List<Answer>()
+  for found in abduce.explain(model, @seen, @ruled_out) {
+    if answers.size >= count and found.cost > answers[count - 1].0 { break }
+    answers.push((Int(found.cost), found.assumptions.sorted()))
+  }
+
+  answers.sorted()
+}
