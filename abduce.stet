@@ -14,7 +14,7 @@
 
 pub module
 
-import ./logic/explanation { confirm, is_right }
+import ./logic/explanation { are_needed, confirm, is_needed, is_right }
 import ./logic/model as models { Evidence }
 import ./logic/rules
 import ./logic/suggestion { best_split, effects_then_causes, is_no_better, tells_apart }
@@ -33,8 +33,15 @@ pub type Search<Fact: Key + Copy + Owned> {
   evidence: Evidence<Fact>,
   candidates: List<Fact>,
   frontier: Frontier,
+  proposal: Proposal<Fact>? = none,
   last_cost: i128,
 }
+  claim if @proposal is some(proposal) {
+    are_needed(@model, @evidence, proposal.assumptions, proposal.checked)
+  }
+
+// An answer from the frontier, and how many of its assumptions have been shown to be needed.
+data Proposal<Fact: Key + Copy + Owned> { assumptions: List<Fact>, checked: Size = 0 }
 
 // How a limited search ended. After `paused`, there may or may not be more explanations.
 pub type Progress<Fact: Key + Copy + Owned> = found(Explanation<Fact>) | finished | paused
@@ -122,8 +129,23 @@ pub fn suggest_among<Fact: Key + Copy + Owned>(
 fn Search.step(edit self) -> Explanation<Fact>? {
   claim if result is some(found) { @yielded([found], old self) } else { @yielded([], old self) }
 
-  ids = try @frontier.step()
-  found = confirm(@model, @evidence, ids.map(id => @candidates[id]))
+  var proposal = @proposal.take() else {
+    ids = try @frontier.step()
+    Proposal { assumptions: ids.map(id => @candidates[id]) }
+  }
+
+  // Each assumption takes a pass over the model, so it gets a step to itself.
+  if proposal.checked < proposal.assumptions.size {
+    if not is_needed(@model, @evidence, proposal.assumptions, proposal.checked) {
+      panic("the search proposed a spare assumption")
+    }
+
+    proposal.checked += 1
+    @proposal = proposal
+    return none
+  }
+
+  found = confirm(@model, @evidence, proposal.assumptions, proposal.checked)
     else panic("the search proposed something that isn't an explanation")
   if found.cost < @last_cost { panic("the search found an explanation out of order") }
   @last_cost = found.cost

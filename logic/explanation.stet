@@ -13,12 +13,15 @@ pub type Explanation<Fact: Key + Copy + Owned> {
   pub readonly predictions: Set<Fact>,
 }
 
-// Returns the explanation that makes just these assumptions, or none if they aren't one.
+// Returns the explanation that makes just these assumptions, or none if they aren't one. The first
+// `checked` of them are already known to be needed.
 pub fn confirm<Fact: Key + Copy + Owned>(
   model: Model<Fact>,
   evidence: Evidence<Fact>,
   assumptions: [Fact],
+  checked: Size = 0,
 ) -> Explanation<Fact>? {
+  proved require are_needed(model, evidence, assumptions, checked)
   claim (result is not none) == explains(model, evidence, assumptions)
   claim if result is some(found) {
     found.assumptions == assumptions and is_right(found, model, evidence)
@@ -30,19 +33,30 @@ pub fn confirm<Fact: Key + Copy + Owned>(
   if evidence.ruled_out.any(fact => predictions.has(fact)) { return none }
   if model.forbidden.any(facts => facts.all(fact => predictions.has(fact))) { return none }
 
-  for at in 0..assumptions.size {
-    invariant every done in 0..at {
-      not derives_all(model, assumptions.without(done), evidence.seen)
-    }
+  for at in checked..assumptions.size {
+    invariant are_needed(model, evidence, assumptions, at)
 
-    var others = copy assumptions
-    _ = others.remove(at)
-    remaining = model.rules.consequences(others)
-    if evidence.seen.all(fact => remaining.has(fact)) { return none }
+    if not is_needed(model, evidence, assumptions, at) { return none }
   }
 
   derivation = model.rules.derivation(assumptions, evidence.seen)
   Explanation { assumptions, cost, derivation, predictions }
+}
+
+// Returns whether something that was seen would no longer follow without this assumption.
+pub fn is_needed<Fact: Key + Copy + Owned>(
+  model: Model<Fact>,
+  evidence: Evidence<Fact>,
+  assumptions: [Fact],
+  at: Size,
+) -> Bool {
+  require at < assumptions.size
+  claim result == not derives_all(model, assumptions.without(at), evidence.seen)
+
+  var others = copy assumptions
+  _ = others.remove(at)
+  remaining = model.rules.consequences(others)
+  not evidence.seen.all(fact => remaining.has(fact))
 }
 
 // Returns none if one of the facts may not be assumed.
@@ -81,6 +95,17 @@ pub spec fn is_right<Fact: Key + Copy + Owned>(
     and every fact: Fact {
       found.predictions.has(fact) == follows(model.rules.list, found.assumptions, fact)
     }
+}
+
+pub spec fn are_needed<Fact: Key + Copy + Owned>(
+  model: Model<Fact>,
+  evidence: Evidence<Fact>,
+  assumptions: [Fact],
+  count: Int,
+) -> Bool {
+  count <= assumptions.size and every at in 0..count {
+    not derives_all(model, assumptions.without(at), evidence.seen)
+  }
 }
 
 spec fn derives_all<Fact: Key + Copy + Owned>(
