@@ -6,6 +6,7 @@
 // Those that are now free are assumed, and this repeats until every goal holds. It's a form of the
 // landmark-cut heuristic that planners use.
 import ./problem { FactId, Problem }
+import ./sweep { Sweep }
 import ./world { World }
 
 // `split_on` has the candidates to try assuming next, and is never empty.
@@ -40,7 +41,14 @@ pub fn estimate(problem: Problem, known: World, options: Options) -> Estimate {
     .sorted_by(candidate => (rivals[candidate] > 1, -problem.costs[candidate], rivals[candidate]))
 
   world.undo_to(known.trail.size)
-  plan = without_spares(edit world, used)
+  var sweep = Sweep.new(world, used)
+  while sweep.leave_out_next() is not none {
+    if not sweep.world.has_goals() { sweep.keep() }
+  }
+
+  plan = sweep.kept.reversed()
+  world = sweep.into_world()
+  world.undo_to(known.trail.size)
   if first_to_clash(edit world, plan) is some(candidate) {
     return Estimate { extra_cost, split_on: [candidate] }
   }
@@ -50,26 +58,6 @@ pub fn estimate(problem: Problem, known: World, options: Options) -> Estimate {
     extra_cost,
     split_on: if problem.cost_of(plan) == extra_cost { plan } else { [plan[0]] },
   }
-}
-
-// Given candidates that bring a world to its goals, returns some that do so with none to spare. It
-// leaves the world as it was.
-fn without_spares(edit world: World, candidates: [FactId]) -> List<FactId> {
-  if world.has_goals() { return [] }
-  if candidates.size <= 1 { return candidates }
-
-  half = candidates.size / 2
-  mark = world.trail.size
-  world.assume_all(candidates[..half])
-
-  // allow(may-not-terminate): each call gets half of the list.
-  right = without_spares(edit world, candidates[half..])
-  world.undo_to(mark)
-
-  world.assume_all(right)
-  left = without_spares(edit world, candidates[..half])
-  world.undo_to(mark)
-  left + right
 }
 
 // The bound overlooks conflicts among the candidates that it uses. Such a conflict is best settled

@@ -1,6 +1,7 @@
 // Sizes up one branch of the search.
 import ./bound { Estimate, Options, estimate }
 import ./problem { FactId, Problem }
+import ./sweep { Sweep }
 import ./world { World }
 
 // Stands for the explanations that have all of the assumed candidates and none of the rejected.
@@ -9,7 +10,7 @@ pub data Branch { assumed: List<FactId> = [], rejected: List<FactId> = [] }
 // A branch is complete if its assumed candidates are an explanation, which is then its only one.
 pub type Outlook = dead_end | complete | open(Estimate)
 
-pub fn assess(problem: Problem, branch: Branch) -> Outlook {
+pub fn assess(problem: Frozen<Problem>, branch: Branch) -> Outlook {
   var known = World.new(problem, branch.assumed)
   if known.is_contradictory() { return :dead_end }
 
@@ -17,9 +18,11 @@ pub fn assess(problem: Problem, branch: Branch) -> Outlook {
   options = find_options(problem, branch, known, doomed)
   if not options.world.has_goals() { return :dead_end }
 
-  var blank = World.new(problem, [])
-  if not could_all_be_needed(problem, branch.assumed, edit blank, options.world) {
-    return :dead_end
+  // The branch ends if one of its assumptions will be spare, whatever else is assumed later.
+  var others = Sweep.new(World.new(problem, []), branch.assumed.reversed())
+  while others.leave_out_next() is some(assumption) {
+    if not could_be_needed(problem, assumption, others.world, options.world) { return :dead_end }
+    others.keep()
   }
 
   if known.has_goals() { :complete } else { :open(estimate(problem, known, options)) }
@@ -35,34 +38,6 @@ fn find_options(problem: Problem, branch: Branch, known: World, doomed: Set<Fact
   }
 
   Options { is_available, world }
-}
-
-// Returns false if one of these assumptions will be spare, whatever else is assumed later. `others`
-// has the branch's other assumptions. Leaving each one out in turn would take n * n assumptions,
-// and doing it by halves takes n log n.
-fn could_all_be_needed(
-  problem: Problem,
-  assumed: [FactId],
-  edit others: World,
-  possible: World,
-) -> Bool {
-  if assumed.size <= 1 {
-    return assumed.all(fact => could_be_needed(problem, fact, others, possible))
-  }
-
-  left = assumed[..assumed.size / 2]
-  right = assumed[assumed.size / 2..]
-  mark = others.trail.size
-  for (tested, kept) in [(left, right), (right, left)] {
-    others.assume_all(kept)
-
-    // allow(may-not-terminate): each call gets half of the list.
-    passed = could_all_be_needed(problem, tested, edit others, possible)
-    others.undo_to(mark)
-    if not passed { return false }
-  }
-
-  true
 }
 
 // An assumption can only be needed if a path of rules leads from it to a goal, and the other

@@ -12,7 +12,7 @@ fn outlook(text: Str, seen: Str, assumed: Str = "", rejected: Str = "") -> Outlo
     if rejected.char_list().has(letter) { branch.rejected.push(id) }
   }
 
-  assess(pose(model, evidence, candidates), branch)
+  assess(Frozen.of(pose(model, evidence, candidates)), branch)
 }
 
 test "a branch is open until its assumptions explain everything" {

@@ -5,7 +5,7 @@
 import ./branch { Branch, assess }
 import ./problem { FactId, Problem }
 
-pub type Frontier { problem: Problem, decisions: List<Decision>, queue: Heap<Entry> }
+pub type Frontier { problem: Frozen<Problem>, decisions: List<Decision>, queue: Heap<Entry> }
 
 // Branches share their earlier decisions, so each is stored as the position of its last one.
 data Decision { candidate: FactId, is_assumed: Bool, previous: Size? }
@@ -23,7 +23,7 @@ data Entry {
 
 pub fn Frontier.new(take problem: Problem) -> Frontier {
   root = Entry { bound: 0, last_decision: none, assumed_count: 0 }
-  Frontier { problem, decisions: [], queue: Heap.of([root], comes_first) }
+  Frontier { problem: Frozen.of(problem), decisions: [], queue: Heap.of([root], comes_first) }
 }
 
 pub fn Frontier.is_exhausted(self) -> Bool { @queue.is_empty() }

@@ -7,7 +7,7 @@ type Reason = assumed | rule(Size)
 data Origin { reason: Reason, position: Size }
 
 pub type World {
-  problem: read Problem,
+  pub readonly problem: Frozen<Problem>,
   // A fact that doesn't hold has none.
   origins: List<Origin?>,
   // For each rule, how many of its premises don't hold, plus one if it's blocked.
@@ -16,9 +16,7 @@ pub type World {
   pub readonly trail: List<FactId>,
 }
 
-pub fn World.new(problem: Problem, assumed: [FactId]) -> World {
-  from problem
-
+pub fn World.new(problem: Frozen<Problem>, assumed: [FactId]) -> World {
   var world = World {
     problem,
     origins: List.filled(problem.fact_count(), none),

@@ -3,9 +3,9 @@ import ../logic/model { Evidence }
 import ../shorthand { model_of }
 
 // The candidates a, b and c have the ids 0, 1 and 2.
-fn sample() -> Problem {
+fn sample() -> Frozen<Problem> {
   model = model_of("a=1 b=1 c=1 >k ak>m m>a mb>s c>s !mc")
-  pose(model, Evidence<Char> { seen: ['s'] }, ['a', 'b', 'c'])
+  Frozen.of(pose(model, Evidence<Char> { seen: ['s'] }, ['a', 'b', 'c']))
 }
 
 test "a world reaches the goals or the contradiction as facts are assumed" {
