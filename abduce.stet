@@ -67,9 +67,9 @@ pub Search<Fact: Key + Copy + Owned> is Iterator {
   // Returns the cheapest explanation that hasn't been returned yet, or none if there are no more.
   fn next(edit self) -> Explanation<Fact>? {
     claim if result is some(found) { @yielded([found], old self) } else { @yielded([], old self) }
-    claim if result is none { @frontier.is_exhausted() }
+    claim if result is none { @is_finished() }
 
-    while not @frontier.is_exhausted() {
+    while not @is_finished() {
       if @step() is some(found) { return found }
     }
 
@@ -80,7 +80,7 @@ pub Search<Fact: Key + Copy + Owned> is Iterator {
 // Returns the next `count` explanations, or as many as are left.
 pub fn Search.next_few(edit self, count: Size) -> List<Explanation<Fact>> {
   claim @yielded(result, old self)
-  claim result.size == count or (result.size < count and @frontier.is_exhausted())
+  claim result.size == count or (result.size < count and @is_finished())
 
   var batch = List<Explanation<Fact>>()
   while batch.size < count and @next() is some(found) { batch.push(found) }
@@ -92,16 +92,16 @@ pub fn Search.next_few(edit self, count: Size) -> List<Explanation<Fact>> {
 // model can need exponentially many steps, so use this where the search has to be on time.
 pub fn Search.next_within(edit self, max_steps: Size) -> Progress<Fact> {
   claim if result is :found(found) { @yielded([found], old self) } else { @yielded([], old self) }
-  claim if result is :finished { @frontier.is_exhausted() }
+  claim if result is :finished { @is_finished() }
 
   for _ in 0..max_steps {
     invariant @yielded([], old self)
 
-    if @frontier.is_exhausted() { break }
+    if @is_finished() { break }
     if @step() is some(found) { return :found(found) }
   }
 
-  if @frontier.is_exhausted() { :finished } else { :paused }
+  if @is_finished() { :finished } else { :paused }
 }
 
 // Suggests the fact whose outcome would split these explanations most evenly. A tie goes to an
@@ -124,6 +124,8 @@ pub fn suggest_among<Fact: Key + Copy + Owned>(
 
   best_split(leaders, observable)
 }
+
+fn Search.is_finished(self) -> Bool { @proposal is none and @frontier.is_exhausted() }
 
 // The frontier's answers aren't taken on trust. Each is checked against the user's own model.
 fn Search.step(edit self) -> Explanation<Fact>? {

@@ -5,7 +5,8 @@
 // amount is taken off the price of each, so that a cause that's shared is never charged for twice.
 // Those that are now free are assumed, and this repeats until every goal holds. It's a form of the
 // landmark-cut heuristic that planners use.
-import ./problem { FactId, Problem }
+import ../logic/model { Cost }
+import ./problem { FactId }
 import ./sweep { Sweep }
 import ./world { World }
 
@@ -15,40 +16,96 @@ pub data Estimate { extra_cost: i128, split_on: List<FactId> }
 // What a branch could still do. `world` has every available candidate assumed, cheapest first.
 pub data Options { is_available: List<Bool>, world: World }
 
-// `known` has to lack a goal, and the options have to reach them all.
-pub fn estimate(problem: Problem, known: World, options: Options) -> Estimate {
-  var world = copy known, unpaid = copy problem.costs, extra_cost: i128 = 0
-
+// Raises the bound, one landmark at a time.
+pub type Pricing {
+  options: Options,
+  // What the branch knows, up to `mark` in the trail, and then what the free candidates add.
+  world: World,
+  mark: Size,
+  // An unexplained goal is ranked by the size of its first landmark. Small ones overlap less, so
+  // paying for them first gives a higher bound.
+  unranked: List<FactId>,
+  ranked: Heap<(Size, FactId)> = Heap(),
+  unpaid: List<Cost>,
+  extra_cost: i128 = 0,
   // For each candidate that became free, the size of the landmark in which it did.
-  var rivals = Map<FactId, Size>()
-  for goal in narrowest_first(problem, known, options) {
-    while not world.has(goal) {
-      landmark = find_landmark(problem, goal, world, options)
-      payment = landmark.map(candidate => unpaid[candidate]).min()
-        else panic("a goal that can be reached has a candidate behind it")
-      extra_cost += payment
-      for candidate in landmark {
-        unpaid[candidate] -= payment
-        if unpaid[candidate] > 0 { continue }
-        world.assume(candidate)
-        rivals[candidate] = landmark.size
-      }
-    }
+  rivals: Map<FactId, Size> = Map(),
+}
+
+// Drops the spare ones, one at a time, from the candidates that the bound made use of.
+pub type Planning { extra_cost: i128, mark: Size, sweep: Sweep }
+
+// `known` has to lack a goal, and the options have to reach them all.
+pub fn Pricing.new(take known: World, take options: Options) -> Pricing {
+  Pricing {
+    options,
+    mark: known.trail.size,
+    unranked: known.problem.goals.keys().filter(goal => not known.has(goal)),
+    unpaid: known.problem.costs,
+    world: known,
   }
+}
+
+// Finds one more landmark, or returns false if every goal now holds.
+pub fn Pricing.step(edit self) -> Bool {
+  if @unranked.pop() is some(goal) {
+    @ranked.push((find_landmark(goal, @world, @options).size, goal), is_narrower)
+    return true
+  }
+
+  while @ranked.peek() is some((_, goal)) {
+    if not @world.has(goal) {
+      @pay_toward(goal)
+      return true
+    }
+
+    @ranked.pop(is_narrower)
+  }
+
+  false
+}
+
+fn is_narrower(a: (Size, FactId), b: (Size, FactId)) -> Bool { a < b }
+
+fn Pricing.pay_toward(edit self, goal: FactId) {
+  landmark = find_landmark(goal, @world, @options)
+  payment = landmark.map(candidate => @unpaid[candidate]).min()
+    else panic("a goal that can be reached has a candidate behind it")
+  @extra_cost += payment
+  for candidate in landmark {
+    @unpaid[candidate] -= payment
+    if @unpaid[candidate] > 0 { continue }
+    @world.assume(candidate)
+    @rivals[candidate] = landmark.size
+  }
+}
+
+// The pricing has to have finished.
+pub fn Planning.new(take pricing: Pricing) -> Planning {
+  Pricing { world: priced, mark, extra_cost, rivals, .. } = take pricing
+  var world = priced
 
   // Candidates with no rival come first, and then the expensive ones, which move the bound most.
-  used = world.assumptions_behind_goals(known.trail.size)
-    .sorted_by(candidate => (rivals[candidate] > 1, -problem.costs[candidate], rivals[candidate]))
+  used = world.assumptions_behind_goals(mark).sorted_by(
+    candidate => (rivals[candidate] > 1, -world.problem.costs[candidate], rivals[candidate])
+  )
 
-  world.undo_to(known.trail.size)
-  var sweep = Sweep.new(world, used)
-  while sweep.leave_out_next() is not none {
-    if not sweep.world.has_goals() { sweep.keep() }
-  }
+  world.undo_to(mark)
+  Planning { extra_cost, mark, sweep: Sweep.new(world, used) }
+}
 
+// Keeps or drops one more candidate, or returns false if none is left.
+pub fn Planning.step(edit self) -> Bool {
+  if @sweep.leave_out_next() is none { return false }
+  if not @sweep.world.has_goals() { @sweep.keep() }
+  true
+}
+
+pub fn Planning.finish(take self) -> Estimate {
+  Planning { extra_cost, mark, sweep } = take self
   plan = sweep.kept.reversed()
-  world = sweep.into_world()
-  world.undo_to(known.trail.size)
+  var world = sweep.into_world()
+  world.undo_to(mark)
   if first_to_clash(edit world, plan) is some(candidate) {
     return Estimate { extra_cost, split_on: [candidate] }
   }
@@ -56,7 +113,7 @@ pub fn estimate(problem: Problem, known: World, options: Options) -> Estimate {
   // A plan that meets the bound is probably the branch's cheapest explanation, so it's tried whole.
   Estimate {
     extra_cost,
-    split_on: if problem.cost_of(plan) == extra_cost { plan } else { [plan[0]] },
+    split_on: if world.problem.cost_of(plan) == extra_cost { plan } else { [plan[0]] },
   }
 }
 
@@ -71,17 +128,10 @@ fn first_to_clash(edit world: World, candidates: [FactId]) -> FactId? {
   none
 }
 
-// Returns the unexplained goals. Small landmarks overlap less, so putting them first gives a
-// higher bound.
-fn narrowest_first(problem: Problem, known: World, options: Options) -> List<FactId> {
-  unexplained = problem.goals.keys().filter(goal => not known.has(goal))
-  sized = unexplained.map(goal => (find_landmark(problem, goal, known, options).size, goal))
-  sized.sorted().map(((_, goal)) => goal)
-}
-
 // A rule needs all of its premises, so it's enough to follow one that's missing. This follows the
 // one that came last to the options' world, since that needs the most expensive assumption.
-fn find_landmark(problem: Problem, goal: FactId, world: World, options: Options) -> List<FactId> {
+fn find_landmark(goal: FactId, world: World, options: Options) -> List<FactId> {
+  problem = world.problem
   var wanted = Set.of([goal]), landmark = List<FactId>(), next = 0
   while next < wanted.size {
     fact = wanted.key_at(next)

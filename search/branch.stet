@@ -1,5 +1,5 @@
 // Sizes up one branch of the search.
-import ./bound { Estimate, Options, estimate }
+import ./bound { Estimate, Options, Planning, Pricing }
 import ./problem { FactId, Problem }
 import ./sweep { Sweep }
 import ./world { World }
@@ -10,22 +10,50 @@ pub data Branch { assumed: List<FactId> = [], rejected: List<FactId> = [] }
 // A branch is complete if its assumed candidates are an explanation, which is then its only one.
 pub type Outlook = dead_end | complete | open(Estimate)
 
-pub fn assess(problem: Frozen<Problem>, branch: Branch) -> Outlook {
+// An assessment goes through these stages in steps, each of which makes only a few passes over the
+// problem, so that a search can pause partway through.
+pub type Assessment = checking(Check) | pricing(Pricing) | planning(Planning) | done(Outlook)
+
+// Looks for an assumption that will be spare, whatever else is assumed later.
+pub type Check { known: World, options: Options, others: Sweep }
+
+pub fn Assessment.start(problem: Frozen<Problem>, branch: Branch) -> Assessment {
   var known = World.new(problem, branch.assumed)
-  if known.is_contradictory() { return :dead_end }
+  if known.is_contradictory() { return :done(:dead_end) }
 
   doomed = known.block_doomed_facts()
   options = find_options(problem, branch, known, doomed)
-  if not options.world.has_goals() { return :dead_end }
+  if not options.world.has_goals() { return :done(:dead_end) }
 
-  // The branch ends if one of its assumptions will be spare, whatever else is assumed later.
-  var others = Sweep.new(World.new(problem, []), branch.assumed.reversed())
-  while others.leave_out_next() is some(assumption) {
-    if not could_be_needed(problem, assumption, others.world, options.world) { return :dead_end }
-    others.keep()
+  others = Sweep.new(World.new(problem, []), branch.assumed.reversed())
+  :checking(Check { known, options, others })
+}
+
+pub fn Assessment.after_step(take self) -> Assessment {
+  match take self {
+    :checking(check) => check.after_step()
+    :pricing(pricing) => after_pricing_step(pricing)
+    :planning(planning) => after_planning_step(planning)
+    :done(outlook) => :done(outlook)
+  }
+}
+
+fn Check.after_step(take self) -> Assessment {
+  if @others.leave_out_next() is some(assumption) {
+    if not could_be_needed(assumption, @others.world, @options.world) { return :done(:dead_end) }
+    @others.keep()
+    return :checking(self)
   }
 
-  if known.has_goals() { :complete } else { :open(estimate(problem, known, options)) }
+  if @known.has_goals() { :done(:complete) } else { :pricing(Pricing.new(@known, @options)) }
+}
+
+fn after_pricing_step(take pricing: Pricing) -> Assessment {
+  if pricing.step() { :pricing(pricing) } else { :planning(Planning.new(pricing)) }
+}
+
+fn after_planning_step(take planning: Planning) -> Assessment {
+  if planning.step() { :planning(planning) } else { :done(:open(planning.finish())) }
 }
 
 fn find_options(problem: Problem, branch: Branch, known: World, doomed: Set<FactId>) -> Options {
@@ -42,7 +70,8 @@ fn find_options(problem: Problem, branch: Branch, known: World, doomed: Set<Fact
 
 // An assumption can only be needed if a path of rules leads from it to a goal, and the other
 // assumptions give no fact on that path.
-fn could_be_needed(problem: Problem, assumption: FactId, others: World, possible: World) -> Bool {
+fn could_be_needed(assumption: FactId, others: World, possible: World) -> Bool {
+  problem = possible.problem
   var effects = Set.of([assumption]), next = 0
   while next < effects.size {
     fact = effects.key_at(next)

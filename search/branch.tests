@@ -12,7 +12,11 @@ fn outlook(text: Str, seen: Str, assumed: Str = "", rejected: Str = "") -> Outlo
     if rejected.char_list().has(letter) { branch.rejected.push(id) }
   }
 
-  assess(Frozen.of(pose(model, evidence, candidates)), branch)
+  var assessment = Assessment.start(Frozen.of(pose(model, evidence, candidates)), branch)
+  loop {
+    if assessment is :done(found) { return found }
+    assessment = assessment.after_step()
+  }
 }
 
 test "a branch is open until its assumptions explain everything" {

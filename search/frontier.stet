@@ -2,10 +2,18 @@
 //
 // It splits the most promising branch by assuming candidates or rejecting them. The parts have no
 // explanation in common, so none is found twice, however many derivations it has.
-import ./branch { Branch, assess }
+import ./branch { Assessment, Branch, Outlook }
 import ./problem { FactId, Problem }
 
-pub type Frontier { problem: Frozen<Problem>, decisions: List<Decision>, queue: Heap<Entry> }
+pub type Frontier {
+  problem: Frozen<Problem>,
+  decisions: List<Decision>,
+  queue: Heap<Entry>,
+  current: Work? = none,
+}
+
+// A branch that's being assessed. Unless it keeps its bound, the fallback is assessed next.
+data Work { entry: Entry, assessment: Assessment, fallback: Entry? }
 
 // Branches share their earlier decisions, so each is stored as the position of its last one.
 data Decision { candidate: FactId, is_assumed: Bool, previous: Size? }
@@ -26,13 +34,19 @@ pub fn Frontier.new(take problem: Problem) -> Frontier {
   Frontier { problem: Frozen.of(problem), decisions: [], queue: Heap.of([root], comes_first) }
 }
 
-pub fn Frontier.is_exhausted(self) -> Bool { @queue.is_empty() }
+pub fn Frontier.is_exhausted(self) -> Bool { @current is none and @queue.is_empty() }
 
-// Takes up the most promising branch. If that's complete, this returns its candidates, in order.
+// Carries on assessing a branch, or else takes up the most promising one. If that's complete, this
+// returns its candidates, in order.
 pub fn Frontier.step(edit self) -> List<FactId>? {
+  if @current.take() is some(work) {
+    @carry_on(work)
+    return none
+  }
+
   entry = try @queue.pop(comes_first)
   match entry.status {
-    :unassessed => _ = @assess_and_queue(entry)
+    :unassessed => @begin(entry, fallback: none)
     :open(candidates) => @split(entry, candidates)
     :complete => return @branch_at(entry.last_decision).assumed.sorted()
   }
@@ -48,8 +62,8 @@ fn Frontier.split(edit self, entry: Entry, candidates: [FactId]) {
     assuming = @decide(assuming, candidate, is_assumed: true)
 
     // The search dives into the part that assumes them all, or failing that, the one beside it.
-    if at == candidates.size - 1 and @assess_and_queue(assuming) != entry.bound {
-      _ = @assess_and_queue(rejecting)
+    if at == candidates.size - 1 {
+      @begin(assuming, fallback: rejecting)
     } else {
       @queue.push(rejecting, comes_first)
     }
@@ -65,11 +79,33 @@ fn Frontier.decide(edit self, parent: Entry, candidate: FactId, is_assumed: Bool
   }
 }
 
+fn Frontier.begin(edit self, entry: Entry, fallback: Entry?) {
+  assessment = Assessment.start(@problem, @branch_at(entry.last_decision))
+  @current = Work { entry, assessment, fallback }
+}
+
+fn Frontier.carry_on(edit self, take work: Work) {
+  Work { entry, assessment: before, fallback } = take work
+  assessment = before.after_step()
+  :done(outlook) = assessment else {
+    @current = Work { entry, assessment, fallback }
+    return
+  }
+
+  new_bound = @queue_assessed(entry, outlook)
+  if fallback is some(other) {
+    if new_bound == entry.bound {
+      @queue.push(other, comes_first)
+    } else {
+      @begin(other, fallback: none)
+    }
+  }
+}
+
 // Returns the branch's new bound, or none if it's a dead end and has been dropped.
-fn Frontier.assess_and_queue(edit self, entry: Entry) -> i128? {
-  branch = @branch_at(entry.last_decision)
-  spent = @problem.cost_of(branch.assumed)
-  assessed = match assess(@problem, branch) {
+fn Frontier.queue_assessed(edit self, entry: Entry, outlook: Outlook) -> i128? {
+  spent = @problem.cost_of(@branch_at(entry.last_decision).assumed)
+  assessed = match outlook {
     :dead_end => return none
     :complete => Entry { ..entry, bound: spent, status: :complete }
     :open(estimate) => Entry {

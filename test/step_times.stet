@@ -1,0 +1,84 @@
+// Checks that no step of a search takes much longer than a pass over the model, so that a caller
+// of `next_within` can keep a deadline. Each model needs thousands of passes for one explanation.
+import abduce { Model }
+import unix { Process }
+
+data SlowStep { name: Text }
+data WrongAnswer { name: Text }
+
+const max_passes = 10
+
+fn names(prefix: Str, count: Size) -> List<Text> { List.filled_by(count, n => "{prefix} {n}") }
+
+// One rule has all the parts as premises.
+fn wide_rule(width: Size, cost: Int) -> Model<Text> {
+  var model = Model<Text>.new()
+  for part in names("part", width) { model.may_assume(part, cost) }
+  model.add_rule(names("part", width), "link 0")
+  model
+}
+
+// A chain of rules leads on from there, and the symptoms all hang from its end.
+fn long_chain(parts: Size, length: Size, symptoms: Size) -> Model<Text> {
+  var model = wide_rule(parts, cost: 1)
+  for at in 0..length { model.add_rule(["link {at}"], "link {at + 1}") }
+  for symptom in names("symptom", symptoms) { model.add_rule(["link {length}"], symptom) }
+
+  model
+}
+
+// Each symptom has a cause of its own.
+fn separate_causes(count: Size) -> Model<Text> {
+  var model = Model<Text>.new()
+  for n in 0..count {
+    model.may_assume("cause {n}", 1)
+    model.add_rule(["cause {n}"], "symptom {n}")
+  }
+
+  model
+}
+
+// This is processor time, so a busy machine doesn't add to it.
+fn cpu_micros() -> Int { Process.read_clock(:thread) / 1000 }
+
+// Finds the first explanation, and returns the time of the longest step in passes over the model.
+// A pass is the time that it takes to start the search, so a slow machine gives the same count.
+fn longest_step(name: Str, model: Model<Text>, seen: [Text], assumption_count: Size) -> Int {
+  start = cpu_micros()
+  var search = abduce.explain(model, seen), longest = 0
+  pass = cpu_micros() - start
+  loop {
+    before = cpu_micros()
+    progress = search.next_within(1)
+    longest = max(longest, cpu_micros() - before)
+    match progress {
+      :paused => continue
+      :found(found) if found.assumptions.size == assumption_count => break
+      else => fail WrongAnswer { name }
+    }
+  }
+
+  Console.print("{name}: {pass} us to start, and {longest} us for the longest step")
+  longest / pass
+}
+
+// A stray delay is unlikely to strike three times, but a step that's too long always is.
+fn check(name: Str, model: Model<Text>, seen: [Text], assumption_count: Size) {
+  for _ in 0..3 {
+    if longest_step(name, model, seen, assumption_count) <= max_passes { return }
+  }
+
+  fail SlowStep { name }
+}
+
+fn main() {
+  check("free premises", wide_rule(8000, cost: 0), ["link 0"], assumption_count: 8000)
+  check("many causes, far away", long_chain(2000, 4000, 1), ["symptom 0"], assumption_count: 2000)
+  check(
+    "many symptoms, far away",
+    long_chain(1, 4000, 4000),
+    names("symptom", 4000),
+    assumption_count: 1,
+  )
+  check("separate causes", separate_causes(3000), names("symptom", 3000), assumption_count: 3000)
+}
