@@ -108,7 +108,7 @@ pub spec fn are_needed<Fact: Key + Copy + Owned>(
   }
 }
 
-spec fn derives_all<Fact: Key + Copy + Owned>(
+pub spec fn derives_all<Fact: Key + Copy + Owned>(
   model: Model<Fact>,
   assumptions: [Fact],
   facts: [Fact],
@@ -116,6 +116,6 @@ spec fn derives_all<Fact: Key + Copy + Owned>(
   every fact in facts { follows(model.rules.list, assumptions, fact) }
 }
 
-spec fn price<Fact: Key + Copy + Owned>(model: Model<Fact>, assumptions: [Fact]) -> Int {
+pub spec fn price<Fact: Key + Copy + Owned>(model: Model<Fact>, assumptions: [Fact]) -> Int {
   assumptions.sum(fact => model.costs.get(fact) else 0)
 }

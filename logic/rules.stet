@@ -18,6 +18,8 @@ pub type RuleSet<Fact: Key + Copy + Owned> {
     every premise in rule.premises { is_filed(@by_premise, premise, number) }
   }
 
+  claim every number, rule in @list { is_filed(@by_conclusion, rule.conclusion, number) }
+
 // The facts and the rules that lie behind some goals. The facts begin with the goals, in order.
 pub data Ancestry<Fact: Key + Copy + Owned> { facts: Set<Fact>, rule_numbers: List<Size> }
 
@@ -59,13 +61,37 @@ fn file_under<Fact: Key + Copy + Owned>(
 // Walks backward from the goals, through the rules that are usable.
 pub fn RuleSet.trace_back(
   self,
-  goals: [Fact],
+  goals: Set<Fact>,
   is_usable: fn(Rule<Fact>) -> Bool,
 ) -> Ancestry<Fact> {
-  var facts = Set.of(goals), rule_numbers = List<Size>(), next = 0
+  claim every goal in goals { result.facts.has(goal) }
+  claim goals.keys().is_prefix_of(result.facts.keys())
+  claim every number, rule in @list {
+    if result.facts.has(rule.conclusion) and is_usable(rule) {
+      is_traced(result.facts, result.rule_numbers, number, rule)
+    }
+  }
+
+  var facts = copy goals, rule_numbers = List<Size>(), next = 0
   while next < facts.size {
+    invariant goals.keys().is_prefix_of(facts.keys())
+    invariant every number, rule in @list {
+      if facts.keys()[..next].has(rule.conclusion) and is_usable(rule) {
+        is_traced(facts, rule_numbers, number, rule)
+      }
+    }
+
+    spec facts_before = facts.keys()
+    spec numbers_before = rule_numbers
     if @by_conclusion.get(facts.key_at(next)) is some(numbers) {
-      for number in numbers {
+      for at, number in numbers {
+        invariant facts_before.is_prefix_of(facts.keys()), numbers_before.is_prefix_of(rule_numbers)
+        invariant every done in numbers[..at] {
+          if @list.get(done) is some(rule) and is_usable(rule) {
+            is_traced(facts, rule_numbers, done, rule)
+          }
+        }
+
         if not is_usable(@list[number]) { continue }
         facts.extend(@list[number].premises)
         rule_numbers.push(number)
@@ -160,7 +186,7 @@ fn RuleSet.chain(self, assumed: [Fact]) -> Chain<Fact> {
     }
   }
 
-  prove is_possible(@list, assumed, facts)
+  prove is_possible(@list, assumed, SpecSet.of(facts.keys()))
   Chain { facts, applied }
 }
 
@@ -187,17 +213,21 @@ pub spec fn follows<Fact: Key + Copy + Owned>(
   assumed: [Fact],
   fact: Fact,
 ) -> Bool {
-  every world: Set<Fact> {
+  opaque
+
+  every world: SpecSet<Fact> {
     if is_possible(rules, assumed, world) { world.has(fact) }
   }
 }
 
-spec fn is_possible<Fact: Key + Copy + Owned>(
+pub spec fn is_possible<Fact: Key + Copy + Owned>(
   rules: [Rule<Fact>],
   assumed: [Fact],
-  world: Set<Fact>,
+  world: SpecSet<Fact>,
 ) -> Bool {
-  (every fact in assumed { world.has(fact) }) and every rule in rules { obeys(world, rule) }
+  (every fact in assumed { world.has(fact) }) and every rule in rules {
+    world.has(rule.conclusion) or any premise in rule.premises { not world.has(premise) }
+  }
 }
 
 spec fn obeys<Fact: Key + Copy + Owned>(world: Set<Fact>, rule: Rule<Fact>) -> Bool {
@@ -240,6 +270,15 @@ spec fn RuleSet.apply_in_order(self, assumed: [Fact], applied: [Size]) -> Bool {
     number < @list.size
       and every premise in @list[number].premises { @is_reached(assumed, applied, at, premise) }
   }
+}
+
+spec fn is_traced<Fact: Key + Copy + Owned>(
+  facts: Set<Fact>,
+  rule_numbers: [Size],
+  number: Size,
+  rule: Rule<Fact>,
+) -> Bool {
+  rule_numbers.has(number) and every premise in rule.premises { facts.has(premise) }
 }
 
 spec fn is_filed<Fact: Key + Copy + Owned>(

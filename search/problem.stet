@@ -1,7 +1,11 @@
 // The part of a model that bears on some evidence, with numbers in place of the user's facts. The
 // search works on this, so its steps take no longer in a model that has many other rules.
+part proofs/problem
+
+import ../logic/explanation { derives_all, explains }
+import ../logic/laws { by_induction, fires, follows_by_rules, follows_from_more }
 import ../logic/model { Cost, Evidence, Model, rules_of }
-import ../logic/rules { Rule }
+import ../logic/rules { Rule, follows }
 
 pub type FactId = Size
 
@@ -17,6 +21,25 @@ pub type Problem {
   pub readonly by_premise: List<List<Size>>,
   pub readonly by_conclusion: List<List<Size>>,
 }
+  claim every number, rule in @rules {
+    @by_conclusion.get(rule.conclusion) is some(numbers) and numbers.has(number)
+  }
+
+  claim every fact, numbers in @by_conclusion {
+    every number in numbers { number < @rules.size and @rules[number].conclusion == fact }
+  }
+
+  claim every rule in @rules {
+    every premise in rule.premises { premise < @by_premise.size }
+  }
+
+  claim every numbers in @by_premise {
+    every number in numbers { number < @rules.size }
+  }
+
+  claim every fact, numbers in @by_premise {
+    every number, rule in @rules { numbers.count_of(number) == rule.premises.count_of(fact) }
+  }
 
 pub fn Problem.fact_count(self) -> Size { @by_premise.size }
 
@@ -26,9 +49,27 @@ pub fn Problem.cost_of(self, candidates: [FactId]) -> i128 {
 
 // Returns the candidates, in the order in which the model first allowed them.
 pub fn find_candidates<Fact: Key + Copy + Owned>(model: Model<Fact>, seen: [Fact]) -> List<Fact> {
-  behind = rules_of(model).trace_back(seen, _ => true).facts
+  claim are_candidates(result, model, seen)
+
+  behind = rules_of(model).trace_back(Set.of(seen), _ => true).facts
   positions = behind.filter_map(fact => model.costs.position(fact)).sorted()
-  positions.map(position => model.costs.key_at(position))
+  candidates: List<Fact> = positions.map(position => model.costs.key_at(position))
+  prove positions.all_distinct(position => position)
+  prove every fact in behind {
+    if model.costs.has(fact) { candidates.has(fact) }
+  }
+
+  prove every evidence: Evidence<Fact> {
+    every assumptions: List<Fact> {
+      if evidence.seen == seen and explains(model, evidence, assumptions) {
+        every fact in assumptions { behind.has(fact) }
+      }
+    }
+  } by {
+    lies_behind(model, evidence, assumptions, behind)
+  }
+
+  candidates
 }
 
 pub fn pose<Fact: Key + Copy + Owned>(
@@ -36,6 +77,16 @@ pub fn pose<Fact: Key + Copy + Owned>(
   evidence: Evidence<Fact>,
   candidates: [Fact],
 ) -> Problem {
+  claim result.costs.size == candidates.size
+  claim every id, fact in candidates { model.costs.get(fact) == result.costs[id] }
+
+  // Cutting the model down loses no explanation.
+  claim every assumptions: List<Fact> {
+    if are_candidates(candidates, model, evidence.seen) and explains(model, evidence, assumptions) {
+      result.is_solved_by(ids_among(candidates, assumptions))
+    }
+  }
+
   rules = rules_of(model)
 
   // A rule or a conflict can be left out if even all the candidates together don't bring it about.
@@ -43,10 +94,11 @@ pub fn pose<Fact: Key + Copy + Owned>(
   conflicts = (evidence.ruled_out.map(fact => List.filled(1, fact)) + model.forbidden).filter(
     facts => facts.all(fact => reachable.has(fact))
   )
-  relevant = rules.trace_back(
-    candidates + evidence.seen + conflicts.flat_map(facts => facts),
-    rule => rule.premises.all(fact => reachable.has(fact)),
-  )
+
+  var roots = Set.of(candidates)
+  prove if candidates.all_distinct(fact => fact) { roots.keys() == candidates }
+  roots.extend(evidence.seen + conflicts.flat_map(facts => facts))
+  relevant = rules.trace_back(roots, rule => rule.premises.all(fact => reachable.has(fact)))
 
   costs = candidates.map(fact => model.costs[fact])
   contradiction = relevant.facts.size
@@ -60,7 +112,14 @@ pub fn pose<Fact: Key + Copy + Owned>(
     by_conclusion: List.filled(contradiction + 1, []),
   }
 
-  for number in relevant.rule_numbers {
+  spec names = relevant.facts.keys()
+  for at, number in relevant.rule_numbers {
+    invariant every own in problem.rules { is_from(names, own, rules.list, conflicts) }
+    invariant every done in relevant.rule_numbers[..at] {
+      rules.list.get(done) is some(given)
+        and any own in problem.rules { translates(names, own, given) }
+    }
+
     rule = rules.list[number]
     problem.add_rule(
       distinct_ids(relevant.facts, rule.premises),
@@ -68,20 +127,67 @@ pub fn pose<Fact: Key + Copy + Owned>(
     )
   }
 
+  spec translated = problem.rules
+  prove every number, rule in rules.list {
+    if names.has(rule.conclusion) and fires(rules.list, candidates, rule) {
+      relevant.rule_numbers.has(number)
+    }
+  }
+
+  prove has_rules_for(names, translated, rules.list, candidates)
   for facts in conflicts {
+    invariant every own in problem.rules { is_from(names, own, rules.list, conflicts) }
+    invariant translated.is_prefix_of(problem.rules)
+
     problem.add_rule(distinct_ids(relevant.facts, facts), contradiction)
+  }
+
+  prove names.all_distinct(fact => fact)
+  prove if candidates.all_distinct(fact => fact) { candidates.is_prefix_of(names) }
+  prove problem.costs.size == candidates.size, problem.contradiction == names.size
+  prove stands_for(names, problem.goals.keys(), evidence.seen)
+  prove every own in translated { problem.rules.has(own) }
+  prove has_rules_for(names, problem.rules, rules.list, candidates)
+  prove every facts in conflicts {
+    model.forbidden.has(facts) or (facts.size == 1 and evidence.ruled_out.has(facts[0]))
+  }
+
+  prove every assumptions: List<Fact> {
+    if are_candidates(candidates, model, evidence.seen) and explains(model, evidence, assumptions) {
+      problem.is_solved_by(ids_among(candidates, assumptions))
+    }
+  } by {
+    still_solves(problem, names, conflicts, model, evidence, candidates, assumptions)
   }
 
   problem
 }
 
 fn Problem.add_rule(edit self, take premises: List<FactId>, conclusion: FactId) {
-  for premise in premises { @by_premise[premise].push(@rules.size) }
+  claim @rules == old @rules + [Rule { premises, conclusion }]
+  claim @costs == old @costs, identical(@goals, old @goals), @contradiction == old @contradiction
+
+  file_under(edit @by_premise, premises, @rules.size)
   @by_conclusion[conclusion].push(@rules.size)
   @rules.push(Rule { premises, conclusion })
 }
 
+fn file_under(edit index: List<List<Size>>, facts: [FactId], number: Size) {
+  claim index.size == old index.size, every fact in facts { fact < index.size }
+  claim every fact, numbers in index {
+    every filed: Size {
+      numbers.count_of(filed)
+        == (old index)[fact].count_of(filed)
+          + if filed == number { facts.count_of(fact) } else { 0 }
+    }
+  }
+
+  for fact in facts { index[fact].push(number) }
+}
+
 fn distinct_ids<Fact: Key + Copy + Owned>(numbered: Set<Fact>, facts: [Fact]) -> List<FactId> {
+  claim stands_for(numbered.keys(), result, facts)
+
   var ids = facts.map(fact => id_of(numbered, fact))
   ids.sort()
   ids.dedup()
@@ -89,5 +195,54 @@ fn distinct_ids<Fact: Key + Copy + Owned>(numbered: Set<Fact>, facts: [Fact]) ->
 }
 
 fn id_of<Fact: Key + Copy + Owned>(numbered: Set<Fact>, fact: Fact) -> FactId {
+  claim numbered.keys().get(result) == fact
+
   numbered.position(fact) else panic("tracing back finds every fact that the problem mentions")
+}
+
+// What an explanation is, in a problem's terms.
+pub spec fn Problem.is_solved_by(self, solution: [FactId]) -> Bool {
+  (every id in solution { id < @costs.size })
+    and @reaches_goals(solution)
+    and not follows(@rules, solution, @contradiction)
+    and every id in solution { not @reaches_goals(all_but(solution, id)) }
+}
+
+pub spec fn Problem.reaches_goals(self, assumed: [FactId]) -> Bool {
+  every goal in @goals { follows(@rules, assumed, goal) }
+}
+
+pub spec fn all_but(ids: [FactId], left_out: FactId) -> [FactId] {
+  opaque
+
+  claim every id: FactId { result.has(id) == (ids.has(id) and id != left_out) }
+
+  ids.filter(id => id != left_out)
+}
+
+// The list has every fact that an explanation could assume, and has none twice.
+pub spec fn are_candidates<Fact: Key + Copy + Owned>(
+  candidates: [Fact],
+  model: Model<Fact>,
+  seen: [Fact],
+) -> Bool {
+  candidates.all_distinct(fact => fact) and every evidence: Evidence<Fact> {
+    every assumptions: List<Fact> {
+      if evidence.seen == seen and explains(model, evidence, assumptions) {
+        every fact in assumptions { candidates.has(fact) }
+      }
+    }
+  }
+}
+
+pub spec fn ids_among<Fact: Key + Copy + Owned>(candidates: [Fact], facts: [Fact]) -> [FactId] {
+  opaque
+
+  require candidates.size <= Size.max_items()
+  claim result.size == facts.size
+  claim every at, fact in facts {
+    if candidates.has(fact) { candidates.get(result[at]) == fact }
+  }
+
+  facts.map(fact => FactId(candidates.find(fact) else 0))
 }

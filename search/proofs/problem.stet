@@ -1,0 +1,153 @@
+// Why each of a model's explanations is a solution of the problem that's posed from it. Throughout,
+// `names` has the user's fact for each id.
+part of problem
+
+// An assumption that isn't behind anything that was seen would be spare.
+proof fn lies_behind<Fact: Key + Copy + Owned>(
+  model: Model<Fact>,
+  evidence: Evidence<Fact>,
+  assumptions: [Fact],
+  behind: Set<Fact>,
+) {
+  require explains(model, evidence, assumptions)
+  require every fact in evidence.seen { behind.has(fact) }
+  require every rule in rules_of(model).list {
+    if behind.has(rule.conclusion) {
+      every premise in rule.premises { behind.has(premise) }
+    }
+  }
+
+  claim every at, fact in assumptions { behind.has(fact) } by {
+    rules = rules_of(model).list
+    others = assumptions.without(at)
+    follows_by_rules(rules, others)
+    by_induction(
+      rules,
+      assumptions,
+      effect => not behind.has(effect) or follows(rules, others, effect),
+    )
+  }
+}
+
+proof fn still_solves<Fact: Key + Copy + Owned>(
+  problem: Problem,
+  names: [Fact],
+  conflicts: [List<Fact>],
+  model: Model<Fact>,
+  evidence: Evidence<Fact>,
+  candidates: [Fact],
+  assumptions: [Fact],
+) {
+  spec rules = rules_of(model).list
+  spec ids = ids_among(candidates, assumptions)
+
+  require explains(model, evidence, assumptions)
+  require every fact in assumptions { candidates.has(fact) }
+  require every facts in conflicts {
+    model.forbidden.has(facts) or (facts.size == 1 and evidence.ruled_out.has(facts[0]))
+  }
+
+  require names.all_distinct(fact => fact), candidates.is_prefix_of(names)
+  require problem.costs.size == candidates.size, problem.contradiction == names.size
+  require stands_for(names, problem.goals.keys(), evidence.seen)
+  require every own in problem.rules { is_from(names, own, rules, conflicts) }
+  require has_rules_for(names, problem.rules, rules, candidates)
+
+  claim problem.is_solved_by(ids)
+
+  prove stands_for(names, ids, assumptions)
+  follows_from_more(rules, assumptions, candidates)
+  derives_no_less(names, problem.rules, rules, ids, assumptions)
+  derives_no_more(names, problem.rules, rules, conflicts, ids, assumptions)
+  prove every at, id in ids { not problem.reaches_goals(all_but(ids, id)) } by {
+    derives_no_more(
+      names,
+      problem.rules,
+      rules,
+      conflicts,
+      all_but(ids, id),
+      assumptions.without(at),
+    )
+    prove not derives_all(model, assumptions.without(at), evidence.seen)
+  }
+}
+
+proof fn derives_no_less<Fact: Key + Copy + Owned>(
+  names: [Fact],
+  own_rules: [Rule<FactId>],
+  rules: [Rule<Fact>],
+  ids: [FactId],
+  facts: [Fact],
+) {
+  require names.all_distinct(fact => fact), stands_for(names, ids, facts)
+  require has_rules_for(names, own_rules, rules, facts)
+  claim every id, fact in names {
+    if follows(rules, facts, fact) { follows(own_rules, ids, FactId(id)) }
+  }
+
+  follows_by_rules(own_rules, ids)
+  by_induction(rules, facts, fact => every id: FactId {
+    if names.get(id) == fact { follows(own_rules, ids, id) }
+  })
+}
+
+proof fn derives_no_more<Fact: Key + Copy + Owned>(
+  names: [Fact],
+  own_rules: [Rule<FactId>],
+  rules: [Rule<Fact>],
+  conflicts: [List<Fact>],
+  ids: [FactId],
+  facts: [Fact],
+) {
+  require every id in ids { id < names.size and facts.has(names[id]) }
+  require every own in own_rules { is_from(names, own, rules, conflicts) }
+  require every conflict in conflicts {
+    any fact in conflict { not follows(rules, facts, fact) }
+  }
+
+  claim every id: FactId {
+    if follows(own_rules, ids, id) { id < names.size and follows(rules, facts, names[id]) }
+  }
+
+  follows_by_rules(rules, facts)
+  by_induction(own_rules, ids, id => id < names.size and follows(rules, facts, names[id]))
+}
+
+spec fn stands_for<Fact: Key + Copy + Owned>(names: [Fact], ids: [FactId], facts: [Fact]) -> Bool {
+  (every id in ids { id < names.size and facts.has(names[id]) }) and every fact in facts {
+    any id in ids { names[id] == fact }
+  }
+}
+
+spec fn translates<Fact: Key + Copy + Owned>(
+  names: [Fact],
+  own: Rule<FactId>,
+  rule: Rule<Fact>,
+) -> Bool {
+  names.get(own.conclusion) == rule.conclusion and stands_for(names, own.premises, rule.premises)
+}
+
+// One of the problem's rules comes from a rule of the model, or else from a conflict.
+spec fn is_from<Fact: Key + Copy + Owned>(
+  names: [Fact],
+  own: Rule<FactId>,
+  rules: [Rule<Fact>],
+  conflicts: [List<Fact>],
+) -> Bool {
+  (any rule in rules { translates(names, own, rule) })
+    or any conflict in conflicts { stands_for(names, own.premises, conflict) }
+}
+
+// The problem has each rule that these assumptions fire, if it has a name for the conclusion.
+spec fn has_rules_for<Fact: Key + Copy + Owned>(
+  names: [Fact],
+  own_rules: [Rule<FactId>],
+  rules: [Rule<Fact>],
+  assumed: [Fact],
+) -> Bool {
+  every rule in rules {
+    if names.has(rule.conclusion) and fires(rules, assumed, rule) {
+      any own in own_rules { translates(names, own, rule) }
+    }
+  }
+}
