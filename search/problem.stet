@@ -26,7 +26,8 @@ pub type Problem {
   }
 
   claim every fact, numbers in @by_conclusion {
-    every number in numbers { number < @rules.size and @rules[number].conclusion == fact }
+    numbers.all_distinct(number => number)
+      and every number in numbers { number < @rules.size and @rules[number].conclusion == fact }
   }
 
   claim every rule in @rules {

@@ -1,0 +1,146 @@
+// How a world's fields agree with each other, and why it has only what follows.
+part of world
+
+pub proof fn has_only_what_follows(world: World, assumed: [FactId]) {
+  require world.assumes_only(assumed)
+  claim world.follows_from(assumed)
+
+  start_of_trail_follows(world, assumed, world.trail.size)
+}
+
+proof fn start_of_trail_follows(world: World, assumed: [FactId], mark: Size) {
+  require world.assumes_only(assumed)
+  claim every fact: FactId {
+    if is_before(world.origins, fact, mark) { follows(world.problem.rules, assumed, fact) }
+  }
+
+  if mark > 0 {
+    start_of_trail_follows(world, assumed, mark - 1)
+    follows_by_rules(world.problem.rules, assumed)
+  }
+}
+
+proof fn dooms_last_premise(world: World, number: Size) {
+  require number < world.missing.size, world.missing[number] == 1, world.blocked.is_empty()
+  require world.dooms(world.problem.rules[number].conclusion)
+
+  claim every at, premise in world.problem.rules[number].premises {
+    if not world.holds(premise) { world.dooms(premise) }
+  } by {
+    rule = world.problem.rules[number]
+    prove rule.premises.without(at).count(other => not world.trail.has(other)) == 0
+    prove every other in rule.premises { other == premise or world.holds(other) }
+    prove every assumed: List<FactId> {
+      if world.follows_from(assumed) and follows(world.problem.rules, assumed, premise) {
+        follows(world.problem.rules, assumed, rule.conclusion)
+      }
+    } by {
+      follows_by_rules(world.problem.rules, assumed)
+    }
+  }
+}
+
+// The index lists a rule under a fact once for each premise that the fact meets.
+proof fn one_more_fact(problem: Problem, known: [FactId], fact: FactId) {
+  require fact < problem.by_premise.size, not known.has(fact)
+  claim every number, rule in problem.rules {
+    lacking(rule, known)
+      == lacking(rule, known + [fact]) + problem.by_premise[fact].count_of(number)
+  } by {
+    meets_premises(rule.premises, known, fact)
+  }
+}
+
+proof fn meets_premises(premises: [FactId], known: [FactId], fact: FactId) {
+  require not known.has(fact)
+  claim premises.count(premise => not known.has(premise))
+    == premises.count(premise => not (known + [fact]).has(premise)) + premises.count_of(fact)
+}
+
+spec fn origin_in(origins: [Origin?], fact: FactId) -> Origin? {
+  if fact < origins.size { origins[fact] } else { none }
+}
+
+spec fn is_before(origins: [Origin?], fact: FactId, mark: Int) -> Bool {
+  origin_in(origins, fact) is some(origin) and origin.position < mark
+}
+
+spec fn is_trail(trail: [FactId], origins: [Origin?]) -> Bool {
+  (every at, fact in trail {
+    origin_in(origins, fact) is some(origin) and origin.position == at
+  })
+    and every fact, entry in origins {
+      if entry is some(origin) {
+        origin.position < trail.size and trail[origin.position] == fact
+      }
+    }
+}
+
+// A fact that's derived comes after the premises of its rule.
+spec fn justifies(
+  reason: Reason,
+  fact: Int,
+  position: Int,
+  origins: [Origin?],
+  rules: [Rule<FactId>],
+) -> Bool {
+  if reason is :rule(number) {
+    number < rules.size
+      and rules[number].conclusion == fact
+      and every premise in rules[number].premises { is_before(origins, premise, position) }
+  }
+}
+
+spec fn are_justified(origins: [Origin?], rules: [Rule<FactId>]) -> Bool {
+  every fact, entry in origins {
+    if entry is some(origin) {
+      justifies(origin.reason, fact, origin.position, origins, rules)
+    }
+  }
+}
+
+spec fn lacking(rule: Rule<FactId>, known: [FactId]) -> Int {
+  rule.premises.count(premise => not known.has(premise))
+}
+
+spec fn are_counted(
+  missing: [Size],
+  rules: [Rule<FactId>],
+  known: [FactId],
+  blocked: SpecSet<FactId>,
+) -> Bool {
+  missing.size == rules.size and every number, rule in rules {
+    missing[number] == lacking(rule, known) + Int(blocked.has(rule.conclusion))
+  }
+}
+
+// The earlier facts are as they were, and this one holds. Any other that's new was derived.
+spec fn extends(
+  origins: [Origin?],
+  earlier: [Origin?],
+  mark: Int,
+  added: FactId,
+  reason: Reason,
+) -> Bool {
+  origins.size == earlier.size
+    and origin_in(origins, added) is not none
+    and every fact, entry in origins {
+      entry == earlier[fact]
+        or (earlier[fact] is none
+          and entry is some(origin)
+          and origin.position >= mark
+          and (origin.reason is :rule(_) or (fact == added and reason is :assumed)))
+    }
+}
+
+// Each rule whose count has fallen to 0 has been applied.
+spec fn have_fired(
+  missing: [Size],
+  earlier: [Size],
+  origins: [Origin?],
+  rules: [Rule<FactId>],
+) -> Bool {
+  missing.size == rules.size and earlier.size == rules.size and every number, rule in rules {
+    missing[number] > 0 or earlier[number] == 0 or origin_in(origins, rule.conclusion) is not none
+  }
+}
