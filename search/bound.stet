@@ -5,20 +5,24 @@
 // amount is taken off the price of each, so that a cause that's shared is never charged for twice.
 // Those that are now free are assumed, and this repeats until every goal holds. It's a form of the
 // landmark-cut heuristic that planners use.
+part proofs/bound
+
+import ../logic/laws { by_induction, fires }
 import ../logic/model { Cost }
+import ../logic/rules { Rule }
 import ./problem { FactId }
 import ./sweep { Sweep }
 import ./world { World }
 
-// `split_on` has the candidates to try assuming next, and is never empty.
-pub data Estimate { extra_cost: i128, split_on: List<FactId> }
+// `split_on` has the candidates to try assuming next.
+pub data Estimate { extra_cost: i128, split_on: List<FactId> } where not split_on.is_empty()
 
 // What a branch could still do. `world` has every available candidate assumed, cheapest first.
-pub data Options { is_available: List<Bool>, world: World }
+pub data Options { is_available: List<Bool>, world: World, assumed: ProofOnly<List<FactId>> }
 
 // Raises the bound, one landmark at a time.
 pub type Pricing {
-  options: Options,
+  pub readonly options: Options,
   // What the branch knows, up to `mark` in the trail, and then what the free candidates add.
   world: World,
   mark: Size,
@@ -31,12 +35,25 @@ pub type Pricing {
   // For each candidate that became free, the size of the landmark in which it did.
   rivals: Map<FactId, Size> = Map(),
 }
+  claim @options.cover(@world, @mark)
+  claim @options.have_paid(@unpaid, @extra_cost)
+  claim every goal in @unranked { @world.problem.goals.has(goal) }
+  claim every entry in @ranked.items() { @world.problem.goals.has(entry.1) }
 
 // Drops the spare ones, one at a time, from the candidates that the bound made use of.
-pub type Planning { extra_cost: i128, mark: Size, sweep: Sweep }
+pub type Planning {
+  extra_cost: i128,
+  mark: Size,
+  sweep: Sweep,
+  pub readonly options: ProofOnly<Options>,
+}
+  claim @options.bear_out(@extra_cost, @sweep.candidates)
 
 // `known` has to lack a goal, and the options have to reach them all.
 pub fn Pricing.new(take known: World, take options: Options) -> Pricing {
+  proved require options.cover(known, known.trail.size)
+  claim identical(result.options, options)
+
   Pricing {
     options,
     mark: known.trail.size,
@@ -48,6 +65,8 @@ pub fn Pricing.new(take known: World, take options: Options) -> Pricing {
 
 // Finds one more landmark, or returns false if every goal now holds.
 pub fn Pricing.step(edit self) -> Bool {
+  claim identical(@options, old @options)
+
   if @unranked.pop() is some(goal) {
     @ranked.push((find_landmark(goal, @world, @options).size, goal), is_narrower)
     return true
@@ -68,20 +87,31 @@ pub fn Pricing.step(edit self) -> Bool {
 fn is_narrower(a: (Size, FactId), b: (Size, FactId)) -> Bool { a < b }
 
 fn Pricing.pay_toward(edit self, goal: FactId) {
+  proved require @world.problem.goals.has(goal), not @world.holds(goal)
+  claim identical(@options, old @options)
+
   landmark = find_landmark(goal, @world, @options)
   payment = landmark.map(candidate => @unpaid[candidate]).min()
     else panic("a goal that can be reached has a candidate behind it")
-  @extra_cost += payment
-  for candidate in landmark {
+  for at, candidate in landmark {
+    invariant @options.cover(@world, @mark)
+    invariant is_charged(@unpaid, old @unpaid, landmark[..at], payment)
+
     @unpaid[candidate] -= payment
     if @unpaid[candidate] > 0 { continue }
     @world.assume(candidate)
     @rivals[candidate] = landmark.size
   }
+
+  proof payment_counts(@options, @unpaid, old @unpaid, landmark, payment, @extra_cost)
+  @extra_cost += payment
 }
 
 // The pricing has to have finished.
 pub fn Planning.new(take pricing: Pricing) -> Planning {
+  claim identical(result.options, pricing.options)
+
+  options: ProofOnly<Options> = proof_only(pricing.options)
   Pricing { world: priced, mark, extra_cost, rivals, .. } = take pricing
   var world = priced
 
@@ -91,18 +121,22 @@ pub fn Planning.new(take pricing: Pricing) -> Planning {
   )
 
   world.undo_to(mark)
-  Planning { extra_cost, mark, sweep: Sweep.new(world, used) }
+  Planning { extra_cost, mark, sweep: Sweep.new(world, used), options }
 }
 
 // Keeps or drops one more candidate, or returns false if none is left.
 pub fn Planning.step(edit self) -> Bool {
+  claim identical(@options, old @options)
+
   if @sweep.leave_out_next() is none { return false }
   if not @sweep.world.has_goals() { @sweep.keep() }
   true
 }
 
 pub fn Planning.finish(take self) -> Estimate {
-  Planning { extra_cost, mark, sweep } = take self
+  claim @options.bear_out(result.extra_cost, result.split_on)
+
+  Planning { extra_cost, mark, sweep, .. } = take self
   plan = sweep.kept.reversed()
   var world = sweep.into_world()
   world.undo_to(mark)
@@ -120,6 +154,8 @@ pub fn Planning.finish(take self) -> Estimate {
 // The bound overlooks conflicts among the candidates that it uses. Such a conflict is best settled
 // now, or it would be met again after every combination of the other decisions.
 fn first_to_clash(edit world: World, candidates: [FactId]) -> FactId? {
+  claim if result is some(candidate) { candidates.has(candidate) }
+
   for candidate in candidates {
     world.assume(candidate)
     if world.is_contradictory() { return candidate }
@@ -131,13 +167,32 @@ fn first_to_clash(edit world: World, candidates: [FactId]) -> FactId? {
 // A rule needs all of its premises, so it's enough to follow one that's missing. This follows the
 // one that came last to the options' world, since that needs the most expensive assumption.
 fn find_landmark(goal: FactId, world: World, options: Options) -> List<FactId> {
+  proved require options.cover(world, world.trail.size)
+  claim if world.problem.goals.has(goal) and not world.holds(goal) { options.is_landmark(result) }
+
   problem = world.problem
   var wanted = Set.of([goal]), landmark = List<FactId>(), next = 0
   while next < wanted.size {
+    invariant wanted.has(goal), world.holds(goal) or every fact in wanted { not world.holds(fact) }
+    invariant every id: FactId {
+      landmark.has(id) == (wanted.keys()[..next].has(id) and options.offer(id))
+    }
+
+    invariant every rule in problem.rules {
+      if wanted.keys()[..next].has(rule.conclusion) { options.is_cut(rule, wanted) }
+    }
+
+    spec earlier = wanted
     fact = wanted.key_at(next)
     next += 1
     if options.is_available.get(fact) == true { landmark.push(fact) }
-    for number in problem.by_conclusion[fact] {
+    for at, number in problem.by_conclusion[fact] {
+      invariant earlier.keys().is_prefix_of(wanted.keys())
+      invariant world.holds(goal) or every other in wanted { not world.holds(other) }
+      invariant every done in problem.by_conclusion[fact][..at] {
+        options.is_cut(problem.rules[done], wanted)
+      }
+
       if not options.world.rule_applies(number) { continue }
       hardest = problem.rules[number].premises.max_by(
         premise => (not world.has(premise), options.world.position(premise))
@@ -146,5 +201,47 @@ fn find_landmark(goal: FactId, world: World, options: Options) -> List<FactId> {
     }
   }
 
+  proof if problem.goals.has(goal) and not world.holds(goal) {
+    cut_is_landmark(options, goal, wanted, landmark)
+  }
+
   landmark
+}
+
+pub spec fn Options.offer(self, id: FactId) -> Bool { @is_available.get(id) == true }
+
+// The solution reaches the goals with only the candidates and the rules that the options have.
+pub spec fn Options.admit(self, solution: [FactId]) -> Bool {
+  opaque
+
+  @world.problem.reaches_goals(solution)
+    and (every id in solution { @offer(id) or @assumed.has(id) })
+    and every rule in @world.problem.rules {
+      if fires(@world.problem.rules, solution, rule) { @world.enables(rule) }
+    }
+}
+
+// What a solution spends on the candidates that are still on offer.
+pub spec fn Options.extra_price(self, solution: [FactId]) -> Int {
+  solution.sum(id => if @offer(id) { @world.problem.price(id) } else { 0 })
+}
+
+// The bound isn't too high for any solution, and the candidates to split on are on offer.
+pub spec fn Options.bear_out(self, extra_cost: Int, split_on: [FactId]) -> Bool {
+  split_on.all_distinct(id => id)
+    and (every id in split_on { @offer(id) })
+    and every solution: List<FactId> {
+      if @admit(solution) { extra_cost <= @extra_price(solution) }
+    }
+}
+
+// The world has the branch's assumptions, and from `mark` on, only candidates that are on offer.
+pub spec fn Options.cover(self, world: World, mark: Size) -> Bool {
+  identical(world.problem, @world.problem)
+    and identical(world.blocked, @world.blocked)
+    and world.is_closed()
+    and (every id in @assumed { world.holds(id) })
+    and every id: FactId {
+      if world.assumed_at(id) is some(position) and position >= mark { @offer(id) }
+    }
 }

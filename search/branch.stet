@@ -65,7 +65,7 @@ fn find_options(problem: Problem, branch: Branch, known: World, doomed: Set<Fact
     if is_available[candidate] { world.assume(candidate) }
   }
 
-  Options { is_available, world }
+  Options { is_available, world, assumed: proof_only(branch.assumed) }
 }
 
 // An assumption can only be needed if a path of rules leads from it to a goal, and the other

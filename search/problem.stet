@@ -45,6 +45,8 @@ pub type Problem {
 pub fn Problem.fact_count(self) -> Size { @by_premise.size }
 
 pub fn Problem.cost_of(self, candidates: [FactId]) -> i128 {
+  claim result == @total_price(candidates)
+
   candidates.sum(id => i128(@costs[id]))
 }
 
@@ -200,6 +202,9 @@ fn id_of<Fact: Key + Copy + Owned>(numbered: Set<Fact>, fact: Fact) -> FactId {
 
   numbered.position(fact) else panic("tracing back finds every fact that the problem mentions")
 }
+
+pub spec fn Problem.price(self, id: FactId) -> Int { @costs.get(id) else 0 }
+pub spec fn Problem.total_price(self, ids: [FactId]) -> Int { ids.sum(id => @price(id)) }
 
 // What an explanation is, in a problem's terms.
 pub spec fn Problem.is_solved_by(self, solution: [FactId]) -> Bool {
