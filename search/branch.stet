@@ -1,8 +1,12 @@
 // Sizes up one branch of the search.
+part proofs/branch
+
+import ../logic/laws { by_induction, fires, follows_by_rules, follows_from_more }
+import ../logic/rules { Rule, follows }
 import ./bound { Estimate, Options, Planning, Pricing }
-import ./problem { FactId, Problem }
+import ./problem { FactId, Problem, all_but }
 import ./sweep { Sweep }
-import ./world { World }
+import ./world { World, has_only_what_follows }
 
 // Stands for the explanations that have all of the assumed candidates and none of the rejected.
 pub data Branch { assumed: List<FactId> = [], rejected: List<FactId> = [] }
@@ -10,78 +14,190 @@ pub data Branch { assumed: List<FactId> = [], rejected: List<FactId> = [] }
 // A branch is complete if its assumed candidates are an explanation, which is then its only one.
 pub type Outlook = dead_end | complete | open(Estimate)
 
-// An assessment goes through these stages in steps, each of which makes only a few passes over the
-// problem, so that a search can pause partway through.
-pub type Assessment = checking(Check) | pricing(Pricing) | planning(Planning) | done(Outlook)
+// It goes in steps that each make only a few passes over the problem, so that a search can pause
+// partway through.
+pub type Assessment {
+  pub readonly problem: ProofOnly<Problem>,
+  pub readonly branch: Branch,
+  stage: Stage,
+}
+  claim @stage.is_about(@problem, @branch)
+
+type Stage = checking(Check) | pricing(Pricing) | planning(Planning) | done(Outlook)
 
 // Looks for an assumption that will be spare, whatever else is assumed later.
-pub type Check { known: World, options: Options, others: Sweep }
+data Check { known: World, options: Options, others: Sweep }
 
-pub fn Assessment.start(problem: Frozen<Problem>, branch: Branch) -> Assessment {
+pub fn Assessment.start(problem: Frozen<Problem>, take branch: Branch) -> Assessment {
+  proved require branch.assumed.all_distinct(id => id)
+  claim identical(result.problem, problem.value), result.branch == branch
+
+  stage = first_stage(problem, branch)
+  Assessment { problem: proof_only(problem.value), branch, stage }
+}
+
+// Takes one step, and returns the outlook if that's now known.
+pub fn Assessment.step(edit self) -> Outlook? {
+  claim identical(@problem, old @problem), @branch == old @branch
+  claim if result is some(outlook) { outlook.is_true_of(@problem, @branch) }
+
+  @stage = match take replace(edit @stage, :done(:dead_end)) {
+    :checking(check) => after_checking_step(check, @branch)
+    :pricing(pricing) => after_pricing_step(pricing, @branch)
+    :planning(planning) => after_planning_step(planning, @branch)
+    :done(outlook) => :done(outlook)
+  }
+
+  if @stage is :done(outlook) { outlook } else { none }
+}
+
+fn first_stage(problem: Frozen<Problem>, branch: Branch) -> Stage {
+  proved require branch.assumed.all_distinct(id => id)
+  claim result.is_about(problem.value, branch)
+
   var known = World.new(problem, branch.assumed)
+  proof is_common_ground(known, branch)
   if known.is_contradictory() { return :done(:dead_end) }
 
   doomed = known.block_doomed_facts()
-  options = find_options(problem, branch, known, doomed)
+  options = find_options(branch, known, doomed)
   if not options.world.has_goals() { return :done(:dead_end) }
 
   others = Sweep.new(World.new(problem, []), branch.assumed.reversed())
   :checking(Check { known, options, others })
 }
 
-pub fn Assessment.after_step(take self) -> Assessment {
-  match take self {
-    :checking(check) => check.after_step()
-    :pricing(pricing) => after_pricing_step(pricing)
-    :planning(planning) => after_planning_step(planning)
-    :done(outlook) => :done(outlook)
-  }
-}
+fn after_checking_step(take check: Check, branch: Branch) -> Stage {
+  proved require check.is_about(check.known.problem.value, branch)
+  claim result.is_about(check.known.problem.value, branch)
 
-fn Check.after_step(take self) -> Assessment {
-  if @others.leave_out_next() is some(assumption) {
-    if not could_be_needed(assumption, @others.world, @options.world) { return :done(:dead_end) }
-    @others.keep()
-    return :checking(self)
+  if check.others.leave_out_next() is some(assumption) {
+    if not could_be_needed(assumption, check.others.world, check.options) {
+      proof spare_ends_branch(assumption, check.others.world, check.options, branch)
+      return :done(:dead_end)
+    }
+
+    check.others.keep()
+    return :checking(check)
   }
 
-  if @known.has_goals() { :done(:complete) } else { :pricing(Pricing.new(@known, @options)) }
+  if not check.known.has_goals() { return :pricing(Pricing.new(check.known, check.options)) }
+
+  proof needs_no_more(check.known, branch)
+  :done(:complete)
 }
 
-fn after_pricing_step(take pricing: Pricing) -> Assessment {
+fn after_pricing_step(take pricing: Pricing, branch: Branch) -> Stage {
+  proved require fits(pricing.options, pricing.options.world.problem.value, branch)
+  claim result.is_about(pricing.options.world.problem.value, branch)
+
   if pricing.step() { :pricing(pricing) } else { :planning(Planning.new(pricing)) }
 }
 
-fn after_planning_step(take planning: Planning) -> Assessment {
-  if planning.step() { :planning(planning) } else { :done(:open(planning.finish())) }
+fn after_planning_step(take planning: Planning, branch: Branch) -> Stage {
+  proved require fits(planning.options, planning.options.world.problem.value, branch)
+  claim result.is_about(planning.options.world.problem.value, branch)
+
+  if planning.step() { return :planning(planning) }
+
+  spec options = planning.options
+  estimate = planning.finish()
+  proof estimate_holds(estimate, options, branch)
+  :done(:open(estimate))
 }
 
-fn find_options(problem: Problem, branch: Branch, known: World, doomed: Set<FactId>) -> Options {
+fn find_options(branch: Branch, known: World, doomed: Set<FactId>) -> Options {
+  proved require branch.assumed.all_distinct(id => id)
+  proved require known.is_closed(), every id in branch.assumed { known.holds(id) }
+  proved require every fact: FactId { known.blocked.has(fact) == doomed.has(fact) }
+  proved require never_leads_to(known.problem.value, branch, doomed)
+  claim fits(result, known.problem.value, branch), result.cover(known, known.trail.size)
+
+  problem = known.problem.value
   var is_available = List.filled_by(problem.costs.size, candidate => not doomed.has(candidate))
+  for candidate in branch.assumed { is_available[candidate] = false }
   for candidate in branch.rejected { is_available[candidate] = false }
+  prove is_available.size == problem.costs.size
+  prove every id, is_open in is_available {
+    is_open == not (doomed.has(id) or branch.assumed.has(id) or branch.rejected.has(id))
+  }
 
   var world = copy known
-  for candidate in problem.cheapest_first {
+  for at, candidate in problem.cheapest_first {
+    invariant identical(world.problem, known.problem), identical(world.blocked, known.blocked)
+    invariant world.is_closed(), every id in branch.assumed { world.holds(id) }
+    invariant every id in problem.cheapest_first[..at] {
+      world.holds(id) or is_available.get(id) != true
+    }
+
     if is_available[candidate] { world.assume(candidate) }
   }
 
-  Options { is_available, world, assumed: proof_only(branch.assumed) }
+  options = Options { is_available, world, assumed: proof_only(branch.assumed) }
+  proof options_fit(options, branch, doomed)
+  options
 }
 
 // An assumption can only be needed if a path of rules leads from it to a goal, and the other
 // assumptions give no fact on that path.
-fn could_be_needed(assumption: FactId, others: World, possible: World) -> Bool {
-  problem = possible.problem
+fn could_be_needed(assumption: FactId, others: World, options: Options) -> Bool {
+  claim result or any effects: Set<FactId> { are_dead_ends(effects, assumption, others, options) }
+
+  problem = options.world.problem.value
   var effects = Set.of([assumption]), next = 0
   while next < effects.size {
+    invariant effects.has(assumption)
+    invariant every done in effects.keys()[..next] { stays_within(effects, done, others, options) }
+
+    spec earlier = effects
     fact = effects.key_at(next)
     next += 1
     if others.has(fact) { continue }
     if problem.goals.has(fact) { return true }
-    for number in problem.by_premise[fact] {
-      if possible.rule_applies(number) { effects.add(problem.rules[number].conclusion) }
+    for at, number in problem.by_premise[fact] {
+      invariant earlier.keys().is_prefix_of(effects.keys())
+      invariant every done in problem.by_premise[fact][..at] {
+        if options.world.enables(problem.rules[done]) {
+          effects.has(problem.rules[done].conclusion)
+        }
+      }
+
+      if options.world.rule_applies(number) { effects.add(problem.rules[number].conclusion) }
     }
+
+    prove every number, rule in problem.rules {
+      if rule.premises.has(fact) { problem.by_premise[fact].has(number) }
+    }
+
+    prove stays_within(effects, fact, others, options)
   }
 
+  prove are_dead_ends(effects, assumption, others, options)
   false
+}
+
+pub spec fn Branch.has_solution(self, problem: Problem, solution: [FactId]) -> Bool {
+  problem.is_solved_by(solution)
+    and (every id in @assumed { solution.has(id) })
+    and every id in @rejected { not solution.has(id) }
+}
+
+// A dead end has no solutions, and a complete branch has none that assumes any more. An open one
+// has none that's cheaper than its estimate, and is split on candidates that it hasn't decided.
+pub spec fn Outlook.is_true_of(self, problem: Problem, branch: Branch) -> Bool {
+  (every solution: List<FactId> {
+    if branch.has_solution(problem, solution) {
+      match self {
+        :dead_end => false
+        :complete => every id in solution { branch.assumed.has(id) }
+        :open(estimate) =>
+          problem.total_price(solution) >= problem.total_price(branch.assumed) + estimate.extra_cost
+      }
+    }
+  })
+    and if self is :open(estimate) {
+      estimate.split_on.all_distinct(id => id) and every id in estimate.split_on {
+        not branch.assumed.has(id) and not branch.rejected.has(id)
+      }
+    }
 }

@@ -14,8 +14,7 @@ fn outlook(text: Str, seen: Str, assumed: Str = "", rejected: Str = "") -> Outlo
 
   var assessment = Assessment.start(Frozen.of(pose(model, evidence, candidates)), branch)
   loop {
-    if assessment is :done(found) { return found }
-    assessment = assessment.after_step()
+    if assessment.step() is some(found) { return found }
   }
 }
 

@@ -85,15 +85,15 @@ fn Frontier.begin(edit self, entry: Entry, fallback: Entry?) {
 }
 
 fn Frontier.carry_on(edit self, take work: Work) {
-  Work { entry, assessment: before, fallback } = take work
-  assessment = before.after_step()
-  :done(outlook) = assessment else {
-    @current = Work { entry, assessment, fallback }
+  outlook = work.assessment.step() else {
+    @current = work
     return
   }
 
-  new_bound = @queue_assessed(entry, outlook)
-  if fallback is some(other) {
+  entry = work.entry
+  new_bound =
+    @queue_assessed(entry, outlook, spent: @problem.cost_of(work.assessment.branch.assumed))
+  if work.fallback is some(other) {
     if new_bound == entry.bound {
       @queue.push(other, comes_first)
     } else {
@@ -103,8 +103,7 @@ fn Frontier.carry_on(edit self, take work: Work) {
 }
 
 // Returns the branch's new bound, or none if it's a dead end and has been dropped.
-fn Frontier.queue_assessed(edit self, entry: Entry, outlook: Outlook) -> i128? {
-  spent = @problem.cost_of(@branch_at(entry.last_decision).assumed)
+fn Frontier.queue_assessed(edit self, entry: Entry, outlook: Outlook, spent: i128) -> i128? {
   assessed = match outlook {
     :dead_end => return none
     :complete => Entry { ..entry, bound: spent, status: :complete }

@@ -21,6 +21,7 @@ pub type Problem {
   pub readonly by_premise: List<List<Size>>,
   pub readonly by_conclusion: List<List<Size>>,
 }
+  claim every id in 0..@costs.size { @cheapest_first.has(id) }
   claim every number, rule in @rules {
     @by_conclusion.get(rule.conclusion) is some(numbers) and numbers.has(number)
   }

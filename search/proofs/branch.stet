@@ -1,0 +1,170 @@
+// Why no way of ending or bounding a branch loses one of its solutions.
+part of branch
+
+proof fn is_common_ground(known: World, branch: Branch) {
+  require known.assumes_only(branch.assumed)
+  claim every solution: List<FactId> {
+    if branch.has_solution(known.problem.value, solution) { known.follows_from(solution) }
+  } by {
+    has_only_what_follows(known, solution)
+  }
+}
+
+// All that follows from a solution is in the options' world, since none of it is doomed.
+proof fn options_fit(options: Options, branch: Branch, doomed: Set<FactId>) {
+  spec world = options.world
+  spec problem = world.problem.value
+
+  require branch.assumed.all_distinct(id => id), options.assumed == branch.assumed
+  require world.is_closed(), never_leads_to(problem, branch, doomed)
+  require every id: FactId {
+    world.blocked.has(id) == doomed.has(id)
+      and options.offer(id)
+        == (id < problem.costs.size
+          and not (doomed.has(id) or branch.assumed.has(id) or branch.rejected.has(id)))
+      and if options.offer(id) or branch.assumed.has(id) { world.holds(id) }
+  }
+
+  claim fits(options, problem, branch)
+
+  prove every solution: List<FactId> {
+    if branch.has_solution(problem, solution) {
+      options.admit(solution) and every goal in problem.goals { world.holds(goal) }
+    }
+  } by {
+    follows_by_rules(problem.rules, solution)
+    by_induction(problem.rules, solution, fact => world.holds(fact))
+    unfold options.admit(solution)
+  }
+}
+
+// Whatever follows from a solution follows without the assumption, or is one of its dead ends.
+proof fn spare_ends_branch(assumption: FactId, others: World, options: Options, branch: Branch) {
+  spec problem = others.problem.value
+
+  require fits(options, problem, branch), branch.assumed.has(assumption)
+  require others.assumes_only(all_but(branch.assumed, assumption))
+  require any effects: Set<FactId> { are_dead_ends(effects, assumption, others, options) }
+
+  claim Outlook.dead_end.is_true_of(problem, branch)
+
+  prove every effects: Set<FactId> {
+    every solution: List<FactId> {
+      if are_dead_ends(effects, assumption, others, options)
+          and branch.has_solution(problem, solution) {
+        problem.reaches_goals(all_but(solution, assumption))
+      }
+    }
+  } by {
+    rest = all_but(solution, assumption)
+    unfold options.admit(solution)
+    has_only_what_follows(others, rest)
+    follows_by_rules(problem.rules, rest)
+    by_induction(
+      problem.rules,
+      solution,
+      fact => follows(problem.rules, rest, fact) or effects.has(fact),
+    )
+  }
+}
+
+// Once a branch's assumptions reach the goals, any other would be spare.
+proof fn needs_no_more(known: World, branch: Branch) {
+  spec problem = known.problem.value
+
+  require known.assumes_only(branch.assumed), every goal in problem.goals { known.holds(goal) }
+
+  claim Outlook.complete.is_true_of(problem, branch)
+
+  prove every solution: List<FactId> {
+    every id in solution {
+      if branch.has_solution(problem, solution) { branch.assumed.has(id) }
+    }
+  } by {
+    has_only_what_follows(known, all_but(solution, id))
+  }
+}
+
+// A solution pays for the branch's assumptions, as well as for those that were still on offer.
+proof fn estimate_holds(estimate: Estimate, options: Options, branch: Branch) {
+  spec problem = options.world.problem.value
+
+  require fits(options, problem, branch), options.bear_out(estimate.extra_cost, estimate.split_on)
+
+  claim Outlook.open(estimate).is_true_of(problem, branch)
+
+  prove every solution: List<FactId> {
+    if branch.has_solution(problem, solution) {
+      problem.total_price(solution)
+        >= problem.total_price(branch.assumed) + options.extra_price(solution)
+    }
+  } by {
+    filter_sum(solution, id => options.offer(id), id => problem.price(id))
+    part_costs_no_more(problem, branch.assumed, solution.filter(id => not options.offer(id)))
+  }
+}
+
+pub proof fn part_costs_no_more(problem: Problem, some_ids: [FactId], all_ids: [FactId]) {
+  require some_ids.all_distinct(id => id), every id in some_ids { all_ids.has(id) }
+  claim problem.total_price(some_ids) <= problem.total_price(all_ids)
+
+  if some_ids.last() is some(last) and all_ids.find(last) is some(at) {
+    part_costs_no_more(problem, some_ids[..some_ids.size - 1], all_ids.without(at))
+  }
+}
+
+spec fn Stage.is_about(self, problem: Problem, branch: Branch) -> Bool {
+  match self {
+    :checking(check) => check.is_about(problem, branch)
+    :pricing(pricing) => fits(pricing.options, problem, branch)
+    :planning(planning) => fits(planning.options, problem, branch)
+    :done(outlook) => outlook.is_true_of(problem, branch)
+  }
+}
+
+spec fn Check.is_about(self, problem: Problem, branch: Branch) -> Bool {
+  fits(@options, problem, branch)
+    and @options.cover(@known, @known.trail.size)
+    and @known.assumes_only(branch.assumed)
+    and identical(@others.base.problem.value, problem)
+    and @others.base.assumes_only([])
+    and every id in @others.candidates { branch.assumed.has(id) }
+}
+
+// The options offer nothing that the branch has decided, and admit each of its solutions.
+spec fn fits(options: Options, problem: Problem, branch: Branch) -> Bool {
+  identical(options.world.problem.value, problem)
+    and branch.assumed.all_distinct(id => id)
+    and (every id in branch.assumed { not options.offer(id) })
+    and (every id in branch.rejected { not options.offer(id) })
+    and every solution: List<FactId> {
+      if branch.has_solution(problem, solution) {
+        options.admit(solution) and every goal in problem.goals { options.world.holds(goal) }
+      }
+    }
+}
+
+spec fn never_leads_to(problem: Problem, branch: Branch, facts: Set<FactId>) -> Bool {
+  every solution: List<FactId> {
+    if branch.has_solution(problem, solution) {
+      every fact in facts { not follows(problem.rules, solution, fact) }
+    }
+  }
+}
+
+spec fn are_dead_ends(
+  effects: Set<FactId>,
+  assumption: FactId,
+  others: World,
+  options: Options,
+) -> Bool {
+  effects.has(assumption) and every fact in effects { stays_within(effects, fact, others, options) }
+}
+
+// Unless the others give this fact, it isn't a goal, and leads only to more of the effects.
+spec fn stays_within(effects: Set<FactId>, fact: FactId, others: World, options: Options) -> Bool {
+  others.holds(fact)
+    or (not options.world.problem.goals.has(fact) and every rule in options.world.problem.rules {
+      if rule.premises.has(fact) and options.world.enables(rule) { effects.has(rule.conclusion) }
+    })
+}
