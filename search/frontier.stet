@@ -2,21 +2,24 @@
 //
 // It splits the most promising branch by assuming candidates or rejecting them. The parts have no
 // explanation in common, so none is found twice, however many derivations it has.
-import ./branch { Assessment, Branch, Outlook }
+part proofs/frontier
+
+import ./branch { Assessment, Branch, Outlook, part_costs_no_more }
+import ./decisions { Decisions, Place }
 import ./problem { FactId, Problem }
 
 pub type Frontier {
-  problem: Frozen<Problem>,
-  decisions: List<Decision>,
+  pub readonly problem: Frozen<Problem>,
+  decisions: Decisions,
   queue: Heap<Entry>,
   current: Work? = none,
 }
+  claim is_heap(@queue.items(), comes_first)
+  claim every entry in @queue.items() { @can_hold(entry) }
+  claim if @current is some(work) { @can_do(work) }
 
 // A branch that's being assessed. Unless it keeps its bound, the fallback is assessed next.
 data Work { entry: Entry, assessment: Assessment, fallback: Entry? }
-
-// Branches share their earlier decisions, so each is stored as the position of its last one.
-data Decision { candidate: FactId, is_assumed: Bool, previous: Size? }
 
 // An open branch holds the candidates to split it on.
 type Status = unassessed | open(List<FactId>) | complete
@@ -24,31 +27,64 @@ type Status = unassessed | open(List<FactId>) | complete
 data Entry {
   // No explanation in the branch costs less. For a complete branch, this is its exact cost.
   bound: i128,
-  last_decision: Size?,
+  place: Place,
   assumed_count: Size,
   status: Status = :unassessed,
 }
 
 pub fn Frontier.new(take problem: Problem) -> Frontier {
-  root = Entry { bound: 0, last_decision: none, assumed_count: 0 }
-  Frontier { problem: Frozen.of(problem), decisions: [], queue: Heap.of([root], comes_first) }
+  claim identical(result.problem.value, problem)
+  claim every solution: List<FactId> { result.branches_with(solution) == 1 }
+
+  var frontier = Frontier { problem: Frozen.of(problem), decisions: Decisions.new(), queue: Heap() }
+  frontier.enqueue(Entry { bound: 0, place: Place.root(), assumed_count: 0 })
+  frontier
 }
 
-pub fn Frontier.is_exhausted(self) -> Bool { @current is none and @queue.is_empty() }
+pub fn Frontier.is_exhausted(self) -> Bool {
+  claim if result {
+    every solution: List<FactId> { @branches_with(solution) == 0 }
+  }
+
+  @current is none and @queue.is_empty()
+}
 
 // Carries on assessing a branch, or else takes up the most promising one. If that's complete, this
 // returns its candidates, in order.
 pub fn Frontier.step(edit self) -> List<FactId>? {
+  claim identical(@problem, old @problem)
+
+  // A solution leaves the frontier just when it's returned.
+  claim every solution: List<FactId> {
+    if @problem.is_solved_by(solution) {
+      (old self).branches_with(solution)
+        == @branches_with(solution) + Int(result is some(ids) and have_same_items(ids, solution))
+    }
+  }
+
+  // No solution that stays is cheaper than what's returned.
+  claim every solution: List<FactId> {
+    if result is some(ids) and @problem.is_solved_by(solution) and @branches_with(solution) > 0 {
+      @problem.total_price(ids) <= @problem.total_price(solution)
+    }
+  }
+
   if @current.take() is some(work) {
     @carry_on(work)
     return none
   }
 
+  proof is_an_ordering(@queue.items())
   entry = try @queue.pop(comes_first)
+  prove every other in @queue.items() { entry.bound <= other.bound }
+  prove every solution: List<FactId> {
+    (old self).branches_with(solution) == @branches_with(solution) + entry.count_of(solution)
+  }
+
   match entry.status {
     :unassessed => @begin(entry, fallback: none)
     :open(candidates) => @split(entry, candidates)
-    :complete => return @branch_at(entry.last_decision).assumed.sorted()
+    :complete => return @decisions.branch_at(entry.place).assumed.sorted()
   }
 
   none
@@ -56,54 +92,81 @@ pub fn Frontier.step(edit self) -> List<FactId>? {
 
 // One part assumes all the candidates. Each of the others rejects one, and assumes those before it.
 fn Frontier.split(edit self, entry: Entry, candidates: [FactId]) {
+  proved require @current is none, @can_hold(entry), entry.can_split_on(candidates)
+  claim @gained(old self, entry, none)
+
   var assuming = entry
   for at, candidate in candidates {
+    invariant at < candidates.size, @current is none, @can_hold(assuming)
+    invariant every later in at..candidates.size {
+      assuming.place.choices.leave_open(candidates[later])
+    }
+
+    invariant identical(@problem, old @problem)
+    invariant every solution: List<FactId> {
+      @branches_with(solution) + assuming.count_of(solution)
+        == (old self).branches_with(solution) + entry.count_of(solution)
+    }
+
     rejecting = @decide(assuming, candidate, is_assumed: false)
     assuming = @decide(assuming, candidate, is_assumed: true)
 
     // The search dives into the part that assumes them all, or failing that, the one beside it.
-    if at == candidates.size - 1 {
-      @begin(assuming, fallback: rejecting)
-    } else {
-      @queue.push(rejecting, comes_first)
-    }
+    if at == candidates.size - 1 { return @begin(assuming, fallback: rejecting) }
+    @enqueue(rejecting)
   }
 }
 
 fn Frontier.decide(edit self, parent: Entry, candidate: FactId, is_assumed: Bool) -> Entry {
-  @decisions.push(Decision { candidate, is_assumed, previous: parent.last_decision })
+  proved require @can_hold(parent), parent.place.choices.leave_open(candidate)
+  claim identical(@problem, old @problem),
+    identical(@queue, old @queue),
+    identical(@current, old @current)
+  claim @can_hold(result), @can_hold(parent)
+  claim result.place.choices == parent.place.choices.and_then(candidate, is_assumed)
+
   Entry {
     bound: parent.bound,
-    last_decision: @decisions.size - 1,
+    place: @decisions.add(parent.place, candidate, is_assumed),
     assumed_count: parent.assumed_count + Int(is_assumed),
   }
 }
 
 fn Frontier.begin(edit self, entry: Entry, fallback: Entry?) {
-  assessment = Assessment.start(@problem, @branch_at(entry.last_decision))
+  proved require @current is none, @can_hold(entry), if fallback is some(other) { @can_hold(other) }
+  claim @gained(old self, entry, fallback)
+
+  assessment = Assessment.start(@problem, @decisions.branch_at(entry.place))
   @current = Work { entry, assessment, fallback }
 }
 
 fn Frontier.carry_on(edit self, take work: Work) {
+  proved require @current is none, @can_do(work)
+  claim @gained(old self, work.entry, work.fallback)
+
   outlook = work.assessment.step() else {
     @current = work
     return
   }
 
-  entry = work.entry
-  new_bound =
-    @queue_assessed(entry, outlook, spent: @problem.cost_of(work.assessment.branch.assumed))
-  if work.fallback is some(other) {
-    if new_bound == entry.bound {
-      @queue.push(other, comes_first)
-    } else {
-      @begin(other, fallback: none)
-    }
-  }
+  new_bound = @queue_assessed(work.entry, work.assessment.branch, outlook)
+  fallback = work.fallback else return
+  if new_bound == work.entry.bound { @enqueue(fallback) } else { @begin(fallback, fallback: none) }
 }
 
 // Returns the branch's new bound, or none if it's a dead end and has been dropped.
-fn Frontier.queue_assessed(edit self, entry: Entry, outlook: Outlook, spent: i128) -> i128? {
+fn Frontier.queue_assessed(edit self, entry: Entry, branch: Branch, outlook: Outlook) -> i128? {
+  proved require @can_hold(entry), entry.is_for(branch), outlook.is_true_of(@problem.value, branch)
+  claim @gained(old self, entry, none)
+  claim identical(@decisions, old @decisions), identical(@current, old @current)
+
+  spent = @problem.cost_of(branch.assumed)
+  prove every solution: List<FactId> {
+    if entry.place.choices.allow(solution) { spent <= @problem.total_price(solution) }
+  } by {
+    part_costs_no_more(@problem.value, branch.assumed, solution)
+  }
+
   assessed = match outlook {
     :dead_end => return none
     :complete => Entry { ..entry, bound: spent, status: :complete }
@@ -115,20 +178,21 @@ fn Frontier.queue_assessed(edit self, entry: Entry, outlook: Outlook, spent: i12
   }
 
   bound = assessed.bound
-  @queue.push(assessed, comes_first)
+  @enqueue(assessed)
   bound
 }
 
-fn Frontier.branch_at(self, last_decision: Size?) -> Branch {
-  var branch = Branch {}, position = last_decision
-  while position is some(at) {
-    decision = @decisions[at]
-    edit decided = if decision.is_assumed { branch.assumed } else { branch.rejected }
-    decided.push(decision.candidate)
-    position = decision.previous
+fn Frontier.enqueue(edit self, take entry: Entry) {
+  proved require @can_hold(entry)
+  claim identical(@problem, old @problem),
+    identical(@decisions, old @decisions),
+    identical(@current, old @current)
+  claim every solution: List<FactId> {
+    @branches_with(solution) == (old self).branches_with(solution) + entry.count_of(solution)
   }
 
-  branch
+  proof is_an_ordering(@queue.items() + [entry])
+  @queue.push(entry, comes_first)
 }
 
 fn comes_first(a: Entry, b: Entry) -> Bool { (a.bound, a.tie_break()) < (b.bound, b.tie_break()) }
@@ -136,10 +200,22 @@ fn comes_first(a: Entry, b: Entry) -> Bool { (a.bound, a.tie_break()) < (b.bound
 // Where many branches tie, the search carries on with its latest dive. If that comes to nothing, it
 // starts again near the top, since the branches nearby tend to fail for the same reason.
 fn Entry.tie_break(self) -> (Int, Int) {
-  serial = @last_decision else 0
+  serial = @place.last_decision else 0
   match @status {
     :complete => (-2, serial)
     :open(_) => (-1, -serial)
     :unassessed => (@assumed_count, serial)
   }
+}
+
+// How many of the branches that are left have this solution.
+pub spec fn Frontier.branches_with(self, solution: [FactId]) -> Int {
+  claim result >= 0
+
+  @queue.items().count(entry => entry.place.choices.allow(solution))
+    + if @current is some(work) { count_in(work.entry, work.fallback, solution) } else { 0 }
+}
+
+pub spec fn have_same_items<Item: Key + Copy + Owned>(a: [Item], b: [Item]) -> Bool {
+  (every item in a { b.has(item) }) and every item in b { a.has(item) }
 }
