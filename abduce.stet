@@ -14,12 +14,14 @@
 
 pub module
 
-import ./logic/explanation { are_needed, confirm, is_needed, is_right }
+part proofs/abduce
+
+import ./logic/explanation { are_needed, confirm, explains, is_needed, is_right, price }
 import ./logic/model as models { Evidence }
 import ./logic/rules
 import ./logic/suggestion { best_split, effects_then_causes, is_no_better, tells_apart }
-import ./search/frontier { Frontier }
-import ./search/problem { find_candidates, pose }
+import ./search/frontier { Frontier, have_same_items }
+import ./search/problem { FactId, Problem, find_candidates, ids_among, pose }
 
 pub type Model<Fact: Key + Copy + Owned> = models.Model<Fact>
 pub type Cost = models.Cost
@@ -35,7 +37,22 @@ pub type Search<Fact: Key + Copy + Owned> {
   frontier: Frontier,
   proposal: Proposal<Fact>? = none,
   last_cost: i128,
+  // Every explanation that has been returned so far.
+  given: ProofOnly<List<Explanation<Fact>>> = proof_only([]),
 }
+  // No explanation comes twice, even with its assumptions in another order.
+  claim every at, found in @given {
+    every earlier in 0..at {
+      not have_same_items(@given[earlier].assumptions, found.assumptions)
+    }
+  }
+
+  // Each explanation has been returned, is being checked, or is in just one branch of the frontier.
+  claim every assumptions: List<Fact> {
+    if explains(@model, @evidence, assumptions) { @accounts_for(assumptions) }
+  }
+
+  claim are_numbered(@candidates, @model, @frontier.problem.value)
   claim if @proposal is some(proposal) {
     are_needed(@model, @evidence, proposal.assumptions, proposal.checked)
   }
@@ -56,6 +73,7 @@ pub fn explain<Fact: Key + Copy + Owned>(
   from model
   claim identical(result.model, model)
   claim result.evidence.seen == seen and result.evidence.ruled_out == ruled_out
+  claim result.given.is_empty()
 
   evidence = Evidence<Fact> { seen, ruled_out }
   candidates = find_candidates(model, seen)
@@ -67,7 +85,7 @@ pub Search<Fact: Key + Copy + Owned> is Iterator {
   // Returns the cheapest explanation that hasn't been returned yet, or none if there are no more.
   fn next(edit self) -> Explanation<Fact>? {
     claim if result is some(found) { @yielded([found], old self) } else { @yielded([], old self) }
-    claim if result is none { @is_finished() }
+    claim if result is none { @has_given_all() }
 
     while not @is_finished() {
       if @step() is some(found) { return found }
@@ -80,7 +98,7 @@ pub Search<Fact: Key + Copy + Owned> is Iterator {
 // Returns the next `count` explanations, or as many as are left.
 pub fn Search.next_few(edit self, count: Size) -> List<Explanation<Fact>> {
   claim @yielded(result, old self)
-  claim result.size == count or (result.size < count and @is_finished())
+  claim result.size == count or (result.size < count and @has_given_all())
 
   var batch = List<Explanation<Fact>>()
   while batch.size < count and @next() is some(found) { batch.push(found) }
@@ -92,7 +110,7 @@ pub fn Search.next_few(edit self, count: Size) -> List<Explanation<Fact>> {
 // model can need exponentially many steps, so use this where the search has to be on time.
 pub fn Search.next_within(edit self, max_steps: Size) -> Progress<Fact> {
   claim if result is :found(found) { @yielded([found], old self) } else { @yielded([], old self) }
-  claim if result is :finished { @is_finished() }
+  claim if result is :finished { @has_given_all() }
 
   for _ in 0..max_steps {
     invariant @yielded([], old self)
@@ -125,16 +143,34 @@ pub fn suggest_among<Fact: Key + Copy + Owned>(
   best_split(leaders, observable)
 }
 
-fn Search.is_finished(self) -> Bool { @proposal is none and @frontier.is_exhausted() }
+fn Search.is_finished(self) -> Bool {
+  claim if result { @has_given_all() }
 
-// The frontier's answers aren't taken on trust. Each is checked against the user's own model.
+  @proposal is none and @frontier.is_exhausted()
+}
+
 fn Search.step(edit self) -> Explanation<Fact>? {
   claim if result is some(found) { @yielded([found], old self) } else { @yielded([], old self) }
 
-  var proposal = @proposal.take() else {
-    ids = try @frontier.step()
-    Proposal { assumptions: ids.map(id => @candidates[id]) }
-  }
+  if @proposal is none { @ask_frontier() }
+  @check_proposal()
+}
+
+fn Search.ask_frontier(edit self) {
+  proved require @proposal is none
+  claim @yielded([], old self)
+
+  ids = @frontier.step() else return
+  assumptions: List<Fact> = ids.map(id => @candidates[id])
+  proof numbering_is_faithful(@candidates, @model, @frontier.problem.value, ids, assumptions)
+  @proposal = Proposal { assumptions }
+}
+
+// The frontier's answers aren't taken on trust. Each is checked against the user's own model.
+fn Search.check_proposal(edit self) -> Explanation<Fact>? {
+  claim if result is some(found) { @yielded([found], old self) } else { @yielded([], old self) }
+
+  var proposal = try @proposal.take()
 
   // Each assumption takes a pass over the model, so it gets a step to itself.
   if proposal.checked < proposal.assumptions.size {
@@ -151,17 +187,39 @@ fn Search.step(edit self) -> Explanation<Fact>? {
     else panic("the search proposed something that isn't an explanation")
   if found.cost < @last_cost { panic("the search found an explanation out of order") }
   @last_cost = found.cost
+  @given = proof_only(@given + [found])
   found
 }
 
-// What every call promises: the question is unchanged, each answer to it is right, and their costs
-// never fall, either within this call or from one call to the next.
+// What every call promises: the question is unchanged, each answer to it is right, nothing cheaper
+// has been passed over, and costs never fall, either within this call or from one call to the next.
 spec fn Search.yielded(self, batch: [Explanation<Fact>], before: Search<Fact>) -> Bool {
   identical(@model, before.model)
     and @evidence == before.evidence
+    and identical(@given, before.given + batch)
     and (every found in batch {
-      is_right(found, @model, @evidence) and found.cost >= before.last_cost
+      is_right(found, @model, @evidence)
+        and @has_given_all_below(found.cost)
+        and found.cost >= before.last_cost
     })
     and (every at in 1..batch.size { batch[at - 1].cost <= batch[at].cost })
     and @last_cost == (batch.last()?.cost else before.last_cost)
+}
+
+spec fn Search.has_given_all(self) -> Bool {
+  every assumptions: List<Fact> {
+    if explains(@model, @evidence, assumptions) { @has_given(assumptions) }
+  }
+}
+
+spec fn Search.has_given_all_below(self, cost: Int) -> Bool {
+  every assumptions: List<Fact> {
+    if explains(@model, @evidence, assumptions) and price(@model, assumptions) < cost {
+      @has_given(assumptions)
+    }
+  }
+}
+
+spec fn Search.has_given(self, assumptions: [Fact]) -> Bool {
+  any found in @given { have_same_items(found.assumptions, assumptions) }
 }

@@ -1,0 +1,73 @@
+// Ties the frontier's numbered solutions to the user's explanations.
+part of abduce
+
+// Numbering the facts changes no price, and doesn't change which lists have the same facts.
+proof fn numbering_is_faithful<Fact: Key + Copy + Owned>(
+  candidates: [Fact],
+  model: Model<Fact>,
+  problem: Problem,
+  ids: [FactId],
+  facts: [Fact],
+) {
+  require are_numbered(candidates, model, problem), are_ids_of(candidates, ids, facts)
+  claim price(model, facts) == problem.total_price(ids) by {
+    prices_agree(candidates, model, problem, ids, facts)
+  }
+
+  claim every others: List<Fact> {
+    if every fact in others { candidates.has(fact) } {
+      price(model, others) == problem.total_price(ids_among(candidates, others))
+        and have_same_items(facts, others) == have_same_items(ids, ids_among(candidates, others))
+    }
+  } by {
+    prices_agree(candidates, model, problem, ids_among(candidates, others), others)
+  }
+}
+
+proof fn prices_agree<Fact: Key + Copy + Owned>(
+  candidates: [Fact],
+  model: Model<Fact>,
+  problem: Problem,
+  ids: [FactId],
+  facts: [Fact],
+) {
+  require are_numbered(candidates, model, problem), are_ids_of(candidates, ids, facts)
+  claim price(model, facts) == problem.total_price(ids)
+
+  if ids.size > 0 {
+    prices_agree(candidates, model, problem, ids[..ids.size - 1], facts[..ids.size - 1])
+  }
+}
+
+spec fn are_ids_of<Fact: Key + Copy + Owned>(
+  candidates: [Fact],
+  ids: [FactId],
+  facts: [Fact],
+) -> Bool {
+  ids.size == facts.size and every at, fact in facts { candidates.get(ids[at]) == fact }
+}
+
+spec fn are_numbered<Fact: Key + Copy + Owned>(
+  candidates: [Fact],
+  model: Model<Fact>,
+  problem: Problem,
+) -> Bool {
+  candidates.all_distinct(fact => fact)
+    and problem.costs.size == candidates.size
+    and every id, fact in candidates { model.costs.get(fact) == problem.costs[id] }
+}
+
+// An explanation is in exactly one place. If that's the frontier, the proposal costs no more.
+spec fn Search.accounts_for(self, assumptions: [Fact]) -> Bool {
+  ids = ids_among(@candidates, assumptions)
+  waiting = @frontier.branches_with(ids)
+  proposed = Int(@proposal is some(held) and have_same_items(held.assumptions, assumptions))
+  returned = @given.count(found => have_same_items(found.assumptions, assumptions))
+
+  (every fact in assumptions { @candidates.has(fact) })
+    and @frontier.problem.is_solved_by(ids)
+    and waiting + proposed + returned == 1
+    and if waiting > 0 and @proposal is some(proposal) {
+      price(@model, proposal.assumptions) <= price(@model, assumptions)
+    }
+}
