@@ -1,7 +1,36 @@
-// What a suggestion means for the person who acts on it. This file is only here for its proofs.
-import ./logic/explanation { Explanation, explains, is_right }
+// What a search and a suggestion mean for the person who acts on them. This file is only here for
+// its proofs.
+import ./abduce { explain }
+import ./logic/explanation { Explanation, explains, is_right, price }
 import ./logic/model { Evidence, Model }
 import ./logic/suggestion { Suggestion, tells_apart }
+import ./search/frontier { have_same_items }
+
+// The promises of `Search`, in terms of nothing but what a caller passes in and gets back.
+pub fn cheapest_few(
+  model: Model<Int>,
+  evidence: Evidence<Int>,
+  count: Size,
+) -> List<Explanation<Int>> {
+  // Nobody is shown the same explanation twice.
+  claim every at, found in result {
+    every earlier in 0..at {
+      not have_same_items(result[earlier].assumptions, found.assumptions)
+    }
+  }
+
+  // An explanation is only left out if the list is full of others that cost no more.
+  claim every assumptions: List<Int> {
+    if explains(model, evidence, assumptions) {
+      (any found in result { have_same_items(found.assumptions, assumptions) })
+        or (result.size == count
+          and every found in result { found.cost <= price(model, assumptions) })
+    }
+  }
+
+  var search = explain(model, evidence.seen, evidence.ruled_out)
+  search.next_few(count)
+}
 
 // Nobody is sent to check something that they've already reported.
 pub proof fn never_asks_again(

@@ -17,7 +17,8 @@ import ./world { World }
 // `split_on` has the candidates to try assuming next.
 pub data Estimate { extra_cost: i128, split_on: List<FactId> } where not split_on.is_empty()
 
-// What a branch could still do. `world` has every available candidate assumed, cheapest first.
+// What a branch could still do. `world` has every available candidate assumed, cheapest first, on
+// top of the branch's own assumptions, which are in `assumed`.
 pub data Options { is_available: List<Bool>, world: World, assumed: ProofOnly<List<FactId>> }
 
 // Raises the bound, one landmark at a time.
