@@ -34,8 +34,6 @@ pub fn confirm<Fact: Key + Copy + Owned>(
   if model.forbidden.any(facts => facts.all(fact => predictions.has(fact))) { return none }
 
   for at in checked..assumptions.size {
-    invariant are_needed(model, evidence, assumptions, at)
-
     if not is_needed(model, evidence, assumptions, at) { return none }
   }
 

@@ -29,24 +29,8 @@ pub proof fn by_induction<Fact: Key + Copy + Owned>(
 
   follows_by_rules(rules, assumed)
   mentioned = SpecSet.of(assumed).union(SpecSet.of(rules.map(rule => rule.conclusion)))
-  prove every rule in rules { mentioned.has(rule.conclusion) }
   world = mentioned.filter(fact => follows(rules, assumed, fact) and holds(fact))
   prove is_possible(rules, assumed, world)
-}
-
-// Assuming more never loses a consequence.
-pub proof fn follows_from_more<Fact: Key + Copy + Owned>(
-  rules: [Rule<Fact>],
-  fewer: [Fact],
-  more: [Fact],
-) {
-  require every fact in fewer { more.has(fact) }
-  claim every fact: Fact {
-    if follows(rules, fewer, fact) { follows(rules, more, fact) }
-  }
-
-  follows_by_rules(rules, more)
-  by_induction(rules, fewer, fact => follows(rules, more, fact))
 }
 
 pub spec fn fires<Fact: Key + Copy + Owned>(

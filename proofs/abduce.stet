@@ -10,32 +10,13 @@ proof fn numbering_is_faithful<Fact: Key + Copy + Owned>(
   facts: [Fact],
 ) {
   require are_numbered(candidates, model, problem), are_ids_of(candidates, ids, facts)
-  claim price(model, facts) == problem.total_price(ids) by {
-    prices_agree(candidates, model, problem, ids, facts)
-  }
+  claim price(model, facts) == problem.total_price(ids)
 
   claim every others: List<Fact> {
     if every fact in others { candidates.has(fact) } {
       price(model, others) == problem.total_price(ids_among(candidates, others))
         and have_same_items(facts, others) == have_same_items(ids, ids_among(candidates, others))
     }
-  } by {
-    prices_agree(candidates, model, problem, ids_among(candidates, others), others)
-  }
-}
-
-proof fn prices_agree<Fact: Key + Copy + Owned>(
-  candidates: [Fact],
-  model: Model<Fact>,
-  problem: Problem,
-  ids: [FactId],
-  facts: [Fact],
-) {
-  require are_numbered(candidates, model, problem), are_ids_of(candidates, ids, facts)
-  claim price(model, facts) == problem.total_price(ids)
-
-  if ids.size > 0 {
-    prices_agree(candidates, model, problem, ids[..ids.size - 1], facts[..ids.size - 1])
   }
 }
 

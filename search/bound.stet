@@ -95,7 +95,6 @@ fn Pricing.pay_toward(edit self, goal: FactId) {
   payment = landmark.map(candidate => @unpaid[candidate]).min()
     else panic("a goal that can be reached has a candidate behind it")
   for at, candidate in landmark {
-    invariant @options.cover(@world, @mark)
     invariant is_charged(@unpaid, old @unpaid, landmark[..at], payment)
 
     @unpaid[candidate] -= payment

@@ -1,7 +1,7 @@
 // Sizes up one branch of the search.
 part proofs/branch
 
-import ../logic/laws { by_induction, fires, follows_by_rules, follows_from_more }
+import ../logic/laws { by_induction, fires, follows_by_rules }
 import ../logic/rules { Rule, follows }
 import ./bound { Estimate, Options, Planning, Pricing }
 import ./problem { FactId, Problem, all_but }
@@ -117,14 +117,12 @@ fn find_options(branch: Branch, known: World, doomed: Set<FactId>) -> Options {
   var is_available = List.filled_by(problem.costs.size, candidate => not doomed.has(candidate))
   for candidate in branch.assumed { is_available[candidate] = false }
   for candidate in branch.rejected { is_available[candidate] = false }
-  prove is_available.size == problem.costs.size
   prove every id, is_open in is_available {
     is_open == not (doomed.has(id) or branch.assumed.has(id) or branch.rejected.has(id))
   }
 
   var world = copy known
   for at, candidate in problem.cheapest_first {
-    invariant identical(world.problem, known.problem), identical(world.blocked, known.blocked)
     invariant world.is_closed(), every id in branch.assumed { world.holds(id) }
     invariant every id in problem.cheapest_first[..at] {
       world.holds(id) or is_available.get(id) != true

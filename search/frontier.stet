@@ -76,6 +76,8 @@ pub fn Frontier.step(edit self) -> List<FactId>? {
 
   proof is_an_ordering(@queue.items())
   entry = try @queue.pop(comes_first)
+
+  // No branch that's left has a lower bound, which is why a complete one is the cheapest.
   prove every other in @queue.items() { entry.bound <= other.bound }
   prove every solution: List<FactId> {
     (old self).branches_with(solution) == @branches_with(solution) + entry.count_of(solution)
@@ -97,12 +99,10 @@ fn Frontier.split(edit self, entry: Entry, candidates: [FactId]) {
 
   var assuming = entry
   for at, candidate in candidates {
-    invariant at < candidates.size, @current is none, @can_hold(assuming)
     invariant every later in at..candidates.size {
       assuming.place.choices.leave_open(candidates[later])
     }
 
-    invariant identical(@problem, old @problem)
     invariant every solution: List<FactId> {
       @branches_with(solution) + assuming.count_of(solution)
         == (old self).branches_with(solution) + entry.count_of(solution)
@@ -191,7 +191,6 @@ fn Frontier.enqueue(edit self, take entry: Entry) {
     @branches_with(solution) == (old self).branches_with(solution) + entry.count_of(solution)
   }
 
-  proof is_an_ordering(@queue.items() + [entry])
   @queue.push(entry, comes_first)
 }
 

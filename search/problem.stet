@@ -3,7 +3,7 @@
 part proofs/problem
 
 import ../logic/explanation { derives_all, explains }
-import ../logic/laws { by_induction, fires, follows_by_rules, follows_from_more }
+import ../logic/laws { by_induction, fires, follows_by_rules }
 import ../logic/model { Cost, Evidence, Model, rules_of }
 import ../logic/rules { Rule, follows }
 

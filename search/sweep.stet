@@ -68,17 +68,6 @@ pub fn Sweep.leave_out_next(edit self) -> FactId? {
   while span.end - start > 1 {
     invariant start < span.end, identical(@world.problem, @base.problem)
     invariant @has_only(start, @world.trail.size)
-    invariant every at, other in @waiting {
-      every earlier in 0..at {
-        @waiting[earlier].end <= other.start and @waiting[earlier].mark <= other.mark
-      }
-    }
-
-    invariant every other in @waiting {
-      other.start < other.end <= start
-        and other.mark <= @world.trail.size
-        and @has_only(other.start, other.mark)
-    }
 
     middle = (start + span.end) / 2
     @waiting.push(Span { start, end: middle, mark: @world.trail.size, kept_count: @kept.size })

@@ -73,7 +73,6 @@ pub fn World.assumptions_behind_goals(self, mark: Size) -> List<FactId> {
 
   var needed = copy @problem.goals, assumptions = List<FactId>(), next = 0
   while next < needed.size {
-    invariant assumptions.all_distinct(fact => fact)
     invariant every fact in assumptions { needed.keys()[..next].has(fact) }
 
     fact = needed.key_at(next)
@@ -185,7 +184,6 @@ fn World.undo_last(edit self) {
   }
 
   proof one_more_fact(@problem.value, @trail, fact)
-  prove old @trail == @trail + [fact]
 }
 
 // Adds a fact, and all that then follows.

@@ -17,7 +17,6 @@ proof fn cut_is_landmark(options: Options, goal: FactId, wanted: Set<FactId>, la
       any id in solution { landmark.has(id) }
     }
   } by {
-    unfold options.admit(solution)
     by_induction(options.world.problem.rules, solution, fact => not wanted.has(fact))
   }
 }
@@ -34,18 +33,6 @@ proof fn payment_counts(
   require options.have_paid(earlier, total), options.is_landmark(landmark)
   require is_charged(unpaid, earlier, landmark, payment)
   claim options.have_paid(unpaid, total + payment)
-
-  prove every solution: List<FactId> {
-    if options.admit(solution) {
-      total + payment <= solution.sum(id => options.paid(unpaid, id))
-    }
-  } by {
-    if solution.find_where(id => landmark.has(id)) is some(at) {
-      sum_without(solution, at, id => options.paid(earlier, id))
-      sum_without(solution, at, id => options.paid(unpaid, id))
-      sum_le(solution.without(at), id => options.paid(earlier, id), id => options.paid(unpaid, id))
-    }
-  }
 }
 
 spec fn Options.is_cut(self, rule: Rule<FactId>, wanted: Set<FactId>) -> Bool {

@@ -34,7 +34,6 @@ proof fn options_fit(options: Options, branch: Branch, doomed: Set<FactId>) {
   } by {
     follows_by_rules(problem.rules, solution)
     by_induction(problem.rules, solution, fact => world.holds(fact))
-    unfold options.admit(solution)
   }
 }
 
@@ -99,7 +98,6 @@ proof fn estimate_holds(estimate: Estimate, options: Options, branch: Branch) {
         >= problem.total_price(branch.assumed) + options.extra_price(solution)
     }
   } by {
-    filter_sum(solution, id => options.offer(id), id => problem.price(id))
     part_costs_no_more(problem, branch.assumed, solution.filter(id => not options.offer(id)))
   }
 }

@@ -20,7 +20,6 @@ proof fn lies_behind<Fact: Key + Copy + Owned>(
   claim every at, fact in assumptions { behind.has(fact) } by {
     rules = rules_of(model).list
     others = assumptions.without(at)
-    follows_by_rules(rules, others)
     by_induction(
       rules,
       assumptions,
@@ -55,8 +54,6 @@ proof fn still_solves<Fact: Key + Copy + Owned>(
 
   claim problem.is_solved_by(ids)
 
-  prove stands_for(names, ids, assumptions)
-  follows_from_more(rules, assumptions, candidates)
   derives_no_less(names, problem.rules, rules, ids, assumptions)
   derives_no_more(names, problem.rules, rules, conflicts, ids, assumptions)
   prove every at, id in ids { not problem.reaches_goals(all_but(ids, id)) } by {
@@ -85,7 +82,6 @@ proof fn derives_no_less<Fact: Key + Copy + Owned>(
     if follows(rules, facts, fact) { follows(own_rules, ids, FactId(id)) }
   }
 
-  follows_by_rules(own_rules, ids)
   by_induction(rules, facts, fact => every id: FactId {
     if names.get(id) == fact { follows(own_rules, ids, id) }
   })
@@ -109,7 +105,6 @@ proof fn derives_no_more<Fact: Key + Copy + Owned>(
     if follows(own_rules, ids, id) { id < names.size and follows(rules, facts, names[id]) }
   }
 
-  follows_by_rules(rules, facts)
   by_induction(own_rules, ids, id => id < names.size and follows(rules, facts, names[id]))
 }
 

@@ -14,10 +14,7 @@ proof fn start_of_trail_follows(world: World, assumed: [FactId], mark: Size) {
     if is_before(world.origins, fact, mark) { follows(world.problem.rules, assumed, fact) }
   }
 
-  if mark > 0 {
-    start_of_trail_follows(world, assumed, mark - 1)
-    follows_by_rules(world.problem.rules, assumed)
-  }
+  if mark > 0 { start_of_trail_follows(world, assumed, mark - 1) }
 }
 
 proof fn dooms_last_premise(world: World, number: Size) {
@@ -29,7 +26,6 @@ proof fn dooms_last_premise(world: World, number: Size) {
   } by {
     rule = world.problem.rules[number]
     prove rule.premises.without(at).count(other => not world.trail.has(other)) == 0
-    prove every other in rule.premises { other == premise or world.holds(other) }
     prove every assumed: List<FactId> {
       if world.follows_from(assumed) and follows(world.problem.rules, assumed, premise) {
         follows(world.problem.rules, assumed, rule.conclusion)
@@ -46,15 +42,7 @@ proof fn one_more_fact(problem: Problem, known: [FactId], fact: FactId) {
   claim every number, rule in problem.rules {
     lacking(rule, known)
       == lacking(rule, known + [fact]) + problem.by_premise[fact].count_of(number)
-  } by {
-    meets_premises(rule.premises, known, fact)
   }
-}
-
-proof fn meets_premises(premises: [FactId], known: [FactId], fact: FactId) {
-  require not known.has(fact)
-  claim premises.count(premise => not known.has(premise))
-    == premises.count(premise => not (known + [fact]).has(premise)) + premises.count_of(fact)
 }
 
 spec fn origin_in(origins: [Origin?], fact: FactId) -> Origin? {
