@@ -12,6 +12,7 @@
 4. Its cost is the exact sum of its assumptions' costs, with each paid for once.
 5. Explanations come from the cheapest up. None is skipped, and none comes twice.
 6. An observation that's suggested really does tell the leaders apart.
+7. I can stop a search on time, since no step takes more than a few passes over my model.
 
 ## Other rules
 - Explanations that cost the same come in no promised order, but the same calls always give the same order.

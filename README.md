@@ -58,7 +58,11 @@ A fact can be of any type that can be a Map's key, such as Text or a variant of 
 An explanation has its `assumptions`, their total `cost` (an i128, so it can't overflow), its `derivation`, and its `predictions`, which are all the facts that follow from it.
 
 ## Speed
-The problem is NP-hard, so some models take exponential time and memory. If you can't vouch for a model, call `next_within` in a loop, and stop at your own deadline. These are the times for the first ten explanations, on one core. The first four are in test/large_models.stet.
+The problem is NP-hard, so some models take exponential time and memory. If you can't vouch for a model, call `next_within` in a loop, and stop at your own deadline.
+
+You can overrun that deadline by one call, and each of its steps makes at most a few passes over the model. So the longest `next_within(1)` takes about as long as `explain` itself, or 2 ms for a rule with 8,000 premises. An explanation takes several steps for each of its assumptions.
+
+These are the times for the first ten explanations, on one core. The first four are in test/large_models.stet.
 
 | Model | Time |
 |-|-:|
@@ -69,19 +73,28 @@ The problem is NP-hard, so some models take exponential time and memory. If you 
 | The same tree, if every cause costs 1 | 36 s |
 
 ## What's proved, checked and tested
-**Checked on every call.** The search isn't proved. Each explanation is checked against your model before you get it, and one that failed would cause a panic. It's proved that the check can't be skipped, and that whatever passes it:
+**Checked on every call.** Each explanation is checked against your model before you get it, and one that failed would cause a panic. It's proved that the check can't be skipped, and that whatever passes it:
 - derives everything that was seen, nothing that was ruled out and no forbidden combination
 - assumes only what may be assumed, and has no assumption that it could do without
 - costs exactly the sum of its assumptions, and no less than the explanation before it
 - has a derivation that reaches every observation by your rules, with each step resting on assumptions and earlier steps
 - predicts exactly what follows from its assumptions
 
+`may_assume` and `forbid` check their arguments too, and panic on a negative cost or an empty combination.
+
 **Proved.**
+- No explanation is skipped. When you get one, you've had every cheaper one, so the first is the cheapest.
+- No explanation comes twice, even with its assumptions in another order.
+- If a search says that there are no more, you've had them all.
 - A suggestion tells the leaders apart, and no other fact on offer splits them more evenly. There's one whenever such a fact would split them at all.
 - For leaders from one search, it's never something that you've already seen or ruled out. The leaders that are still explanations after each outcome are exactly those that it lists.
 
-The proofs are checked with Int as the type of fact.
+The first three cover the whole search, from your model to its answers, and any mix of `next`, `next_few` and `next_within`. `cheapest_few` in proved.stet states them in a few lines.
+
+The proofs are about calls that return, so they don't rule out a search that panics, runs forever or always pauses. Some are checked for any type of fact, and the rest just for types that this project uses, such as Int or Text.
 
 **Only tested.**
-- That the search ends, and finds every explanation exactly once, so that the first really is the cheapest. It's compared with brute force on thousands of small models.
+- That a search gets to each explanation, and to its end, without a panic. It's compared with brute force on 6,000 tangled models of up to nine assumable facts, half of them drawn to rule out or forbid symptoms.
+- The same for the leading explanations of larger models. A second solver, which shares no code with the package, works those out for the table's first and fourth models, and for 120 tangled ones with 40 or more assumable facts.
+- That a step is short. On four models that need thousands of passes for one explanation, test/step_times.stet allows no step more than about ten times as long as `explain` took.
 - That a derivation has no needless step, and how ties are broken.
