@@ -1,6 +1,6 @@
 // Tests on models that are too large for brute force.
 import abduce { Model, Rule, explain }
-import random
+import random { Rng }
 
 // A layer, and a place in it. Layer 0 has the causes, and the top layer has the symptoms.
 type Event = (Int, Int)
@@ -19,11 +19,16 @@ fn draw_rules(seed: Int, layers: Int, width: Int) -> List<Rule<Event>> {
   rules
 }
 
-fn first_costs(rules: [Rule<Event>], causes: [(Event, Int)], seen: [Event]) -> List<i128> {
+fn model_from(rules: [Rule<Event>], causes: [(Event, Int)]) -> Model<Event> {
   var model = Model<Event>.new()
   for rule in rules { model.add_rule(rule.premises, rule.conclusion) }
   for (cause, cost) in causes { model.may_assume(cause, cost) }
 
+  model
+}
+
+fn first_costs(rules: [Rule<Event>], causes: [(Event, Int)], seen: [Event]) -> List<i128> {
+  model = model_from(rules, causes)
   var search = explain(model, seen)
   search.next_few(20).map(found => found.cost)
 }
@@ -48,4 +53,88 @@ test "the order in which a model is written doesn't change the costs that are fo
   rng.shuffle(edit rules)
   rng.shuffle(edit causes)
   expect first_costs(rules, causes, seen.reversed()) == expected
+}
+
+data Effort { costs: List<i128> = [], steps: Size = 0 }
+
+// Searches for five explanations, and gives up after `max_steps` in all.
+fn effort_of(model: Model<Event>, seen: [Event], ruled_out: [Event], max_steps: Size) -> Effort {
+  var search = explain(model, seen, ruled_out), effort = Effort {}
+  while effort.costs.size < 5 and effort.steps < max_steps {
+    effort.steps += 1
+    match search.next_within(1) {
+      :found(found) => effort.costs.push(found.cost)
+      :finished => break
+      :paused => {}
+    }
+  }
+
+  effort
+}
+
+// Adds an alarm one layer above an event. It can go off in several ways, which all need the event.
+fn add_alarm(edit model: Model<Event>, edit rng: Rng, event: Event) -> Event {
+  alarm = (event.0 + 1, event.1)
+  for _ in 0..1 + rng.below(3) {
+    others: List<Event> = List.filled_by(rng.below(2), _ => (0, rng.below(100)))
+    model.add_rule(others + [event], alarm)
+  }
+
+  alarm
+}
+
+// Forbids the events together, either outright or by what they'd lead to, which is then ruled out.
+fn add_conflict(edit model: Model<Event>, edit rng: Rng, events: [Event]) -> List<Event> {
+  length = rng.below(3)
+  if length == 0 and events.size > 0 {
+    model.forbid(events)
+    return []
+  }
+
+  model.add_rule(events, (-1, 0))
+  for at in 0..length { model.add_rule([(-1, at)], (-1, at + 1)) }
+  [(-1, length)]
+}
+
+// Draws a conflict, and compares it with the same one padded with events that are sure to hold.
+// Returns how many explanations were found.
+fn compare_with_padded(seed: Int) -> Size {
+  var rng = random.new(-1 - seed)
+  causes: List<(Event, Int)> = List.filled_by(100, place => ((0, place), 10 + rng.below(90)))
+  var plain = model_from(draw_rules(seed, layers: 4, width: 100), causes)
+
+  // Each of these is seen, or is seen through an alarm or two.
+  certain: List<Event> = List.filled_by(3, place => (4, place))
+  var seen = copy certain
+  for edit event in seen {
+    for _ in 0..rng.below(3) { event = add_alarm(edit plain, edit rng, event) }
+  }
+
+  // The conflict matters, since it's drawn from what the cheapest explanation would have predicted.
+  // If it has no other events, the evidence contradicts itself.
+  cheapest = explain(plain, seen).first() else panic("nothing is forbidden yet")
+  var predicted = cheapest.predictions.keys().filter(event => event.0 < 4)
+  rng.shuffle(edit predicted)
+  others = predicted.first_items(seed % 3)
+
+  var padded = copy plain
+  plain_ruled_out = add_conflict(edit plain, edit rng, others)
+  padded_ruled_out = add_conflict(edit padded, edit rng, others + certain[rng.below(3)..])
+
+  expected = effort_of(plain, seen, plain_ruled_out, max_steps: 100_000)
+  expect expected.steps < 100_000
+
+  // A different order of rules can cost a few more steps, but trying each derivation costs
+  // millions.
+  max_steps = 2 * expected.steps + 1000
+  effort = effort_of(padded, seen, padded_ruled_out, max_steps)
+  expect effort.steps < max_steps and effort.costs == expected.costs
+  effort.costs.size
+}
+
+test "a conflict is no harder for naming events that the evidence makes certain" {
+  counts = List.filled_by(100, seed => compare_with_padded(seed))
+
+  // Some of the conflicts can be avoided, and some can't.
+  expect counts.count(count => count == 5) > 50 and counts.count(count => count == 0) > 30
 }
