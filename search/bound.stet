@@ -156,6 +156,7 @@ pub fn Planning.finish(take self) -> Estimate {
 fn first_to_clash(edit world: World, candidates: [FactId]) -> FactId? {
   claim if result is some(candidate) { candidates.has(candidate) }
 
+  world.assume_all(world.problem.certain)
   for candidate in candidates {
     world.assume(candidate)
     if world.is_contradictory() { return candidate }

@@ -56,10 +56,16 @@ fn first_stage(problem: Frozen<Problem>, branch: Branch) -> Stage {
   claim result.is_about(problem.value, branch)
 
   var known = World.new(problem, branch.assumed)
-  proof is_common_ground(known, branch)
-  if known.is_contradictory() { return :done(:dead_end) }
 
-  doomed = known.block_doomed_facts()
+  // Conflicts are sought where the certain facts already hold. Otherwise one that involves them
+  // would only show once they were derived, and would be met again for every way of deriving them.
+  var expected = copy known
+  expected.assume_all(problem.certain)
+  proof is_common_ground(expected, branch)
+  if expected.is_contradictory() { return :done(:dead_end) }
+
+  doomed = expected.doomed_facts()
+  known.block_all(doomed)
   options = find_options(branch, known, doomed)
   if not options.world.has_goals() { return :done(:dead_end) }
 

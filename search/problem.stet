@@ -20,7 +20,10 @@ pub type Problem {
   pub readonly rules: List<Rule<FactId>>,
   pub readonly by_premise: List<List<Size>>,
   pub readonly by_conclusion: List<List<Size>>,
+  // Facts that hold whichever candidates explain the goals, such as the goals themselves.
+  pub readonly certain: List<FactId> = [],
 }
+  claim every fact in @certain { is_certain(@rules, @costs.size, @goals, fact) }
   claim every id in 0..@costs.size { @cheapest_first.has(id) }
   claim every number, rule in @rules {
     @by_conclusion.get(rule.conclusion) is some(numbers) and numbers.has(number)
@@ -146,6 +149,7 @@ pub fn pose<Fact: Key + Copy + Owned>(
     problem.add_rule(distinct_ids(relevant.facts, facts), contradiction)
   }
 
+  problem.certain = problem.find_certain()
   prove names.all_distinct(fact => fact)
   prove if candidates.all_distinct(fact => fact) { candidates.is_prefix_of(names) }
   prove problem.costs.size == candidates.size, problem.contradiction == names.size
@@ -167,7 +171,51 @@ pub fn pose<Fact: Key + Copy + Owned>(
   problem
 }
 
+// A certain fact that can't be assumed has to be derived, so a premise that all of its rules share
+// is certain too.
+fn Problem.find_certain(self) -> List<FactId> {
+  claim every fact in result { is_certain(@rules, @costs.size, @goals, fact) }
+
+  var certain = copy @goals, next = 0
+  while next < certain.size {
+    invariant every fact in certain { is_certain(@rules, @costs.size, @goals, fact) }
+
+    effect = certain.key_at(next)
+    next += 1
+    if effect < @costs.size { continue }
+
+    premises = @shared_premises(effect)
+    proof passes_back(self, effect, premises)
+    certain.extend(premises)
+  }
+
+  certain.into_list()
+}
+
+fn Problem.shared_premises(self, effect: FactId) -> List<FactId> {
+  claim every rule in @rules {
+    if rule.conclusion == effect {
+      every fact in result { rule.premises.has(fact) }
+    }
+  }
+
+  numbers = @by_conclusion[effect]
+  first = numbers.first() else return []
+  var shared = Set.of(@rules[first].premises)
+  for at, number in numbers {
+    invariant every done in numbers[..at] {
+      every fact in shared { @rules[done].premises.has(fact) }
+    }
+
+    shared = shared.intersection(Set.of(@rules[number].premises))
+  }
+
+  shared.into_list()
+}
+
 fn Problem.add_rule(edit self, take premises: List<FactId>, conclusion: FactId) {
+  proved require @certain.is_empty()
+  claim @certain.is_empty()
   claim @rules == old @rules + [Rule { premises, conclusion }]
   claim @costs == old @costs, identical(@goals, old @goals), @contradiction == old @contradiction
 
@@ -217,6 +265,21 @@ pub spec fn Problem.is_solved_by(self, solution: [FactId]) -> Bool {
 
 pub spec fn Problem.reaches_goals(self, assumed: [FactId]) -> Bool {
   every goal in @goals { follows(@rules, assumed, goal) }
+}
+
+// Any candidates that lead to the goals lead to this fact too.
+pub spec fn is_certain(
+  rules: [Rule<FactId>],
+  candidate_count: Int,
+  goals: Set<FactId>,
+  fact: FactId,
+) -> Bool {
+  every assumed: List<FactId> {
+    if (every id in assumed { id < candidate_count })
+        and every goal in goals { follows(rules, assumed, goal) } {
+      follows(rules, assumed, fact)
+    }
+  }
 }
 
 pub spec fn all_but(ids: [FactId], left_out: FactId) -> [FactId] {

@@ -18,3 +18,17 @@ test "what's ruled out or forbidden leads to the contradiction" {
   [ruled_out, forbidden] = problem.by_conclusion[problem.contradiction] else panic("two rules")
   expect problem.rules[ruled_out].premises == [3] and problem.rules[forbidden].premises == [1, 3]
 }
+
+fn certain_count(text: Str) -> Size {
+  model = model_of(text)
+  pose(model, Evidence<Char> { seen: ['s'] }, find_candidates(model, ['s'])).certain.size
+}
+
+test "a goal is certain, and so is a premise that every rule for a certain fact has" {
+  expect certain_count("a=1 b=1 a>s b>s") == 1
+  expect certain_count("a=1 b=1 c=1 am>s bm>s c>m") == 3
+}
+
+test "a fact that may be assumed doesn't make its premises certain" {
+  expect certain_count("a=1 m=1 a>m m>s") == 2
+}

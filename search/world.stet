@@ -105,13 +105,11 @@ pub fn World.assume_all(edit self, facts: [FactId]) {
   }
 }
 
-// Finds facts that would lead to the contradiction if they were added, and stops every rule that
-// concludes one. It follows only the rules that lack a single premise, so it may miss some.
-pub fn World.block_doomed_facts(edit self) -> Set<FactId> {
+// Finds facts that would lead to the contradiction if they were added. It follows only the rules
+// that lack a single premise, so it may miss some.
+pub fn World.doomed_facts(self) -> Set<FactId> {
   proved require @blocked.is_empty()
-  claim identical(@problem, old @problem), @origins == old @origins, @trail == old @trail
-  claim every fact: FactId { @blocked.has(fact) == result.has(fact) }
-  claim (old self).are_doomed(result)
+  claim @are_doomed(result)
 
   problem = @problem
   var doomed = Set.of([problem.contradiction]), next = 0
@@ -130,11 +128,19 @@ pub fn World.block_doomed_facts(edit self) -> Set<FactId> {
     next += 1
   }
 
-  // The contradiction's own rules stay, to reveal the conflicts that were missed.
+  // The contradiction's own rules mustn't be blocked, since they reveal the conflicts that were
+  // missed.
   doomed.swap_remove(problem.contradiction)
-  for fact in doomed { @block(fact) }
-
   doomed
+}
+
+// Stops every rule that concludes one of these facts.
+pub fn World.block_all(edit self, facts: Set<FactId>) {
+  proved require @blocked.is_empty()
+  claim identical(@problem, old @problem), @origins == old @origins, @trail == old @trail
+  claim every fact: FactId { @blocked.has(fact) == facts.has(fact) }
+
+  for fact in facts { @block(fact) }
 }
 
 fn World.block(edit self, fact: FactId) {

@@ -1,12 +1,18 @@
 // Why no way of ending or bounding a branch loses one of its solutions.
 part of branch
 
-proof fn is_common_ground(known: World, branch: Branch) {
-  require known.assumes_only(branch.assumed)
+proof fn is_common_ground(expected: World, branch: Branch) {
+  spec problem = expected.problem.value
+
+  require expected.assumes_only(branch.assumed + problem.certain)
+
   claim every solution: List<FactId> {
-    if branch.has_solution(known.problem.value, solution) { known.follows_from(solution) }
+    if branch.has_solution(problem, solution) { expected.follows_from(solution) }
   } by {
-    has_only_what_follows(known, solution)
+    facts = branch.assumed + problem.certain
+    has_only_what_follows(expected, facts)
+    follows_by_rules(problem.rules, solution)
+    by_induction(problem.rules, facts, fact => follows(problem.rules, solution, fact))
   }
 }
 

@@ -108,6 +108,27 @@ proof fn derives_no_more<Fact: Key + Copy + Owned>(
   by_induction(own_rules, ids, id => id < names.size and follows(rules, facts, names[id]))
 }
 
+proof fn passes_back(problem: Problem, effect: FactId, premises: [FactId]) {
+  spec rules = problem.rules
+
+  require is_certain(rules, problem.costs.size, problem.goals, effect), effect >= problem.costs.size
+  require every rule in rules {
+    if rule.conclusion == effect {
+      every fact in premises { rule.premises.has(fact) }
+    }
+  }
+
+  claim every fact in premises { is_certain(rules, problem.costs.size, problem.goals, fact) } by {
+    prove every assumed: List<FactId> {
+      if not assumed.has(effect) and follows(rules, assumed, effect) {
+        follows(rules, assumed, fact)
+      }
+    } by {
+      by_induction(rules, assumed, other => other != effect or follows(rules, assumed, fact))
+    }
+  }
+}
+
 spec fn stands_for<Fact: Key + Copy + Owned>(names: [Fact], ids: [FactId], facts: [Fact]) -> Bool {
   (every id in ids { id < names.size and facts.has(names[id]) }) and every fact in facts {
     any id in ids { names[id] == fact }
