@@ -12,6 +12,10 @@ pub fn cheapest_few(
   evidence: Evidence<Int>,
   count: Size,
 ) -> List<Explanation<Int>> {
+  // Each one is a real explanation at its true cost, and they come from the cheapest up.
+  claim every found in result { is_right(found, model, evidence) }
+  claim every at in 1..result.size { result[at - 1].cost <= result[at].cost }
+
   // Nobody is shown the same explanation twice.
   claim every at, found in result {
     every earlier in 0..at {
