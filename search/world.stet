@@ -118,8 +118,6 @@ pub fn World.doomed_facts(self) -> Set<FactId> {
 
     effect = doomed.key_at(next)
     for number in problem.by_conclusion[effect] {
-      invariant @are_doomed(doomed), doomed.has(effect)
-
       if @missing[number] != 1 { continue }
       proof dooms_last_premise(self, number)
       doomed.extend(problem.rules[number].premises.filter(premise => not @has(premise)))

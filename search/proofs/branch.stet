@@ -11,7 +11,6 @@ proof fn is_common_ground(expected: World, branch: Branch) {
   } by {
     facts = branch.assumed + problem.certain
     has_only_what_follows(expected, facts)
-    follows_by_rules(problem.rules, solution)
     by_induction(problem.rules, facts, fact => follows(problem.rules, solution, fact))
   }
 }

@@ -65,6 +65,8 @@ proof fn still_solves<Fact: Key + Copy + Owned>(
       all_but(ids, id),
       assumptions.without(at),
     )
+
+    // The model needs this assumption, and the problem derives no more than the model does.
     prove not derives_all(model, assumptions.without(at), evidence.seen)
   }
 }
