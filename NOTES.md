@@ -4,6 +4,7 @@
 - **Do rules have variables?** The spec speaks of rules "over their own facts", so they don't. A fact is a value of the caller's own type, and a rule that holds for every pump is added once for each pump.
 - **Can a cost be negative?** No. It would pay to assume things that explain nothing, which the spec forbids. A cost of 0 is allowed.
 - **Which facts can be observed?** The spec doesn't have the user say. So any fact may be suggested, unless the caller lists those that can be checked.
+- **Which models have to be fast?** The spec speaks of "a handful of symptoms", and gives no sizes. README.md lists five kinds that can take minutes, and a caller's only defense is `next_within`. Two of them can have just one or two symptoms: a conflict between steps on the way, and routes through a network. The alternatives are to branch on derived facts as well as on assumptions, to use a stronger lower bound, and to solve unrelated groups of symptoms apart. Each would be a redesign of part of the search.
 
 ## What must always hold
 1. An explanation accounts for everything that I saw, and its derivation shows how, by my own rules.

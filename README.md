@@ -72,6 +72,13 @@ These are the times for the first ten explanations, on one core. The first four 
 | A random fault tree with 5 layers, 15,000 rules and 5 symptoms | 0.2 s |
 | The same tree, if every cause costs 1 | 36 s |
 
+These kinds of model are known to be slow, and some of them are small:
+- **Many causes that cost the same.** Ten explanations of about 25 symptoms, from 500 causes that each cost 1, took 33 s.
+- **Many unrelated groups of symptoms,** if each has a conflict or causes that overlap. Their times multiply: 12 groups of three symptoms took 14 s, and 14 groups over 90 s. Where groups share no causes or conflicts, explain each by itself.
+- **A conflict between steps on the way,** if it's costly or impossible to avoid. It can be met again for each way of deriving those steps, which took over 90 s on a tree with 100 causes. It's settled once if the steps were seen, or if each is a premise of every rule for something that was.
+- **Routes through a network,** with an assumption for each link. A 10 by 10 grid took 3 s, and a 20 by 20 grid over 90 s.
+- **Explanations with a thousand assumptions or more.** Ten for a 256-bit adder with one stuck gate took 37 s, and one with 8,000 assumptions took 8 s.
+
 ## What's proved, checked and tested
 **Checked on every call.** Each explanation is checked against your model before you get it, and one that failed would cause a panic. It's proved that the check can't be skipped, and that whatever passes it:
 - derives everything that was seen, nothing that was ruled out and no forbidden combination
@@ -89,7 +96,7 @@ These are the times for the first ten explanations, on one core. The first four 
 - A suggestion tells the leaders apart, and no other fact on offer splits them more evenly. There's one whenever such a fact would split them at all.
 - For leaders from one search, it's never something that you've already seen or ruled out. The leaders that are still explanations after each outcome are exactly those that it lists.
 
-The first three cover the whole search, from your model to its answers, and any mix of `next`, `next_few` and `next_within`. `cheapest_few` in proved.stet states them in a few lines.
+The first three cover the whole search, from your model to its answers, and any mix of `next`, `next_few` and `next_within`. `cheapest_few` in proved.stet states them in a few lines, for one call of `next_few`.
 
 The proofs are about calls that return, so they don't rule out a search that panics, runs forever or always pauses. Some are checked for any type of fact, and the rest just for types that this project uses, such as Int or Text.
 
@@ -97,4 +104,5 @@ The proofs are about calls that return, so they don't rule out a search that pan
 - That a search gets to each explanation, and to its end, without a panic. It's compared with brute force on 6,000 tangled models of up to nine assumable facts, half of them drawn to rule out or forbid symptoms.
 - The same for the leading explanations of larger models. A second solver, which shares no code with the package, works those out for the table's first and fourth models, and for 120 tangled ones with 40 or more assumable facts.
 - That a step is short. On four models that need thousands of passes for one explanation, test/step_times.stet allows no step more than about ten times as long as `explain` took.
-- That a derivation has no needless step, and how ties are broken.
+- That a conflict takes little more work for involving what was seen, on 100 fault trees.
+- That a derivation has no needless step, the order in which assumptions are listed, and how ties are broken.
