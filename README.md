@@ -75,7 +75,7 @@ These are the times for the first ten explanations, on one core. The first four 
 These kinds of model are known to be slow, and some of them are small:
 - **Many causes that cost the same.** Ten explanations of about 25 symptoms, from 500 causes that each cost 1, took 33 s.
 - **Many unrelated groups of symptoms,** if each has a conflict or causes that overlap. Their times multiply: 12 groups of three symptoms took 14 s, and 14 groups over 90 s. Where groups share no causes or conflicts, explain each by itself.
-- **A conflict between steps on the way,** if it's costly or impossible to avoid. It can be met again for each way of deriving those steps, which took over 90 s on a tree with 100 causes. It's settled once if the steps were seen, or if each is a premise of every rule for something that was.
+- **A conflict between steps on the way,** if it's costly or impossible to avoid. It can be met again for each way of deriving those steps, which took over 90 s on a tree with 100 causes. It's settled once if each step was seen, or is a premise of every rule for a seen fact that can't be assumed.
 - **Routes through a network,** with an assumption for each link. A 10 by 10 grid took 3 s, and a 20 by 20 grid over 90 s.
 - **Explanations with a thousand assumptions or more.** Ten for a 256-bit adder with one stuck gate took 37 s, and one with 8,000 assumptions took 8 s.
 
