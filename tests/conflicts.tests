@@ -1,13 +1,18 @@
-// What was seen holds however it's explained. So a search has to settle a conflict that involves it
-// once, and not again for each way of deriving it.
+// A search has to settle a conflict once, and not again for each way of deriving the facts in it.
+// That goes for what was seen, and for the steps on the way there.
 import abduce { Model, explain }
 
 const max_steps = 10_000
 
-// Returns the costs of the first five explanations, or none if the search gets stuck.
-fn first_costs(model: Model<Text>, seen: [Text], ruled_out: [Text] = []) -> List<i128>? {
+// Returns the costs of the first few explanations, or none if the search gets stuck.
+fn first_costs(
+  model: Model<Text>,
+  seen: [Text],
+  ruled_out: [Text] = [],
+  count: Size = 5,
+) -> List<i128>? {
   var search = explain(model, seen, ruled_out), costs = List<i128>()
-  while costs.size < 5 {
+  while costs.size < count {
     match search.next_within(max_steps) {
       :found(found) => costs.push(found.cost)
       :finished => break
@@ -18,19 +23,21 @@ fn first_costs(model: Model<Text>, seen: [Text], ruled_out: [Text] = []) -> List
   costs
 }
 
-// Each symptom takes 12 things to go wrong, and each of those has two causes.
-fn model_with(symptoms: [Text]) -> Model<Text> {
-  var model = Model<Text>.new()
-  for symptom in symptoms {
-    parts: List<Text> = List.filled_by(12, n => "part {n} of {symptom}")
-    model.add_rule(parts, symptom)
-    for part in parts {
-      for cost in 1..=2 {
-        model.may_assume("cause {cost} of {part}", cost)
-        model.add_rule(["cause {cost} of {part}"], part)
-      }
+// A state takes all of its parts to go wrong, and each of those has two causes.
+fn add_state(edit model: Model<Text>, state: Str, part_count: Size, unit_cost: Int = 1) {
+  parts: List<Text> = List.filled_by(part_count, n => "part {n} of {state}")
+  model.add_rule(parts, state)
+  for part in parts {
+    for n in 1..=2 {
+      model.may_assume("cause {n} of {part}", n * unit_cost)
+      model.add_rule(["cause {n} of {part}"], part)
     }
   }
+}
+
+fn model_with(symptoms: [Text]) -> Model<Text> {
+  var model = Model<Text>.new()
+  for symptom in symptoms { add_state(edit model, symptom, part_count: 12) }
 
   model
 }
@@ -75,4 +82,70 @@ test "so does one of two causes that are forbidden with a symptom" {
 
   model.forbid(["hot", "common cause of wet", "common cause of loud"])
   expect first_costs(model, ["hot", "wet", "loud"]) == [122, 122, 123, 123, 123]
+}
+
+// Each light comes from a state, or else from a bad sensor.
+fn lights(part_count: Size) -> Model<Text> {
+  var model = Model<Text>.new()
+  for (state, light) in [("hot", "red"), ("cold", "blue")] {
+    add_state(edit model, state, part_count)
+    model.add_rule([state], light)
+    model.may_assume("bad {light} sensor", 100)
+    model.add_rule(["bad {light} sensor"], light)
+  }
+
+  model
+}
+
+test "if the states behind two lights are forbidden together, a sensor is bad" {
+  var model = lights(2)
+  model.forbid(["hot", "cold"])
+  expect first_costs(model, ["red", "blue"], count: 10)
+    == [102, 102, 103, 103, 103, 103, 104, 104, 200]
+}
+
+test "that's found without trying each way to derive the states" {
+  var model = lights(25)
+  model.forbid(["hot", "cold"])
+  expect first_costs(model, ["red", "blue"], count: 10)
+    == [125, 125, 126, 126, 126, 126, 126, 126, 126, 126]
+
+  var search = explain(model, ["red", "blue"])
+  leaders = search.next_few(2).map(found => Set.of(found.assumptions))
+  for (sensor, state) in [("bad red sensor", "cold"), ("bad blue sensor", "hot")] {
+    var expected = Set<Text>.of(List.filled_by(25, n => "cause 1 of part {n} of {state}"))
+    expected.add(sensor)
+    expect leaders.has(expected)
+  }
+}
+
+test "so it is if the states lead to something that was ruled out" {
+  var model = lights(25)
+  model.add_rule(["hot", "cold"], "crack")
+  model.add_rule(["crack"], "leak")
+  expect first_costs(model, ["red", "blue"], ruled_out: ["leak"], count: 10)
+    == [125, 125, 126, 126, 126, 126, 126, 126, 126, 126]
+}
+
+// Each light comes from either of two states. Only dry and wet can hold together.
+fn four_states(dry_and_wet_cost: Int) -> Model<Text> {
+  var model = model_with(["hot", "cold"])
+  for state in ["dry", "wet"] { add_state(edit model, state, 12, dry_and_wet_cost) }
+  for state in ["hot", "dry"] { model.add_rule([state], "red") }
+  for state in ["cold", "wet"] { model.add_rule([state], "blue") }
+  model.forbid(["hot", "cold"])
+  model.forbid(["hot", "wet"])
+  model.forbid(["dry", "cold"])
+  model
+}
+
+test "if every pair of states is forbidden, the search finishes with no explanations" {
+  var model = four_states(dry_and_wet_cost: 1)
+  model.forbid(["dry", "wet"])
+  expect first_costs(model, ["red", "blue"]) == List<i128>()
+}
+
+test "if one costly pair is allowed, it explains the lights" {
+  expect first_costs(four_states(dry_and_wet_cost: 10), ["red", "blue"], count: 10)
+    == [240, 250, 250, 250, 250, 250, 250, 250, 250, 250]
 }
