@@ -55,7 +55,7 @@ test "the order in which a model is written doesn't change the costs that are fo
   expect first_costs(rules, causes, seen.reversed()) == expected
 }
 
-data Effort { costs: List<i128> = [], steps: Size = 0 }
+data Effort { costs: List<i128> = [], assumptions: List<List<Event>> = [], steps: Size = 0 }
 
 // Searches for five explanations, and gives up after `max_steps` in all.
 fn effort_of(model: Model<Event>, seen: [Event], ruled_out: [Event], max_steps: Size) -> Effort {
@@ -63,7 +63,10 @@ fn effort_of(model: Model<Event>, seen: [Event], ruled_out: [Event], max_steps: 
   while effort.costs.size < 5 and effort.steps < max_steps {
     effort.steps += 1
     match search.next_within(1) {
-      :found(found) => effort.costs.push(found.cost)
+      :found(found) => {
+        effort.costs.push(found.cost)
+        effort.assumptions.push(found.assumptions)
+      }
       :finished => break
       :paused => {}
     }
@@ -137,4 +140,62 @@ test "a conflict is no harder for naming events that the evidence makes certain"
 
   // Some of the conflicts can be avoided, and some can't.
   expect counts.count(count => count == 5) > 50 and counts.count(count => count == 0) > 30
+}
+
+// Adds a light, some way above the steps that turn it on. There may be one more way to turn it on,
+// which is an ordinary event or a costly bad sensor.
+fn add_light(edit model: Model<Event>, edit rng: Rng, steps: [Event], side: Int) -> Event {
+  var light: Event = (5, side)
+  for step in steps { model.add_rule([step], light) }
+  match rng.below(3) {
+    0 => model.add_rule([(4, 99 - side)], light)
+    1 => model.may_assume(light, 1000)
+    else => {}
+  }
+
+  for _ in 0..rng.below(3) { light = add_alarm(edit model, edit rng, light) }
+  light
+}
+
+// Draws two lights, and a conflict between each step behind one and each step behind the other. An
+// explanation then does without the first steps or without the second, so two searches that have no
+// such conflict say what's right. Returns the costs that were found.
+fn compare_with_each_side(seed: Int) -> List<i128> {
+  var rng = random.new(-1 - seed)
+  causes: List<(Event, Int)> = List.filled_by(100, place => ((0, place), 10 + rng.below(90)))
+  var model = model_from(draw_rules(seed, layers: 4, width: 100), causes)
+  hot: List<Event> = List.filled_by(1 + seed % 2, place => (4, place))
+  cold: List<Event> = List.filled_by(1 + seed % 3, place => (4 - seed % 5 / 3, 50 + place))
+  seen = [add_light(edit model, edit rng, hot, 0), add_light(edit model, edit rng, cold, 1)]
+
+  var expected = Map<List<Event>, i128>(), max_steps: Size = 1000
+  for steps in [hot, cold] {
+    side = effort_of(model, seen, ruled_out: steps, max_steps: 100_000)
+    expect side.steps < 100_000
+    for at, cost in side.costs { expected[side.assumptions[at]] = cost }
+
+    // There are up to six pairs to settle, but trying each derivation takes millions of steps.
+    max_steps += 10 * side.steps
+  }
+
+  var ruled_out = List<Event>()
+  for first in hot {
+    for second in cold {
+      ruled_out += add_conflict(edit model, edit rng, [first, second])
+    }
+  }
+
+  effort = effort_of(model, seen, ruled_out, max_steps)
+  expect effort.steps < max_steps
+  expect effort.costs == expected.values().sorted().first_items(5)
+  effort.costs
+}
+
+test "a conflict between steps is little harder than doing without each side of it in turn" {
+  answers = List.filled_by(100, seed => compare_with_each_side(seed))
+
+  // The way around is sometimes cheap and sometimes costly, and sometimes there's none.
+  expect answers.count(costs => costs.first() is some(cost) and cost < 1000) > 20
+  expect answers.count(costs => costs.first() is some(cost) and cost >= 1000) > 20
+  expect answers.count(costs => costs.is_empty()) > 10
 }
