@@ -9,17 +9,25 @@ part proofs/bound
 
 import ../logic/laws { by_induction, fires }
 import ../logic/model { Cost }
-import ../logic/rules { Rule }
+import ../logic/rules { Rule, follows }
 import ./problem { FactId }
 import ./sweep { Sweep }
 import ./world { World }
 
-// `split_on` has the candidates to try assuming next.
-pub data Estimate { extra_cost: i128, split_on: List<FactId> } where not split_on.is_empty()
+pub data Estimate { extra_cost: i128, split_on: Split }
+
+// What to decide next: whether to assume each of some candidates, or whether a step holds.
+pub type Split = candidates(List<FactId>) | step(FactId)
 
 // What a branch could still do. `world` has every available candidate assumed, cheapest first, on
-// top of the branch's own assumptions, which are in `assumed`.
-pub data Options { is_available: List<Bool>, world: World, assumed: ProofOnly<List<FactId>> }
+// top of the branch's own assumptions, which are in `assumed`. The branch has to derive the facts
+// in `present`, so the bound treats them as goals.
+pub data Options {
+  is_available: List<Bool>,
+  world: World,
+  assumed: ProofOnly<List<FactId>>,
+  present: List<FactId>,
+}
 
 // Raises the bound, one landmark at a time.
 pub type Pricing {
@@ -38,27 +46,29 @@ pub type Pricing {
 }
   claim @options.cover(@world, @mark)
   claim @options.have_paid(@unpaid, @extra_cost)
-  claim every goal in @unranked { @world.problem.goals.has(goal) }
-  claim every entry in @ranked.items() { @world.problem.goals.has(entry.1) }
+  claim every goal in @unranked { @options.need(goal) }
+  claim every entry in @ranked.items() { @options.need(entry.1) }
 
 // Drops the spare ones, one at a time, from the candidates that the bound made use of.
 pub type Planning {
   extra_cost: i128,
   mark: Size,
   sweep: Sweep,
+  present: List<FactId>,
   pub readonly options: ProofOnly<Options>,
 }
-  claim @options.bear_out(@extra_cost, @sweep.candidates)
+  claim @options.bear_out(@extra_cost), @options.offer_all(@sweep.candidates)
 
 // `known` has to lack a goal, and the options have to reach them all.
 pub fn Pricing.new(take known: World, take options: Options) -> Pricing {
   proved require options.cover(known, known.trail.size)
   claim identical(result.options, options)
 
+  goals = known.problem.goals.keys() + options.present
   Pricing {
     options,
     mark: known.trail.size,
-    unranked: known.problem.goals.keys().filter(goal => not known.has(goal)),
+    unranked: goals.filter(goal => not known.has(goal)),
     unpaid: known.problem.costs,
     world: known,
   }
@@ -88,7 +98,7 @@ pub fn Pricing.step(edit self) -> Bool {
 fn is_narrower(a: (Size, FactId), b: (Size, FactId)) -> Bool { a < b }
 
 fn Pricing.pay_toward(edit self, goal: FactId) {
-  proved require @world.problem.goals.has(goal), not @world.holds(goal)
+  proved require @options.need(goal), not @world.holds(goal)
   claim identical(@options, old @options)
 
   landmark = find_landmark(goal, @world, @options)
@@ -112,6 +122,7 @@ pub fn Planning.new(take pricing: Pricing) -> Planning {
   claim identical(result.options, pricing.options)
 
   options: ProofOnly<Options> = proof_only(pricing.options)
+  present = copy pricing.options.present
   Pricing { world: priced, mark, extra_cost, rivals, .. } = take pricing
   var world = priced
 
@@ -121,7 +132,7 @@ pub fn Planning.new(take pricing: Pricing) -> Planning {
   )
 
   world.undo_to(mark)
-  Planning { extra_cost, mark, sweep: Sweep.new(world, used), options }
+  Planning { extra_cost, mark, sweep: Sweep.new(world, used), present, options }
 }
 
 // Keeps or drops one more candidate, or returns false if none is left.
@@ -134,42 +145,44 @@ pub fn Planning.step(edit self) -> Bool {
 }
 
 pub fn Planning.finish(take self) -> Estimate {
-  claim @options.bear_out(result.extra_cost, result.split_on)
+  claim @options.bear_out(result.extra_cost)
+  claim if result.split_on is :candidates(ids) { ids.size > 0 and @options.offer_all(ids) }
 
-  Planning { extra_cost, mark, sweep, .. } = take self
+  Planning { extra_cost, mark, sweep, present, .. } = take self
   plan = sweep.kept.reversed()
   var world = sweep.into_world()
   world.undo_to(mark)
-  if first_to_clash(edit world, plan) is some(candidate) {
-    return Estimate { extra_cost, split_on: [candidate] }
+  if find_clash(edit world, present, plan) is some(fact) {
+    return Estimate {
+      extra_cost,
+      split_on: if plan.has(fact) { :candidates([fact]) } else { :step(fact) },
+    }
   }
 
   // A plan that meets the bound is probably the branch's cheapest explanation, so it's tried whole.
+  first = plan.first() else panic("a goal that doesn't hold yet needs a candidate")
   Estimate {
     extra_cost,
-    split_on: if world.problem.cost_of(plan) == extra_cost { plan } else { [plan[0]] },
+    split_on: :candidates(if world.problem.cost_of(plan) == extra_cost { plan } else { [first] }),
   }
 }
 
-// The bound overlooks conflicts among the candidates that it uses. Such a conflict is best settled
-// now, or it would be met again after every combination of the other decisions.
-fn first_to_clash(edit world: World, candidates: [FactId]) -> FactId? {
-  claim if result is some(candidate) { candidates.has(candidate) }
-
-  world.assume_all(world.problem.certain)
-  for candidate in candidates {
-    world.assume(candidate)
-    if world.is_contradictory() { return candidate }
-  }
-
-  none
+// The bound overlooks conflicts among the facts that its plan leads to. Such a conflict is best
+// settled now, or it would be met again after every combination of the other decisions. This
+// returns a fact in the conflict itself, and not a cause of one, since there may be many other
+// causes.
+fn find_clash(edit world: World, present: [FactId], plan: [FactId]) -> FactId? {
+  world.assume_all(world.problem.certain + present)
+  mark = world.trail.size
+  world.assume_all(plan)
+  world.first_in_conflict(mark)
 }
 
 // A rule needs all of its premises, so it's enough to follow one that's missing. This follows the
 // one that came last to the options' world, since that needs the most expensive assumption.
 fn find_landmark(goal: FactId, world: World, options: Options) -> List<FactId> {
   proved require options.cover(world, world.trail.size)
-  claim if world.problem.goals.has(goal) and not world.holds(goal) { options.is_landmark(result) }
+  claim if options.need(goal) and not world.holds(goal) { options.is_landmark(result) }
 
   problem = world.problem
   var wanted = Set.of([goal]), landmark = List<FactId>(), next = 0
@@ -202,7 +215,7 @@ fn find_landmark(goal: FactId, world: World, options: Options) -> List<FactId> {
     }
   }
 
-  proof if problem.goals.has(goal) and not world.holds(goal) {
+  proof if options.need(goal) and not world.holds(goal) {
     cut_is_landmark(options, goal, wanted, landmark)
   }
 
@@ -211,11 +224,20 @@ fn find_landmark(goal: FactId, world: World, options: Options) -> List<FactId> {
 
 pub spec fn Options.offer(self, id: FactId) -> Bool { @is_available.get(id) == true }
 
+pub spec fn Options.offer_all(self, ids: [FactId]) -> Bool {
+  ids.all_distinct(id => id) and every id in ids { @offer(id) }
+}
+
+spec fn Options.need(self, fact: FactId) -> Bool {
+  @world.problem.goals.has(fact) or @present.has(fact)
+}
+
 // The solution reaches the goals with only the candidates and the rules that the options have.
 pub spec fn Options.admit(self, solution: [FactId]) -> Bool {
   opaque
 
   @world.problem.reaches_goals(solution)
+    and (every fact in @present { follows(@world.problem.rules, solution, fact) })
     and (every id in solution { @offer(id) or @assumed.has(id) })
     and every rule in @world.problem.rules {
       if fires(@world.problem.rules, solution, rule) { @world.enables(rule) }
@@ -227,13 +249,11 @@ pub spec fn Options.extra_price(self, solution: [FactId]) -> Int {
   solution.sum(id => if @offer(id) { @world.problem.price(id) } else { 0 })
 }
 
-// The bound isn't too high for any solution, and the candidates to split on are on offer.
-pub spec fn Options.bear_out(self, extra_cost: Int, split_on: [FactId]) -> Bool {
-  split_on.all_distinct(id => id)
-    and (every id in split_on { @offer(id) })
-    and every solution: List<FactId> {
-      if @admit(solution) { extra_cost <= @extra_price(solution) }
-    }
+// The bound isn't too high for any solution.
+pub spec fn Options.bear_out(self, extra_cost: Int) -> Bool {
+  every solution: List<FactId> {
+    if @admit(solution) { extra_cost <= @extra_price(solution) }
+  }
 }
 
 // The world has the branch's assumptions, and from `mark` on, only candidates that are on offer.

@@ -4,12 +4,19 @@ part proofs/branch
 import ../logic/laws { by_induction, fires, follows_by_rules }
 import ../logic/rules { Rule, follows }
 import ./bound { Estimate, Options, Planning, Pricing }
+import ./frontier { have_same_items }
 import ./problem { FactId, Problem, all_but }
 import ./sweep { Sweep }
-import ./world { World, has_only_what_follows }
+import ./world { World, has_all_that_follows, has_only_what_follows }
 
-// Stands for the explanations that have all of the assumed candidates and none of the rejected.
-pub data Branch { assumed: List<FactId> = [], rejected: List<FactId> = [] }
+// Stands for the explanations that have all of the assumed candidates and none of the rejected, and
+// that lead to all of the present facts and none of the absent.
+pub data Branch {
+  assumed: List<FactId> = [],
+  rejected: List<FactId> = [],
+  present: List<FactId> = [],
+  absent: List<FactId> = [],
+}
 
 // A branch is complete if its assumed candidates are an explanation, which is then its only one.
 pub type Outlook = dead_end | complete | open(Estimate)
@@ -60,15 +67,18 @@ fn first_stage(problem: Frozen<Problem>, branch: Branch) -> Stage {
   // Conflicts are sought where the certain facts already hold. Otherwise one that involves them
   // would only show once they were derived, and would be met again for every way of deriving them.
   var expected = copy known
-  expected.assume_all(problem.certain)
+  expected.assume_all(problem.certain + branch.present)
   proof is_common_ground(expected, branch)
-  if expected.is_contradictory() { return :done(:dead_end) }
+  if expected.is_contradictory() or expected.has_any(branch.absent) { return :done(:dead_end) }
 
-  doomed = expected.doomed_facts()
+  doomed = expected.doomed_facts(branch.absent)
   known.block_all(doomed)
   options = find_options(branch, known, doomed)
-  if not options.world.has_goals() { return :done(:dead_end) }
+  if not options.world.has_goals() or not options.world.has_all(branch.present) {
+    return :done(:dead_end)
+  }
 
+  proof has_all_that_follows(expected, branch.assumed)
   others = Sweep.new(World.new(problem, []), branch.assumed.reversed())
   :checking(Check { known, options, others })
 }
@@ -89,8 +99,8 @@ fn after_checking_step(take check: Check, branch: Branch) -> Stage {
 
   if not check.known.has_goals() { return :pricing(Pricing.new(check.known, check.options)) }
 
-  proof needs_no_more(check.known, branch)
-  :done(:complete)
+  proof needs_no_more(check.known, check.options, branch)
+  :done(if check.known.has_all(branch.present) { :complete } else { :dead_end })
 }
 
 fn after_pricing_step(take pricing: Pricing, branch: Branch) -> Stage {
@@ -137,7 +147,13 @@ fn find_options(branch: Branch, known: World, doomed: Set<FactId>) -> Options {
     if is_available[candidate] { world.assume(candidate) }
   }
 
-  options = Options { is_available, world, assumed: proof_only(branch.assumed) }
+  options = Options {
+    is_available,
+    world,
+    assumed: proof_only(branch.assumed),
+    present: branch.present,
+  }
+
   proof options_fit(options, branch, doomed)
   options
 }
@@ -183,25 +199,35 @@ fn could_be_needed(assumption: FactId, others: World, options: Options) -> Bool 
 pub spec fn Branch.has_solution(self, problem: Problem, solution: [FactId]) -> Bool {
   problem.is_solved_by(solution)
     and (every id in @assumed { solution.has(id) })
-    and every id in @rejected { not solution.has(id) }
+    and (every id in @rejected { not solution.has(id) })
+    and @has_steps(problem, solution)
 }
 
-// A dead end has no solutions, and a complete branch has none that assumes any more. An open one
-// has none that's cheaper than its estimate, and is split on candidates that it hasn't decided.
+pub spec fn Branch.has_steps(self, problem: Problem, solution: [FactId]) -> Bool {
+  (every fact in @present { follows(problem.rules, solution, fact) })
+    and every fact in @absent { not follows(problem.rules, solution, fact) }
+}
+
+// A dead end has no solutions, and a complete branch has just those that assume what it does. An
+// open one has none that's cheaper than its estimate, and isn't split on a candidate that it has
+// decided.
 pub spec fn Outlook.is_true_of(self, problem: Problem, branch: Branch) -> Bool {
   (every solution: List<FactId> {
-    if branch.has_solution(problem, solution) {
-      match self {
-        :dead_end => false
-        :complete => every id in solution { branch.assumed.has(id) }
-        :open(estimate) =>
-          problem.total_price(solution) >= problem.total_price(branch.assumed) + estimate.extra_cost
+    match self {
+      :dead_end => not branch.has_solution(problem, solution)
+      :complete => if have_same_items(branch.assumed, solution) {
+        branch.has_steps(problem, solution)
+      } else {
+        not branch.has_solution(problem, solution)
+      }
+      :open(estimate) => if branch.has_solution(problem, solution) {
+        problem.total_price(solution) >= problem.total_price(branch.assumed) + estimate.extra_cost
       }
     }
   })
-    and if self is :open(estimate) {
-      estimate.split_on.all_distinct(id => id) and every id in estimate.split_on {
-        not branch.assumed.has(id) and not branch.rejected.has(id)
-      }
+    and if self is :open(estimate) and estimate.split_on is :candidates(ids) {
+      ids.size > 0
+        and ids.all_distinct(id => id)
+        and every id in ids { not branch.assumed.has(id) and not branch.rejected.has(id) }
     }
 }

@@ -2,11 +2,17 @@ import ./problem { find_candidates, pose }
 import ../logic/model { Evidence }
 import ../shorthand { model_of }
 
-fn outlook(text: Str, seen: Str, assumed: Str = "", rejected: Str = "") -> Outlook {
+fn outlook(
+  text: Str,
+  seen: Str,
+  assumed: Str = "",
+  rejected: Str = "",
+  take steps: Branch = Branch {},
+) -> Outlook {
   model = model_of(text)
   evidence = Evidence { seen: seen.char_list() }
   candidates = find_candidates(model, evidence.seen)
-  var branch = Branch {}
+  var branch = steps
   for id, letter in candidates {
     if assumed.char_list().has(letter) { branch.assumed.push(id) }
     if rejected.char_list().has(letter) { branch.rejected.push(id) }
@@ -52,4 +58,31 @@ test "the bound passes over a cause or a step that would lead to a conflict" {
   expect bound("a=1 b=7 a>s b>s a>m m>x !x", "s") == 7
   expect bound("a=1 b=1 c=7 ab>m m>s c>s m>x !x", "s") == 7
   expect outlook("a=1 b=1 a>s b>t !ab", "st", assumed: "a") == :dead_end
+}
+
+// The cheap causes of s and t go by way of h and k, which are forbidden together.
+const clashing = "a=1 b=1 c=5 d=7 a>h b>k h>s k>t c>s d>t !hk"
+
+fn step_to_split_on() -> FactId {
+  :open(Estimate { split_on: :step(fact), .. }) = outlook(clashing, "st") else panic("not a step")
+  fact
+}
+
+test "a conflict between steps is split on one of them, and each part's bound goes around it" {
+  step = step_to_split_on()
+  bounds = [Branch { present: [step] }, Branch { absent: [step] }].filter_map(steps => {
+    if outlook(clashing, "st", steps: steps) is :open(found) { found.extra_cost } else { none }
+  })
+
+  expect bounds.sorted() == [6, 8]
+}
+
+test "an explanation is complete in just one of those parts" {
+  step = step_to_split_on()
+  assumed = each("ad", "bc", "cd")
+  outlooks = [Branch { present: [step] }, Branch { absent: [step] }].map(
+    steps => outlook(clashing, "st", assumed, "", steps)
+  )
+
+  expect outlooks.has(:complete) and outlooks.has(:dead_end)
 }

@@ -1,21 +1,29 @@
 // Branches share their earlier decisions, so each is stored as the position of its last one.
+import ../logic/rules { follows }
 import ./branch { Branch }
-import ./problem { FactId }
+import ./problem { FactId, Problem }
 
 pub type Decisions { list: List<Decision> }
   claim every decision in @list {
     stores(@list, decision.previous)
-      and decision.choices
-        == decision.previous.choices.and_then(decision.candidate, decision.is_assumed)
+      and decision.choices == decision.previous.choices.and_then(decision.fact, decision.choice)
   }
 
-data Decision { candidate: FactId, is_assumed: Bool, previous: Place, choices: ProofOnly<Choices> }
+// Which of a branch's lists a fact goes into.
+pub type Choice = assumed | rejected | present | absent
+
+data Decision { fact: FactId, choice: Choice, previous: Place, choices: ProofOnly<Choices> }
 
 // Where a branch is stored, and what it has decided.
 pub data Place { last_decision: Size?, choices: ProofOnly<Choices> }
 
 // A Branch for proofs, whose lists can be of any size.
-pub spec data Choices { assumed: List<FactId> = [], rejected: List<FactId> = [] }
+pub spec data Choices {
+  assumed: List<FactId> = [],
+  rejected: List<FactId> = [],
+  present: List<FactId> = [],
+  absent: List<FactId> = [],
+}
 
 pub fn Decisions.new() -> Decisions { Decisions { list: [] } }
 
@@ -24,45 +32,63 @@ pub fn Place.root() -> Place {
 }
 
 // Returns the place of the branch that makes one more decision than its parent.
-pub fn Decisions.add(edit self, parent: Place, candidate: FactId, is_assumed: Bool) -> Place {
+pub fn Decisions.add(edit self, parent: Place, fact: FactId, choice: Choice) -> Place {
   proved require @has(parent)
-  claim @has(result), result.choices == parent.choices.and_then(candidate, is_assumed)
+  claim @has(result), result.choices == parent.choices.and_then(fact, choice)
   claim @extend(old self)
 
-  choices: ProofOnly<Choices> = proof_only(parent.choices.and_then(candidate, is_assumed))
-  @list.push(Decision { candidate, is_assumed, previous: parent, choices })
+  choices: ProofOnly<Choices> = proof_only(parent.choices.and_then(fact, choice))
+  @list.push(Decision { fact, choice, previous: parent, choices })
   Place { last_decision: @list.size - 1, choices }
 }
 
 pub fn Decisions.branch_at(self, place: Place) -> Branch {
   proved require @has(place)
-  claim result.assumed == place.choices.assumed, result.rejected == place.choices.rejected
+  claim place.choices.are_those_of(result)
 
   var branch = Branch {}, rest = place
   while rest.last_decision is some(at) {
     invariant @has(rest)
     invariant branch.assumed + rest.choices.assumed == place.choices.assumed
     invariant branch.rejected + rest.choices.rejected == place.choices.rejected
+    invariant branch.present + rest.choices.present == place.choices.present
+    invariant branch.absent + rest.choices.absent == place.choices.absent
 
     decision = @list[at]
-    edit decided = if decision.is_assumed { branch.assumed } else { branch.rejected }
-    decided.push(decision.candidate)
+    match decision.choice {
+      :assumed => branch.assumed.push(decision.fact)
+      :rejected => branch.rejected.push(decision.fact)
+      :present => branch.present.push(decision.fact)
+      :absent => branch.absent.push(decision.fact)
+    }
+
     rest = decision.previous
   }
 
   branch
 }
 
-pub spec fn Choices.and_then(self, candidate: FactId, is_assumed: Bool) -> Choices {
-  if is_assumed {
-    Choices { ..self, assumed: [candidate] + @assumed }
-  } else {
-    Choices { ..self, rejected: [candidate] + @rejected }
+pub spec fn Choices.and_then(self, fact: FactId, choice: Choice) -> Choices {
+  match choice {
+    :assumed => Choices { ..self, assumed: [fact] + @assumed }
+    :rejected => Choices { ..self, rejected: [fact] + @rejected }
+    :present => Choices { ..self, present: [fact] + @present }
+    :absent => Choices { ..self, absent: [fact] + @absent }
   }
 }
 
-pub spec fn Choices.allow(self, solution: [FactId]) -> Bool {
-  (every id in @assumed { solution.has(id) }) and every id in @rejected { not solution.has(id) }
+pub spec fn Choices.are_those_of(self, branch: Branch) -> Bool {
+  branch.assumed == @assumed
+    and branch.rejected == @rejected
+    and branch.present == @present
+    and branch.absent == @absent
+}
+
+pub spec fn Choices.allow(self, problem: Problem, solution: [FactId]) -> Bool {
+  (every id in @assumed { solution.has(id) })
+    and (every id in @rejected { not solution.has(id) })
+    and (every fact in @present { follows(problem.rules, solution, fact) })
+    and every fact in @absent { not follows(problem.rules, solution, fact) }
 }
 
 pub spec fn Choices.leave_open(self, id: FactId) -> Bool {

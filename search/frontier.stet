@@ -1,11 +1,13 @@
 // A best-first search for sets of candidates.
 //
-// It splits the most promising branch by assuming candidates or rejecting them. The parts have no
-// explanation in common, so none is found twice, however many derivations it has.
+// It splits the most promising branch by assuming candidates or rejecting them, or by whether a
+// step on the way holds. The parts have no explanation in common, so none is found twice, however
+// many derivations it has.
 part proofs/frontier
 
+import ./bound { Split }
 import ./branch { Assessment, Branch, Outlook, part_costs_no_more }
-import ./decisions { Decisions, Place }
+import ./decisions { Choice, Decisions, Place }
 import ./problem { FactId, Problem }
 
 pub type Frontier {
@@ -21,8 +23,7 @@ pub type Frontier {
 // A branch that's being assessed. Unless it keeps its bound, the fallback is assessed next.
 data Work { entry: Entry, assessment: Assessment, fallback: Entry? }
 
-// An open branch holds the candidates to split it on.
-type Status = unassessed | open(List<FactId>) | complete
+type Status = unassessed | open(Split) | complete
 
 data Entry {
   // No explanation in the branch costs less. For a complete branch, this is its exact cost.
@@ -80,13 +81,26 @@ pub fn Frontier.step(edit self) -> List<FactId>? {
   // No branch that's left has a lower bound, which is why a complete one is the cheapest.
   prove every other in @queue.items() { entry.bound <= other.bound }
   prove every solution: List<FactId> {
-    (old self).branches_with(solution) == @branches_with(solution) + entry.count_of(solution)
+    (old self).branches_with(solution)
+      == @branches_with(solution) + entry.count_of(@problem.value, solution)
   }
 
   match entry.status {
     :unassessed => @begin(entry, fallback: none)
-    :open(candidates) => @split(entry, candidates)
-    :complete => return @decisions.branch_at(entry.place).assumed.sorted()
+    :open(:candidates(candidates)) => @split(entry, candidates)
+    :open(:step(fact)) => @split_on_step(entry, fact)
+    :complete => {
+      ids = @decisions.branch_at(entry.place).assumed.sorted()
+      prove have_same_items(ids, entry.place.choices.assumed)
+      prove @problem.total_price(ids) == entry.bound
+      prove every solution: List<FactId> {
+        if @problem.is_solved_by(solution) {
+          entry.place.choices.allow(@problem.value, solution) == have_same_items(ids, solution)
+        }
+      }
+
+      return ids
+    }
   }
 
   none
@@ -104,12 +118,12 @@ fn Frontier.split(edit self, entry: Entry, candidates: [FactId]) {
     }
 
     invariant every solution: List<FactId> {
-      @branches_with(solution) + assuming.count_of(solution)
-        == (old self).branches_with(solution) + entry.count_of(solution)
+      @branches_with(solution) + assuming.count_of(@problem.value, solution)
+        == (old self).branches_with(solution) + entry.count_of(@problem.value, solution)
     }
 
-    rejecting = @decide(assuming, candidate, is_assumed: false)
-    assuming = @decide(assuming, candidate, is_assumed: true)
+    rejecting = @decide(assuming, candidate, :rejected)
+    assuming = @decide(assuming, candidate, :assumed)
 
     // The search dives into the part that assumes them all, or failing that, the one beside it.
     if at == candidates.size - 1 { return @begin(assuming, fallback: rejecting) }
@@ -117,18 +131,29 @@ fn Frontier.split(edit self, entry: Entry, candidates: [FactId]) {
   }
 }
 
-fn Frontier.decide(edit self, parent: Entry, candidate: FactId, is_assumed: Bool) -> Entry {
-  proved require @can_hold(parent), parent.place.choices.leave_open(candidate)
+// One part has the explanations that lead to the fact, in whatever way, and the other has the rest.
+fn Frontier.split_on_step(edit self, entry: Entry, fact: FactId) {
+  proved require @current is none, @can_hold(entry)
+  claim @gained(old self, entry, none)
+
+  present = @decide(entry, fact, :present)
+  absent = @decide(entry, fact, :absent)
+  @begin(present, fallback: absent)
+}
+
+fn Frontier.decide(edit self, parent: Entry, fact: FactId, choice: Choice) -> Entry {
+  proved require @can_hold(parent)
+  proved require choice is :present | :absent or parent.place.choices.leave_open(fact)
   claim identical(@problem, old @problem),
     identical(@queue, old @queue),
     identical(@current, old @current)
   claim @can_hold(result), @can_hold(parent)
-  claim result.place.choices == parent.place.choices.and_then(candidate, is_assumed)
+  claim result.place.choices == parent.place.choices.and_then(fact, choice)
 
   Entry {
     bound: parent.bound,
-    place: @decisions.add(parent.place, candidate, is_assumed),
-    assumed_count: parent.assumed_count + Int(is_assumed),
+    place: @decisions.add(parent.place, fact, choice),
+    assumed_count: parent.assumed_count + Int(choice is :assumed),
   }
 }
 
@@ -156,13 +181,17 @@ fn Frontier.carry_on(edit self, take work: Work) {
 
 // Returns the branch's new bound, or none if it's a dead end and has been dropped.
 fn Frontier.queue_assessed(edit self, entry: Entry, branch: Branch, outlook: Outlook) -> i128? {
-  proved require @can_hold(entry), entry.is_for(branch), outlook.is_true_of(@problem.value, branch)
+  proved require @can_hold(entry),
+    entry.place.choices.are_those_of(branch),
+    outlook.is_true_of(@problem.value, branch)
   claim @gained(old self, entry, none)
   claim identical(@decisions, old @decisions), identical(@current, old @current)
 
   spent = @problem.cost_of(branch.assumed)
   prove every solution: List<FactId> {
-    if entry.place.choices.allow(solution) { spent <= @problem.total_price(solution) }
+    if entry.place.choices.allow(@problem.value, solution) {
+      spent <= @problem.total_price(solution)
+    }
   } by {
     part_costs_no_more(@problem.value, branch.assumed, solution)
   }
@@ -188,7 +217,8 @@ fn Frontier.enqueue(edit self, take entry: Entry) {
     identical(@decisions, old @decisions),
     identical(@current, old @current)
   claim every solution: List<FactId> {
-    @branches_with(solution) == (old self).branches_with(solution) + entry.count_of(solution)
+    @branches_with(solution)
+      == (old self).branches_with(solution) + entry.count_of(@problem.value, solution)
   }
 
   @queue.push(entry, comes_first)
@@ -211,8 +241,12 @@ fn Entry.tie_break(self) -> (Int, Int) {
 pub spec fn Frontier.branches_with(self, solution: [FactId]) -> Int {
   claim result >= 0
 
-  @queue.items().count(entry => entry.place.choices.allow(solution))
-    + if @current is some(work) { count_in(work.entry, work.fallback, solution) } else { 0 }
+  @queue.items().count(entry => entry.place.choices.allow(@problem.value, solution))
+    + if @current is some(work) {
+      count_in(@problem.value, work.entry, work.fallback, solution)
+    } else {
+      0
+    }
 }
 
 pub spec fn have_same_items<Item: Key + Copy + Owned>(a: [Item], b: [Item]) -> Bool {

@@ -1,7 +1,7 @@
 // The facts that hold under some assumptions, kept up to date as those are made and taken back.
 part proofs/world
 
-import ../logic/laws { follows_by_rules }
+import ../logic/laws { by_induction, follows_by_rules }
 import ../logic/rules { Rule, follows }
 import ./problem { FactId, Problem }
 
@@ -53,6 +53,8 @@ pub fn World.new(problem: Frozen<Problem>, assumed: [FactId]) -> World {
 }
 
 pub fn World.has(self, fact: FactId) -> Bool { @origins[fact] is not none }
+pub fn World.has_all(self, facts: [FactId]) -> Bool { facts.all(fact => @has(fact)) }
+pub fn World.has_any(self, facts: [FactId]) -> Bool { facts.any(fact => @has(fact)) }
 pub fn World.has_goals(self) -> Bool { @problem.goals.all(goal => @has(goal)) }
 pub fn World.is_contradictory(self) -> Bool { @has(@problem.contradiction) }
 
@@ -105,21 +107,22 @@ pub fn World.assume_all(edit self, facts: [FactId]) {
   }
 }
 
-// Finds facts that would lead to the contradiction if they were added. It follows only the rules
-// that lack a single premise, so it may miss some.
-pub fn World.doomed_facts(self) -> Set<FactId> {
+// Finds facts that would lead to the contradiction or to an absent fact, if they were added. It
+// follows only the rules that lack a single premise, so it may miss some.
+pub fn World.doomed_facts(self, absent: [FactId]) -> Set<FactId> {
   proved require @blocked.is_empty()
-  claim @are_doomed(result)
+  claim @are_doomed(result, absent)
 
   problem = @problem
   var doomed = Set.of([problem.contradiction]), next = 0
+  doomed.extend(absent)
   while next < doomed.size {
-    invariant @are_doomed(doomed)
+    invariant @are_doomed(doomed, absent)
 
     effect = doomed.key_at(next)
     for number in problem.by_conclusion[effect] {
       if @missing[number] != 1 { continue }
-      proof dooms_last_premise(self, number)
+      proof dooms_last_premise(self, number, absent)
       doomed.extend(problem.rules[number].premises.filter(premise => not @has(premise)))
     }
 
@@ -130,6 +133,20 @@ pub fn World.doomed_facts(self) -> Set<FactId> {
   // missed.
   doomed.swap_remove(problem.contradiction)
   doomed
+}
+
+// Returns the first fact, from `mark` on in the trail, that's a premise of a broken rule. That's
+// one whose premises all hold, though its conclusion is the contradiction or is blocked.
+pub fn World.first_in_conflict(self, mark: Size) -> FactId? {
+  var in_conflict = List<FactId>()
+  for rule in @problem.rules {
+    is_barred = rule.conclusion == @problem.contradiction or not @has(rule.conclusion)
+    if is_barred and rule.premises.all(premise => @has(premise)) {
+      in_conflict.extend(rule.premises)
+    }
+  }
+
+  in_conflict.filter(fact => @position(fact) >= mark).min_by(fact => @position(fact))
 }
 
 // Stops every rule that concludes one of these facts.
@@ -300,15 +317,16 @@ pub spec fn World.follows_from(self, assumed: [FactId]) -> Bool {
   }
 }
 
-// Whatever leads to this world and to the fact leads to the contradiction too.
-pub spec fn World.dooms(self, fact: FactId) -> Bool {
+// Whatever leads to this world and to the fact leads to the contradiction or an absent fact too.
+pub spec fn World.dooms(self, fact: FactId, absent: [FactId]) -> Bool {
   every assumed: List<FactId> {
     if @follows_from(assumed) and follows(@problem.rules, assumed, fact) {
       follows(@problem.rules, assumed, @problem.contradiction)
+        or any other in absent { follows(@problem.rules, assumed, other) }
     }
   }
 }
 
-pub spec fn World.are_doomed(self, facts: Set<FactId>) -> Bool {
-  every fact in facts { @dooms(fact) }
+pub spec fn World.are_doomed(self, facts: Set<FactId>, absent: [FactId]) -> Bool {
+  every fact in facts { @dooms(fact, absent) }
 }

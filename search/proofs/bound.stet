@@ -3,7 +3,7 @@ part of bound
 
 // If each rule that leads into some facts has a premise among them, one has to be assumed.
 proof fn cut_is_landmark(options: Options, goal: FactId, wanted: Set<FactId>, landmark: [FactId]) {
-  require options.world.problem.goals.has(goal), wanted.has(goal)
+  require options.need(goal), wanted.has(goal)
   require every id in options.assumed { not wanted.has(id) }
   require every id: FactId { landmark.has(id) == (wanted.has(id) and options.offer(id)) }
   require every rule in options.world.problem.rules {

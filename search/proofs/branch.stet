@@ -4,12 +4,12 @@ part of branch
 proof fn is_common_ground(expected: World, branch: Branch) {
   spec problem = expected.problem.value
 
-  require expected.assumes_only(branch.assumed + problem.certain)
+  require expected.assumes_only(branch.assumed + problem.certain + branch.present)
 
   claim every solution: List<FactId> {
     if branch.has_solution(problem, solution) { expected.follows_from(solution) }
   } by {
-    facts = branch.assumed + problem.certain
+    facts = branch.assumed + problem.certain + branch.present
     has_only_what_follows(expected, facts)
     by_induction(problem.rules, facts, fact => follows(problem.rules, solution, fact))
   }
@@ -21,6 +21,7 @@ proof fn options_fit(options: Options, branch: Branch, doomed: Set<FactId>) {
   spec problem = world.problem.value
 
   require branch.assumed.all_distinct(id => id), options.assumed == branch.assumed
+  require options.present == branch.present
   require world.is_closed(), never_leads_to(problem, branch, doomed)
   require every id: FactId {
     world.blocked.has(id) == doomed.has(id)
@@ -34,11 +35,13 @@ proof fn options_fit(options: Options, branch: Branch, doomed: Set<FactId>) {
 
   prove every solution: List<FactId> {
     if branch.has_solution(problem, solution) {
-      options.admit(solution) and every goal in problem.goals { world.holds(goal) }
+      options.admit(solution) and every fact: FactId {
+        if follows(problem.rules, solution, fact) { world.holds(fact) }
+      }
     }
   } by {
     follows_by_rules(problem.rules, solution)
-    by_induction(problem.rules, solution, fact => world.holds(fact))
+    has_all_that_follows(world, solution)
   }
 }
 
@@ -73,12 +76,17 @@ proof fn spare_ends_branch(assumption: FactId, others: World, options: Options, 
 }
 
 // Once a branch's assumptions reach the goals, any other would be spare.
-proof fn needs_no_more(known: World, branch: Branch) {
+proof fn needs_no_more(known: World, options: Options, branch: Branch) {
   spec problem = known.problem.value
+  spec has_present = every fact in branch.present { known.holds(fact) }
 
   require known.assumes_only(branch.assumed), every goal in problem.goals { known.holds(goal) }
+  require fits(options, problem, branch), options.cover(known, known.trail.size)
+  require every id in branch.assumed { known.holds(id) }
+  require avoids_absent(problem, branch)
 
-  claim Outlook.complete.is_true_of(problem, branch)
+  claim if has_present { Outlook.complete.is_true_of(problem, branch) }
+  claim if not has_present { Outlook.dead_end.is_true_of(problem, branch) }
 
   prove every solution: List<FactId> {
     every id in solution {
@@ -87,13 +95,30 @@ proof fn needs_no_more(known: World, branch: Branch) {
   } by {
     has_only_what_follows(known, all_but(solution, id))
   }
+
+  prove every solution: List<FactId> {
+    if branch.has_solution(problem, solution) { has_present }
+  } by {
+    unfold options.admit(solution)
+    by_induction(problem.rules, solution, fact => known.holds(fact))
+  }
+
+  prove every solution: List<FactId> {
+    if has_present and have_same_items(branch.assumed, solution) {
+      branch.has_steps(problem, solution)
+    }
+  } by {
+    has_only_what_follows(known, solution)
+    by_induction(problem.rules, solution, fact => follows(problem.rules, branch.assumed, fact))
+  }
 }
 
 // A solution pays for the branch's assumptions, as well as for those that were still on offer.
 proof fn estimate_holds(estimate: Estimate, options: Options, branch: Branch) {
   spec problem = options.world.problem.value
 
-  require fits(options, problem, branch), options.bear_out(estimate.extra_cost, estimate.split_on)
+  require fits(options, problem, branch), options.bear_out(estimate.extra_cost)
+  require if estimate.split_on is :candidates(ids) { ids.size > 0 and options.offer_all(ids) }
 
   claim Outlook.open(estimate).is_true_of(problem, branch)
 
@@ -129,6 +154,8 @@ spec fn Check.is_about(self, problem: Problem, branch: Branch) -> Bool {
   fits(@options, problem, branch)
     and @options.cover(@known, @known.trail.size)
     and @known.assumes_only(branch.assumed)
+    and (every id in branch.assumed { @known.holds(id) })
+    and avoids_absent(problem, branch)
     and identical(@others.base.problem.value, problem)
     and @others.base.assumes_only([])
     and every id in @others.candidates { branch.assumed.has(id) }
@@ -142,9 +169,15 @@ spec fn fits(options: Options, problem: Problem, branch: Branch) -> Bool {
     and (every id in branch.rejected { not options.offer(id) })
     and every solution: List<FactId> {
       if branch.has_solution(problem, solution) {
-        options.admit(solution) and every goal in problem.goals { options.world.holds(goal) }
+        options.admit(solution) and every fact: FactId {
+          if follows(problem.rules, solution, fact) { options.world.holds(fact) }
+        }
       }
     }
+}
+
+spec fn avoids_absent(problem: Problem, branch: Branch) -> Bool {
+  every fact in branch.absent { not follows(problem.rules, branch.assumed, fact) }
 }
 
 spec fn never_leads_to(problem: Problem, branch: Branch, facts: Set<FactId>) -> Bool {

@@ -10,7 +10,7 @@ spec fn Frontier.can_hold(self, entry: Entry) -> Bool {
 spec fn Frontier.can_do(self, work: Work) -> Bool {
   @can_hold(work.entry)
     and identical(work.assessment.problem, @problem.value)
-    and work.entry.is_for(work.assessment.branch)
+    and work.entry.place.choices.are_those_of(work.assessment.branch)
     and if work.fallback is some(fallback) { @can_hold(fallback) }
 }
 
@@ -18,7 +18,8 @@ spec fn Frontier.can_do(self, work: Work) -> Bool {
 spec fn Frontier.gained(self, before: Frontier, entry: Entry, other: Entry?) -> Bool {
   identical(@problem, before.problem) and every solution: List<FactId> {
     if @problem.is_solved_by(solution) {
-      @branches_with(solution) == before.branches_with(solution) + count_in(entry, other, solution)
+      @branches_with(solution)
+        == before.branches_with(solution) + count_in(@problem.value, entry, other, solution)
     }
   }
 }
@@ -27,13 +28,13 @@ spec fn Entry.is_true_of(self, problem: Problem) -> Bool {
   choices = @place.choices
   choices.assumed.all_distinct(id => id)
     and (every id in choices.rejected { not choices.assumed.has(id) })
-    and (if @status is :open(candidates) { @can_split_on(candidates) })
+    and (if @status is :open(:candidates(candidates)) { @can_split_on(candidates) })
     and (if @status is :complete { @bound == problem.total_price(choices.assumed) })
     and every solution: List<FactId> {
-      if problem.is_solved_by(solution) and choices.allow(solution) {
-        @bound <= problem.total_price(solution)
+      if problem.is_solved_by(solution) {
+        (if choices.allow(problem, solution) { @bound <= problem.total_price(solution) })
           and if @status is :complete {
-            every id in solution { choices.assumed.has(id) }
+            choices.allow(problem, solution) == have_same_items(choices.assumed, solution)
           }
       }
     }
@@ -45,12 +46,11 @@ spec fn Entry.can_split_on(self, candidates: [FactId]) -> Bool {
     and every id in candidates { @place.choices.leave_open(id) }
 }
 
-spec fn Entry.is_for(self, branch: Branch) -> Bool {
-  branch.assumed == @place.choices.assumed and branch.rejected == @place.choices.rejected
+spec fn Entry.count_of(self, problem: Problem, solution: [FactId]) -> Int {
+  Int(@place.choices.allow(problem, solution))
 }
 
-spec fn Entry.count_of(self, solution: [FactId]) -> Int { Int(@place.choices.allow(solution)) }
-
-spec fn count_in(entry: Entry, other: Entry?, solution: [FactId]) -> Int {
-  entry.count_of(solution) + if other is some(second) { second.count_of(solution) } else { 0 }
+spec fn count_in(problem: Problem, entry: Entry, other: Entry?, solution: [FactId]) -> Int {
+  entry.count_of(problem, solution)
+    + if other is some(second) { second.count_of(problem, solution) } else { 0 }
 }

@@ -8,6 +8,23 @@ pub proof fn has_only_what_follows(world: World, assumed: [FactId]) {
   start_of_trail_follows(world, assumed, world.trail.size)
 }
 
+// A world has all that follows from facts that it has, unless that takes a blocked rule.
+pub proof fn has_all_that_follows(world: World, assumed: [FactId]) {
+  spec rules = world.problem.rules
+
+  require world.is_closed(), every fact in assumed { world.holds(fact) }
+  require every fact: FactId {
+    not world.blocked.has(fact) or not follows(rules, assumed, fact)
+  }
+
+  claim every fact: FactId {
+    if follows(rules, assumed, fact) { world.holds(fact) }
+  }
+
+  follows_by_rules(rules, assumed)
+  by_induction(rules, assumed, fact => world.holds(fact))
+}
+
 proof fn start_of_trail_follows(world: World, assumed: [FactId], mark: Size) {
   require world.assumes_only(assumed)
   claim every fact: FactId {
@@ -17,12 +34,12 @@ proof fn start_of_trail_follows(world: World, assumed: [FactId], mark: Size) {
   if mark > 0 { start_of_trail_follows(world, assumed, mark - 1) }
 }
 
-proof fn dooms_last_premise(world: World, number: Size) {
+proof fn dooms_last_premise(world: World, number: Size, absent: [FactId]) {
   require number < world.missing.size, world.missing[number] == 1, world.blocked.is_empty()
-  require world.dooms(world.problem.rules[number].conclusion)
+  require world.dooms(world.problem.rules[number].conclusion, absent)
 
   claim every at, premise in world.problem.rules[number].premises {
-    if not world.holds(premise) { world.dooms(premise) }
+    if not world.holds(premise) { world.dooms(premise, absent) }
   } by {
     rule = world.problem.rules[number]
     prove rule.premises.without(at).count(other => not world.trail.has(other)) == 0
