@@ -1,0 +1,59 @@
+// A route through a network has an assumption for each of its links.
+import abduce { Model, explain }
+
+const max_steps = 200_000
+
+// Returns the costs of the first `count` explanations, or none if the search gets stuck.
+fn first_costs(model: Model<Text>, seen: Text, ruled_out: [Text], count: Size) -> List<i128>? {
+  var search = explain(model, [seen], ruled_out), costs = List<i128>()
+  while costs.size < count {
+    match search.next_within(max_steps) {
+      :found(found) => costs.push(found.cost)
+      :finished => break
+      :paused => return none
+    }
+  }
+
+  costs
+}
+
+fn add_link(edit model: Model<Text>, one_end: Text, other_end: Text, cost: Int) {
+  link = "{one_end} to {other_end}"
+  model.may_assume(link, cost)
+  model.add_rule([one_end, link], other_end)
+  model.add_rule([other_end, link], one_end)
+}
+
+fn grid(size: Size) -> Model<Text> {
+  var model = Model<Text>.new()
+  model.add_rule([], "0,0")
+  for r in 0..size {
+    for c in 0..size {
+      k = 7 * r * r + 13 * c * c + 5 * r * c
+      if c + 1 < size { add_link(edit model, "{r},{c}", "{r},{c + 1}", 10 + k % 90) }
+      if r + 1 < size {
+        add_link(edit model, "{r},{c}", "{r + 1},{c}", 10 + (k + 31) % 90)
+      }
+    }
+  }
+
+  model
+}
+
+test "each route across a small grid is an explanation" {
+  model = grid(3)
+  expect first_costs(model, "2,2", ruled_out: [], count: 13)
+    == [113, 119, 146, 185, 188, 191, 228, 248, 248, 288, 325, 383]
+  expect explain(model, ["2,2"]).first()?.assumptions
+    == ["0,0 to 1,0", "1,0 to 1,1", "1,1 to 1,2", "1,2 to 2,2"]
+}
+
+test "the cheapest routes across a large grid come without trying the rest" {
+  expect first_costs(grid(14), "13,13", ruled_out: [], count: 10)
+    == [752, 758, 767, 770, 773, 776, 782, 785, 785, 788]
+}
+
+test "they go around places that were ruled out" {
+  expect first_costs(grid(14), "13,13", ruled_out: ["1,1", "12,13"], count: 10)
+    == [815, 830, 833, 848, 851, 857, 863, 863, 866, 866]
+}
