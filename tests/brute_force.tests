@@ -174,3 +174,39 @@ test "a symptom that's both seen and ruled out has no explanations" {
   puzzle.ruled_out.push(puzzle.seen[0])
   expect compare(puzzle) == 0
 }
+
+// A network of six places (0 to 5) and nine links (6 to 14). Most links are plain, but some are
+// one-way, free or used twice, and there may be conflicts, or rules that aren't links at all.
+fn network_puzzle(seed: Int) -> Puzzle {
+  var rng = random.new(seed), rules = List<(List<Int>, Int)>()
+  links = List.filled_by(9, at => 6 + at)
+  for link in links + draw(edit rng, seed % 3, 6, 15) {
+    ends = draw(edit rng, 2, 0, 6)
+    rules.push(([ends[0], link], ends[1]))
+    if rng.below(4) > 0 { rules.push(([ends[1], link], ends[0])) }
+  }
+
+  for conclusion in draw(edit rng, seed % 7 / 3, 1, 8) {
+    count = 1 + rng.below(3)
+    rules.push((draw(edit rng, count, 0, 15), conclusion))
+  }
+
+  // The start is usually known, but sometimes has to be assumed.
+  is_start_known = rng.below(4) > 0
+  if is_start_known { rules.push(([], 0)) }
+  causes = if is_start_known { links } else { links + [0] }
+  cost_limit = [2, 5, 100][rng.below(3)]
+  Puzzle {
+    rules,
+    assumable: Map.of(causes, fact => (fact, abduce.Cost(rng.below(cost_limit)))),
+    forbidden: List.filled_by(seed % 5 / 2, _ => draw(edit rng, 2, 1, 15)),
+    seen: [5] + draw(edit rng, seed % 11 / 9, 0, 15),
+    ruled_out: draw(edit rng, seed % 4 / 3, 1, 5),
+  }
+}
+
+test "small networks have the explanations that brute force finds" {
+  set_time_limit(120s)
+  counts = List.filled_by(2000, seed => compare(network_puzzle(seed)))
+  expect counts.count(count => count >= 4) > 400
+}

@@ -1,0 +1,115 @@
+// Draws networks of about 400 links in several shapes. The first ten routes through each have to
+// come in time, and have to be those that a solver for networks finds.
+import abduce
+import random { Rng }
+import unix { Process }
+import ./reference/cases { Answer }
+import ./reference/routes { Link, Network }
+
+data TooSlow { name: Text }
+data SolversDisagree { name: Text }
+
+const max_seconds = 10
+
+// The pairs of places that are linked.
+type Shape = List<(Size, Size)>
+
+fn grid(rows: Size, columns: Size) -> Shape {
+  var pairs = Shape()
+  for place in 0..rows * columns {
+    if place % columns > 0 { pairs.push((place - 1, place)) }
+    if place >= columns { pairs.push((place - columns, place)) }
+  }
+
+  pairs
+}
+
+// Each junction is joined to the two nearest of those that come before it.
+fn pipes(edit rng: Rng) -> Shape {
+  var points = List.filled_by(200, _ => (rng.below(1000), rng.below(1000))), pairs = Shape()
+  points.sort_by(((x, y)) => x + y)
+  for place, (x, y) in points {
+    earlier = List.filled_by(place, other => Size(other))
+    nearest =
+      earlier.sorted_by(other => (points[other].0 - x).pow(2) + (points[other].1 - y).pow(2))
+    for other in nearest.first_items(2) { pairs.push((other, place)) }
+  }
+
+  pairs
+}
+
+// One long main, with links across it that each skip up to `reach` places.
+fn main_line(edit rng: Rng, length: Size, reach: Size) -> Shape {
+  var pairs = grid(1, length)
+  while pairs.size < 400 {
+    from = rng.below(length - 1)
+    pairs.push((from, from + 1 + rng.below(min(reach, length - 1 - from))))
+  }
+
+  pairs
+}
+
+fn draw(edit rng: Rng, shape: Shape, variation: Int) -> Network {
+  place_count = 1 + (shape.map(pair => pair.1).max() else 0)
+  var network = Network { place_count, links: [] }
+  for (from, to) in shape {
+    // Where a few routes are far cheaper than the rest, a loose bound would try mixtures of them.
+    cost = (10 + rng.below(90)) * if variation == 1 and rng.below(3) == 0 { 1000 } else { 1 }
+    network.links.push(Link { from, to, cost, is_one_way: variation == 2 and rng.below(2) == 0 })
+  }
+
+  if variation == 3 {
+    network.ruled_out = List.filled_by(3, _ => 1 + rng.below(place_count - 2))
+  }
+
+  rng.shuffle(edit network.links)
+  network
+}
+
+// This is processor time, so a busy machine doesn't add to it.
+fn cpu_millis() -> Int { Process.read_clock(:thread) / 1_000_000 }
+
+fn first_ten(name: Str, network: Network) -> List<Answer> {
+  case = network.case()
+  model = case.model()
+  start = cpu_millis()
+  var search = abduce.explain(model, case.seen, case.ruled_out), answers = List<Answer>()
+  while answers.size < 10 {
+    match search.next_within(100) {
+      :found(found) => answers.push((Int(found.cost), found.assumptions.sorted()))
+      :finished => break
+      :paused => {}
+    }
+
+    if cpu_millis() - start > 1000 * max_seconds { fail TooSlow { name } }
+  }
+
+  Console.print("{name}: {answers.size} routes in {cpu_millis() - start} ms")
+  answers
+}
+
+fn check(name: Str, network: Network) {
+  answers = first_ten(name, network)
+  expected = network.routes_up_to(answers.get(9)?.0 else Int.max_value())
+  if answers.map(answer => answer.0) != expected.first_items(10).map(route => route.0)
+      or not Set.of(expected).has_all(Set.of(answers))
+      or Set.of(answers).size != answers.size {
+    fail SolversDisagree { name }
+  }
+}
+
+fn main() {
+  for seed in 0..8 {
+    var rng = random.new(seed)
+    for (name, shape) in [
+      ("pipes", pipes(edit rng)),
+      ("grid", grid(14, 14)),
+      ("ladder", grid(2, 134)),
+      ("band", main_line(edit rng, length: 200, reach: 5)),
+      ("web", main_line(edit rng, length: 200, reach: 200)),
+      ("few loops", main_line(edit rng, length: 396, reach: 100)),
+    ] {
+      check("{name} {seed}", draw(edit rng, shape, variation: seed % 4))
+    }
+  }
+}
