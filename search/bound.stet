@@ -4,13 +4,14 @@
 // has to be assumed. So the branch will cost at least as much more as the cheapest of them. That
 // amount is taken off the price of each, so that a cause that's shared is never charged for twice.
 // Those that are now free are assumed, and this repeats until every goal holds. It's a form of the
-// landmark-cut heuristic that planners use.
+// landmark-cut heuristic that planners use. In a network, route.stet finds better landmarks.
 part proofs/bound
 
 import ../logic/laws { by_induction, fires }
 import ../logic/model { Cost }
 import ../logic/rules { Rule, follows }
 import ./problem { FactId }
+import ./route { Route }
 import ./sweep { Sweep }
 import ./world { World }
 
@@ -20,12 +21,12 @@ pub data Estimate { extra_cost: i128, split_on: Split }
 pub type Split = candidates(List<FactId>) | step(FactId)
 
 // What a branch could still do. `world` has every available candidate assumed, cheapest first, on
-// top of the branch's own assumptions, which are in `assumed`. The branch has to derive the facts
-// in `present`, so the bound treats them as goals.
+// top of the branch's own assumptions, which are in `assumed`, latest first. The branch has to
+// derive the facts in `present`, so the bound treats them as goals.
 pub data Options {
   is_available: List<Bool>,
   world: World,
-  assumed: ProofOnly<List<FactId>>,
+  assumed: List<FactId>,
   present: List<FactId>,
 }
 
@@ -35,6 +36,8 @@ pub type Pricing {
   // What the branch knows, up to `mark` in the trail, and then what the free candidates add.
   world: World,
   mark: Size,
+  // In a network, the rest of the route is paid for first.
+  route: Route?,
   // An unexplained goal is ranked by the size of its first landmark. Small ones overlap less, so
   // paying for them first gives a higher bound.
   unranked: List<FactId>,
@@ -46,6 +49,7 @@ pub type Pricing {
 }
   claim @options.cover(@world, @mark)
   claim @options.have_paid(@unpaid, @extra_cost)
+  claim if @route is some(route) { route.is_within(@options) }
   claim every goal in @unranked { @options.need(goal) }
   claim every entry in @ranked.items() { @options.need(entry.1) }
 
@@ -61,12 +65,14 @@ pub type Planning {
 
 // `known` has to lack a goal, and the options have to reach them all.
 pub fn Pricing.new(take known: World, take options: Options) -> Pricing {
-  proved require options.cover(known, known.trail.size)
+  proved require options.cover(known, known.trail.size), options.assumed.all_distinct(id => id)
   claim identical(result.options, options)
 
   goals = known.problem.goals.keys() + options.present
+  route = if known.problem.is_network { Route.start(options) } else { none }
   Pricing {
     options,
+    route,
     mark: known.trail.size,
     unranked: goals.filter(goal => not known.has(goal)),
     unpaid: known.problem.costs,
@@ -78,6 +84,12 @@ pub fn Pricing.new(take known: World, take options: Options) -> Pricing {
 pub fn Pricing.step(edit self) -> Bool {
   claim identical(@options, old @options)
 
+  if edit @route is some(route) and route.next_landmark(@world, @options) is some(links) {
+    @pay_for(links)
+    return true
+  }
+
+  @route = none
   if @unranked.pop() is some(goal) {
     @ranked.push((find_landmark(goal, @world, @options).size, goal), is_narrower)
     return true
@@ -85,7 +97,7 @@ pub fn Pricing.step(edit self) -> Bool {
 
   while @ranked.peek() is some((_, goal)) {
     if not @world.has(goal) {
-      @pay_toward(goal)
+      @pay_for(find_landmark(goal, @world, @options))
       return true
     }
 
@@ -97,11 +109,10 @@ pub fn Pricing.step(edit self) -> Bool {
 
 fn is_narrower(a: (Size, FactId), b: (Size, FactId)) -> Bool { a < b }
 
-fn Pricing.pay_toward(edit self, goal: FactId) {
-  proved require @options.need(goal), not @world.holds(goal)
+fn Pricing.pay_for(edit self, landmark: [FactId]) {
+  proved require @options.is_landmark(landmark)
   claim identical(@options, old @options)
 
-  landmark = find_landmark(goal, @world, @options)
   payment = landmark.map(candidate => @unpaid[candidate]).min()
     else panic("a goal that can be reached has a candidate behind it")
   for at, candidate in landmark {
@@ -126,10 +137,16 @@ pub fn Planning.new(take pricing: Pricing) -> Planning {
   Pricing { world: priced, mark, extra_cost, rivals, .. } = take pricing
   var world = priced
 
-  // Candidates with no rival come first, and then the expensive ones, which move the bound most.
-  used = world.assumptions_behind_goals(mark).sorted_by(
-    candidate => (rivals[candidate] > 1, -world.problem.costs[candidate], rivals[candidate])
-  )
+  var used = world.assumptions_behind_goals(mark)
+  if world.problem.is_network {
+    // A route is decided from its start, so that the latest assumption is always at its end.
+    used.reverse()
+  } else {
+    // Candidates with no rival come first, and then the expensive ones, which move the bound most.
+    used.sort_by(
+      candidate => (rivals[candidate] > 1, -world.problem.costs[candidate], rivals[candidate])
+    )
+  }
 
   world.undo_to(mark)
   Planning { extra_cost, mark, sweep: Sweep.new(world, used), present, options }
@@ -232,16 +249,27 @@ spec fn Options.need(self, fact: FactId) -> Bool {
   @world.problem.goals.has(fact) or @present.has(fact)
 }
 
-// The solution reaches the goals with only the candidates and the rules that the options have.
+// The solution is one of the branch's, and takes only the candidates and rules that the options
+// have.
 pub spec fn Options.admit(self, solution: [FactId]) -> Bool {
   opaque
 
-  @world.problem.reaches_goals(solution)
+  @world.problem.is_solved_by(solution)
+    and (every id in @assumed { solution.has(id) })
     and (every fact in @present { follows(@world.problem.rules, solution, fact) })
     and (every id in solution { @offer(id) or @assumed.has(id) })
     and every rule in @world.problem.rules {
       if fires(@world.problem.rules, solution, rule) { @world.enables(rule) }
     }
+}
+
+// Every solution has one of these candidates.
+pub spec fn Options.is_landmark(self, landmark: [FactId]) -> Bool {
+  (every id in landmark { @offer(id) }) and every solution: List<FactId> {
+    if @admit(solution) {
+      any id in solution { landmark.has(id) }
+    }
+  }
 }
 
 // What a solution spends on the candidates that are still on offer.

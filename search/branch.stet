@@ -10,7 +10,7 @@ import ./sweep { Sweep }
 import ./world { World, has_all_that_follows, has_only_what_follows }
 
 // Stands for the explanations that have all of the assumed candidates and none of the rejected, and
-// that lead to all of the present facts and none of the absent.
+// that lead to all of the present facts and none of the absent. Each list has its latest first.
 pub data Branch {
   assumed: List<FactId> = [],
   rejected: List<FactId> = [],
@@ -128,6 +128,7 @@ fn find_options(branch: Branch, known: World, doomed: Set<FactId>) -> Options {
   proved require every fact: FactId { known.blocked.has(fact) == doomed.has(fact) }
   proved require never_leads_to(known.problem.value, branch, doomed)
   claim fits(result, known.problem.value, branch), result.cover(known, known.trail.size)
+  claim result.assumed == branch.assumed
 
   problem = known.problem.value
   var is_available = List.filled_by(problem.costs.size, candidate => not doomed.has(candidate))
@@ -147,12 +148,7 @@ fn find_options(branch: Branch, known: World, doomed: Set<FactId>) -> Options {
     if is_available[candidate] { world.assume(candidate) }
   }
 
-  options = Options {
-    is_available,
-    world,
-    assumed: proof_only(branch.assumed),
-    present: branch.present,
-  }
+  options = Options { is_available, world, assumed: branch.assumed, present: branch.present }
 
   proof options_fit(options, branch, doomed)
   options

@@ -86,3 +86,10 @@ test "an explanation is complete in just one of those parts" {
 
   expect outlooks.has(:complete) and outlooks.has(:dead_end)
 }
+
+test "in a network, the bound is the cost of going on from the end of the route" {
+  // From p, the way on is by q. The link d is cheaper, but it would leave a spare.
+  model = "a=1 b=2 c=4 d=3 >s sa>p pa>s pb>q qb>p qc>t tc>q sd>t td>s"
+  expect outlook(model, "t", assumed: "a")
+    == :open(Estimate { extra_cost: 6, split_on: :candidates([1, 2]) })
+}

@@ -22,6 +22,8 @@ pub type Problem {
   pub readonly by_conclusion: List<List<Size>>,
   // Facts that hold whichever candidates explain the goals, such as the goals themselves.
   pub readonly certain: List<FactId> = [],
+  // Whether its solutions are mostly routes. This affects only how fast they're found.
+  pub readonly is_network: Bool = false,
 }
   claim every fact in @certain { is_certain(@rules, @costs.size, @goals, fact) }
   claim every id in 0..@costs.size { @cheapest_first.has(id) }
@@ -150,6 +152,8 @@ pub fn pose<Fact: Key + Copy + Owned>(
   }
 
   problem.certain = problem.find_certain()
+  given_ids: List<FactId> = rules.consequences([]).filter_map(fact => relevant.facts.position(fact))
+  problem.is_network = problem.looks_like_network(given_ids)
   prove names.all_distinct(fact => fact)
   prove if candidates.all_distinct(fact => fact) { candidates.is_prefix_of(names) }
   prove problem.costs.size == candidates.size, problem.contradiction == names.size
@@ -211,6 +215,25 @@ fn Problem.shared_premises(self, effect: FactId) -> List<FactId> {
   }
 
   shared.into_list()
+}
+
+// A network has one place to get to, and most of its candidates are links. A place is a fact that
+// rules lead to, and that isn't given. Treating other problems as networks tends to slow them down.
+fn Problem.looks_like_network(self, given: [FactId]) -> Bool {
+  var is_place = @by_conclusion.map(numbers => not numbers.is_empty())
+  for fact in given { is_place[fact] = false }
+  if @goals.count(goal => is_place[goal]) != 1 { return false }
+
+  place_counts = @rules.map(rule => rule.premises.count(premise => is_place[premise]))
+  in_use = @cheapest_first.filter(id => not @by_premise[id].is_empty())
+  2 * in_use.count(id => not is_place[id] and @is_link(id, place_counts)) > in_use.size
+}
+
+// A link leads on from one place at a time, and has just two ends. Its conflicts don't count.
+fn Problem.is_link(self, candidate: FactId, place_counts: [Int]) -> Bool {
+  numbers = @by_premise[candidate].filter(number => @rules[number].conclusion != @contradiction)
+  numbers.map(number => place_counts[number]).max() == 1
+    and Set.of(numbers.map(number => @rules[number].conclusion)).size <= 2
 }
 
 fn Problem.add_rule(edit self, take premises: List<FactId>, conclusion: FactId) {

@@ -32,3 +32,17 @@ test "a goal is certain, and so is a premise that every rule for a certain fact 
 test "a fact that may be assumed doesn't make its premises certain" {
   expect certain_count("a=1 m=1 a>m m>s") == 2
 }
+
+fn is_network(text: Str, seen: Str) -> Bool {
+  model = model_of(text)
+  facts = seen.char_list()
+  pose(model, Evidence<Char> { seen: facts }, find_candidates(model, facts)).is_network
+}
+
+test "a network has links between places, and one place to get to" {
+  model = "a=1 b=1 c=1 >s sa>p pa>s pb>q qb>p qc>t tc>q"
+  expect is_network(model, "t") and is_network(model, "st") and is_network(model + " !ac", "t")
+  expect not is_network(model, "qt")
+  expect not is_network("a=1 b=1 c=1 a>p b>q pqc>t", "t")
+  expect not is_network("a=1 b=1 >k ka>p kb>q pq>t", "t")
+}

@@ -68,7 +68,7 @@ pub fn World.rule_applies(self, number: Size) -> Bool {
 pub fn World.position(self, fact: FactId) -> Size { @origin(fact).position }
 
 // Returns the assumptions that the goals were derived from, of those that were made since the trail
-// had the size `mark`. The goals all have to hold.
+// had the size `mark`. The goals all have to hold. Those nearest to the goals come first.
 pub fn World.assumptions_behind_goals(self, mark: Size) -> List<FactId> {
   claim result.all_distinct(fact => fact)
   claim every fact in result { @assumed_at(fact) is some(position) and position >= mark }

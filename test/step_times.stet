@@ -38,6 +38,20 @@ fn separate_causes(count: Size) -> Model<Text> {
   model
 }
 
+// A route goes along a line of links, and then by one of many links that lie side by side.
+fn network(length: Size, width: Size) -> Model<Text> {
+  var model = Model<Text>.new()
+  model.add_rule([], "place 0")
+  for link in 0..length + width {
+    at = min(link, length)
+    model.may_assume("link {link}", 1 + link)
+    model.add_rule(["place {at}", "link {link}"], "place {at + 1}")
+    model.add_rule(["place {at + 1}", "link {link}"], "place {at}")
+  }
+
+  model
+}
+
 // This is processor time, so a busy machine doesn't add to it.
 fn cpu_micros() -> Int { Process.read_clock(:thread) / 1000 }
 
@@ -81,4 +95,5 @@ fn main() {
     assumption_count: 1,
   )
   check("separate causes", separate_causes(3000), names("symptom", 3000), assumption_count: 3000)
+  check("network", network(1000, 4000), ["place 1001"], assumption_count: 1001)
 }

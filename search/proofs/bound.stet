@@ -39,14 +39,6 @@ spec fn Options.is_cut(self, rule: Rule<FactId>, wanted: Set<FactId>) -> Bool {
   not @world.enables(rule) or any premise in rule.premises { wanted.has(premise) }
 }
 
-spec fn Options.is_landmark(self, landmark: [FactId]) -> Bool {
-  (every id in landmark { @offer(id) }) and every solution: List<FactId> {
-    if @admit(solution) {
-      any id in solution { landmark.has(id) }
-    }
-  }
-}
-
 spec fn Options.paid(self, unpaid: [Cost], id: FactId) -> Int {
   if @offer(id) { @world.problem.price(id) - (unpaid.get(id) else 0) } else { 0 }
 }

@@ -153,6 +153,7 @@ spec fn Stage.is_about(self, problem: Problem, branch: Branch) -> Bool {
 spec fn Check.is_about(self, problem: Problem, branch: Branch) -> Bool {
   fits(@options, problem, branch)
     and @options.cover(@known, @known.trail.size)
+    and @options.assumed == branch.assumed
     and @known.assumes_only(branch.assumed)
     and (every id in branch.assumed { @known.holds(id) })
     and avoids_absent(problem, branch)

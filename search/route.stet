@@ -1,0 +1,119 @@
+// Landmarks for a network, where an explanation is a route from a known place to the goal.
+//
+// A landmark that's found backward from the goal can wind through the network, so that a route
+// crosses it many times and is charged for it once. These are found forward from the end of the
+// route so far, which is the branch's latest assumption. That would be spare unless the route went
+// on from there, to places that the others don't give. So each landmark is the links that lead out
+// of the places reached so far, and paying for them in turn is Dijkstra's algorithm.
+part proofs/route
+
+import ../logic/laws { by_induction, fires, follows_by_rules }
+import ../logic/rules { Rule, follows }
+import ./bound { Options }
+import ./problem { FactId, all_but }
+import ./world { World, has_only_what_follows }
+
+pub type Route {
+  latest: ProofOnly<FactId>,
+  // What the branch's other assumptions give.
+  others: World,
+  // The latest assumption, and the facts that it has been followed to.
+  reached: Set<FactId>,
+  // The rules that have a premise among those, and the ones of them that may still lead further.
+  met: Set<Size>,
+  exits: List<Size>,
+}
+
+// Returns none if the branch has no assumption to go on from.
+pub fn Route.start(options: Options) -> Route? {
+  proved require options.assumed.all_distinct(id => id)
+  claim if result is some(route) { route.is_within(options) }
+
+  problem = options.world.problem
+  latest = try options.assumed.first()
+  if problem.goals.has(latest) { return none }
+
+  var route = Route {
+    latest: proof_only(latest),
+    others: World.new(problem, options.assumed[1..]),
+    reached: Set(),
+    met: Set(),
+    exits: [],
+  }
+
+  route.reach(latest)
+  route
+}
+
+// Follows the route as far as it can go without a link that `paid` lacks, and returns the links
+// that hold it up. Returns none once it has got to a goal.
+pub fn Route.next_landmark(edit self, paid: World, options: Options) -> List<FactId>? {
+  proved require @is_within(options)
+  claim if result is some(links) { @is_within(options) and options.is_landmark(links) }
+
+  problem = options.world.problem.value
+  var held_up = List<(Size, FactId)>()
+  while @exits.pop() is some(number) {
+    invariant @has_start(options), @has_met_all()
+    invariant every (rule, link) in held_up { waits_for(options, rule, link) }
+    invariant every rule in @met {
+      @exits.has(rule) or @is_spent(options, rule) or any exit in held_up { exit.0 == rule }
+    }
+
+    place = problem.rules[number].conclusion
+    if @is_behind(place) or not options.world.rule_applies(number) { continue }
+    if unpaid_link(number, paid, options) is some(link) {
+      held_up.push((number, link))
+    } else if problem.goals.has(place) {
+      return none
+    } else {
+      @reach(place)
+    }
+  }
+
+  // A link between two places that have both been reached mustn't be charged for.
+  held_up.retain(exit => not @is_behind(problem.rules[exit.0].conclusion))
+  @exits = held_up.map(exit => exit.0)
+  var links = held_up.map(exit => exit.1)
+  links.sort()
+  links.dedup()
+  proof takes_an_exit(self, options, links)
+  links
+}
+
+fn Route.is_behind(self, place: FactId) -> Bool { @others.has(place) or @reached.has(place) }
+
+fn Route.reach(edit self, fact: FactId) {
+  claim identical(@others, old @others), @latest == old @latest
+  claim every other: FactId {
+    @reached.has(other) == (other == fact or (old @reached).has(other))
+  }
+
+  claim if (old self).has_met_all() { @has_met_all() }
+  claim every number in old @exits { @exits.has(number) }
+  claim every number in @met { (old @met).has(number) or @exits.has(number) }
+
+  @reached.add(fact)
+  for number in @others.problem.by_premise[fact] {
+    if @met.add(number) { @exits.push(number) }
+  }
+}
+
+// Returns a premise of the rule that can only hold by being assumed, and hasn't been paid for.
+fn unpaid_link(number: Size, paid: World, options: Options) -> FactId? {
+  claim if result is some(link) { waits_for(options, number, link) }
+
+  problem = options.world.problem.value
+  problem.rules[number].premises.first_where(premise => {
+    options.is_available.get(premise) == true
+      and problem.by_conclusion[premise].is_empty()
+      and not paid.has(premise)
+  })
+}
+
+// The route starts from one of the options' assumptions, and each way on from it is an exit.
+pub spec fn Route.is_within(self, options: Options) -> Bool {
+  @has_start(options)
+    and @has_met_all()
+    and every number in @met { @exits.has(number) or @is_spent(options, number) }
+}
