@@ -1,10 +1,7 @@
 # Notes
 
 ## Open questions
-- **Do rules have variables?** The spec speaks of rules "over their own facts", so they don't. A fact is a value of the caller's own type, and a rule that holds for every pump is added once for each pump.
-- **Can a cost be negative?** No. It would pay to assume things that explain nothing, which the spec forbids. A cost of 0 is allowed.
-- **Which facts can be observed?** The spec doesn't have the user say. So any fact may be suggested, unless the caller lists those that can be checked.
-- **Which models have to be fast?** The spec speaks of "a handful of symptoms", and gives no sizes. README.md lists five kinds that can take minutes, and a caller's only defense is `next_within`. Two of them can have just one or two symptoms: a conflict between steps on the way, and routes through a network. The alternatives are to branch on derived facts as well as on assumptions, to use a stronger lower bound, and to solve unrelated groups of symptoms apart. Each would be a redesign of part of the search.
+None.
 
 ## What must always hold
 1. An explanation accounts for everything that I saw, and its derivation shows how, by my own rules.
@@ -16,6 +13,12 @@
 7. I can stop a search on time, since no step takes more than a few passes over my model.
 
 ## Other rules
+- Rules have no variables. A rule that holds for every pump is added once for each pump.
+- A cost is never negative, but it may be 0.
+- Any fact may be suggested, unless the caller lists those that can be checked.
+- A conflict among a few steps must not cost work for each way of deriving those steps. That goes whether they're forbidden together or lead to something that was ruled out, whether the way around is costly or there's none, and however far they are from the symptoms.
+- On a network with one symptom and up to about 400 links of varied cost, the first ten explanations must come within 10 seconds, even with a few places ruled out.
+- Many equal costs, many unrelated groups of symptoms, and explanations with a thousand assumptions or more may be slow. README.md has to give those limits and any others, with true times.
 - Explanations that cost the same come in no promised order, but the same calls always give the same order.
 - An explanation lists its assumptions in the order in which the model first allowed them.
 - Where there are several derivations, an explanation gives one, which needn't be the shortest.

@@ -67,17 +67,25 @@ These are the times for the first ten explanations, on one core. The first four 
 | Model | Time |
 |-|-:|
 | 2,000 causes, 100,000 rules and 20 symptoms | 0.01 s |
-| A 64-bit adder with 8 stuck gates | 0.2 s |
+| A 64-bit adder with 8 stuck gates | 0.3 s |
 | A chain of 100,000 rules, with a cause at each link | 1 s |
 | A random fault tree with 5 layers, 15,000 rules and 5 symptoms | 0.2 s |
-| The same tree, if every cause costs 1 | 36 s |
+| Two lights from states that are forbidden together, with 100 causes behind them | 0.003 s |
+| Routes across a 14 by 14 grid, which has 364 links | 0.06 s |
+| Routes along a ladder of 400 links | 0.8 s |
+| Routes across a 30 by 30 grid, which has 1,740 links | 0.6 s |
+
+A conflict between steps on the way is settled by trying with and without one of those steps, and not once for each way of deriving them.
+
+A model is searched as a network if there's one symptom to get to, and most of what may be assumed is links. A link is a fact that's only ever assumed, and that leads from one place to another, by a rule such as `add_rule([place, link], next_place)` and perhaps one for the way back.
 
 These kinds of model are known to be slow, and some of them are small:
-- **Many causes that cost the same.** Ten explanations of about 25 symptoms, from 500 causes that each cost 1, took 33 s.
-- **Many unrelated groups of symptoms,** if each has a conflict or causes that overlap. Their times multiply: 12 groups of three symptoms took 14 s, and 14 groups over 90 s. Where groups share no causes or conflicts, explain each by itself.
-- **A conflict between steps on the way,** if it's costly or impossible to avoid. It can be met again for each way of deriving those steps, which took over 90 s on a tree with 100 causes. It's settled once if each step was seen, or is a premise of every rule for a seen fact that can't be assumed.
-- **Routes through a network,** with an assumption for each link. A 10 by 10 grid took 3 s, and a 20 by 20 grid over 90 s.
-- **Explanations with a thousand assumptions or more.** Ten for a 256-bit adder with one stuck gate took 37 s, and one with 8,000 assumptions took 8 s.
+- **Many causes that cost the same.** The table's fault tree took 80 s when every cause cost 1. With 25 symptoms and 500 causes that each cost 1, there was no explanation after 90 s.
+- **Many unrelated groups of symptoms,** if each has a conflict or causes that overlap. Their times multiply: 12 groups of three symptoms took 4 s, and 14 groups took 18 s. Where groups share no causes or conflicts, explain each by itself.
+- **Explanations with a thousand assumptions or more.** Ten for a 256-bit adder with one stuck gate took 45 s, and one with 8,000 assumptions took 6 s.
+- **A conflict that's only unavoidable by coincidence.** If the steps in it aren't on the way to a symptom, but a separate set of rules derives them whenever the symptom holds, the search tries each way to avoid them. With a second copy of a fault tree of four layers and 100 causes, that took over 90 s. Where two steps always hold together, make them one fact.
+- **Routes to two or more symptoms.** With two, an 8 by 8 grid took 22 s, and a 10 by 10 grid over 90 s.
+- **Routes whose links are derived from other causes.** A 10 by 10 grid took 80 s. Let the links themselves be assumed.
 
 ## What's proved, checked and tested
 **Checked on every call.** Each explanation is checked against your model before you get it, and one that failed would cause a panic. It's proved that the check can't be skipped, and that whatever passes it:
@@ -101,8 +109,10 @@ The first three cover the whole search, from your model to its answers, and any 
 The proofs are about calls that return, so they don't rule out a search that panics, runs forever or always pauses. Some are checked for any type of fact, and the rest just for types that this project uses, such as Int or Text.
 
 **Only tested.**
-- That a search gets to each explanation, and to its end, without a panic. It's compared with brute force on 6,000 tangled models of up to nine assumable facts, half of them drawn to rule out or forbid symptoms.
-- The same for the leading explanations of larger models. A second solver, which shares no code with the package, works those out for the table's first and fourth models, and for 120 tangled ones with 40 or more assumable facts.
-- That a step is short. On four models that need thousands of passes for one explanation, test/step_times.stet allows no step more than about ten times as long as `explain` took.
+- That a search gets to each explanation, and to its end, without a panic. It's compared with brute force on 6,000 tangled models of up to nine assumable facts, half of them drawn to rule out or forbid symptoms, and on 2,000 small networks.
+- The same for the leading explanations of larger models. A second solver, which shares no code with the package, works those out for the table's first and fourth models, and for 120 tangled ones with 40 or more assumable facts. A third does for 48 networks of about 400 links.
+- That a step is short. On five models that need thousands of passes for one explanation, test/step_times.stet allows no step more than about ten times as long as `explain` took.
 - That a conflict takes little more work for involving what was seen, on 100 fault trees.
+- That a conflict between steps takes little more work than ruling out each side of it in turn, on another 100.
+- That the first ten routes through each of those 48 networks come within 10 seconds.
 - That a derivation has no needless step, the order in which assumptions are listed, and how ties are broken.
