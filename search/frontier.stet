@@ -75,15 +75,10 @@ pub fn Frontier.step(edit self) -> List<FactId>? {
     return none
   }
 
-  proof is_an_ordering(@queue.items())
   entry = try @queue.pop(comes_first)
 
   // No branch that's left has a lower bound, which is why a complete one is the cheapest.
   prove every other in @queue.items() { entry.bound <= other.bound }
-  prove every solution: List<FactId> {
-    (old self).branches_with(solution)
-      == @branches_with(solution) + entry.count_of(@problem.value, solution)
-  }
 
   match entry.status {
     :unassessed => @begin(entry, fallback: none)

@@ -109,7 +109,6 @@ proof fn needs_no_more(known: World, options: Options, branch: Branch) {
     }
   } by {
     has_only_what_follows(known, solution)
-    by_induction(problem.rules, solution, fact => follows(problem.rules, branch.assumed, fact))
   }
 }
 

@@ -1,8 +1,6 @@
 // What the frontier knows about each of its branches.
 part of frontier
 
-proof fn is_an_ordering(entries: [Entry]) { claim is_strict_weak_order(entries, comes_first) }
-
 spec fn Frontier.can_hold(self, entry: Entry) -> Bool {
   @decisions.has(entry.place) and entry.is_true_of(@problem.value)
 }

@@ -26,7 +26,6 @@ proof fn goes_on(route: Route, options: Options, links: [FactId], solution: [Fac
 
   if every link in solution { not links.has(link) } {
     rest = all_but(solution, route.latest)
-    unfold options.admit(solution)
     has_only_what_follows(route.others, rest)
     follows_by_rules(rules, rest)
     by_induction(rules, solution, fact => solution.has(fact) or is_concluded(rules, fact))
@@ -43,6 +42,8 @@ proof fn goes_on(route: Route, options: Options, links: [FactId], solution: [Fac
     }
 
     by_induction(rules, solution, fact => follows(rules, rest, fact) or route.reached.has(fact))
+
+    // This can't be, since a solution has no assumption to spare.
     prove options.world.problem.reaches_goals(rest)
   }
 }
