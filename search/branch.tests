@@ -2,23 +2,21 @@ import ./problem { find_candidates, pose }
 import ../logic/model { Evidence }
 import ../shorthand { model_of }
 
-fn outlook(
-  text: Str,
-  seen: Str,
-  assumed: Str = "",
-  rejected: Str = "",
-  take steps: Branch = Branch {},
-) -> Outlook {
+fn outlook(text: Str, seen: Str, assumed: Str = "", rejected: Str = "") -> Outlook {
   model = model_of(text)
   evidence = Evidence { seen: seen.char_list() }
   candidates = find_candidates(model, evidence.seen)
-  var branch = steps
+  var branch = Branch {}
   for id, letter in candidates {
     if assumed.char_list().has(letter) { branch.assumed.push(id) }
     if rejected.char_list().has(letter) { branch.rejected.push(id) }
   }
 
-  var assessment = Assessment.start(Frozen.of(pose(model, evidence, candidates)), branch)
+  assess(Frozen.of(pose(model, evidence, candidates)), branch)
+}
+
+fn assess(problem: Frozen<Problem>, branch: Branch) -> Outlook {
+  var assessment = Assessment.start(problem, branch)
   loop {
     if assessment.step() is some(found) { return found }
   }
@@ -60,31 +58,31 @@ test "the bound passes over a cause or a step that would lead to a conflict" {
   expect outlook("a=1 b=1 a>s b>t !ab", "st", assumed: "a") == :dead_end
 }
 
-// The cheap causes of s and t go by way of h and k, which are forbidden together.
-const clashing = "a=1 b=1 c=5 d=7 a>h b>k h>s k>t c>s d>t !hk"
-
-fn step_to_split_on() -> FactId {
-  :open(Estimate { split_on: :step(fact), .. }) = outlook(clashing, "st") else panic("not a step")
-  fact
+// The cheap causes of s and t go by way of h and k, which are forbidden together. This splits that
+// problem, and assesses both parts with these assumptions. The ids of a to d are 0 to 3.
+fn parts_of_clash(assumed: [FactId]) -> List<Outlook> {
+  model = model_of("a=1 b=1 c=5 d=7 a>h b>k h>s k>t c>s d>t !hk")
+  evidence = Evidence<Char> { seen: ['s', 't'] }
+  problem = Frozen.of(pose(model, evidence, find_candidates(model, evidence.seen)))
+  :open(Estimate { split_on: :step(step), .. }) = assess(problem, Branch {}) else return []
+  [
+    assess(problem, Branch { assumed, present: [step] }),
+    assess(problem, Branch { assumed, absent: [step] }),
+  ]
 }
 
 test "a conflict between steps is split on one of them, and each part's bound goes around it" {
-  step = step_to_split_on()
-  bounds = [Branch { present: [step] }, Branch { absent: [step] }].filter_map(steps => {
-    if outlook(clashing, "st", steps: steps) is :open(found) { found.extra_cost } else { none }
+  bounds = parts_of_clash([]).filter_map(part => {
+    if part is :open(found) { found.extra_cost } else { none }
   })
 
   expect bounds.sorted() == [6, 8]
 }
 
 test "an explanation is complete in just one of those parts" {
-  step = step_to_split_on()
-  assumed = each("ad", "bc", "cd")
-  outlooks = [Branch { present: [step] }, Branch { absent: [step] }].map(
-    steps => outlook(clashing, "st", assumed, "", steps)
-  )
-
-  expect outlooks.has(:complete) and outlooks.has(:dead_end)
+  (for_s, for_t) = each((0, 3), (2, 1), (2, 3))
+  parts = parts_of_clash([for_s, for_t])
+  expect parts.has(:complete) and parts.has(:dead_end)
 }
 
 test "in a network, the bound is the cost of going on from the end of the route" {
