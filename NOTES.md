@@ -4,27 +4,31 @@
 None.
 
 ## What must always hold
-1. An explanation accounts for everything that I saw, and its derivation shows how, by my own rules.
-2. An explanation never leads to something that I ruled out, or to a combination that I forbade.
-3. An explanation assumes only what I allowed, and nothing that it could do without.
-4. Its cost is the exact sum of its assumptions' costs, with each paid for once.
-5. Explanations come from the cheapest up. None is skipped, and none comes twice.
-6. An observation that's suggested really does tell the leaders apart.
-7. I can stop a search on time, since no step takes more than a few passes over my model.
+1. An explanation accounts for everything that I firmly saw. Its derivation shows, by my own rules, how it gets to each seen fact that it keeps and each ruled-out fact that it sets aside.
+2. An explanation never leads to something that I firmly ruled out, or to a combination that I forbade.
+3. An explanation assumes only what I allowed. Dropping any one assumption loses a seen fact, firm or doubtful, that it derives.
+4. An explanation lists exactly the doubtful reports that it disagrees with, in the order in which I gave them.
+5. Its cost is the exact sum of its assumptions' costs, with each paid for once, and the prices of those reports.
+6. Explanations come from the cheapest total up. None is skipped, and none comes twice.
+7. An observation that's suggested really does tell the leaders apart, and has no firm report.
+8. I can stop a search on time, however many reports I doubt, since no step takes more than a few passes over my model and my reports.
 
 ## Other rules
 - Rules have no variables. A rule that holds for every pump is added once for each pump.
-- A cost is never negative, but it may be 0.
+- A cost or a price is never negative, but it may be 0.
 - Any fact may be suggested, unless the caller lists those that can be checked.
-- A conflict among a few steps must not cost work for each way of deriving those steps. That goes whether they're forbidden together or lead to something that was ruled out, whether the way around is costly or there's none, and however far they are from the symptoms.
-- On a network with one symptom and up to about 400 links of varied cost, the first ten explanations must come within 10 seconds, even with a few places ruled out.
-- Many equal costs, many unrelated groups of symptoms, and explanations with a thousand assumptions or more may be slow. README.md has to give those limits and any others, with true times.
+- A conflict among a few steps must not cost work for each way of deriving those steps. That goes whether they're forbidden together or lead to something that was ruled out, whether the way around is costly or there's none, and however far they are from the symptoms. It needn't hold for a conflict that's unavoidable only by coincidence.
+- On a network with one symptom and up to about 400 links that are assumed at varied costs, the first ten explanations must come within 10 seconds, even with a few places ruled out. Those reports may be firm or doubtful.
+- Doubting every report is ordinary use. The first ten explanations must come within 10 seconds for models like these, with a few of the reports wrong: 200 racks of 40 hosts with a report on each host, and 200 causes that each give 10 of about 300 effects, with a report on each effect.
+- Many equal costs, many unrelated groups of symptoms, explanations with a thousand assumptions or more, routes to several symptoms (firm or doubtful) and routes whose links are derived may be slow. README.md has to give those limits and any others, with true times.
 - Explanations that cost the same come in no promised order, but the same calls always give the same order.
 - An explanation lists its assumptions in the order in which the model first allowed them.
 - Where there are several derivations, an explanation gives one, which needn't be the shortest.
 - Allowing a fact a second time replaces its cost.
-- A negative cost or an empty forbidden combination is the caller's mistake, and panics.
-- A fact that was seen has to be derived like any other, or assumed if the model allows that. It isn't a free premise.
-- If what was seen needs no assumptions, the only explanation is the empty one, at a cost of 0.
-- Evidence that contradicts itself, or the rules with no premises, has no explanations. Nor does a seen fact that the model never mentions. None of these is an error.
+- A negative cost or price, or an empty forbidden combination, is the caller's mistake, and panics.
+- A fact that was seen has to be derived like any other, or assumed if the model allows that. No report is a free premise.
+- If what was firmly seen needs no assumptions, the empty explanation counts, at the price of the reports that it sets aside. Any other has to derive a doubtful seen fact that the empty one doesn't.
+- An explanation still comes when setting a report aside would have been cheaper than deriving it.
+- Firm evidence that contradicts itself, or the rules with no premises, has no explanations. Nor does a firmly seen fact that the model never mentions. None of these is an error.
+- Each doubtful report counts by itself, even if it repeats or contradicts another report, contradicts the rules or names a fact that the model never mentions. It never leaves me without explanations.
 - All leaders count equally toward a suggestion, whatever they cost. In `suggest` a tie goes to an effect over an assumption, and in `suggest_among` to the fact that's listed first.
