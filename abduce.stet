@@ -16,12 +16,18 @@ pub module
 
 part proofs/abduce
 
-import ./logic/explanation { are_needed, confirm, explains, is_needed, is_right, price }
+import ./logic/explanation {
+  are_needed, assumed_price, confirm, explains, is_needed, is_right, price,
+}
 import ./logic/model as models { Evidence }
 import ./logic/rules
 import ./logic/suggestion { best_split, effects_then_causes, is_no_better, tells_apart }
 import ./search/frontier { Frontier, have_same_items }
 import ./search/problem { FactId, Problem, find_candidates, ids_among, pose }
+
+pub type Side = models.Side
+
+pub type Report<Fact> = models.Report<Fact>
 
 pub type Model<Fact: Key + Copy + Owned> = models.Model<Fact>
 pub type Cost = models.Cost
@@ -215,7 +221,7 @@ spec fn Search.has_given_all(self) -> Bool {
 
 spec fn Search.has_given_all_below(self, cost: Int) -> Bool {
   every assumptions: List<Fact> {
-    if explains(@model, @evidence, assumptions) and price(@model, assumptions) < cost {
+    if explains(@model, @evidence, assumptions) and price(@model, @evidence, assumptions) < cost {
       @has_given(assumptions)
     }
   }

@@ -28,7 +28,7 @@ pub fn cheapest_few(
     if explains(model, evidence, assumptions) {
       (any found in result { have_same_items(found.assumptions, assumptions) })
         or (result.size == count
-          and every found in result { found.cost <= price(model, assumptions) })
+          and every found in result { found.cost <= price(model, evidence, assumptions) })
     }
   }
 

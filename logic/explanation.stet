@@ -1,13 +1,17 @@
 // What counts as an explanation. The search only proposes sets of assumptions, and this module
 // decides, from the user's own facts and rules, whether each one is an explanation.
-import ./model { Evidence, Model }
-import ./rules { Rule, follows, is_derivation }
+import ./model { Evidence, Model, Report }
+import ./rules { Rule, follows, is_derivation, is_known }
 
 pub type Explanation<Fact: Key + Copy + Owned> {
   pub readonly assumptions: List<Fact>,
-  // The sum of the assumptions' costs. No list of Ints is long enough to overflow an i128.
+  // The doubtful reports that it disagrees with, in the order in which they were given.
+  pub readonly set_aside: List<Report<Fact>>,
+  // The sum of the assumptions' costs and those reports' prices. No list of Ints is long enough to
+  // overflow an i128.
   pub readonly cost: i128,
-  // The rules that lead from the assumptions to what was seen, in an order in which they apply.
+  // The rules that lead from the assumptions to each reported fact that follows from them, in an
+  // order in which they apply.
   pub readonly derivation: List<Rule<Fact>>,
   // Everything that's true if the assumptions are, including themselves.
   pub readonly predictions: Set<Fact>,
@@ -27,7 +31,7 @@ pub fn confirm<Fact: Key + Copy + Owned>(
     found.assumptions == assumptions and is_right(found, model, evidence)
   }
 
-  cost = try total_cost(model, assumptions)
+  assumed_cost = try total_cost(model, assumptions)
   predictions = model.rules.consequences(assumptions)
   if not evidence.seen.all(fact => predictions.has(fact)) { return none }
   if evidence.ruled_out.any(fact => predictions.has(fact)) { return none }
@@ -37,8 +41,12 @@ pub fn confirm<Fact: Key + Copy + Owned>(
     if not is_needed(model, evidence, assumptions, at) { return none }
   }
 
-  derivation = model.rules.derivation(assumptions, evidence.seen)
-  Explanation { assumptions, cost, derivation, predictions }
+  set_aside =
+    evidence.doubtful.filter(report => predictions.has(report.fact) != (report.side is :seen))
+  cost = assumed_cost + set_aside.sum(report => i128(report.price))
+  derived = evidence.doubtful.map(report => report.fact).filter(fact => predictions.has(fact))
+  derivation = model.rules.derivation(assumptions, evidence.seen + derived)
+  Explanation { assumptions, set_aside, cost, derivation, predictions }
 }
 
 // Returns whether something that was seen would no longer follow without this assumption.
@@ -49,18 +57,23 @@ pub fn is_needed<Fact: Key + Copy + Owned>(
   at: Size,
 ) -> Bool {
   require at < assumptions.size
-  claim result == not derives_all(model, assumptions.without(at), evidence.seen)
+  claim result == needs(model, evidence, assumptions, at)
 
   var others = copy assumptions
   _ = others.remove(at)
   remaining = model.rules.consequences(others)
-  not evidence.seen.all(fact => remaining.has(fact))
+  if not evidence.seen.all(fact => remaining.has(fact)) { return true }
+
+  predictions = model.rules.consequences(assumptions)
+  evidence.doubtful.any(report => {
+    report.side is :seen and predictions.has(report.fact) and not remaining.has(report.fact)
+  })
 }
 
 // Returns none if one of the facts may not be assumed.
 fn total_cost<Fact: Key + Copy + Owned>(model: Model<Fact>, assumptions: [Fact]) -> i128? {
   claim (result is not none) == every fact in assumptions { model.costs.has(fact) }
-  claim if result is some(total) { total == price(model, assumptions) }
+  claim if result is some(total) { total == assumed_price(model, assumptions) }
 
   var total: i128 = 0
   for fact in assumptions { total += try model.costs.get(fact) }
@@ -77,9 +90,35 @@ pub spec fn explains<Fact: Key + Copy + Owned>(
     and derives_all(model, assumptions, evidence.seen)
     and (every fact in evidence.ruled_out { not follows(model.rules.list, assumptions, fact) })
     and (every combination in model.forbidden { not derives_all(model, assumptions, combination) })
-    and every at in 0..assumptions.size {
-      not derives_all(model, assumptions.without(at), evidence.seen)
-    }
+    and every at in 0..assumptions.size { needs(model, evidence, assumptions, at) }
+}
+
+// Without the assumption at this position, a firmly seen fact doesn't follow, or a doubtfully seen
+// one is lost.
+pub spec fn needs<Fact: Key + Copy + Owned>(
+  model: Model<Fact>,
+  evidence: Evidence<Fact>,
+  assumptions: [Fact],
+  at: Int,
+) -> Bool {
+  0 <= at < assumptions.size
+    and (not derives_all(model, assumptions.without(at), evidence.seen)
+      or any report in evidence.doubtful {
+        report.side is :seen
+          and follows(model.rules.list, assumptions, report.fact)
+          and not follows(model.rules.list, assumptions.without(at), report.fact)
+      })
+}
+
+pub spec fn sets_aside<Fact: Key + Copy + Owned>(
+  rules: [Rule<Fact>],
+  assumptions: [Fact],
+  report: Report<Fact>,
+) -> Bool {
+  match report.side {
+    :seen => not follows(rules, assumptions, report.fact)
+    :ruled_out => follows(rules, assumptions, report.fact)
+  }
 }
 
 pub spec fn is_right<Fact: Key + Copy + Owned>(
@@ -88,8 +127,15 @@ pub spec fn is_right<Fact: Key + Copy + Owned>(
   evidence: Evidence<Fact>,
 ) -> Bool {
   explains(model, evidence, found.assumptions)
-    and found.cost == price(model, found.assumptions)
+    and found.set_aside
+      == evidence.doubtful.filter(report => sets_aside(model.rules.list, found.assumptions, report))
+    and found.cost == price(model, evidence, found.assumptions)
     and is_derivation(found.derivation, model.rules.list, found.assumptions, evidence.seen)
+    and (every report in evidence.doubtful {
+      if follows(model.rules.list, found.assumptions, report.fact) {
+        is_known(found.assumptions, found.derivation, found.derivation.size, report.fact)
+      }
+    })
     and every fact: Fact {
       found.predictions.has(fact) == follows(model.rules.list, found.assumptions, fact)
     }
@@ -101,9 +147,7 @@ pub spec fn are_needed<Fact: Key + Copy + Owned>(
   assumptions: [Fact],
   count: Int,
 ) -> Bool {
-  count <= assumptions.size and every at in 0..count {
-    not derives_all(model, assumptions.without(at), evidence.seen)
-  }
+  count <= assumptions.size and every at in 0..count { needs(model, evidence, assumptions, at) }
 }
 
 pub spec fn derives_all<Fact: Key + Copy + Owned>(
@@ -114,6 +158,26 @@ pub spec fn derives_all<Fact: Key + Copy + Owned>(
   every fact in facts { follows(model.rules.list, assumptions, fact) }
 }
 
-pub spec fn price<Fact: Key + Copy + Owned>(model: Model<Fact>, assumptions: [Fact]) -> Int {
+pub spec fn price<Fact: Key + Copy + Owned>(
+  model: Model<Fact>,
+  evidence: Evidence<Fact>,
+  assumptions: [Fact],
+) -> Int {
+  assumed_price(model, assumptions) + penalty(model.rules.list, evidence.doubtful, assumptions)
+}
+
+// The prices of the reports that are set aside.
+pub spec fn penalty<Fact: Key + Copy + Owned>(
+  rules: [Rule<Fact>],
+  reports: [Report<Fact>],
+  assumptions: [Fact],
+) -> Int {
+  reports.sum(report => if sets_aside(rules, assumptions, report) { report.price } else { 0 })
+}
+
+pub spec fn assumed_price<Fact: Key + Copy + Owned>(
+  model: Model<Fact>,
+  assumptions: [Fact],
+) -> Int {
   assumptions.sum(fact => model.costs.get(fact) else 0)
 }

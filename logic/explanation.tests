@@ -48,3 +48,26 @@ test "only a fact with a cost may be assumed, and its latest cost counts" {
   model.may_assume(:wet_road, 9)
   expect confirm(model, evidence, [:wet_road])?.cost == 9
 }
+
+const wet_road = Report<Garden> { fact: :wet_road, side: :seen, price: 6 }
+const dry_road = Report<Garden> { fact: :wet_road, side: :ruled_out, price: 2 }
+
+test "the reports that a set disagrees with are listed in order, and each is paid for" {
+  evidence = Evidence<Garden> { seen: [:wet_grass], doubtful: [dry_road, wet_road, dry_road] }
+  rain = try confirm(garden(), evidence, [:rain])
+  expect rain.set_aside == [dry_road, dry_road] and rain.cost == 9
+  sprinkler = try confirm(garden(), evidence, [:sprinkler])
+  expect sprinkler.set_aside == [wet_road] and sprinkler.cost == 9
+}
+
+test "a derivation reaches a doubtful fact that follows, whichever way it was reported" {
+  evidence = Evidence<Garden> { seen: [:wet_grass], doubtful: [each(wet_road, dry_road)] }
+  found = try confirm(garden(), evidence, [:rain])
+  expect found.derivation.map(rule => rule.conclusion) == [:wet_grass, :wet_road]
+}
+
+test "an assumption is needed for a doubtful fact only if that was seen, and would be lost" {
+  expect confirm(garden(), Evidence<Garden> { seen: [], doubtful: [wet_road] }, [:rain])?.cost == 5
+  expect confirm(garden(), Evidence<Garden> { seen: [], doubtful: [dry_road] }, [:rain]) is none
+  expect confirm(garden(), Evidence<Garden> { seen: [], doubtful: [wet_road] }, [:drought]) is none
+}

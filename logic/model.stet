@@ -11,8 +11,18 @@ pub type Model<Fact: Key + Copy + Owned> {
   pub readonly forbidden: List<List<Fact>>,
 }
 
-// What was seen to be true, and what was found to be false. Any other fact is unknown.
-pub data Evidence<Fact: Key + Copy + Owned> { seen: List<Fact>, ruled_out: List<Fact> = [] }
+pub type Side = seen | ruled_out
+
+// A doubtful report. An explanation may disagree with it, and then pays its price.
+pub data Report<Fact: Key + Copy + Owned> { fact: Fact, side: Side, price: Cost }
+
+// What was firmly seen to be true, what was firmly found to be false, and the reports that are in
+// doubt. Any other fact is unknown.
+pub data Evidence<Fact: Key + Copy + Owned> {
+  seen: List<Fact>,
+  ruled_out: List<Fact> = [],
+  doubtful: List<Report<Fact>> = [],
+}
 
 pub fn Model.new() -> Model<Fact> {
   claim result.rules.list.is_empty() and result.costs.is_empty() and result.forbidden.is_empty()

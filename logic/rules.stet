@@ -249,7 +249,7 @@ pub spec fn is_derivation<Fact: Key + Copy + Owned>(
 }
 
 // Whether a fact is assumed, or concluded by one of the first `count` steps.
-spec fn is_known<Fact: Key + Copy + Owned>(
+pub spec fn is_known<Fact: Key + Copy + Owned>(
   assumed: [Fact],
   steps: [Rule<Fact>],
   count: Int,

@@ -10,11 +10,11 @@ proof fn numbering_is_faithful<Fact: Key + Copy + Owned>(
   facts: [Fact],
 ) {
   require are_numbered(candidates, model, problem), are_ids_of(candidates, ids, facts)
-  claim price(model, facts) == problem.total_price(ids)
+  claim assumed_price(model, facts) == problem.total_price(ids)
 
   claim every others: List<Fact> {
     if every fact in others { candidates.has(fact) } {
-      price(model, others) == problem.total_price(ids_among(candidates, others))
+      assumed_price(model, others) == problem.total_price(ids_among(candidates, others))
         and have_same_items(facts, others) == have_same_items(ids, ids_among(candidates, others))
     }
   }
@@ -49,6 +49,6 @@ spec fn Search.accounts_for(self, assumptions: [Fact]) -> Bool {
     and @frontier.problem.is_solved_by(ids)
     and waiting + proposed + returned == 1
     and if waiting > 0 and @proposal is some(proposal) {
-      price(@model, proposal.assumptions) <= price(@model, assumptions)
+      price(@model, @evidence, proposal.assumptions) <= price(@model, @evidence, assumptions)
     }
 }
