@@ -25,12 +25,10 @@ import ./logic/suggestion { best_split, effects_then_causes, is_no_better, tells
 import ./search/frontier { Frontier, have_same_items }
 import ./search/problem { FactId, Problem, find_candidates, ids_among, pose }
 
-pub type Side = models.Side
-
-pub type Report<Fact> = models.Report<Fact>
-
 pub type Model<Fact: Key + Copy + Owned> = models.Model<Fact>
 pub type Cost = models.Cost
+pub type Report<Fact: Key + Copy + Owned> = models.Report<Fact>
+pub type Side = models.Side
 pub type Rule<Fact: Key + Copy + Owned> = rules.Rule<Fact>
 pub type Explanation<Fact: Key + Copy + Owned> = explanation.Explanation<Fact>
 pub type Suggestion<Fact: Key + Copy + Owned> = suggestion.Suggestion<Fact>

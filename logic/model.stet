@@ -24,6 +24,17 @@ pub data Evidence<Fact: Key + Copy + Owned> {
   doubtful: List<Report<Fact>> = [],
 }
 
+// The facts that were seen, firmly or not. An assumption has to be needed for one of these.
+pub fn Evidence.symptoms(self) -> List<Fact> {
+  claim every fact: Fact { result.has(fact) == @is_symptom(fact) }
+
+  @seen + @doubtful.filter(report => report.side is :seen).map(report => report.fact)
+}
+
+pub spec fn Evidence.is_symptom(self, fact: Fact) -> Bool {
+  @seen.has(fact) or any report in @doubtful { report.side is :seen and report.fact == fact }
+}
+
 pub fn Model.new() -> Model<Fact> {
   claim result.rules.list.is_empty() and result.costs.is_empty() and result.forbidden.is_empty()
 

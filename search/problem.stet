@@ -2,9 +2,9 @@
 // search works on this, so its steps take no longer in a model that has many other rules.
 part proofs/problem
 
-import ../logic/explanation { derives_all, explains }
+import ../logic/explanation { derives_all, explains, penalty }
 import ../logic/laws { by_induction, fires, follows_by_rules }
-import ../logic/model { Cost, Evidence, Model, rules_of }
+import ../logic/model { Cost, Evidence, Model, Report, rules_of }
 import ../logic/rules { Rule, follows }
 
 pub type FactId = Size
@@ -14,8 +14,13 @@ pub type FactId = Size
 pub type Problem {
   pub readonly costs: List<Cost>,
   pub readonly cheapest_first: List<FactId>,
+  // What was firmly seen, and what was seen at all.
   pub readonly goals: Set<FactId>,
-  // An extra fact, which follows from any forbidden combination and anything that was ruled out.
+  pub readonly symptoms: Set<FactId>,
+  // The doubtful reports, and for each fact the numbers of those that are about it.
+  pub readonly reports: List<Report<FactId>>,
+  pub readonly reports_of: List<List<Size>>,
+  // An extra fact, which follows from any forbidden combination and anything firmly ruled out.
   pub readonly contradiction: FactId,
   pub readonly rules: List<Rule<FactId>>,
   pub readonly by_premise: List<List<Size>>,
@@ -107,14 +112,19 @@ pub fn pose<Fact: Key + Copy + Owned>(
   var roots = Set.of(candidates)
   prove if candidates.all_distinct(fact => fact) { roots.keys() == candidates }
   roots.extend(evidence.seen + conflicts.flat_map(facts => facts))
+  roots.extend(evidence.doubtful.map(report => report.fact))
   relevant = rules.trace_back(roots, rule => rule.premises.all(fact => reachable.has(fact)))
 
   costs = candidates.map(fact => model.costs[fact])
   contradiction = relevant.facts.size
+  reports = number_reports(relevant.facts, evidence.doubtful)
   var problem = Problem {
     costs,
     cheapest_first: List.filled_by(costs.size, id => FactId(id)).sorted_by(id => costs[id]),
     goals: Set.of(distinct_ids(relevant.facts, evidence.seen)),
+    symptoms: Set.of(distinct_ids(relevant.facts, evidence.symptoms())),
+    reports,
+    reports_of: index_reports(reports, contradiction + 1),
     contradiction,
     rules: [],
     by_premise: List.filled(contradiction + 1, []),
@@ -222,7 +232,7 @@ fn Problem.shared_premises(self, effect: FactId) -> List<FactId> {
 fn Problem.looks_like_network(self, given: [FactId]) -> Bool {
   var is_place = @by_conclusion.map(numbers => not numbers.is_empty())
   for fact in given { is_place[fact] = false }
-  if @goals.count(goal => is_place[goal]) != 1 { return false }
+  if @symptoms.count(symptom => is_place[symptom]) != 1 { return false }
 
   place_counts = @rules.map(rule => rule.premises.count(premise => is_place[premise]))
   in_use = @cheapest_first.filter(id => not @by_premise[id].is_empty())
@@ -260,6 +270,21 @@ fn file_under(edit index: List<List<Size>>, facts: [FactId], number: Size) {
   for fact in facts { index[fact].push(number) }
 }
 
+fn number_reports<Fact: Key + Copy + Owned>(
+  numbered: Set<Fact>,
+  reports: [Report<Fact>],
+) -> List<Report<FactId>> {
+  reports.map(report => {
+    Report<FactId> { fact: id_of(numbered, report.fact), side: report.side, price: report.price }
+  })
+}
+
+fn index_reports(reports: [Report<FactId>], fact_count: Size) -> List<List<Size>> {
+  var index = List.filled(fact_count, List<Size>())
+  for number, report in reports { index[report.fact].push(number) }
+  index
+}
+
 fn distinct_ids<Fact: Key + Copy + Owned>(numbered: Set<Fact>, facts: [Fact]) -> List<FactId> {
   claim stands_for(numbered.keys(), result, facts)
 
@@ -278,12 +303,24 @@ fn id_of<Fact: Key + Copy + Owned>(numbered: Set<Fact>, fact: Fact) -> FactId {
 pub spec fn Problem.price(self, id: FactId) -> Int { @costs.get(id) else 0 }
 pub spec fn Problem.total_price(self, ids: [FactId]) -> Int { ids.sum(id => @price(id)) }
 
+// What a solution costs, with the reports that it sets aside.
+pub spec fn Problem.full_price(self, ids: [FactId]) -> Int {
+  @total_price(ids) + penalty(@rules, @reports, ids)
+}
+
 // What an explanation is, in a problem's terms.
 pub spec fn Problem.is_solved_by(self, solution: [FactId]) -> Bool {
   (every id in solution { id < @costs.size })
     and @reaches_goals(solution)
     and not follows(@rules, solution, @contradiction)
-    and every id in solution { not @reaches_goals(all_but(solution, id)) }
+    and every id in solution { not @does_as_much(all_but(solution, id), solution) }
+}
+
+// The first candidates lead to every symptom that the second do.
+pub spec fn Problem.does_as_much(self, first: [FactId], second: [FactId]) -> Bool {
+  every symptom in @symptoms {
+    if follows(@rules, second, symptom) { follows(@rules, first, symptom) }
+  }
 }
 
 pub spec fn Problem.reaches_goals(self, assumed: [FactId]) -> Bool {

@@ -1,4 +1,4 @@
-import ../shorthand { letters, model_of }
+import ../shorthand { letters, model_of, reports_of }
 
 test "the candidates are the assumable facts behind what was seen, in the model's order" {
   model = model_of("c=1 z=1 a=1 s=1 a>m mc>s z>y")
@@ -17,6 +17,17 @@ test "what's ruled out or forbidden leads to the contradiction" {
   problem = pose(model, Evidence<Char> { seen: ['s'], ruled_out: ['x'] }, ['a', 'b'])
   [ruled_out, forbidden] = problem.by_conclusion[problem.contradiction] else panic("two rules")
   expect problem.rules[ruled_out].premises == [3] and problem.rules[forbidden].premises == [1, 3]
+}
+
+test "each doubtful report is kept, and only a firm one is a goal or a conflict" {
+  model = model_of("a=1 a>s a>t a>x")
+  evidence = Evidence<Char> { seen: ['s'], doubtful: reports_of("+t4 -x5 +z6 -t7") }
+  problem = pose(model, evidence, ['a'])
+  expect problem.goals.keys() == [1] and problem.symptoms.keys() == [1, 2, 4]
+  expect problem.reports.map(report => (report.fact, report.price))
+    == [(2, 4), (3, 5), (4, 6), (2, 7)]
+  expect problem.reports_of[2] == [0, 3]
+  expect problem.by_conclusion[problem.contradiction].is_empty()
 }
 
 fn certain_count(text: Str) -> Size {
