@@ -68,19 +68,22 @@ data Proposal<Fact: Key + Copy + Owned> { assumptions: List<Fact>, checked: Size
 pub type Progress<Fact: Key + Copy + Owned> = found(Explanation<Fact>) | finished | paused
 
 // Starts a search for the sets of assumptions that derive everything that was seen, nothing that
-// was ruled out and no forbidden combination, and that have no assumption to spare.
+// was ruled out and no forbidden combination, and that have no assumption to spare. They may
+// disagree with the doubtful reports, and then those reports' prices are added to their costs.
 pub fn explain<Fact: Key + Copy + Owned>(
   model: Model<Fact>,
   seen: [Fact],
   ruled_out: [Fact] = [],
+  doubtful: [Report<Fact>] = [],
 ) -> Search<Fact> {
   from model
   claim identical(result.model, model)
   claim result.evidence.seen == seen and result.evidence.ruled_out == ruled_out
+  claim result.evidence.doubtful == doubtful
   claim result.given.is_empty()
 
-  evidence = Evidence<Fact> { seen, ruled_out }
-  candidates = find_candidates(model, seen)
+  evidence = Evidence<Fact> { seen, ruled_out, doubtful }
+  candidates = find_candidates(model, evidence.symptoms())
   frontier = Frontier.new(pose(model, evidence, candidates))
   Search { model, evidence, candidates, frontier, last_cost: 0 }
 }

@@ -32,7 +32,7 @@ pub fn cheapest_few(
     }
   }
 
-  var search = explain(model, evidence.seen, evidence.ruled_out)
+  var search = explain(model, evidence.seen, evidence.ruled_out, evidence.doubtful)
   search.next_few(count)
 }
 

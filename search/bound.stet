@@ -5,20 +5,26 @@
 // amount is taken off the price of each, so that a cause that's shared is never charged for twice.
 // Those that are now free are assumed, and this repeats until every goal holds. It's a form of the
 // landmark-cut heuristic that planners use. In a network, route.stet finds better landmarks.
+//
+// A landmark can have doubtful reports too, and then it's met by setting one of those aside. So a
+// doubtful symptom is a goal whose landmarks include its own report, until that's paid for.
 part proofs/bound
 
 import ../logic/laws { by_induction, fires }
 import ../logic/model { Cost }
 import ../logic/rules { Rule, follows }
+import ./ledger { Ledger }
 import ./problem { FactId }
 import ./route { Route }
 import ./sweep { Sweep }
 import ./world { World }
 
+// The extra cost is for more assumptions, and for every report that will be set aside.
 pub data Estimate { extra_cost: i128, split_on: Split }
 
-// What to decide next: whether to assume each of some candidates, or whether a step holds.
-pub type Split = candidates(List<FactId>) | step(FactId)
+// What to decide next: whether to assume each of some candidates, whether a step holds, or whether
+// to do without each of some doubtful symptoms.
+pub type Split = candidates(List<FactId>) | step(FactId) | symptoms(List<FactId>)
 
 // What a branch could still do. `world` has every available candidate assumed, cheapest first, on
 // top of the branch's own assumptions, which are in `assumed`, latest first. The branch has to
@@ -43,7 +49,8 @@ pub type Pricing {
   unranked: List<FactId>,
   ranked: Heap<(Size, FactId)> = Heap(),
   unpaid: List<Cost>,
-  extra_cost: i128 = 0,
+  ledger: Ledger,
+  extra_cost: i128,
   // For each candidate that became free, the size of the landmark in which it did.
   rivals: Map<FactId, Size> = Map(),
 }
@@ -59,33 +66,38 @@ pub type Planning {
   mark: Size,
   sweep: Sweep,
   present: List<FactId>,
+  // What the plan has to derive, and the symptoms that the branch could derive but doesn't yet.
+  goals: List<FactId>,
+  unexplained: List<FactId>,
   pub readonly options: ProofOnly<Options>,
 }
   claim @options.bear_out(@extra_cost), @options.offer_all(@sweep.candidates)
 
-// `known` has to lack a goal, and the options have to reach them all.
-pub fn Pricing.new(take known: World, take options: Options) -> Pricing {
+// `known` has to lack a symptom that the options reach, and they have to reach every goal.
+pub fn Pricing.new(take known: World, take options: Options, take ledger: Ledger) -> Pricing {
   proved require options.cover(known, known.trail.size), options.assumed.all_distinct(id => id)
   claim identical(result.options, options)
 
-  goals = known.problem.goals.keys() + options.present
+  goals = known.problem.symptoms.keys() + options.present
   route = if known.problem.is_network { Route.start(options) } else { none }
   Pricing {
     options,
     route,
     mark: known.trail.size,
-    unranked: goals.filter(goal => not known.has(goal)),
+    unranked: goals.filter(goal => not known.has(goal) and ledger.counts_on(goal)),
     unpaid: known.problem.costs,
+    extra_cost: ledger.settled,
+    ledger,
     world: known,
   }
 }
 
-// Finds one more landmark, or returns false if every goal now holds.
+// Finds one more landmark, or returns false if every goal now holds or has been paid for.
 pub fn Pricing.step(edit self) -> Bool {
   claim identical(@options, old @options)
 
   if edit @route is some(route) and route.next_landmark(@world, @options) is some(links) {
-    @pay_for(links)
+    @pay_for(links, reports: [])
     return true
   }
 
@@ -96,8 +108,9 @@ pub fn Pricing.step(edit self) -> Bool {
   }
 
   while @ranked.peek() is some((_, goal)) {
-    if not @world.has(goal) {
-      @pay_for(find_landmark(goal, @world, @options))
+    if not @world.has(goal) and @ledger.counts_on(goal) {
+      reports: List<Size> = if @ledger.excuse_for(goal) is some(number) { [number] } else { [] }
+      @pay_for(find_landmark(goal, @world, @options), reports)
       return true
     }
 
@@ -109,12 +122,14 @@ pub fn Pricing.step(edit self) -> Bool {
 
 fn is_narrower(a: (Size, FactId), b: (Size, FactId)) -> Bool { a < b }
 
-fn Pricing.pay_for(edit self, landmark: [FactId]) {
+fn Pricing.pay_for(edit self, landmark: [FactId], reports: [Size]) {
   proved require @options.is_landmark(landmark)
   claim identical(@options, old @options)
 
-  payment = landmark.map(candidate => @unpaid[candidate]).min()
-    else panic("a goal that can be reached has a candidate behind it")
+  amounts =
+    landmark.map(candidate => @unpaid[candidate]) + reports.map(number => @ledger.unpaid[number])
+  payment = amounts.min() else panic("a goal that can be reached has a candidate behind it")
+  @ledger.charge(reports, payment)
   for at, candidate in landmark {
     invariant is_charged(@unpaid, old @unpaid, landmark[..at], payment)
 
@@ -134,10 +149,14 @@ pub fn Planning.new(take pricing: Pricing) -> Planning {
 
   options: ProofOnly<Options> = proof_only(pricing.options)
   present = copy pricing.options.present
-  Pricing { world: priced, mark, extra_cost, rivals, .. } = take pricing
+  possible = pricing.options.world.problem.symptoms.keys()
+    .filter(symptom => pricing.options.world.has(symptom))
+  Pricing { world: priced, mark, extra_cost, rivals, ledger, .. } = take pricing
   var world = priced
 
-  var used = world.assumptions_behind_goals(mark)
+  reported = world.problem.reports.map(report => report.fact)
+  goals = world.problem.goals.keys() + reported.filter(fact => ledger.counts_on(fact))
+  var used = world.assumptions_behind(goals, mark)
   if world.problem.is_network {
     // A route is decided from its start, so that the latest assumption is always at its end.
     used.reverse()
@@ -149,7 +168,8 @@ pub fn Planning.new(take pricing: Pricing) -> Planning {
   }
 
   world.undo_to(mark)
-  Planning { extra_cost, mark, sweep: Sweep.new(world, used), present, options }
+  unexplained = possible.filter(symptom => not world.has(symptom))
+  Planning { extra_cost, mark, sweep: Sweep.new(world, used), present, goals, unexplained, options }
 }
 
 // Keeps or drops one more candidate, or returns false if none is left.
@@ -157,7 +177,7 @@ pub fn Planning.step(edit self) -> Bool {
   claim identical(@options, old @options)
 
   if @sweep.leave_out_next() is none { return false }
-  if not @sweep.world.has_goals() { @sweep.keep() }
+  if not @sweep.world.has_all(@goals) { @sweep.keep() }
   true
 }
 
@@ -165,8 +185,10 @@ pub fn Planning.finish(take self) -> Estimate {
   claim @options.bear_out(result.extra_cost)
   claim if result.split_on is :candidates(ids) { ids.size > 0 and @options.offer_all(ids) }
 
-  Planning { extra_cost, mark, sweep, present, .. } = take self
+  Planning { extra_cost, mark, sweep, present, unexplained, .. } = take self
   plan = sweep.kept.reversed()
+  first = plan.first() else return Estimate { extra_cost, split_on: :symptoms(unexplained) }
+
   var world = sweep.into_world()
   world.undo_to(mark)
   if find_clash(edit world, present, plan) is some(fact) {
@@ -177,11 +199,8 @@ pub fn Planning.finish(take self) -> Estimate {
   }
 
   // A plan that meets the bound is probably the branch's cheapest explanation, so it's tried whole.
-  first = plan.first() else panic("a goal that doesn't hold yet needs a candidate")
-  Estimate {
-    extra_cost,
-    split_on: :candidates(if world.problem.cost_of(plan) == extra_cost { plan } else { [first] }),
-  }
+  meets_bound = world.problem.cost_of(plan) + world.penalty() == extra_cost
+  Estimate { extra_cost, split_on: :candidates(if meets_bound { plan } else { [first] }) }
 }
 
 // The bound overlooks conflicts among the facts that its plan leads to. Such a conflict is best

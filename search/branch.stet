@@ -5,6 +5,7 @@ import ../logic/laws { by_induction, fires, follows_by_rules }
 import ../logic/rules { Rule, follows }
 import ./bound { Estimate, Options, Planning, Pricing }
 import ./frontier { have_same_items }
+import ./ledger { Ledger }
 import ./problem { FactId, Problem, all_but }
 import ./sweep { Sweep }
 import ./world { World, has_all_that_follows, has_only_what_follows }
@@ -18,8 +19,9 @@ pub data Branch {
   absent: List<FactId> = [],
 }
 
-// A branch is complete if its assumed candidates are an explanation, which is then its only one.
-pub type Outlook = dead_end | complete | open(Estimate)
+// A branch is complete if its assumed candidates are an explanation, and it can have no other. That
+// case has the price of the reports that the explanation sets aside.
+pub type Outlook = dead_end | complete(i128) | open(Estimate)
 
 // It goes in steps that each make only a few passes over the problem, so that a search can pause
 // partway through.
@@ -33,7 +35,7 @@ pub type Assessment {
 type Stage = checking(Check) | pricing(Pricing) | planning(Planning) | done(Outlook)
 
 // Looks for an assumption that will be spare, whatever else is assumed later.
-data Check { known: World, options: Options, others: Sweep }
+data Check { known: World, options: Options, ledger: Ledger, others: Sweep }
 
 pub fn Assessment.start(problem: Frozen<Problem>, take branch: Branch) -> Assessment {
   proved require branch.assumed.all_distinct(id => id)
@@ -80,7 +82,7 @@ fn first_stage(problem: Frozen<Problem>, branch: Branch) -> Stage {
 
   proof has_all_that_follows(expected, branch.assumed)
   others = Sweep.new(World.new(problem, []), branch.assumed.reversed())
-  :checking(Check { known, options, others })
+  :checking(Check { known, ledger: Ledger.new(expected, options.world), options, others })
 }
 
 fn after_checking_step(take check: Check, branch: Branch) -> Stage {
@@ -97,10 +99,15 @@ fn after_checking_step(take check: Check, branch: Branch) -> Stage {
     return :checking(check)
   }
 
-  if not check.known.has_goals() { return :pricing(Pricing.new(check.known, check.options)) }
+  symptoms = check.known.problem.symptoms
+  if symptoms.any(fact => check.options.world.has(fact) and not check.known.has(fact)) {
+    return :pricing(Pricing.new(check.known, check.options, check.ledger))
+  }
 
   proof needs_no_more(check.known, check.options, branch)
-  :done(if check.known.has_all(branch.present) { :complete } else { :dead_end })
+  :done(
+    if check.known.has_all(branch.present) { :complete(check.known.penalty()) } else { :dead_end }
+  )
 }
 
 fn after_pricing_step(take pricing: Pricing, branch: Branch) -> Stage {
@@ -154,7 +161,7 @@ fn find_options(branch: Branch, known: World, doomed: Set<FactId>) -> Options {
   options
 }
 
-// An assumption can only be needed if a path of rules leads from it to a goal, and the other
+// An assumption can only be needed if a path of rules leads from it to a symptom, and the other
 // assumptions give no fact on that path.
 fn could_be_needed(assumption: FactId, others: World, options: Options) -> Bool {
   claim result or any effects: Set<FactId> { are_dead_ends(effects, assumption, others, options) }
@@ -169,7 +176,7 @@ fn could_be_needed(assumption: FactId, others: World, options: Options) -> Bool 
     fact = effects.key_at(next)
     next += 1
     if others.has(fact) { continue }
-    if problem.goals.has(fact) { return true }
+    if problem.symptoms.has(fact) { return true }
     for at, number in problem.by_premise[fact] {
       invariant earlier.keys().is_prefix_of(effects.keys())
       invariant every done in problem.by_premise[fact][..at] {
@@ -211,7 +218,7 @@ pub spec fn Outlook.is_true_of(self, problem: Problem, branch: Branch) -> Bool {
   (every solution: List<FactId> {
     match self {
       :dead_end => not branch.has_solution(problem, solution)
-      :complete => if have_same_items(branch.assumed, solution) {
+      :complete(_) => if have_same_items(branch.assumed, solution) {
         branch.has_steps(problem, solution)
       } else {
         not branch.has_solution(problem, solution)

@@ -1,11 +1,17 @@
 import ./problem { find_candidates, pose }
 import ../logic/model { Evidence }
-import ../shorthand { model_of }
+import ../shorthand { model_of, reports_of }
 
-fn outlook(text: Str, seen: Str, assumed: Str = "", rejected: Str = "") -> Outlook {
+fn outlook(
+  text: Str,
+  seen: Str,
+  assumed: Str = "",
+  rejected: Str = "",
+  doubtful: Str = "",
+) -> Outlook {
   model = model_of(text)
-  evidence = Evidence { seen: seen.char_list() }
-  candidates = find_candidates(model, evidence.seen)
+  evidence = Evidence { seen: seen.char_list(), doubtful: reports_of(doubtful) }
+  candidates = find_candidates(model, evidence.symptoms())
   var branch = Branch {}
   for id, letter in candidates {
     if assumed.char_list().has(letter) { branch.assumed.push(id) }
@@ -24,7 +30,7 @@ fn assess(problem: Frozen<Problem>, branch: Branch) -> Outlook {
 
 test "a branch is open until its assumptions explain everything" {
   expect outlook("a=1 b=1 ab>s", "s", assumed: "a") is :open(_)
-  expect outlook("a=1 b=1 ab>s", "s", assumed: "ab") == :complete
+  expect outlook("a=1 b=1 ab>s", "s", assumed: "ab") == :complete(0)
 }
 
 test "a branch ends if it's contradictory, or has rejected what a goal needs" {
@@ -42,14 +48,31 @@ test "an assumption that's spare now is kept if a later one could need it" {
   expect outlook(model, "stu", assumed: "ab", rejected: "c") == :dead_end
 }
 
-fn bound(text: Str, seen: Str) -> i128? {
-  if outlook(text, seen) is :open(found) { found.extra_cost } else { none }
+test "a branch stays open while it could still derive a doubtful symptom" {
+  model = "a=1 b=9 a>s b>t"
+  expect outlook(model, "s", assumed: "a", doubtful: "+t4")
+    is :open(Estimate { split_on: :symptoms(_), .. })
+  expect outlook(model, "s", assumed: "a", rejected: "b", doubtful: "+t4") == :complete(4)
+}
+
+fn bound(text: Str, seen: Str, doubtful: Str = "") -> i128? {
+  if outlook(text, seen, doubtful: doubtful) is :open(found) { found.extra_cost } else { none }
 }
 
 test "the bound adds up separate causes, and counts a shared one once" {
   expect bound("a=2 b=3 a>s b>t", "st") == 5
   expect bound("a=2 b=3 c=9 ab>s c>s", "s") == 5
   expect bound("a=3 b=3 c=4 a>s b>t c>s c>t", "st") == 4
+}
+
+test "the bound has the lesser of deriving a doubtful symptom and setting its reports aside" {
+  expect bound("a=5 a>s", "", doubtful: "+s3") == 3
+  expect bound("a=5 a>s", "", doubtful: "+s3 +s1") == 4
+  expect bound("a=5 a>s a>t", "", doubtful: "+s3 +t3") == 5
+}
+
+test "the bound has the price of each report that's sure to be set aside" {
+  expect bound("a=5 a>s", "s", doubtful: "+z10 -s20 +s40 -z80") == 35
 }
 
 test "the bound passes over a cause or a step that would lead to a conflict" {
@@ -82,7 +105,7 @@ test "a conflict between steps is split on one of them, and each part's bound go
 test "an explanation is complete in just one of those parts" {
   (for_s, for_t) = each((0, 3), (2, 1), (2, 3))
   parts = parts_of_clash([for_s, for_t])
-  expect parts.has(:complete) and parts.has(:dead_end)
+  expect parts.has(:complete(0)) and parts.has(:dead_end)
 }
 
 test "in a network, the bound is the cost of going on from the end of the route" {

@@ -1,8 +1,8 @@
 // A best-first search for sets of candidates.
 //
 // It splits the most promising branch by assuming candidates or rejecting them, or by whether a
-// step on the way holds. The parts have no explanation in common, so none is found twice, however
-// many derivations it has.
+// step on the way or a doubtful symptom holds. The parts have no explanation in common, so none is
+// found twice, however many derivations it has.
 part proofs/frontier
 
 import ./bound { Split }
@@ -84,6 +84,7 @@ pub fn Frontier.step(edit self) -> List<FactId>? {
     :unassessed => @begin(entry, fallback: none)
     :open(:candidates(candidates)) => @split(entry, candidates)
     :open(:step(fact)) => @split_on_step(entry, fact)
+    :open(:symptoms(symptoms)) => @split_on_symptoms(entry, symptoms)
     :complete => {
       ids = @decisions.branch_at(entry.place).assumed.sorted()
       prove have_same_items(ids, entry.place.choices.assumed)
@@ -134,6 +135,26 @@ fn Frontier.split_on_step(edit self, entry: Entry, fact: FactId) {
   present = @decide(entry, fact, :present)
   absent = @decide(entry, fact, :absent)
   @begin(present, fallback: absent)
+}
+
+// One part does without all the symptoms. Each of the others derives one, but none before it.
+fn Frontier.split_on_symptoms(edit self, entry: Entry, symptoms: [FactId]) {
+  proved require @current is none, @can_hold(entry)
+  claim @gained(old self, entry, none)
+
+  var without = entry
+  for symptom in symptoms {
+    invariant every solution: List<FactId> {
+      @branches_with(solution) + without.count_of(@problem.value, solution)
+        == (old self).branches_with(solution) + entry.count_of(@problem.value, solution)
+    }
+
+    present = @decide(without, symptom, :present)
+    without = @decide(without, symptom, :absent)
+    @enqueue(present)
+  }
+
+  @begin(without, fallback: none)
 }
 
 fn Frontier.decide(edit self, parent: Entry, fact: FactId, choice: Choice) -> Entry {
@@ -193,7 +214,7 @@ fn Frontier.queue_assessed(edit self, entry: Entry, branch: Branch, outlook: Out
 
   assessed = match outlook {
     :dead_end => return none
-    :complete => Entry { ..entry, bound: spent, status: :complete }
+    :complete(penalty) => Entry { ..entry, bound: spent + penalty, status: :complete }
     :open(estimate) => Entry {
       ..entry,
       bound: max(spent + estimate.extra_cost, entry.bound),

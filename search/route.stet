@@ -31,7 +31,7 @@ pub fn Route.start(options: Options) -> Route? {
 
   problem = options.world.problem
   latest = try options.assumed.first()
-  if problem.goals.has(latest) { return none }
+  if problem.symptoms.has(latest) { return none }
 
   var route = Route {
     latest: proof_only(latest),
@@ -46,7 +46,7 @@ pub fn Route.start(options: Options) -> Route? {
 }
 
 // Follows the route as far as it can go without a link that `paid` lacks, and returns the links
-// that hold it up. Returns none once it has got to a goal.
+// that hold it up. Returns none once it has got to a symptom.
 pub fn Route.next_landmark(edit self, paid: World, options: Options) -> List<FactId>? {
   proved require @is_within(options)
   claim if result is some(links) { @is_within(options) and options.is_landmark(links) }
@@ -64,7 +64,7 @@ pub fn Route.next_landmark(edit self, paid: World, options: Options) -> List<Fac
     if @is_behind(place) or not options.world.rule_applies(number) { continue }
     if unpaid_link(number, paid, options) is some(link) {
       held_up.push((number, link))
-    } else if problem.goals.has(place) {
+    } else if problem.symptoms.has(place) {
       return none
     } else {
       @reach(place)

@@ -58,6 +58,13 @@ pub fn World.has_any(self, facts: [FactId]) -> Bool { facts.any(fact => @has(fac
 pub fn World.has_goals(self) -> Bool { @problem.goals.all(goal => @has(goal)) }
 pub fn World.is_contradictory(self) -> Bool { @has(@problem.contradiction) }
 
+// Returns the price of the reports that disagree with this world.
+pub fn World.penalty(self) -> i128 {
+  @problem.reports.sum(report => {
+    if @has(report.fact) != (report.side is :seen) { i128(report.price) } else { 0 }
+  })
+}
+
 pub fn World.rule_applies(self, number: Size) -> Bool {
   claim result == @enables(@problem.rules[number])
 
@@ -67,13 +74,13 @@ pub fn World.rule_applies(self, number: Size) -> Bool {
 // Returns where a fact that holds is in the trail.
 pub fn World.position(self, fact: FactId) -> Size { @origin(fact).position }
 
-// Returns the assumptions that the goals were derived from, of those that were made since the trail
-// had the size `mark`. The goals all have to hold. Those nearest to the goals come first.
-pub fn World.assumptions_behind_goals(self, mark: Size) -> List<FactId> {
+// Returns the assumptions that some goals were derived from, of those that were made since the
+// trail had the size `mark`. The goals all have to hold. Those nearest to the goals come first.
+pub fn World.assumptions_behind(self, goals: [FactId], mark: Size) -> List<FactId> {
   claim result.all_distinct(fact => fact)
   claim every fact in result { @assumed_at(fact) is some(position) and position >= mark }
 
-  var needed = copy @problem.goals, assumptions = List<FactId>(), next = 0
+  var needed = Set.of(goals), assumptions = List<FactId>(), next = 0
   while next < needed.size {
     invariant every fact in assumptions { needed.keys()[..next].has(fact) }
 

@@ -8,6 +8,7 @@ data Puzzle {
   forbidden: List<List<Int>>,
   seen: List<Int>,
   ruled_out: List<Int>,
+  doubtful: List<abduce.Report<Int>> = [],
 }
 
 // A set of facts is a number, with a bit for each fact.
@@ -31,19 +32,29 @@ fn Puzzle.derived_from(self, assumed: Int) -> Int {
   }
 }
 
+fn Puzzle.set_aside_by(self, known: Int) -> List<abduce.Report<Int>> {
+  @doubtful.filter(report => match report.side {
+    :seen => not includes(known, [report.fact])
+    :ruled_out => includes(known, [report.fact])
+  })
+}
+
 // Returns every explanation's assumptions, with their cost.
 fn Puzzle.solve(self) -> Map<Int, i128> {
   var subsets: List<List<Int>> = [[]]
   for fact, _ in @assumable { subsets.append(subsets.map(subset => subset + [fact])) }
 
+  ever_seen = @seen + @doubtful.filter(report => report.side is :seen).map(report => report.fact)
   var answers = Map<Int, i128>()
   for subset in subsets {
     assumed = mask_of(subset)
     known = @derived_from(assumed)
     if not includes(known, @seen) or (known & mask_of(@ruled_out)) != 0 { continue }
     if @forbidden.any(combination => includes(known, combination)) { continue }
-    if subset.any(fact => includes(@derived_from(assumed & ~(1 << fact)), @seen)) { continue }
+    kept = ever_seen.filter(fact => includes(known, [fact]))
+    if subset.any(fact => includes(@derived_from(assumed & ~(1 << fact)), kept)) { continue }
     answers[assumed] = subset.sum(fact => i128(@assumable[fact]))
+      + @set_aside_by(known).sum(report => i128(report.price))
   }
 
   answers
@@ -56,23 +67,28 @@ fn compare(puzzle: Puzzle) -> Int {
   for fact, cost in puzzle.assumable { model.may_assume(fact, cost) }
   for combination in puzzle.forbidden { model.forbid(combination) }
 
-  all_found = abduce.explain(model, puzzle.seen, puzzle.ruled_out).list()
+  all_found = abduce.explain(model, puzzle.seen, puzzle.ruled_out, puzzle.doubtful).list()
   expected = puzzle.solve()
   expect Map.of(all_found, found => (mask_of(found.assumptions), found.cost)) == expected
   expect all_found.map(found => found.cost) == expected.values().sorted()
 
   for found in all_found {
     var known = mask_of(found.assumptions)
-    expect mask_of(found.predictions.keys()) == puzzle.derived_from(known)
+    predicted = puzzle.derived_from(known)
+    expect mask_of(found.predictions.keys()) == predicted
+    expect found.set_aside == puzzle.set_aside_by(predicted)
+
+    reported = puzzle.doubtful.map(report => report.fact)
+    to_reach = puzzle.seen + reported.filter(fact => includes(predicted, [fact]))
     for at, step in found.derivation {
       expect puzzle.rules.has((step.premises, step.conclusion))
       expect includes(known, step.premises) and not includes(known, [step.conclusion])
-      expect puzzle.seen.has(step.conclusion)
+      expect to_reach.has(step.conclusion)
         or found.derivation[at + 1..].any(later => later.premises.has(step.conclusion))
       known |= 1 << step.conclusion
     }
 
-    expect includes(known, puzzle.seen)
+    expect includes(known, to_reach)
   }
 
   all_found.size
@@ -88,14 +104,22 @@ test "any tiny model has the explanations that brute force finds" (
   forbidden: List<[Few; 3]>,
   seen: List<Few>,
   ruled_out: Few?,
+  doubtful: List<(Few, abduce.Side, abduce.Cost)>,
 ) {
-  _ = compare(Puzzle {
+  var puzzle = Puzzle {
     rules: rules.map(((premises, conclusion)) => (widened(premises), Int(conclusion))),
     assumable: Map.of(costs, ((fact, cost)) => (Int(fact), cost)),
     forbidden: forbidden.map(facts => widened(facts)),
     seen: widened(seen),
     ruled_out: if ruled_out is some(fact) { [fact] } else { [] },
-  })
+  }
+
+  _ = compare(puzzle)
+  for (fact, side, price) in doubtful {
+    puzzle.doubtful.push(abduce.Report<Int> { fact, side, price })
+  }
+
+  _ = compare(puzzle)
 }
 
 fn draw(edit rng: Rng, count: Size, low: Int, high: Int) -> List<Int> {
@@ -209,4 +233,43 @@ test "small networks have the explanations that brute force finds" {
   set_time_limit(120s)
   counts = List.filled_by(2000, seed => compare(network_puzzle(seed)))
   expect counts.count(count => count >= 4) > 400
+}
+
+// Puts most of a puzzle's reports in doubt, and adds doubtful ones about any fact. Those may repeat
+// or contradict the others, and fact 18 is in no model.
+fn with_doubts(firm: Puzzle, seed: Int, extra_seen: Size) -> Puzzle {
+  var rng = random.new(1_000_000 + seed), puzzle = Puzzle { ..firm, seen: [], ruled_out: [] }
+  var seen = draw(edit rng, extra_seen, 0, 19), ruled_out = draw(edit rng, seed % 9, 0, 19)
+  for fact in firm.seen {
+    if rng.below(4) == 0 { puzzle.seen.push(fact) } else { seen.push(fact) }
+  }
+
+  for fact in firm.ruled_out {
+    if rng.below(4) == 0 { puzzle.ruled_out.push(fact) } else { ruled_out.push(fact) }
+  }
+
+  price_limit = [2, 6, 60, 500][rng.below(4)]
+  for (side, facts) in [(abduce.Side.seen, seen), (abduce.Side.ruled_out, ruled_out)] {
+    for fact in facts {
+      puzzle.doubtful.push(abduce.Report<Int> { fact, side, price: rng.below(price_limit) })
+    }
+  }
+
+  rng.shuffle(edit puzzle.doubtful)
+  puzzle
+}
+
+test "tangled models with doubtful reports have the explanations that brute force finds" {
+  set_time_limit(120s)
+  counts = List.filled_by(2000, seed => compare(with_doubts(tangled_puzzle(seed), seed, seed % 5)))
+  expect counts.count(count => count >= 10) > 750
+}
+
+test "so do small networks with doubtful reports" {
+  set_time_limit(120s)
+  counts = List.filled_by(2000, seed => {
+    compare(with_doubts(network_puzzle(seed), seed, extra_seen: seed % 13 / 10))
+  })
+
+  expect counts.count(count => count >= 4) > 750
 }

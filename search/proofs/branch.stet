@@ -85,7 +85,10 @@ proof fn needs_no_more(known: World, options: Options, branch: Branch) {
   require every id in branch.assumed { known.holds(id) }
   require avoids_absent(problem, branch)
 
-  claim if has_present { Outlook.complete.is_true_of(problem, branch) }
+  claim if has_present {
+    Outlook.complete(known.penalty()).is_true_of(problem, branch)
+  }
+
   claim if not has_present { Outlook.dead_end.is_true_of(problem, branch) }
 
   prove every solution: List<FactId> {
