@@ -1,5 +1,5 @@
 // A caller's mistake has to stop the call that makes it, and not spoil the answers later.
-import abduce { Cost, Model }
+import abduce { Cost, Model, Report, explain }
 import sim
 import tasks
 
@@ -25,4 +25,11 @@ test "an empty forbidden combination is refused, and a single fact isn't" {
   size = each(0..3)
   facts: List<Text> = List.filled_by(size, n => "fact {n}")
   expect is_refused((edit model) => model.forbid(facts)) == (size == 0)
+}
+
+test "a negative price is refused, and any other is accepted" {
+  price = each(Int.min_value(), -1, 0, 1, Int.max_value())
+  expect is_refused((edit model) => {
+    _ = explain(model, seen: [], doubtful: [Report<Text> { fact: "rain", side: :seen, price }])
+  }) == (price < 0)
 }

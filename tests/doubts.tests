@@ -1,0 +1,85 @@
+// Doubtful reports in a garden, where the explanations can be worked out by hand.
+import abduce { Explanation, Model, Report, Suggestion, explain, suggest, suggest_among }
+
+fn garden() -> Model<Text> {
+  var model = Model<Text>.new()
+  model.may_assume("rain", 5)
+  model.may_assume("sprinkler", 3)
+  model.may_assume("street cleaning", 4)
+  for effect in ["wet grass", "wet road", "wet roof"] { model.add_rule(["rain"], effect) }
+  model.add_rule(["sprinkler"], "wet grass")
+  model.add_rule(["street cleaning"], "wet road")
+  model.forbid(["rain", "sprinkler"])
+  model
+}
+
+fn saw(fact: Text, price: Int) -> Report<Text> { Report { fact, side: :seen, price } }
+fn missed(fact: Text, price: Int) -> Report<Text> { Report { fact, side: :ruled_out, price } }
+
+fn explain_all(
+  seen: [Text],
+  doubtful: [Report<Text>],
+  ruled_out: [Text] = [],
+) -> List<Explanation<Text>> {
+  model = garden()
+  explain(model, seen, ruled_out, doubtful).list()
+}
+
+// Lists each explanation's assumptions and cost, as in "rain=5".
+fn summary(all_found: [Explanation<Text>]) -> List<Text> {
+  all_found.map(found => "{found.assumptions.join("+")}={found.cost}")
+}
+
+fn road_and_roof() -> List<Report<Text>> { [saw("wet road", 6), missed("wet roof", 3)] }
+
+test "an explanation may set aside a seen fact or a ruled-out one, at its price" {
+  all_found = explain_all(["wet grass"], road_and_roof())
+  expect summary(all_found) == ["sprinkler+street cleaning=7", "rain=8", "sprinkler=9"]
+
+  [both, rain, sprinkler] = all_found else panic("there are three")
+  expect both.set_aside.is_empty()
+  expect rain.set_aside == [missed("wet roof", 3)] and rain.derivation.size == 3
+  expect rain.derivation.any(step => step.premises == ["rain"] and step.conclusion == "wet roof")
+  expect sprinkler.set_aside == [saw("wet road", 6)] and sprinkler.derivation.size == 1
+  expect not sprinkler.predictions.has("wet road")
+}
+
+test "a fact with only a doubtful report is worth checking again" {
+  leaders = explain_all(["wet grass"], road_and_roof())
+  expect suggest_among(leaders, ["wet grass", "wet roof"])
+    == Suggestion<Text> { fact: "wet roof", if_seen: [1], if_ruled_out: [0, 2] }
+  expect summary(explain_all(["wet grass", "wet roof"], road_and_roof())) == ["rain=8"]
+}
+
+test "a fact with a firm report is never suggested, even if it has a doubtful one too" {
+  leaders = explain_all(["wet grass"], road_and_roof() + [missed("wet grass", 1)])
+  expect suggest_among(leaders, ["wet grass"]) is none
+  expect suggest(leaders) is some(check) and check.fact != "wet grass"
+}
+
+test "each report counts by itself, and they're listed in the order given" {
+  reports = [saw("wet roof", 4), missed("wet roof", 1), saw("hail", 2), missed("wet roof", 2)]
+  all_found = explain_all(["wet grass"], reports)
+  expect summary(all_found) == ["sprinkler=9", "rain=10"]
+  expect all_found[0].set_aside == [reports[0], reports[2]]
+  expect all_found[1].set_aside == reports[1..]
+}
+
+test "a doubtful report that contradicts a firm one is set aside" {
+  reports = [saw("wet road", 7), missed("wet grass", 0)]
+  all_found = explain_all(["wet grass"], reports, ruled_out: ["wet road"])
+  expect summary(all_found) == ["sprinkler=10"] and all_found[0].set_aside == reports
+}
+
+test "prices add up exactly, even past the largest Int" {
+  reports = [saw("rain", Int.max_value()), saw("sprinkler", Int.max_value())]
+  all_found = explain_all([], reports)
+  expect summary(all_found)
+    == ["sprinkler=9223372036854775810", "rain=9223372036854775812", "=18446744073709551614"]
+  expect all_found[0].set_aside == reports[..1] and all_found[1].set_aside == reports[1..]
+  expect all_found[2].set_aside == reports
+}
+
+test "an explanation still comes when setting its report aside is cheaper, or free" {
+  expect summary(explain_all([], [saw("wet road", 0)])) == ["=0", "street cleaning=4", "rain=5"]
+}
