@@ -7,7 +7,8 @@
 // landmark-cut heuristic that planners use. In a network, route.stet finds better landmarks.
 //
 // A landmark can have doubtful reports too, and then it's met by setting one of those aside. So a
-// doubtful symptom is a goal whose landmarks include its own report, until that's paid for.
+// doubtful symptom is a goal whose landmarks include its own report, until that's paid for. And
+// a candidate isn't free until its tolls are paid too, which ledger.stet finds.
 part proofs/bound
 
 import ../logic/laws { by_induction, fires }
@@ -25,6 +26,9 @@ pub data Estimate { extra_cost: i128, split_on: Split }
 // What to decide next: whether to assume each of some candidates, whether a step holds, or whether
 // to do without each of some doubtful symptoms.
 pub type Split = candidates(List<FactId>) | step(FactId) | symptoms(List<FactId>)
+
+// Each explanation in a branch assumes one of the candidates, or sets aside one of the reports.
+pub data Landmark { candidates: List<FactId>, reports: List<Size> = [] }
 
 // What a branch could still do. `world` has every available candidate assumed, cheapest first, on
 // top of the branch's own assumptions, which are in `assumed`, latest first. The branch has to
@@ -97,7 +101,7 @@ pub fn Pricing.step(edit self) -> Bool {
   claim identical(@options, old @options)
 
   if edit @route is some(route) and route.next_landmark(@world, @options) is some(links) {
-    @pay_for(links, reports: [])
+    @pay_for(Landmark { candidates: links })
     return true
   }
 
@@ -110,7 +114,7 @@ pub fn Pricing.step(edit self) -> Bool {
   while @ranked.peek() is some((_, goal)) {
     if not @world.has(goal) and @ledger.counts_on(goal) {
       reports: List<Size> = if @ledger.excuse_for(goal) is some(number) { [number] } else { [] }
-      @pay_for(find_landmark(goal, @world, @options), reports)
+      @pay_for(Landmark { candidates: find_landmark(goal, @world, @options), reports })
       return true
     }
 
@@ -122,24 +126,46 @@ pub fn Pricing.step(edit self) -> Bool {
 
 fn is_narrower(a: (Size, FactId), b: (Size, FactId)) -> Bool { a < b }
 
-fn Pricing.pay_for(edit self, landmark: [FactId], reports: [Size]) {
-  proved require @options.is_landmark(landmark)
+fn Pricing.pay_for(edit self, landmark: Landmark) {
+  proved require @options.is_landmark(landmark.candidates)
   claim identical(@options, old @options)
 
-  amounts =
-    landmark.map(candidate => @unpaid[candidate]) + reports.map(number => @ledger.unpaid[number])
-  payment = amounts.min() else panic("a goal that can be reached has a candidate behind it")
-  @ledger.charge(reports, payment)
-  for at, candidate in landmark {
-    invariant is_charged(@unpaid, old @unpaid, landmark[..at], payment)
-
-    @unpaid[candidate] -= payment
-    if @unpaid[candidate] > 0 { continue }
+  @charge(@with_tolls(landmark))
+  for candidate in landmark.candidates {
+    if @unpaid[candidate] > 0 or @ledger.toll_on(candidate) is not none { continue }
     @world.assume(candidate)
-    @rivals[candidate] = landmark.size
+    @rivals[candidate] = landmark.candidates.size
+  }
+}
+
+// Once a candidate's own cost is paid, a toll on it takes its place.
+fn Pricing.with_tolls(edit self, landmark: Landmark) -> Landmark {
+  var due = Landmark { candidates: [], reports: landmark.reports }
+  for candidate in landmark.candidates {
+    if @unpaid[candidate] == 0 and @ledger.toll_on(candidate) is some(toll) {
+      due.reports.push(toll)
+    } else {
+      due.candidates.push(candidate)
+    }
   }
 
-  proof payment_counts(@options, @unpaid, old @unpaid, landmark, payment, @extra_cost)
+  due.reports.sort()
+  due.reports.dedup()
+  due
+}
+
+fn Pricing.charge(edit self, due: Landmark) {
+  amounts = due.candidates.map(candidate => @unpaid[candidate])
+    + due.reports.map(number => @ledger.unpaid[number])
+  payment = amounts.min() else panic("a goal that can be reached has a candidate behind it")
+  for at, candidate in due.candidates {
+    invariant is_charged(@unpaid, old @unpaid, due.candidates[..at], payment)
+
+    @unpaid[candidate] -= payment
+  }
+
+  @ledger.charge(due.reports, payment)
+  proof payment_counts(@options, @unpaid, old @unpaid, due.candidates, payment, @extra_cost)
   @extra_cost += payment
 }
 
@@ -154,8 +180,8 @@ pub fn Planning.new(take pricing: Pricing) -> Planning {
   Pricing { world: priced, mark, extra_cost, rivals, ledger, .. } = take pricing
   var world = priced
 
-  reported = world.problem.reports.map(report => report.fact)
-  goals = world.problem.goals.keys() + reported.filter(fact => ledger.counts_on(fact))
+  reported = Set.of(world.problem.reports.map(report => report.fact))
+  goals = world.problem.goals.keys() + reported.keys().filter(fact => ledger.counts_on(fact))
   var used = world.assumptions_behind(goals, mark)
   if world.problem.is_network {
     // A route is decided from its start, so that the latest assumption is always at its end.

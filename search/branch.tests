@@ -75,6 +75,13 @@ test "the bound has the price of each report that's sure to be set aside" {
   expect bound("a=5 a>s", "s", doubtful: "+z10 -s20 +s40 -z80") == 35
 }
 
+test "the bound has the price of what a cause would lead to, once however many lead there" {
+  expect bound("a=1 b=9 a>s b>s a>m m>x m>y", "s", doubtful: "-x2 -y3") == 6
+  expect bound("a=1 b=9 a>s b>s a>m m>x m>y", "s", doubtful: "-x2 -y30") == 9
+  expect bound("a=1 b=2 a>s b>t a>x b>x x>y y>x", "st", doubtful: "-y10") == 13
+  expect bound("a=1 a>s", "", doubtful: "+s10 -s4") == 5
+}
+
 test "the bound passes over a cause or a step that would lead to a conflict" {
   expect bound("a=1 b=7 a>s b>s a>m m>x !x", "s") == 7
   expect bound("a=1 b=1 c=7 ab>m m>s c>s m>x !x", "s") == 7

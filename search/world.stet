@@ -71,6 +71,11 @@ pub fn World.rule_applies(self, number: Size) -> Bool {
   @missing[number] == 0
 }
 
+// Whether the rule would apply if this premise of it held too.
+pub fn World.lacks_only(self, number: Size, premise: FactId) -> Bool {
+  @missing[number] == 1 and not @has(premise)
+}
+
 // Returns where a fact that holds is in the trail.
 pub fn World.position(self, fact: FactId) -> Size { @origin(fact).position }
 

@@ -1,0 +1,64 @@
+// Large models in which every report is doubtful, and a few are wrong.
+import abduce { Explanation, Model, Report, explain }
+
+const max_steps = 100_000
+
+// Returns the first ten explanations, or fewer if the search gets stuck.
+fn first_ten(model: Model<Text>, reports: [Report<Text>]) -> List<Explanation<Text>> {
+  var search = explain(model, seen: [], doubtful: reports), leaders = List<Explanation<Text>>()
+  while leaders.size < 10 and search.next_within(max_steps) is :found(found) { leaders.push(found) }
+  leaders
+}
+
+fn report(fact: Text, is_seen: Bool, price: Int) -> Report<Text> {
+  Report { fact, side: if is_seen { :seen } else { :ruled_out }, price }
+}
+
+// There are 200 racks of 40 hosts.
+fn racks() -> Model<Text> {
+  var model = Model<Text>.new()
+  model.may_assume("core", 90)
+  for rack in 0..200 {
+    model.may_assume("switch {rack}", 30)
+    model.may_assume("power {rack}", 40)
+    for cause in ["switch {rack}", "power {rack}", "core"] { model.add_rule([cause], "cut {rack}") }
+    for slot in 0..40 {
+      host = 40 * rack + slot
+      model.may_assume("crash {host}", 10)
+      model.may_assume("cable {host}", 15)
+      for cause in ["cut {rack}", "crash {host}", "cable {host}"] {
+        model.add_rule([cause], "down {host}")
+      }
+    }
+  }
+
+  model
+}
+
+test "one stale report doesn't hide a dead rack" {
+  leaders = first_ten(racks(), List.filled_by(8000, host => report("down {host}", host < 39, 25)))
+  expect leaders.map(found => found.cost) == [55, 65, 390, 395, 395, 395, 395, 395, 395, 395]
+  for at, cause in ["switch 0", "power 0"] {
+    expect leaders[at].assumptions == [cause]
+    expect leaders[at].set_aside == [report("down 39", false, 25)]
+  }
+}
+
+test "three causes among 200 are found in spite of 16 wrong reports" {
+  var model = Model<Text>.new(), present = Set<Int>()
+  for c in 0..200 {
+    model.may_assume("cause {c}", 10 + 37 * c % 90)
+    for j in 0..10 {
+      effect = (c * c + 17 * c * j + 31 * j * j) % 307
+      model.add_rule(["cause {c}"], "effect {effect}")
+      if c is 20 | 75 | 130 { present.add(effect) }
+    }
+  }
+
+  reports = List.filled_by(307, n => report("effect {n}", present.has(n) != (n % 20 == 0), 40))
+  leaders = first_ten(model, reports)
+  expect leaders.map(found => found.cost)
+    == [805, 955, 1002, 1012, 1019, 1039, 1040, 1042, 1049, 1055]
+  expect leaders[0].assumptions == ["cause 20", "cause 75", "cause 130"]
+  expect leaders[0].set_aside == List.filled_by(16, n => reports[20 * n])
+}
