@@ -100,8 +100,9 @@ pub fn Pricing.new(take known: World, take options: Options, take ledger: Ledger
 pub fn Pricing.step(edit self) -> Bool {
   claim identical(@options, old @options)
 
-  if edit @route is some(route) and route.next_landmark(@world, @options) is some(links) {
-    @pay_for(Landmark { candidates: links })
+  if edit @route is some(route)
+      and route.next_landmark(@world, edit @ledger, @options) is some(landmark) {
+    @pay_for(landmark)
     return true
   }
 

@@ -4,12 +4,14 @@
 // crosses it many times and is charged for it once. These are found forward from the end of the
 // route so far, which is the branch's latest assumption. That would be spare unless the route went
 // on from there, to places that the others don't give. So each landmark is the links that lead out
-// of the places reached so far, and paying for them in turn is Dijkstra's algorithm.
+// of the places reached so far, and paying for them in turn is Dijkstra's algorithm. Once a link is
+// paid for, any tolls on the place that it leads to take its place.
 part proofs/route
 
 import ../logic/laws { by_induction, fires, follows_by_rules }
 import ../logic/rules { Rule, follows }
-import ./bound { Options }
+import ./bound { Landmark, Options }
+import ./ledger { Ledger }
 import ./problem { FactId, all_but }
 import ./world { World, has_only_what_follows }
 
@@ -45,14 +47,21 @@ pub fn Route.start(options: Options) -> Route? {
   route
 }
 
-// Follows the route as far as it can go without a link that `paid` lacks, and returns the links
-// that hold it up. Returns none once it has got to a symptom.
-pub fn Route.next_landmark(edit self, paid: World, options: Options) -> List<FactId>? {
+// Follows the route as far as it can go without a link that `paid` lacks or an unpaid toll, and
+// returns those that hold it up. Returns none once it has got to a symptom.
+pub fn Route.next_landmark(
+  edit self,
+  paid: World,
+  edit ledger: Ledger,
+  options: Options,
+) -> Landmark? {
   proved require @is_within(options)
-  claim if result is some(links) { @is_within(options) and options.is_landmark(links) }
+  claim if result is some(landmark) {
+    @is_within(options) and options.is_landmark(landmark.candidates)
+  }
 
   problem = options.world.problem.value
-  var held_up = List<(Size, FactId)>()
+  var held_up = List<(Size, FactId)>(), tolled = List<(Size, Size)>()
   while @exits.pop() is some(number) {
     invariant @has_start(options), @has_met_all()
     invariant every (rule, link) in held_up { waits_for(options, rule, link) }
@@ -64,6 +73,8 @@ pub fn Route.next_landmark(edit self, paid: World, options: Options) -> List<Fac
     if @is_behind(place) or not options.world.rule_applies(number) { continue }
     if unpaid_link(number, paid, options) is some(link) {
       held_up.push((number, link))
+    } else if ledger.toll_on(place) is some(toll) {
+      tolled.push((number, toll))
     } else if problem.symptoms.has(place) {
       return none
     } else {
@@ -73,12 +84,12 @@ pub fn Route.next_landmark(edit self, paid: World, options: Options) -> List<Fac
 
   // A link between two places that have both been reached mustn't be charged for.
   held_up.retain(exit => not @is_behind(problem.rules[exit.0].conclusion))
-  @exits = held_up.map(exit => exit.0)
+  @exits = held_up.map(exit => exit.0) + tolled.map(exit => exit.0)
   var links = held_up.map(exit => exit.1)
   links.sort()
   links.dedup()
   proof takes_an_exit(self, options, links)
-  links
+  Landmark { candidates: links, reports: tolled.map(exit => exit.1) }
 }
 
 fn Route.is_behind(self, place: FactId) -> Bool { @others.has(place) or @reached.has(place) }

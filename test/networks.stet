@@ -66,6 +66,18 @@ fn draw(edit rng: Rng, shape: Shape, variation: Int) -> Network {
   network
 }
 
+// Doubtfully rules out a few places at a high price, or most of them at a low one.
+fn with_doubts(edit rng: Rng, firm: Network, variation: Int) -> Network {
+  var network = Network { ..firm, ruled_out: [] }
+  (count, price_limit) = if variation % 2 == 0 { (10, 2000) } else { (400, 100) }
+  for _ in 0..count {
+    network.tolls[1 + rng.below(firm.place_count - 1)] = rng.below(price_limit)
+  }
+
+  if variation > 0 { network.price_of_none = [0, 1500, 10_000_000][variation - 1] }
+  network
+}
+
 // This is processor time, so a busy machine doesn't add to it.
 fn cpu_millis() -> Int { Process.read_clock(:thread) / 1_000_000 }
 
@@ -73,7 +85,8 @@ fn first_ten(name: Str, network: Network) -> List<Answer> {
   case = network.case()
   model = case.model()
   start = cpu_millis()
-  var search = abduce.explain(model, case.seen, case.ruled_out), answers = List<Answer>()
+  var search = abduce.explain(model, case.seen, case.ruled_out, case.doubtful)
+  var answers = List<Answer>()
   while answers.size < 10 {
     match search.next_within(100) {
       :found(found) => answers.push((Int(found.cost), found.assumptions.sorted()))
@@ -100,7 +113,7 @@ fn check(name: Str, network: Network) {
 
 fn main() {
   for seed in 0..8 {
-    var rng = random.new(seed)
+    var rng = random.new(seed), doubts_rng = random.new(-1 - seed)
     for (name, shape) in [
       ("pipes", pipes(edit rng)),
       ("grid", grid(14, 14)),
@@ -109,7 +122,9 @@ fn main() {
       ("web", main_line(edit rng, length: 200, reach: 200)),
       ("few loops", main_line(edit rng, length: 396, reach: 100)),
     ] {
-      check("{name} {seed}", draw(edit rng, shape, variation: seed % 4))
+      network = draw(edit rng, shape, variation: seed % 4)
+      check("{name} {seed}", network)
+      check("{name} {seed} in doubt", with_doubts(edit doubts_rng, network, variation: seed / 2))
     }
   }
 }

@@ -1,5 +1,5 @@
 // A route through a network has an assumption for each of its links.
-import abduce { Model, explain }
+import abduce { Model, Report, explain }
 
 const max_steps = 200_000
 
@@ -56,4 +56,18 @@ test "the cheapest routes across a large grid come without trying the rest" {
 test "they go around places that were ruled out" {
   expect first_costs(grid(14), "13,13", ruled_out: ["1,1", "12,13"], count: 10)
     == [815, 830, 833, 848, 851, 857, 863, 863, 866, 866]
+}
+
+test "a route may pass a place that's doubtfully ruled out, and there may be no route at all" {
+  model = grid(14)
+  reports: List<Report<Text>> = [
+    Report { fact: "13,13", side: :seen, price: 800 },
+    Report { fact: "1,1", side: :ruled_out, price: 25 },
+    Report { fact: "12,13", side: :ruled_out, price: 10 },
+  ]
+
+  var search = explain(model, seen: [], doubtful: reports)
+  leaders = search.next_few(10)
+  expect leaders.map(found => found.cost) == [787, 793, 795, 800, 802, 805, 807, 808, 810, 811]
+  expect leaders[3].assumptions.is_empty()
 }

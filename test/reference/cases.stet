@@ -7,6 +7,7 @@ pub data Case {
   forbidden: List<List<Text>> = [],
   seen: List<Text> = [],
   ruled_out: List<Text> = [],
+  doubtful: List<abduce.Report<Text>> = [],
 }
 
 // An explanation's cost, and its assumptions in alphabetical order.
@@ -18,6 +19,10 @@ pub fn Case.add_rule(edit self, premises: [Text], conclusion: Str) {
 
 pub fn Case.may_assume(edit self, fact: Str, cost: Int) { @costs[fact] = cost }
 pub fn Case.forbid(edit self, combination: [Text]) { @forbidden.push(combination) }
+
+pub fn Case.doubt(edit self, fact: Str, side: abduce.Side, price: Int) {
+  @doubtful.push(abduce.Report<Text> { fact, side, price })
+}
 
 pub fn Case.model(self) -> abduce.Model<Text> {
   var model = abduce.Model<Text>.new()
@@ -32,7 +37,7 @@ pub fn Case.model(self) -> abduce.Model<Text> {
 pub fn Case.leading_answers(self, count: Size) -> List<Answer> {
   model = @model()
   var answers = List<Answer>()
-  for found in abduce.explain(model, @seen, @ruled_out) {
+  for found in abduce.explain(model, @seen, @ruled_out, @doubtful) {
     if answers.size >= count and found.cost > answers[count - 1].0 { break }
     answers.push((Int(found.cost), found.assumptions.sorted()))
   }

@@ -5,16 +5,24 @@ import ./cases { Answer, Case }
 pub data Link { from: Size, to: Size, cost: Int, is_one_way: Bool = false }
 
 // Routes lead from place 0 to the last place.
-pub data Network { place_count: Size, links: List<Link>, ruled_out: List<Size> = [] }
+pub data Network {
+  place_count: Size,
+  links: List<Link>,
+  ruled_out: List<Size> = [],
+  // The price of passing each place that's doubtfully ruled out, which place 0 never is.
+  tolls: Map<Size, Int> = Map(),
+  // The price of having no route, if the last place is only doubtfully seen.
+  price_of_none: Int? = none,
+}
 
 // Part of a route, with the numbers of its links.
 data Walk { places: List<Size>, links: List<Size>, cost: Int }
 
 pub fn Network.case(self) -> Case {
-  var case = Case {
-    seen: ["place {@place_count - 1}"],
-    ruled_out: @ruled_out.map(place => "place {place}"),
-  }
+  var case = Case { ruled_out: @ruled_out.map(place => "place {place}") }
+  last: Text = "place {@place_count - 1}"
+  if @price_of_none is some(price) { case.doubt(last, :seen, price) } else { case.seen.push(last) }
+  for place, price in @tolls { case.doubt("place {place}", :ruled_out, price) }
 
   case.add_rule([], "place 0")
   for number, link in @links {
@@ -35,6 +43,7 @@ pub fn Network.routes_up_to(self, limit: Int) -> List<Answer> {
   }
 
   var routes = List<Answer>(), walks: List<Walk> = [Walk { places: [0], links: [], cost: 0 }]
+  if @price_of_none is some(price) and price <= limit { routes.push((price, [])) }
   while walks.pop() is some(walk) {
     here = walk.places[walk.places.size - 1]
     rest = @shortest_way_on(exits, here, avoiding: walk.places) else continue
@@ -49,7 +58,7 @@ pub fn Network.routes_up_to(self, limit: Int) -> List<Answer> {
       walks.push(Walk {
         places: walk.places + [to],
         links: walk.links + [number],
-        cost: walk.cost + @links[number].cost,
+        cost: walk.cost + @cost_to(to, number),
       })
     }
   }
@@ -71,11 +80,15 @@ fn Network.shortest_way_on(
     if place == @place_count - 1 { return cost }
     done.add(place)
     for (number, to) in exits[place] {
-      queue.push((cost + @links[number].cost, to), (a, b) => a < b)
+      queue.push((cost + @cost_to(to, number), to), (a, b) => a < b)
     }
   }
 
   none
+}
+
+fn Network.cost_to(self, place: Size, link: Size) -> Int {
+  @links[link].cost + (@tolls.get(place) else 0)
 }
 
 fn Link.directions(self) -> List<(Size, Size)> {
