@@ -12,7 +12,7 @@
 part proofs/bound
 
 import ../logic/laws { by_induction, fires }
-import ../logic/model { Cost }
+import ../logic/model { Cost, Report }
 import ../logic/rules { Rule, follows }
 import ./ledger { Ledger }
 import ./problem { FactId }
@@ -73,6 +73,8 @@ pub type Planning {
   // What the plan has to derive, and the symptoms that the branch could derive but doesn't yet.
   goals: List<FactId>,
   unexplained: List<FactId>,
+  // The reports to split on, if the plan goes against one and costs more than the bound.
+  disputes: List<Report<FactId>>,
   pub readonly options: ProofOnly<Options>,
 }
   claim @options.bear_out(@extra_cost), @options.offer_all(@sweep.candidates)
@@ -170,6 +172,16 @@ fn Pricing.charge(edit self, due: Landmark) {
   @extra_cost += payment
 }
 
+// Returns the reports that rule out a fact that the branch hasn't settled. A route's tolls aren't
+// counted until it's under way, so at its start they'd all be in dispute.
+fn Pricing.disputes(self) -> List<Report<FactId>> {
+  if @world.problem.is_network and @options.assumed.is_empty() { return [] }
+
+  @world.problem.reports.filter(report => {
+    report.side is :ruled_out and report.price > 0 and not @ledger.expected.has(report.fact)
+  })
+}
+
 // The pricing has to have finished.
 pub fn Planning.new(take pricing: Pricing) -> Planning {
   claim identical(result.options, pricing.options)
@@ -178,11 +190,11 @@ pub fn Planning.new(take pricing: Pricing) -> Planning {
   present = copy pricing.options.present
   possible = pricing.options.world.problem.symptoms.keys()
     .filter(symptom => pricing.options.world.has(symptom))
+  disputes = pricing.disputes()
   Pricing { world: priced, mark, extra_cost, rivals, ledger, .. } = take pricing
   var world = priced
 
-  reported = Set.of(world.problem.reports.map(report => report.fact))
-  goals = world.problem.goals.keys() + reported.keys().filter(fact => ledger.counts_on(fact))
+  goals = possible.filter(symptom => ledger.counts_on(symptom))
   var used = world.assumptions_behind(goals, mark)
   if world.problem.is_network {
     // A route is decided from its start, so that the latest assumption is always at its end.
@@ -196,7 +208,16 @@ pub fn Planning.new(take pricing: Pricing) -> Planning {
 
   world.undo_to(mark)
   unexplained = possible.filter(symptom => not world.has(symptom))
-  Planning { extra_cost, mark, sweep: Sweep.new(world, used), present, goals, unexplained, options }
+  Planning {
+    extra_cost,
+    mark,
+    sweep: Sweep.new(world, used),
+    present,
+    goals,
+    unexplained,
+    disputes,
+    options,
+  }
 }
 
 // Keeps or drops one more candidate, or returns false if none is left.
@@ -212,7 +233,7 @@ pub fn Planning.finish(take self) -> Estimate {
   claim @options.bear_out(result.extra_cost)
   claim if result.split_on is :candidates(ids) { ids.size > 0 and @options.offer_all(ids) }
 
-  Planning { extra_cost, mark, sweep, present, unexplained, .. } = take self
+  Planning { extra_cost, mark, sweep, present, unexplained, disputes, .. } = take self
   plan = sweep.kept.reversed()
   first = plan.first() else return Estimate { extra_cost, split_on: :symptoms(unexplained) }
 
@@ -226,8 +247,17 @@ pub fn Planning.finish(take self) -> Estimate {
   }
 
   // A plan that meets the bound is probably the branch's cheapest explanation, so it's tried whole.
-  meets_bound = world.problem.cost_of(plan) + world.penalty() == extra_cost
-  Estimate { extra_cost, split_on: :candidates(if meets_bound { plan } else { [first] }) }
+  if world.problem.cost_of(plan) + world.penalty() == extra_cost {
+    return Estimate { extra_cost, split_on: :candidates(plan) }
+  }
+
+  // The bound may have missed a report that the plan goes against, or spent its price on a cause
+  // that's no part of the plan. Like a conflict, that's best settled now.
+  dispute = disputes.filter(report => world.has(report.fact)).max_by(report => report.price)
+  Estimate {
+    extra_cost,
+    split_on: if dispute is some(report) { :step(report.fact) } else { :candidates([first]) },
+  }
 }
 
 // The bound overlooks conflicts among the facts that its plan leads to. Such a conflict is best

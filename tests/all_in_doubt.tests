@@ -44,6 +44,16 @@ test "one stale report doesn't hide a dead rack" {
   }
 }
 
+// The core is behind every symptom, so the bound can spend any stale report's price on it.
+test "nor does one in each of twenty dead racks, wherever they are" {
+  first = each(0, 180)
+  reports = List.filled_by(8000, host => {
+    report("down {host}", first <= host / 40 < first + 20 and host % 40 < 39, 25)
+  })
+
+  expect first_ten(racks(), reports).map(found => found.cost) == [1100] + List.filled(9, i128(1110))
+}
+
 test "three causes among 200 are found in spite of 16 wrong reports" {
   var model = Model<Text>.new(), present = Set<Int>()
   for c in 0..200 {

@@ -1,6 +1,6 @@
 // A search has to settle a conflict once, and not again for each way of deriving the facts in it.
 // That goes for what was seen, and for the steps on the way there.
-import abduce { Model, explain }
+import abduce { Model, Report, explain }
 
 const max_steps = 10_000
 
@@ -10,8 +10,9 @@ fn first_costs(
   seen: [Text],
   ruled_out: [Text] = [],
   count: Size = 5,
+  doubtful: [Report<Text>] = [],
 ) -> List<i128>? {
-  var search = explain(model, seen, ruled_out), costs = List<i128>()
+  var search = explain(model, seen, ruled_out, doubtful), costs = List<i128>()
   while costs.size < count {
     match search.next_within(max_steps) {
       :found(found) => costs.push(found.cost)
@@ -125,6 +126,23 @@ test "so it is if the states lead to something that was ruled out" {
   model.add_rule(["crack"], "leak")
   expect first_costs(model, ["red", "blue"], ruled_out: ["leak"], count: 10)
     == [125, 125, 126, 126, 126, 126, 126, 126, 126, 126]
+}
+
+test "or to something that was doubtfully ruled out, whether that's worth its price or not" {
+  var model = lights(25)
+  model.add_rule(["hot", "cold"], "crack")
+  model.add_rule(["crack"], "leak")
+  (price, expected) = each((1000, [125, 125, 126, 126, 126]), (40, [90, 91, 91, 91, 91]))
+  no_leak = Report<Text> { fact: "leak", side: :ruled_out, price }
+  expect first_costs(model, ["red", "blue"], doubtful: [no_leak])
+    == expected.map(cost => i128(cost))
+}
+
+test "of two doubtful lights whose states are forbidden together, one is set aside" {
+  var model = lights(25)
+  model.forbid(["hot", "cold"])
+  both = ["red", "blue"].map(light => Report<Text> { fact: light, side: :seen, price: 60 })
+  expect first_costs(model, [], doubtful: both) == [85, 85, 86, 86, 86]
 }
 
 // Each light comes from either of two states. Only dry and wet can hold together.

@@ -4,8 +4,14 @@ import abduce { Model, Report, explain }
 const max_steps = 200_000
 
 // Returns the costs of the first `count` explanations, or none if the search gets stuck.
-fn first_costs(model: Model<Text>, seen: Text, ruled_out: [Text], count: Size) -> List<i128>? {
-  var search = explain(model, [seen], ruled_out), costs = List<i128>()
+fn first_costs(
+  model: Model<Text>,
+  seen: Text,
+  ruled_out: [Text],
+  count: Size,
+  doubtful: [Report<Text>] = [],
+) -> List<i128>? {
+  var search = explain(model, [seen], ruled_out, doubtful), costs = List<i128>()
   while costs.size < count {
     match search.next_within(max_steps) {
       :found(found) => costs.push(found.cost)
@@ -70,4 +76,17 @@ test "a route may pass a place that's doubtfully ruled out, and there may be no 
   leaders = search.next_few(10)
   expect leaders.map(found => found.cost) == [787, 793, 795, 800, 802, 805, 807, 808, 810, 811]
   expect leaders[3].assumptions.is_empty()
+}
+
+test "a price that two places bring about together isn't found again for each route" {
+  var model = grid(14)
+  model.add_rule(["11,13", "12,13"], "alarm")
+  price = each(200, 1000)
+  no_alarm = Report<Text> { fact: "alarm", side: :ruled_out, price }
+
+  // These leave no way to the end but through both places.
+  closed: List<Text> = ["12,12", "13,12"]
+  expected = first_costs(model, "13,13", closed, count: 10) else panic("there's no alarm yet")
+  expect first_costs(model, "13,13", closed, count: 10, doubtful: [no_alarm])
+    == expected.map(cost => cost + price)
 }
