@@ -232,11 +232,17 @@ fn Problem.shared_premises(self, effect: FactId) -> List<FactId> {
 fn Problem.looks_like_network(self, given: [FactId]) -> Bool {
   var is_place = @by_conclusion.map(numbers => not numbers.is_empty())
   for fact in given { is_place[fact] = false }
-  if @symptoms.count(symptom => is_place[symptom]) != 1 { return false }
+  if @symptoms.count(symptom => is_place[symptom] and not @rules_out(symptom)) != 1 { return false }
 
   place_counts = @rules.map(rule => rule.premises.count(premise => is_place[premise]))
   in_use = @cheapest_first.filter(id => not @by_premise[id].is_empty())
   2 * in_use.count(id => not is_place[id] and @is_link(id, place_counts)) > in_use.size
+}
+
+fn Problem.rules_out(self, fact: FactId) -> Bool {
+  @by_premise[fact].any(
+    number => @rules[number] == Rule { premises: [fact], conclusion: @contradiction }
+  )
 }
 
 // A link leads on from one place at a time, and has just two ends. Its conflicts don't count.

@@ -57,3 +57,10 @@ test "a network has links between places, and one place to get to" {
   expect not is_network("a=1 b=1 c=1 a>p b>q pqc>t", "t")
   expect not is_network("a=1 b=1 >k ka>p kb>q pq>t", "t")
 }
+
+test "a doubtful symptom is a place to get to, unless it has since been firmly ruled out" {
+  model = model_of("a=1 b=1 c=1 >s sa>p pa>s pb>q qb>p pc>t tc>p")
+  ruled_out: List<Char> = each([], ['q'])
+  evidence = Evidence<Char> { seen: [], ruled_out, doubtful: reports_of("+t9 +q9 -p9") }
+  expect pose(model, evidence, ['a', 'b', 'c']).is_network == ruled_out.has('q')
+}
