@@ -1,6 +1,6 @@
 // Checks that no step of a search takes much longer than a pass over the model, so that a caller
 // of `next_within` can keep a deadline. Each model needs thousands of passes for one explanation.
-import abduce { Model }
+import abduce { Model, Report, Side }
 import unix { Process }
 
 data SlowStep { name: Text }
@@ -52,14 +52,24 @@ fn network(length: Size, width: Size) -> Model<Text> {
   model
 }
 
+fn doubts(facts: [Text], side: Side, price: Int) -> List<Report<Text>> {
+  facts.map(fact => Report { fact, side, price })
+}
+
 // This is processor time, so a busy machine doesn't add to it.
 fn cpu_micros() -> Int { Process.read_clock(:thread) / 1000 }
 
 // Finds the first explanation, and returns the time of the longest step in passes over the model.
 // A pass is the time that it takes to start the search, so a slow machine gives the same count.
-fn longest_step(name: Str, model: Model<Text>, seen: [Text], assumption_count: Size) -> Int {
+fn longest_step(
+  name: Str,
+  model: Model<Text>,
+  seen: [Text],
+  assumption_count: Size,
+  doubtful: [Report<Text>],
+) -> Int {
   start = cpu_micros()
-  var search = abduce.explain(model, seen), longest = 0
+  var search = abduce.explain(model, seen, doubtful: doubtful), longest = 0
   pass = cpu_micros() - start
   loop {
     before = cpu_micros()
@@ -77,9 +87,15 @@ fn longest_step(name: Str, model: Model<Text>, seen: [Text], assumption_count: S
 }
 
 // A stray delay is unlikely to strike three times, but a step that's too long always is.
-fn check(name: Str, model: Model<Text>, seen: [Text], assumption_count: Size) {
+fn check(
+  name: Str,
+  model: Model<Text>,
+  seen: [Text],
+  assumption_count: Size,
+  doubtful: [Report<Text>] = [],
+) {
   for _ in 0..3 {
-    if longest_step(name, model, seen, assumption_count) <= max_passes { return }
+    if longest_step(name, model, seen, assumption_count, doubtful) <= max_passes { return }
   }
 
   fail SlowStep { name }
@@ -96,4 +112,26 @@ fn main() {
   )
   check("separate causes", separate_causes(3000), names("symptom", 3000), assumption_count: 3000)
   check("network", network(1000, 4000), ["place 1001"], assumption_count: 1001)
+
+  symptoms = names("symptom", 8000)
+  check("all set aside", separate_causes(8000), [], 0, doubts(symptoms, :seen, 0))
+  check("all kept", separate_causes(2000), [], 2000, doubts(symptoms[..2000], :seen, 2))
+  check(
+    "many tolls, far away",
+    long_chain(500, 4000, 8000),
+    ["link 0"],
+    500,
+    doubts(symptoms, :ruled_out, 1),
+  )
+  check(
+    "tolls along a route",
+    network(500, 2000),
+    ["place 501"],
+    501,
+    doubts(names("place", 501), :ruled_out, 1),
+  )
+
+  repeats: List<Text> = List.filled(10_000, "symptom 0")
+  both_ways = doubts(repeats, :seen, 1) + doubts(repeats, :ruled_out, 1)
+  check("one fact, many reports", separate_causes(1), [], 0, both_ways)
 }
