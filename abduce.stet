@@ -17,9 +17,9 @@ pub module
 part proofs/abduce
 
 import ./logic/explanation {
-  are_needed, assumed_price, confirm, explains, is_needed, is_right, price,
+  are_needed, assumed_price, confirm, explains, is_needed, is_right, penalty, price,
 }
-import ./logic/model as models { Evidence }
+import ./logic/model as models { Evidence, rules_of }
 import ./logic/rules
 import ./logic/suggestion { best_split, effects_then_causes, is_no_better, tells_apart }
 import ./search/frontier { Frontier, have_same_items }
@@ -83,7 +83,7 @@ pub fn explain<Fact: Key + Copy + Owned>(
   claim result.given.is_empty()
 
   evidence = Evidence<Fact> { seen, ruled_out, doubtful }
-  candidates = find_candidates(model, evidence.symptoms())
+  candidates = find_candidates(model, evidence)
   frontier = Frontier.new(pose(model, evidence, candidates))
   Search { model, evidence, candidates, frontier, last_cost: 0 }
 }

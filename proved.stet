@@ -36,7 +36,7 @@ pub fn cheapest_few(
   search.next_few(count)
 }
 
-// Nobody is sent to check something that they've already reported.
+// Nobody is sent to check something that they've already reported firmly.
 pub proof fn never_asks_again(
   model: Model<Int>,
   evidence: Evidence<Int>,
@@ -59,6 +59,7 @@ pub proof fn once_seen(
   require every leader in leaders { is_right(leader, model, before) }
   require tells_apart(check, leaders)
   require after.seen == before.seen + [check.fact], after.ruled_out == before.ruled_out
+  require after.doubtful == before.doubtful
   claim every at, leader in leaders {
     explains(model, after, leader.assumptions) == check.if_seen.has(at)
   }
@@ -75,6 +76,7 @@ pub proof fn once_ruled_out(
   require every leader in leaders { is_right(leader, model, before) }
   require tells_apart(check, leaders)
   require after.seen == before.seen, after.ruled_out == before.ruled_out + [check.fact]
+  require after.doubtful == before.doubtful
   claim every at, leader in leaders {
     explains(model, after, leader.assumptions) == check.if_ruled_out.has(at)
   }

@@ -11,6 +11,7 @@ proof fn numbering_is_faithful<Fact: Key + Copy + Owned>(
 ) {
   require are_numbered(candidates, model, problem), are_ids_of(candidates, ids, facts)
   claim assumed_price(model, facts) == problem.total_price(ids)
+  claim ids_among(candidates, facts) == ids
 
   claim every others: List<Fact> {
     if every fact in others { candidates.has(fact) } {
@@ -38,7 +39,8 @@ spec fn are_numbered<Fact: Key + Copy + Owned>(
     and every id, fact in candidates { model.costs.get(fact) == problem.costs[id] }
 }
 
-// An explanation is in exactly one place. If that's the frontier, the proposal costs no more.
+// An explanation is in exactly one place. If that's the frontier, the proposal costs no more,
+// unless it's going to be refused.
 spec fn Search.accounts_for(self, assumptions: [Fact]) -> Bool {
   ids = ids_among(@candidates, assumptions)
   waiting = @frontier.branches_with(ids)
@@ -47,8 +49,12 @@ spec fn Search.accounts_for(self, assumptions: [Fact]) -> Bool {
 
   (every fact in assumptions { @candidates.has(fact) })
     and @frontier.problem.is_solved_by(ids)
+    and @frontier.problem.penalty(ids)
+      == penalty(rules_of(@model).list, @evidence.doubtful, assumptions)
     and waiting + proposed + returned == 1
-    and if waiting > 0 and @proposal is some(proposal) {
-      price(@model, @evidence, proposal.assumptions) <= price(@model, @evidence, assumptions)
-    }
+    and if waiting > 0
+        and @proposal is some(proposal)
+        and explains(@model, @evidence, proposal.assumptions) {
+          price(@model, @evidence, proposal.assumptions) <= price(@model, @evidence, assumptions)
+        }
 }

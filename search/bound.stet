@@ -11,10 +11,10 @@
 // a candidate isn't free until its tolls are paid too, which ledger.stet finds.
 part proofs/bound
 
-import ../logic/laws { by_induction, fires }
+import ../logic/laws { by_induction, fires, follows_by_rules }
 import ../logic/model { Cost, Report }
 import ../logic/rules { Rule, follows }
-import ./ledger { Ledger }
+import ./ledger { Ledger, is_toll, pays_no_more }
 import ./problem { FactId }
 import ./route { Route }
 import ./sweep { Sweep }
@@ -59,10 +59,9 @@ pub type Pricing {
   rivals: Map<FactId, Size> = Map(),
 }
   claim @options.cover(@world, @mark)
-  claim @options.have_paid(@unpaid, @extra_cost)
+  claim @options.expect_all(@ledger.expected)
+  claim @options.have_paid(@unpaid, @ledger, @extra_cost)
   claim if @route is some(route) { route.is_within(@options) }
-  claim every goal in @unranked { @options.need(goal) }
-  claim every entry in @ranked.items() { @options.need(entry.1) }
 
 // Drops the spare ones, one at a time, from the candidates that the bound made use of.
 pub type Planning {
@@ -82,6 +81,7 @@ pub type Planning {
 // `known` has to lack a symptom that the options reach, and they have to reach every goal.
 pub fn Pricing.new(take known: World, take options: Options, take ledger: Ledger) -> Pricing {
   proved require options.cover(known, known.trail.size), options.assumed.all_distinct(id => id)
+  proved require options.start(ledger)
   claim identical(result.options, options)
 
   goals = known.problem.symptoms.keys() + options.present
@@ -130,11 +130,13 @@ pub fn Pricing.step(edit self) -> Bool {
 fn is_narrower(a: (Size, FactId), b: (Size, FactId)) -> Bool { a < b }
 
 fn Pricing.pay_for(edit self, landmark: Landmark) {
-  proved require @options.is_landmark(landmark.candidates)
+  proved require @options.is_landmark(landmark)
   claim identical(@options, old @options)
 
   @charge(@with_tolls(landmark))
   for candidate in landmark.candidates {
+    invariant identical(@options, old @options)
+
     if @unpaid[candidate] > 0 or @ledger.toll_on(candidate) is not none { continue }
     @world.assume(candidate)
     @rivals[candidate] = landmark.candidates.size
@@ -143,8 +145,19 @@ fn Pricing.pay_for(edit self, landmark: Landmark) {
 
 // Once a candidate's own cost is paid, a toll on it takes its place.
 fn Pricing.with_tolls(edit self, landmark: Landmark) -> Landmark {
+  proved require @options.is_landmark(landmark)
+  claim identical(@options, old @options), @options.is_landmark(result)
+
   var due = Landmark { candidates: [], reports: landmark.reports }
-  for candidate in landmark.candidates {
+  for at, candidate in landmark.candidates {
+    invariant identical(@ledger.expected, old @ledger.expected),
+      @ledger.unpaid == old @ledger.unpaid
+    invariant every id in due.candidates { @options.offer(id) }
+    invariant every number in landmark.reports { due.reports.has(number) }
+    invariant every id in landmark.candidates[..at] {
+      due.candidates.has(id) or any toll in due.reports { is_toll(@ledger.expected, id, toll) }
+    }
+
     if @unpaid[candidate] == 0 and @ledger.toll_on(candidate) is some(toll) {
       due.reports.push(toll)
     } else {
@@ -154,10 +167,14 @@ fn Pricing.with_tolls(edit self, landmark: Landmark) -> Landmark {
 
   due.reports.sort()
   due.reports.dedup()
+  proof tolls_stand_in(@options, @ledger.expected, landmark, due)
   due
 }
 
 fn Pricing.charge(edit self, due: Landmark) {
+  proved require @options.is_landmark(due)
+  claim identical(@options, old @options)
+
   amounts = due.candidates.map(candidate => @unpaid[candidate])
     + due.reports.map(number => @ledger.unpaid[number])
   payment = amounts.min() else panic("a goal that can be reached has a candidate behind it")
@@ -168,7 +185,7 @@ fn Pricing.charge(edit self, due: Landmark) {
   }
 
   @ledger.charge(due.reports, payment)
-  proof payment_counts(@options, @unpaid, old @unpaid, due.candidates, payment, @extra_cost)
+  proof payment_counts(@options, @unpaid, old @unpaid, due, payment)
   @extra_cost += payment
 }
 
@@ -186,6 +203,7 @@ fn Pricing.disputes(self) -> List<Report<FactId>> {
 pub fn Planning.new(take pricing: Pricing) -> Planning {
   claim identical(result.options, pricing.options)
 
+  proof payments_add_up(pricing.options, pricing.unpaid, pricing.ledger, pricing.extra_cost)
   options: ProofOnly<Options> = proof_only(pricing.options)
   present = copy pricing.options.present
   possible = pricing.options.world.problem.symptoms.keys()
@@ -275,7 +293,7 @@ fn find_clash(edit world: World, present: [FactId], plan: [FactId]) -> FactId? {
 // one that came last to the options' world, since that needs the most expensive assumption.
 fn find_landmark(goal: FactId, world: World, options: Options) -> List<FactId> {
   proved require options.cover(world, world.trail.size)
-  claim if options.need(goal) and not world.holds(goal) { options.is_landmark(result) }
+  claim if not world.holds(goal) { options.is_behind(goal, result) }
 
   problem = world.problem
   var wanted = Set.of([goal]), landmark = List<FactId>(), next = 0
@@ -308,9 +326,7 @@ fn find_landmark(goal: FactId, world: World, options: Options) -> List<FactId> {
     }
   }
 
-  proof if options.need(goal) and not world.holds(goal) {
-    cut_is_landmark(options, goal, wanted, landmark)
-  }
+  proof if not world.holds(goal) { cut_is_landmark(options, goal, wanted, landmark) }
 
   landmark
 }
@@ -321,8 +337,18 @@ pub spec fn Options.offer_all(self, ids: [FactId]) -> Bool {
   ids.all_distinct(id => id) and every id in ids { @offer(id) }
 }
 
-spec fn Options.need(self, fact: FactId) -> Bool {
-  @world.problem.goals.has(fact) or @present.has(fact)
+// Every solution leads to all that's in this world.
+pub spec fn Options.expect_all(self, expected: World) -> Bool {
+  identical(expected.problem, @world.problem) and every solution: List<FactId> {
+    if @admit(solution) { expected.follows_from(solution) }
+  }
+}
+
+// The ledger has settled only what every solution has to pay.
+pub spec fn Options.start(self, ledger: Ledger) -> Bool {
+  @expect_all(ledger.expected) and every solution: List<FactId> {
+    if @admit(solution) { ledger.settled <= ledger.paid(solution) }
+  }
 }
 
 // The solution is one of the branch's, and takes only the candidates and rules that the options
@@ -334,18 +360,32 @@ pub spec fn Options.admit(self, solution: [FactId]) -> Bool {
     and (every id in @assumed { solution.has(id) })
     and (every fact in @present { follows(@world.problem.rules, solution, fact) })
     and (every id in solution { @offer(id) or @assumed.has(id) })
+    and (every fact: FactId {
+      if follows(@world.problem.rules, solution, fact) { @world.holds(fact) }
+    })
     and every rule in @world.problem.rules {
       if fires(@world.problem.rules, solution, rule) { @world.enables(rule) }
     }
 }
 
-// Every solution has one of these candidates.
-pub spec fn Options.is_landmark(self, landmark: [FactId]) -> Bool {
-  (every id in landmark { @offer(id) }) and every solution: List<FactId> {
-    if @admit(solution) {
-      any id in solution { landmark.has(id) }
+// Every solution that leads to the fact has one of these candidates.
+spec fn Options.is_behind(self, fact: FactId, candidates: [FactId]) -> Bool {
+  (every id in candidates { @offer(id) }) and every solution: List<FactId> {
+    if @admit(solution) and follows(@world.problem.rules, solution, fact) {
+      any id in solution { candidates.has(id) }
     }
   }
+}
+
+pub spec fn Options.is_landmark(self, landmark: Landmark) -> Bool {
+  (every id in landmark.candidates { @offer(id) }) and every solution: List<FactId> {
+    if @admit(solution) { @meets(solution, landmark) }
+  }
+}
+
+pub spec fn Options.meets(self, solution: [FactId], landmark: Landmark) -> Bool {
+  (any id in solution { landmark.candidates.has(id) })
+    or any number in landmark.reports { @world.problem.sets_aside(solution, number) }
 }
 
 // What a solution spends on the candidates that are still on offer.
@@ -356,7 +396,9 @@ pub spec fn Options.extra_price(self, solution: [FactId]) -> Int {
 // The bound isn't too high for any solution.
 pub spec fn Options.bear_out(self, extra_cost: Int) -> Bool {
   every solution: List<FactId> {
-    if @admit(solution) { extra_cost <= @extra_price(solution) }
+    if @admit(solution) {
+      extra_cost <= @extra_price(solution) + @world.problem.penalty(solution)
+    }
   }
 }
 

@@ -5,7 +5,7 @@ import ../logic/laws { by_induction, fires, follows_by_rules }
 import ../logic/rules { Rule, follows }
 import ./bound { Estimate, Options, Planning, Pricing }
 import ./frontier { have_same_items }
-import ./ledger { Ledger }
+import ./ledger { Ledger, is_between }
 import ./problem { FactId, Problem, all_but }
 import ./sweep { Sweep }
 import ./world { World, has_all_that_follows, has_only_what_follows }
@@ -65,6 +65,8 @@ fn first_stage(problem: Frozen<Problem>, branch: Branch) -> Stage {
   claim result.is_about(problem.value, branch)
 
   var known = World.new(problem, branch.assumed)
+  proof has_only_what_follows(known, branch.assumed)
+  proof has_all_that_follows(known, branch.assumed)
 
   // Conflicts are sought where the certain facts already hold. Otherwise one that involves them
   // would only show once they were derived, and would be met again for every way of deriving them.
@@ -81,6 +83,7 @@ fn first_stage(problem: Frozen<Problem>, branch: Branch) -> Stage {
   }
 
   proof has_all_that_follows(expected, branch.assumed)
+  proof lies_between(expected, options, branch)
   others = Sweep.new(World.new(problem, []), branch.assumed.reversed())
   :checking(Check { known, ledger: Ledger.new(expected, options.world), options, others })
 }
@@ -104,10 +107,9 @@ fn after_checking_step(take check: Check, branch: Branch) -> Stage {
     return :pricing(Pricing.new(check.known, check.options, check.ledger))
   }
 
-  proof needs_no_more(check.known, check.options, branch)
-  :done(
-    if check.known.has_all(branch.present) { :complete(check.known.penalty()) } else { :dead_end }
-  )
+  penalty = check.known.penalty()
+  proof needs_no_more(check.known, check.options, branch, penalty)
+  :done(if check.known.has_all(branch.present) { :complete(penalty) } else { :dead_end })
 }
 
 fn after_pricing_step(take pricing: Pricing, branch: Branch) -> Stage {
@@ -135,7 +137,7 @@ fn find_options(branch: Branch, known: World, doomed: Set<FactId>) -> Options {
   proved require every fact: FactId { known.blocked.has(fact) == doomed.has(fact) }
   proved require never_leads_to(known.problem.value, branch, doomed)
   claim fits(result, known.problem.value, branch), result.cover(known, known.trail.size)
-  claim result.assumed == branch.assumed
+  claim result.assumed == branch.assumed, result.present == branch.present
 
   problem = known.problem.value
   var is_available = List.filled_by(problem.costs.size, candidate => not doomed.has(candidate))
@@ -218,13 +220,13 @@ pub spec fn Outlook.is_true_of(self, problem: Problem, branch: Branch) -> Bool {
   (every solution: List<FactId> {
     match self {
       :dead_end => not branch.has_solution(problem, solution)
-      :complete(_) => if have_same_items(branch.assumed, solution) {
-        branch.has_steps(problem, solution)
+      :complete(penalty) => if have_same_items(branch.assumed, solution) {
+        branch.has_steps(problem, solution) and problem.penalty(solution) == penalty
       } else {
         not branch.has_solution(problem, solution)
       }
       :open(estimate) => if branch.has_solution(problem, solution) {
-        problem.total_price(solution) >= problem.total_price(branch.assumed) + estimate.extra_cost
+        problem.full_price(solution) >= problem.total_price(branch.assumed) + estimate.extra_cost
       }
     }
   })

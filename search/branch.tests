@@ -11,7 +11,7 @@ fn outlook(
 ) -> Outlook {
   model = model_of(text)
   evidence = Evidence { seen: seen.char_list(), doubtful: reports_of(doubtful) }
-  candidates = find_candidates(model, evidence.symptoms())
+  candidates = find_candidates(model, evidence)
   var branch = Branch {}
   for id, letter in candidates {
     if assumed.char_list().has(letter) { branch.assumed.push(id) }
@@ -93,7 +93,7 @@ test "the bound passes over a cause or a step that would lead to a conflict" {
 fn parts_of_clash(assumed: [FactId]) -> List<Outlook> {
   model = model_of("a=1 b=1 c=5 d=7 a>h b>k h>s k>t c>s d>t !hk")
   evidence = Evidence<Char> { seen: ['s', 't'] }
-  problem = Frozen.of(pose(model, evidence, find_candidates(model, evidence.seen)))
+  problem = Frozen.of(pose(model, evidence, find_candidates(model, evidence)))
   :open(Estimate { split_on: :step(step), .. }) = assess(problem, Branch {}) else return []
   [
     assess(problem, Branch { assumed, present: [step] }),

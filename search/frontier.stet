@@ -66,7 +66,7 @@ pub fn Frontier.step(edit self) -> List<FactId>? {
   // No solution that stays is cheaper than what's returned.
   claim every solution: List<FactId> {
     if result is some(ids) and @problem.is_solved_by(solution) and @branches_with(solution) > 0 {
-      @problem.total_price(ids) <= @problem.total_price(solution)
+      @problem.full_price(ids) <= @problem.full_price(solution)
     }
   }
 
@@ -88,7 +88,7 @@ pub fn Frontier.step(edit self) -> List<FactId>? {
     :complete => {
       ids = @decisions.branch_at(entry.place).assumed.sorted()
       prove have_same_items(ids, entry.place.choices.assumed)
-      prove @problem.total_price(ids) == entry.bound
+      prove @problem.full_price(ids) == entry.bound
       prove every solution: List<FactId> {
         if @problem.is_solved_by(solution) {
           entry.place.choices.allow(@problem.value, solution) == have_same_items(ids, solution)

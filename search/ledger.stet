@@ -2,8 +2,12 @@
 //
 // A toll on a fact is a doubtful report that rules out something that the fact leads to. Whatever
 // explanation has the fact has to pay it, though other facts may share it.
+part proofs/ledger
+
 import ../logic/model { Cost }
-import ./problem { FactId }
+import ./bound { is_charged }
+import ../logic/rules { follows }
+import ./problem { FactId, Problem }
 import ./world { World }
 
 pub type Ledger {
@@ -18,11 +22,29 @@ pub type Ledger {
   tolls: List<Size?>,
   tried: List<Size>,
 }
+  claim @expected.blocked.is_empty()
+  claim @unpaid.size == @expected.problem.reports.size
+  claim every number, left in @unpaid { left <= @expected.problem.reports[number].price }
+  claim are_tolls(@expected, @tolls)
 
 // No explanation in the branch leads to a fact that `possible` lacks.
 pub fn Ledger.new(take expected: World, possible: World) -> Ledger {
+  proved require expected.blocked.is_empty()
+  claim identical(result.expected, expected)
+  claim every solution: List<FactId> {
+    if is_between(expected, possible, solution) { result.settled <= result.paid(solution) }
+  }
+
   var unpaid = List<Cost>(), settled: i128 = 0
-  for report in expected.problem.reports {
+  for at, report in expected.problem.reports {
+    invariant unpaid.size == at
+    invariant every number, left in unpaid { left <= expected.problem.reports[number].price }
+    invariant every solution: List<FactId> {
+      if is_between(expected, possible, solution) {
+        settled <= paid_off(expected.problem.value, unpaid, solution)
+      }
+    }
+
     is_sure = expected.has(report.fact)
     is_open = not is_sure and possible.has(report.fact)
     if not is_open and is_sure != (report.side is :seen) { settled += report.price }
@@ -41,6 +63,12 @@ pub fn Ledger.new(take expected: World, possible: World) -> Ledger {
 
 // Returns a report that's set aside unless the fact follows, and that isn't paid for yet.
 pub fn Ledger.excuse_for(self, fact: FactId) -> Size? {
+  claim if result is some(number) {
+    @expected.problem.reports.get(number) is some(report)
+      and report.fact == fact
+      and report.side is :seen
+  }
+
   problem = @expected.problem.value
   problem.reports_of[fact].first_where(number => {
     problem.reports[number].side is :seen and @unpaid[number] > 0
@@ -56,14 +84,26 @@ pub fn Ledger.counts_on(self, fact: FactId) -> Bool {
 // it may miss some. It carries on from where earlier calls stopped, so all the calls between two
 // payments take one pass.
 pub fn Ledger.toll_on(edit self, cause: FactId) -> Size? {
+  claim identical(@expected, old @expected), @unpaid == old @unpaid
+  claim if result is some(toll) { is_toll(@expected, cause, toll) }
+
   problem = @expected.problem.value
   if problem.reports.is_empty() { return none }
 
   var path: List<FactId> = [cause]
   while path.last() is some(fact) {
+    invariant path.is_empty() or path[0] == cause
+    invariant every at, later in path {
+      every earlier in 0..at { @expected.leads(path[earlier], later) }
+    }
+
+    invariant are_tolls(@expected, @tolls)
+
     if @tolls[fact] is some(toll) and @unpaid[toll] > 0 {
       // Each rule on the way is tried again, since there may be more tolls beyond it.
       for earlier in path[..path.size - 1] {
+        invariant are_tolls(@expected, @tolls)
+
         @tolls[earlier] = toll
         @tried[earlier] -= 1
       }
@@ -88,5 +128,36 @@ pub fn Ledger.toll_on(edit self, cause: FactId) -> Size? {
 
 // Takes a payment off each of these reports.
 pub fn Ledger.charge(edit self, numbers: [Size], payment: Cost) {
-  for number in numbers { @unpaid[number] -= payment }
+  claim identical(@expected, old @expected)
+  claim every solution: List<FactId> {
+    is_met = any number in numbers { @expected.problem.sets_aside(solution, number) }
+    @paid(solution) >= (old self).paid(solution) + if is_met { payment } else { 0 }
+  }
+
+  for at, number in numbers {
+    invariant is_charged(@unpaid, old @unpaid, numbers[..at], payment)
+
+    @unpaid[number] -= payment
+  }
+
+  proof charge_counts(@expected.problem.value, @unpaid, old @unpaid, numbers, payment)
+}
+
+// How much has been taken off the prices of the reports that a solution sets aside.
+pub spec fn Ledger.paid(self, solution: [FactId]) -> Int {
+  paid_off(@expected.problem.value, @unpaid, solution)
+}
+
+// The solution leads to all that's expected, and only to what's possible.
+pub spec fn is_between(expected: World, possible: World, solution: [FactId]) -> Bool {
+  expected.follows_from(solution) and every fact: FactId {
+    if follows(expected.problem.rules, solution, fact) { possible.holds(fact) }
+  }
+}
+
+// The report rules out something that the fact leads to.
+pub spec fn is_toll(expected: World, fact: FactId, number: Size) -> Bool {
+  expected.problem.reports.get(number) is some(report)
+    and report.side is :ruled_out
+    and expected.leads(fact, report.fact)
 }

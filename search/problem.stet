@@ -2,7 +2,7 @@
 // search works on this, so its steps take no longer in a model that has many other rules.
 part proofs/problem
 
-import ../logic/explanation { derives_all, explains, penalty }
+import ../logic/explanation { explains, needs, penalty, sets_aside }
 import ../logic/laws { by_induction, fires, follows_by_rules }
 import ../logic/model { Cost, Evidence, Model, Report, rules_of }
 import ../logic/rules { Rule, follows }
@@ -31,6 +31,7 @@ pub type Problem {
   pub readonly is_network: Bool = false,
 }
   claim every fact in @certain { is_certain(@rules, @costs.size, @goals, fact) }
+  claim is_index_of(@reports_of, @reports)
   claim every id in 0..@costs.size { @cheapest_first.has(id) }
   claim every number, rule in @rules {
     @by_conclusion.get(rule.conclusion) is some(numbers) and numbers.has(number)
@@ -62,10 +63,13 @@ pub fn Problem.cost_of(self, candidates: [FactId]) -> i128 {
 }
 
 // Returns the candidates, in the order in which the model first allowed them.
-pub fn find_candidates<Fact: Key + Copy + Owned>(model: Model<Fact>, seen: [Fact]) -> List<Fact> {
-  claim are_candidates(result, model, seen)
+pub fn find_candidates<Fact: Key + Copy + Owned>(
+  model: Model<Fact>,
+  evidence: Evidence<Fact>,
+) -> List<Fact> {
+  claim are_candidates(result, model, evidence)
 
-  behind = rules_of(model).trace_back(Set.of(seen), _ => true).facts
+  behind = rules_of(model).trace_back(Set.of(evidence.symptoms()), _ => true).facts
   positions = behind.filter_map(fact => model.costs.position(fact)).sorted()
   candidates: List<Fact> = positions.map(position => model.costs.key_at(position))
   prove positions.all_distinct(position => position)
@@ -73,11 +77,9 @@ pub fn find_candidates<Fact: Key + Copy + Owned>(model: Model<Fact>, seen: [Fact
     if model.costs.has(fact) { candidates.has(fact) }
   }
 
-  prove every evidence: Evidence<Fact> {
-    every assumptions: List<Fact> {
-      if evidence.seen == seen and explains(model, evidence, assumptions) {
-        every fact in assumptions { behind.has(fact) }
-      }
+  prove every assumptions: List<Fact> {
+    if explains(model, evidence, assumptions) {
+      every fact in assumptions { behind.has(fact) }
     }
   } by {
     lies_behind(model, evidence, assumptions, behind)
@@ -94,10 +96,12 @@ pub fn pose<Fact: Key + Copy + Owned>(
   claim result.costs.size == candidates.size
   claim every id, fact in candidates { model.costs.get(fact) == result.costs[id] }
 
-  // Cutting the model down loses no explanation.
+  // Cutting the model down loses no explanation, and changes no price.
   claim every assumptions: List<Fact> {
-    if are_candidates(candidates, model, evidence.seen) and explains(model, evidence, assumptions) {
+    if are_candidates(candidates, model, evidence) and explains(model, evidence, assumptions) {
       result.is_solved_by(ids_among(candidates, assumptions))
+        and result.penalty(ids_among(candidates, assumptions))
+          == penalty(rules_of(model).list, evidence.doubtful, assumptions)
     }
   }
 
@@ -168,6 +172,8 @@ pub fn pose<Fact: Key + Copy + Owned>(
   prove if candidates.all_distinct(fact => fact) { candidates.is_prefix_of(names) }
   prove problem.costs.size == candidates.size, problem.contradiction == names.size
   prove stands_for(names, problem.goals.keys(), evidence.seen)
+  prove are_symptoms(names, problem.symptoms, evidence)
+  prove are_reports(names, problem.reports, evidence.doubtful)
   prove every own in translated { problem.rules.has(own) }
   prove has_rules_for(names, problem.rules, rules.list, candidates)
   prove every facts in conflicts {
@@ -175,8 +181,10 @@ pub fn pose<Fact: Key + Copy + Owned>(
   }
 
   prove every assumptions: List<Fact> {
-    if are_candidates(candidates, model, evidence.seen) and explains(model, evidence, assumptions) {
+    if are_candidates(candidates, model, evidence) and explains(model, evidence, assumptions) {
       problem.is_solved_by(ids_among(candidates, assumptions))
+        and problem.penalty(ids_among(candidates, assumptions))
+          == penalty(rules.list, evidence.doubtful, assumptions)
     }
   } by {
     still_solves(problem, names, conflicts, model, evidence, candidates, assumptions)
@@ -257,6 +265,7 @@ fn Problem.add_rule(edit self, take premises: List<FactId>, conclusion: FactId) 
   claim @certain.is_empty()
   claim @rules == old @rules + [Rule { premises, conclusion }]
   claim @costs == old @costs, identical(@goals, old @goals), @contradiction == old @contradiction
+  claim identical(@symptoms, old @symptoms), @reports == old @reports
 
   file_under(edit @by_premise, premises, @rules.size)
   @by_conclusion[conclusion].push(@rules.size)
@@ -280,12 +289,16 @@ fn number_reports<Fact: Key + Copy + Owned>(
   numbered: Set<Fact>,
   reports: [Report<Fact>],
 ) -> List<Report<FactId>> {
+  claim are_reports(numbered.keys(), result, reports)
+
   reports.map(report => {
     Report<FactId> { fact: id_of(numbered, report.fact), side: report.side, price: report.price }
   })
 }
 
 fn index_reports(reports: [Report<FactId>], fact_count: Size) -> List<List<Size>> {
+  claim is_index_of(result, reports)
+
   var index = List.filled(fact_count, List<Size>())
   for number, report in reports { index[report.fact].push(number) }
   index
@@ -309,9 +322,17 @@ fn id_of<Fact: Key + Copy + Owned>(numbered: Set<Fact>, fact: Fact) -> FactId {
 pub spec fn Problem.price(self, id: FactId) -> Int { @costs.get(id) else 0 }
 pub spec fn Problem.total_price(self, ids: [FactId]) -> Int { ids.sum(id => @price(id)) }
 
+pub spec fn Problem.penalty(self, ids: [FactId]) -> Int {
+  claim result >= 0
+
+  penalty(@rules, @reports, ids)
+}
+
 // What a solution costs, with the reports that it sets aside.
-pub spec fn Problem.full_price(self, ids: [FactId]) -> Int {
-  @total_price(ids) + penalty(@rules, @reports, ids)
+pub spec fn Problem.full_price(self, ids: [FactId]) -> Int { @total_price(ids) + @penalty(ids) }
+
+pub spec fn Problem.sets_aside(self, ids: [FactId], number: Int) -> Bool {
+  @reports.get(number) is some(report) and sets_aside(@rules, ids, report)
 }
 
 // What an explanation is, in a problem's terms.
@@ -360,13 +381,11 @@ pub spec fn all_but(ids: [FactId], left_out: FactId) -> [FactId] {
 pub spec fn are_candidates<Fact: Key + Copy + Owned>(
   candidates: [Fact],
   model: Model<Fact>,
-  seen: [Fact],
+  evidence: Evidence<Fact>,
 ) -> Bool {
-  candidates.all_distinct(fact => fact) and every evidence: Evidence<Fact> {
-    every assumptions: List<Fact> {
-      if evidence.seen == seen and explains(model, evidence, assumptions) {
-        every fact in assumptions { candidates.has(fact) }
-      }
+  candidates.all_distinct(fact => fact) and every assumptions: List<Fact> {
+    if explains(model, evidence, assumptions) {
+      every fact in assumptions { candidates.has(fact) }
     }
   }
 }

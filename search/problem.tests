@@ -2,7 +2,7 @@ import ../shorthand { letters, model_of, reports_of }
 
 test "the candidates are the assumable facts behind what was seen, in the model's order" {
   model = model_of("c=1 z=1 a=1 s=1 a>m mc>s z>y")
-  expect letters(find_candidates(model, ['s'])) == "cas"
+  expect letters(find_candidates(model, Evidence<Char> { seen: ['s'] })) == "cas"
 }
 
 test "rules and conflicts that can't matter are left out" {
@@ -32,7 +32,8 @@ test "each doubtful report is kept, and only a firm one is a goal or a conflict"
 
 fn certain_count(text: Str) -> Size {
   model = model_of(text)
-  pose(model, Evidence<Char> { seen: ['s'] }, find_candidates(model, ['s'])).certain.size
+  evidence = Evidence<Char> { seen: ['s'] }
+  pose(model, evidence, find_candidates(model, evidence)).certain.size
 }
 
 test "a goal is certain, and so is a premise that every rule for a certain fact has" {
@@ -46,8 +47,8 @@ test "a fact that may be assumed doesn't make its premises certain" {
 
 fn is_network(text: Str, seen: Str) -> Bool {
   model = model_of(text)
-  facts = seen.char_list()
-  pose(model, Evidence<Char> { seen: facts }, find_candidates(model, facts)).is_network
+  evidence = Evidence { seen: seen.char_list() }
+  pose(model, evidence, find_candidates(model, evidence)).is_network
 }
 
 test "a network has links between places, and one place to get to" {

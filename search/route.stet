@@ -11,7 +11,7 @@ part proofs/route
 import ../logic/laws { by_induction, fires, follows_by_rules }
 import ../logic/rules { Rule, follows }
 import ./bound { Landmark, Options }
-import ./ledger { Ledger }
+import ./ledger { Ledger, is_toll }
 import ./problem { FactId, all_but }
 import ./world { World, has_only_what_follows }
 
@@ -55,18 +55,22 @@ pub fn Route.next_landmark(
   edit ledger: Ledger,
   options: Options,
 ) -> Landmark? {
-  proved require @is_within(options)
-  claim if result is some(landmark) {
-    @is_within(options) and options.is_landmark(landmark.candidates)
-  }
+  proved require @is_within(options), options.expect_all(ledger.expected)
+  claim identical(ledger.expected, old ledger.expected), ledger.unpaid == old ledger.unpaid
+  claim if result is some(landmark) { @is_within(options) and options.is_landmark(landmark) }
 
   problem = options.world.problem.value
   var held_up = List<(Size, FactId)>(), tolled = List<(Size, Size)>()
   while @exits.pop() is some(number) {
     invariant @has_start(options), @has_met_all()
     invariant every (rule, link) in held_up { waits_for(options, rule, link) }
+    invariant identical(ledger.expected, old ledger.expected), ledger.unpaid == old ledger.unpaid
+    invariant every (rule, toll) in tolled { leads_to_toll(ledger.expected, rule, toll) }
     invariant every rule in @met {
-      @exits.has(rule) or @is_spent(options, rule) or any exit in held_up { exit.0 == rule }
+      @exits.has(rule)
+        or @is_spent(options, rule)
+        or (any exit in held_up { exit.0 == rule })
+        or any exit in tolled { exit.0 == rule }
     }
 
     place = problem.rules[number].conclusion
@@ -88,8 +92,9 @@ pub fn Route.next_landmark(
   var links = held_up.map(exit => exit.1)
   links.sort()
   links.dedup()
-  proof takes_an_exit(self, options, links)
-  Landmark { candidates: links, reports: tolled.map(exit => exit.1) }
+  landmark = Landmark { candidates: links, reports: tolled.map(exit => exit.1) }
+  proof takes_an_exit(self, options, ledger.expected, landmark)
+  landmark
 }
 
 fn Route.is_behind(self, place: FactId) -> Bool { @others.has(place) or @reached.has(place) }

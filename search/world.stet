@@ -60,6 +60,10 @@ pub fn World.is_contradictory(self) -> Bool { @has(@problem.contradiction) }
 
 // Returns the price of the reports that disagree with this world.
 pub fn World.penalty(self) -> i128 {
+  claim every assumed: List<FactId> {
+    if @has_just_what_follows(assumed) { result == @problem.penalty(assumed) }
+  }
+
   @problem.reports.sum(report => {
     if @has(report.fact) != (report.side is :seen) { i128(report.price) } else { 0 }
   })
@@ -73,7 +77,14 @@ pub fn World.rule_applies(self, number: Size) -> Bool {
 
 // Whether the rule would apply if this premise of it held too.
 pub fn World.lacks_only(self, number: Size, premise: FactId) -> Bool {
-  @missing[number] == 1 and not @has(premise)
+  proved require @blocked.is_empty()
+  claim if result and @problem.rules[number].premises.has(premise) {
+    @leads(premise, @problem.rules[number].conclusion)
+  }
+
+  if @missing[number] != 1 { return false }
+  proof last_premise_leads(self, number)
+  not @has(premise)
 }
 
 // Returns where a fact that holds is in the trail.
@@ -134,7 +145,7 @@ pub fn World.doomed_facts(self, absent: [FactId]) -> Set<FactId> {
     effect = doomed.key_at(next)
     for number in problem.by_conclusion[effect] {
       if @missing[number] != 1 { continue }
-      proof dooms_last_premise(self, number, absent)
+      proof last_premise_leads(self, number)
       doomed.extend(problem.rules[number].premises.filter(premise => not @has(premise)))
     }
 
@@ -326,6 +337,19 @@ pub spec fn World.adds_to(self, earlier: World, facts: [FactId]) -> Bool {
 pub spec fn World.follows_from(self, assumed: [FactId]) -> Bool {
   every fact: FactId {
     if @holds(fact) { follows(@problem.rules, assumed, fact) }
+  }
+}
+
+pub spec fn World.has_just_what_follows(self, assumed: [FactId]) -> Bool {
+  every fact: FactId { @holds(fact) == follows(@problem.rules, assumed, fact) }
+}
+
+// Whatever leads to this world and to the cause leads to the effect too.
+pub spec fn World.leads(self, cause: FactId, effect: FactId) -> Bool {
+  every assumed: List<FactId> {
+    if @follows_from(assumed) and follows(@problem.rules, assumed, cause) {
+      follows(@problem.rules, assumed, effect)
+    }
   }
 }
 

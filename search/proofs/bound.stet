@@ -3,17 +3,17 @@ part of bound
 
 // If each rule that leads into some facts has a premise among them, one has to be assumed.
 proof fn cut_is_landmark(options: Options, goal: FactId, wanted: Set<FactId>, landmark: [FactId]) {
-  require options.need(goal), wanted.has(goal)
+  require wanted.has(goal)
   require every id in options.assumed { not wanted.has(id) }
   require every id: FactId { landmark.has(id) == (wanted.has(id) and options.offer(id)) }
   require every rule in options.world.problem.rules {
     if wanted.has(rule.conclusion) { options.is_cut(rule, wanted) }
   }
 
-  claim options.is_landmark(landmark)
+  claim options.is_behind(goal, landmark)
 
   prove every solution: List<FactId> {
-    if options.admit(solution) {
+    if options.admit(solution) and follows(options.world.problem.rules, solution, goal) {
       any id in solution { landmark.has(id) }
     }
   } by {
@@ -21,18 +21,51 @@ proof fn cut_is_landmark(options: Options, goal: FactId, wanted: Set<FactId>, la
   }
 }
 
-// Each solution has a candidate in the landmark, so it has been charged the payment at least once.
+// A solution that has a candidate sets aside each toll on it.
+proof fn tolls_stand_in(options: Options, expected: World, landmark: Landmark, due: Landmark) {
+  require options.expect_all(expected), options.is_landmark(landmark)
+  require every id in due.candidates { options.offer(id) }
+  require every number in landmark.reports { due.reports.has(number) }
+  require every id in landmark.candidates {
+    due.candidates.has(id) or any toll in due.reports { is_toll(expected, id, toll) }
+  }
+
+  claim options.is_landmark(due)
+
+  prove every solution: List<FactId> {
+    if options.admit(solution) { options.meets(solution, due) }
+  } by {
+    follows_by_rules(options.world.problem.rules, solution)
+  }
+}
+
+// A solution that has a candidate in the landmark has been charged the payment at least once.
 proof fn payment_counts(
   options: Options,
   unpaid: [Cost],
   earlier: [Cost],
-  landmark: [FactId],
+  due: Landmark,
   payment: Cost,
-  total: Int,
 ) {
-  require options.have_paid(earlier, total), options.is_landmark(landmark)
-  require is_charged(unpaid, earlier, landmark, payment)
-  claim options.have_paid(unpaid, total + payment)
+  require every id in due.candidates { options.offer(id) }
+  require is_charged(unpaid, earlier, due.candidates, payment)
+  claim every solution: List<FactId> {
+    is_met = any id in solution { due.candidates.has(id) }
+    solution.sum(id => options.paid(unpaid, id))
+      >= solution.sum(id => options.paid(earlier, id)) + if is_met { payment } else { 0 }
+  }
+}
+
+// No more has been taken off a cost or a price than there was.
+proof fn payments_add_up(options: Options, unpaid: [Cost], ledger: Ledger, total: Int) {
+  require options.expect_all(ledger.expected), options.have_paid(unpaid, ledger, total)
+  claim options.bear_out(total)
+
+  prove every solution: List<FactId> {
+    ledger.paid(solution) <= options.world.problem.penalty(solution)
+  } by {
+    pays_no_more(ledger, solution)
+  }
 }
 
 spec fn Options.is_cut(self, rule: Rule<FactId>, wanted: Set<FactId>) -> Bool {
@@ -44,13 +77,15 @@ spec fn Options.paid(self, unpaid: [Cost], id: FactId) -> Int {
 }
 
 // At least this much has been taken off the price of every solution.
-spec fn Options.have_paid(self, unpaid: [Cost], total: Int) -> Bool {
+spec fn Options.have_paid(self, unpaid: [Cost], ledger: Ledger, total: Int) -> Bool {
   every solution: List<FactId> {
-    if @admit(solution) { total <= solution.sum(id => @paid(unpaid, id)) }
+    if @admit(solution) {
+      total <= solution.sum(id => @paid(unpaid, id)) + ledger.paid(solution)
+    }
   }
 }
 
-spec fn is_charged(unpaid: [Cost], earlier: [Cost], charged: [FactId], payment: Int) -> Bool {
+pub spec fn is_charged(unpaid: [Cost], earlier: [Cost], charged: [FactId], payment: Int) -> Bool {
   unpaid.size == earlier.size
     and (every id, left in unpaid { left <= earlier[id] })
     and every id in charged { id < unpaid.size and unpaid[id] <= earlier[id] - payment }

@@ -15,6 +15,23 @@ proof fn is_common_ground(expected: World, branch: Branch) {
   }
 }
 
+proof fn lies_between(expected: World, options: Options, branch: Branch) {
+  spec problem = expected.problem.value
+
+  require expected.assumes_only(branch.assumed + problem.certain + branch.present)
+  require identical(options.world.problem, expected.problem)
+  require options.assumed == branch.assumed, options.present == branch.present
+
+  claim every solution: List<FactId> {
+    if options.admit(solution) { is_between(expected, options.world, solution) }
+  } by {
+    unfold options.admit(solution)
+    facts = branch.assumed + problem.certain + branch.present
+    has_only_what_follows(expected, facts)
+    by_induction(problem.rules, facts, fact => follows(problem.rules, solution, fact))
+  }
+}
+
 // All that follows from a solution is in the options' world, since none of it is doomed.
 proof fn options_fit(options: Options, branch: Branch, doomed: Set<FactId>) {
   spec world = options.world
@@ -34,11 +51,7 @@ proof fn options_fit(options: Options, branch: Branch, doomed: Set<FactId>) {
   claim fits(options, problem, branch)
 
   prove every solution: List<FactId> {
-    if branch.has_solution(problem, solution) {
-      options.admit(solution) and every fact: FactId {
-        if follows(problem.rules, solution, fact) { world.holds(fact) }
-      }
-    }
+    if branch.has_solution(problem, solution) { options.admit(solution) }
   } by {
     follows_by_rules(problem.rules, solution)
     has_all_that_follows(world, solution)
@@ -59,7 +72,7 @@ proof fn spare_ends_branch(assumption: FactId, others: World, options: Options, 
     every solution: List<FactId> {
       if are_dead_ends(effects, assumption, others, options)
           and branch.has_solution(problem, solution) {
-        problem.reaches_goals(all_but(solution, assumption))
+        problem.does_as_much(all_but(solution, assumption), solution)
       }
     }
   } by {
@@ -75,19 +88,22 @@ proof fn spare_ends_branch(assumption: FactId, others: World, options: Options, 
   }
 }
 
-// Once a branch's assumptions reach the goals, any other would be spare.
-proof fn needs_no_more(known: World, options: Options, branch: Branch) {
+// Once a branch's assumptions reach every symptom that its options do, any other would be spare.
+proof fn needs_no_more(known: World, options: Options, branch: Branch, penalty: i128) {
   spec problem = known.problem.value
   spec has_present = every fact in branch.present { known.holds(fact) }
 
-  require known.assumes_only(branch.assumed), every goal in problem.goals { known.holds(goal) }
+  require known.assumes_only(branch.assumed), known.has_just_what_follows(branch.assumed)
+  require every fact in problem.symptoms { known.holds(fact) or not options.world.holds(fact) }
+  require every assumed: List<FactId> {
+    if known.has_just_what_follows(assumed) { penalty == problem.penalty(assumed) }
+  }
+
   require fits(options, problem, branch), options.cover(known, known.trail.size)
   require every id in branch.assumed { known.holds(id) }
   require avoids_absent(problem, branch)
 
-  claim if has_present {
-    Outlook.complete(known.penalty()).is_true_of(problem, branch)
-  }
+  claim if has_present { Outlook.complete(penalty).is_true_of(problem, branch) }
 
   claim if not has_present { Outlook.dead_end.is_true_of(problem, branch) }
 
@@ -96,6 +112,7 @@ proof fn needs_no_more(known: World, options: Options, branch: Branch) {
       if branch.has_solution(problem, solution) { branch.assumed.has(id) }
     }
   } by {
+    unfold options.admit(solution)
     has_only_what_follows(known, all_but(solution, id))
   }
 
@@ -104,6 +121,13 @@ proof fn needs_no_more(known: World, options: Options, branch: Branch) {
   } by {
     unfold options.admit(solution)
     by_induction(problem.rules, solution, fact => known.holds(fact))
+  }
+
+  prove every solution: List<FactId> {
+    if have_same_items(branch.assumed, solution) { known.has_just_what_follows(solution) }
+  } by {
+    has_only_what_follows(known, solution)
+    by_induction(problem.rules, solution, fact => follows(problem.rules, branch.assumed, fact))
   }
 
   prove every solution: List<FactId> {
@@ -159,6 +183,8 @@ spec fn Check.is_about(self, problem: Problem, branch: Branch) -> Bool {
     and @known.assumes_only(branch.assumed)
     and (every id in branch.assumed { @known.holds(id) })
     and avoids_absent(problem, branch)
+    and @known.has_just_what_follows(branch.assumed)
+    and @options.start(@ledger)
     and identical(@others.base.problem.value, problem)
     and @others.base.assumes_only([])
     and every id in @others.candidates { branch.assumed.has(id) }
@@ -171,11 +197,7 @@ spec fn fits(options: Options, problem: Problem, branch: Branch) -> Bool {
     and (every id in branch.assumed { not options.offer(id) })
     and (every id in branch.rejected { not options.offer(id) })
     and every solution: List<FactId> {
-      if branch.has_solution(problem, solution) {
-        options.admit(solution) and every fact: FactId {
-          if follows(problem.rules, solution, fact) { options.world.holds(fact) }
-        }
-      }
+      if branch.has_solution(problem, solution) { options.admit(solution) }
     }
 }
 
@@ -200,10 +222,10 @@ spec fn are_dead_ends(
   effects.has(assumption) and every fact in effects { stays_within(effects, fact, others, options) }
 }
 
-// Unless the others give this fact, it isn't a goal, and leads only to more of the effects.
+// Unless the others give this fact, it isn't a symptom, and leads only to more of the effects.
 spec fn stays_within(effects: Set<FactId>, fact: FactId, others: World, options: Options) -> Bool {
   others.holds(fact)
-    or (not options.world.problem.goals.has(fact) and every rule in options.world.problem.rules {
+    or (not options.world.problem.symptoms.has(fact) and every rule in options.world.problem.rules {
       if rule.premises.has(fact) and options.world.enables(rule) { effects.has(rule.conclusion) }
     })
 }

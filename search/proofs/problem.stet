@@ -10,7 +10,7 @@ proof fn lies_behind<Fact: Key + Copy + Owned>(
   behind: Set<Fact>,
 ) {
   require explains(model, evidence, assumptions)
-  require every fact in evidence.seen { behind.has(fact) }
+  require every fact: Fact { behind.has(fact) or not evidence.is_symptom(fact) }
   require every rule in rules_of(model).list {
     if behind.has(rule.conclusion) {
       every premise in rule.premises { behind.has(premise) }
@@ -46,28 +46,41 @@ proof fn still_solves<Fact: Key + Copy + Owned>(
     model.forbidden.has(facts) or (facts.size == 1 and evidence.ruled_out.has(facts[0]))
   }
 
+  require names.size <= Size.max_items()
   require names.all_distinct(fact => fact), candidates.is_prefix_of(names)
   require problem.costs.size == candidates.size, problem.contradiction == names.size
   require stands_for(names, problem.goals.keys(), evidence.seen)
+  require are_symptoms(names, problem.symptoms, evidence)
+  require are_reports(names, problem.reports, evidence.doubtful)
   require every own in problem.rules { is_from(names, own, rules, conflicts) }
   require has_rules_for(names, problem.rules, rules, candidates)
 
   claim problem.is_solved_by(ids)
+  claim problem.penalty(ids) == penalty(rules, evidence.doubtful, assumptions)
 
   derives_no_less(names, problem.rules, rules, ids, assumptions)
   derives_no_more(names, problem.rules, rules, conflicts, ids, assumptions)
-  prove every at, id in ids { not problem.reaches_goals(all_but(ids, id)) } by {
-    derives_no_more(
-      names,
-      problem.rules,
-      rules,
-      conflicts,
-      all_but(ids, id),
-      assumptions.without(at),
-    )
+  prove every at, own in problem.reports {
+    sets_aside(problem.rules, ids, own) == sets_aside(rules, assumptions, evidence.doubtful[at])
+  }
+
+  prove every at, id in ids { not problem.does_as_much(all_but(ids, id), ids) } by {
+    others = assumptions.without(at)
+    prove every other in all_but(ids, id) { other < names.size and others.has(names[other]) }
+    by_induction(rules, others, fact => follows(rules, assumptions, fact))
+    prove every conflict in conflicts {
+      any fact in conflict { not follows(rules, others, fact) }
+    }
+
+    derives_no_more(names, problem.rules, rules, conflicts, all_but(ids, id), others)
 
     // The model needs this assumption, and the problem derives no more than the model does.
-    prove not derives_all(model, assumptions.without(at), evidence.seen)
+    prove needs(model, evidence, assumptions, at)
+    prove any fact: Fact {
+      evidence.is_symptom(fact)
+        and follows(rules, assumptions, fact)
+        and not follows(rules, others, fact)
+    }
   }
 }
 
@@ -134,6 +147,36 @@ proof fn passes_back(problem: Problem, effect: FactId, premises: [FactId]) {
 spec fn stands_for<Fact: Key + Copy + Owned>(names: [Fact], ids: [FactId], facts: [Fact]) -> Bool {
   (every id in ids { id < names.size and facts.has(names[id]) }) and every fact in facts {
     any id in ids { names[id] == fact }
+  }
+}
+
+spec fn are_symptoms<Fact: Key + Copy + Owned>(
+  names: [Fact],
+  ids: Set<FactId>,
+  evidence: Evidence<Fact>,
+) -> Bool {
+  every fact: Fact {
+    if evidence.is_symptom(fact) {
+      any id in ids { names.get(id) == fact }
+    }
+  }
+}
+
+spec fn are_reports<Fact: Key + Copy + Owned>(
+  names: [Fact],
+  own: [Report<FactId>],
+  given: [Report<Fact>],
+) -> Bool {
+  own.size == given.size and every at, report in own {
+    names.get(report.fact) == given[at].fact
+      and report.side == given[at].side
+      and report.price == given[at].price
+  }
+}
+
+spec fn is_index_of(index: [List<Size>], reports: [Report<FactId>]) -> Bool {
+  every fact, numbers in index {
+    every number in numbers { number < reports.size and reports[number].fact == fact }
   }
 }
 

@@ -1,36 +1,42 @@
-// Why every solution has one of the links that hold a route up.
+// Why every solution has one of the links, or pays one of the tolls, that hold a route up.
 part of route
 
-proof fn takes_an_exit(route: Route, options: Options, links: [FactId]) {
-  require route.is_within(options), every link in links { options.offer(link) }
-  require route.is_held_up_by(options, links)
-  claim options.is_landmark(links)
+proof fn takes_an_exit(route: Route, options: Options, expected: World, landmark: Landmark) {
+  require route.is_within(options), every link in landmark.candidates { options.offer(link) }
+  require options.expect_all(expected), route.is_held_up_by(options, expected, landmark)
+  claim options.is_landmark(landmark)
 
   prove every solution: List<FactId> {
-    if options.admit(solution) {
-      any link in solution { links.has(link) }
-    }
+    if options.admit(solution) { options.meets(solution, landmark) }
   } by {
-    goes_on(route, options, links, solution)
+    goes_on(route, options, expected, landmark, solution)
   }
 }
 
-// Without such a link, whatever follows from a solution has been reached, or follows without the
-// latest assumption. No goal has been reached, so that assumption would be spare.
-proof fn goes_on(route: Route, options: Options, links: [FactId], solution: [FactId]) {
+// Without such a link or toll, whatever follows from a solution has been reached, or follows
+// without the latest assumption. No symptom has been reached, so that assumption would be spare.
+proof fn goes_on(
+  route: Route,
+  options: Options,
+  expected: World,
+  landmark: Landmark,
+  solution: [FactId],
+) {
   spec rules = options.world.problem.rules
 
-  require route.is_within(options), route.is_held_up_by(options, links), options.admit(solution)
+  require route.is_within(options), options.expect_all(expected), options.admit(solution)
+  require route.is_held_up_by(options, expected, landmark)
 
-  claim any link in solution { links.has(link) }
+  claim options.meets(solution, landmark)
 
-  if every link in solution { not links.has(link) } {
+  if not options.meets(solution, landmark) {
     rest = all_but(solution, route.latest)
     has_only_what_follows(route.others, rest)
     follows_by_rules(rules, rest)
-    by_induction(rules, solution, fact => solution.has(fact) or is_concluded(rules, fact))
     prove every number in route.exits {
       rules.get(number) is some(rule) and not fires(rules, solution, rule)
+    } by {
+      is_stopped(options, expected, landmark, solution, number)
     }
 
     prove every number, rule in rules {
@@ -44,14 +50,36 @@ proof fn goes_on(route: Route, options: Options, links: [FactId], solution: [Fac
     by_induction(rules, solution, fact => follows(rules, rest, fact) or route.reached.has(fact))
 
     // This can't be, since a solution has no assumption to spare.
-    prove options.world.problem.reaches_goals(rest)
+    prove options.world.problem.does_as_much(rest, solution)
   }
 }
 
-spec fn Route.is_held_up_by(self, options: Options, links: [FactId]) -> Bool {
-  every number in @exits {
-    any link in links { waits_for(options, number, link) }
-  }
+proof fn is_stopped(
+  options: Options,
+  expected: World,
+  landmark: Landmark,
+  solution: [FactId],
+  number: Size,
+) {
+  spec rules = options.world.problem.rules
+
+  require options.expect_all(expected), options.admit(solution)
+  require holds_up(options, expected, landmark, number), not options.meets(solution, landmark)
+
+  claim rules.get(number) is some(rule) and not fires(rules, solution, rule)
+
+  follows_by_rules(rules, solution)
+  by_induction(rules, solution, fact => solution.has(fact) or is_concluded(rules, fact))
+  prove expected.follows_from(solution)
+}
+
+spec fn Route.is_held_up_by(self, options: Options, expected: World, landmark: Landmark) -> Bool {
+  every number in @exits { holds_up(options, expected, landmark, number) }
+}
+
+spec fn holds_up(options: Options, expected: World, landmark: Landmark, number: Size) -> Bool {
+  (any link in landmark.candidates { waits_for(options, number, link) })
+    or any toll in landmark.reports { leads_to_toll(expected, number, toll) }
 }
 
 spec fn Route.has_start(self, options: Options) -> Bool {
@@ -59,7 +87,7 @@ spec fn Route.has_start(self, options: Options) -> Bool {
     and options.assumed.has(@latest)
     and @others.assumes_only(all_but(options.assumed, @latest))
     and @reached.has(@latest)
-    and every fact in @reached { not options.world.problem.goals.has(fact) }
+    and every fact in @reached { not options.world.problem.symptoms.has(fact) }
 }
 
 spec fn Route.has_met_all(self) -> Bool {
@@ -86,6 +114,10 @@ spec fn waits_for(options: Options, number: Size, link: FactId) -> Bool {
     and not is_concluded(rules, link)
     and rules.get(number) is some(rule)
     and rule.premises.has(link)
+}
+
+spec fn leads_to_toll(expected: World, number: Size, toll: Size) -> Bool {
+  expected.problem.rules.get(number) is some(rule) and is_toll(expected, rule.conclusion, toll)
 }
 
 spec fn is_concluded(rules: [Rule<FactId>], fact: FactId) -> Bool {

@@ -34,12 +34,11 @@ proof fn start_of_trail_follows(world: World, assumed: [FactId], mark: Size) {
   if mark > 0 { start_of_trail_follows(world, assumed, mark - 1) }
 }
 
-proof fn dooms_last_premise(world: World, number: Size, absent: [FactId]) {
+proof fn last_premise_leads(world: World, number: Size) {
   require number < world.missing.size, world.missing[number] == 1, world.blocked.is_empty()
-  require world.dooms(world.problem.rules[number].conclusion, absent)
 
   claim every at, premise in world.problem.rules[number].premises {
-    if not world.holds(premise) { world.dooms(premise, absent) }
+    if not world.holds(premise) { world.leads(premise, world.problem.rules[number].conclusion) }
   } by {
     rule = world.problem.rules[number]
     prove rule.premises.without(at).count(other => not world.trail.has(other)) == 0
