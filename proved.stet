@@ -1,7 +1,7 @@
 // What a search and a suggestion mean for the person who acts on them. This file is only here for
 // its proofs.
 import ./abduce { explain }
-import ./logic/explanation { Explanation, explains, is_right, price }
+import ./logic/explanation { Explanation, assumed_price, explains, is_right, price }
 import ./logic/model { Evidence, Model }
 import ./logic/suggestion { Suggestion, tells_apart }
 import ./search/frontier { have_same_items }
@@ -34,6 +34,38 @@ pub fn cheapest_few(
 
   var search = explain(model, evidence.seen, evidence.ruled_out, evidence.doubtful)
   search.next_few(count)
+}
+
+// Nobody is charged for a report that an explanation agrees with, or left unaware of one that it
+// doesn't, and no price buys off a firm report.
+pub proof fn hides_no_disagreement(
+  model: Model<Int>,
+  evidence: Evidence<Int>,
+  found: Explanation<Int>,
+) {
+  require is_right(found, model, evidence)
+  claim every fact in evidence.seen { found.predictions.has(fact) }
+  claim every fact in evidence.ruled_out { not found.predictions.has(fact) }
+  claim every report in evidence.doubtful {
+    agrees = found.predictions.has(report.fact) == (report.side is :seen)
+    found.set_aside.count_of(report) == if agrees { 0 } else { evidence.doubtful.count_of(report) }
+  }
+
+  claim every report in found.set_aside { evidence.doubtful.has(report) }
+  claim found.cost
+    == assumed_price(model, found.assumptions) + found.set_aside.sum(report => report.price)
+}
+
+// However wrong the doubtful reports are, they take no explanation away.
+pub proof fn doubts_lose_nothing(
+  model: Model<Int>,
+  firm: Evidence<Int>,
+  all: Evidence<Int>,
+  assumptions: [Int],
+) {
+  require firm.doubtful.is_empty(), all.seen == firm.seen, all.ruled_out == firm.ruled_out
+  require explains(model, firm, assumptions)
+  claim explains(model, all, assumptions)
 }
 
 // Nobody is sent to check something that they've already reported firmly.
