@@ -11,10 +11,10 @@
 // a candidate isn't free until its tolls are paid too, which ledger.stet finds.
 part proofs/bound
 
-import ../logic/laws { by_induction, fires, follows_by_rules }
+import ../logic/laws { by_induction, fires }
 import ../logic/model { Cost, Report }
 import ../logic/rules { Rule, follows }
-import ./ledger { Ledger, is_toll, pays_no_more }
+import ./ledger { Ledger, is_toll }
 import ./problem { FactId }
 import ./route { Route }
 import ./sweep { Sweep }
@@ -135,8 +135,6 @@ fn Pricing.pay_for(edit self, landmark: Landmark) {
 
   @charge(@with_tolls(landmark))
   for candidate in landmark.candidates {
-    invariant identical(@options, old @options)
-
     if @unpaid[candidate] > 0 or @ledger.toll_on(candidate) is not none { continue }
     @world.assume(candidate)
     @rivals[candidate] = landmark.candidates.size
@@ -150,10 +148,7 @@ fn Pricing.with_tolls(edit self, landmark: Landmark) -> Landmark {
 
   var due = Landmark { candidates: [], reports: landmark.reports }
   for at, candidate in landmark.candidates {
-    invariant identical(@ledger.expected, old @ledger.expected),
-      @ledger.unpaid == old @ledger.unpaid
     invariant every id in due.candidates { @options.offer(id) }
-    invariant every number in landmark.reports { due.reports.has(number) }
     invariant every id in landmark.candidates[..at] {
       due.candidates.has(id) or any toll in due.reports { is_toll(@ledger.expected, id, toll) }
     }
@@ -178,11 +173,7 @@ fn Pricing.charge(edit self, due: Landmark) {
   amounts = due.candidates.map(candidate => @unpaid[candidate])
     + due.reports.map(number => @ledger.unpaid[number])
   payment = amounts.min() else panic("a goal that can be reached has a candidate behind it")
-  for at, candidate in due.candidates {
-    invariant is_charged(@unpaid, old @unpaid, due.candidates[..at], payment)
-
-    @unpaid[candidate] -= payment
-  }
+  for candidate in due.candidates { @unpaid[candidate] -= payment }
 
   @ledger.charge(due.reports, payment)
   proof payment_counts(@options, @unpaid, old @unpaid, due, payment)

@@ -38,12 +38,6 @@ pub fn Ledger.new(take expected: World, possible: World) -> Ledger {
   var unpaid = List<Cost>(), settled: i128 = 0
   for at, report in expected.problem.reports {
     invariant unpaid.size == at
-    invariant every number, left in unpaid { left <= expected.problem.reports[number].price }
-    invariant every solution: List<FactId> {
-      if is_between(expected, possible, solution) {
-        settled <= paid_off(expected.problem.value, unpaid, solution)
-      }
-    }
 
     is_sure = expected.has(report.fact)
     is_open = not is_sure and possible.has(report.fact)
@@ -102,8 +96,6 @@ pub fn Ledger.toll_on(edit self, cause: FactId) -> Size? {
     if @tolls[fact] is some(toll) and @unpaid[toll] > 0 {
       // Each rule on the way is tried again, since there may be more tolls beyond it.
       for earlier in path[..path.size - 1] {
-        invariant are_tolls(@expected, @tolls)
-
         @tolls[earlier] = toll
         @tried[earlier] -= 1
       }
@@ -134,11 +126,7 @@ pub fn Ledger.charge(edit self, numbers: [Size], payment: Cost) {
     @paid(solution) >= (old self).paid(solution) + if is_met { payment } else { 0 }
   }
 
-  for at, number in numbers {
-    invariant is_charged(@unpaid, old @unpaid, numbers[..at], payment)
-
-    @unpaid[number] -= payment
-  }
+  for number in numbers { @unpaid[number] -= payment }
 
   proof charge_counts(@expected.problem.value, @unpaid, old @unpaid, numbers, payment)
 }

@@ -82,9 +82,7 @@ pub fn World.lacks_only(self, number: Size, premise: FactId) -> Bool {
     @leads(premise, @problem.rules[number].conclusion)
   }
 
-  if @missing[number] != 1 { return false }
-  proof last_premise_leads(self, number)
-  not @has(premise)
+  @missing[number] == 1 and not @has(premise)
 }
 
 // Returns where a fact that holds is in the trail.

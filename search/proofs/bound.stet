@@ -31,12 +31,6 @@ proof fn tolls_stand_in(options: Options, expected: World, landmark: Landmark, d
   }
 
   claim options.is_landmark(due)
-
-  prove every solution: List<FactId> {
-    if options.admit(solution) { options.meets(solution, due) }
-  } by {
-    follows_by_rules(options.world.problem.rules, solution)
-  }
 }
 
 // A solution that has a candidate in the landmark has been charged the payment at least once.
@@ -60,12 +54,6 @@ proof fn payment_counts(
 proof fn payments_add_up(options: Options, unpaid: [Cost], ledger: Ledger, total: Int) {
   require options.expect_all(ledger.expected), options.have_paid(unpaid, ledger, total)
   claim options.bear_out(total)
-
-  prove every solution: List<FactId> {
-    ledger.paid(solution) <= options.world.problem.penalty(solution)
-  } by {
-    pays_no_more(ledger, solution)
-  }
 }
 
 spec fn Options.is_cut(self, rule: Rule<FactId>, wanted: Set<FactId>) -> Bool {

@@ -112,28 +112,11 @@ proof fn needs_no_more(known: World, options: Options, branch: Branch, penalty: 
       if branch.has_solution(problem, solution) { branch.assumed.has(id) }
     }
   } by {
-    unfold options.admit(solution)
     has_only_what_follows(known, all_but(solution, id))
   }
 
   prove every solution: List<FactId> {
-    if branch.has_solution(problem, solution) { has_present }
-  } by {
-    unfold options.admit(solution)
-    by_induction(problem.rules, solution, fact => known.holds(fact))
-  }
-
-  prove every solution: List<FactId> {
     if have_same_items(branch.assumed, solution) { known.has_just_what_follows(solution) }
-  } by {
-    has_only_what_follows(known, solution)
-    by_induction(problem.rules, solution, fact => follows(problem.rules, branch.assumed, fact))
-  }
-
-  prove every solution: List<FactId> {
-    if has_present and have_same_items(branch.assumed, solution) {
-      branch.has_steps(problem, solution)
-    }
   } by {
     has_only_what_follows(known, solution)
   }

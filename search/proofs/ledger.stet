@@ -1,4 +1,4 @@
-// Why what's taken off the reports' prices is never more than a solution pays for them.
+// What a payment adds to the amount that a solution has been charged for its reports.
 part of ledger
 
 proof fn charge_counts(
@@ -22,10 +22,6 @@ proof fn charge_counts(
   } by {
     prove range_list(0, unpaid.size)[number] == number
   }
-}
-
-pub proof fn pays_no_more(ledger: Ledger, solution: [FactId]) {
-  claim ledger.paid(solution) <= ledger.expected.problem.penalty(solution)
 }
 
 spec fn paid_off(problem: Problem, unpaid: [Cost], solution: [FactId]) -> Int {

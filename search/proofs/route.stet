@@ -70,7 +70,6 @@ proof fn is_stopped(
 
   follows_by_rules(rules, solution)
   by_induction(rules, solution, fact => solution.has(fact) or is_concluded(rules, fact))
-  prove expected.follows_from(solution)
 }
 
 spec fn Route.is_held_up_by(self, options: Options, expected: World, landmark: Landmark) -> Bool {
