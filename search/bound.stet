@@ -12,8 +12,9 @@
 part proofs/bound
 
 import ../logic/laws { by_induction, fires }
-import ../logic/model { Cost, Report }
+import ../logic/model { Cost }
 import ../logic/rules { Rule, follows }
+import ./disputes { Disputes }
 import ./ledger { Ledger, is_toll }
 import ./problem { FactId }
 import ./route { Route }
@@ -57,7 +58,10 @@ pub type Pricing {
   extra_cost: i128,
   // For each candidate that became free, the size of the landmark in which it did.
   rivals: Map<FactId, Size> = Map(),
+  // For each candidate, how many payments were taken from a toll on it.
+  toll_counts: Map<FactId, Int> = Map(),
 }
+  claim every id, _ in @toll_counts { @options.offer(id) }
   claim @options.cover(@world, @mark)
   claim @options.expect_all(@ledger.expected)
   claim @options.have_paid(@unpaid, @ledger, @extra_cost)
@@ -72,11 +76,11 @@ pub type Planning {
   // What the plan has to derive, and the symptoms that the branch could derive but doesn't yet.
   goals: List<FactId>,
   unexplained: List<FactId>,
-  // The reports to split on, if the plan goes against one and costs more than the bound.
-  disputes: List<Report<FactId>>,
+  disputes: Disputes,
   pub readonly options: ProofOnly<Options>,
 }
   claim @options.bear_out(@extra_cost), @options.offer_all(@sweep.candidates)
+  claim every id, _ in @disputes.toll_counts { @options.offer(id) }
 
 // `known` has to lack a symptom that the options reach, and they have to reach every goal.
 pub fn Pricing.new(take known: World, take options: Options, take ledger: Ledger) -> Pricing {
@@ -155,6 +159,7 @@ fn Pricing.with_tolls(edit self, landmark: Landmark) -> Landmark {
 
     if @unpaid[candidate] == 0 and @ledger.toll_on(candidate) is some(toll) {
       due.reports.push(toll)
+      @toll_counts.increment(candidate)
     } else {
       due.candidates.push(candidate)
     }
@@ -180,16 +185,6 @@ fn Pricing.charge(edit self, due: Landmark) {
   @extra_cost += payment
 }
 
-// Returns the reports that rule out a fact that the branch hasn't settled. A route's tolls aren't
-// counted until it's under way, so at its start they'd all be in dispute.
-fn Pricing.disputes(self) -> List<Report<FactId>> {
-  if @world.problem.is_network and @options.assumed.is_empty() { return [] }
-
-  @world.problem.reports.filter(report => {
-    report.side is :ruled_out and report.price > 0 and not @ledger.expected.has(report.fact)
-  })
-}
-
 // The pricing has to have finished.
 pub fn Planning.new(take pricing: Pricing) -> Planning {
   claim identical(result.options, pricing.options)
@@ -199,8 +194,8 @@ pub fn Planning.new(take pricing: Pricing) -> Planning {
   present = copy pricing.options.present
   possible = pricing.options.world.problem.symptoms.keys()
     .filter(symptom => pricing.options.world.has(symptom))
-  disputes = pricing.disputes()
-  Pricing { world: priced, mark, extra_cost, rivals, ledger, .. } = take pricing
+  has_assumed = not pricing.options.assumed.is_empty()
+  Pricing { world: priced, mark, extra_cost, rivals, ledger, toll_counts, .. } = take pricing
   var world = priced
 
   goals = possible.filter(symptom => ledger.counts_on(symptom))
@@ -224,7 +219,7 @@ pub fn Planning.new(take pricing: Pricing) -> Planning {
     present,
     goals,
     unexplained,
-    disputes,
+    disputes: Disputes.new(ledger, toll_counts, has_assumed),
     options,
   }
 }
@@ -260,13 +255,7 @@ pub fn Planning.finish(take self) -> Estimate {
     return Estimate { extra_cost, split_on: :candidates(plan) }
   }
 
-  // The bound may have missed a report that the plan goes against, or spent its price on a cause
-  // that's no part of the plan. Like a conflict, that's best settled now.
-  dispute = disputes.filter(report => world.has(report.fact)).max_by(report => report.price)
-  Estimate {
-    extra_cost,
-    split_on: if dispute is some(report) { :step(report.fact) } else { :candidates([first]) },
-  }
+  Estimate { extra_cost, split_on: disputes.split_for(plan, world) else :candidates([first]) }
 }
 
 // The bound overlooks conflicts among the facts that its plan leads to. Such a conflict is best

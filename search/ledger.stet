@@ -5,8 +5,8 @@
 part proofs/ledger
 
 import ../logic/model { Cost }
-import ./bound { is_charged }
 import ../logic/rules { follows }
+import ./bound { is_charged }
 import ./problem { FactId, Problem }
 import ./world { World }
 

@@ -1,7 +1,7 @@
 // Large models in which every report is doubtful, and a few are wrong.
 import abduce { Explanation, Model, Report, explain }
 
-const max_steps = 100_000
+const max_steps = 200_000
 
 // Returns the first ten explanations, or fewer if the search gets stuck.
 fn first_ten(model: Model<Text>, reports: [Report<Text>]) -> List<Explanation<Text>> {
@@ -54,7 +54,21 @@ test "nor does one in each of twenty dead racks, wherever they are" {
   expect first_ten(racks(), reports).map(found => found.cost) == [1100] + List.filled(9, i128(1110))
 }
 
-test "three causes among 200 are found in spite of 16 wrong reports" {
+test "nor do they where each ten racks share a cause too" {
+  var model = racks()
+  for rack in 0..200 {
+    model.may_assume("pod {rack / 10}", 50)
+    model.add_rule(["pod {rack / 10}"], "cut {rack}")
+  }
+
+  // The first two racks of each pod are dead.
+  reports =
+    List.filled_by(8000, host => report("down {host}", host % 400 < 80 and host % 40 < 39, 25))
+  expect first_ten(model, reports).map(found => found.cost) == [2200] + List.filled(9, i128(2210))
+}
+
+// Three of 200 causes are present. Each effect has a report, and every nth of those is wrong.
+fn catalog(nth: Int) -> (Model<Text>, List<Report<Text>>) {
   var model = Model<Text>.new(), present = Set<Int>()
   for c in 0..200 {
     model.may_assume("cause {c}", 10 + 37 * c % 90)
@@ -65,10 +79,19 @@ test "three causes among 200 are found in spite of 16 wrong reports" {
     }
   }
 
-  reports = List.filled_by(307, n => report("effect {n}", present.has(n) != (n % 20 == 0), 40))
+  (model, List.filled_by(307, n => report("effect {n}", present.has(n) != (n % nth == 0), 40)))
+}
+
+test "three causes among 200 are found in spite of 16 wrong reports" {
+  (model, reports) = catalog(nth: 20)
   leaders = first_ten(model, reports)
   expect leaders.map(found => found.cost)
     == [805, 955, 1002, 1012, 1019, 1039, 1040, 1042, 1049, 1055]
   expect leaders[0].assumptions == ["cause 20", "cause 75", "cause 130"]
   expect leaders[0].set_aside == List.filled_by(16, n => reports[20 * n])
+}
+
+test "explanations still come when one report in five is wrong" {
+  (model, reports) = catalog(nth: 5)
+  expect first_ten(model, reports).size == 10
 }
