@@ -42,6 +42,48 @@ Check for: wet roof
 
 Add the answer to `seen` or `ruled_out`, and call `explain` again. demo/main.stet does that in a loop, to find out why a car won't start.
 
+## Doubtful reports
+`seen` and `ruled_out` are firm, and no explanation goes against them. A report that may be stale or wrong goes in `doubtful`, with a price for disbelieving it.
+
+```stet
+import local/abduce
+
+fn main() {
+  var model = abduce.Model<Text>.new()
+  model.may_assume("rain", 5)
+  model.may_assume("sprinkler", 3)
+  model.may_assume("street cleaning", 4)
+  for effect in ["wet grass", "wet road", "wet roof"] { model.add_rule(["rain"], effect) }
+  model.add_rule(["sprinkler"], "wet grass")
+  model.add_rule(["street cleaning"], "wet road")
+  model.forbid(["rain", "sprinkler"])
+
+  doubtful: List<abduce.Report<Text>> = [
+    abduce.Report { fact: "wet road", side: :seen, price: 6 },
+    abduce.Report { fact: "wet roof", side: :ruled_out, price: 3 },
+  ]
+
+  for found in abduce.explain(model, seen: ["wet grass"], doubtful: doubtful) {
+    Console.print("{found.cost}: {found.assumptions.join(" and ")}")
+    for report in found.set_aside {
+      Console.print("  sets aside {report.fact} ({report.side.name}) for {report.price}")
+    }
+  }
+}
+```
+```text
+7: sprinkler and street cleaning
+8: rain
+  sets aside wet roof (ruled_out) for 3
+9: sprinkler
+  sets aside wet road (seen) for 6
+```
+
+Choose a price on the same scale as your costs: it's what you'd charge for assuming "this report is wrong". So if a stale reading is rarer than a crash at 10 but commoner than a dead switch at 30, price it between them. It may be 0, and a negative one panics.
+
+An explanation sets aside a seen fact that doesn't follow from it, and a ruled-out fact that does. Each report counts by itself, even if it repeats or contradicts another. An assumption has to be needed for some seen fact, firm or doubtful, but it may cost more than setting that report aside would. If you check a doubtful fact again, add the answer as a firm report.
+
+## The calls
 A fact can be of any type that can be a Map's key, such as Text or a variant of your own. Rules have no variables and no negation, and may form circles.
 
 | Call | What it does |
@@ -49,18 +91,18 @@ A fact can be of any type that can be a Map's key, such as Text or a variant of 
 | `model.add_rule(premises, conclusion)` | If all the premises hold, so does the conclusion. With no premises, it states something that you already know. |
 | `model.may_assume(fact, cost)` | Lets a fact be assumed. The cost is an Int that's 0 or more. Check one from outside with `abduce.Cost.of(n)`. |
 | `model.forbid(facts)` | These can't all hold at once, whether assumed or derived. |
-| `explain(model, seen, ruled_out)` | Starts a search, which borrows the model. `ruled_out` can be left out. |
+| `explain(model, seen, ruled_out, doubtful)` | Starts a search, which borrows the model. `ruled_out` and `doubtful` can be left out. |
 | `search.next()`, `search.next_few(count)` | Return the next explanations, from the cheapest up. A `for` loop works too. |
 | `search.next_within(max_steps)` | Returns `:found(explanation)`, `:finished` or `:paused`. A paused search can be resumed. |
 | `suggest(leaders)` | Returns the `fact` that splits them most evenly, with the positions of those that stand `if_seen` and `if_ruled_out`. |
 | `suggest_among(leaders, observable)` | The same, from just the facts that you can check. |
 
-An explanation has its `assumptions`, their total `cost` (an i128, so it can't overflow), its `derivation`, and its `predictions`, which are all the facts that follow from it.
+An explanation has its `assumptions`, the reports that it has `set_aside`, the total `cost` of both (an i128, so it can't overflow), its `derivation`, and its `predictions`, which are all the facts that follow from it. The derivation reaches each seen fact that it keeps, and each ruled-out fact that it sets aside.
 
 ## Speed
 The problem is NP-hard, so some models take exponential time and memory. If you can't vouch for a model, call `next_within` in a loop, and stop at your own deadline.
 
-You can overrun that deadline by one call, and each of its steps makes at most a few passes over the model. So the longest `next_within(1)` takes about as long as `explain` itself, or 2 ms for a rule with 8,000 premises. An explanation takes several steps for each of its assumptions.
+You can overrun that deadline by one call, and each of its steps makes at most a few passes over the model and the reports. So the longest `next_within(1)` takes about as long as `explain` itself, or 2 ms for a rule with 8,000 premises. An explanation takes several steps for each of its assumptions.
 
 These are the times for the first ten explanations, on one core. The first four are in test/large_models.stet.
 
@@ -75,44 +117,61 @@ These are the times for the first ten explanations, on one core. The first four 
 | Routes along a ladder of 400 links | 0.8 s |
 | Routes across a 30 by 30 grid, which has 1,740 links | 0.6 s |
 
+These have only doubtful reports.
+
+| Model | Time |
+|-|-:|
+| 200 racks of 40 hosts, with a report on each host, one rack dead and one report stale | 0.02 s |
+| The same, with 100 racks dead and a stale report in each | 0.7 s |
+| The same, with all 200 dead | 2.5 s |
+| 200 causes, with a report on each of 307 effects, and 16 of those wrong | 0.01 s |
+| 2,000 causes, with a report on each of 5,000 effects, and 1 in 100 wrong | 3 s |
+| Routes across a 14 by 14 grid, with three reports | 0.03 s |
+| The same, with every place doubtfully ruled out too | 0.1 s |
+
 A conflict between steps on the way is settled by trying with and without one of those steps, and not once for each way of deriving them.
 
-A model is searched as a network if there's one symptom to get to, and most of what may be assumed is links. A link is a fact that's only ever assumed, and that leads from one place to another, by a rule such as `add_rule([place, link], next_place)` and perhaps one for the way back.
+A model is searched as a network if there's one symptom to get to, firm or doubtful, and most of what may be assumed is links. A link is a fact that's only ever assumed, and that leads from one place to another, by a rule such as `add_rule([place, link], next_place)` and perhaps one for the way back.
 
 These kinds of model are known to be slow, and some of them are small:
 - **Many causes that cost the same.** The table's fault tree took 80 s when every cause cost 1. With 25 symptoms and 500 causes that each cost 1, there was no explanation after 90 s.
 - **Many unrelated groups of symptoms,** if each has a conflict or causes that overlap. Their times multiply: 12 groups of three symptoms took 4 s, and 14 groups took 18 s. Where groups share no causes or conflicts, explain each by itself.
 - **Explanations with a thousand assumptions or more.** Ten for a 256-bit adder with one stuck gate took 45 s, and one with 8,000 assumptions took 6 s.
 - **A conflict that's only unavoidable by coincidence.** If the steps in it aren't on the way to a symptom, but a separate set of rules derives them whenever the symptom holds, the search tries each way to avoid them. With a second copy of a fault tree of four layers and 100 causes, that took over 90 s. Where two steps always hold together, make them one fact.
-- **Routes to two or more symptoms.** With two, an 8 by 8 grid took 22 s, and a 10 by 10 grid over 90 s.
+- **Routes to two or more symptoms.** With two, an 8 by 8 grid took 22 s, and a 10 by 10 grid over 90 s. A doubtful symptom counts, however low its price: the 14 by 14 grid with one more place doubtfully seen took over 90 s.
 - **Routes whose links are derived from other causes.** A 10 by 10 grid took 80 s. Let the links themselves be assumed.
+- **Many wrong reports, where causes overlap.** The 200 causes took 0.1 s with one report in five wrong, 2.6 s with one in four, and over 90 s with one in three. That's with prices of 40 and costs of 10 to 99, and higher prices are slower: at 1,000, one in seven took 0.8 s and one in five over 90 s.
+- **Doubtful reports on every symptom of a deep fault tree.** With four layers and 100 symptoms that took up to 1.4 s, and with five layers and 1,000 symptoms over 90 s. Make the reports that you trust firm.
+- **Explanations that set aside a thousand seen facts or more.** The racks took 5 s with about 3,200 hosts seen down at random, at a price below any cause's.
 
 ## What's proved, checked and tested
 **Checked on every call.** Each explanation is checked against your model before you get it, and one that failed would cause a panic. It's proved that the check can't be skipped, and that whatever passes it:
-- derives everything that was seen, nothing that was ruled out and no forbidden combination
-- assumes only what may be assumed, and has no assumption that it could do without
-- costs exactly the sum of its assumptions, and no less than the explanation before it
-- has a derivation that reaches every observation by your rules, with each step resting on assumptions and earlier steps
+- derives everything that was firmly seen, nothing that was firmly ruled out and no forbidden combination
+- assumes only what may be assumed, and would lose a seen fact, firm or doubtful, without any one assumption
+- lists exactly the doubtful reports that it disagrees with, in your order
+- costs exactly the sum of its assumptions' costs and those reports' prices, and no less than the explanation before it
+- has a derivation that reaches every reported fact that follows from it, by your rules, with each step resting on assumptions and earlier steps
 - predicts exactly what follows from its assumptions
 
-`may_assume` and `forbid` check their arguments too, and panic on a negative cost or an empty combination.
+`may_assume` and `forbid` check their arguments too, and panic on a negative cost or an empty combination. So does making a `Report` with a negative price.
 
 **Proved.**
 - No explanation is skipped. When you get one, you've had every cheaper one, so the first is the cheapest.
 - No explanation comes twice, even with its assumptions in another order.
 - If a search says that there are no more, you've had them all.
+- Doubtful reports take no explanation away. Each one for your firm reports alone is still one with them.
 - A suggestion tells the leaders apart, and no other fact on offer splits them more evenly. There's one whenever such a fact would split them at all.
-- For leaders from one search, it's never something that you've already seen or ruled out. The leaders that are still explanations after each outcome are exactly those that it lists.
+- For leaders from one search, it's never something that you've firmly seen or ruled out. The leaders that are still explanations after each outcome is added as a firm report are exactly those that it lists.
 
-The first three cover the whole search, from your model to its answers, and any mix of `next`, `next_few` and `next_within`. `cheapest_few` in proved.stet states them in a few lines, for one call of `next_few`.
+All of this holds with doubtful reports too. The first three cover the whole search, from your model to its answers, and any mix of `next`, `next_few` and `next_within`. `cheapest_few` in proved.stet states them in a few lines, for one call of `next_few`.
 
 The proofs are about calls that return, so they don't rule out a search that panics, runs forever or always pauses. Some are checked for any type of fact, and the rest just for types that this project uses, such as Int or Text.
 
 **Only tested.**
-- That a search gets to each explanation, and to its end, without a panic. It's compared with brute force on 6,000 tangled models of up to nine assumable facts, half of them drawn to rule out or forbid symptoms, and on 2,000 small networks.
-- The same for the leading explanations of larger models. A second solver, which shares no code with the package, works those out for the table's first and fourth models, and for 120 tangled ones with 40 or more assumable facts. A third does for 48 networks of about 400 links.
-- That a step is short. On five models that need thousands of passes for one explanation, test/step_times.stet allows no step more than about ten times as long as `explain` took.
+- That a search gets to each explanation, and to its end, without a panic. It's compared with brute force on 6,000 tangled models of up to nine assumable facts, half of them drawn to rule out or forbid symptoms, and on 2,000 small networks. With doubtful reports, it's compared on 2,000 more of each.
+- The same for the leading explanations of larger models. A second solver, which shares no code with the package, works those out for the table's first and fourth models, and for 120 tangled ones with 40 or more assumable facts. A third does for 48 networks of about 400 links, each with firm reports and with doubtful ones.
+- That a step is short. On ten models that need many steps for one explanation, five of them with up to 20,000 doubtful reports, test/step_times.stet allows no step more than about ten times as long as `explain` took.
 - That a conflict takes little more work for involving what was seen, on 100 fault trees.
 - That a conflict between steps takes little more work than ruling out each side of it in turn, on another 100.
-- That the first ten routes through each of those 48 networks come within 10 seconds.
+- That the first ten routes through each of those 48 networks come within 10 seconds. So do the first ten explanations for 48 drawn models of racks, or of 200 causes, in which every report is doubtful.
 - That a derivation has no needless step, the order in which assumptions are listed, and how ties are broken.

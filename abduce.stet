@@ -115,7 +115,7 @@ pub fn Search.next_few(edit self, count: Size) -> List<Explanation<Fact>> {
 
 // Like `next`, but pauses after `max_steps` steps, and a later call carries on from there. A hard
 // model can need exponentially many steps, so use this where the search has to be on time. A step
-// makes at most a few passes over the model.
+// makes at most a few passes over the model and the reports.
 pub fn Search.next_within(edit self, max_steps: Size) -> Progress<Fact> {
   claim if result is :found(found) { @yielded([found], old self) } else { @yielded([], old self) }
   claim if result is :finished { @has_given_all() }
