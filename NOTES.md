@@ -12,10 +12,12 @@ None.
 6. Explanations come from the cheapest total up. None is skipped, and none comes twice.
 7. An observation that's suggested really does tell the leaders apart, and has no firm report.
 8. I can stop a search on time, however many reports I doubt, since no step takes more than a few passes over my model and my reports.
+9. No contender costs more than the margin above the first one, which is the cheapest explanation that the search hadn't given me.
+10. If I get fewer contenders than the count, no other explanation that I haven't yet been given is within the margin.
 
 ## Other rules
 - Rules have no variables. A rule that holds for every pump is added once for each pump.
-- A cost or a price is never negative, but it may be 0.
+- A cost, a price or a margin is never negative, but it may be 0.
 - Any fact may be suggested, unless the caller lists those that can be checked.
 - A conflict among a few steps must not cost work for each way of deriving those steps. That goes whether they're forbidden together or lead to something that was ruled out, whether the way around is costly or there's none, and however far they are from the symptoms. It needn't hold for a conflict that's unavoidable only by coincidence.
 - On a network with one symptom and up to about 400 links that are assumed at varied costs, the first ten explanations must come within 10 seconds, even with a few places ruled out. Those reports may be firm or doubtful.
@@ -25,10 +27,12 @@ None.
 - An explanation lists its assumptions in the order in which the model first allowed them.
 - Where there are several derivations, an explanation gives one, which needn't be the shortest.
 - Allowing a fact a second time replaces its cost.
-- A negative cost or price, or an empty forbidden combination, is the caller's mistake, and panics.
+- A negative cost, price or margin, or an empty forbidden combination, is the caller's mistake, and panics. A negative margin does so even with a count of 0.
 - A fact that was seen has to be derived like any other, or assumed if the model allows that. No report is a free premise.
 - If what was firmly seen needs no assumptions, the empty explanation counts, at the price of the reports that it sets aside. Any other has to derive a doubtful seen fact that the empty one doesn't.
 - An explanation still comes when setting a report aside would have been cheaper than deriving it.
 - Firm evidence that contradicts itself, or the rules with no premises, has no explanations. Nor does a firmly seen fact that the model never mentions. None of these is an error.
 - Each doubtful report counts by itself, even if it repeats or contradicts another report, contradicts the rules or names a fact that the model never mentions. It never leaves me without explanations.
+- Asking for contenders uses up just the explanations that it gives. The search then carries on in its usual order, ties included, from the first that was left out.
+- Asking for contenders must not cost the work of finding an explanation that's beyond the margin.
 - All leaders count equally toward a suggestion, whatever they cost. In `suggest` a tie goes to an effect over an assumption, and in `suggest_among` to the fact that's listed first.
