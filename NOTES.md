@@ -34,5 +34,5 @@ None.
 - Firm evidence that contradicts itself, or the rules with no premises, has no explanations. Nor does a firmly seen fact that the model never mentions. None of these is an error.
 - Each doubtful report counts by itself, even if it repeats or contradicts another report, contradicts the rules or names a fact that the model never mentions. It never leaves me without explanations.
 - Asking for contenders uses up just the explanations that it gives. The search then carries on in its usual order, ties included, from the first that was left out.
-- Asking for contenders must not cost the work of finding an explanation that's beyond the margin.
+- Asking for contenders stops once it's known that nothing else is within the margin. It doesn't go on to find the explanation beyond, which may be far harder.
 - All leaders count equally toward a suggestion, whatever they cost. In `suggest` a tie goes to an effect over an assumption, and in `suggest_among` to the fact that's listed first.

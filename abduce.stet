@@ -113,6 +113,21 @@ pub fn Search.next_few(edit self, count: Size) -> List<Explanation<Fact>> {
   batch
 }
 
+// Like `next_few`, but only returns those that cost at most `margin` more than the first of them.
+// The others are left for a later call.
+pub fn Search.contenders(edit self, margin: Cost, count: Size) -> List<Explanation<Fact>> {
+  var batch = @next_few(min(count, 1))
+  first = batch.first() else return batch
+  limit = first.cost + margin
+
+  // This stops short of the first explanation that's over the limit, which may be hard to find.
+  while batch.size < count and (@proposal is not none or @frontier.has_branch_within(limit)) {
+    if @step() is some(found) { batch.push(found) }
+  }
+
+  batch
+}
+
 // Like `next`, but pauses after `max_steps` steps, and a later call carries on from there. A hard
 // model can need exponentially many steps, so use this where the search has to be on time. A step
 // makes at most a few passes over the model and the reports.

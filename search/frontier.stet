@@ -50,6 +50,12 @@ pub fn Frontier.is_exhausted(self) -> Bool {
   @current is none and @queue.is_empty()
 }
 
+// Whether a branch is left whose bound is no more than the limit.
+pub fn Frontier.has_branch_within(self, limit: i128) -> Bool {
+  (@current is some(work) and work.entry.bound <= limit)
+    or (@queue.peek() is some(entry) and entry.bound <= limit)
+}
+
 // Carries on assessing a branch, or else takes up the most promising one. If that's complete, this
 // returns its candidates, in order.
 pub fn Frontier.step(edit self) -> List<FactId>? {

@@ -67,6 +67,15 @@ test "nor do they where each ten racks share a cause too" {
   expect first_ten(model, reports).map(found => found.cost) == [2200] + List.filled(9, i128(2210))
 }
 
+test "a dead rack has few contenders, until the margin reaches the crowd behind them" {
+  (margin, size) = each((60, 2), (335, 3), (340, 10))
+  model = racks()
+  reports = List.filled_by(8000, host => report("down {host}", host < 39, 25))
+  var search = explain(model, seen: [], doubtful: reports)
+  costs: List<i128> = [55, 65, 390, 395, 395, 395, 395, 395, 395, 395]
+  expect search.contenders(margin, count: 10).map(found => found.cost) == costs[..size]
+}
+
 // Three of 200 causes are present. Each effect has a report, and every nth of those is wrong.
 fn catalog(nth: Int) -> (Model<Text>, List<Report<Text>>) {
   var model = Model<Text>.new(), present = Set<Int>()

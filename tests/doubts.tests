@@ -83,3 +83,56 @@ test "prices add up exactly, even past the largest Int" {
 test "an explanation still comes when setting its report aside is cheaper, or free" {
   expect summary(explain_all([], [saw("wet road", 0)])) == ["=0", "street cleaning=4", "rain=5"]
 }
+
+fn contenders_of(
+  seen: [Text],
+  doubtful: [Report<Text>],
+  margin: Int,
+  count: Size = 10,
+) -> List<Explanation<Text>> {
+  model = garden()
+  var search = explain(model, seen, doubtful: doubtful)
+  search.contenders(margin, count)
+}
+
+test "contenders are within the margin of the first, counting the reports that they set aside" {
+  margin = each(0..=2)
+  all_found: List<Text> = ["sprinkler+street cleaning=7", "rain=8", "sprinkler=9"]
+  expect summary(contenders_of(["wet grass"], road_and_roof(), margin)) == all_found[..margin + 1]
+}
+
+test "there are no more contenders than the count" {
+  expect summary(contenders_of(["wet grass"], road_and_roof(), margin: 100, count: 2))
+    == ["sprinkler+street cleaning=7", "rain=8"]
+  expect contenders_of(["wet grass"], road_and_roof(), margin: 100, count: 0).is_empty()
+}
+
+test "contenders start at the cheapest explanation that hasn't been given" {
+  model = garden()
+  var search = explain(model, seen: ["wet grass"], doubtful: road_and_roof())
+  expect search.next()?.cost == 7
+  expect summary(search.contenders(margin: 1, count: 10)) == ["rain=8", "sprinkler=9"]
+  expect search.contenders(margin: 1, count: 10).is_empty()
+}
+
+test "contenders can be the leaders for a suggestion" {
+  expect suggest(contenders_of(["wet grass"], road_and_roof(), margin: 1))
+    == Suggestion<Text> { fact: "wet roof", if_seen: [1], if_ruled_out: [0] }
+  expect suggest(contenders_of(["wet grass"], road_and_roof(), margin: 0)) is none
+}
+
+test "a search with no explanations has no contenders" {
+  model = garden()
+  var search = explain(model, seen: ["wet roof"], ruled_out: ["wet road"])
+  expect search.contenders(margin: 100, count: 10).is_empty()
+}
+
+test "a margin is exact, even past the largest Int" {
+  reports = [saw("rain", Int.max_value()), saw("sprinkler", Int.max_value())]
+  all_found: List<Text> = [
+    "sprinkler=9223372036854775810", "rain=9223372036854775812", "=18446744073709551614",
+  ]
+  expect summary(contenders_of([], reports, margin: 9223372036854775803)) == all_found[..2]
+  expect summary(contenders_of([], reports, margin: 9223372036854775804)) == all_found
+  expect summary(contenders_of([], reports, margin: Int.max_value())) == all_found
+}

@@ -33,3 +33,12 @@ test "a negative price is refused, and any other is accepted" {
     _ = explain(model, seen: [], doubtful: [Report<Text> { fact: "rain", side: :seen, price }])
   }) == (price < 0)
 }
+
+test "a negative margin is refused, whatever the count, and any other is accepted" {
+  margin = each(Int.min_value(), -1, 0, 1, Int.max_value())
+  count = each(0, 10)
+  expect is_refused((edit model) => {
+    var search = explain(model, seen: [])
+    _ = search.contenders(margin, count)
+  }) == (margin < 0)
+}
