@@ -60,13 +60,18 @@ fn Puzzle.solve(self) -> Map<Int, i128> {
   answers
 }
 
+fn Puzzle.model(self) -> abduce.Model<Int> {
+  var model = abduce.Model<Int>.new()
+  for (premises, conclusion) in @rules { model.add_rule(premises, conclusion) }
+  for fact, cost in @assumable { model.may_assume(fact, cost) }
+  for combination in @forbidden { model.forbid(combination) }
+
+  model
+}
+
 // Returns how many explanations there were.
 fn compare(puzzle: Puzzle) -> Int {
-  var model = abduce.Model<Int>.new()
-  for (premises, conclusion) in puzzle.rules { model.add_rule(premises, conclusion) }
-  for fact, cost in puzzle.assumable { model.may_assume(fact, cost) }
-  for combination in puzzle.forbidden { model.forbid(combination) }
-
+  model = puzzle.model()
   all_found = abduce.explain(model, puzzle.seen, puzzle.ruled_out, puzzle.doubtful).list()
   expected = puzzle.solve()
   expect Map.of(all_found, found => (mask_of(found.assumptions), found.cost)) == expected
@@ -272,4 +277,46 @@ test "so do small networks with doubtful reports" {
   })
 
   expect counts.count(count => count >= 4) > 750
+}
+
+// Takes all of a search's explanations as contenders, a few at a time, and in between lets it take
+// some steps and pause. Returns how many requests were cut short by their margins.
+fn compare_contenders(puzzle: Puzzle, seed: Int) -> Int {
+  model = puzzle.model()
+  var search = abduce.explain(model, puzzle.seen, puzzle.ruled_out, puzzle.doubtful)
+  usual = abduce.explain(model, puzzle.seen, puzzle.ruled_out, puzzle.doubtful).list()
+  costs = puzzle.solve().values().sorted()
+
+  var rng = random.new(2_000_000 + seed), given = List<abduce.Explanation<Int>>(), cut_short = 0
+  while costs.get(given.size) is some(first) {
+    // The margin just reaches one of the next few explanations, or just misses it.
+    left = costs[given.size..]
+    margin = max(Int(left[rng.below(min(left.size, 5))] - first) - rng.below(2), 0)
+    count = rng.below(6)
+    contenders = search.contenders(margin, count)
+    expect contenders.map(found => found.cost)
+      == left.filter(cost => cost - first <= margin).first_items(count)
+    if contenders.size < min(count, left.size) { cut_short += 1 }
+
+    given.append(contenders)
+    if search.next_within(rng.below(8)) is :found(found) { given.push(found) }
+  }
+
+  expect given == usual
+  expect search.contenders(margin: Int.max_value(), count: 10).is_empty()
+  cut_short
+}
+
+test "contenders have the costs that brute force finds, and leave the search's order as it was" {
+  set_time_limit(120s)
+  var cut_short = 0
+  for seed in 0..500 {
+    for firm in [tangled_puzzle(seed), network_puzzle(seed)] {
+      cut_short += compare_contenders(firm, seed)
+      cut_short += compare_contenders(with_doubts(firm, seed, extra_seen: seed % 3), seed)
+    }
+  }
+
+  // The margins have to matter.
+  expect cut_short > 1500
 }
