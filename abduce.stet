@@ -93,6 +93,7 @@ pub Search<Fact: Key + Copy + Owned> is Iterator {
   fn next(edit self) -> Explanation<Fact>? {
     claim if result is some(found) { @yielded([found], old self) } else { @yielded([], old self) }
     claim if result is none { @has_given_all() }
+    claim @proposal is none
 
     while not @is_finished() {
       if @step() is some(found) { return found }
@@ -116,12 +117,27 @@ pub fn Search.next_few(edit self, count: Size) -> List<Explanation<Fact>> {
 // Like `next_few`, but only returns those that cost at most `margin` more than the first of them.
 // The others are left for a later call.
 pub fn Search.contenders(edit self, margin: Cost, count: Size) -> List<Explanation<Fact>> {
-  var batch = @next_few(min(count, 1))
-  first = batch.first() else return batch
+  claim @yielded(result, old self), result.size <= count
+  claim every found in result { found.cost <= result[0].cost + margin }
+  claim if result.size < count {
+    if result.first() is some(first) {
+      @has_given_all_below(first.cost + margin + 1)
+    } else {
+      @has_given_all()
+    }
+  }
+
+  if count == 0 { return [] }
+  first = @next() else return []
   limit = first.cost + margin
+  var batch: List<Explanation<Fact>> = [first]
 
   // This stops short of the first explanation that's over the limit, which may be hard to find.
-  while batch.size < count and (@proposal is not none or @frontier.has_branch_within(limit)) {
+  while batch.size < count and @has_work_within(limit) {
+    invariant @yielded(batch, old self), 1 <= batch.size <= count, batch[0].cost + margin == limit
+    invariant every found in batch { found.cost <= limit }
+    invariant @proposes_within(limit)
+
     if @step() is some(found) { batch.push(found) }
   }
 
@@ -172,8 +188,21 @@ fn Search.is_finished(self) -> Bool {
   @proposal is none and @frontier.is_exhausted()
 }
 
+// Whether there's a proposal to finish checking, or a branch that may not be over the limit.
+fn Search.has_work_within(self, limit: i128) -> Bool {
+  claim if not result { @has_given_all_below(limit + 1) }
+
+  @proposal is not none or @frontier.has_branch_within(limit)
+}
+
 fn Search.step(edit self) -> Explanation<Fact>? {
   claim if result is some(found) { @yielded([found], old self) } else { @yielded([], old self) }
+  claim if result is not none { @proposal is none }
+  claim every limit: i128 {
+    if (old self).proposes_within(limit) and (old self).has_work_within(limit) {
+      @proposes_within(limit) and if result is some(found) { found.cost <= limit }
+    }
+  }
 
   if @proposal is none { @ask_frontier() }
   @check_proposal()
@@ -182,6 +211,9 @@ fn Search.step(edit self) -> Explanation<Fact>? {
 fn Search.ask_frontier(edit self) {
   proved require @proposal is none
   claim @yielded([], old self)
+  claim every limit: i128 {
+    if (old self).has_work_within(limit) { @proposes_within(limit) }
+  }
 
   ids = @frontier.step() else return
   assumptions: List<Fact> = ids.map(id => @candidates[id])
@@ -192,6 +224,12 @@ fn Search.ask_frontier(edit self) {
 // The frontier's answers aren't taken on trust. Each is checked against the user's own model.
 fn Search.check_proposal(edit self) -> Explanation<Fact>? {
   claim if result is some(found) { @yielded([found], old self) } else { @yielded([], old self) }
+  claim if result is not none { @proposal is none }
+  claim every limit: i128 {
+    if (old self).proposes_within(limit) {
+      @proposes_within(limit) and if result is some(found) { found.cost <= limit }
+    }
+  }
 
   var proposal = try @proposal.take()
 

@@ -2,7 +2,9 @@
 // its proofs.
 import ./abduce { explain }
 import ./logic/explanation { Explanation, assumed_price, explains, is_right, price }
-import ./logic/model { Evidence, Model }
+import ./logic/laws { by_induction, follows_by_rules }
+import ./logic/model { Cost, Evidence, Model, rules_of }
+import ./logic/rules { Rule, follows }
 import ./logic/suggestion { Suggestion, tells_apart }
 import ./search/frontier { have_same_items }
 
@@ -34,6 +36,82 @@ pub fn cheapest_few(
 
   var search = explain(model, evidence.seen, evidence.ruled_out, evidence.doubtful)
   search.next_few(count)
+}
+
+// The same for a new search's contenders.
+pub fn closest_few(
+  model: Model<Int>,
+  evidence: Evidence<Int>,
+  margin: Cost,
+  count: Size,
+) -> List<Explanation<Int>> {
+  claim result.size <= count, every found in result { is_right(found, model, evidence) }
+
+  // Nobody is sent to check on an explanation that's too far behind another.
+  claim every found in result {
+    every assumptions: List<Int> {
+      if explains(model, evidence, assumptions) {
+        found.cost <= price(model, evidence, assumptions) + margin
+      }
+    }
+  }
+
+  // Nobody who has room for more stops checking while a close rival goes unmentioned.
+  claim every assumptions: List<Int> {
+    if result.size < count and explains(model, evidence, assumptions) {
+      any found in result {
+        have_same_items(found.assumptions, assumptions)
+          or found.cost + margin < price(model, evidence, assumptions)
+      }
+    }
+  }
+
+  var search = explain(model, evidence.seen, evidence.ruled_out, evidence.doubtful)
+  contenders = search.contenders(margin, count)
+  prove every found in contenders {
+    every assumptions: List<Int> {
+      if explains(model, evidence, assumptions)
+          and have_same_items(found.assumptions, assumptions) {
+        found.cost == price(model, evidence, assumptions)
+      }
+    }
+  } by {
+    order_keeps_price(model, evidence, found.assumptions, assumptions)
+  }
+
+  contenders
+}
+
+// An explanation costs the same with its assumptions in another order.
+proof fn order_keeps_price(model: Model<Int>, evidence: Evidence<Int>, a: [Int], b: [Int]) {
+  require explains(model, evidence, a), explains(model, evidence, b), have_same_items(a, b)
+  claim price(model, evidence, a) == price(model, evidence, b)
+
+  assumes_nothing_twice(model, evidence, a)
+  assumes_nothing_twice(model, evidence, b)
+  same_facts_follow(rules_of(model).list, a, b)
+  prove is_permutation(a, b)
+}
+
+proof fn assumes_nothing_twice(model: Model<Int>, evidence: Evidence<Int>, assumptions: [Int]) {
+  require explains(model, evidence, assumptions)
+  claim assumptions.all_distinct(fact => fact)
+
+  prove every at, fact in assumptions { not assumptions.without(at).has(fact) } by {
+    if assumptions.without(at).has(fact) {
+      same_facts_follow(rules_of(model).list, assumptions, assumptions.without(at))
+    }
+  }
+}
+
+proof fn same_facts_follow(rules: [Rule<Int>], a: [Int], b: [Int]) {
+  require have_same_items(a, b)
+  claim every fact: Int { follows(rules, a, fact) == follows(rules, b, fact) }
+
+  follows_by_rules(rules, a)
+  follows_by_rules(rules, b)
+  by_induction(rules, a, fact => follows(rules, b, fact))
+  by_induction(rules, b, fact => follows(rules, a, fact))
 }
 
 // Nobody is charged for a report that an explanation agrees with, or left unaware of one that it

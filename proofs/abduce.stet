@@ -58,3 +58,10 @@ spec fn Search.accounts_for(self, assumptions: [Fact]) -> Bool {
           price(@model, @evidence, proposal.assumptions) <= price(@model, @evidence, assumptions)
         }
 }
+
+// Any proposal costs no more than the limit, unless it's going to be refused.
+spec fn Search.proposes_within(self, limit: Int) -> Bool {
+  if @proposal is some(proposal) and explains(@model, @evidence, proposal.assumptions) {
+    price(@model, @evidence, proposal.assumptions) <= limit
+  }
+}

@@ -52,6 +52,12 @@ pub fn Frontier.is_exhausted(self) -> Bool {
 
 // Whether a branch is left whose bound is no more than the limit.
 pub fn Frontier.has_branch_within(self, limit: i128) -> Bool {
+  claim every solution: List<FactId> {
+    if not result and @problem.is_solved_by(solution) and @branches_with(solution) > 0 {
+      @problem.full_price(solution) > limit
+    }
+  }
+
   (@current is some(work) and work.entry.bound <= limit)
     or (@queue.peek() is some(entry) and entry.bound <= limit)
 }
@@ -73,6 +79,13 @@ pub fn Frontier.step(edit self) -> List<FactId>? {
   claim every solution: List<FactId> {
     if result is some(ids) and @problem.is_solved_by(solution) and @branches_with(solution) > 0 {
       @problem.full_price(ids) <= @problem.full_price(solution)
+    }
+  }
+
+  // What's returned costs just what the lowest bound was.
+  claim every limit: i128 {
+    if result is some(ids) and (old self).has_branch_within(limit) {
+      @problem.full_price(ids) <= limit
     }
   }
 
@@ -171,6 +184,7 @@ fn Frontier.decide(edit self, parent: Entry, fact: FactId, choice: Choice) -> En
     identical(@current, old @current)
   claim @can_hold(result), @can_hold(parent)
   claim result.place.choices == parent.place.choices.and_then(fact, choice)
+  claim result.bound == parent.bound
 
   Entry {
     bound: parent.bound,
@@ -180,7 +194,8 @@ fn Frontier.decide(edit self, parent: Entry, fact: FactId, choice: Choice) -> En
 }
 
 fn Frontier.begin(edit self, entry: Entry, fallback: Entry?) {
-  proved require @current is none, @can_hold(entry), if fallback is some(other) { @can_hold(other) }
+  proved require @current is none, @can_hold(entry)
+  proved require if fallback is some(other) { @can_hold(other) and other.bound == entry.bound }
   claim @gained(old self, entry, fallback)
 
   assessment = Assessment.start(@problem, @decisions.branch_at(entry.place))

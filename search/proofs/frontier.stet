@@ -9,7 +9,9 @@ spec fn Frontier.can_do(self, work: Work) -> Bool {
   @can_hold(work.entry)
     and identical(work.assessment.problem, @problem.value)
     and work.entry.place.choices.are_those_of(work.assessment.branch)
-    and if work.fallback is some(fallback) { @can_hold(fallback) }
+    and if work.fallback is some(fallback) {
+      @can_hold(fallback) and fallback.bound == work.entry.bound
+    }
 }
 
 // It has the solutions that it had before, and those of one or two more entries.
