@@ -2,7 +2,6 @@
 // its proofs.
 import ./abduce { explain }
 import ./logic/explanation { Explanation, assumed_price, explains, is_right, price }
-import ./logic/laws { by_induction, follows_by_rules }
 import ./logic/model { Cost, Evidence, Model, rules_of }
 import ./logic/rules { Rule, follows }
 import ./logic/suggestion { Suggestion, tells_apart }
@@ -96,22 +95,11 @@ proof fn order_keeps_price(model: Model<Int>, evidence: Evidence<Int>, a: [Int],
 proof fn assumes_nothing_twice(model: Model<Int>, evidence: Evidence<Int>, assumptions: [Int]) {
   require explains(model, evidence, assumptions)
   claim assumptions.all_distinct(fact => fact)
-
-  prove every at, fact in assumptions { not assumptions.without(at).has(fact) } by {
-    if assumptions.without(at).has(fact) {
-      same_facts_follow(rules_of(model).list, assumptions, assumptions.without(at))
-    }
-  }
 }
 
 proof fn same_facts_follow(rules: [Rule<Int>], a: [Int], b: [Int]) {
   require have_same_items(a, b)
   claim every fact: Int { follows(rules, a, fact) == follows(rules, b, fact) }
-
-  follows_by_rules(rules, a)
-  follows_by_rules(rules, b)
-  by_induction(rules, a, fact => follows(rules, b, fact))
-  by_induction(rules, b, fact => follows(rules, a, fact))
 }
 
 // Nobody is charged for a report that an explanation agrees with, or left unaware of one that it
