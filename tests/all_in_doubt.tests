@@ -1,5 +1,6 @@
 // Large models in which every report is doubtful, and a few are wrong.
-import abduce { Explanation, Model, Report, explain }
+import abduce { Explanation, Model, Report, explain, suggest_among }
+import random
 
 const max_steps = 200_000
 
@@ -103,4 +104,30 @@ test "three causes among 200 are found in spite of 16 wrong reports" {
 test "explanations still come when one report in five is wrong" {
   (model, reports) = catalog(nth: 5)
   expect first_ten(model, reports).size == 10
+}
+
+// Each answer is doubtful, so it removes no explanation. It only moves some further behind.
+test "checking until the contenders suggest nothing comes to an end, with one left" {
+  (model, all_reports) = catalog(nth: 20)
+  effects = all_reports.map(known => known.fact)
+  causes: List<Text> = ["cause 20", "cause 75", "cause 130"]
+  truth = explain(model, seen: causes).first() else panic("they may be assumed")
+
+  // At first there are reports on a third of the effects. One answer in ten is wrong.
+  seed = each(0..20)
+  var rng = random.new(seed), reports = all_reports.filter(_ => rng.below(3) == 0)
+  for _ in 0..60 {
+    var search = explain(model, seen: [], doubtful: reports)
+    leaders = search.contenders(margin: 80, count: 8)
+    check = suggest_among(leaders, effects) else {
+      // In one trial, the only report on an effect of cause 130 is on one that cause 75 gives too.
+      expect leaders.size == 1
+      expect leaders[0].assumptions == causes.first_items(if seed == 16 { 2 } else { 3 })
+      return
+    }
+
+    reports.push(report(check.fact, truth.predictions.has(check.fact) != (rng.below(10) == 0), 40))
+  }
+
+  panic("there was still something to check")
 }
