@@ -83,6 +83,8 @@ Choose a price on the same scale as your costs: it's what you'd charge for assum
 
 An explanation sets aside a seen fact that doesn't follow from it, and a ruled-out fact that does. Each report counts by itself, even if it repeats or contradicts another. An assumption has to be needed for some seen fact, firm or doubtful, but it may cost more than setting that report aside would. If you check a doubtful fact again, add the answer as a firm report.
 
+**When to stop checking.** A doubtful answer removes no explanation, so `next_few` may never run out of rivals. After each answer, call `explain` again, take `search.contenders(margin: 60, count: 8)` as the leaders, and stop when they give no suggestion. The margin is how far behind a rival has to be before you ignore it, and if you got the full count, there may be more within it.
+
 ## The calls
 A fact can be of any type that can be a Map's key, such as Text or a variant of your own. Rules have no variables and no negation, and may form circles.
 
@@ -93,6 +95,7 @@ A fact can be of any type that can be a Map's key, such as Text or a variant of 
 | `model.forbid(facts)` | These can't all hold at once, whether assumed or derived. |
 | `explain(model, seen, ruled_out, doubtful)` | Starts a search, which borrows the model. `ruled_out` and `doubtful` can be left out. |
 | `search.next()`, `search.next_few(count)` | Return the next explanations, from the cheapest up. A `for` loop works too. |
+| `search.contenders(margin, count)` | Like `next_few`, but returns only those that cost at most `margin` more than the first of them. The rest are left for later calls. The margin is an Int that's 0 or more. |
 | `search.next_within(max_steps)` | Returns `:found(explanation)`, `:finished` or `:paused`. A paused search can be resumed. |
 | `suggest(leaders)` | Returns the `fact` that splits them most evenly, with the positions of those that stand `if_seen` and `if_ruled_out`. |
 | `suggest_among(leaders, observable)` | The same, from just the facts that you can check. |
@@ -103,6 +106,8 @@ An explanation has its `assumptions`, the reports that it has `set_aside`, the t
 The problem is NP-hard, so some models take exponential time and memory. If you can't vouch for a model, call `next_within` in a loop, and stop at your own deadline.
 
 You can overrun that deadline by one call, and each of its steps makes at most a few passes over the model and the reports. So the longest `next_within(1)` takes about as long as `explain` itself, or 2 ms for a rule with 8,000 premises. An explanation takes several steps for each of its assumptions.
+
+`contenders` has no step limit. It takes the steps that `next_few` would for the same count, but stops once nothing else can be within the margin.
 
 These are the times for the first ten explanations, on one core. The first four are in test/large_models.stet.
 
@@ -153,23 +158,25 @@ These kinds of model are known to be slow, and some of them are small:
 - has a derivation that reaches every reported fact that follows from it, by your rules, with each step resting on assumptions and earlier steps
 - predicts exactly what follows from its assumptions
 
-`may_assume` and `forbid` check their arguments too, and panic on a negative cost or an empty combination. So does making a `Report` with a negative price.
+`may_assume` and `forbid` check their arguments too, and panic on a negative cost or an empty combination. So does making a `Report` with a negative price, or asking for contenders with a negative margin.
 
 **Proved.**
 - No explanation is skipped. When you get one, you've had every cheaper one, so the first is the cheapest.
 - No explanation comes twice, even with its assumptions in another order.
 - If a search says that there are no more, you've had them all.
+- No contender costs more than the margin above the first one, and there are at most the count of them. If you get fewer, you've now had every explanation up to the margin above the first. If you get none for a count above 0, you've had them all.
 - Doubtful reports take no explanation away. Each one for your firm reports alone is still one with them.
 - A suggestion tells the leaders apart, and no other fact on offer splits them more evenly. There's one whenever such a fact would split them at all.
 - For leaders from one search, it's never something that you've firmly seen or ruled out. The leaders that are still explanations after each outcome is added as a firm report are exactly those that it lists.
 
-All of this holds with doubtful reports too. The first three cover the whole search, from your model to its answers, and any mix of `next`, `next_few` and `next_within`. `cheapest_few` in proved.stet states them in a few lines, for one call of `next_few`.
+All of this holds with doubtful reports too. The first four cover the whole search, from your model to its answers, and any mix of `next`, `next_few`, `next_within` and `contenders`. In proved.stet, `cheapest_few` and `closest_few` state them in a few lines, for one call of `next_few` or `contenders`.
 
 The proofs are about calls that return, so they don't rule out a search that panics, runs forever or always pauses. Some are checked for any type of fact, and the rest just for types that this project uses, such as Int or Text.
 
 **Only tested.**
 - That a search gets to each explanation, and to its end, without a panic. It's compared with brute force on 6,000 tangled models of up to nine assumable facts, half of them drawn to rule out or forbid symptoms, and on 2,000 small networks. With doubtful reports, it's compared on 2,000 more of each.
 - The same for the leading explanations of larger models. A second solver, which shares no code with the package, works those out for the table's first and fourth models, and for 120 tangled ones with 40 or more assumable facts. A third does for 48 networks of about 400 links, each with firm reports and with doubtful ones.
+- That contenders which tie come in the usual order, and that asking for them changes nothing in the order of what's left. That's compared on 2,000 small models, along with brute force's costs. That they don't wait for a hard explanation beyond the margin is tested on one model, and that checking by them comes to an end, in 20 trials.
 - That a step is short. On ten models that need many steps for one explanation, five of them with up to 20,000 doubtful reports, test/step_times.stet allows no step more than about ten times as long as `explain` took.
 - That a conflict takes little more work for involving what was seen, on 100 fault trees.
 - That a conflict between steps takes little more work than ruling out each side of it in turn, on another 100.
