@@ -164,14 +164,17 @@ These kinds of model are known to be slow, and some of them are small:
 - No explanation is skipped. When you get one, you've had every cheaper one, so the first is the cheapest.
 - No explanation comes twice, even with its assumptions in another order.
 - If a search says that there are no more, you've had them all.
-- No contender costs more than the margin above the first one, and there are at most the count of them. If you get fewer, you've now had every explanation up to the margin above the first. If you get none for a count above 0, you've had them all.
+- No contender costs more than the margin above the first one, and you never get more than you asked for.
+- If you get fewer contenders than you asked for, no explanation within the margin is left. If you asked for some and got none, no explanation is left at all.
 - Doubtful reports take no explanation away. Each one for your firm reports alone is still one with them.
-- A suggestion tells the leaders apart, and no other fact on offer splits them more evenly. There's one whenever such a fact would split them at all.
-- For leaders from one search, it's never something that you've firmly seen or ruled out. The leaders that are still explanations after each outcome is added as a firm report are exactly those that it lists.
+- A suggestion tells the leaders apart, and no other fact that could have been suggested splits them more evenly. You get one whenever any such fact splits them.
+- If the leaders come from one search, a suggestion is never something that you've firmly seen or ruled out. Once you add the answer as a firm report, the leaders that are still explanations are exactly those in `if_seen`, or in `if_ruled_out`.
 
-All of this holds with doubtful reports too. The first four cover the whole search, from your model to its answers, and any mix of `next`, `next_few`, `next_within` and `contenders`. In proved.stet, `cheapest_few` and `closest_few` state them in a few lines, for one call of `next_few` or `contenders`.
+All of this holds with doubtful reports too. The first five rules cover the whole search, from your model to its answers, and any mix of `next`, `next_few`, `next_within` and `contenders`. In proved.stet, `cheapest_few` and `closest_few` state them in a few lines, for one call of `next_few` or `contenders`.
 
-The proofs are about calls that return, so they don't rule out a search that panics, runs forever or always pauses. Some are checked for any type of fact, and the rest just for types that this project uses, such as Int or Text.
+The proofs are about calls that return, so they don't rule out a search that panics, runs forever or always pauses.
+
+Everything here is proved for facts that are Ints. For Text, the check and the first three rules are proved too, but not the rules about contenders, doubts and suggestions. Facts of your own type run the same code, with the same check on every call, but these proofs don't cover them.
 
 **Only tested.**
 - That a search gets to each explanation, and to its end, without a panic. It's compared with brute force on 6,000 tangled models of up to nine assumable facts, half of them drawn to rule out or forbid symptoms, and on 2,000 small networks. With doubtful reports, it's compared on 2,000 more of each.
