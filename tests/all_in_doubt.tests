@@ -68,6 +68,15 @@ test "nor do they where each ten racks share a cause too" {
   expect first_ten(model, reports).map(found => found.cost) == [2200] + List.filled(9, i128(2210))
 }
 
+test "a newer poll may contradict an older one, on four hosts in each of six racks" {
+  older = List.filled_by(8000, host => report("down {host}", false, 10))
+  newer = List.filled_by(24, n => report("down {n / 4 * 40 + n % 4}", true, 25))
+  leaders = first_ten(racks(), older + newer)
+  expect leaders.map(found => found.cost) == [480] + List.filled(9, i128(485))
+  expect leaders[0].assumptions == List.filled_by(24, n => "crash {n / 4 * 40 + n % 4}")
+  expect leaders[0].set_aside == List.filled_by(24, n => older[n / 4 * 40 + n % 4])
+}
+
 test "a dead rack has few contenders, until the margin reaches the crowd behind them" {
   (margin, size) = each((60, 2), (335, 3), (340, 10))
   model = racks()
