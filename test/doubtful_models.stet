@@ -1,14 +1,10 @@
 // Draws large models with a doubtful report on every symptom, some of them wrong. The first ten
 // explanations have to come in time, and the first can't cost more than the true causes do.
-import abduce
 import random { Rng }
-import unix { Process }
 import ./reference/cases { Case }
+import ./reference/deadline { first_ten }
 
-data TooSlow { name: Text }
 data WrongCosts { name: Text }
-
-const max_seconds = 10
 
 // A case, and what the causes that are really present would cost as its explanation.
 data Drawn { case: Case = Case {}, true_cost: Int = 0 }
@@ -69,25 +65,9 @@ fn catalog(edit rng: Rng, true_causes: Size, price: Int) -> Drawn {
   drawn
 }
 
-// This is processor time, so a busy machine doesn't add to it.
-fn cpu_millis() -> Int { Process.read_clock(:thread) / 1_000_000 }
-
 fn check(name: Str, drawn: Drawn) {
-  model = drawn.case.model()
-  start = cpu_millis()
-  var search = abduce.explain(model, seen: [], doubtful: drawn.case.doubtful), costs = List<i128>()
-  while costs.size < 10 {
-    match search.next_within(100) {
-      :found(found) => costs.push(found.cost)
-      :finished => fail WrongCosts { name }
-      :paused => {}
-    }
-
-    if cpu_millis() - start > 1000 * max_seconds { fail TooSlow { name } }
-  }
-
-  Console.print("{name}: {costs} in {cpu_millis() - start} ms")
-  if costs[0] > drawn.true_cost { fail WrongCosts { name } }
+  leaders = first_ten(name, drawn.case)
+  if leaders.size < 10 or leaders[0].cost > drawn.true_cost { fail WrongCosts { name } }
 }
 
 fn main() {

@@ -1,15 +1,11 @@
 // Draws networks of about 400 links in several shapes. The first ten routes through each have to
 // come in time, and have to be those that a solver for networks finds.
-import abduce
 import random { Rng }
-import unix { Process }
 import ./reference/cases { Answer }
+import ./reference/deadline { first_ten }
 import ./reference/routes { Link, Network }
 
-data TooSlow { name: Text }
 data SolversDisagree { name: Text }
-
-const max_seconds = 10
 
 // The pairs of places that are linked.
 type Shape = List<(Size, Size)>
@@ -78,31 +74,9 @@ fn with_doubts(edit rng: Rng, firm: Network, variation: Int) -> Network {
   network
 }
 
-// This is processor time, so a busy machine doesn't add to it.
-fn cpu_millis() -> Int { Process.read_clock(:thread) / 1_000_000 }
-
-fn first_ten(name: Str, network: Network) -> List<Answer> {
-  case = network.case()
-  model = case.model()
-  start = cpu_millis()
-  var search = abduce.explain(model, case.seen, case.ruled_out, case.doubtful)
-  var answers = List<Answer>()
-  while answers.size < 10 {
-    match search.next_within(100) {
-      :found(found) => answers.push((Int(found.cost), found.assumptions.sorted()))
-      :finished => break
-      :paused => {}
-    }
-
-    if cpu_millis() - start > 1000 * max_seconds { fail TooSlow { name } }
-  }
-
-  Console.print("{name}: {answers.size} routes in {cpu_millis() - start} ms")
-  answers
-}
-
 fn check(name: Str, network: Network) {
-  answers = first_ten(name, network)
+  answers: List<Answer> =
+    first_ten(name, network.case()).map(found => (Int(found.cost), found.assumptions.sorted()))
   expected = network.routes_up_to(answers.get(9)?.0 else Int.max_value())
   if answers.map(answer => answer.0) != expected.first_items(10).map(route => route.0)
       or not Set.of(expected).has_all(Set.of(answers))
