@@ -113,6 +113,16 @@ pub fn Pricing.step(edit self) -> Bool {
   }
 
   @route = none
+
+  // Of two reports that contradict each other, one is set aside whatever the cause. That's paid for
+  // first, or a cause of some other goal could use up the price as a toll.
+  if @unranked.last() is some(goal)
+      and @ledger.unpaid_report(goal, :seen) is some(seen)
+      and @ledger.unpaid_report(goal, :ruled_out) is some(ruled_out) {
+    @charge(Landmark { candidates: [], reports: [seen, ruled_out] })
+    return true
+  }
+
   if @unranked.pop() is some(goal) {
     @ranked.push((find_landmark(goal, @world, @options).size, goal), is_narrower)
     return true
@@ -120,7 +130,8 @@ pub fn Pricing.step(edit self) -> Bool {
 
   while @ranked.peek() is some((_, goal)) {
     if not @world.has(goal) and @ledger.counts_on(goal) {
-      reports: List<Size> = if @ledger.excuse_for(goal) is some(number) { [number] } else { [] }
+      excuse = @ledger.unpaid_report(goal, :seen)
+      reports: List<Size> = if excuse is some(number) { [number] } else { [] }
       @pay_for(Landmark { candidates: find_landmark(goal, @world, @options), reports })
       return true
     }

@@ -82,6 +82,11 @@ test "the bound has the price of what a cause would lead to, once however many l
   expect bound("a=1 a>s", "", doubtful: "+s10 -s4") == 5
 }
 
+test "the bound has the lesser of two reports that contradict each other, whatever shares a cause" {
+  model = "a=2 b=2 c=3 a>s b>t c>s c>t c>x"
+  expect bound(model, "", doubtful: "-s2 -t2 -x9 +s5 +t5") == 8
+}
+
 test "the bound passes over a cause or a step that would lead to a conflict" {
   expect bound("a=1 b=7 a>s b>s a>m m>x !x", "s") == 7
   expect bound("a=1 b=1 c=7 ab>m m>s c>s m>x !x", "s") == 7

@@ -4,7 +4,7 @@
 // explanation has the fact has to pay it, though other facts may share it.
 part proofs/ledger
 
-import ../logic/model { Cost }
+import ../logic/model { Cost, Side }
 import ../logic/rules { follows }
 import ./bound { is_charged }
 import ./problem { FactId, Problem }
@@ -55,23 +55,23 @@ pub fn Ledger.new(take expected: World, possible: World) -> Ledger {
   }
 }
 
-// Returns a report that's set aside unless the fact follows, and that isn't paid for yet.
-pub fn Ledger.excuse_for(self, fact: FactId) -> Size? {
+// Returns a report on this side of the fact that isn't paid for yet.
+pub fn Ledger.unpaid_report(self, fact: FactId, side: Side) -> Size? {
   claim if result is some(number) {
     @expected.problem.reports.get(number) is some(report)
       and report.fact == fact
-      and report.side is :seen
+      and report.side == side
   }
 
   problem = @expected.problem.value
   problem.reports_of[fact].first_where(number => {
-    problem.reports[number].side is :seen and @unpaid[number] > 0
+    problem.reports[number].side == side and @unpaid[number] > 0
   })
 }
 
 // Whether the bound counts on a fact to follow, since it hasn't paid for doing without it.
 pub fn Ledger.counts_on(self, fact: FactId) -> Bool {
-  @expected.has(fact) or @excuse_for(fact) is not none
+  @expected.has(fact) or @unpaid_report(fact, :seen) is not none
 }
 
 // Returns a toll that isn't paid for yet. It follows only the rules that lack a single premise, so
