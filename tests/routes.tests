@@ -90,3 +90,12 @@ test "a price that two places bring about together isn't found again for each ro
   expect first_costs(model, "13,13", closed, count: 10, doubtful: [no_alarm])
     == expected.map(cost => cost + price)
 }
+
+test "an alarm on each link may be doubtfully ruled out" {
+  var model = grid(14)
+  links = model.costs.keys()
+  for link in links { model.add_rule([link], "alarm {link}") }
+  quiet = links.map(link => Report<Text> { fact: "alarm {link}", side: :ruled_out, price: 25 })
+  expect first_costs(model, "13,13", ruled_out: [], count: 10, doubtful: quiet)
+    == [1402, 1408, 1417, 1420, 1423, 1426, 1432, 1435, 1435, 1438]
+}
