@@ -1,78 +1,12 @@
 // Draws networks of about 400 links in several shapes. The first ten routes through each have to
 // come in time, and have to be those that a solver for networks finds.
-import random { Rng }
+import random
 import ./reference/cases { Answer }
 import ./reference/deadline { first_ten }
-import ./reference/routes { Link, Network }
+import ./reference/routes { Network }
+import ./reference/shapes { draw, shapes, with_doubts }
 
 data SolversDisagree { name: Text }
-
-// The pairs of places that are linked.
-type Shape = List<(Size, Size)>
-
-fn grid(rows: Size, columns: Size) -> Shape {
-  var pairs = Shape()
-  for place in 0..rows * columns {
-    if place % columns > 0 { pairs.push((place - 1, place)) }
-    if place >= columns { pairs.push((place - columns, place)) }
-  }
-
-  pairs
-}
-
-// Each junction is joined to the two nearest of those that come before it.
-fn pipes(edit rng: Rng) -> Shape {
-  var points = List.filled_by(200, _ => (rng.below(1000), rng.below(1000))), pairs = Shape()
-  points.sort_by(((x, y)) => x + y)
-  for place, (x, y) in points {
-    earlier = List.filled_by(place, other => Size(other))
-    nearest =
-      earlier.sorted_by(other => (points[other].0 - x).pow(2) + (points[other].1 - y).pow(2))
-    for other in nearest.first_items(2) { pairs.push((other, place)) }
-  }
-
-  pairs
-}
-
-// One long main, with links across it that each skip up to `reach` places.
-fn main_line(edit rng: Rng, length: Size, reach: Size) -> Shape {
-  var pairs = grid(1, length)
-  while pairs.size < 400 {
-    from = rng.below(length - 1)
-    pairs.push((from, from + 1 + rng.below(min(reach, length - 1 - from))))
-  }
-
-  pairs
-}
-
-fn draw(edit rng: Rng, shape: Shape, variation: Int) -> Network {
-  place_count = 1 + (shape.map(pair => pair.1).max() else 0)
-  var network = Network { place_count, links: [] }
-  for (from, to) in shape {
-    // Where a few routes are far cheaper than the rest, a loose bound would try mixtures of them.
-    cost = (10 + rng.below(90)) * if variation == 1 and rng.below(3) == 0 { 1000 } else { 1 }
-    network.links.push(Link { from, to, cost, is_one_way: variation == 2 and rng.below(2) == 0 })
-  }
-
-  if variation == 3 {
-    network.ruled_out = List.filled_by(3, _ => 1 + rng.below(place_count - 2))
-  }
-
-  rng.shuffle(edit network.links)
-  network
-}
-
-// Doubtfully rules out a few places at a high price, or most of them at a low one.
-fn with_doubts(edit rng: Rng, firm: Network, variation: Int) -> Network {
-  var network = Network { ..firm, ruled_out: [] }
-  (count, price_limit) = if variation % 2 == 0 { (10, 2000) } else { (400, 100) }
-  for _ in 0..count {
-    network.tolls[1 + rng.below(firm.place_count - 1)] = rng.below(price_limit)
-  }
-
-  if variation > 0 { network.price_of_none = [0, 1500, 10_000_000][variation - 1] }
-  network
-}
 
 fn check(name: Str, network: Network) {
   answers: List<Answer> =
@@ -88,14 +22,7 @@ fn check(name: Str, network: Network) {
 fn main() {
   for seed in 0..8 {
     var rng = random.new(seed), doubts_rng = random.new(-1 - seed)
-    for (name, shape) in [
-      ("pipes", pipes(edit rng)),
-      ("grid", grid(14, 14)),
-      ("ladder", grid(2, 134)),
-      ("band", main_line(edit rng, length: 200, reach: 5)),
-      ("web", main_line(edit rng, length: 200, reach: 200)),
-      ("few loops", main_line(edit rng, length: 396, reach: 100)),
-    ] {
+    for (name, shape) in shapes(edit rng, links: 400) {
       network = draw(edit rng, shape, variation: seed % 4)
       check("{name} {seed}", network)
       check("{name} {seed} in doubt", with_doubts(edit doubts_rng, network, variation: seed / 2))
