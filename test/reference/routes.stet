@@ -1,5 +1,5 @@
-// A solver for networks alone, which shares no code with the package. It walks each route from the
-// start, and turns back when even the shortest way on would cost too much.
+// A solver for networks alone, which shares no code with the package. It walks routes from the
+// start, and always goes on with the one that would cost least by its shortest way on.
 import ./cases { Answer, Case }
 
 pub data Link { from: Size, to: Size, cost: Int, is_one_way: Bool = false }
@@ -15,8 +15,8 @@ pub data Network {
   price_of_none: Int? = none,
 }
 
-// Part of a route, with the numbers of its links.
-data Walk { places: List<Size>, links: List<Size>, cost: Int }
+// Part of a route, with the numbers of its links, and the least that the whole route could cost.
+data Walk { places: List<Size>, links: List<Size>, cost: Int, least: Int }
 
 pub fn Network.case(self) -> Case {
   var case = Case { ruled_out: @ruled_out.map(place => "place {place}") }
@@ -37,17 +37,24 @@ pub fn Network.case(self) -> Case {
 
 // Returns every route that costs no more than the limit, sorted.
 pub fn Network.routes_up_to(self, limit: Int) -> List<Answer> {
+  @cheapest_routes(Size.max_items(), limit).sorted()
+}
+
+pub fn Network.first_ten_costs(self) -> List<Int> {
+  @cheapest_routes(10, Int.max_value()).map(route => route.0)
+}
+
+fn Network.cheapest_routes(self, count: Size, limit: Int) -> List<Answer> {
   var exits = List.filled(@place_count, List<(Size, Size)>())
   for number, link in @links {
     for (from, to) in link.directions() { exits[from].push((number, to)) }
   }
 
-  var routes = List<Answer>(), walks: List<Walk> = [Walk { places: [0], links: [], cost: 0 }]
+  var routes = List<Answer>(), walks = Heap<Walk>()
   if @price_of_none is some(price) and price <= limit { routes.push((price, [])) }
-  while walks.pop() is some(walk) {
+  walks.push(Walk { places: [0], links: [], cost: 0, least: 0 }, is_shorter)
+  while routes.size <= count and walks.pop(is_shorter) is some(walk) and walk.least <= limit {
     here = walk.places[walk.places.size - 1]
-    rest = @shortest_way_on(exits, here, avoiding: walk.places) else continue
-    if walk.cost + rest > limit { continue }
     if here == @place_count - 1 {
       routes.push((walk.cost, walk.links.map(number => "link {number}").sorted()))
       continue
@@ -55,16 +62,19 @@ pub fn Network.routes_up_to(self, limit: Int) -> List<Answer> {
 
     for (number, to) in exits[here] {
       if walk.places.has(to) { continue }
-      walks.push(Walk {
-        places: walk.places + [to],
-        links: walk.links + [number],
-        cost: walk.cost + @cost_to(to, number),
-      })
+      rest = @shortest_way_on(exits, to, avoiding: walk.places) else continue
+      cost = walk.cost + @cost_to(to, number)
+      walks.push(
+        Walk { places: walk.places + [to], links: walk.links + [number], cost, least: cost + rest },
+        is_shorter,
+      )
     }
   }
 
-  routes.sorted()
+  routes.sorted().first_items(count)
 }
+
+fn is_shorter(a: Walk, b: Walk) -> Bool { (a.least, -a.cost) < (b.least, -b.cost) }
 
 // Returns the least that it costs to reach the last place, by Dijkstra's algorithm.
 fn Network.shortest_way_on(
