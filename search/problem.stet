@@ -243,8 +243,19 @@ fn Problem.looks_like_network(self, given: [FactId]) -> Bool {
   if @symptoms.count(symptom => is_place[symptom] and not @rules_out(symptom)) != 1 { return false }
 
   place_counts = @rules.map(rule => rule.premises.count(premise => is_place[premise]))
+  on_the_way = @facts_behind_symptoms()
   in_use = @cheapest_first.filter(id => not @by_premise[id].is_empty())
-  2 * in_use.count(id => not is_place[id] and @is_link(id, place_counts)) > in_use.size
+  2 * in_use.count(id => not is_place[id] and @is_link(id, place_counts, on_the_way)) > in_use.size
+}
+
+fn Problem.facts_behind_symptoms(self) -> Set<FactId> {
+  var facts = copy @symptoms, next = 0
+  while next < facts.size {
+    for number in @by_conclusion[facts.key_at(next)] { facts.extend(@rules[number].premises) }
+    next += 1
+  }
+
+  facts
 }
 
 fn Problem.rules_out(self, fact: FactId) -> Bool {
@@ -253,9 +264,10 @@ fn Problem.rules_out(self, fact: FactId) -> Bool {
   )
 }
 
-// A link leads on from one place at a time, and has just two ends. Its conflicts don't count.
-fn Problem.is_link(self, candidate: FactId, place_counts: [Int]) -> Bool {
-  numbers = @by_premise[candidate].filter(number => @rules[number].conclusion != @contradiction)
+// A link leads on from one place at a time, and has just two ends. Its conflicts and other effects
+// don't count, unless they're on the way to a symptom.
+fn Problem.is_link(self, candidate: FactId, place_counts: [Int], on_the_way: Set<FactId>) -> Bool {
+  numbers = @by_premise[candidate].filter(number => on_the_way.has(@rules[number].conclusion))
   numbers.map(number => place_counts[number]).max() == 1
     and Set.of(numbers.map(number => @rules[number].conclusion)).size <= 2
 }

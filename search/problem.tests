@@ -65,3 +65,9 @@ test "a doubtful symptom is a place to get to, unless it has since been firmly r
   evidence = Evidence<Char> { seen: [], ruled_out, doubtful: reports_of("+t9 +q9 -p9") }
   expect pose(model, evidence, ['a', 'b', 'c']).is_network == ruled_out.has('q')
 }
+
+test "a link is still a link if it has effects that were ruled out" {
+  model = model_of("a=1 b=1 >s sa>p pa>s pb>t tb>p a>x b>y")
+  evidence = Evidence<Char> { seen: ['t'], ruled_out: ['x'], doubtful: reports_of("-y9") }
+  expect pose(model, evidence, ['a', 'b']).is_network
+}
