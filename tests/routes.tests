@@ -99,3 +99,19 @@ test "an alarm on each link may be doubtfully ruled out" {
   expect first_costs(model, "13,13", ruled_out: [], count: 10, doubtful: quiet)
     == [1402, 1408, 1417, 1420, 1423, 1426, 1432, 1435, 1435, 1438]
 }
+
+test "an alarm may need two separate pipes" {
+  var model = Model<Text>.new()
+  for pipe in 0..2 {
+    model.add_rule([], "{pipe}/0")
+    for n in 60 * pipe..60 * pipe + 60 {
+      hop = n % 60 / 2
+      model.may_assume("link {n}", 100 + 379 * n % 900)
+      model.add_rule(["{pipe}/{hop}", "link {n}"], "{pipe}/{hop + 1}")
+    }
+  }
+
+  model.add_rule(["0/30", "1/30"], "alarm")
+  expect first_costs(model, "alarm", ruled_out: [], count: 10)
+    == [18314] + List.filled(9, i128(18693))
+}
