@@ -19,20 +19,25 @@ pub data Network {
 data Walk { places: List<Size>, links: List<Size>, cost: Int, least: Int }
 
 pub fn Network.case(self) -> Case {
-  var case = Case { ruled_out: @ruled_out.map(place => "place {place}") }
+  var case = Case {}
   last: Text = "place {@place_count - 1}"
   if @price_of_none is some(price) { case.doubt(last, :seen, price) } else { case.seen.push(last) }
-  for place, price in @tolls { case.doubt("place {place}", :ruled_out, price) }
+  @add_to(edit case, prefix: "")
+  case
+}
 
-  case.add_rule([], "place 0")
+// Adds all but the report on the last place. The name of each fact begins with the prefix.
+pub fn Network.add_to(self, edit case: Case, prefix: Str) {
+  for place in @ruled_out { case.ruled_out.push("{prefix}place {place}") }
+  for place, price in @tolls { case.doubt("{prefix}place {place}", :ruled_out, price) }
+
+  case.add_rule([], "{prefix}place 0")
   for number, link in @links {
-    case.may_assume("link {number}", link.cost)
+    case.may_assume("{prefix}link {number}", link.cost)
     for (from, to) in link.directions() {
-      case.add_rule(["place {from}", "link {number}"], "place {to}")
+      case.add_rule(["{prefix}place {from}", "{prefix}link {number}"], "{prefix}place {to}")
     }
   }
-
-  case
 }
 
 // Returns every route that costs no more than the limit, sorted.

@@ -72,11 +72,11 @@ pub fn draw(edit rng: Rng, shape: Shape, variation: Int) -> Network {
 }
 
 // Doubtfully rules out a few places at a high price, or most of them at a low one.
-pub fn with_doubts(edit rng: Rng, firm: Network, variation: Int) -> Network {
+pub fn with_doubts(edit rng: Rng, take firm: Network, variation: Int) -> Network {
   var network = Network { ..firm, ruled_out: [] }
   (count, price_limit) = if variation % 2 == 0 { (10, 2000) } else { (400, 100) }
   for _ in 0..count {
-    network.tolls[1 + rng.below(firm.place_count - 1)] = rng.below(price_limit)
+    network.tolls[1 + rng.below(network.place_count - 1)] = rng.below(price_limit)
   }
 
   if variation > 0 { network.price_of_none = [0, 1500, 10_000_000][variation - 1] }
