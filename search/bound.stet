@@ -31,6 +31,9 @@ pub type Split = candidates(List<FactId>) | step(FactId) | symptoms(List<FactId>
 // Each explanation in a branch assumes one of the candidates, or sets aside one of the reports.
 pub data Landmark { candidates: List<FactId>, reports: List<Size> = [] }
 
+// Missing facts that can only be derived from each other, and the candidates among them.
+data Cut { facts: Set<FactId>, candidates: List<FactId> }
+
 // What a branch could still do. `world` has every available candidate assumed, cheapest first, on
 // top of the branch's own assumptions, which are in `assumed`, latest first. The branch has to
 // derive the facts in `present`, so the bound treats them as goals.
@@ -77,6 +80,8 @@ pub type Planning {
   goals: List<FactId>,
   unexplained: List<FactId>,
   disputes: Disputes,
+  // A step to split on if the plan costs more than the bound.
+  state: FactId?,
   pub readonly options: ProofOnly<Options>,
 }
   claim @options.bear_out(@extra_cost), @options.offer_all(@sweep.candidates)
@@ -124,15 +129,13 @@ pub fn Pricing.step(edit self) -> Bool {
   }
 
   if @unranked.pop() is some(goal) {
-    @ranked.push((find_landmark(goal, @world, @options).size, goal), is_narrower)
+    @ranked.push((find_cut(goal, @world, @options).candidates.size, goal), is_narrower)
     return true
   }
 
   while @ranked.peek() is some((_, goal)) {
     if not @world.has(goal) and @ledger.counts_on(goal) {
-      excuse = @ledger.unpaid_report(goal, :seen)
-      reports: List<Size> = if excuse is some(number) { [number] } else { [] }
-      @pay_for(Landmark { candidates: find_landmark(goal, @world, @options), reports })
+      @pay_for(@landmark_for(goal))
       return true
     }
 
@@ -143,6 +146,23 @@ pub fn Pricing.step(edit self) -> Bool {
 }
 
 fn is_narrower(a: (Size, FactId), b: (Size, FactId)) -> Bool { a < b }
+
+// A step that the branch is sure of is paid for by itself, before any goal that lies beyond it.
+// Otherwise its causes would share landmarks with other causes, and only one would be charged for.
+fn Pricing.landmark_for(self, goal: FactId) -> Landmark {
+  proved require not @world.holds(goal), @ledger.counts_on(goal)
+  claim @options.is_landmark(result)
+
+  cut = find_cut(goal, @world, @options)
+  sure = cut.facts.filter(fact => @ledger.expected.has(fact)).keys()
+  if sure.min_by(fact => @options.world.position(fact)) is some(step) and step != goal {
+    return Landmark { candidates: find_cut(step, @world, @options).candidates }
+  }
+
+  excuse = @ledger.unpaid_report(goal, :seen)
+  reports: List<Size> = if excuse is some(number) { [number] } else { [] }
+  Landmark { candidates: cut.candidates, reports }
+}
 
 fn Pricing.pay_for(edit self, landmark: Landmark) {
   proved require @options.is_landmark(landmark)
@@ -221,6 +241,7 @@ pub fn Planning.new(take pricing: Pricing) -> Planning {
     )
   }
 
+  state = find_state(world, goals, mark, ledger.expected)
   world.undo_to(mark)
   unexplained = possible.filter(symptom => not world.has(symptom))
   Planning {
@@ -231,6 +252,7 @@ pub fn Planning.new(take pricing: Pricing) -> Planning {
     goals,
     unexplained,
     disputes: Disputes.new(ledger, toll_counts, has_assumed),
+    state,
     options,
   }
 }
@@ -248,7 +270,7 @@ pub fn Planning.finish(take self) -> Estimate {
   claim @options.bear_out(result.extra_cost)
   claim if result.split_on is :candidates(ids) { ids.size > 0 and @options.offer_all(ids) }
 
-  Planning { extra_cost, mark, sweep, present, unexplained, disputes, .. } = take self
+  Planning { extra_cost, mark, sweep, present, unexplained, disputes, state, .. } = take self
   plan = sweep.kept.reversed()
   first = plan.first() else return Estimate { extra_cost, split_on: :symptoms(unexplained) }
 
@@ -266,7 +288,24 @@ pub fn Planning.finish(take self) -> Estimate {
     return Estimate { extra_cost, split_on: :candidates(plan) }
   }
 
-  Estimate { extra_cost, split_on: disputes.split_for(plan, world) else :candidates([first]) }
+  usual: Split = if state is some(fact) { :step(fact) } else { :candidates([first]) }
+  Estimate { extra_cost, split_on: disputes.split_for(plan, world) else usual }
+}
+
+// The bound falls short where the goals need some combination of states, as with a vote, since a
+// landmark then has causes of several states. That's best settled by deciding which states hold, or
+// it would be met again for every way of deriving them. A state is a step with many causes behind
+// it, or with a few that have no other use. Splitting on lesser steps slows tangled models down.
+fn find_state(world: World, goals: [FactId], mark: Size, expected: World) -> FactId? {
+  problem = world.problem.value
+  if problem.is_network { return none }
+
+  var steps = world.steps_behind(goals, mark, expected)
+  steps.retain((_, causes) => {
+    causes.size >= 5 or causes.count(cause => problem.by_premise[cause].size == 1) >= 2
+  })
+
+  steps.keys().max_by(step => steps[step].size)
 }
 
 // The bound overlooks conflicts among the facts that its plan leads to. Such a conflict is best
@@ -282,9 +321,10 @@ fn find_clash(edit world: World, present: [FactId], plan: [FactId]) -> FactId? {
 
 // A rule needs all of its premises, so it's enough to follow one that's missing. This follows the
 // one that came last to the options' world, since that needs the most expensive assumption.
-fn find_landmark(goal: FactId, world: World, options: Options) -> List<FactId> {
+fn find_cut(goal: FactId, world: World, options: Options) -> Cut {
   proved require options.cover(world, world.trail.size)
-  claim if not world.holds(goal) { options.is_behind(goal, result) }
+  claim if not world.holds(goal) { options.is_behind(goal, result.candidates) }
+  claim world.holds(goal) or every fact in result.facts { not world.holds(fact) }
 
   problem = world.problem
   var wanted = Set.of([goal]), landmark = List<FactId>(), next = 0
@@ -319,7 +359,7 @@ fn find_landmark(goal: FactId, world: World, options: Options) -> List<FactId> {
 
   proof if not world.holds(goal) { cut_is_landmark(options, goal, wanted, landmark) }
 
-  landmark
+  Cut { facts: wanted, candidates: landmark }
 }
 
 pub spec fn Options.offer(self, id: FactId) -> Bool { @is_available.get(id) == true }

@@ -65,6 +65,10 @@ test "the bound adds up separate causes, and counts a shared one once" {
   expect bound("a=3 b=3 c=4 a>s b>t c>s c>t", "st") == 4
 }
 
+test "the bound pays for a step that's sure to be needed by itself" {
+  expect bound("a=4 b=2 c=3 d=9 a>h b>k cd>m hk>s hm>s", "s") == 6
+}
+
 test "the bound has the lesser of deriving a doubtful symptom and setting its reports aside" {
   expect bound("a=5 a>s", "", doubtful: "+s3") == 3
   expect bound("a=5 a>s", "", doubtful: "+s3 +s1") == 4
@@ -118,6 +122,14 @@ test "an explanation is complete in just one of those parts" {
   (for_s, for_t) = each((0, 3), (2, 1), (2, 3))
   parts = parts_of_clash([for_s, for_t])
   expect parts.has(:complete(0)) and parts.has(:dead_end)
+}
+
+test "a vote is split on one of its states, unless that has just one cause" {
+  vote = "hk>s hm>s km>s"
+  expect outlook("a=2 b=2 c=2 d=2 e=2 f=2 g=2 i=2 j=2 abc>h def>k gij>m {vote}", "s")
+    is :open(Estimate { split_on: :step(_), .. })
+  expect outlook("a=2 b=2 c=2 a>h b>k c>m {vote}", "s")
+    is :open(Estimate { split_on: :candidates(_), .. })
 }
 
 test "in a network, the bound is the cost of going on from the end of the route" {

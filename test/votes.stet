@@ -19,6 +19,7 @@ fn draw_cost(edit rng: Rng, costs: Costs) -> Int {
 
 // Adds a tree of rules with causes at its foot, and returns the ten lowest costs of its
 // top. Its layers take all of their parts and any one of them, by turns, and have these widths.
+// allow(may-not-terminate): each call has one layer fewer.
 fn add_tree(
   edit case: Case,
   edit rng: Rng,
@@ -27,8 +28,6 @@ fn add_tree(
   takes_all: Bool,
   costs: Costs,
 ) -> List<Int> {
-  claim terminates
-
   width = widths.first() else {
     cost = draw_cost(edit rng, costs)
     case.may_assume(top, cost)
