@@ -21,7 +21,8 @@ None.
 - Any fact may be suggested, unless the caller lists those that can be checked.
 - A conflict among a few steps must not cost work for each way of deriving those steps. That goes whether they're forbidden together or lead to something that was ruled out, whether the way around is costly or there's none, and however far they are from the symptoms. It needn't hold for a conflict that's unavoidable only by coincidence.
 - Where the symptoms need some combination of a few states, as with a "two out of three" alarm, choosing the combination must not cost work for each way of deriving those states. With about 200 causes, the first ten explanations must come within 10 seconds.
-- On a network with one symptom and up to about 400 links that are assumed at varied costs, the first ten explanations must come within 10 seconds, even with a few places ruled out, or with effects that hang off its links and are ruled out. Those reports may be firm or doubtful.
+- On a network with one symptom and up to about 400 links that are assumed at varied costs, the first ten explanations must come within 10 seconds, even with a few places ruled out, or with effects that hang off its links and are ruled out. Those reports may be firm or doubtful. The one symptom may need two or three routes that share no link or place.
+- If the true route is one of such a network's first ten, and I answer each suggestion truthfully, with a firm or a doubtful report, each new search must keep that promise, for five answers at least.
 - Doubting every report is ordinary use. The first ten explanations must come within 10 seconds for models like these, with a few of the reports wrong: 200 racks of 40 hosts with a report on each host, and 200 causes that each give 10 of about 300 effects, with a report on each effect and up to ten causes present. A few dozen of the hosts may have reports that contradict each other, in any racks.
 - Many equal costs, many unrelated groups of symptoms, many wrong reports, deep fault trees whose every symptom is doubted, explanations with a thousand assumptions or set-aside symptoms or more, routes to several symptoms (firm or doubtful) and routes whose links are derived may be slow. README.md has to give those limits and any others, with true times.
 - Explanations that cost the same come in no promised order, but the same calls always give the same order.

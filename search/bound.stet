@@ -44,6 +44,11 @@ pub data Options {
   present: List<FactId>,
 }
 
+// Whether the fact can be assumed, and can hold in no other way.
+pub fn Options.offers_link(self, fact: FactId) -> Bool {
+  @is_available.get(fact) == true and @world.problem.by_conclusion[fact].is_empty()
+}
+
 // Raises the bound, one landmark at a time.
 pub type Pricing {
   pub readonly options: Options,
@@ -276,11 +281,8 @@ pub fn Planning.finish(take self) -> Estimate {
 
   var world = sweep.into_world()
   world.undo_to(mark)
-  if find_clash(edit world, present, plan) is some(fact) {
-    return Estimate {
-      extra_cost,
-      split_on: if plan.has(fact) { :candidates([fact]) } else { :step(fact) },
-    }
+  if find_clash(edit world, present, plan) is some(split_on) {
+    return Estimate { extra_cost, split_on }
   }
 
   // A plan that meets the bound is probably the branch's cheapest explanation, so it's tried whole.
@@ -310,13 +312,16 @@ fn find_state(world: World, goals: [FactId], mark: Size, expected: World) -> Fac
 
 // The bound overlooks conflicts among the facts that its plan leads to. Such a conflict is best
 // settled now, or it would be met again after every combination of the other decisions. This
-// returns a fact in the conflict itself, and not a cause of one, since there may be many other
+// splits on a fact in the conflict itself, and not a cause of one, since there may be many other
 // causes.
-fn find_clash(edit world: World, present: [FactId], plan: [FactId]) -> FactId? {
+pub fn find_clash(edit world: World, present: [FactId], plan: [FactId]) -> Split? {
+  claim if result is some(:candidates(ids)) { ids.size == 1 and plan.has(ids[0]) }
+
   world.assume_all(world.problem.certain + present)
   mark = world.trail.size
   world.assume_all(plan)
-  world.first_in_conflict(mark)
+  fact = try world.first_in_conflict(mark)
+  if plan.has(fact) { :candidates([fact]) } else { :step(fact) }
 }
 
 // A rule needs all of its premises, so it's enough to follow one that's missing. This follows the

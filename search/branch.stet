@@ -6,6 +6,7 @@ import ../logic/rules { Rule, follows }
 import ./bound { Estimate, Options, Planning, Pricing }
 import ./frontier { have_same_items }
 import ./ledger { Ledger, is_between }
+import ./network { Floor, Network, survey }
 import ./problem { FactId, Problem, all_but }
 import ./sweep { Sweep }
 import ./world { World, has_all_that_follows, has_only_what_follows }
@@ -32,7 +33,12 @@ pub type Assessment {
 }
   claim @stage.is_about(@problem, @branch)
 
-type Stage = checking(Check) | pricing(Pricing) | planning(Planning) | done(Outlook)
+type Stage =
+  | checking(Check)
+  | spanning(Check, Network)
+  | pricing(Pricing, Floor?)
+  | planning(Planning, Floor?)
+  | done(Outlook)
 
 // Looks for an assumption that will be spare, whatever else is assumed later.
 data Check { known: World, options: Options, ledger: Ledger, others: Sweep }
@@ -52,8 +58,9 @@ pub fn Assessment.step(edit self) -> Outlook? {
 
   @stage = match take replace(edit @stage, :done(:dead_end)) {
     :checking(check) => after_checking_step(check, @branch)
-    :pricing(pricing) => after_pricing_step(pricing, @branch)
-    :planning(planning) => after_planning_step(planning, @branch)
+    :spanning(check, network) => after_spanning_step(check, network, @branch)
+    :pricing(pricing, floor) => after_pricing_step(pricing, floor, @branch)
+    :planning(planning, floor) => after_planning_step(planning, floor, @branch)
     :done(outlook) => :done(outlook)
   }
 
@@ -104,7 +111,7 @@ fn after_checking_step(take check: Check, branch: Branch) -> Stage {
 
   symptoms = check.known.problem.symptoms
   if symptoms.any(fact => check.options.world.has(fact) and not check.known.has(fact)) {
-    return :pricing(Pricing.new(check.known, check.options, check.ledger))
+    return start_bound(check, branch)
   }
 
   penalty = check.known.penalty()
@@ -112,21 +119,58 @@ fn after_checking_step(take check: Check, branch: Branch) -> Stage {
   :done(if check.known.has_all(branch.present) { :complete(penalty) } else { :dead_end })
 }
 
-fn after_pricing_step(take pricing: Pricing, branch: Branch) -> Stage {
+// In a network, the cheapest tree is tried first.
+fn start_bound(take check: Check, branch: Branch) -> Stage {
+  proved require check.is_about(check.known.problem.value, branch)
+  claim result.is_about(check.known.problem.value, branch)
+
+  if not check.known.problem.is_network { return start_pricing(check, none, branch) }
+  match survey(check.known, check.options, check.ledger.expected) {
+    :no_tree => start_pricing(check, none, branch)
+    :undecided(fact) => :done(:open(Estimate { extra_cost: 0, split_on: :step(fact) }))
+    :terminals(terminals) => {
+      network = Network.new(terminals, check.known, check.options, check.ledger)
+      :spanning(check, network)
+    }
+  }
+}
+
+fn after_spanning_step(take check: Check, take network: Network, branch: Branch) -> Stage {
+  proved require check.is_about(check.known.problem.value, branch)
+  claim result.is_about(check.known.problem.value, branch)
+
+  if network.step() { return :spanning(check, network) }
+
+  match network.finish(check.known, check.options, check.ledger) {
+    some(:exact(estimate)) => :done(:open(estimate))
+    some(:rough(floor)) => start_pricing(check, floor, branch)
+    none => start_pricing(check, none, branch)
+  }
+}
+
+fn start_pricing(take check: Check, floor: Floor?, branch: Branch) -> Stage {
+  proved require check.is_about(check.known.problem.value, branch)
+  claim result.is_about(check.known.problem.value, branch)
+
+  :pricing(Pricing.new(check.known, check.options, check.ledger), floor)
+}
+
+fn after_pricing_step(take pricing: Pricing, floor: Floor?, branch: Branch) -> Stage {
   proved require fits(pricing.options, pricing.options.world.problem.value, branch)
   claim result.is_about(pricing.options.world.problem.value, branch)
 
-  if pricing.step() { :pricing(pricing) } else { :planning(Planning.new(pricing)) }
+  if pricing.step() { :pricing(pricing, floor) } else { :planning(Planning.new(pricing), floor) }
 }
 
-fn after_planning_step(take planning: Planning, branch: Branch) -> Stage {
+fn after_planning_step(take planning: Planning, floor: Floor?, branch: Branch) -> Stage {
   proved require fits(planning.options, planning.options.world.problem.value, branch)
   claim result.is_about(planning.options.world.problem.value, branch)
 
-  if planning.step() { return :planning(planning) }
+  if planning.step() { return :planning(planning, floor) }
 
   spec options = planning.options
-  estimate = planning.finish()
+  var estimate = planning.finish()
+  if floor is some(from_tree) { estimate = from_tree.under(estimate) }
   proof estimate_holds(estimate, options, branch)
   :done(:open(estimate))
 }

@@ -138,3 +138,19 @@ test "in a network, the bound is the cost of going on from the end of the route"
   expect outlook(model, "t", assumed: "a")
     == :open(Estimate { extra_cost: 6, split_on: :candidates([1, 2]) })
 }
+
+test "with two places to get to, it's the cost of the cheapest tree" {
+  // The links d and e are shortest routes to t and u, but they're dearer than sharing a.
+  model = "a=4 b=1 c=2 d=5 e=6 >s sa>p pa>s pb>t tb>p pc>u uc>p sd>t td>s se>u ue>s"
+  expect outlook(model, "tu") == :open(Estimate { extra_cost: 7, split_on: :candidates([0, 2, 1]) })
+}
+
+test "the tree has the prices of what its links and places would lead to" {
+  model = "a=1 b=2 c=4 >s sa>p pa>s pb>q qb>p qc>t tc>q b>x x>y q>z pb>w"
+  expect bound(model, "qt", doubtful: "-x10 -y20 -z40 -w80") == 157
+}
+
+test "a doubtful symptom is decided on before a tree is sought" {
+  model = "a=1 b=2 c=4 >s sa>p pa>s pb>q qb>p pc>t tc>p"
+  expect outlook(model, "t", doubtful: "+q9") is :open(Estimate { split_on: :step(_), .. })
+}

@@ -6,6 +6,7 @@ import ../logic/explanation { explains, needs, penalty, sets_aside }
 import ../logic/laws { by_induction, fires, follows_by_rules }
 import ../logic/model { Cost, Evidence, Model, Report, rules_of }
 import ../logic/rules { Rule, follows }
+import ./steiner { max_terminals }
 
 pub type FactId = Size
 
@@ -235,12 +236,14 @@ fn Problem.shared_premises(self, effect: FactId) -> List<FactId> {
   shared.into_list()
 }
 
-// A network has one place to get to, and most of its candidates are links. A place is a fact that
-// rules lead to, and that isn't given. Treating other problems as networks tends to slow them down.
+// A network has a few places to get to, and most of its candidates are links. A place is a fact
+// that rules lead to, and that isn't given. Treating other problems as networks tends to slow them
+// down.
 fn Problem.looks_like_network(self, given: [FactId]) -> Bool {
   var is_place = @by_conclusion.map(numbers => not numbers.is_empty())
   for fact in given { is_place[fact] = false }
-  if @symptoms.count(symptom => is_place[symptom] and not @rules_out(symptom)) != 1 { return false }
+  targets = @symptoms.count(symptom => is_place[symptom] and not @rules_out(symptom))
+  if not (1 <= targets <= max_terminals) { return false }
 
   place_counts = @rules.map(rule => rule.premises.count(premise => is_place[premise]))
   on_the_way = @facts_behind_symptoms()

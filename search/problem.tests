@@ -51,19 +51,26 @@ fn is_network(text: Str, seen: Str) -> Bool {
   pose(model, evidence, find_candidates(model, evidence)).is_network
 }
 
-test "a network has links between places, and one place to get to" {
+test "a network has links between places, and a few places to get to" {
   model = "a=1 b=1 c=1 >s sa>p pa>s pb>q qb>p qc>t tc>q"
   expect is_network(model, "t") and is_network(model, "st") and is_network(model + " !ac", "t")
-  expect not is_network(model, "qt")
+  expect is_network(model, "qt") and not is_network(model, "s")
   expect not is_network("a=1 b=1 c=1 a>p b>q pqc>t", "t")
   expect not is_network("a=1 b=1 >k ka>p kb>q pq>t", "t")
 }
 
 test "a doubtful symptom is a place to get to, unless it has since been firmly ruled out" {
-  model = model_of("a=1 b=1 c=1 >s sa>p pa>s pb>q qb>p pc>t tc>p")
-  ruled_out: List<Char> = each([], ['q'])
-  evidence = Evidence<Char> { seen: [], ruled_out, doubtful: reports_of("+t9 +q9 -p9") }
-  expect pose(model, evidence, ['a', 'b', 'c']).is_network == ruled_out.has('q')
+  var model = Model<Int>.new(), doubtful = List<Report<Int>>()
+  model.add_rule([], 0)
+  for place in 1..=max_terminals + 1 {
+    model.may_assume(-place, 1)
+    model.add_rule([place - 1, -place], place)
+    doubtful.push(Report { fact: place, side: :seen, price: 9 })
+  }
+
+  ruled_out: List<Int> = each([], [1])
+  evidence = Evidence<Int> { seen: [], ruled_out, doubtful }
+  expect pose(model, evidence, find_candidates(model, evidence)).is_network == ruled_out.has(1)
 }
 
 test "a link is still a link if it has effects that were ruled out" {

@@ -119,12 +119,8 @@ fn Route.reach(edit self, fact: FactId) {
 fn unpaid_link(number: Size, paid: World, options: Options) -> FactId? {
   claim if result is some(link) { waits_for(options, number, link) }
 
-  problem = options.world.problem.value
-  problem.rules[number].premises.first_where(premise => {
-    options.is_available.get(premise) == true
-      and problem.by_conclusion[premise].is_empty()
-      and not paid.has(premise)
-  })
+  premises = options.world.problem.rules[number].premises
+  premises.first_where(premise => options.offers_link(premise) and not paid.has(premise))
 }
 
 // The route starts from one of the options' assumptions, and each way on from it is an exit.

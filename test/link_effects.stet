@@ -7,10 +7,10 @@ import ./reference/deadline { check_costs }
 import ./reference/routes { Network }
 import ./reference/shapes { draw, shapes, with_doubts }
 
-type Effect = alarm | three_alarms | alarm_and_light | powered_alarm
+type Effect = alarm | three_alarms | alarm_and_light | powered_alarm | flow
 
 // Adds effects that hold just when a route has this link, and returns them.
-fn add_effects(edit case: Case, effect: Effect, number: Size) -> List<Text> {
+fn add_effects(edit case: Case, effect: Effect, number: Size, ends: [Size]) -> List<Text> {
   link: Text = "link {number}"
   alarm: Text = "alarm {number}"
   match effect {
@@ -32,6 +32,10 @@ fn add_effects(edit case: Case, effect: Effect, number: Size) -> List<Text> {
       case.add_rule(["power", link], alarm)
       [alarm]
     }
+    :flow => {
+      for end in ends { case.add_rule(["place {end}", link], "flow {number}") }
+      ["flow {number}"]
+    }
   }
 }
 
@@ -40,7 +44,7 @@ fn check(edit rng: Rng, name: Str, network: Network, effect: Effect, percent_fir
   var case = network.case(), plain = Network { ..network, links: [] }
   case.add_rule([], "power")
   for number, link in network.links {
-    effects = add_effects(edit case, effect, number)
+    effects = add_effects(edit case, effect, number, [link.from, link.to])
     if rng.below(100) < percent_firm {
       case.ruled_out.extend(effects)
       continue

@@ -153,8 +153,9 @@ pub proof fn part_costs_no_more(problem: Problem, some_ids: [FactId], all_ids: [
 spec fn Stage.is_about(self, problem: Problem, branch: Branch) -> Bool {
   match self {
     :checking(check) => check.is_about(problem, branch)
-    :pricing(pricing) => fits(pricing.options, problem, branch)
-    :planning(planning) => fits(planning.options, problem, branch)
+    :spanning(check, _) => check.is_about(problem, branch)
+    :pricing(pricing, _) => fits(pricing.options, problem, branch)
+    :planning(planning, _) => fits(planning.options, problem, branch)
     :done(outlook) => outlook.is_true_of(problem, branch)
   }
 }
