@@ -88,16 +88,18 @@ pub fn Network.new(
   while next < places.size {
     for number in problem.by_conclusion[places.key_at(next)] {
       if not options.world.rule_applies(number) { continue }
-      var sources = places_before(number, others, options)
+      var sources = places_before(number, known, options)
       if sources.size > 1 { sources.retain(fact => not terminals.has(fact)) }
+      uses_end =
+        problem.rules[number].premises.any(fact => known.has(fact) and not others.has(fact))
 
       rule_numbers.push(number)
-      if sources.first_where(fact => not known.has(fact)) is some(place) {
+      if sources.first() is some(place) {
         places.add(place)
         froms.push(first_terminal + (places.position(place) else panic("it was just added")))
-        if sources.size > 1 { must_go_on = false }
+        if uses_end or sources.size > 1 { must_go_on = false }
       } else {
-        froms.push(if sources.is_empty() { source } else { loose_end })
+        froms.push(if uses_end { loose_end } else { source })
       }
     }
 
@@ -137,7 +139,7 @@ pub fn Network.step(edit self) -> Bool { @steiner.step() }
 pub type Finding = exact(Estimate) | rough(Floor)
 pub data Floor { extra_cost: i128, split_on: Split? }
 
-pub fn Floor.under(self, estimate: Estimate) -> Estimate {
+pub fn Floor.under(self, take estimate: Estimate) -> Estimate {
   if @extra_cost < estimate.extra_cost { return estimate }
   Estimate { extra_cost: @extra_cost, split_on: @split_on else estimate.split_on }
 }
