@@ -69,10 +69,7 @@ pub fn Dues.charges(self, problem: Problem, number: Size, link: FactId) -> Bool 
   @link_of(problem, number) == @carriers.by_fact[link]
 }
 
-// Whether the reports that rule a fact out were put on something that holds in this world.
-pub fn Dues.has_counted(self, fact: FactId, world: World) -> Bool {
-  @carriers.by_fact[fact] is some(carrier) and world.has(carrier)
-}
+pub fn Dues.carrier_of(self, fact: FactId) -> FactId? { @carriers.by_fact[fact] }
 
 // Returns a link whose own rule has the same facts as this one.
 fn Dues.link_of(self, problem: Problem, number: Size) -> FactId? {

@@ -10,7 +10,7 @@ import ./bound { Estimate, Options, Split, find_clash }
 import ./dues { Dues }
 import ./ledger { Ledger }
 import ./problem { FactId }
-import ./steiner { Arc, Graph, Steiner, first_terminal, loose_end, max_terminals, source }
+import ./steiner { Arc, Graph, Steiner, Tree, first_terminal, loose_end, max_terminals, source }
 import ./world { World }
 
 // A tree is only sought once the branch has decided which facts are its terminals.
@@ -176,18 +176,28 @@ pub fn Network.finish(self, known: World, options: Options, ledger: Ledger) -> F
     return :exact(Estimate { extra_cost, split_on: :candidates(plan) })
   }
 
-  // For a single route, the landmarks count shared tolls as they go, so their plan is better.
-  if @steiner.graph.terminal_count == 1 { return :rough(Floor { extra_cost, split_on: none }) }
+  :rough(Floor { extra_cost, split_on: @dispute(tree, world, ledger.expected) })
+}
 
-  missed = problem.reports.filter(report => {
-    report.side is :ruled_out
-      and world.has(report.fact)
-      and not ledger.expected.has(report.fact)
-      and not @dues.has_counted(report.fact, world)
+// Splits on the dearest report that the plan goes against without the tree having paid for it. The
+// world has what the plan leads to.
+fn Network.dispute(self, tree: Tree, world: World, expected: World) -> Split? {
+  on_tree = Set.of(tree.arcs.map(((_, to)) => @places.key_at(to - first_terminal)))
+  missed = world.problem.reports.filter(report => {
+    if report.side is :seen or expected.has(report.fact) or not world.has(report.fact) {
+      return false
+    }
+
+    // A link that's already assumed can take a route to a place that's off the tree.
+    if @dues.carrier_of(report.fact) is some(carrier) and world.has(carrier) {
+      return @places.has(carrier) and not on_tree.has(carrier)
+    }
+
+    // Otherwise the effect is shared, and for a single route, the landmarks' plan is better.
+    @steiner.graph.terminal_count > 1
   })
 
-  dearest = try missed.max_by(report => report.price)
-  :rough(Floor { extra_cost, split_on: :step(dearest.fact) })
+  missed.max_by(report => report.price).map(dearest => Split.step(dearest.fact))
 }
 
 // Whether some arc has the use of a link without being charged for it.
