@@ -46,6 +46,8 @@ pub data Options {
 
 // Whether the fact can be assumed, and can hold in no other way.
 pub fn Options.offers_link(self, fact: FactId) -> Bool {
+  claim result == @is_link(fact)
+
   @is_available.get(fact) == true and @world.problem.by_conclusion[fact].is_empty()
 }
 
@@ -272,8 +274,7 @@ pub fn Planning.step(edit self) -> Bool {
 }
 
 pub fn Planning.finish(take self) -> Estimate {
-  claim @options.bear_out(result.extra_cost)
-  claim if result.split_on is :candidates(ids) { ids.size > 0 and @options.offer_all(ids) }
+  claim @options.support(result)
 
   Planning { extra_cost, mark, sweep, present, unexplained, disputes, state, .. } = take self
   plan = sweep.kept.reversed()
@@ -369,6 +370,10 @@ fn find_cut(goal: FactId, world: World, options: Options) -> Cut {
 
 pub spec fn Options.offer(self, id: FactId) -> Bool { @is_available.get(id) == true }
 
+pub spec fn Options.is_link(self, id: FactId) -> Bool {
+  @offer(id) and every rule in @world.problem.rules { rule.conclusion != id }
+}
+
 pub spec fn Options.offer_all(self, ids: [FactId]) -> Bool {
   ids.all_distinct(id => id) and every id in ids { @offer(id) }
 }
@@ -427,6 +432,16 @@ pub spec fn Options.meets(self, solution: [FactId], landmark: Landmark) -> Bool 
 // What a solution spends on the candidates that are still on offer.
 pub spec fn Options.extra_price(self, solution: [FactId]) -> Int {
   solution.sum(id => if @offer(id) { @world.problem.price(id) } else { 0 })
+}
+
+pub spec fn Options.link_price(self, solution: [FactId]) -> Int {
+  solution.sum(id => if @is_link(id) { @world.problem.price(id) } else { 0 })
+}
+
+// The estimate is a true bound, and only splits on candidates that are on offer.
+pub spec fn Options.support(self, estimate: Estimate) -> Bool {
+  @bear_out(estimate.extra_cost)
+    and if estimate.split_on is :candidates(ids) { ids.size > 0 and @offer_all(ids) }
 }
 
 // The bound isn't too high for any solution.

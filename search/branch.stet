@@ -127,9 +127,10 @@ fn start_bound(take check: Check, branch: Branch) -> Stage {
   if not check.known.problem.is_network { return start_pricing(check, none, branch) }
   match survey(check.known, check.options, check.ledger.expected) {
     :no_tree => start_pricing(check, none, branch)
-    :undecided(fact) => :done(:open(Estimate { extra_cost: 0, split_on: :step(fact) }))
-    :terminals(terminals) => {
-      network = Network.new(terminals, check.known, check.options, check.ledger)
+    :undecided(fact) =>
+      finish_with(Estimate { extra_cost: 0, split_on: :step(fact) }, check, branch)
+    :ready(nodes) => {
+      network = Network.new(nodes, check.known, check.options, check.ledger)
       :spanning(check, network)
     }
   }
@@ -137,19 +138,29 @@ fn start_bound(take check: Check, branch: Branch) -> Stage {
 
 fn after_spanning_step(take check: Check, take network: Network, branch: Branch) -> Stage {
   proved require check.is_about(check.known.problem.value, branch)
+  proved require network.is_within(check.options, check.ledger)
   claim result.is_about(check.known.problem.value, branch)
 
   if network.step() { return :spanning(check, network) }
 
   match network.finish(check.known, check.options, check.ledger) {
-    some(:exact(estimate)) => :done(:open(estimate))
+    some(:exact(estimate)) => finish_with(estimate, check, branch)
     some(:rough(floor)) => start_pricing(check, floor, branch)
     none => start_pricing(check, none, branch)
   }
 }
 
+fn finish_with(take estimate: Estimate, check: Check, branch: Branch) -> Stage {
+  proved require fits(check.options, check.known.problem.value, branch),
+    check.options.support(estimate)
+  claim result.is_about(check.known.problem.value, branch)
+
+  proof estimate_holds(estimate, check.options, branch)
+  :done(:open(estimate))
+}
+
 fn start_pricing(take check: Check, floor: Floor?, branch: Branch) -> Stage {
-  proved require check.is_about(check.known.problem.value, branch)
+  proved require check.is_about(check.known.problem.value, branch), allows(check.options, floor)
   claim result.is_about(check.known.problem.value, branch)
 
   :pricing(Pricing.new(check.known, check.options, check.ledger), floor)
@@ -157,6 +168,7 @@ fn start_pricing(take check: Check, floor: Floor?, branch: Branch) -> Stage {
 
 fn after_pricing_step(take pricing: Pricing, floor: Floor?, branch: Branch) -> Stage {
   proved require fits(pricing.options, pricing.options.world.problem.value, branch)
+  proved require allows(pricing.options, floor)
   claim result.is_about(pricing.options.world.problem.value, branch)
 
   if pricing.step() { :pricing(pricing, floor) } else { :planning(Planning.new(pricing), floor) }
@@ -164,6 +176,7 @@ fn after_pricing_step(take pricing: Pricing, floor: Floor?, branch: Branch) -> S
 
 fn after_planning_step(take planning: Planning, floor: Floor?, branch: Branch) -> Stage {
   proved require fits(planning.options, planning.options.world.problem.value, branch)
+  proved require allows(planning.options, floor)
   claim result.is_about(planning.options.world.problem.value, branch)
 
   if planning.step() { return :planning(planning, floor) }

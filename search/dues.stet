@@ -5,6 +5,10 @@
 // Each cost and price is put on one fact, which is its carrier. A place is a carrier, and is due
 // when it holds. So is a link, which is due when all the facts of one of its rules hold, whichever
 // way it was crossed. An effect that several links share is put on just one, so it may be missed.
+part proofs/dues
+
+import ../logic/laws { by_induction, follows_by_rules }
+import ../logic/rules { Rule, follows }
 import ./bound { Options }
 import ./ledger { Ledger }
 import ./problem { FactId, Problem }
@@ -24,44 +28,78 @@ data Carriers {
   crossings: List<Size?>,
 }
 
-// The rules are those that lead to the places.
-pub fn Dues.new(options: Options, ledger: Ledger, places: [FactId], rule_numbers: [Size]) -> Dues {
+pub fn Dues.new(options: Options, ledger: Ledger, places: [FactId]) -> Dues {
+  proved require options.start(ledger)
+  claim result.are_within(options, ledger)
+
   problem = options.world.problem.value
-  var carriers = Carriers.new(options, places, rule_numbers)
+  var carriers = Carriers.new(options, places, ledger.expected)
   carriers.add_effects(options.world, ledger.expected)
 
   var amounts: List<Amount> = List.filled(problem.fact_count(), 0)
   for id, cost in problem.costs {
+    invariant carriers.charge_within(amounts, options, ledger, id, 0)
+
+    spec earlier = amounts
     if options.offers_link(id) and carriers.by_fact[id] is some(carrier) {
       amounts[carrier] += cost
     }
+
+    proof link_counts(carriers, amounts, earlier, options, ledger, id)
   }
 
   for number, report in problem.reports {
+    invariant carriers.charge_within(amounts, options, ledger, problem.costs.size, number)
+
+    spec earlier = amounts
     if report.side is :ruled_out and carriers.by_fact[report.fact] is some(carrier) {
       amounts[carrier] += ledger.unpaid[number]
     }
+
+    proof report_counts(carriers, amounts, earlier, options, ledger, number)
   }
 
   // No price buys off an effect that the branch can't have.
   for number, rule in problem.rules {
+    invariant carriers.charge_within(
+      amounts, options, ledger, problem.costs.size, problem.reports.size,
+    )
+
     is_barred = rule.conclusion == problem.contradiction or not options.world.has(rule.conclusion)
     if is_barred and carriers.behind(number, ledger.expected) is some(carrier) {
+      proof is_never_due(carriers, amounts, options, ledger, carrier, rule.conclusion)
       amounts[carrier] = unreachable
     }
   }
 
+  proof dues_add_up(Dues { carriers, amounts }, options, ledger)
   Dues { carriers, amounts }
 }
 
-// Returns what falls due when the fact comes to hold, by whatever means.
-pub fn Dues.on_reaching(self, place: FactId) -> Amount {
-  if @carriers.crossings[place] is none { @amounts[place] } else { 0 }
+// Returns what falls due when the place comes to hold, by whatever means.
+pub fn Dues.on_reaching(self, problem: Problem, place: FactId) -> Amount {
+  claim @rise(problem.rules, [], place, result)
+
+  amount = if @carriers.crossings[place] is none { @amounts[place] } else { 0 }
+  proof falls_due(self, problem.rules, [], place, none, amount)
+  amount
 }
 
-// Returns what else falls due when it comes to hold by this rule.
-pub fn Dues.on_crossing(self, problem: Problem, number: Size) -> Amount {
-  if @link_of(problem, number) is some(link) { @amounts[link] } else { 0 }
+// Returns all that falls due when a place comes to hold by this rule.
+pub fn Dues.on_applying(self, problem: Problem, number: Size) -> Amount {
+  claim @rise(
+    problem.rules,
+    problem.rules[number].premises,
+    problem.rules[number].conclusion,
+    result,
+  )
+
+  rule = problem.rules[number]
+  crossed = @link_of(problem, number)
+  amount = @on_reaching(problem, rule.conclusion)
+    + if crossed is some(link) { @amounts[link] } else { 0 }
+  proof falls_due(self, problem.rules, rule.premises, rule.conclusion, crossed, amount)
+  amount
 }
 
 // Whether a link's cost falls due with this rule.
@@ -73,6 +111,15 @@ pub fn Dues.carrier_of(self, fact: FactId) -> FactId? { @carriers.by_fact[fact] 
 
 // Returns a link whose own rule has the same facts as this one.
 fn Dues.link_of(self, problem: Problem, number: Size) -> FactId? {
+  claim if result is some(link) {
+    @carriers.is_crossed(
+      problem.rules,
+      link,
+      problem.rules[number].premises,
+      problem.rules[number].conclusion,
+    )
+  }
+
   rule = problem.rules[number]
   link = try rule.premises.first_where(premise => @carriers.crossings[premise] is not none)
   own = try @carriers.crossings[link]
@@ -83,28 +130,59 @@ fn Dues.link_of(self, problem: Problem, number: Size) -> FactId? {
   if is_same { link } else { none }
 }
 
-// A rule's first link carries any others that it has.
-fn Carriers.new(options: Options, places: [FactId], rule_numbers: [Size]) -> Carriers {
-  problem = options.world.problem.value
-  var by_fact: List<FactId?> = List.filled(problem.fact_count(), none)
-  var crossings: List<Size?> = List.filled(problem.fact_count(), none)
-  for place in places { by_fact[place] = place }
+// A link's own rule is the first that takes it to a place. It carries any others in that rule.
+fn Carriers.new(options: Options, places: [FactId], expected: World) -> Carriers {
+  proved require identical(expected.problem, options.world.problem)
+  claim result.are_true_of(expected)
 
-  for number in rule_numbers {
-    links =
-      problem.rules[number].premises.filter(id => options.offers_link(id) and by_fact[id] is none)
-    first = links.first() else continue
-    crossings[first] = number
-    for link in links { by_fact[link] = first }
+  problem = options.world.problem.value
+  count = problem.fact_count()
+  var carriers = Carriers { by_fact: List.filled(count, none), crossings: List.filled(count, none) }
+  for place in places {
+    invariant every fact, carrier in carriers.by_fact { carrier is none or carrier == fact }
+
+    carriers.by_fact[place] = place
   }
 
-  Carriers { by_fact, crossings }
+  for number in places.flat_map(place => problem.by_conclusion[place]) {
+    invariant carriers.are_true_of(expected)
+
+    if options.world.rule_applies(number) { carriers.add_crossing(number, options, expected) }
+  }
+
+  carriers
+}
+
+fn Carriers.add_crossing(edit self, number: Size, options: Options, expected: World) {
+  proved require @are_true_of(expected)
+  claim @are_true_of(expected)
+
+  premises = expected.problem.rules[number].premises
+  links = premises.filter(id => options.offers_link(id) and @by_fact[id] is none)
+  first = links.first() else return
+  if @crossings[first] is not none { panic("a link with a rule of its own carries itself") }
+
+  spec earlier = self
+  @crossings[first] = number
+  proof brings_no_less(self, earlier, expected, first)
+  for link in links {
+    invariant @are_true_of(expected), @crossings.get(first) == some(number)
+
+    @by_fact[link] = first
+  }
 }
 
 // An effect comes after its causes in the trail, so one pass is enough.
 fn Carriers.add_effects(edit self, possible: World, expected: World) {
+  proved require @are_true_of(expected)
+  claim @are_true_of(expected)
+
   for effect in possible.trail {
+    invariant @are_true_of(expected)
+
     for number in expected.problem.by_conclusion[effect] {
+      invariant @are_true_of(expected)
+
       if @by_fact[effect] is not none { break }
       @by_fact[effect] = @behind(number, expected)
     }
@@ -113,6 +191,11 @@ fn Carriers.add_effects(edit self, possible: World, expected: World) {
 
 // Returns a carrier that can't be due unless this rule applies.
 fn Carriers.behind(self, number: Size, expected: World) -> FactId? {
+  proved require @are_true_of(expected)
+  claim if result is some(carrier) {
+    brings(@crossings, expected, carrier, expected.problem.rules[number].conclusion)
+  }
+
   problem = expected.problem.value
   open = problem.rules[number].premises.filter(premise => not expected.has(premise))
 
@@ -122,12 +205,60 @@ fn Carriers.behind(self, number: Size, expected: World) -> FactId? {
     @by_fact[fact] == carrier or (@crossings[carrier] is some(own) and mentions(problem, own, fact))
   })
 
-  if brings_all { carrier } else { none }
+  if not brings_all { return none }
+
+  proof brings_conclusion(self, expected, carrier, number)
+  carrier
 }
 
 // A rule's premises are sorted, and there may be thousands.
 fn mentions(problem: Problem, number: Size, fact: FactId) -> Bool {
+  claim if result {
+    problem.rules[number].conclusion == fact or problem.rules[number].premises.has(fact)
+  }
+
   rule = problem.rules[number]
   rule.conclusion == fact
     or rule.premises.get(rule.premises.partition_point(premise => premise < fact)) == fact
+}
+
+// What has fallen due once these facts hold.
+pub spec fn Dues.owed(self, rules: [Rule<FactId>], done: SpecSet<FactId>) -> Int {
+  claim result >= 0
+
+  total_due(@carriers.crossings, @amounts, rules, done)
+}
+
+// At least this much falls due when the conclusion is added to any facts that have the premises.
+pub spec fn Dues.rise(
+  self,
+  rules: [Rule<FactId>],
+  premises: [FactId],
+  conclusion: FactId,
+  amount: Int,
+) -> Bool {
+  every done: SpecSet<FactId> {
+    if not done.has(conclusion) and every premise in premises { done.has(premise) } {
+      @owed(rules, done) + amount <= @owed(rules, done.with_key(conclusion))
+    }
+  }
+}
+
+// A solution pays all that falls due, for its links or its reports, on top of what's settled.
+pub spec fn Dues.are_within(self, options: Options, ledger: Ledger) -> Bool {
+  problem = options.world.problem.value
+  every solution: List<FactId> {
+    every done: SpecSet<FactId> {
+      if options.admit(solution) and all_follow(problem.rules, solution, done) {
+        ledger.settled + @owed(problem.rules, done)
+          <= options.link_price(solution) + problem.penalty(solution)
+      }
+    }
+  }
+}
+
+pub spec fn all_follow(rules: [Rule<FactId>], solution: [FactId], done: SpecSet<FactId>) -> Bool {
+  every fact: FactId {
+    if done.has(fact) { follows(rules, solution, fact) }
+  }
 }

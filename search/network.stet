@@ -6,31 +6,46 @@
 //
 // The branch's latest assumption would be spare unless a route went on from the places that it
 // gives. So those count as one node, the loose end, and all else that's known as another.
+part proofs/network
+
+import ../logic/laws { fires, follows_by_rules }
+import ../logic/rules { Rule, follows, is_possible }
 import ./bound { Estimate, Options, Split, find_clash }
-import ./dues { Dues }
+import ./dues { Dues, all_follow, links_are_assumed, owes_no_less }
 import ./ledger { Ledger }
-import ./problem { FactId }
-import ./steiner { Arc, Graph, Steiner, Tree, first_terminal, loose_end, max_terminals, source }
-import ./world { World }
+import ./problem { FactId, all_but }
+import ./steiner {
+  AnyTree, Arc, Graph, Growth, Steiner, Tree, first_terminal, loose_end, max_terminals, reaches,
+  reaches_onward, source, tree_cost,
+}
+import ./world { World, has_only_what_follows }
 
 // A tree is only sought once the branch has decided which facts are its terminals.
-pub type Survey = terminals(Set<FactId>) | undecided(FactId) | no_tree
+pub type Survey = ready(Nodes) | undecided(FactId) | no_tree
+
+// The places that a route could pass, in the order of their nodes. The terminals come first.
+pub data Nodes { places: Set<FactId>, terminal_count: Size }
 
 pub fn survey(known: World, options: Options, expected: World) -> Survey {
+  claim if result is :ready(nodes) { nodes.lie_between(known, expected) }
+
   problem = known.problem.value
   var places = problem.symptoms.filter(fact => options.world.has(fact) and not known.has(fact))
   var terminals = places.filter(fact => expected.has(fact))
   var undecided = places.filter(fact => not expected.has(fact)), next = 0
   while terminals.size + undecided.size <= max_terminals {
+    invariant every fact in places { not known.holds(fact) }
+    invariant every fact in terminals { not known.holds(fact) and expected.holds(fact) }
+
     if next == places.size {
-      return if undecided.is_empty() {
-        :terminals(terminals)
-      } else {
-        :undecided(undecided.key_at(0))
-      }
+      if not undecided.is_empty() { return :undecided(undecided.key_at(0)) }
+      return :ready(Nodes.new(terminals, places))
     }
 
     for number in problem.by_conclusion[places.key_at(next)] {
+      invariant every fact in places { not known.holds(fact) }
+      invariant every fact in terminals { not known.holds(fact) and expected.holds(fact) }
+
       if not options.world.rule_applies(number) { continue }
       sources = places_before(number, known, options)
       places.extend(sources)
@@ -52,6 +67,24 @@ pub fn survey(known: World, options: Options, expected: World) -> Survey {
   :no_tree
 }
 
+fn Nodes.new(terminals: Set<FactId>, places: Set<FactId>) -> Nodes {
+  claim result.terminal_count == terminals.size
+  claim terminals.keys().is_prefix_of(result.places.keys())
+  claim every fact in result.places { terminals.has(fact) or places.has(fact) }
+
+  var all = copy terminals
+  all.extend(places.keys())
+  Nodes { places: all, terminal_count: terminals.size }
+}
+
+fn Nodes.is_terminal(self, fact: FactId) -> Bool {
+  claim if result { @has_terminal(fact) }
+
+  @places.position(fact) is some(at) and at < @terminal_count
+}
+
+fn Nodes.place_at(self, node: Size) -> FactId { @places.key_at(node - first_terminal) }
+
 fn has_link_to(place: FactId, options: Options) -> Bool {
   problem = options.world.problem.value
   problem.by_conclusion[place].any(number => {
@@ -59,80 +92,126 @@ fn has_link_to(place: FactId, options: Options) -> Bool {
   })
 }
 
-// Returns the premises of a rule that a route would have to get to, starting from this world.
-fn places_before(number: Size, start: World, options: Options) -> List<FactId> {
-  start.problem.rules[number].premises.filter(fact => {
-    not start.has(fact) and not options.offers_link(fact)
+// Returns the premises of a rule that a route would have to get to.
+fn places_before(number: Size, known: World, options: Options) -> List<FactId> {
+  claim every fact in result {
+    known.problem.rules[number].premises.has(fact) and not known.holds(fact)
+  }
+
+  known.problem.rules[number].premises.filter(fact => {
+    not known.has(fact) and not options.offers_link(fact)
   })
 }
 
-// Finds the cheapest tree, in steps. Each place is a node, in order from the first terminal on.
-pub type Network { places: Set<FactId>, dues: Dues, steiner: Steiner }
+// Finds the cheapest tree, in steps. An arc's label is its rule, or none if it assumes its place.
+pub type Network { nodes: Nodes, dues: Dues, steiner: Steiner }
 
-pub fn Network.new(
-  take terminals: Set<FactId>,
-  known: World,
-  options: Options,
-  ledger: Ledger,
-) -> Network {
+pub fn Network.new(take nodes: Nodes, known: World, options: Options, ledger: Ledger) -> Network {
+  proved require nodes.lie_between(known, ledger.expected), options.start(ledger)
+  proved require options.cover(known, known.trail.size), known.assumes_only(options.assumed)
+  proved require every id in options.assumed { not options.offer(id) }
+  claim result.is_within(options, ledger)
+
   problem = known.problem.value
 
   // A link that was assumed away from the route so far isn't its end.
   latest = options.assumed.first_where(id => problem.by_premise[id].any(n => known.rule_applies(n)))
   others = World.new(known.problem, options.assumed.filter(id => id != latest))
-  var must_go_on = latest is not none and problem.symptoms.all(fact => {
-    others.has(fact) or terminals.has(fact) or not options.world.has(fact)
-  })
 
-  var places = copy terminals, rule_numbers = List<Size>(), froms = List<Size>(), next = 0
-  while next < places.size {
-    for number in problem.by_conclusion[places.key_at(next)] {
-      if not options.world.rule_applies(number) { continue }
-      var sources = places_before(number, known, options)
-      if sources.size > 1 { sources.retain(fact => not terminals.has(fact)) }
-      uses_end =
-        problem.rules[number].premises.any(fact => known.has(fact) and not others.has(fact))
-
-      rule_numbers.push(number)
-      if sources.first() is some(place) {
-        places.add(place)
-        froms.push(first_terminal + (places.position(place) else panic("it was just added")))
-        if uses_end or sources.size > 1 { must_go_on = false }
-      } else {
-        froms.push(if uses_end { loose_end } else { source })
-      }
+  places = nodes.places.keys()
+  dues = Dues.new(options, ledger, places)
+  var arcs_into: List<List<Arc>> = [[], []]
+  for at, place in places {
+    invariant arcs_into.size == first_terminal + at
+    invariant every done in 0..at {
+      are_arcs_to(places[done], arcs_into[first_terminal + done], nodes, dues, options)
     }
 
-    next += 1
+    arcs_into.push(nodes.arcs_to(place, dues, known, others, options))
   }
 
-  dues = Dues.new(options, ledger, places.keys(), rule_numbers)
-  var arcs_into = List.filled(first_terminal + places.size, List<Arc>())
-  for at, place in places.keys() {
-    if options.is_available.get(place) == true {
-      cost = if options.offers_link(place) { 0 } else { problem.costs[place] }
-      arcs_into[first_terminal + at].push(Arc {
-        from: source,
-        cost: dues.on_reaching(place) + cost,
-      })
-    }
-  }
-
-  for at, number in rule_numbers {
-    place = problem.rules[number].conclusion
-    cost = dues.on_reaching(place) + dues.on_crossing(problem, number)
-    arcs_into[first_terminal + (places.position(place) else panic("it's a place"))].push(Arc {
-      from: froms[at],
-      cost,
-      label: number,
-    })
-  }
-
-  graph = Graph { arcs_into, terminal_count: terminals.size, must_go_on }
-  Network { places, dues, steiner: Steiner.new(graph) }
+  must_go_on = latest is not none and nodes.show_every_use(arcs_into, others, options)
+  graph = Graph { arcs_into, terminal_count: nodes.terminal_count, must_go_on }
+  proof trees_bound_solutions(
+    Setting { graph, nodes, dues, options, known, others, latest: latest else 0 },
+    ledger,
+  )
+  Network { nodes, dues, steiner: Steiner.new(graph) }
 }
 
-pub fn Network.step(edit self) -> Bool { @steiner.step() }
+fn Nodes.arcs_to(
+  self,
+  place: FactId,
+  dues: Dues,
+  known: World,
+  others: World,
+  options: Options,
+) -> List<Arc> {
+  proved require identical(known.problem, options.world.problem)
+  claim are_arcs_to(place, result, self, dues, options)
+
+  problem = options.world.problem.value
+  var arcs = List<Arc>()
+  if options.is_available.get(place) == true {
+    own_cost = if options.offers_link(place) { 0 } else { problem.costs[place] }
+    arcs.push(Arc { from: source, cost: dues.on_reaching(problem, place) + own_cost })
+  }
+
+  for at, number in problem.by_conclusion[place] {
+    invariant can_assume(place, arcs, dues, options)
+    invariant every done in problem.by_conclusion[place][..at] {
+      can_apply(done, arcs, self, dues, options)
+    }
+
+    if not options.world.rule_applies(number) { continue }
+    from = @start_of(number, known, others, options)
+    arcs.push(Arc { from, cost: dues.on_applying(problem, number), label: number })
+  }
+
+  arcs
+}
+
+fn Nodes.start_of(self, number: Size, known: World, others: World, options: Options) -> Size {
+  claim @is_among(result, known.problem.rules[number].premises)
+
+  var sources = places_before(number, known, options)
+  if sources.size > 1 { sources.retain(fact => not @is_terminal(fact)) }
+  if sources.first() is some(place) {
+    return first_terminal + (@places.position(place) else panic("the survey finds every place"))
+  }
+
+  premises = known.problem.rules[number].premises
+  if premises.any(fact => known.has(fact) and not others.has(fact)) { loose_end } else { source }
+}
+
+// Whether the latest assumption can only be needed by way of a path from the loose end to a
+// terminal. That isn't so if it gives a symptom itself, or helps a rule along some other path.
+fn Nodes.show_every_use(self, arcs_into: [List<Arc>], others: World, options: Options) -> Bool {
+  claim if result { shows_every_use(self, arcs_into, others, options) }
+
+  problem = options.world.problem.value
+  problem.symptoms.all(
+    fact => others.has(fact) or @is_terminal(fact) or not options.world.has(fact)
+  ) and arcs_into.all(arcs => arcs.all(arc => @needs_only_its_start(arc, others, options)))
+}
+
+fn Nodes.needs_only_its_start(self, arc: Arc, others: World, options: Options) -> Bool {
+  claim if result { is_direct(arc, self, others, options) }
+
+  number = arc.label else return true
+  arc.from == loose_end or options.world.problem.rules[number].premises.all(fact => {
+    others.has(fact)
+      or options.offers_link(fact)
+      or (arc.from >= first_terminal and @place_at(arc.from) == fact)
+      or @is_terminal(fact)
+  })
+}
+
+pub fn Network.step(edit self) -> Bool {
+  claim identical(@steiner.graph, old @steiner.graph)
+
+  @steiner.step()
+}
 
 // A tree's bound is rough if it has missed a cost or a price that several arcs share. Landmarks may
 // then give a higher one, and may know better what to split on.
@@ -146,21 +225,15 @@ pub fn Floor.under(self, take estimate: Estimate) -> Estimate {
 
 // The steps have to have finished. Returns none if there's no tree.
 pub fn Network.finish(self, known: World, options: Options, ledger: Ledger) -> Finding? {
+  proved require @is_within(options, ledger)
+  claim if result is some(:exact(estimate)) { options.support(estimate) }
+  claim if result is some(:rough(floor)) { floor.is_within(options) }
+
   tree = try @steiner.cheapest()
   problem = known.problem.value
   extra_cost = ledger.settled + tree.cost
 
-  // Routes are decided from their starts, so that only the latest assumption leaves a loose end.
-  var used = Set<FactId>()
-  for (arc, to) in tree.arcs {
-    if arc.label is some(number) {
-      used.extend(problem.rules[number].premises.filter(fact => options.offers_link(fact)))
-    } else {
-      used.add(@places.key_at(to - first_terminal))
-    }
-  }
-
-  plan = used.keys()
+  plan = @assumptions_of(tree, options)
   if plan.is_empty() { return none }
 
   var world = copy known
@@ -179,10 +252,33 @@ pub fn Network.finish(self, known: World, options: Options, ledger: Ledger) -> F
   :rough(Floor { extra_cost, split_on: @dispute(tree, world, ledger.expected) })
 }
 
+// Routes are decided from their starts, so that only the latest assumption leaves a loose end.
+fn Network.assumptions_of(self, tree: Tree, options: Options) -> List<FactId> {
+  claim options.offer_all(result)
+
+  var used = Set<FactId>()
+  for (arc, to) in tree.arcs {
+    invariant every id in used { options.offer(id) }
+
+    if arc.label is some(number) {
+      premises = options.world.problem.rules[number].premises
+      used.extend(premises.filter(fact => options.offers_link(fact)))
+    } else if options.is_available[@nodes.place_at(to)] {
+      used.add(@nodes.place_at(to))
+    } else {
+      panic("an arc with no rule leads to a place that may be assumed")
+    }
+  }
+
+  used.into_list()
+}
+
 // Splits on the dearest report that the plan goes against without the tree having paid for it. The
 // world has what the plan leads to.
 fn Network.dispute(self, tree: Tree, world: World, expected: World) -> Split? {
-  on_tree = Set.of(tree.arcs.map(((_, to)) => @places.key_at(to - first_terminal)))
+  claim result is none or result is some(:step(_))
+
+  on_tree = Set.of(tree.arcs.map(((_, to)) => @nodes.place_at(to)))
   missed = world.problem.reports.filter(report => {
     if report.side is :seen or expected.has(report.fact) or not world.has(report.fact) {
       return false
@@ -190,11 +286,11 @@ fn Network.dispute(self, tree: Tree, world: World, expected: World) -> Split? {
 
     // A link that's already assumed can take a route to a place that's off the tree.
     if @dues.carrier_of(report.fact) is some(carrier) and world.has(carrier) {
-      return @places.has(carrier) and not on_tree.has(carrier)
+      return @nodes.places.has(carrier) and not on_tree.has(carrier)
     }
 
     // Otherwise the effect is shared, and for a single route, the landmarks' plan is better.
-    @steiner.graph.terminal_count > 1
+    @nodes.terminal_count > 1
   })
 
   missed.max_by(report => report.price).map(dearest => Split.step(dearest.fact))
@@ -205,7 +301,26 @@ fn Network.has_other_use(self, link: FactId, options: Options) -> Bool {
   problem = options.world.problem.value
   options.offers_link(link) and problem.by_premise[link].any(number => {
     options.world.rule_applies(number)
-      and @places.has(problem.rules[number].conclusion)
+      and @nodes.places.has(problem.rules[number].conclusion)
       and not @dues.charges(problem, number, link)
   })
+}
+
+// The terminals are sure to hold, and no place is known to yet.
+pub spec fn Nodes.lie_between(self, known: World, expected: World) -> Bool {
+  @terminal_count <= @places.size and every at, place in @places.keys() {
+    not known.holds(place) and (at >= @terminal_count or expected.holds(place))
+  }
+}
+
+// What no tree costs less than, no solution does, on top of what the ledger has settled.
+pub spec fn Network.is_within(self, options: Options, ledger: Ledger) -> Bool {
+  every cost: i128 {
+    if @steiner.graph.costs_at_least(cost) { options.bear_out(ledger.settled + cost) }
+  }
+}
+
+pub spec fn Floor.is_within(self, options: Options) -> Bool {
+  options.bear_out(@extra_cost)
+    and if @split_on is some(:candidates(ids)) { ids.size > 0 and options.offer_all(ids) }
 }

@@ -126,8 +126,7 @@ proof fn needs_no_more(known: World, options: Options, branch: Branch, penalty: 
 proof fn estimate_holds(estimate: Estimate, options: Options, branch: Branch) {
   spec problem = options.world.problem.value
 
-  require fits(options, problem, branch), options.bear_out(estimate.extra_cost)
-  require if estimate.split_on is :candidates(ids) { ids.size > 0 and options.offer_all(ids) }
+  require fits(options, problem, branch), options.support(estimate)
 
   claim Outlook.open(estimate).is_true_of(problem, branch)
 
@@ -153,9 +152,12 @@ pub proof fn part_costs_no_more(problem: Problem, some_ids: [FactId], all_ids: [
 spec fn Stage.is_about(self, problem: Problem, branch: Branch) -> Bool {
   match self {
     :checking(check) => check.is_about(problem, branch)
-    :spanning(check, _) => check.is_about(problem, branch)
-    :pricing(pricing, _) => fits(pricing.options, problem, branch)
-    :planning(planning, _) => fits(planning.options, problem, branch)
+    :spanning(check, network) =>
+      check.is_about(problem, branch) and network.is_within(check.options, check.ledger)
+    :pricing(pricing, floor) =>
+      fits(pricing.options, problem, branch) and allows(pricing.options, floor)
+    :planning(planning, floor) =>
+      fits(planning.options, problem, branch) and allows(planning.options, floor)
     :done(outlook) => outlook.is_true_of(problem, branch)
   }
 }
@@ -183,6 +185,10 @@ spec fn fits(options: Options, problem: Problem, branch: Branch) -> Bool {
     and every solution: List<FactId> {
       if branch.has_solution(problem, solution) { options.admit(solution) }
     }
+}
+
+spec fn allows(options: Options, floor: Floor?) -> Bool {
+  if floor is some(from_tree) { from_tree.is_within(options) }
 }
 
 spec fn avoids_absent(problem: Problem, branch: Branch) -> Bool {
