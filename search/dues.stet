@@ -102,15 +102,10 @@ pub fn Dues.on_applying(self, problem: Problem, number: Size) -> Amount {
   amount
 }
 
-// Whether a link's cost falls due with this rule.
-pub fn Dues.charges(self, problem: Problem, number: Size, link: FactId) -> Bool {
-  @link_of(problem, number) == @carriers.by_fact[link]
-}
-
 pub fn Dues.carrier_of(self, fact: FactId) -> FactId? { @carriers.by_fact[fact] }
 
-// Returns a link whose own rule has the same facts as this one.
-fn Dues.link_of(self, problem: Problem, number: Size) -> FactId? {
+// Returns the link that falls due with this rule, since its own rule has the same facts.
+pub fn Dues.link_of(self, problem: Problem, number: Size) -> FactId? {
   claim if result is some(link) {
     @carriers.is_crossed(
       problem.rules,

@@ -20,6 +20,9 @@ import ./steiner {
 }
 import ./world { World, has_only_what_follows }
 
+// A tree takes a cost for each place and each group of terminals. This many fill about 130 MB.
+const max_table_size = 1 << 22
+
 // A tree is only sought once the branch has decided which facts are its terminals.
 pub type Survey = ready(Nodes) | undecided(FactId) | no_tree
 
@@ -39,10 +42,13 @@ pub fn survey(known: World, options: Options, expected: World) -> Survey {
 
     if next == places.size {
       if not undecided.is_empty() { return :undecided(undecided.key_at(0)) }
+      if places.size * (1 << terminals.size) > max_table_size { return :no_tree }
       return :ready(Nodes.new(terminals, places))
     }
 
-    for number in problem.by_conclusion[places.key_at(next)] {
+    place = places.key_at(next)
+    is_gate = not has_link_to(place, options)
+    for number in problem.by_conclusion[place] {
       invariant every fact in places { not known.holds(fact) }
       invariant every fact in terminals { not known.holds(fact) and expected.holds(fact) }
 
@@ -57,7 +63,7 @@ pub fn survey(known: World, options: Options, expected: World) -> Survey {
       if unsure.size < 2 { continue }
 
       // Deciding on places is worthwhile behind a gate, but not beside each link that's derived.
-      if has_link_to(places.key_at(next), options) { return :no_tree }
+      if not is_gate { return :no_tree }
       undecided.extend(unsure)
     }
 
@@ -241,7 +247,7 @@ pub fn Network.finish(self, known: World, options: Options, ledger: Ledger) -> F
     return :exact(Estimate { extra_cost, split_on })
   }
 
-  if plan.first_where(link => @has_other_use(link, options)) is some(shared) {
+  if @first_shared(plan, options) is some(shared) {
     return :rough(Floor { extra_cost, split_on: :candidates([shared]) })
   }
 
@@ -296,14 +302,22 @@ fn Network.dispute(self, tree: Tree, world: World, expected: World) -> Split? {
   missed.max_by(report => report.price).map(dearest => Split.step(dearest.fact))
 }
 
-// Whether some arc has the use of a link without being charged for it.
-fn Network.has_other_use(self, link: FactId, options: Options) -> Bool {
+// Returns a link in the plan that some arc has the use of without being charged for it.
+fn Network.first_shared(self, plan: [FactId], options: Options) -> FactId? {
+  claim if result is some(link) { plan.has(link) }
+
   problem = options.world.problem.value
-  options.offers_link(link) and problem.by_premise[link].any(number => {
-    options.world.rule_applies(number)
-      and @nodes.places.has(problem.rules[number].conclusion)
-      and not @dues.charges(problem, number, link)
-  })
+  var shared = Set<FactId>()
+  for number in Set.of(plan.flat_map(link => problem.by_premise[link])) {
+    rule = problem.rules[number]
+    if not options.world.rule_applies(number) or not @nodes.places.has(rule.conclusion) { continue }
+    charged = @dues.link_of(problem, number)
+    shared.extend(
+      rule.premises.filter(id => options.offers_link(id) and @dues.carrier_of(id) != charged)
+    )
+  }
+
+  plan.first_where(link => shared.has(link))
 }
 
 // The terminals are sure to hold, and no place is known to yet.
