@@ -279,6 +279,36 @@ test "so do small networks with doubtful reports" {
   expect counts.count(count => count >= 4) > 750
 }
 
+// The same networks, with facts 15 to 17 as effects of links and places, or as gates that need two
+// places. Up to five facts of any kind are seen.
+fn branching_puzzle(seed: Int) -> Puzzle {
+  var puzzle = network_puzzle(seed), rng = random.new(3_000_000 + seed)
+  for effect in 15..18 {
+    for _ in 0..1 + rng.below(2) {
+      link = draw(edit rng, 1, 6, 15)
+      premises = match rng.below(4) {
+        0 => link
+        1 => link + draw(edit rng, 1, 0, 6)
+        2 => draw(edit rng, 2, 1, 6)
+        else => draw(edit rng, 1, 0, effect)
+      }
+
+      puzzle.rules.push((premises, effect))
+    }
+  }
+
+  puzzle.seen = draw(edit rng, 1 + seed % 3, 1, 6) + draw(edit rng, rng.below(3), 6, 18)
+  puzzle.ruled_out += draw(edit rng, rng.below(4) / 3, 15, 18)
+  puzzle
+}
+
+test "so do small networks with several symptoms, and with effects and gates" {
+  set_time_limit(120s)
+  firm = List.filled_by(2000, seed => compare(branching_puzzle(seed)))
+  doubted = List.filled_by(2000, seed => compare(with_doubts(branching_puzzle(seed), seed, 0)))
+  expect firm.count(count => count >= 4) > 250 and doubted.count(count => count >= 4) > 750
+}
+
 // Takes all of a search's explanations as contenders, a few at a time, and in between lets it take
 // some steps and pause. Returns how many requests were cut short by their margins.
 fn compare_contenders(puzzle: Puzzle, seed: Int) -> Int {
