@@ -38,8 +38,6 @@ pub fn Dues.new(options: Options, ledger: Ledger, places: [FactId]) -> Dues {
 
   var amounts: List<Amount> = List.filled(problem.fact_count(), 0)
   for id, cost in problem.costs {
-    invariant carriers.charge_within(amounts, options, ledger, id, 0)
-
     spec earlier = amounts
     if options.offers_link(id) and carriers.by_fact[id] is some(carrier) {
       amounts[carrier] += cost
@@ -49,8 +47,6 @@ pub fn Dues.new(options: Options, ledger: Ledger, places: [FactId]) -> Dues {
   }
 
   for number, report in problem.reports {
-    invariant carriers.charge_within(amounts, options, ledger, problem.costs.size, number)
-
     spec earlier = amounts
     if report.side is :ruled_out and carriers.by_fact[report.fact] is some(carrier) {
       amounts[carrier] += ledger.unpaid[number]
@@ -61,10 +57,6 @@ pub fn Dues.new(options: Options, ledger: Ledger, places: [FactId]) -> Dues {
 
   // No price buys off an effect that the branch can't have.
   for number, rule in problem.rules {
-    invariant carriers.charge_within(
-      amounts, options, ledger, problem.costs.size, problem.reports.size,
-    )
-
     is_barred = rule.conclusion == problem.contradiction or not options.world.has(rule.conclusion)
     if is_barred and carriers.behind(number, ledger.expected) is some(carrier) {
       proof is_never_due(carriers, amounts, options, ledger, carrier, rule.conclusion)
@@ -133,15 +125,9 @@ fn Carriers.new(options: Options, places: [FactId], expected: World) -> Carriers
   problem = options.world.problem.value
   count = problem.fact_count()
   var carriers = Carriers { by_fact: List.filled(count, none), crossings: List.filled(count, none) }
-  for place in places {
-    invariant every fact, carrier in carriers.by_fact { carrier is none or carrier == fact }
-
-    carriers.by_fact[place] = place
-  }
+  for place in places { carriers.by_fact[place] = place }
 
   for number in places.flat_map(place => problem.by_conclusion[place]) {
-    invariant carriers.are_true_of(expected)
-
     if options.world.rule_applies(number) { carriers.add_crossing(number, options, expected) }
   }
 
@@ -157,9 +143,7 @@ fn Carriers.add_crossing(edit self, number: Size, options: Options, expected: Wo
   first = links.first() else return
   if @crossings[first] is not none { panic("a link with a rule of its own carries itself") }
 
-  spec earlier = self
   @crossings[first] = number
-  proof brings_no_less(self, earlier, expected, first)
   for link in links {
     invariant @are_true_of(expected), @crossings.get(first) == some(number)
 
@@ -173,11 +157,7 @@ fn Carriers.add_effects(edit self, possible: World, expected: World) {
   claim @are_true_of(expected)
 
   for effect in possible.trail {
-    invariant @are_true_of(expected)
-
     for number in expected.problem.by_conclusion[effect] {
-      invariant @are_true_of(expected)
-
       if @by_fact[effect] is not none { break }
       @by_fact[effect] = @behind(number, expected)
     }

@@ -38,7 +38,6 @@ pub fn survey(known: World, options: Options, expected: World) -> Survey {
   var undecided = places.filter(fact => not expected.has(fact)), next = 0
   while terminals.size + undecided.size <= max_terminals {
     invariant every fact in places { not known.holds(fact) }
-    invariant every fact in terminals { not known.holds(fact) and expected.holds(fact) }
 
     if next == places.size {
       if not undecided.is_empty() { return :undecided(undecided.key_at(0)) }
@@ -49,7 +48,6 @@ pub fn survey(known: World, options: Options, expected: World) -> Survey {
     place = places.key_at(next)
     is_gate = not has_link_to(place, options)
     for number in problem.by_conclusion[place] {
-      invariant every fact in places { not known.holds(fact) }
       invariant every fact in terminals { not known.holds(fact) and expected.holds(fact) }
 
       if not options.world.rule_applies(number) { continue }
@@ -164,7 +162,6 @@ fn Nodes.arcs_to(
   }
 
   for at, number in problem.by_conclusion[place] {
-    invariant can_assume(place, arcs, dues, options)
     invariant every done in problem.by_conclusion[place][..at] {
       can_apply(done, arcs, self, dues, options)
     }

@@ -97,17 +97,10 @@ fn Steiner.costs_of_parting(self, group: Group) -> List<Amount> {
 
   var costs: List<Amount> = List.filled(@graph.arcs_into.size, unreachable)
   for terminal in 0..@graph.terminal_count {
-    invariant costs.size == @graph.arcs_into.size, every cost in costs { cost <= unreachable }
-    invariant every done in 0..terminal {
-      if group == 1 << done { cost_at(costs, first_terminal + done) == 0 }
-    }
-
     if group == 1 << terminal { costs[first_terminal + terminal] = 0 }
   }
 
   for part in 1..group / 2 + 1 {
-    invariant costs.size == @graph.arcs_into.size, every cost in costs { cost <= unreachable }
-    invariant can_end(@graph, group, costs)
     invariant every done in 1..part {
       if is_part(Group(done), group) { is_within_parts(@rows, done, group - done, costs) }
     }
@@ -145,7 +138,6 @@ fn follow_arcs(graph: Graph, take costs: List<Amount>) -> Row {
   }
 
   while queue.pop(is_nearer) is some((cost, node)) {
-    invariant is_no_higher(costs, old costs)
     invariant every other in 0..costs.size {
       is_settled(graph, costs, other) or is_queued(queue.items(), costs, other)
     }

@@ -43,9 +43,6 @@ proof fn falls_due(
     }
   } by {
     next = done.with_key(conclusion)
-    if crossed is some(link) {
-      prove is_due(crossings, rules, next, link), not is_due(crossings, rules, done, link)
-    }
 
     two_more(
       amounts.size,
@@ -201,7 +198,6 @@ proof fn adds_if_it_follows(
       + if follows(rules, solution, fact) { amount } else { 0 }
 
   if carriers.by_fact[fact] is some(carrier) {
-    prove brings(carriers.crossings, expected, carrier, fact)
     one_amount_changes(carriers.crossings, earlier, carrier, amounts[carrier], rules, done)
   }
 }
@@ -231,25 +227,6 @@ proof fn is_never_due(
       reports,
     )
   }
-
-  prove every solution: List<FactId> {
-    every done: SpecSet<FactId> {
-      if carrier < amounts.size
-          and options.admit(solution)
-          and all_follow(problem.rules, solution, done) {
-        total_due(
-          carriers.crossings,
-          amounts.with_item_at(carrier, unreachable),
-          problem.rules,
-          done,
-        ) == total_due(carriers.crossings, amounts, problem.rules, done)
-      }
-    }
-  } by {
-    unfold options.admit(solution)
-    prove not follows(problem.rules, solution, effect)
-    one_amount_changes(carriers.crossings, amounts, carrier, unreachable, problem.rules, done)
-  }
 }
 
 proof fn dues_add_up(dues: Dues, options: Options, ledger: Ledger) {
@@ -263,23 +240,9 @@ proof fn dues_add_up(dues: Dues, options: Options, ledger: Ledger) {
   claim dues.are_within(options, ledger)
 
   prove every solution: List<FactId> {
-    first_links(options, solution, problem.costs.size) <= options.link_price(solution)
-  }
-
-  prove every solution: List<FactId> {
     ledger.paid(solution) + first_reports(ledger, solution, problem.reports.size)
       <= problem.penalty(solution)
   }
-}
-
-proof fn brings_no_less(carriers: Carriers, earlier: Carriers, expected: World, link: FactId) {
-  require earlier.are_true_of(expected), carriers.by_fact == earlier.by_fact
-  require own_rule(earlier.crossings, link) is none
-  require every other: FactId {
-    other == link or own_rule(carriers.crossings, other) == own_rule(earlier.crossings, other)
-  }
-
-  claim carriers.are_true_of(expected)
 }
 
 proof fn brings_conclusion(carriers: Carriers, expected: World, carrier: FactId, number: Size) {
@@ -293,19 +256,6 @@ proof fn brings_conclusion(carriers: Carriers, expected: World, carrier: FactId,
   }
 
   claim brings(carriers.crossings, expected, carrier, rules[number].conclusion)
-
-  prove every solution: List<FactId> {
-    every done: SpecSet<FactId> {
-      if expected.follows_from(solution)
-          and all_follow(rules, solution, done)
-          and is_due(carriers.crossings, rules, done, carrier) {
-        follows(rules, solution, rules[number].conclusion)
-      }
-    }
-  } by {
-    follows_by_rules(rules, solution)
-    prove every fact in rules[number].premises { follows(rules, solution, fact) }
-  }
 }
 
 spec fn own_rule(crossings: [Size?], carrier: Int) -> Size? {

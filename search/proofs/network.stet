@@ -104,6 +104,8 @@ proof fn grow(
   } else if rules.find_where(rule => is_next(rule, done)) is some(number) {
     fact = rules[number].conclusion
     applying_has_an_arc(setting, solution, done, tree, Size(number))
+
+    // From here on, a derived fact is no different from an assumed one.
     takes_a_step(setting, solution, done, tree, fact)
     fewer_left(rules, solution, done, fact)
     grow(
@@ -115,10 +117,7 @@ proof fn grow(
       budget,
     )
   } else {
-    prove is_possible(rules, solution, done)
     spans(setting, solution, done, tree)
-    unfold setting.graph.costs_at_least(cost)
-    prove setting.graph.is_no_cheaper(AnyTree { growths: tree }, cost)
   }
 }
 
@@ -171,12 +170,10 @@ proof fn applying_has_an_arc(
 
   rule = rules[number]
   follows_by_rules(rules, solution)
-  prove fires(rules, solution, rule), options.world.enables(rule)
   prove own_prices(options, solution, done.with_key(rule.conclusion))
     >= own_prices(options, solution, done)
   if setting.nodes.places.keys().find(rule.conclusion) is some(at) {
     arcs = setting.graph.arcs_into[first_terminal + at]
-    prove can_apply(number, arcs, setting.nodes, setting.dues, options)
     prove every arc in arcs {
       if is_arc_for(number, arc, setting.nodes, setting.dues, options) {
         setting.can_cross(solution, done, tree, rule.conclusion, arc)
@@ -248,13 +245,8 @@ proof fn takes_a_step(
       reaches_onward(next, node)
         == (reaches_onward(tree, node) or (node == growth.to and growth.is_onward))
     }
-
-    prove if setting.graph.goes_on(tree) { setting.graph.goes_on(next) }
   } else {
-    prove next == tree
     owes_no_less(setting.dues, setting.options.world.problem.rules, done, fact)
-    prove own_prices(setting.options, solution, done.with_key(fact))
-      >= own_prices(setting.options, solution, done)
   }
 }
 
@@ -268,19 +260,9 @@ proof fn spans(setting: Setting, solution: [FactId], done: SpecSet<FactId>, tree
 
   claim setting.graph.is_spanned_by(tree)
 
-  places = setting.nodes.places.keys()
-  prove every at in 0..setting.nodes.terminal_count { done.has(places[at]) }
-  prove every node in first_terminal..first_terminal + setting.graph.terminal_count {
-    done.has(places[node - first_terminal]) and reaches(tree, node)
-  }
-
+  // Each symptom is a terminal, or is given by the other assumptions.
   if setting.graph.must_go_on and not setting.graph.goes_on(tree) {
-    rest = all_but(solution, setting.latest)
-    prove every at in 0..setting.nodes.terminal_count {
-      not reaches_onward(tree, first_terminal + at) and follows(problem.rules, rest, places[at])
-    }
-
-    prove problem.does_as_much(rest, solution)
+    prove problem.does_as_much(all_but(solution, setting.latest), solution)
   }
 }
 

@@ -22,10 +22,8 @@ proof fn costs_no_less(steiner: Steiner, cost: Int, tree: [Growth]) {
   claim cost <= tree_cost(tree)
 
   held = at_terminals(graph.terminal_count, graph.arcs_into.size)
-  prove held.sum() == (1 << graph.terminal_count) - 1
   prove every node in 0..held.size { steiner.cost(held[node], node) == 0 }
   prove steiner.weight(held) == 0
-  prove every node, group in held { group == 0 or reaches(tree, node) }
   if graph.must_go_on {
     prove every holder in first_terminal..first_terminal + graph.terminal_count {
       if reaches_onward(tree, holder) { cost <= tree_cost(tree) }
@@ -55,27 +53,15 @@ proof fn take_apart(steiner: Steiner, cost: Int, tree: [Growth], held: [Group], 
 
   if tree.last() is some(last) {
     earlier = tree[..tree.size - 1]
-    prove tree == earlier + [last]
     prove graph.can_grow(earlier), graph.can_add(earlier, last)
     from = last.arc.from
     handed = hand_over(held, last.to, from)
     handing_over(steiner, held, last.to, last.arc)
-    prove every node, group in handed { group == 0 or reaches(earlier, node) }
     take_apart(steiner, cost, earlier, handed, if holder == last.to { from } else { holder })
   } else {
     prove held[2..].sum() == 0
-    prove held.sum() == held[source] + held[loose_end]
     prove cost <= steiner.cost_from_roots(held[loose_end])
-    two_weigh_no_more(steiner, held)
   }
-}
-
-proof fn two_weigh_no_more(steiner: Steiner, held: [Group]) {
-  require held.size >= 2
-  claim steiner.cost(held[source], source) + steiner.cost(held[loose_end], loose_end)
-    <= steiner.weight(held)
-
-  prove range_list(0, held.size) == [0, 1] + range_list(2, held.size)
 }
 
 proof fn handing_over(steiner: Steiner, held: [Group], to: Int, arc: Arc) {
@@ -91,8 +77,6 @@ proof fn handing_over(steiner: Steiner, held: [Group], to: Int, arc: Arc) {
   claim steiner.weight(handed) <= steiner.weight(held) + arc.cost
 
   joining(held[arc.from], held[to])
-  prove handed.sum() == held.sum()
-  prove handed[arc.from] <= handed.sum()
   prove steiner.cost(held[to], arc.from) <= arc.cost + steiner.cost(held[to], to)
   parts_cost_no_less(steiner, held[arc.from], held[to], arc.from)
   prove steiner.cost(0, to) == 0
@@ -111,16 +95,6 @@ proof fn one_changes(steiner: Steiner, held: [Group], at: Int, group: Group) {
 proof fn parts_cost_no_less(steiner: Steiner, a: Group, b: Group, node: Int) {
   require is_apart(a, b), a + b < steiner.rows.size, 0 <= node < steiner.graph.arcs_into.size
   claim steiner.cost(a + b, node) <= steiner.cost(a, node) + steiner.cost(b, node)
-
-  joining(a, b)
-  prove is_least(steiner.graph, steiner.rows, a | b, steiner.rows[a | b].costs)
-  if 0 < a <= b {
-    prove is_within_parts(steiner.rows, a, b, steiner.rows[a | b].costs)
-  }
-
-  if 0 < b < a {
-    prove is_within_parts(steiner.rows, b, a, steiner.rows[a | b].costs)
-  }
 }
 
 proof fn joining(a: Group, b: Group) {
