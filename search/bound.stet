@@ -297,16 +297,14 @@ pub fn Planning.finish(take self) -> Estimate {
 
 // The bound falls short where the goals need some combination of states, as with a vote, since a
 // landmark then has causes of several states. That's best settled by deciding which states hold, or
-// it would be met again for every way of deriving them. A state is a step with many causes behind
-// it, or with a few that have no other use. Splitting on lesser steps slows tangled models down.
+// it would be met again for every way of deriving them. A state is a step with many inputs, or with
+// a few causes that have no other use. Splitting on lesser steps slows tangled models down.
 fn find_state(world: World, goals: [FactId], mark: Size, expected: World) -> FactId? {
   problem = world.problem.value
   if problem.is_network { return none }
 
   var steps = world.steps_behind(goals, mark, expected)
-  steps.retain((_, causes) => {
-    causes.size >= 5 or causes.count(cause => problem.by_premise[cause].size == 1) >= 2
-  })
+  steps.retain((_, inputs) => inputs.size >= 5 or inputs.count(id => problem.has_one_use(id)) >= 2)
 
   steps.keys().max_by(step => steps[step].size)
 }

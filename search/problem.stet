@@ -56,6 +56,7 @@ pub type Problem {
   }
 
 pub fn Problem.fact_count(self) -> Size { @by_premise.size }
+pub fn Problem.has_one_use(self, fact: FactId) -> Bool { @by_premise[fact].size == 1 }
 
 pub fn Problem.cost_of(self, candidates: [FactId]) -> i128 {
   claim result == @total_price(candidates)

@@ -110,28 +110,36 @@ pub fn World.assumptions_behind(self, goals: [FactId], mark: Size) -> List<FactI
   assumptions
 }
 
-// Follows the same derivations back to the first steps that `expected` lacks. Returns those steps,
-// with the assumptions behind each. One that they share is listed only once.
+// Returns steps in the same derivations that `expected` lacks, each with the inputs that it was
+// derived from. A step that only one rule uses is looked through, so an input is an assumption or a
+// step with other uses.
 pub fn World.steps_behind(
   self,
   goals: [FactId],
   mark: Size,
   expected: World,
 ) -> Map<FactId, List<FactId>> {
-  var steps = Map<FactId, List<FactId>>(), is_met = List.filled(@origins.size, false)
+  var inputs = Map<FactId, List<FactId>>(), is_met = List.filled(@origins.size, false)
   var waiting: List<(FactId, FactId?)> = goals.map(goal => (goal, none))
   while waiting.pop() is some((fact, above)) {
     if @position(fact) < mark or is_met[fact] { continue }
     is_met[fact] = true
-    within = if expected.has(fact) { none } else { above else fact }
-    if @origin(fact).reason is :rule(number) {
-      for premise in @problem.rules[number].premises { waiting.push((premise, within)) }
-    } else if within is some(step) and step != fact {
-      steps.get_or_insert(step, []).push(fact)
+
+    reason = @origin(fact).reason
+    var step = if expected.has(fact) { none } else { above else fact }
+    if step is some(user)
+        and user != fact
+        and (reason is :assumed or not @problem.has_one_use(fact)) {
+      inputs.get_or_insert(user, []).push(fact)
+      step = fact
+    }
+
+    if reason is :rule(number) {
+      for premise in @problem.rules[number].premises { waiting.push((premise, step)) }
     }
   }
 
-  steps
+  inputs
 }
 
 fn World.origin(self, fact: FactId) -> Origin { @origins[fact] else panic("the fact has to hold") }

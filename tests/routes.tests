@@ -137,3 +137,20 @@ test "a place on the way may be doubtfully seen" {
     == [752, 767, 770, 775, 782, 783, 785, 788, 790, 793]
   expect explain(model, ["13,13"], doubtful: [on_the_way]).get(5)?.set_aside == [on_the_way]
 }
+
+// That's slow on a large grid, but splitting on places as if they were states is far slower.
+test "a small grid's links may be derived from other causes" {
+  plain = grid(7)
+  var model = Model<Text>.new()
+  model.add_rule([], "0,0")
+  for link, cost in plain.costs {
+    [one_end, _, other_end] = link.words().list() else panic("a link is named for its ends")
+    model.may_assume("cause of {link}", cost)
+    model.add_rule(["cause of {link}"], link)
+    model.add_rule([one_end, link], other_end)
+    model.add_rule([other_end, link], one_end)
+  }
+
+  expect first_costs(model, ["6,6"], ruled_out: [], count: 10)
+    == first_costs(plain, ["6,6"], ruled_out: [], count: 10)
+}
