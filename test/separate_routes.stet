@@ -6,6 +6,7 @@ import ./reference/cases { Case }
 import ./reference/combinations { Gates, vote }
 import ./reference/deadline { check_costs }
 import ./reference/shapes { draw, shapes, with_doubts }
+import ./reference/sums { one_of }
 
 fn check(edit rng: Rng, gates: Gates, first_shape: Size) {
   var case = Case {}, names = List<Text>(), states = List<List<Int>>()
@@ -27,7 +28,14 @@ fn check(edit rng: Rng, gates: Gates, first_shape: Size) {
   }
 
   gates.add_to(edit case)
-  check_costs("{gates.name} of {names}", case, gates.costs(states))
+  costs = gates.costs(states)
+  check_costs("{gates.name} of {names}", case, costs)
+
+  // Now neither route is sure to be needed.
+  sensor: List<Int> = [10_000]
+  case.may_assume("bad sensor", sensor[0])
+  case.add_rule(["bad sensor"], case.seen[0])
+  check_costs("the same, or a bad sensor", case, one_of([costs, sensor]))
 }
 
 fn main() {
