@@ -4,7 +4,8 @@
 // has to be assumed. So the branch will cost at least as much more as the cheapest of them. That
 // amount is taken off the price of each, so that a cause that's shared is never charged for twice.
 // Those that are now free are assumed, and this repeats until every goal holds. It's a form of the
-// landmark-cut heuristic that planners use. In a network, route.stet finds better landmarks.
+// landmark-cut heuristic that planners use. In a network, route.stet finds better landmarks, and
+// they're only needed where the tree from network.stet falls short.
 //
 // A landmark can have doubtful reports too, and then it's met by setting one of those aside. So a
 // doubtful symptom is a goal whose landmarks include its own report, until that's paid for. And

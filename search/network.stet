@@ -23,7 +23,8 @@ import ./world { World, has_only_what_follows }
 // A tree takes a cost for each place and each group of terminals. This many fill about 130 MB.
 const max_table_size = 1 << 22
 
-// A tree is only sought once the branch has decided which facts are its terminals.
+// A tree is only sought once the branch has decided which facts are its terminals, and only if
+// they're few.
 pub type Survey = ready(Nodes) | undecided(FactId) | no_tree
 
 // The places that a route could pass, in the order of their nodes. The terminals come first.
@@ -58,11 +59,10 @@ pub fn survey(known: World, options: Options, expected: World) -> Survey {
       // An arc comes from just one place, so the others need routes of their own.
       terminals.extend(sources.filter(fact => expected.has(fact)))
       unsure = sources.filter(fact => not expected.has(fact))
-      if unsure.size < 2 { continue }
 
-      // Deciding on places is worthwhile behind a gate, but not beside each link that's derived.
-      if not is_gate { return :no_tree }
-      undecided.extend(unsure)
+      // All of a gate's inputs are decided on, or a tree could have a route to one and not use the
+      // gate. That isn't worthwhile beside each link that's derived.
+      if is_gate { undecided.extend(unsure) } else if unsure.size > 1 { return :no_tree }
     }
 
     next += 1
@@ -89,10 +89,12 @@ fn Nodes.is_terminal(self, fact: FactId) -> Bool {
 
 fn Nodes.place_at(self, node: Size) -> FactId { @places.key_at(node - first_terminal) }
 
+// Whether a link leads to this place from another.
 fn has_link_to(place: FactId, options: Options) -> Bool {
   problem = options.world.problem.value
   problem.by_conclusion[place].any(number => {
-    problem.rules[number].premises.any(fact => options.offers_link(fact))
+    premises = problem.rules[number].premises
+    premises.size > 1 and premises.count(fact => not options.offers_link(fact)) == 1
   })
 }
 
