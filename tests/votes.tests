@@ -1,12 +1,17 @@
 // Where the symptoms need some combination of a few states, a search has to choose the combination
 // once, and not again for each way of deriving the states.
-import abduce { Model, explain }
+import abduce { Model, Report, explain }
 
 const max_steps = 10_000
 
 // Returns the costs of the first ten explanations, or of fewer if the search gets stuck.
-fn first_costs(model: Model<Text>, seen: [Text]) -> List<i128> {
-  var search = explain(model, seen), costs = List<i128>()
+fn first_costs(
+  model: Model<Text>,
+  seen: [Text],
+  ruled_out: [Text] = [],
+  doubtful: [Report<Text>] = [],
+) -> List<i128> {
+  var search = explain(model, seen, ruled_out, doubtful), costs = List<i128>()
   while costs.size < 10 and search.next_within(max_steps) is :found(found) {
     costs.push(found.cost)
   }
@@ -58,4 +63,91 @@ test "two of the three may be forbidden together" {
   add_vote(edit model)
   model.forbid(["A", "B"])
   expect first_costs(model, ["alarm"]) == [50, 50] + List.filled(8, i128(51))
+}
+
+fn names(prefix: Str, count: Size) -> List<Text> { List.filled_by(count, n => "{prefix} {n}") }
+
+// The alarm takes three states. Each state takes four parts, and each part gives a light. With a
+// stride below four, neighboring states share parts.
+fn plant(state_count: Size, stride: Size, causes_per_part: Size) -> Model<Text> {
+  var model = Model<Text>.new()
+  parts = names("part", state_count * stride)
+  for at, cause in names("cause", parts.size * causes_per_part) {
+    model.may_assume(cause, 500 + 379 * at % 500)
+    model.add_rule([cause], parts[at / causes_per_part])
+  }
+
+  for at, part in parts { model.add_rule([part], "light {at}") }
+
+  states = names("state", state_count)
+  for at, state in states {
+    model.add_rule(List.filled_by(4, n => parts[(at * stride + n) % parts.size]), state)
+    for second in 0..at {
+      for first in 0..second {
+        model.add_rule([states[first], states[second], state], "alarm")
+      }
+    }
+  }
+
+  model
+}
+
+fn small_plant() -> Model<Text> { plant(state_count: 4, stride: 4, causes_per_part: 13) }
+fn large_plant() -> Model<Text> { plant(state_count: 5, stride: 4, causes_per_part: 10) }
+
+fn doubt_all(effect: Str, count: Size) -> List<Report<Text>> {
+  names(effect, count).map(fact => Report<Text> { fact, side: :ruled_out, price: 25 })
+}
+
+test "an alarm may take three states out of four, with four parts each" {
+  expect first_costs(small_plant(), ["alarm"]) == [6384, 6385] + List.filled(8, i128(6400))
+}
+
+test "each part's light may be doubtfully ruled out" {
+  model = small_plant()
+  dark = doubt_all("light", 16)
+  expect first_costs(model, ["alarm"], doubtful: dark) == [6684, 6685] + List.filled(8, i128(6700))
+
+  var search = explain(model, ["alarm"], doubtful: dark)
+  expect search.next_few(10).all(found => found.set_aside.size == 12)
+}
+
+test "so may an effect of each cause" {
+  var model = small_plant()
+  for cause in 0..208 { model.add_rule(["cause {cause}"], "drip {cause}") }
+  expect first_costs(model, ["alarm"], doubtful: doubt_all("drip", 208))
+    == [6684, 6685] + List.filled(8, i128(6700))
+}
+
+test "the causes may cost about as much as the lights" {
+  var model = large_plant()
+  for cause in 0..200 { model.may_assume("cause {cause}", 10 + 37 * cause % 90) }
+  expect first_costs(model, ["alarm"], doubtful: doubt_all("light", 20))
+    == [475, 477, 479] + List.filled(7, i128(480))
+}
+
+test "one light may be firmly ruled out too" {
+  expect first_costs(large_plant(), ["alarm"], ["light 0"], doubt_all("light", 20))
+    == [6762, 6768] + List.filled(8, i128(6778))
+}
+
+test "two parts with dark lights may be forbidden together" {
+  var model = large_plant()
+  model.forbid(["part 0", "part 4"])
+  expect first_costs(model, ["alarm"], doubtful: doubt_all("light", 20))
+    == [6727, 6733] + List.filled(8, i128(6743))
+}
+
+test "every part may be in two states" {
+  expect first_costs(plant(state_count: 6, stride: 2, causes_per_part: 17), ["alarm"])
+    == [4128, 4144, 4144, 4144, 4144, 4144, 4144, 4156, 4160, 4160]
+}
+
+test "every part may be in a forbidden combination" {
+  var model = large_plant()
+  for part in 0..12 {
+    model.forbid(["part {part}", "part {part + 4}", "part {part + 8}"])
+  }
+
+  expect first_costs(model, ["alarm"]) == [6408] + List.filled(9, i128(6424))
 }
