@@ -68,6 +68,31 @@ pub fn Gates.costs(self, states: [List<Int>]) -> List<Int> {
   one_of(chosen.map(set => all_of(members(set).map(state => states[state]))))
 }
 
+// Returns each set of states whose parts give the symptoms with none to spare, where states may
+// share parts. A set has every state that its parts give.
+pub fn Gates.choices(self, parts_of: [List<Size>]) -> List<List<Size>> {
+  chosen = sets_of(@state_count).filter(set => {
+    parts = members(set).flat_map(state => parts_of[state])
+    given_by(parts, parts_of) == set
+      and @are_met_by(set)
+      and not parts.any(
+        spare => @are_met_by(given_by(parts.filter(part => part != spare), parts_of))
+      )
+      and not @forbidden.any(other => includes(set, other))
+  })
+
+  chosen.map(set => members(set))
+}
+
+fn given_by(parts: [Size], parts_of: [List<Size>]) -> Int {
+  var set = 0
+  for state, needed in parts_of {
+    if needed.all(part => parts.has(part)) { set |= 1 << state }
+  }
+
+  set
+}
+
 fn Gates.are_met_by(self, set: Int) -> Bool {
   @symptoms.all(ways => ways.any(way => includes(set, way)))
 }
