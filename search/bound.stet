@@ -17,7 +17,7 @@ import ../logic/model { Cost }
 import ../logic/rules { Rule, follows }
 import ./disputes { Disputes }
 import ./ledger { Ledger, is_toll }
-import ./problem { FactId }
+import ./problem { FactId, Problem }
 import ./route { Route }
 import ./sweep { Sweep }
 import ./world { World }
@@ -298,16 +298,22 @@ pub fn Planning.finish(take self) -> Estimate {
 
 // The bound falls short where the goals need some combination of states, as with a vote, since a
 // landmark then has causes of several states. That's best settled by deciding which states hold, or
-// it would be met again for every way of deriving them. A state is a step with many inputs, or with
-// a few causes that have no other use. Splitting on lesser steps slows tangled models down.
+// it would be met again for every way of deriving them.
 fn find_state(world: World, goals: [FactId], mark: Size, expected: World) -> FactId? {
   problem = world.problem.value
   if problem.is_network { return none }
 
   var steps = world.steps_behind(goals, mark, expected)
-  steps.retain((_, inputs) => inputs.size >= 5 or inputs.count(id => problem.has_one_use(id)) >= 2)
-
+  steps.retain((step, inputs) => is_state(step, inputs, problem))
   steps.keys().max_by(step => steps[step].size)
+}
+
+// A state has many inputs, many causes of its own, or a few inputs that are its own causes or have
+// theirs. Splitting on lesser steps slows tangled models down.
+fn is_state(step: FactId, inputs: [FactId], problem: Problem) -> Bool {
+  inputs.size >= 5
+    or problem.roles[step].own_causes() >= 5
+    or inputs.count(id => problem.has_one_use(id) or problem.roles[id].own_causes() >= 2) >= 2
 }
 
 // The bound overlooks conflicts among the facts that its plan leads to. Such a conflict is best

@@ -132,6 +132,11 @@ test "a vote is split on one of its states, unless that has just one cause" {
     is :open(Estimate { split_on: :candidates(_), .. })
 }
 
+test "a state may have just one part, if that has many causes" {
+  model = "a=5 b=5 c=5 d=5 e=5 f=4 g=6 a>h b>h c>h d>h e>h f>k g>m hk>s hm>s km>s"
+  expect outlook(model, "s") is :open(Estimate { split_on: :step(_), .. })
+}
+
 test "in a network, the bound is the cost of going on from the end of the route" {
   // From p, the way on is by q. The link d is cheaper, but it would leave a spare.
   model = "a=1 b=2 c=4 d=3 >s sa>p pa>s pb>q qb>p qc>t tc>q sd>t td>s"

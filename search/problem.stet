@@ -6,6 +6,7 @@ import ../logic/explanation { explains, needs, penalty, sets_aside }
 import ../logic/laws { by_induction, fires, follows_by_rules }
 import ../logic/model { Cost, Evidence, Model, Report, rules_of }
 import ../logic/rules { Rule, follows }
+import ./roles { Role, find_roles }
 import ./steiner { max_terminals }
 
 pub type FactId = Size
@@ -30,6 +31,7 @@ pub type Problem {
   pub readonly certain: List<FactId> = [],
   // Whether its solutions are mostly routes. This affects only how fast they're found.
   pub readonly is_network: Bool = false,
+  pub readonly roles: List<Role> = [],
 }
   claim every fact in @certain { is_certain(@rules, @costs.size, @goals, fact) }
   claim is_index_of(@reports_of, @reports)
@@ -56,7 +58,7 @@ pub type Problem {
   }
 
 pub fn Problem.fact_count(self) -> Size { @by_premise.size }
-pub fn Problem.has_one_use(self, fact: FactId) -> Bool { @by_premise[fact].size == 1 }
+pub fn Problem.has_one_use(self, fact: FactId) -> Bool { @roles[fact] is :owned_by(_) }
 
 pub fn Problem.cost_of(self, candidates: [FactId]) -> i128 {
   claim result == @total_price(candidates)
@@ -168,6 +170,7 @@ pub fn pose<Fact: Key + Copy + Owned>(
   }
 
   problem.certain = problem.find_certain()
+  problem.roles = find_roles(problem)
   given_ids: List<FactId> = rules.consequences([]).filter_map(fact => relevant.facts.position(fact))
   problem.is_network = problem.looks_like_network(given_ids)
   prove names.all_distinct(fact => fact)
@@ -252,7 +255,7 @@ fn Problem.looks_like_network(self, given: [FactId]) -> Bool {
   2 * in_use.count(id => not is_place[id] and @is_link(id, place_counts, on_the_way)) > in_use.size
 }
 
-fn Problem.facts_behind_symptoms(self) -> Set<FactId> {
+pub fn Problem.facts_behind_symptoms(self) -> Set<FactId> {
   var facts = copy @symptoms, next = 0
   while next < facts.size {
     for number in @by_conclusion[facts.key_at(next)] { facts.extend(@rules[number].premises) }
@@ -260,6 +263,11 @@ fn Problem.facts_behind_symptoms(self) -> Set<FactId> {
   }
 
   facts
+}
+
+// Returns the rules that lead on from a fact to one of these.
+pub fn Problem.uses_of(self, fact: FactId, on_the_way: Set<FactId>) -> List<Size> {
+  @by_premise[fact].filter(number => on_the_way.has(@rules[number].conclusion))
 }
 
 fn Problem.rules_out(self, fact: FactId) -> Bool {
@@ -271,7 +279,7 @@ fn Problem.rules_out(self, fact: FactId) -> Bool {
 // A link leads on from one place at a time, and has just two ends. Its conflicts and other effects
 // don't count, unless they're on the way to a symptom.
 fn Problem.is_link(self, candidate: FactId, place_counts: [Int], on_the_way: Set<FactId>) -> Bool {
-  numbers = @by_premise[candidate].filter(number => on_the_way.has(@rules[number].conclusion))
+  numbers = @uses_of(candidate, on_the_way)
   numbers.map(number => place_counts[number]).max() == 1
     and Set.of(numbers.map(number => @rules[number].conclusion)).size <= 2
 }
