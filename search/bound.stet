@@ -323,7 +323,7 @@ fn is_state(step: FactId, inputs: [FactId], problem: Problem) -> Bool {
 pub fn find_clash(edit world: World, present: [FactId], plan: [FactId]) -> Split? {
   claim if result is some(:candidates(ids)) { ids.size == 1 and plan.has(ids[0]) }
 
-  world.assume_all(world.problem.certain + present)
+  world.assume_all(world.problem.certain_with(present))
   mark = world.trail.size
   world.assume_all(plan)
   fact = try world.first_in_conflict(mark)

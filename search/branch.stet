@@ -77,9 +77,10 @@ fn first_stage(problem: Frozen<Problem>, branch: Branch) -> Stage {
 
   // Conflicts are sought where the certain facts already hold. Otherwise one that involves them
   // would only show once they were derived, and would be met again for every way of deriving them.
+  certain = problem.certain_with(branch.present)
   var expected = copy known
-  expected.assume_all(problem.certain + branch.present)
-  proof is_common_ground(expected, branch)
+  expected.assume_all(certain)
+  proof is_common_ground(expected, certain, branch)
   if expected.is_contradictory() or expected.has_any(branch.absent) { return :done(:dead_end) }
 
   doomed = expected.doomed_facts(branch.absent)
@@ -90,7 +91,7 @@ fn first_stage(problem: Frozen<Problem>, branch: Branch) -> Stage {
   }
 
   proof has_all_that_follows(expected, branch.assumed)
-  proof lies_between(expected, options, branch)
+  proof lies_between(expected, certain, options, branch)
   others = Sweep.new(World.new(problem, []), branch.assumed.reversed())
   :checking(Check { known, ledger: Ledger.new(expected, options.world), options, others })
 }

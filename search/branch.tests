@@ -159,3 +159,17 @@ test "a doubtful symptom is decided on before a tree is sought" {
   model = "a=1 b=2 c=4 >s sa>p pa>s pb>q qb>p pc>t tc>p"
   expect outlook(model, "t", doubtful: "+q9") is :open(Estimate { split_on: :step(_), .. })
 }
+
+// Assesses the branch in which the fact of the first report holds.
+fn outlook_with_step(text: Str, doubtful: Str) -> Outlook {
+  model = model_of(text)
+  evidence = Evidence<Char> { seen: ['s'], doubtful: reports_of(doubtful) }
+  problem = Frozen.of(pose(model, evidence, find_candidates(model, evidence)))
+  assess(problem, Branch { present: [problem.reports[0].fact] })
+}
+
+test "a branch that has a state has its parts, with their effects and conflicts" {
+  model = "a=1 b=1 c=1 d=30 ab>p c>q pq>h h>s d>s p>x"
+  expect outlook_with_step(model, "-h0 -x10") is :open(Estimate { extra_cost: 13, .. })
+  expect outlook_with_step(model + " !pq", "-h0") == :dead_end
+}

@@ -169,7 +169,7 @@ pub fn pose<Fact: Key + Copy + Owned>(
     problem.add_rule(distinct_ids(relevant.facts, facts), contradiction)
   }
 
-  problem.certain = problem.find_certain()
+  problem.certain = problem.find_certain(problem.goals)
   problem.roles = find_roles(problem)
   given_ids: List<FactId> = rules.consequences([]).filter_map(fact => relevant.facts.position(fact))
   problem.is_network = problem.looks_like_network(given_ids)
@@ -198,21 +198,29 @@ pub fn pose<Fact: Key + Copy + Owned>(
   problem
 }
 
+// Returns facts that hold in every solution that leads to the present ones, such as a state's
+// parts.
+pub fn Problem.certain_with(self, present: [FactId]) -> List<FactId> {
+  claim @are_certain_with(result, present)
+
+  @certain + @find_certain(Set.of(present))
+}
+
 // A certain fact that can't be assumed has to be derived, so a premise that all of its rules share
 // is certain too.
-fn Problem.find_certain(self) -> List<FactId> {
-  claim every fact in result { is_certain(@rules, @costs.size, @goals, fact) }
+fn Problem.find_certain(self, given: Set<FactId>) -> List<FactId> {
+  claim every fact in result { is_certain(@rules, @costs.size, given, fact) }
 
-  var certain = copy @goals, next = 0
+  var certain = copy given, next = 0
   while next < certain.size {
-    invariant every fact in certain { is_certain(@rules, @costs.size, @goals, fact) }
+    invariant every fact in certain { is_certain(@rules, @costs.size, given, fact) }
 
     effect = certain.key_at(next)
     next += 1
     if effect < @costs.size { continue }
 
     premises = @shared_premises(effect)
-    proof passes_back(self, effect, premises)
+    proof passes_back(self, given, effect, premises)
     certain.extend(premises)
   }
 
@@ -376,6 +384,14 @@ pub spec fn Problem.does_as_much(self, first: [FactId], second: [FactId]) -> Boo
 
 pub spec fn Problem.reaches_goals(self, assumed: [FactId]) -> Bool {
   every goal in @goals { follows(@rules, assumed, goal) }
+}
+
+pub spec fn Problem.are_certain_with(self, facts: [FactId], present: [FactId]) -> Bool {
+  every solution: List<FactId> {
+    if @is_solved_by(solution) and every fact in present { follows(@rules, solution, fact) } {
+      every fact in facts { follows(@rules, solution, fact) }
+    }
+  }
 }
 
 // Any candidates that lead to the goals lead to this fact too.

@@ -1,24 +1,26 @@
 // Why no way of ending or bounding a branch loses one of its solutions.
 part of branch
 
-proof fn is_common_ground(expected: World, branch: Branch) {
+proof fn is_common_ground(expected: World, certain: [FactId], branch: Branch) {
   spec problem = expected.problem.value
 
-  require expected.assumes_only(branch.assumed + problem.certain + branch.present)
+  require expected.assumes_only(branch.assumed + certain)
+  require problem.are_certain_with(certain, branch.present)
 
   claim every solution: List<FactId> {
     if branch.has_solution(problem, solution) { expected.follows_from(solution) }
   } by {
-    facts = branch.assumed + problem.certain + branch.present
+    facts = branch.assumed + certain
     has_only_what_follows(expected, facts)
     by_induction(problem.rules, facts, fact => follows(problem.rules, solution, fact))
   }
 }
 
-proof fn lies_between(expected: World, options: Options, branch: Branch) {
+proof fn lies_between(expected: World, certain: [FactId], options: Options, branch: Branch) {
   spec problem = expected.problem.value
 
-  require expected.assumes_only(branch.assumed + problem.certain + branch.present)
+  require expected.assumes_only(branch.assumed + certain)
+  require problem.are_certain_with(certain, branch.present)
   require identical(options.world.problem, expected.problem)
   require options.assumed == branch.assumed, options.present == branch.present
 
@@ -26,7 +28,7 @@ proof fn lies_between(expected: World, options: Options, branch: Branch) {
     if options.admit(solution) { is_between(expected, options.world, solution) }
   } by {
     unfold options.admit(solution)
-    facts = branch.assumed + problem.certain + branch.present
+    facts = branch.assumed + certain
     has_only_what_follows(expected, facts)
     by_induction(problem.rules, facts, fact => follows(problem.rules, solution, fact))
   }

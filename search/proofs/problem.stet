@@ -123,17 +123,17 @@ proof fn derives_no_more<Fact: Key + Copy + Owned>(
   by_induction(own_rules, ids, id => id < names.size and follows(rules, facts, names[id]))
 }
 
-proof fn passes_back(problem: Problem, effect: FactId, premises: [FactId]) {
+proof fn passes_back(problem: Problem, given: Set<FactId>, effect: FactId, premises: [FactId]) {
   spec rules = problem.rules
 
-  require is_certain(rules, problem.costs.size, problem.goals, effect), effect >= problem.costs.size
+  require is_certain(rules, problem.costs.size, given, effect), effect >= problem.costs.size
   require every rule in rules {
     if rule.conclusion == effect {
       every fact in premises { rule.premises.has(fact) }
     }
   }
 
-  claim every fact in premises { is_certain(rules, problem.costs.size, problem.goals, fact) } by {
+  claim every fact in premises { is_certain(rules, problem.costs.size, given, fact) } by {
     prove every assumed: List<FactId> {
       if not assumed.has(effect) and follows(rules, assumed, effect) {
         follows(rules, assumed, fact)
