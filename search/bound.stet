@@ -32,7 +32,8 @@ pub type Split = candidates(List<FactId>) | step(FactId) | symptoms(List<FactId>
 // Each explanation in a branch assumes one of the candidates, or sets aside one of the reports.
 pub data Landmark { candidates: List<FactId>, reports: List<Size> = [] }
 
-// Missing facts that can only be derived from each other, and the candidates among them.
+// Missing facts that can only be derived from each other, and the candidates among them. The facts
+// that are farthest from the goal come last.
 data Cut { facts: Set<FactId>, candidates: List<FactId> }
 
 // What a branch could still do. `world` has every available candidate assumed, cheapest first, on
@@ -162,8 +163,8 @@ fn Pricing.landmark_for(self, goal: FactId) -> Landmark {
   claim @options.is_landmark(result)
 
   cut = find_cut(goal, @world, @options)
-  sure = cut.facts.filter(fact => @ledger.expected.has(fact)).keys()
-  if sure.min_by(fact => @options.world.position(fact)) is some(step) and step != goal {
+  if cut.facts.keys().last_where(fact => @ledger.expected.has(fact)) is some(step)
+      and step != goal {
     return Landmark { candidates: find_cut(step, @world, @options).candidates }
   }
 

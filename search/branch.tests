@@ -69,6 +69,10 @@ test "the bound pays for a step that's sure to be needed by itself" {
   expect bound("a=4 b=2 c=3 d=9 a>h b>k cd>m hk>s hm>s", "s") == 6
 }
 
+test "it does so even if a goal beyond the step has a quicker way" {
+  expect bound("a=3 b=3 c=3 k=4 j=2 m=2 n=2 o=1 a>h b>h c>h h>t kjh>s mno>s", "st") == 8
+}
+
 test "the bound has the lesser of deriving a doubtful symptom and setting its reports aside" {
   expect bound("a=5 a>s", "", doubtful: "+s3") == 3
   expect bound("a=5 a>s", "", doubtful: "+s3 +s1") == 4
