@@ -17,8 +17,9 @@ import ../logic/model { Cost }
 import ../logic/rules { Rule, follows }
 import ./disputes { Disputes }
 import ./ledger { Ledger, is_toll }
-import ./problem { FactId, Problem }
+import ./problem { FactId }
 import ./route { Route }
+import ./states { States }
 import ./sweep { Sweep }
 import ./world { World }
 
@@ -89,8 +90,7 @@ pub type Planning {
   goals: List<FactId>,
   unexplained: List<FactId>,
   disputes: Disputes,
-  // A step to split on if the plan costs more than the bound.
-  state: FactId?,
+  states: States,
   pub readonly options: ProofOnly<Options>,
 }
   claim @options.bear_out(@extra_cost), @options.offer_all(@sweep.candidates)
@@ -250,7 +250,7 @@ pub fn Planning.new(take pricing: Pricing) -> Planning {
     )
   }
 
-  state = find_state(world, goals, mark, ledger.expected)
+  states = States.behind(goals, world, mark, ledger.expected)
   world.undo_to(mark)
   unexplained = possible.filter(symptom => not world.has(symptom))
   Planning {
@@ -261,7 +261,7 @@ pub fn Planning.new(take pricing: Pricing) -> Planning {
     goals,
     unexplained,
     disputes: Disputes.new(ledger, toll_counts, has_assumed),
-    state,
+    states,
     options,
   }
 }
@@ -278,14 +278,14 @@ pub fn Planning.step(edit self) -> Bool {
 pub fn Planning.finish(take self) -> Estimate {
   claim @options.support(result)
 
-  Planning { extra_cost, mark, sweep, present, unexplained, disputes, state, .. } = take self
+  Planning { extra_cost, mark, sweep, present, unexplained, disputes, states, .. } = take self
   plan = sweep.kept.reversed()
   first = plan.first() else return Estimate { extra_cost, split_on: :symptoms(unexplained) }
 
   var world = sweep.into_world()
   world.undo_to(mark)
-  if find_clash(edit world, present, plan) is some(split_on) {
-    return Estimate { extra_cost, split_on }
+  if find_clash(edit world, present, plan) is some(clash) {
+    return Estimate { extra_cost, split_on: states.ahead_of(clash, world) }
   }
 
   // A plan that meets the bound is probably the branch's cheapest explanation, so it's tried whole.
@@ -293,28 +293,12 @@ pub fn Planning.finish(take self) -> Estimate {
     return Estimate { extra_cost, split_on: :candidates(plan) }
   }
 
-  usual: Split = if state is some(fact) { :step(fact) } else { :candidates([first]) }
-  Estimate { extra_cost, split_on: disputes.split_for(plan, world) else usual }
-}
+  if disputes.dearest_missed(world) is some(fact) {
+    return Estimate { extra_cost, split_on: states.ahead_of(:step(fact), world) }
+  }
 
-// The bound falls short where the goals need some combination of states, as with a vote, since a
-// landmark then has causes of several states. That's best settled by deciding which states hold, or
-// it would be met again for every way of deriving them.
-fn find_state(world: World, goals: [FactId], mark: Size, expected: World) -> FactId? {
-  problem = world.problem.value
-  if problem.is_network { return none }
-
-  var steps = world.steps_behind(goals, mark, expected)
-  steps.retain((step, inputs) => is_state(step, inputs, problem))
-  steps.keys().max_by(step => steps[step].size)
-}
-
-// A state has many inputs, many causes of its own, or a few inputs that are its own causes or have
-// theirs. Splitting on lesser steps slows tangled models down.
-fn is_state(step: FactId, inputs: [FactId], problem: Problem) -> Bool {
-  inputs.size >= 5
-    or problem.roles[step].own_causes() >= 5
-    or inputs.count(id => problem.has_one_use(id) or problem.roles[id].own_causes() >= 2) >= 2
+  if states.largest() is some(state) { return Estimate { extra_cost, split_on: :step(state) } }
+  Estimate { extra_cost, split_on: :candidates([disputes.spender(plan, world) else first]) }
 }
 
 // The bound overlooks conflicts among the facts that its plan leads to. Such a conflict is best

@@ -177,3 +177,31 @@ test "a branch that has a state has its parts, with their effects and conflicts"
   expect outlook_with_step(model, "-h0 -x10") is :open(Estimate { extra_cost: 13, .. })
   expect outlook_with_step(model + " !pq", "-h0") == :dead_end
 }
+
+// Returns the letter of what the whole search is first split on. That has to be one candidate, or
+// a step that's in a report.
+fn first_split(text: Str, doubtful: Str) -> Char? {
+  model = model_of(text)
+  evidence = Evidence<Char> { seen: ['s'], doubtful: reports_of(doubtful) }
+  candidates = find_candidates(model, evidence)
+  problem = Frozen.of(pose(model, evidence, candidates))
+  :open(estimate) = assess(problem, Branch {}) else return none
+  match estimate.split_on {
+    :candidates([id]) => candidates[id]
+    :step(id) => evidence.doubtful[try problem.reports.find_where(report => report.fact == id)].fact
+    else => none
+  }
+}
+
+// The state h takes the parts p and q, which have two causes each.
+const cheap_state = "a=1 b=1 c=1 d=1 ab>p cd>q pq>h h>s z=90 z>s"
+
+test "a state is decided on before a conflict or a report about one of its parts" {
+  expect first_split(cheap_state + " !pq", "-h0 -p0 -q0") == 'h'
+  expect first_split(cheap_state + " pq>x", "-h0 -x9") == 'h'
+}
+
+test "a conflict comes before a state that has nothing to do with it" {
+  model = "a=1 b=1 c=1 d=1 e=9 f=9 ab>g g>h e>h c>k d>m km>n f>n hn>s !km"
+  expect first_split(model, "-g0 -k0 -m0") is some('k' | 'm')
+}

@@ -2,7 +2,6 @@
 // report. Like a conflict, that's best settled now, or it would be met again after every
 // combination of the other decisions.
 import ../logic/model { Report }
-import ./bound { Split }
 import ./ledger { Ledger }
 import ./problem { FactId }
 import ./world { World }
@@ -43,18 +42,21 @@ pub fn Disputes.new(
   disputes
 }
 
-// The world has what the plan leads to.
-pub fn Disputes.split_for(self, plan: [FactId], world: World) -> Split? {
-  claim if result is some(:candidates(ids)) { ids.size == 1 and @toll_counts.has(ids[0]) }
+// Returns the fact of the dearest report that the plan goes against and the bound overlooked. The
+// world has what the plan leads to.
+pub fn Disputes.dearest_missed(self, world: World) -> FactId? {
+  @overlooked.filter(report => world.has(report.fact)).max_by(report => report.price)?.fact
+}
 
-  missed = @overlooked.filter(report => world.has(report.fact))
-  if missed.max_by(report => report.price) is some(dearest) { return :step(dearest.fact) }
+// A cause that lies behind many symptoms can use up tolls that the plan's causes should have paid.
+// It's only blamed if it took half as many again as any of those, since otherwise one of the plan's
+// own is a better thing to split on.
+pub fn Disputes.spender(self, plan: [FactId], world: World) -> FactId? {
+  claim if result is some(cause) { @toll_counts.has(cause) }
+
   if not @counted.any(report => world.has(report.fact)) { return none }
 
-  // A cause that lies behind many symptoms can use up tolls that the plan's causes should have
-  // paid. It's only blamed if it took half as many again as any of those, since otherwise one of
-  // the plan's own is a better thing to split on.
   spender = try @toll_counts.keys().max_by(candidate => @toll_counts[candidate])
   stands_out = plan.all(cause => 2 * @toll_counts[spender] > 3 * (@toll_counts.get(cause) else 0))
-  if stands_out { :candidates([spender]) } else { none }
+  if stands_out { spender } else { none }
 }

@@ -142,6 +142,11 @@ pub fn World.steps_behind(
   inputs
 }
 
+// Returns what a fact that holds was derived from, which is nothing if it was assumed.
+pub fn World.premises_of(self, fact: FactId) -> List<FactId> {
+  if @origin(fact).reason is :rule(number) { @problem.rules[number].premises } else { [] }
+}
+
 fn World.origin(self, fact: FactId) -> Origin { @origins[fact] else panic("the fact has to hold") }
 
 pub fn World.assume(edit self, fact: FactId) {

@@ -1,0 +1,68 @@
+// Chooses what to split on where the goals need some combination of states, as with a vote.
+//
+// The bound falls short there, since a landmark has causes of several states. That's best settled
+// by deciding which states hold, or it would be met again for every way of deriving them.
+import ./bound { Split }
+import ./problem { FactId, Problem }
+import ./world { World }
+
+// The states that a plan goes through, of those that its branch hasn't decided on.
+pub type States {
+  // For each cause or shared step that's beneath any of them, the topmost.
+  above: Map<FactId, FactId>,
+}
+
+// The world has the goals, by way of causes that were assumed since the trail had the size `mark`.
+pub fn States.behind(goals: [FactId], world: World, mark: Size, expected: World) -> States {
+  problem = world.problem.value
+  var states = States { above: Map() }
+  if problem.is_network { return states }
+
+  // A step comes before those that are its inputs.
+  for step, inputs in world.steps_behind(goals, mark, expected) {
+    if not states.above.has(step) and not is_state(step, inputs, problem) { continue }
+    topmost = states.above.get(step) else step
+    for input in inputs { states.above[input] = topmost }
+  }
+
+  states
+}
+
+// A state has many inputs, many causes of its own, or a few inputs that are its own causes or have
+// theirs. Splitting on lesser steps slows tangled models down.
+fn is_state(step: FactId, inputs: [FactId], problem: Problem) -> Bool {
+  inputs.size >= 5
+    or problem.roles[step].own_causes() >= 5
+    or inputs.count(id => problem.has_one_use(id) or problem.roles[id].own_causes() >= 2) >= 2
+}
+
+// Returns the state that has the most beneath it.
+pub fn States.largest(self) -> FactId? {
+  var sizes = Map<FactId, Int>()
+  for _, state in @above { sizes.increment(state) }
+  sizes.keys().max_by(state => sizes[state])
+}
+
+// A conflict or a report about one part of a state waits until the state is decided on, since each
+// of its other parts may have one too. It doesn't wait for any other state. The world has what the
+// plan leads to.
+pub fn States.ahead_of(self, take split: Split, world: World) -> Split {
+  claim result == split or result is :step(_)
+
+  var behind: Set<FactId> = match split {
+    :step(fact) => Set.of([fact])
+    :candidates(facts) | :symptoms(facts) => Set.of(facts)
+  }
+
+  var next = 0
+  while next < behind.size {
+    fact = behind.key_at(next)
+    next += 1
+    if @above.get(fact) is some(state) { return :step(state) }
+    if world.problem.roles[fact] is :owned_by(_) | :side_effect {
+      behind.extend(world.premises_of(fact))
+    }
+  }
+
+  split
+}
