@@ -250,7 +250,7 @@ pub fn Planning.new(take pricing: Pricing) -> Planning {
     )
   }
 
-  states = States.behind(goals, world, mark, ledger.expected)
+  states = States.behind(goals, used, world, mark, ledger.expected)
   world.undo_to(mark)
   unexplained = possible.filter(symptom => not world.has(symptom))
   Planning {
@@ -298,7 +298,8 @@ pub fn Planning.finish(take self) -> Estimate {
   }
 
   if states.largest() is some(state) { return Estimate { extra_cost, split_on: :step(state) } }
-  Estimate { extra_cost, split_on: :candidates([disputes.spender(plan, world) else first]) }
+  cause = disputes.spender(plan, world) else states.first_contested(plan) else first
+  Estimate { extra_cost, split_on: :candidates([cause]) }
 }
 
 // The bound overlooks conflicts among the facts that its plan leads to. Such a conflict is best

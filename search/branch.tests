@@ -205,3 +205,13 @@ test "a conflict comes before a state that has nothing to do with it" {
   model = "a=1 b=1 c=1 d=1 e=9 f=9 ab>g g>h e>h c>k d>m km>n f>n hn>s !km"
   expect first_split(model, "-g0 -k0 -m0") is some('k' | 'm')
 }
+
+test "a vote among single causes is split on one of them, and not on a cause of a sure state" {
+  model = "a=9 b=9 f=9 g=9 a>h b>h f>h g>h c=2 d=2 e=2 hcd>s hce>s hde>s"
+  expect first_split(model, doubtful: "") is some('c'..='e')
+}
+
+test "nor on a step beneath a sure state" {
+  model = "a=9 b=9 f=9 g=9 ab>m fg>n m>h n>h c=2 d=2 e=2 hcd>s hce>s hde>s"
+  expect first_split(model, doubtful: "") is some('c'..='e')
+}

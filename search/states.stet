@@ -4,19 +4,33 @@
 // by deciding which states hold, or it would be met again for every way of deriving them.
 import ./bound { Split }
 import ./problem { FactId, Problem }
+import ./roles { owner_of }
 import ./world { World }
 
 // The states that a plan goes through, of those that its branch hasn't decided on.
 pub type States {
   // For each cause or shared step that's beneath any of them, the topmost.
   above: Map<FactId, FactId>,
+  // The plan's causes, but for those whose owner the branch is sure of. The bound pays for such an
+  // owner by itself, so deciding on its causes would only go through the ways of deriving it.
+  contested: Set<FactId>,
 }
 
-// The world has the goals, by way of causes that were assumed since the trail had the size `mark`.
-pub fn States.behind(goals: [FactId], world: World, mark: Size, expected: World) -> States {
+// The world has the goals, by way of these causes, which were assumed since the trail had the size
+// `mark`.
+pub fn States.behind(
+  goals: [FactId],
+  causes: [FactId],
+  world: World,
+  mark: Size,
+  expected: World,
+) -> States {
   problem = world.problem.value
-  var states = States { above: Map() }
+  var states = States { above: Map(), contested: Set() }
   if problem.is_network { return states }
+
+  states.contested =
+    Set.of(causes.filter(cause => not expected.has(owner_of(cause, problem.roles))))
 
   // A step comes before those that are its inputs.
   for step, inputs in world.steps_behind(goals, mark, expected) {
@@ -36,11 +50,18 @@ fn is_state(step: FactId, inputs: [FactId], problem: Problem) -> Bool {
     or inputs.count(id => problem.has_one_use(id) or problem.roles[id].own_causes() >= 2) >= 2
 }
 
-// Returns the state that has the most beneath it.
+// Returns the state that has the most contested causes beneath it.
 pub fn States.largest(self) -> FactId? {
   var sizes = Map<FactId, Int>()
-  for _, state in @above { sizes.increment(state) }
+  for state in @contested.filter_map(cause => @above.get(cause)) { sizes.increment(state) }
   sizes.keys().max_by(state => sizes[state])
+}
+
+// A state may be too small to split on, and then its causes stand in for it.
+pub fn States.first_contested(self, plan: [FactId]) -> FactId? {
+  claim if result is some(cause) { plan.has(cause) }
+
+  plan.first_where(cause => @contested.has(cause))
 }
 
 // A conflict or a report about one part of a state waits until the state is decided on, since each
