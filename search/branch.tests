@@ -215,3 +215,9 @@ test "nor on a step beneath a sure state" {
   model = "a=9 b=9 f=9 g=9 ab>m fg>n m>h n>h c=2 d=2 e=2 hcd>s hce>s hde>s"
   expect first_split(model, doubtful: "") is some('c'..='e')
 }
+
+test "a cause is blamed for using up tolls only if the plan has to pay one of them" {
+  model = "a=0 c=2 d=2 e=2 a>s cd>s ce>s de>s a>x c>u d>v e>w"
+  expect first_split(model, "-x9 -u1 -v1 -w1") is some('c'..='e')
+  expect first_split(model + " a>v", "-x9 -u1 -v1 -w1") == 'a'
+}

@@ -54,9 +54,14 @@ pub fn Disputes.dearest_missed(self, world: World) -> FactId? {
 pub fn Disputes.spender(self, plan: [FactId], world: World) -> FactId? {
   claim if result is some(cause) { @toll_counts.has(cause) }
 
-  if not @counted.any(report => world.has(report.fact)) { return none }
+  owed = @counted.filter(report => world.has(report.fact))
+  if owed.is_empty() { return none }
 
   spender = try @toll_counts.keys().max_by(candidate => @toll_counts[candidate])
   stands_out = plan.all(cause => 2 * @toll_counts[spender] > 3 * (@toll_counts.get(cause) else 0))
-  if stands_out { spender } else { none }
+  if not stands_out { return none }
+
+  // Tolls on its own effects are no loss to the plan.
+  effects = World.new(world.problem, [spender])
+  if owed.any(report => effects.has(report.fact)) { spender } else { none }
 }
