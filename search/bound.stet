@@ -9,7 +9,8 @@
 //
 // A landmark can have doubtful reports too, and then it's met by setting one of those aside. So a
 // doubtful symptom is a goal whose landmarks include its own report, until that's paid for. And
-// a candidate isn't free until its tolls are paid too, which ledger.stet finds.
+// a candidate isn't free until its tolls are paid too, which ledger.stet finds. The tolls on a step
+// with just one use are paid before the causes behind it.
 part proofs/bound
 
 import ../logic/laws { by_induction, fires }
@@ -33,9 +34,9 @@ pub type Split = candidates(List<FactId>) | step(FactId) | symptoms(List<FactId>
 // Each explanation in a branch assumes one of the candidates, or sets aside one of the reports.
 pub data Landmark { candidates: List<FactId>, reports: List<Size> = [] }
 
-// Missing facts that can only be derived from each other, and the candidates among them. The facts
-// that are farthest from the goal come last.
-data Cut { facts: Set<FactId>, candidates: List<FactId> }
+// Missing facts that can only be derived from each other, or by way of a toll. Those farthest from
+// the goal come last. The landmark has the candidates among them, and those tolls.
+data Cut { facts: Set<FactId>, landmark: Landmark }
 
 // What a branch could still do. `world` has every available candidate assumed, cheapest first, on
 // top of the branch's own assumptions, which are in `assumed`, latest first. The branch has to
@@ -138,13 +139,15 @@ pub fn Pricing.step(edit self) -> Bool {
   }
 
   if @unranked.pop() is some(goal) {
-    @ranked.push((find_cut(goal, @world, @options).candidates.size, goal), is_narrower)
+    cut = find_cut(goal, @world, edit @ledger, @options)
+    @ranked.push((cut.landmark.candidates.size, goal), is_narrower)
     return true
   }
 
   while @ranked.peek() is some((_, goal)) {
     if not @world.has(goal) and @ledger.counts_on(goal) {
-      @pay_for(@landmark_for(goal))
+      landmark = @landmark_for(goal)
+      @pay_for(landmark)
       return true
     }
 
@@ -158,19 +161,17 @@ fn is_narrower(a: (Size, FactId), b: (Size, FactId)) -> Bool { a < b }
 
 // A step that the branch is sure of is paid for by itself, before any goal that lies beyond it.
 // Otherwise its causes would share landmarks with other causes, and only one would be charged for.
-fn Pricing.landmark_for(self, goal: FactId) -> Landmark {
+fn Pricing.landmark_for(edit self, goal: FactId) -> Landmark {
   proved require not @world.holds(goal), @ledger.counts_on(goal)
-  claim @options.is_landmark(result)
+  claim identical(@options, old @options), @options.is_landmark(result)
 
-  cut = find_cut(goal, @world, @options)
-  if cut.facts.keys().last_where(fact => @ledger.expected.has(fact)) is some(step)
-      and step != goal {
-    return Landmark { candidates: find_cut(step, @world, @options).candidates }
+  Cut { facts, landmark } = take find_cut(goal, @world, edit @ledger, @options)
+  if facts.keys().last_where(fact => @ledger.expected.has(fact)) is some(step) and step != goal {
+    return find_cut(step, @world, edit @ledger, @options).landmark
   }
 
-  excuse = @ledger.unpaid_report(goal, :seen)
-  reports: List<Size> = if excuse is some(number) { [number] } else { [] }
-  Landmark { candidates: cut.candidates, reports }
+  excuse = @ledger.unpaid_report(goal, :seen) else return landmark
+  Landmark { ..landmark, reports: landmark.reports + [excuse] }
 }
 
 fn Pricing.pay_for(edit self, landmark: Landmark) {
@@ -318,27 +319,39 @@ pub fn find_clash(edit world: World, present: [FactId], plan: [FactId]) -> Split
 
 // A rule needs all of its premises, so it's enough to follow one that's missing. This follows the
 // one that came last to the options' world, since that needs the most expensive assumption.
-fn find_cut(goal: FactId, world: World, options: Options) -> Cut {
-  proved require options.cover(world, world.trail.size)
-  claim if not world.holds(goal) { options.is_behind(goal, result.candidates) }
+fn find_cut(goal: FactId, world: World, edit ledger: Ledger, options: Options) -> Cut {
+  proved require options.cover(world, world.trail.size), options.expect_all(ledger.expected)
+  claim identical(ledger.expected, old ledger.expected), ledger.unpaid == old ledger.unpaid
+  claim if not world.holds(goal) { options.is_behind(goal, result.landmark) }
   claim world.holds(goal) or every fact in result.facts { not world.holds(fact) }
 
   problem = world.problem
-  var wanted = Set.of([goal]), landmark = List<FactId>(), next = 0
+  var wanted = Set.of([goal]), candidates = List<FactId>(), tolls = Map<FactId, Size>(), next = 0
   while next < wanted.size {
     invariant wanted.has(goal), world.holds(goal) or every fact in wanted { not world.holds(fact) }
-    invariant every id: FactId {
-      landmark.has(id) == (wanted.keys()[..next].has(id) and options.offer(id))
+    invariant identical(ledger.expected, old ledger.expected), ledger.unpaid == old ledger.unpaid
+    invariant every id, toll in tolls { is_toll(ledger.expected, id, toll) }
+    invariant every id in candidates { options.offer(id) }
+    invariant every id in wanted.keys()[..next] {
+      if options.offer(id) { candidates.has(id) or tolls.has(id) }
     }
 
     invariant every rule in problem.rules {
-      if wanted.keys()[..next].has(rule.conclusion) { options.is_cut(rule, wanted) }
+      if wanted.keys()[..next].has(rule.conclusion) {
+        options.is_cut(rule, wanted) or tolls.has(rule.conclusion)
+      }
     }
 
     spec earlier = wanted
     fact = wanted.key_at(next)
     next += 1
-    if options.is_available.get(fact) == true { landmark.push(fact) }
+    is_own_step = problem.has_one_use(fact) and not problem.by_conclusion[fact].is_empty()
+    if is_own_step and ledger.toll_on(fact) is some(toll) {
+      tolls[fact] = toll
+      continue
+    }
+
+    if options.is_available.get(fact) == true { candidates.push(fact) }
     for at, number in problem.by_conclusion[fact] {
       invariant earlier.keys().is_prefix_of(wanted.keys())
       invariant world.holds(goal) or every other in wanted { not world.holds(other) }
@@ -352,11 +365,22 @@ fn find_cut(goal: FactId, world: World, options: Options) -> Cut {
       )
       wanted.add(hardest else panic("a rule with no premises has already been applied"))
     }
+
+    prove every number, rule in problem.rules {
+      if rule.conclusion == fact {
+        problem.by_conclusion[fact].has(number) and options.is_cut(rule, wanted)
+      }
+    }
+
+    prove wanted.keys()[..next] == earlier.keys()[..next - 1] + [fact]
   }
 
-  proof if not world.holds(goal) { cut_is_landmark(options, goal, wanted, landmark) }
+  landmark = Landmark { candidates, reports: tolls.values() }
+  proof if not world.holds(goal) {
+    cut_is_landmark(options, ledger.expected, goal, wanted, tolls, landmark)
+  }
 
-  Cut { facts: wanted, candidates: landmark }
+  Cut { facts: wanted, landmark }
 }
 
 pub spec fn Options.offer(self, id: FactId) -> Bool { @is_available.get(id) == true }
@@ -400,11 +424,11 @@ pub spec fn Options.admit(self, solution: [FactId]) -> Bool {
     }
 }
 
-// Every solution that leads to the fact has one of these candidates.
-spec fn Options.is_behind(self, fact: FactId, candidates: [FactId]) -> Bool {
-  (every id in candidates { @offer(id) }) and every solution: List<FactId> {
+// Every solution that leads to the fact meets the landmark.
+spec fn Options.is_behind(self, fact: FactId, landmark: Landmark) -> Bool {
+  (every id in landmark.candidates { @offer(id) }) and every solution: List<FactId> {
     if @admit(solution) and follows(@world.problem.rules, solution, fact) {
-      any id in solution { candidates.has(id) }
+      @meets(solution, landmark)
     }
   }
 }

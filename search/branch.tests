@@ -90,6 +90,11 @@ test "the bound has the price of what a cause would lead to, once however many l
   expect bound("a=1 a>s", "", doubtful: "+s10 -s4") == 5
 }
 
+test "the bound has the price of a step's effects, if that step has just one use" {
+  expect bound("a=1 b=1 c=9 ab>m m>s c>s m>x", "s", doubtful: "-x4") == 6
+  expect bound("a=1 b=2 c=9 a>m b>m m>s c>s a>x", "s", doubtful: "-m3 -x5") == 5
+}
+
 test "the bound has the lesser of two reports that contradict each other, whatever shares a cause" {
   model = "a=2 b=2 c=3 a>s b>t c>s c>t c>x"
   expect bound(model, "", doubtful: "-s2 -t2 -x9 +s5 +t5") == 8

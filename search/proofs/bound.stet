@@ -1,20 +1,33 @@
 // Why the bound is never more than a solution costs.
 part of bound
 
-// If each rule that leads into some facts has a premise among them, one has to be assumed.
-proof fn cut_is_landmark(options: Options, goal: FactId, wanted: Set<FactId>, landmark: [FactId]) {
-  require wanted.has(goal)
+// If each of some facts has a toll, or needs another of them unless it's assumed, then one has to
+// be assumed or a toll has to be paid.
+proof fn cut_is_landmark(
+  options: Options,
+  expected: World,
+  goal: FactId,
+  wanted: Set<FactId>,
+  tolls: Map<FactId, Size>,
+  landmark: Landmark,
+) {
+  require options.expect_all(expected), wanted.has(goal)
   require every id in options.assumed { not wanted.has(id) }
-  require every id: FactId { landmark.has(id) == (wanted.has(id) and options.offer(id)) }
+  require every id in landmark.candidates { options.offer(id) }
+  require every id, toll in tolls { is_toll(expected, id, toll) and landmark.reports.has(toll) }
+  require every id in wanted {
+    if options.offer(id) { landmark.candidates.has(id) or tolls.has(id) }
+  }
+
   require every rule in options.world.problem.rules {
-    if wanted.has(rule.conclusion) { options.is_cut(rule, wanted) }
+    if wanted.has(rule.conclusion) { options.is_cut(rule, wanted) or tolls.has(rule.conclusion) }
   }
 
   claim options.is_behind(goal, landmark)
 
   prove every solution: List<FactId> {
     if options.admit(solution) and follows(options.world.problem.rules, solution, goal) {
-      any id in solution { landmark.has(id) }
+      options.meets(solution, landmark)
     }
   } by {
     by_induction(options.world.problem.rules, solution, fact => not wanted.has(fact))
