@@ -260,7 +260,12 @@ fn Problem.looks_like_network(self, given: [FactId]) -> Bool {
   place_counts = @rules.map(rule => rule.premises.count(premise => is_place[premise]))
   on_the_way = @facts_behind_symptoms()
   in_use = @cheapest_first.filter(id => not @by_premise[id].is_empty())
-  2 * in_use.count(id => not is_place[id] and @is_link(id, place_counts, on_the_way)) > in_use.size
+  links = in_use.filter(id => not is_place[id] and @is_link(id, place_counts, on_the_way))
+
+  // A few rules that each take many assumptions are the states of a vote, and not steps on a route.
+  rule_count = Set.of(links.flat_map(id => @uses_of(id, on_the_way))).size
+  is_vote = rule_count <= 10 and links.size >= 5 * rule_count
+  2 * links.size > in_use.size and not is_vote
 }
 
 pub fn Problem.facts_behind_symptoms(self) -> Set<FactId> {

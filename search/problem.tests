@@ -59,6 +59,11 @@ test "a network has links between places, and a few places to get to" {
   expect not is_network("a=1 b=1 >k ka>p kb>q pq>t", "t")
 }
 
+test "a state whose parts are all assumed but one isn't a step on a route" {
+  expect not is_network("a=1 b=1 c=1 d=1 e=1 f=1 f>p pabcde>s", "s")
+  expect is_network("a=1 b=1 f=1 f>p pab>s", "s")
+}
+
 test "a doubtful symptom is a place to get to, unless it has since been firmly ruled out" {
   var model = Model<Int>.new(), doubtful = List<Report<Int>>()
   model.add_rule([], 0)

@@ -52,18 +52,17 @@ fn network(length: Size, width: Size) -> Model<Text> {
   model
 }
 
-// Getting from one place to the next takes all of many links, whichever way it's crossed.
+// After a line of ten links, getting to the next place takes all of many more, whichever way it's
+// crossed.
 fn wide_link(width: Size) -> Model<Text> {
-  var model = Model<Text>.new()
-  model.add_rule([], "place 0")
-  for link in names("link", width + 1) { model.may_assume(link, 1) }
-  model.add_rule(["place 0", "link {width}"], "place 1")
-  for (from, to) in [(1, 2), (2, 1)] {
-    model.add_rule(names("link", width) + ["place {from}"], "place {to}")
+  var model = network(length: 10, width: 0)
+  for link in names("strand", width) { model.may_assume(link, 1) }
+  for (from, to) in [(10, 11), (11, 10)] {
+    model.add_rule(names("strand", width) + ["place {from}"], "place {to}")
   }
 
-  model.add_rule(["place 2"], "place 3")
-  model.add_rule(["place 3"], "place 2")
+  model.add_rule(["place 11"], "place 12")
+  model.add_rule(["place 12"], "place 11")
   model
 }
 
@@ -127,7 +126,7 @@ fn main() {
   )
   check("separate causes", separate_causes(3000), names("symptom", 3000), assumption_count: 3000)
   check("network", network(1000, 4000), ["place 1001"], assumption_count: 1001)
-  check("wide link", wide_link(4000), ["place 3"], assumption_count: 4001)
+  check("wide link", wide_link(4000), ["place 12"], assumption_count: 4010)
 
   on_the_way: List<Text> = List.filled_by(10, n => "place {30 * n + 31}")
   check("ten places to get to", network(300, 2), on_the_way, assumption_count: 301)
