@@ -66,6 +66,25 @@ fn wide_link(width: Size) -> Model<Text> {
   model
 }
 
+// The alarm takes two of three states. Each of their parts takes two causes, and gives a light.
+fn wide_vote(width: Size) -> Model<Text> {
+  var model = Model<Text>.new()
+  parts = names("part", 3 * width)
+  for at, part in parts {
+    causes = names("{part}, cause", 2)
+    for cause in causes { model.may_assume(cause, 1 + at / width) }
+    model.add_rule(causes, part)
+    model.add_rule([part], "light {at}")
+  }
+
+  for state in 0..3 {
+    model.add_rule(parts[state * width..(state + 1) * width], "state {state}")
+    model.add_rule(["state {state}", "state {(state + 1) % 3}"], "alarm")
+  }
+
+  model
+}
+
 fn doubts(facts: [Text], side: Side, price: Int) -> List<Report<Text>> {
   facts.map(fact => Report { fact, side, price })
 }
@@ -148,6 +167,9 @@ fn main() {
     501,
     doubts(names("place", 501), :ruled_out, 1),
   )
+
+  dark = doubts(names("light", 1500), :ruled_out, 1)
+  check("tolls in a vote", wide_vote(500), ["alarm"], 2000, dark)
 
   repeats: List<Text> = List.filled(10_000, "symptom 0")
   both_ways = doubts(repeats, :seen, 1) + doubts(repeats, :ruled_out, 1)
