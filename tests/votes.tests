@@ -151,3 +151,26 @@ test "every part may be in a forbidden combination" {
 
   expect first_costs(model, ["alarm"]) == [6408] + List.filled(9, i128(6424))
 }
+
+test "a state may also be assumed outright, while it shares many parts" {
+  var model = Model<Text>.new()
+  for cause in 0..180 {
+    model.may_assume("cause {cause}", 500 + 379 * cause % 500)
+    model.add_rule(["cause {cause}"], "part {cause / 2}")
+  }
+
+  for part in 0..90 { model.add_rule(["part {part}"], "light {part}") }
+
+  // The alarm takes all of the six states but two.
+  states = names("state", 6)
+  for at, state in states {
+    model.may_assume(state, 13_500 + 37 * at)
+    model.add_rule(List.filled_by(30, n => "part {(15 * at + n) % 90}"), state)
+    for other in states[..at] {
+      model.add_rule(states.filter(needed => needed != state and needed != other), "alarm")
+    }
+  }
+
+  var search = explain(model, ["alarm"], doubtful: doubt_all("light", 90))
+  expect search.next_within(10 * max_steps) is :found(found) and found.cost == 50_612
+}
