@@ -42,12 +42,21 @@ pub fn States.behind(
   states
 }
 
-// A state has many inputs, many causes of its own, or a few inputs that are its own causes or have
-// theirs. Splitting on lesser steps slows tangled models down.
+// A state has many inputs, many causes of its own, a few causes that are all its own, or a few
+// inputs that are its own causes or have theirs. Splitting on lesser steps slows tangled models
+// down.
 fn is_state(step: FactId, inputs: [FactId], problem: Problem) -> Bool {
+  own_causes = problem.roles[step].own_causes()
   inputs.size >= 5
-    or problem.roles[step].own_causes() >= 5
+    or own_causes >= 5
+    or (own_causes >= 2 and shares_no_premise(step, problem))
     or inputs.count(id => problem.has_one_use(id) or problem.roles[id].own_causes() >= 2) >= 2
+}
+
+fn shares_no_premise(step: FactId, problem: Problem) -> Bool {
+  problem.by_conclusion[step].all(number => {
+    problem.rules[number].premises.all(premise => problem.has_one_use(premise))
+  })
 }
 
 // Returns the state that has the most contested causes beneath it.

@@ -10,11 +10,10 @@ fn first_costs(
   seen: [Text],
   ruled_out: [Text] = [],
   doubtful: [Report<Text>] = [],
+  steps: Size = max_steps,
 ) -> List<i128> {
   var search = explain(model, seen, ruled_out, doubtful), costs = List<i128>()
-  while costs.size < 10 and search.next_within(max_steps) is :found(found) {
-    costs.push(found.cost)
-  }
+  while costs.size < 10 and search.next_within(steps) is :found(found) { costs.push(found.cost) }
 
   costs
 }
@@ -171,6 +170,6 @@ test "a state may also be assumed outright, while it shares many parts" {
     }
   }
 
-  var search = explain(model, ["alarm"], doubtful: doubt_all("light", 90))
-  expect search.next_within(10 * max_steps) is :found(found) and found.cost == 50_612
+  expect first_costs(model, ["alarm"], doubtful: doubt_all("light", 90), steps: 10 * max_steps)
+    == [50612] + List.filled(9, i128(50733))
 }
