@@ -144,11 +144,7 @@ fn Carriers.add_crossing(edit self, number: Size, options: Options, expected: Wo
   if @crossings[first] is not none { panic("a link with a rule of its own carries itself") }
 
   @crossings[first] = number
-  for link in links {
-    invariant @are_true_of(expected), @crossings.get(first) == some(number)
-
-    @by_fact[link] = first
-  }
+  for link in links { @by_fact[link] = first }
 }
 
 // An effect comes after its causes in the trail, so one pass is enough.

@@ -27,7 +27,6 @@ proof fn lies_between(expected: World, certain: [FactId], options: Options, bran
   claim every solution: List<FactId> {
     if options.admit(solution) { is_between(expected, options.world, solution) }
   } by {
-    unfold options.admit(solution)
     facts = branch.assumed + certain
     has_only_what_follows(expected, facts)
     by_induction(problem.rules, facts, fact => follows(problem.rules, solution, fact))

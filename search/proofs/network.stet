@@ -107,7 +107,6 @@ proof fn grow(
 
     // From here on, a derived fact is no different from an assumed one.
     takes_a_step(setting, solution, done, tree, fact)
-    fewer_left(rules, solution, done, fact)
     grow(
       setting,
       solution,
@@ -169,7 +168,6 @@ proof fn applying_has_an_arc(
   claim setting.has_arc(solution, done, tree, rules[number].conclusion)
 
   rule = rules[number]
-  follows_by_rules(rules, solution)
   prove own_prices(options, solution, done.with_key(rule.conclusion))
     >= own_prices(options, solution, done)
   if setting.nodes.places.keys().find(rule.conclusion) is some(at) {

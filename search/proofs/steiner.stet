@@ -60,7 +60,6 @@ proof fn take_apart(steiner: Steiner, cost: Int, tree: [Growth], held: [Group], 
     take_apart(steiner, cost, earlier, handed, if holder == last.to { from } else { holder })
   } else {
     prove held[2..].sum() == 0
-    prove cost <= steiner.cost_from_roots(held[loose_end])
   }
 }
 
@@ -80,7 +79,6 @@ proof fn handing_over(steiner: Steiner, held: [Group], to: Int, arc: Arc) {
   prove steiner.cost(held[to], arc.from) <= arc.cost + steiner.cost(held[to], to)
   parts_cost_no_less(steiner, held[arc.from], held[to], arc.from)
   prove steiner.cost(0, to) == 0
-  one_changes(steiner, held, to, 0)
   one_changes(steiner, held.with_item_at(to, 0), arc.from, handed[arc.from])
 }
 
