@@ -12,7 +12,8 @@ pub type States {
   // For each cause or shared step that's beneath any of them, the topmost.
   above: Map<FactId, FactId>,
   // The plan's causes, but for those whose owner the branch is sure of. The bound pays for such an
-  // owner by itself, so deciding on its causes would only go through the ways of deriving it.
+  // owner by itself, so deciding on its causes would only go through the ways of deriving it. If
+  // that leaves none, the bound must have missed a price, and that could be behind any of them.
   contested: Set<FactId>,
 }
 
@@ -29,8 +30,8 @@ pub fn States.behind(
   var states = States { above: Map(), contested: Set() }
   if problem.is_network { return states }
 
-  states.contested =
-    Set.of(causes.filter(cause => not expected.has(owner_of(cause, problem.roles))))
+  contested = causes.filter(cause => not expected.has(owner_of(cause, problem.roles)))
+  states.contested = Set.of(if contested.is_empty() { causes } else { contested })
 
   // A step comes before those that are its inputs.
   for step, inputs in world.steps_behind(goals, mark, expected) {

@@ -173,3 +173,28 @@ test "a state may also be assumed outright, while it shares many parts" {
   expect first_costs(model, ["alarm"], doubtful: doubt_all("light", 90), steps: 10 * max_steps)
     == [50612] + List.filled(9, i128(50733))
 }
+
+test "any one state may do, with panel lights that parts of several states share" {
+  var model = Model<Text>.new()
+  for cause in 0..192 {
+    model.may_assume("cause {cause}", 1000 + 379 * cause % 50)
+    model.add_rule(["cause {cause}"], "part {cause / 3}")
+  }
+
+  for state in 0..4 {
+    model.add_rule(names("part", 64)[16 * state..16 * state + 16], "state {state}")
+    model.add_rule(["state {state}"], "alarm")
+  }
+
+  var dark = List<Report<Text>>()
+  for panel in 0..32 {
+    for stride in [2, 7, 11] {
+      model.add_rule(["part {(stride * panel + stride) % 64}"], "panel {panel}")
+    }
+
+    dark.push(Report { fact: "panel {panel}", side: :ruled_out, price: 1000 + 379 * panel % 9000 })
+  }
+
+  expect first_costs(model, ["alarm"], doubtful: dark)
+    == [95783, 95791, 95791, 95791, 95791, 95791, 95791, 95791, 95799, 95799]
+}
