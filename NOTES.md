@@ -1,7 +1,7 @@
 # Notes
 
 ## Open questions
-1. Does the promise for networks cover effects that several links share, when many of those are doubtfully ruled out? I took it to be about effects of one link each, and about firm reports on any effect. With shared prices, finding the cheapest route is NP-hard. Such networks are often answered in seconds, but not always, and README.md gives the times.
+None.
 
 ## What must always hold
 1. An explanation accounts for everything that I firmly saw. Its derivation shows, by my own rules, how it gets to each seen fact that it keeps and each ruled-out fact that it sets aside.
@@ -20,11 +20,11 @@
 - A cost, a price or a margin is never negative, but it may be 0.
 - Any fact may be suggested, unless the caller lists those that can be checked.
 - A conflict among a few steps must not cost work for each way of deriving those steps. That goes whether they're forbidden together or lead to something that was ruled out, whether the way around is costly or there's none, and however far they are from the symptoms. It needn't hold for a conflict that's unavoidable only by coincidence.
-- Where the symptoms need some combination of a few states, as with a "two out of three" alarm, choosing the combination must not cost work for each way of deriving those states. With about 200 causes, the first ten explanations must come within 10 seconds.
-- On a network with one symptom and up to about 400 links that are assumed at varied costs, the first ten explanations must come within 10 seconds, even with a few places ruled out, or with effects that hang off its links and are ruled out. Those reports may be firm or doubtful. The one symptom may need two or three routes that share no link or place.
+- Where the symptoms need some combination of a few states, as with a "two out of three" alarm, choosing the combination must not cost work for each way of deriving those states. With up to six states and about 200 causes at varied costs, the first ten explanations must come within 10 seconds. That holds however few parts a state takes, when its parts or their causes have effects of their own that are firmly or doubtfully ruled out, and when parts are shared between states or forbidden together.
+- On a network with one symptom and up to about 400 links that are assumed at varied costs, the first ten explanations must come within 10 seconds, even with a few places ruled out, or with effects that hang off its links and are ruled out. Those reports may be firm or doubtful. The one symptom may need two or three routes that share no link or place. This doesn't cover effects that several links share, when many of those are doubtfully ruled out, or a network in which some links also need a derived fact.
 - If the true route is one of such a network's first ten, and I answer each suggestion truthfully, with a firm or a doubtful report, each new search must keep that promise, for five answers at least.
 - Doubting every report is ordinary use. The first ten explanations must come within 10 seconds for models like these, with a few of the reports wrong: 200 racks of 40 hosts with a report on each host, and 200 causes that each give 10 of about 300 effects, with a report on each effect and up to ten causes present. A few dozen of the hosts may have reports that contradict each other, in any racks.
-- Many equal costs, many unrelated groups of symptoms, many wrong reports, deep fault trees whose every symptom is doubted, explanations with a thousand assumptions or set-aside symptoms or more, more than ten of the 200 causes present at once, a long chain with a doubtful report on every step, a network with seen facts other than those answers, and routes whose links are derived may be slow. README.md has to give those limits and any others, with true times.
+- Many equal costs, many unrelated groups of symptoms, many wrong reports, deep fault trees whose every symptom is doubted, explanations with a thousand assumptions or set-aside symptoms or more, more than ten of the 200 causes present at once, a long chain with a doubtful report on every step, a network with seen facts other than those answers, routes whose links are derived, and votes with more than six states or whose causes share parts, effects or many conflicts may be slow. README.md has to give those limits and any others, with true times.
 - Explanations that cost the same come in no promised order, but the same calls always give the same order.
 - An explanation lists its assumptions in the order in which the model first allowed them.
 - Where there are several derivations, an explanation gives one, which needn't be the shortest.

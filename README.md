@@ -119,6 +119,8 @@ These are the times for the first ten explanations, on one core. The first four 
 | A random fault tree with 5 layers, 15,000 rules and 5 symptoms | 0.2 s |
 | Two lights from states that are forbidden together, with 100 causes behind them | 0.003 s |
 | A "two out of three" alarm, with 210 causes behind its states | 0.02 s |
+| A "three out of four" alarm with 208 causes, and a light on each part that's doubtfully ruled out | 0.002 s |
+| A "three out of six" alarm with 204 causes, and every part in two states | 0.002 s |
 | Routes across a 14 by 14 grid, which has 364 links | 0.06 s |
 | The same, after five suggestions have been answered | 0.05 s |
 | An alarm that needs routes along three separate ladders, with 400 links in all | 0.2 s |
@@ -134,12 +136,12 @@ These have only doubtful reports.
 | The same, with all 200 dead | 2.5 s |
 | The same racks, with two polls that disagree on 24 hosts | 0.03 s |
 | 200 causes, with a report on each of 307 effects, and 16 of those wrong | 0.01 s |
-| 2,000 causes, with a report on each of 5,000 effects, and 1 in 100 wrong | 3 s |
+| 2,000 causes, with a report on each of 5,000 effects, and 1 in 100 wrong | 0.8 s |
 | Routes across a 14 by 14 grid, with three reports | 0.03 s |
 | The same, with every place doubtfully ruled out too | 0.06 s |
 | The same grid, with its end firmly seen, and an alarm on each link that's doubtfully ruled out | 0.06 s |
 
-A conflict between steps on the way is settled by trying with and without one of those steps, and not once for each way of deriving them. So is the choice of which states hold, where the symptoms need some combination of a few.
+A conflict between steps on the way is settled by trying with and without one of those steps, and not once for each way of deriving them. So is the choice of which states hold, where the symptoms need some combination of a few. Such a vote is quick with up to six states and about 200 causes, however few parts a state takes. Its parts and causes may have effects of their own that are ruled out, and its parts may be shared between states or forbidden together.
 
 A model is searched as a network if there are one to ten symptoms to get to, firm or doubtful, and most of what may be assumed is links. A link is a fact that's only ever assumed, and that leads from one place to another, by a rule such as `add_rule([place, link], next_place)` and perhaps one for the way back. It may have other effects too, such as an alarm. A symptom may need several separate routes, and then the end of each counts toward the ten.
 
@@ -148,13 +150,16 @@ These kinds of model are known to be slow, and some of them are small:
 - **Many unrelated groups of symptoms,** if each has a conflict or causes that overlap. Their times multiply: 12 groups of three symptoms took 2 s, and 14 groups took 10 s. Where groups share no causes or conflicts, explain each by itself.
 - **Explanations with a thousand assumptions or more.** Ten for a 256-bit adder with one stuck gate took 45 s, and one with 8,000 assumptions took 6 s.
 - **A conflict that's only unavoidable by coincidence.** If the steps in it aren't on the way to a symptom, but a separate set of rules derives them whenever the symptom holds, the search tries each way to avoid them. With a second copy of a fault tree of four layers and 100 causes, that took over 90 s. Where two steps always hold together, make them one fact.
+- **Votes whose causes each give several parts.** With "four out of six", about 200 causes and a doubtful report on each part's light, a second part for each cause took over 90 s where a state had four parts. With 8 or 16 parts it took 1 to 5 s.
+- **Votes whose causes share dear effects, or have many conflicts.** The same vote with 16 parts to a state took up to 18 s when each five causes shared an effect that was doubtfully ruled out at about a cause's cost, and 0.03 s at a price of 25. With 1,000 pairs of causes forbidden, most drawn votes were quick, but one took 11 s.
+- **Votes among many states.** With four parts to a state, "six out of twelve" took 0.1 s, and "eight out of sixteen" took 13 s.
 - **Routes to more than ten symptoms.** With ten, at random places in six networks of 400 links, the slowest took about 1 s. The 14 by 14 grid with twelve took over 90 s. A doubtful symptom counts, however low its price. A network of thousands of places allows fewer: eight at 10,000 places, and five at 100,000.
 - **Many effects that several links share, if they're doubtfully ruled out.** With an alarm for each four neighboring links, the 14 by 14 grid took 0.7 s, or 10 s with four more places seen, and a long main with 400 links took 58 s. With each alarm's links far apart, the grid took 17 s. An effect of just one link is quick, and so is a firm report.
 - **Routes whose links are derived from other causes.** A 10 by 10 grid took 70 s. The 14 by 14 grid took over 90 s with two symptoms, when one link in five also needed a derived fact. Let the links themselves be assumed.
 - **More than ten causes present at once, where causes overlap.** With a true, doubtful report on every effect, the 200 causes took 0.1 s with 30 present, 40 s with 40, and over 90 s with 50. With 35 present, and firm reports on just the effects that were seen, it took 23 s.
-- **Many wrong reports, where causes overlap.** The 200 causes took 0.1 s with one report in five wrong, 2.6 s with one in four, and over 90 s with one in three. That's with prices of 40 and costs of 10 to 99, and higher prices are slower: at 1,000, one in seven took 0.8 s and one in five over 90 s.
-- **Doubtful reports on every symptom of a deep fault tree.** With four layers and 100 symptoms that took up to 1.4 s, and with five layers and 1,000 symptoms over 90 s. Make the reports that you trust firm.
-- **A long chain with a doubtful report on every step.** With 20,000 steps, a cause at each and every report true, that took over 200 s.
+- **Many wrong reports, where causes overlap.** The 200 causes took 0.1 s with one report in five wrong, 2.6 s with one in four, and over 90 s with one in three. That's with prices of 40 and costs of 10 to 99, and higher prices are slower: at 1,000, one in seven took 0.4 s and one in five over 90 s.
+- **Doubtful reports on every symptom of a deep fault tree.** With four layers and 100 symptoms that took up to 3 s, and with five layers and 1,000 symptoms over 90 s. Make the reports that you trust firm.
+- **A long chain with a doubtful report on every step.** With 20,000 steps, a cause at each and every report true, that took 17 s.
 - **Explanations that set aside a thousand seen facts or more.** The racks took 5 s with about 3,200 hosts seen down at random, at a price below any cause's.
 
 ## What's proved, checked and tested
@@ -188,10 +193,10 @@ Everything here is proved for facts that are Ints. For Text, the check and the f
 - That a search gets to each explanation, and to its end, without a panic. It's compared with brute force on 6,000 tangled models of up to nine assumable facts, half of them drawn to rule out or forbid symptoms, and on 2,000 small networks. With doubtful reports, it's compared on 2,000 more of each. So it is on 4,000 small networks with several symptoms, effects and gates.
 - The same for the leading explanations of larger models. A second solver, which shares no code with the package, works those out for the table's first and fourth models, and for 120 tangled ones with 40 or more assumable facts. A third does for 48 networks of about 400 links, each with firm reports and with doubtful ones.
 - That contenders which tie come in the usual order, and that asking for them changes nothing in the order of what's left. That's compared on 2,000 small models, along with brute force's costs. That they don't wait for a hard explanation beyond the margin is tested on one model, and that checking by them comes to an end, in 20 trials.
-- That a step is short. On twelve models that need many steps for one explanation, five of them with up to 20,000 doubtful reports, test/step_times.stet allows no step more than about ten times as long as `explain` took.
+- That a step is short. On thirteen models that need many steps for one explanation, six of them with up to 20,000 doubtful reports, test/step_times.stet allows no step more than about ten times as long as `explain` took.
 - That a conflict takes little more work for involving what was seen, on 100 fault trees.
 - That a conflict between steps takes little more work than ruling out each side of it in turn, on another 100.
 - That the first ten routes through each of those 48 networks come within 10 seconds. So do the first ten explanations for 48 drawn models of racks, or of 200 causes, in which every report is doubtful.
-- That they come within 10 seconds, at costs that are worked out separately, for 30 networks whose links have effects that are ruled out, 72 alarms that need separate routes, 108 combinations of a few states, and 220 sets of racks on which two polls disagree.
+- That they come within 10 seconds, at costs that are worked out separately, for 30 networks whose links have effects that are ruled out, 72 alarms that need separate routes, 108 combinations of a few states, 3,000 votes whose parts may be shared, forbidden together or monitored, and 220 sets of racks on which two polls disagree.
 - That they come within 10 seconds after each of five true answers, on 24 networks, and that no leader which still stands is lost.
 - That a derivation has no needless step, the order in which assumptions are listed, and how ties are broken.
