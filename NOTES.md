@@ -16,25 +16,16 @@ None.
 10. If I get fewer contenders than the count, no other explanation that I haven't yet been given is within the margin.
 
 ## Other rules
-- Rules have no variables. A rule that holds for every pump is added once for each pump.
-- A cost, a price or a margin is never negative, but it may be 0.
-- Any fact may be suggested, unless the caller lists those that can be checked.
-- A conflict among a few steps must not cost work for each way of deriving those steps. That goes whether they're forbidden together or lead to something that was ruled out, whether the way around is costly or there's none, and however far they are from the symptoms. It needn't hold for a conflict that's unavoidable only by coincidence.
-- Where the symptoms need some combination of a few states, as with a "two out of three" alarm, choosing the combination must not cost work for each way of deriving those states. With up to six states and about 200 causes at varied costs, the first ten explanations must come within 10 seconds. That holds however few parts a state takes, when its parts or their causes have effects of their own that are firmly or doubtfully ruled out, and when parts are shared between states or forbidden together.
-- On a network with one symptom and up to about 400 links that are assumed at varied costs, the first ten explanations must come within 10 seconds, even with a few places ruled out, or with effects that hang off its links and are ruled out. Those reports may be firm or doubtful. The one symptom may need two or three routes that share no link or place. This doesn't cover effects that several links share, when many of those are doubtfully ruled out, or a network in which some links also need a derived fact.
-- If the true route is one of such a network's first ten, and I answer each suggestion truthfully, with a firm or a doubtful report, each new search must keep that promise, for five answers at least.
-- Doubting every report is ordinary use. The first ten explanations must come within 10 seconds for models like these, with a few of the reports wrong: 200 racks of 40 hosts with a report on each host, and 200 causes that each give 10 of about 300 effects, with a report on each effect and up to ten causes present. A few dozen of the hosts may have reports that contradict each other, in any racks.
-- Many equal costs, many unrelated groups of symptoms, many wrong reports, deep fault trees whose every symptom is doubted, explanations with a thousand assumptions or set-aside symptoms or more, more than ten of the 200 causes present at once, a long chain with a doubtful report on every step, a network with seen facts other than those answers, routes whose links are derived, and votes with more than six states or whose causes share parts, effects or many conflicts may be slow. README.md has to give those limits and any others, with true times.
+- The first ten explanations must come within 10 seconds for the models below, and a conflict or a choice among a few steps must not cost work for each way of deriving those steps. README.md has to give every kind of model that's known to be slow, with true times.
+  - **Conflicts** are covered at any distance from the symptoms, whether the steps are forbidden together or lead to something that was ruled out, and whether the way around is costly or there's none. They have the promise on work, but no time. One that's unavoidable only by coincidence isn't covered.
+  - **Votes,** and other combinations of up to six states, may have about 200 causes at varied costs, however few parts a state takes. Parts and causes may have effects of their own that are firmly or doubtfully ruled out, and parts may be shared between states or forbidden together. Votes whose causes each give several parts, share effects or have many conflicts aren't covered.
+  - **Networks** may have up to about 400 links that are assumed at varied costs, and one symptom, which may need two or three routes that share no link or place. A few places, and effects that hang off the links, may be firmly or doubtfully ruled out. If the true route is among the first ten, the promise also holds after each of five true answers to suggestions, firm or doubtful. It doesn't cover other seen facts, links that are derived or also need a derived fact, or many doubtfully ruled-out effects that several links share.
+  - **Models with every report in doubt** may have a few reports wrong. They're ones like 200 racks of 40 hosts with a report on each host, where a few dozen hosts in any racks may have reports that contradict each other, and 200 causes that each give 10 of about 300 effects, with a report on each effect and up to ten causes present. Many wrong reports, deep fault trees and long chains aren't covered.
+  - No model is covered if it has many equal costs or many unrelated groups of symptoms, or if its explanations have a thousand assumptions or set-aside symptoms or more.
 - Explanations that cost the same come in no promised order, but the same calls always give the same order.
-- An explanation lists its assumptions in the order in which the model first allowed them.
+- An explanation lists its assumptions in the order in which the model first allowed them. Allowing a fact a second time replaces just its cost.
 - Where there are several derivations, an explanation gives one, which needn't be the shortest.
-- Allowing a fact a second time replaces its cost.
-- A negative cost, price or margin, or an empty forbidden combination, is the caller's mistake, and panics. A negative margin does so even with a count of 0.
 - A fact that was seen has to be derived like any other, or assumed if the model allows that. No report is a free premise.
 - If what was firmly seen needs no assumptions, the empty explanation counts, at the price of the reports that it sets aside. Any other has to derive a doubtful seen fact that the empty one doesn't.
-- An explanation still comes when setting a report aside would have been cheaper than deriving it.
 - Firm evidence that contradicts itself, or the rules with no premises, has no explanations. Nor does a firmly seen fact that the model never mentions. None of these is an error.
-- Each doubtful report counts by itself, even if it repeats or contradicts another report, contradicts the rules or names a fact that the model never mentions. It never leaves me without explanations.
-- Asking for contenders uses up just the explanations that it gives. The search then carries on in its usual order, ties included, from the first that was left out.
-- Asking for contenders stops once it's known that nothing else is within the margin. It doesn't go on to find the explanation beyond, which may be far harder.
 - All leaders count equally toward a suggestion, whatever they cost. In `suggest` a tie goes to an effect over an assumption, and in `suggest_among` to the fact that's listed first.

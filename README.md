@@ -81,12 +81,12 @@ fn main() {
 
 Choose a price on the same scale as your costs: it's what you'd charge for assuming "this report is wrong". So if a stale reading is rarer than a crash at 10 but commoner than a dead switch at 30, price it between them. It may be 0, and a negative one panics.
 
-An explanation sets aside a seen fact that doesn't follow from it, and a ruled-out fact that does. Each report counts by itself, even if it repeats or contradicts another. An assumption has to be needed for some seen fact, firm or doubtful, but it may cost more than setting that report aside would. If you check a doubtful fact again, add the answer as a firm report.
+An explanation sets aside a seen fact that doesn't follow from it, and a ruled-out fact that does. Each report counts by itself, even if it repeats or contradicts another, contradicts the rules or names a fact that the model never mentions. An assumption has to be needed for some seen fact, firm or doubtful, but it may cost more than setting that report aside would. If you check a doubtful fact again, add the answer as a firm report.
 
 **When to stop checking.** A doubtful answer removes no explanation, so `next_few` may never run out of rivals. After each answer, call `explain` again, take `search.contenders(margin: 60, count: 8)` as the leaders, and stop when they give no suggestion. The margin is how far behind a rival has to be before you ignore it, and if you got the full count, there may be more within it.
 
 ## The calls
-A fact can be of any type that can be a Map's key, such as Text or a variant of your own. Rules have no variables and no negation, and may form circles.
+A fact can be of any type that can be a Map's key, such as Text or a variant of your own. Rules have no variables and no negation, and may form circles. A rule that holds for every pump is added once for each pump.
 
 | Call | What it does |
 |-|-|
@@ -95,9 +95,9 @@ A fact can be of any type that can be a Map's key, such as Text or a variant of 
 | `model.forbid(facts)` | These can't all hold at once, whether assumed or derived. |
 | `explain(model, seen, ruled_out, doubtful)` | Starts a search, which borrows the model. `ruled_out` and `doubtful` can be left out. |
 | `search.next()`, `search.next_few(count)` | Return the next explanations, from the cheapest up. A `for` loop works too. |
-| `search.contenders(margin, count)` | Like `next_few`, but returns only those that cost at most `margin` more than the first of them. The rest are left for later calls. The margin is an Int that's 0 or more. |
+| `search.contenders(margin, count)` | Like `next_few`, but returns only those that cost at most `margin` more than the first of them. The rest are left for later calls, in their usual order, ties included. The margin is an Int that's 0 or more. |
 | `search.next_within(max_steps)` | Returns `:found(explanation)`, `:finished` or `:paused`. A paused search can be resumed. |
-| `suggest(leaders)` | Returns the `fact` that splits them most evenly, with the positions of those that stand `if_seen` and `if_ruled_out`. |
+| `suggest(leaders)` | Returns the `fact`, of any kind, that splits them most evenly, with the positions of those that stand `if_seen` and `if_ruled_out`. |
 | `suggest_among(leaders, observable)` | The same, from just the facts that you can check. |
 
 An explanation has its `assumptions`, the reports that it has `set_aside`, the total `cost` of both (an i128, so it can't overflow), its `derivation`, and its `predictions`, which are all the facts that follow from it. The derivation reaches each seen fact that it keeps, and each ruled-out fact that it sets aside.
@@ -171,7 +171,7 @@ These kinds of model are known to be slow, and some of them are small:
 - has a derivation that reaches every reported fact that follows from it, by your rules, with each step resting on assumptions and earlier steps
 - predicts exactly what follows from its assumptions
 
-`may_assume` and `forbid` check their arguments too, and panic on a negative cost or an empty combination. So does making a `Report` with a negative price, or asking for contenders with a negative margin.
+`may_assume` and `forbid` check their arguments too, and panic on a negative cost or an empty combination. So does making a `Report` with a negative price, or asking for contenders with a negative margin, even with a count of 0.
 
 **Proved.**
 - No explanation is skipped. When you get one, you've had every cheaper one, so the first is the cheapest.
