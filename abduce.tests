@@ -1,10 +1,12 @@
 import ./shorthand { letters, model_of }
 
+fn describe(found: Explanation<Char>) -> Text { "{letters(found.assumptions)}={found.cost}" }
+
 // Lists every explanation with its cost, as in "c=4 ab=5".
 fn answers(text: Str, seen: Str, ruled_out: Str = "") -> Text {
   model = model_of(text)
   search = explain(model, seen.char_list(), ruled_out.char_list())
-  search.map(found => "{letters(found.assumptions)}={found.cost}").join(" ")
+  search.map(describe).join(" ")
 }
 
 test "a cause of two symptoms is paid for once, and beats two cheaper causes" {
@@ -38,6 +40,20 @@ test "a side effect that was ruled out removes an explanation" {
 
 test "a forbidden combination is avoided, but a part of it is allowed" {
   expect answers("a=1 b=2 c=4 a>s b>t c>t b>m !ams", "st") == "ac=5"
+}
+
+test "a forbidden combination may list a fact twice, or one that nothing else mentions" {
+  expect answers("a=1 b=2 c=3 a>s b>s c>s !aa !bg", "s") == "b=2 c=3"
+}
+
+test "allowing a fact again replaces its cost, and keeps its turn among the assumptions" {
+  var model = Model<Text>.new()
+  model.may_assume("pump", 9)
+  model.may_assume("valve", 2)
+  model.may_assume("pump", 1)
+  model.add_rule(["valve", "pump"], "leak")
+  [found] = explain(model, seen: ["leak"]).list() else panic("there's one")
+  expect found.cost == 3 and found.assumptions == ["pump", "valve"]
 }
 
 test "what needs no assumptions has one explanation, which is free" {
@@ -168,4 +184,19 @@ test "contenders don't wait for a hopeless search beyond the margin" {
   var search = explain(model, seen: ["all housed"])
   expect search.contenders(margin: 10, count: 10).map(found => found.assumptions) == [["loft"]]
   expect search.next_within(100) is :paused
+}
+
+test "a copy of a paused search carries on by itself, and a finished one stays finished" {
+  model = model_of("a=1 b=2 c=3 a>s b>s c>s")
+  var search = explain(model, seen: ['s'])
+  expect search.next().map(describe) == "a=1"
+  expect search.next_within(1) is :paused
+
+  var copied = copy search
+  expect search.next_few(5).map(describe) == ["b=2", "c=3"]
+  expect copied.next_few(5).map(describe) == ["b=2", "c=3"]
+
+  expect search.next_within(0) is :finished and search.next_within(5) is :finished
+  expect search.next() is none
+  expect search.contenders(margin: 5, count: 5).is_empty()
 }

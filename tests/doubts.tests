@@ -1,5 +1,5 @@
 // Doubtful reports in a garden, where the explanations can be worked out by hand.
-import abduce { Explanation, Model, Report, Suggestion, explain, suggest, suggest_among }
+import abduce { Explanation, Model, Report, Rule, Suggestion, explain, suggest, suggest_among }
 
 fn garden() -> Model<Text> {
   var model = Model<Text>.new()
@@ -82,6 +82,19 @@ test "prices add up exactly, even past the largest Int" {
 
 test "an explanation still comes when setting its report aside is cheaper, or free" {
   expect summary(explain_all([], [saw("wet road", 0)])) == ["=0", "street cleaning=4", "rain=5"]
+}
+
+test "a report against what the rules already give is set aside, even by the empty explanation" {
+  var model = Model<Text>.new()
+  model.add_rule([], "mains")
+  model.may_assume("fuse", 4)
+  model.add_rule(["mains", "fuse"], "dark")
+  reports = [saw("dark", 6), missed("mains", 7)]
+
+  all_found = explain(model, seen: ["mains"], doubtful: reports).list()
+  expect summary(all_found) == ["fuse=11", "=13"]
+  expect all_found[0].set_aside == reports[1..] and all_found[1].set_aside == reports
+  expect all_found[1].derivation == [Rule<Text> { premises: [], conclusion: "mains" }]
 }
 
 fn contenders_of(

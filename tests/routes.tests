@@ -138,6 +138,14 @@ test "a place on the way may be doubtfully seen" {
   expect explain(model, ["13,13"], doubtful: [on_the_way]).get(5)?.set_aside == [on_the_way]
 }
 
+test "a network's contenders carry on from those that were given" {
+  model = grid(14)
+  var search = explain(model, ["13,13"])
+  expect search.contenders(margin: 15, count: 10).map(found => found.cost) == [752, 758, 767]
+  expect search.contenders(margin: 6, count: 10).map(found => found.cost) == [770, 773, 776]
+  expect search.next()?.cost == 782
+}
+
 // That's slow on a large grid, but splitting on places as if they were states is far slower.
 test "a small grid's links may be derived from other causes" {
   plain = grid(7)

@@ -13,6 +13,12 @@ test "the suggestion is the fact that splits the leaders most evenly" {
     == Suggestion<Char> { fact: 'y', if_seen: [1, 3], if_ruled_out: [0, 2] }
 }
 
+test "all leaders count equally, whatever they cost" {
+  leaders = leaders_for_s("a=1 b=2 c=1000 d=2000 a>s b>s c>s d>s a>x c>y d>y")
+  expected = Suggestion<Char> { fact: 'y', if_seen: [2, 3], if_ruled_out: [0, 1] }
+  expect suggest(leaders) == expected and suggest_among(leaders, ['x', 'y']) == expected
+}
+
 test "a tie goes to an effect, but a cause is suggested if nothing else differs" {
   expect suggest(leaders_for_s("a=1 b=2 a>s b>s b>x"))?.fact == 'x'
   expect suggest(leaders_for_s("a=1 b=2 a>s b>s"))?.fact == 'a'
