@@ -17,7 +17,7 @@ pub module
 part proofs/abduce
 
 import ./logic/explanation {
-  are_needed, assumed_price, confirm, explains, is_needed, is_right, penalty, price,
+  are_needed, assumed_cost, confirm, explains, is_needed, is_right, penalty, total_cost,
 }
 import ./logic/model as models { Evidence, rules_of }
 import ./logic/rules
@@ -275,7 +275,8 @@ spec fn Search.has_given_all(self) -> Bool {
 
 spec fn Search.has_given_all_below(self, cost: Int) -> Bool {
   every assumptions: List<Fact> {
-    if explains(@model, @evidence, assumptions) and price(@model, @evidence, assumptions) < cost {
+    if explains(@model, @evidence, assumptions)
+        and total_cost(@model, @evidence, assumptions) < cost {
       @has_given(assumptions)
     }
   }

@@ -1,7 +1,7 @@
 // What a search and a suggestion mean for the person who acts on them. This file is only here for
 // its proofs.
 import ./abduce { explain }
-import ./logic/explanation { Explanation, assumed_price, explains, is_right, price }
+import ./logic/explanation { Explanation, assumed_cost, explains, is_right, total_cost }
 import ./logic/model { Cost, Evidence, Model, rules_of }
 import ./logic/rules { Rule, follows }
 import ./logic/suggestion { Suggestion, tells_apart }
@@ -29,7 +29,7 @@ pub fn cheapest_few(
     if explains(model, evidence, assumptions) {
       (any found in result { have_same_items(found.assumptions, assumptions) })
         or (result.size == count
-          and every found in result { found.cost <= price(model, evidence, assumptions) })
+          and every found in result { found.cost <= total_cost(model, evidence, assumptions) })
     }
   }
 
@@ -50,7 +50,7 @@ pub fn closest_few(
   claim every found in result {
     every assumptions: List<Int> {
       if explains(model, evidence, assumptions) {
-        found.cost <= price(model, evidence, assumptions) + margin
+        found.cost <= total_cost(model, evidence, assumptions) + margin
       }
     }
   }
@@ -60,7 +60,7 @@ pub fn closest_few(
     if result.size < count and explains(model, evidence, assumptions) {
       any found in result {
         have_same_items(found.assumptions, assumptions)
-          or found.cost + margin < price(model, evidence, assumptions)
+          or found.cost + margin < total_cost(model, evidence, assumptions)
       }
     }
   }
@@ -71,20 +71,20 @@ pub fn closest_few(
     every assumptions: List<Int> {
       if explains(model, evidence, assumptions)
           and have_same_items(found.assumptions, assumptions) {
-        found.cost == price(model, evidence, assumptions)
+        found.cost == total_cost(model, evidence, assumptions)
       }
     }
   } by {
-    order_keeps_price(model, evidence, found.assumptions, assumptions)
+    order_keeps_cost(model, evidence, found.assumptions, assumptions)
   }
 
   contenders
 }
 
 // An explanation costs the same with its assumptions in another order.
-proof fn order_keeps_price(model: Model<Int>, evidence: Evidence<Int>, a: [Int], b: [Int]) {
+proof fn order_keeps_cost(model: Model<Int>, evidence: Evidence<Int>, a: [Int], b: [Int]) {
   require explains(model, evidence, a), explains(model, evidence, b), have_same_items(a, b)
-  claim price(model, evidence, a) == price(model, evidence, b)
+  claim total_cost(model, evidence, a) == total_cost(model, evidence, b)
 
   assumes_nothing_twice(model, evidence, a)
   assumes_nothing_twice(model, evidence, b)
@@ -119,7 +119,7 @@ pub proof fn hides_no_disagreement(
 
   claim every report in found.set_aside { evidence.doubtful.has(report) }
   claim found.cost
-    == assumed_price(model, found.assumptions) + found.set_aside.sum(report => report.price)
+    == assumed_cost(model, found.assumptions) + found.set_aside.sum(report => report.price)
 }
 
 // However wrong the doubtful reports are, they take no explanation away.

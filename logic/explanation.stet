@@ -31,7 +31,7 @@ pub fn confirm<Fact: Key + Copy + Owned>(
     found.assumptions == assumptions and is_right(found, model, evidence)
   }
 
-  assumed_cost = try total_cost(model, assumptions)
+  spent = try add_costs(model, assumptions)
   predictions = model.rules.consequences(assumptions)
   if not evidence.seen.all(fact => predictions.has(fact)) { return none }
   if evidence.ruled_out.any(fact => predictions.has(fact)) { return none }
@@ -43,7 +43,7 @@ pub fn confirm<Fact: Key + Copy + Owned>(
 
   set_aside =
     evidence.doubtful.filter(report => predictions.has(report.fact) != (report.side is :seen))
-  cost = assumed_cost + set_aside.sum(report => i128(report.price))
+  cost = spent + set_aside.sum(report => i128(report.price))
   derived = evidence.doubtful.map(report => report.fact).filter(fact => predictions.has(fact))
   derivation = model.rules.derivation(assumptions, evidence.seen + derived)
   Explanation { assumptions, set_aside, cost, derivation, predictions }
@@ -71,9 +71,9 @@ pub fn is_needed<Fact: Key + Copy + Owned>(
 }
 
 // Returns none if one of the facts may not be assumed.
-fn total_cost<Fact: Key + Copy + Owned>(model: Model<Fact>, assumptions: [Fact]) -> i128? {
+fn add_costs<Fact: Key + Copy + Owned>(model: Model<Fact>, assumptions: [Fact]) -> i128? {
   claim (result is not none) == every fact in assumptions { model.costs.has(fact) }
-  claim if result is some(total) { total == assumed_price(model, assumptions) }
+  claim if result is some(total) { total == assumed_cost(model, assumptions) }
 
   var total: i128 = 0
   for fact in assumptions { total += try model.costs.get(fact) }
@@ -129,7 +129,7 @@ pub spec fn is_right<Fact: Key + Copy + Owned>(
   explains(model, evidence, found.assumptions)
     and found.set_aside
       == evidence.doubtful.filter(report => sets_aside(model.rules.list, found.assumptions, report))
-    and found.cost == price(model, evidence, found.assumptions)
+    and found.cost == total_cost(model, evidence, found.assumptions)
     and is_derivation(found.derivation, model.rules.list, found.assumptions, evidence.seen)
     and (every report in evidence.doubtful {
       if follows(model.rules.list, found.assumptions, report.fact) {
@@ -158,12 +158,13 @@ pub spec fn derives_all<Fact: Key + Copy + Owned>(
   every fact in facts { follows(model.rules.list, assumptions, fact) }
 }
 
-pub spec fn price<Fact: Key + Copy + Owned>(
+// What an explanation costs, with the reports that it sets aside.
+pub spec fn total_cost<Fact: Key + Copy + Owned>(
   model: Model<Fact>,
   evidence: Evidence<Fact>,
   assumptions: [Fact],
 ) -> Int {
-  assumed_price(model, assumptions) + penalty(model.rules.list, evidence.doubtful, assumptions)
+  assumed_cost(model, assumptions) + penalty(model.rules.list, evidence.doubtful, assumptions)
 }
 
 // The prices of the reports that are set aside.
@@ -175,9 +176,6 @@ pub spec fn penalty<Fact: Key + Copy + Owned>(
   reports.sum(report => if sets_aside(rules, assumptions, report) { report.price } else { 0 })
 }
 
-pub spec fn assumed_price<Fact: Key + Copy + Owned>(
-  model: Model<Fact>,
-  assumptions: [Fact],
-) -> Int {
+pub spec fn assumed_cost<Fact: Key + Copy + Owned>(model: Model<Fact>, assumptions: [Fact]) -> Int {
   assumptions.sum(fact => model.costs.get(fact) else 0)
 }

@@ -1,7 +1,7 @@
 // Ties the frontier's numbered solutions to the user's explanations.
 part of abduce
 
-// Numbering the facts changes no price, and doesn't change which lists have the same facts.
+// Numbering the facts changes no cost, and doesn't change which lists have the same facts.
 proof fn numbering_is_faithful<Fact: Key + Copy + Owned>(
   candidates: [Fact],
   model: Model<Fact>,
@@ -10,12 +10,12 @@ proof fn numbering_is_faithful<Fact: Key + Copy + Owned>(
   facts: [Fact],
 ) {
   require are_numbered(candidates, model, problem), are_ids_of(candidates, ids, facts)
-  claim assumed_price(model, facts) == problem.total_price(ids)
+  claim assumed_cost(model, facts) == problem.assumed_cost(ids)
   claim ids_among(candidates, facts) == ids
 
   claim every others: List<Fact> {
     if every fact in others { candidates.has(fact) } {
-      assumed_price(model, others) == problem.total_price(ids_among(candidates, others))
+      assumed_cost(model, others) == problem.assumed_cost(ids_among(candidates, others))
         and have_same_items(facts, others) == have_same_items(ids, ids_among(candidates, others))
     }
   }
@@ -55,13 +55,14 @@ spec fn Search.accounts_for(self, assumptions: [Fact]) -> Bool {
     and if waiting > 0
         and @proposal is some(proposal)
         and explains(@model, @evidence, proposal.assumptions) {
-          price(@model, @evidence, proposal.assumptions) <= price(@model, @evidence, assumptions)
+          total_cost(@model, @evidence, proposal.assumptions)
+            <= total_cost(@model, @evidence, assumptions)
         }
 }
 
 // Any proposal costs no more than the limit, unless it's going to be refused.
 spec fn Search.proposes_within(self, limit: Int) -> Bool {
   if @proposal is some(proposal) and explains(@model, @evidence, proposal.assumptions) {
-    price(@model, @evidence, proposal.assumptions) <= limit
+    total_cost(@model, @evidence, proposal.assumptions) <= limit
   }
 }

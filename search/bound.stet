@@ -2,7 +2,7 @@
 //
 // Walking backward from such a goal finds a landmark: a set of candidates, at least one of which
 // has to be assumed. So the branch will cost at least as much more as the cheapest of them. That
-// amount is taken off the price of each, so that a cause that's shared is never charged for twice.
+// amount is taken off the cost of each, so that a cause that's shared is never charged for twice.
 // Those that are now free are assumed, and this repeats until every goal holds. It's a form of the
 // landmark-cut heuristic that planners use. In a network, route.stet finds better landmarks, and
 // they're only needed where the tree from network.stet falls short.
@@ -445,12 +445,12 @@ pub spec fn Options.meets(self, solution: [FactId], landmark: Landmark) -> Bool 
 }
 
 // What a solution spends on the candidates that are still on offer.
-pub spec fn Options.extra_price(self, solution: [FactId]) -> Int {
-  solution.sum(id => if @offer(id) { @world.problem.price(id) } else { 0 })
+pub spec fn Options.offered_cost(self, solution: [FactId]) -> Int {
+  solution.sum(id => if @offer(id) { @world.problem.cost(id) } else { 0 })
 }
 
-pub spec fn Options.link_price(self, solution: [FactId]) -> Int {
-  solution.sum(id => if @is_link(id) { @world.problem.price(id) } else { 0 })
+pub spec fn Options.link_cost(self, solution: [FactId]) -> Int {
+  solution.sum(id => if @is_link(id) { @world.problem.cost(id) } else { 0 })
 }
 
 // The estimate is a true bound, and only splits on candidates that are on offer.
@@ -463,7 +463,7 @@ pub spec fn Options.support(self, estimate: Estimate) -> Bool {
 pub spec fn Options.bear_out(self, extra_cost: Int) -> Bool {
   every solution: List<FactId> {
     if @admit(solution) {
-      extra_cost <= @extra_price(solution) + @world.problem.penalty(solution)
+      extra_cost <= @offered_cost(solution) + @world.problem.penalty(solution)
     }
   }
 }

@@ -284,7 +284,7 @@ pub spec fn Outlook.is_true_of(self, problem: Problem, branch: Branch) -> Bool {
         not branch.has_solution(problem, solution)
       }
       :open(estimate) => if branch.has_solution(problem, solution) {
-        problem.full_price(solution) >= problem.total_price(branch.assumed) + estimate.extra_cost
+        problem.total_cost(solution) >= problem.assumed_cost(branch.assumed) + estimate.extra_cost
       }
     }
   })

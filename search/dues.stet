@@ -222,7 +222,7 @@ pub spec fn Dues.are_within(self, options: Options, ledger: Ledger) -> Bool {
     every done: SpecSet<FactId> {
       if options.admit(solution) and all_follow(problem.rules, solution, done) {
         ledger.settled + @owed(problem.rules, done)
-          <= options.link_price(solution) + problem.penalty(solution)
+          <= options.link_cost(solution) + problem.penalty(solution)
       }
     }
   }

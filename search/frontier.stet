@@ -54,7 +54,7 @@ pub fn Frontier.is_exhausted(self) -> Bool {
 pub fn Frontier.has_branch_within(self, limit: i128) -> Bool {
   claim every solution: List<FactId> {
     if not result and @problem.is_solved_by(solution) and @branches_with(solution) > 0 {
-      @problem.full_price(solution) > limit
+      @problem.total_cost(solution) > limit
     }
   }
 
@@ -78,14 +78,14 @@ pub fn Frontier.step(edit self) -> List<FactId>? {
   // No solution that stays is cheaper than what's returned.
   claim every solution: List<FactId> {
     if result is some(ids) and @problem.is_solved_by(solution) and @branches_with(solution) > 0 {
-      @problem.full_price(ids) <= @problem.full_price(solution)
+      @problem.total_cost(ids) <= @problem.total_cost(solution)
     }
   }
 
   // What's returned costs just what the lowest bound was.
   claim every limit: i128 {
     if result is some(ids) and (old self).has_branch_within(limit) {
-      @problem.full_price(ids) <= limit
+      @problem.total_cost(ids) <= limit
     }
   }
 
@@ -107,7 +107,7 @@ pub fn Frontier.step(edit self) -> List<FactId>? {
     :complete => {
       ids = @decisions.branch_at(entry.place).assumed.sorted()
       prove have_same_items(ids, entry.place.choices.assumed)
-      prove @problem.full_price(ids) == entry.bound
+      prove @problem.total_cost(ids) == entry.bound
       prove every solution: List<FactId> {
         if @problem.is_solved_by(solution) {
           entry.place.choices.allow(@problem.value, solution) == have_same_items(ids, solution)
@@ -227,7 +227,7 @@ fn Frontier.queue_assessed(edit self, entry: Entry, branch: Branch, outlook: Out
   spent = @problem.cost_of(branch.assumed)
   prove every solution: List<FactId> {
     if entry.place.choices.allow(@problem.value, solution) {
-      spent <= @problem.total_price(solution)
+      spent <= @problem.assumed_cost(solution)
     }
   } by {
     part_costs_no_more(@problem.value, branch.assumed, solution)

@@ -61,7 +61,7 @@ pub fn Problem.fact_count(self) -> Size { @by_premise.size }
 pub fn Problem.has_one_use(self, fact: FactId) -> Bool { @roles[fact] is :owned_by(_) }
 
 pub fn Problem.cost_of(self, candidates: [FactId]) -> i128 {
-  claim result == @total_price(candidates)
+  claim result == @assumed_cost(candidates)
 
   candidates.sum(id => i128(@costs[id]))
 }
@@ -100,7 +100,7 @@ pub fn pose<Fact: Key + Copy + Owned>(
   claim result.costs.size == candidates.size
   claim every id, fact in candidates { model.costs.get(fact) == result.costs[id] }
 
-  // Cutting the model down loses no explanation, and changes no price.
+  // Cutting the model down loses no explanation, and changes no cost or price.
   claim every assumptions: List<Fact> {
     if are_candidates(candidates, model, evidence) and explains(model, evidence, assumptions) {
       result.is_solved_by(ids_among(candidates, assumptions))
@@ -356,8 +356,8 @@ fn id_of<Fact: Key + Copy + Owned>(numbered: Set<Fact>, fact: Fact) -> FactId {
   numbered.position(fact) else panic("tracing back finds every fact that the problem mentions")
 }
 
-pub spec fn Problem.price(self, id: FactId) -> Int { @costs.get(id) else 0 }
-pub spec fn Problem.total_price(self, ids: [FactId]) -> Int { ids.sum(id => @price(id)) }
+pub spec fn Problem.cost(self, id: FactId) -> Int { @costs.get(id) else 0 }
+pub spec fn Problem.assumed_cost(self, ids: [FactId]) -> Int { ids.sum(id => @cost(id)) }
 
 pub spec fn Problem.penalty(self, ids: [FactId]) -> Int {
   claim result >= 0
@@ -366,7 +366,7 @@ pub spec fn Problem.penalty(self, ids: [FactId]) -> Int {
 }
 
 // What a solution costs, with the reports that it sets aside.
-pub spec fn Problem.full_price(self, ids: [FactId]) -> Int { @total_price(ids) + @penalty(ids) }
+pub spec fn Problem.total_cost(self, ids: [FactId]) -> Int { @assumed_cost(ids) + @penalty(ids) }
 
 pub spec fn Problem.sets_aside(self, ids: [FactId], number: Int) -> Bool {
   @reports.get(number) is some(report) and sets_aside(@rules, ids, report)

@@ -74,10 +74,10 @@ spec fn Options.is_cut(self, rule: Rule<FactId>, wanted: Set<FactId>) -> Bool {
 }
 
 spec fn Options.paid(self, unpaid: [Cost], id: FactId) -> Int {
-  if @offer(id) { @world.problem.price(id) - (unpaid.get(id) else 0) } else { 0 }
+  if @offer(id) { @world.problem.cost(id) - (unpaid.get(id) else 0) } else { 0 }
 }
 
-// At least this much has been taken off the price of every solution.
+// At least this much has been taken off the cost of every solution.
 spec fn Options.have_paid(self, unpaid: [Cost], ledger: Ledger, total: Int) -> Bool {
   every solution: List<FactId> {
     if @admit(solution) {

@@ -133,8 +133,8 @@ proof fn estimate_holds(estimate: Estimate, options: Options, branch: Branch) {
 
   prove every solution: List<FactId> {
     if branch.has_solution(problem, solution) {
-      problem.total_price(solution)
-        >= problem.total_price(branch.assumed) + options.extra_price(solution)
+      problem.assumed_cost(solution)
+        >= problem.assumed_cost(branch.assumed) + options.offered_cost(solution)
     }
   } by {
     part_costs_no_more(problem, branch.assumed, solution.filter(id => not options.offer(id)))
@@ -143,7 +143,7 @@ proof fn estimate_holds(estimate: Estimate, options: Options, branch: Branch) {
 
 pub proof fn part_costs_no_more(problem: Problem, some_ids: [FactId], all_ids: [FactId]) {
   require some_ids.all_distinct(id => id), every id in some_ids { all_ids.has(id) }
-  claim problem.total_price(some_ids) <= problem.total_price(all_ids)
+  claim problem.assumed_cost(some_ids) <= problem.assumed_cost(all_ids)
 
   if some_ids.last() is some(last) and all_ids.find(last) is some(at) {
     part_costs_no_more(problem, some_ids[..some_ids.size - 1], all_ids.without(at))

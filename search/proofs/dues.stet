@@ -94,7 +94,7 @@ proof fn link_counts(
   require options.start(ledger), carriers.are_true_of(ledger.expected)
   require carriers.charge_within(earlier, options, ledger, id, 0)
   require amounts == earlier
-    or (options.is_link(id) and carriers.adds(amounts, earlier, id, problem.price(id)))
+    or (options.is_link(id) and carriers.adds(amounts, earlier, id, problem.cost(id)))
 
   claim carriers.charge_within(amounts, options, ledger, id + 1, 0)
 
@@ -117,7 +117,7 @@ proof fn link_counts(
         earlier,
         ledger.expected,
         id,
-        problem.price(id),
+        problem.cost(id),
         solution,
         done,
       )
@@ -128,7 +128,7 @@ proof fn link_counts(
 proof fn one_more_link(options: Options, solution: [FactId], id: FactId) {
   claim first_links(options, solution, id + 1)
     >= first_links(options, solution, id)
-      + if options.is_link(id) and solution.has(id) { options.world.problem.price(id) } else { 0 }
+      + if options.is_link(id) and solution.has(id) { options.world.problem.cost(id) } else { 0 }
 }
 
 proof fn report_counts(
@@ -375,7 +375,7 @@ spec fn Carriers.charge_within(
 
 spec fn first_links(options: Options, solution: [FactId], count: Int) -> Int {
   solution.sum(id => if id < count and options.is_link(id) {
-    options.world.problem.price(id)
+    options.world.problem.cost(id)
   } else {
     0
   })

@@ -31,12 +31,12 @@ spec fn Entry.is_true_of(self, problem: Problem) -> Bool {
     and (if @status is :open(:candidates(candidates)) { @can_split_on(candidates) })
     and (every ids: List<FactId> {
       if @status is :complete and have_same_items(choices.assumed, ids) {
-        @bound == problem.total_price(choices.assumed) + problem.penalty(ids)
+        @bound == problem.assumed_cost(choices.assumed) + problem.penalty(ids)
       }
     })
     and every solution: List<FactId> {
       if problem.is_solved_by(solution) {
-        (if choices.allow(problem, solution) { @bound <= problem.full_price(solution) })
+        (if choices.allow(problem, solution) { @bound <= problem.total_cost(solution) })
           and if @status is :complete {
             choices.allow(problem, solution) == have_same_items(choices.assumed, solution)
           }

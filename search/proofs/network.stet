@@ -33,12 +33,12 @@ proof fn trees_bound_solutions(setting: Setting, ledger: Ledger) {
     prove every solution: List<FactId> {
       if options.admit(solution) {
         ledger.settled + cost
-          <= options.extra_price(solution) + options.world.problem.penalty(solution)
+          <= options.offered_cost(solution) + options.world.problem.penalty(solution)
       }
     } by {
       unfold options.admit(solution)
       budget =
-        options.extra_price(solution) + options.world.problem.penalty(solution) - ledger.settled
+        options.offered_cost(solution) + options.world.problem.penalty(solution) - ledger.settled
       has_only_what_follows(setting.known, solution)
       if setting.graph.must_go_on {
         has_only_what_follows(setting.others, all_but(solution, setting.latest))
@@ -59,13 +59,13 @@ proof fn stays_in_budget(setting: Setting, ledger: Ledger, solution: [FactId], b
   spec problem = options.world.problem.value
 
   require setting.dues.are_within(options, ledger), options.admit(solution)
-  require budget == options.extra_price(solution) + problem.penalty(solution) - ledger.settled
+  require budget == options.offered_cost(solution) + problem.penalty(solution) - ledger.settled
 
   claim every done: SpecSet<FactId> {
     if all_follow(problem.rules, solution, done) { setting.paid(solution, done) <= budget }
   } by {
-    prove options.link_price(solution) + own_prices(options, solution, done)
-      <= options.extra_price(solution)
+    prove options.link_cost(solution) + own_costs(options, solution, done)
+      <= options.offered_cost(solution)
   }
 }
 
@@ -147,8 +147,8 @@ proof fn assuming_has_an_arc(
   follows_by_rules(rules, solution)
   follows_by_rules(rules, all_but(solution, setting.latest))
   prove setting.options.offer(id)
-  prove own_prices(setting.options, solution, done.with_key(id))
-    >= own_prices(setting.options, solution, done) + own_price(setting.options, id)
+  prove own_costs(setting.options, solution, done.with_key(id))
+    >= own_costs(setting.options, solution, done) + own_cost(setting.options, id)
 }
 
 proof fn applying_has_an_arc(
@@ -168,8 +168,8 @@ proof fn applying_has_an_arc(
   claim setting.has_arc(solution, done, tree, rules[number].conclusion)
 
   rule = rules[number]
-  prove own_prices(options, solution, done.with_key(rule.conclusion))
-    >= own_prices(options, solution, done)
+  prove own_costs(options, solution, done.with_key(rule.conclusion))
+    >= own_costs(options, solution, done)
   if setting.nodes.places.keys().find(rule.conclusion) is some(at) {
     arcs = setting.graph.arcs_into[first_terminal + at]
     prove every arc in arcs {
@@ -366,16 +366,16 @@ spec fn Setting.grown(
 spec fn Setting.paid(self, solution: [FactId], done: SpecSet<FactId>) -> Int {
   claim result >= 0
 
-  @dues.owed(@options.world.problem.rules, done) + own_prices(@options, solution, done)
+  @dues.owed(@options.world.problem.rules, done) + own_costs(@options, solution, done)
 }
 
 // The dues leave out the cost of a candidate that could also be derived.
-spec fn own_price(options: Options, id: FactId) -> Int {
-  if options.offer(id) and not options.is_link(id) { options.world.problem.price(id) } else { 0 }
+spec fn own_cost(options: Options, id: FactId) -> Int {
+  if options.offer(id) and not options.is_link(id) { options.world.problem.cost(id) } else { 0 }
 }
 
-spec fn own_prices(options: Options, solution: [FactId], done: SpecSet<FactId>) -> Int {
-  solution.sum(id => if done.has(id) { own_price(options, id) } else { 0 })
+spec fn own_costs(options: Options, solution: [FactId], done: SpecSet<FactId>) -> Int {
+  solution.sum(id => if done.has(id) { own_cost(options, id) } else { 0 })
 }
 
 spec fn is_next(rule: Rule<FactId>, done: SpecSet<FactId>) -> Bool {
@@ -403,7 +403,7 @@ spec fn are_arcs_to(
 spec fn can_assume(place: FactId, arcs: [Arc], dues: Dues, options: Options) -> Bool {
   not options.offer(place) or any arc in arcs {
     arc.from == source
-      and dues.rise(options.world.problem.rules, [], place, arc.cost - own_price(options, place))
+      and dues.rise(options.world.problem.rules, [], place, arc.cost - own_cost(options, place))
   }
 }
 
