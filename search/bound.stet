@@ -48,9 +48,10 @@ pub data Options {
   present: List<FactId>,
 }
 
-// Whether the fact can be assumed, and can hold in no other way.
-pub fn Options.offers_link(self, fact: FactId) -> Bool {
-  claim result == @is_link(fact)
+// Whether the fact is a basic cause, which can be assumed, and can hold in no other way. In a
+// network, most of these are links, but the bounds hold for any.
+pub fn Options.offers_basic(self, fact: FactId) -> Bool {
+  claim result == @is_basic(fact)
 
   @is_available.get(fact) == true and @world.problem.by_conclusion[fact].is_empty()
 }
@@ -385,7 +386,7 @@ fn find_cut(goal: FactId, world: World, edit ledger: Ledger, options: Options) -
 
 pub spec fn Options.offer(self, id: FactId) -> Bool { @is_available.get(id) == true }
 
-pub spec fn Options.is_link(self, id: FactId) -> Bool {
+pub spec fn Options.is_basic(self, id: FactId) -> Bool {
   @offer(id) and every rule in @world.problem.rules { rule.conclusion != id }
 }
 
@@ -449,8 +450,8 @@ pub spec fn Options.offered_cost(self, solution: [FactId]) -> Int {
   solution.sum(id => if @offer(id) { @world.problem.cost(id) } else { 0 })
 }
 
-pub spec fn Options.link_cost(self, solution: [FactId]) -> Int {
-  solution.sum(id => if @is_link(id) { @world.problem.cost(id) } else { 0 })
+pub spec fn Options.basic_cost(self, solution: [FactId]) -> Int {
+  solution.sum(id => if @is_basic(id) { @world.problem.cost(id) } else { 0 })
 }
 
 // The estimate is a true bound, and only splits on candidates that are on offer.

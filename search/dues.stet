@@ -1,10 +1,10 @@
-// What an explanation has to pay for each rule that takes it on through a network: the cost of the
-// rule's link, and the prices of the reports that rule out an effect of that link or the next
-// place.
+// The dues for each rule that takes an explanation on through a network: the cost of the rule's
+// basic cause, which is usually a link, and the tolls on that cause and on the next place.
+// ledger.stet says what a toll is. It finds them one at a time, and this adds them all up at once.
 //
-// Each cost and price is put on one fact, which is its carrier. A place is a carrier, and is due
-// when it holds. So is a link, which is due when all the facts of one of its rules hold, whichever
-// way it was crossed. An effect that several links share is put on just one, so it may be missed.
+// Each cost and toll is put on one fact, which is its carrier. A place is a carrier, and is due
+// when it holds. So is a basic cause, which is due when all the facts of one of its rules hold,
+// whichever way it was crossed. A toll that several share is put on just one, so it may be missed.
 part proofs/dues
 
 import ../logic/laws { by_induction, follows_by_rules }
@@ -24,7 +24,7 @@ pub type Dues {
 data Carriers {
   // For each fact, a carrier that can't be due unless the fact holds.
   by_fact: List<FactId?>,
-  // For each link that's a carrier, the number of its rule.
+  // For each basic cause that's a carrier, the number of its rule.
   crossings: List<Size?>,
 }
 
@@ -39,11 +39,11 @@ pub fn Dues.new(options: Options, ledger: Ledger, places: [FactId]) -> Dues {
   var amounts: List<Amount> = List.filled(problem.fact_count(), 0)
   for id, cost in problem.costs {
     spec earlier = amounts
-    if options.offers_link(id) and carriers.by_fact[id] is some(carrier) {
+    if options.offers_basic(id) and carriers.by_fact[id] is some(carrier) {
       amounts[carrier] += cost
     }
 
-    proof link_counts(carriers, amounts, earlier, options, ledger, id)
+    proof cost_is_counted(carriers, amounts, earlier, options, ledger, id)
   }
 
   for number, report in problem.reports {
@@ -52,10 +52,10 @@ pub fn Dues.new(options: Options, ledger: Ledger, places: [FactId]) -> Dues {
       amounts[carrier] += ledger.unpaid[number]
     }
 
-    proof report_counts(carriers, amounts, earlier, options, ledger, number)
+    proof toll_is_counted(carriers, amounts, earlier, options, ledger, number)
   }
 
-  // No price buys off an effect that the branch can't have.
+  // No toll buys off an effect that the branch can't have.
   for number, rule in problem.rules {
     is_barred = rule.conclusion == problem.contradiction or not options.world.has(rule.conclusion)
     if is_barred and carriers.behind(number, ledger.expected) is some(carrier) {
@@ -87,37 +87,38 @@ pub fn Dues.on_applying(self, problem: Problem, number: Size) -> Amount {
   )
 
   rule = problem.rules[number]
-  crossed = @link_of(problem, number)
+  crossed = @crossed_by(problem, number)
   amount = @on_reaching(problem, rule.conclusion)
-    + if crossed is some(link) { @amounts[link] } else { 0 }
+    + if crossed is some(basic) { @amounts[basic] } else { 0 }
   proof falls_due(self, problem.rules, rule.premises, rule.conclusion, crossed, amount)
   amount
 }
 
 pub fn Dues.carrier_of(self, fact: FactId) -> FactId? { @carriers.by_fact[fact] }
 
-// Returns the link that falls due with this rule, since its own rule has the same facts.
-pub fn Dues.link_of(self, problem: Problem, number: Size) -> FactId? {
-  claim if result is some(link) {
+// Returns the basic cause that falls due with this rule, since its own rule has the same facts.
+pub fn Dues.crossed_by(self, problem: Problem, number: Size) -> FactId? {
+  claim if result is some(basic) {
     @carriers.is_crossed(
       problem.rules,
-      link,
+      basic,
       problem.rules[number].premises,
       problem.rules[number].conclusion,
     )
   }
 
   rule = problem.rules[number]
-  link = try rule.premises.first_where(premise => @carriers.crossings[premise] is not none)
-  own = try @carriers.crossings[link]
-  is_same = link != rule.conclusion
+  basic = try rule.premises.first_where(premise => @carriers.crossings[premise] is not none)
+  own = try @carriers.crossings[basic]
+  is_same = basic != rule.conclusion
     and mentions(problem, own, rule.conclusion)
     and mentions(problem, number, problem.rules[own].conclusion)
     and problem.rules[own].premises.all(fact => mentions(problem, number, fact))
-  if is_same { link } else { none }
+  if is_same { basic } else { none }
 }
 
-// A link's own rule is the first that takes it to a place. It carries any others in that rule.
+// A basic cause's own rule is the first that takes it to a place. It carries any others in that
+// rule.
 fn Carriers.new(options: Options, places: [FactId], expected: World) -> Carriers {
   proved require identical(expected.problem, options.world.problem)
   claim result.are_true_of(expected)
@@ -139,12 +140,12 @@ fn Carriers.add_crossing(edit self, number: Size, options: Options, expected: Wo
   claim @are_true_of(expected)
 
   premises = expected.problem.rules[number].premises
-  links = premises.filter(id => options.offers_link(id) and @by_fact[id] is none)
-  first = links.first() else return
-  if @crossings[first] is not none { panic("a link with a rule of its own carries itself") }
+  basics = premises.filter(id => options.offers_basic(id) and @by_fact[id] is none)
+  first = basics.first() else return
+  if @crossings[first] is not none { panic("a cause with its own rule carries itself") }
 
   @crossings[first] = number
-  for link in links { @by_fact[link] = first }
+  for basic in basics { @by_fact[basic] = first }
 }
 
 // An effect comes after its causes in the trail, so one pass is enough.
@@ -170,7 +171,7 @@ fn Carriers.behind(self, number: Size, expected: World) -> FactId? {
   problem = expected.problem.value
   open = problem.rules[number].premises.filter(premise => not expected.has(premise))
 
-  // A link brings the places at its ends with it, so it's the better one to try.
+  // A basic cause brings the places in its rule with it, so it's the better one to try.
   carrier = try open.filter_map(fact => @by_fact[fact]).max_by(fact => @crossings[fact] is not none)
   brings_all = open.all(fact => {
     @by_fact[fact] == carrier or (@crossings[carrier] is some(own) and mentions(problem, own, fact))
@@ -215,14 +216,14 @@ pub spec fn Dues.rise(
   }
 }
 
-// A solution pays all that falls due, for its links or its reports, on top of what's settled.
+// A solution pays all that falls due, in costs or in tolls, on top of what's settled.
 pub spec fn Dues.are_within(self, options: Options, ledger: Ledger) -> Bool {
   problem = options.world.problem.value
   every solution: List<FactId> {
     every done: SpecSet<FactId> {
       if options.admit(solution) and all_follow(problem.rules, solution, done) {
         ledger.settled + @owed(problem.rules, done)
-          <= options.link_cost(solution) + problem.penalty(solution)
+          <= options.basic_cost(solution) + problem.penalty(solution)
       }
     }
   }

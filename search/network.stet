@@ -11,7 +11,7 @@ part proofs/network
 import ../logic/laws { fires, follows_by_rules }
 import ../logic/rules { Rule, follows, is_possible }
 import ./bound { Estimate, Options, Split, find_clash }
-import ./dues { Dues, all_follow, links_are_assumed, owes_no_less }
+import ./dues { Dues, all_follow, basics_are_assumed, owes_no_less }
 import ./ledger { Ledger }
 import ./problem { FactId, all_but }
 import ./steiner {
@@ -47,7 +47,7 @@ pub fn survey(known: World, options: Options, expected: World) -> Survey {
     }
 
     place = places.key_at(next)
-    is_gate = not has_link_to(place, options)
+    ends_routes = is_gate(place, options)
     for number in problem.by_conclusion[place] {
       invariant every fact in terminals { not known.holds(fact) and expected.holds(fact) }
 
@@ -61,8 +61,8 @@ pub fn survey(known: World, options: Options, expected: World) -> Survey {
       unsure = sources.filter(fact => not expected.has(fact))
 
       // All of a gate's inputs are decided on, or a tree could have a route to one and not use the
-      // gate. That isn't worthwhile beside each link that's derived.
-      if is_gate { undecided.extend(unsure) } else if unsure.size > 1 { return :no_tree }
+      // gate. That isn't worthwhile at each place whose way in is derived.
+      if ends_routes { undecided.extend(unsure) } else if unsure.size > 1 { return :no_tree }
     }
 
     next += 1
@@ -89,12 +89,12 @@ fn Nodes.is_terminal(self, fact: FactId) -> Bool {
 
 fn Nodes.place_at(self, node: Size) -> FactId { @places.key_at(node - first_terminal) }
 
-// Whether a link leads to this place from another.
-fn has_link_to(place: FactId, options: Options) -> Bool {
+// Whether no rule leads to this place from just one other, with the help of basic causes.
+fn is_gate(place: FactId, options: Options) -> Bool {
   problem = options.world.problem.value
-  problem.by_conclusion[place].any(number => {
+  not problem.by_conclusion[place].any(number => {
     premises = problem.rules[number].premises
-    premises.size > 1 and premises.count(fact => not options.offers_link(fact)) == 1
+    premises.size > 1 and premises.count(fact => not options.offers_basic(fact)) == 1
   })
 }
 
@@ -105,7 +105,7 @@ fn places_before(number: Size, known: World, options: Options) -> List<FactId> {
   }
 
   known.problem.rules[number].premises.filter(fact => {
-    not known.has(fact) and not options.offers_link(fact)
+    not known.has(fact) and not options.offers_basic(fact)
   })
 }
 
@@ -159,7 +159,7 @@ fn Nodes.arcs_to(
   problem = options.world.problem.value
   var arcs = List<Arc>()
   if options.is_available.get(place) == true {
-    own_cost = if options.offers_link(place) { 0 } else { problem.costs[place] }
+    own_cost = if options.offers_basic(place) { 0 } else { problem.costs[place] }
     arcs.push(Arc { from: source, cost: dues.on_reaching(problem, place) + own_cost })
   }
 
@@ -206,7 +206,7 @@ fn Nodes.needs_only_its_start(self, arc: Arc, others: World, options: Options) -
   number = arc.label else return true
   arc.from == loose_end or options.world.problem.rules[number].premises.all(fact => {
     others.has(fact)
-      or options.offers_link(fact)
+      or options.offers_basic(fact)
       or (arc.from >= first_terminal and @place_at(arc.from) == fact)
       or @is_terminal(fact)
   })
@@ -267,7 +267,7 @@ fn Network.assumptions_of(self, tree: Tree, options: Options) -> List<FactId> {
 
     if arc.label is some(number) {
       premises = options.world.problem.rules[number].premises
-      used.extend(premises.filter(fact => options.offers_link(fact)))
+      used.extend(premises.filter(fact => options.offers_basic(fact)))
     } else if options.is_available[@nodes.place_at(to)] {
       used.add(@nodes.place_at(to))
     } else {
@@ -289,7 +289,7 @@ fn Network.dispute(self, tree: Tree, world: World, expected: World) -> Split? {
       return false
     }
 
-    // A link that's already assumed can take a route to a place that's off the tree.
+    // A cause that's already assumed can take a route to a place that's off the tree.
     if @dues.carrier_of(report.fact) is some(carrier) and world.has(carrier) {
       return @nodes.places.has(carrier) and not on_tree.has(carrier)
     }
@@ -301,22 +301,22 @@ fn Network.dispute(self, tree: Tree, world: World, expected: World) -> Split? {
   missed.max_by(report => report.price).map(dearest => Split.step(dearest.fact))
 }
 
-// Returns a link in the plan that some arc has the use of without being charged for it.
+// Returns a basic cause in the plan that some arc has the use of without being charged for it.
 fn Network.first_shared(self, plan: [FactId], options: Options) -> FactId? {
-  claim if result is some(link) { plan.has(link) }
+  claim if result is some(basic) { plan.has(basic) }
 
   problem = options.world.problem.value
   var shared = Set<FactId>()
-  for number in Set.of(plan.flat_map(link => problem.by_premise[link])) {
+  for number in Set.of(plan.flat_map(basic => problem.by_premise[basic])) {
     rule = problem.rules[number]
     if not options.world.rule_applies(number) or not @nodes.places.has(rule.conclusion) { continue }
-    charged = @dues.link_of(problem, number)
+    charged = @dues.crossed_by(problem, number)
     shared.extend(
-      rule.premises.filter(id => options.offers_link(id) and @dues.carrier_of(id) != charged)
+      rule.premises.filter(id => options.offers_basic(id) and @dues.carrier_of(id) != charged)
     )
   }
 
-  plan.first_where(link => shared.has(link))
+  plan.first_where(basic => shared.has(basic))
 }
 
 // The terminals are sure to hold, and no place is known to yet.

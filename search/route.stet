@@ -1,11 +1,12 @@
-// Landmarks for a network, where an explanation is a route from a known place to the goal.
+// Landmarks for a network, which pay for the rest of the route that a branch is following. That's
+// one of an explanation's routes, and ordinary landmarks then pay for any others.
 //
-// A landmark that's found backward from the goal can wind through the network, so that a route
-// crosses it many times and is charged for it once. These are found forward from the end of the
-// route so far, which is the branch's latest assumption. That would be spare unless the route went
-// on from there, to places that the others don't give. So each landmark is the links that lead out
-// of the places reached so far, and paying for them in turn is Dijkstra's algorithm. Once a link is
-// paid for, any tolls on the place that it leads to take its place.
+// A landmark that's found backward from a goal can wind through the network, so that a route
+// crosses it many times and is charged for it once. These are found forward from the branch's
+// latest assumption. That would be spare unless a route went on from it to a symptom, by places
+// that the other assumptions don't give. So each landmark is the basic causes, usually links, that
+// lead out of the places reached so far, and paying for them in turn is Dijkstra's algorithm. Once
+// one is paid for, any tolls on the place that it leads to are due instead.
 part proofs/route
 
 import ../logic/laws { by_induction, fires, follows_by_rules }
@@ -47,8 +48,8 @@ pub fn Route.start(options: Options) -> Route? {
   route
 }
 
-// Follows the route as far as it can go without a link that `paid` lacks or an unpaid toll, and
-// returns those that hold it up. Returns none once it has got to a symptom.
+// Follows the route as far as it can go without a basic cause that `paid` lacks or an unpaid toll,
+// and returns those that hold it up. Returns none once it has got to a symptom.
 pub fn Route.next_landmark(
   edit self,
   paid: World,
@@ -63,7 +64,7 @@ pub fn Route.next_landmark(
   var held_up = List<(Size, FactId)>(), tolled = List<(Size, Size)>()
   while @exits.pop() is some(number) {
     invariant @has_start(options), @has_met_all()
-    invariant every (rule, link) in held_up { waits_for(options, rule, link) }
+    invariant every (rule, basic) in held_up { waits_for(options, rule, basic) }
     invariant identical(ledger.expected, old ledger.expected), ledger.unpaid == old ledger.unpaid
     invariant every (rule, toll) in tolled { leads_to_toll(ledger.expected, rule, toll) }
     invariant every rule in @met {
@@ -75,8 +76,8 @@ pub fn Route.next_landmark(
 
     place = problem.rules[number].conclusion
     if @is_behind(place) or not options.world.rule_applies(number) { continue }
-    if unpaid_link(number, paid, options) is some(link) {
-      held_up.push((number, link))
+    if unpaid_basic(number, paid, options) is some(basic) {
+      held_up.push((number, basic))
     } else if ledger.toll_on(place) is some(toll) {
       tolled.push((number, toll))
     } else if problem.symptoms.has(place) {
@@ -86,13 +87,13 @@ pub fn Route.next_landmark(
     }
   }
 
-  // A link between two places that have both been reached mustn't be charged for.
+  // A rule that leads to a place that has since been reached mustn't be charged for.
   held_up.retain(exit => not @is_behind(problem.rules[exit.0].conclusion))
   @exits = held_up.map(exit => exit.0) + tolled.map(exit => exit.0)
-  var links = held_up.map(exit => exit.1)
-  links.sort()
-  links.dedup()
-  landmark = Landmark { candidates: links, reports: tolled.map(exit => exit.1) }
+  var basics = held_up.map(exit => exit.1)
+  basics.sort()
+  basics.dedup()
+  landmark = Landmark { candidates: basics, reports: tolled.map(exit => exit.1) }
   proof takes_an_exit(self, options, ledger.expected, landmark)
   landmark
 }
@@ -115,12 +116,12 @@ fn Route.reach(edit self, fact: FactId) {
   }
 }
 
-// Returns a premise of the rule that can only hold by being assumed, and hasn't been paid for.
-fn unpaid_link(number: Size, paid: World, options: Options) -> FactId? {
-  claim if result is some(link) { waits_for(options, number, link) }
+// Returns a basic cause that the rule needs, and that hasn't been paid for.
+fn unpaid_basic(number: Size, paid: World, options: Options) -> FactId? {
+  claim if result is some(basic) { waits_for(options, number, basic) }
 
   premises = options.world.problem.rules[number].premises
-  premises.first_where(premise => options.offers_link(premise) and not paid.has(premise))
+  premises.first_where(premise => options.offers_basic(premise) and not paid.has(premise))
 }
 
 // The route starts from one of the options' assumptions, and each way on from it is an exit.

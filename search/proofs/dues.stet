@@ -1,21 +1,21 @@
 // Why a solution pays all that falls due, and why nothing falls due twice.
 part of dues
 
-pub proof fn links_are_assumed(options: Options, solution: [FactId]) {
+pub proof fn basics_are_assumed(options: Options, solution: [FactId]) {
   spec rules = options.world.problem.rules
 
   claim every id: FactId {
-    if options.is_link(id) and follows(rules, solution, id) { solution.has(id) }
+    if options.is_basic(id) and follows(rules, solution, id) { solution.has(id) }
   }
 
-  by_induction(rules, solution, fact => solution.has(fact) or not options.is_link(fact))
+  by_induction(rules, solution, fact => solution.has(fact) or not options.is_basic(fact))
 }
 
 pub proof fn owes_no_less(dues: Dues, rules: [Rule<FactId>], done: SpecSet<FactId>, fact: FactId) {
   claim dues.owed(rules, done) <= dues.owed(rules, done.with_key(fact))
 }
 
-// The conclusion is the last of the facts that its own dues wait for, and those of the link.
+// The conclusion is the last of the facts that its own dues wait for, and those of the cause.
 proof fn falls_due(
   dues: Dues,
   rules: [Rule<FactId>],
@@ -32,8 +32,8 @@ proof fn falls_due(
     0
   }
 
-  require amount == own + if crossed is some(link) { amount_at(amounts, link) } else { 0 }
-  require if crossed is some(link) { dues.carriers.is_crossed(rules, link, premises, conclusion) }
+  require amount == own + if crossed is some(basic) { amount_at(amounts, basic) } else { 0 }
+  require if crossed is some(basic) { dues.carriers.is_crossed(rules, basic, premises, conclusion) }
 
   claim dues.rise(rules, premises, conclusion, amount)
 
@@ -49,7 +49,7 @@ proof fn falls_due(
       at => due_at(crossings, amounts, rules, done, at),
       at => due_at(crossings, amounts, rules, next, at),
       conclusion,
-      if crossed is some(link) { link } else { -1 },
+      if crossed is some(basic) { basic } else { -1 },
     )
   }
 }
@@ -81,7 +81,7 @@ proof fn one_amount_changes(
   prove range_list(0, amounts.size)[carrier] == carrier
 }
 
-proof fn link_counts(
+proof fn cost_is_counted(
   carriers: Carriers,
   amounts: [Amount],
   earlier: [Amount],
@@ -94,7 +94,7 @@ proof fn link_counts(
   require options.start(ledger), carriers.are_true_of(ledger.expected)
   require carriers.charge_within(earlier, options, ledger, id, 0)
   require amounts == earlier
-    or (options.is_link(id) and carriers.adds(amounts, earlier, id, problem.cost(id)))
+    or (options.is_basic(id) and carriers.adds(amounts, earlier, id, problem.cost(id)))
 
   claim carriers.charge_within(amounts, options, ledger, id + 1, 0)
 
@@ -102,15 +102,15 @@ proof fn link_counts(
     every done: SpecSet<FactId> {
       if options.admit(solution) and all_follow(problem.rules, solution, done) {
         total_due(carriers.crossings, amounts, problem.rules, done)
-          <= first_links(options, solution, id + 1)
+          <= first_basics(options, solution, id + 1)
       }
     }
   } by {
     prove total_due(carriers.crossings, earlier, problem.rules, done)
-      <= first_links(options, solution, id)
-    one_more_link(options, solution, id)
+      <= first_basics(options, solution, id)
+    one_more_basic(options, solution, id)
     if amounts != earlier {
-      links_are_assumed(options, solution)
+      basics_are_assumed(options, solution)
       adds_if_it_follows(
         carriers,
         amounts,
@@ -125,13 +125,13 @@ proof fn link_counts(
   }
 }
 
-proof fn one_more_link(options: Options, solution: [FactId], id: FactId) {
-  claim first_links(options, solution, id + 1)
-    >= first_links(options, solution, id)
-      + if options.is_link(id) and solution.has(id) { options.world.problem.cost(id) } else { 0 }
+proof fn one_more_basic(options: Options, solution: [FactId], id: FactId) {
+  claim first_basics(options, solution, id + 1)
+    >= first_basics(options, solution, id)
+      + if options.is_basic(id) and solution.has(id) { options.world.problem.cost(id) } else { 0 }
 }
 
-proof fn report_counts(
+proof fn toll_is_counted(
   carriers: Carriers,
   amounts: [Amount],
   earlier: [Amount],
@@ -155,7 +155,7 @@ proof fn report_counts(
     every done: SpecSet<FactId> {
       if options.admit(solution) and all_follow(problem.rules, solution, done) {
         total_due(carriers.crossings, amounts, problem.rules, done)
-          <= first_links(options, solution, problem.costs.size)
+          <= first_basics(options, solution, problem.costs.size)
             + first_reports(ledger, solution, number + 1)
       }
     }
@@ -211,10 +211,11 @@ proof fn is_never_due(
   effect: FactId,
 ) {
   spec problem = options.world.problem.value
-  spec links = problem.costs.size
+  spec candidates = problem.costs.size
   spec reports = problem.reports.size
 
-  require options.start(ledger), carriers.charge_within(amounts, options, ledger, links, reports)
+  require options.start(ledger),
+    carriers.charge_within(amounts, options, ledger, candidates, reports)
   require brings(carriers.crossings, ledger.expected, carrier, effect)
   require effect == problem.contradiction or not options.world.holds(effect)
 
@@ -223,7 +224,7 @@ proof fn is_never_due(
       amounts.with_item_at(carrier, unreachable),
       options,
       ledger,
-      links,
+      candidates,
       reports,
     )
   }
@@ -324,16 +325,16 @@ spec fn Carriers.are_true_of(self, expected: World) -> Bool {
   }
 }
 
-// The link falls due just as this conclusion is added to these premises.
+// The basic cause falls due just as this conclusion is added to these premises.
 spec fn Carriers.is_crossed(
   self,
   rules: [Rule<FactId>],
-  link: FactId,
+  basic: FactId,
   premises: [FactId],
   conclusion: FactId,
 ) -> Bool {
-  link != conclusion and waits_for(@crossings, rules, link, conclusion) and every fact: FactId {
-    if waits_for(@crossings, rules, link, fact) { fact == conclusion or premises.has(fact) }
+  basic != conclusion and waits_for(@crossings, rules, basic, conclusion) and every fact: FactId {
+    if waits_for(@crossings, rules, basic, fact) { fact == conclusion or premises.has(fact) }
   }
 }
 
@@ -359,7 +360,7 @@ spec fn Carriers.charge_within(
   amounts: [Amount],
   options: Options,
   ledger: Ledger,
-  links: Int,
+  candidates: Int,
   reports: Int,
 ) -> Bool {
   rules = options.world.problem.rules
@@ -367,14 +368,14 @@ spec fn Carriers.charge_within(
     every done: SpecSet<FactId> {
       if options.admit(solution) and all_follow(rules, solution, done) {
         total_due(@crossings, amounts, rules, done)
-          <= first_links(options, solution, links) + first_reports(ledger, solution, reports)
+          <= first_basics(options, solution, candidates) + first_reports(ledger, solution, reports)
       }
     }
   }
 }
 
-spec fn first_links(options: Options, solution: [FactId], count: Int) -> Int {
-  solution.sum(id => if id < count and options.is_link(id) {
+spec fn first_basics(options: Options, solution: [FactId], count: Int) -> Int {
+  solution.sum(id => if id < count and options.is_basic(id) {
     options.world.problem.cost(id)
   } else {
     0

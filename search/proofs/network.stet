@@ -64,7 +64,7 @@ proof fn stays_in_budget(setting: Setting, ledger: Ledger, solution: [FactId], b
   claim every done: SpecSet<FactId> {
     if all_follow(problem.rules, solution, done) { setting.paid(solution, done) <= budget }
   } by {
-    prove options.link_cost(solution) + own_costs(options, solution, done)
+    prove options.basic_cost(solution) + own_costs(options, solution, done)
       <= options.offered_cost(solution)
   }
 }
@@ -208,7 +208,7 @@ proof fn does_without_latest(
   claim follows(rules, rest, rules[number].conclusion)
 
   follows_by_rules(rules, rest)
-  links_are_assumed(options, solution)
+  basics_are_assumed(options, solution)
   prove every fact in rules[number].premises { follows(rules, rest, fact) }
 }
 
@@ -371,7 +371,7 @@ spec fn Setting.paid(self, solution: [FactId], done: SpecSet<FactId>) -> Int {
 
 // The dues leave out the cost of a candidate that could also be derived.
 spec fn own_cost(options: Options, id: FactId) -> Int {
-  if options.offer(id) and not options.is_link(id) { options.world.problem.cost(id) } else { 0 }
+  if options.offer(id) and not options.is_basic(id) { options.world.problem.cost(id) } else { 0 }
 }
 
 spec fn own_costs(options: Options, solution: [FactId], done: SpecSet<FactId>) -> Int {
@@ -452,7 +452,7 @@ spec fn is_direct(arc: Arc, nodes: Nodes, others: World, options: Options) -> Bo
       and options.world.problem.rules.get(number) is some(rule) {
     every fact in rule.premises {
       others.holds(fact)
-        or options.is_link(fact)
+        or options.is_basic(fact)
         or nodes.places.keys().get(arc.from - first_terminal) == fact
         or nodes.has_terminal(fact)
     }

@@ -1,8 +1,8 @@
-// Why every solution has one of the links, or pays one of the tolls, that hold a route up.
+// Why every solution has one of the basic causes, or pays one of the tolls, that hold a route up.
 part of route
 
 proof fn takes_an_exit(route: Route, options: Options, expected: World, landmark: Landmark) {
-  require route.is_within(options), every link in landmark.candidates { options.offer(link) }
+  require route.is_within(options), every basic in landmark.candidates { options.offer(basic) }
   require options.expect_all(expected), route.is_held_up_by(options, expected, landmark)
   claim options.is_landmark(landmark)
 
@@ -13,7 +13,7 @@ proof fn takes_an_exit(route: Route, options: Options, expected: World, landmark
   }
 }
 
-// Without such a link or toll, whatever follows from a solution has been reached, or follows
+// Without such a cause or toll, whatever follows from a solution has been reached, or follows
 // without the latest assumption. No symptom has been reached, so that assumption would be spare.
 proof fn goes_on(
   route: Route,
@@ -77,7 +77,7 @@ spec fn Route.is_held_up_by(self, options: Options, expected: World, landmark: L
 }
 
 spec fn holds_up(options: Options, expected: World, landmark: Landmark, number: Size) -> Bool {
-  (any link in landmark.candidates { waits_for(options, number, link) })
+  (any basic in landmark.candidates { waits_for(options, number, basic) })
     or any toll in landmark.reports { leads_to_toll(expected, number, toll) }
 }
 
@@ -106,13 +106,13 @@ spec fn Route.is_spent(self, options: Options, number: Size) -> Bool {
   }
 }
 
-// The rule can't apply unless the link is assumed.
-spec fn waits_for(options: Options, number: Size, link: FactId) -> Bool {
+// The rule can't apply unless the basic cause is assumed.
+spec fn waits_for(options: Options, number: Size, basic: FactId) -> Bool {
   rules = options.world.problem.rules
-  options.offer(link)
-    and not is_concluded(rules, link)
+  options.offer(basic)
+    and not is_concluded(rules, basic)
     and rules.get(number) is some(rule)
-    and rule.premises.has(link)
+    and rule.premises.has(basic)
 }
 
 spec fn leads_to_toll(expected: World, number: Size, toll: Size) -> Bool {
