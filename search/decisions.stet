@@ -12,10 +12,10 @@ pub type Decisions { list: List<Decision> }
 // Which of a branch's lists a fact goes into.
 pub type Choice = assumed | rejected | present | absent
 
-data Decision { fact: FactId, choice: Choice, previous: Place, choices: ProofOnly<Choices> }
+data Decision { fact: FactId, choice: Choice, previous: Address, choices: ProofOnly<Choices> }
 
 // Where a branch is stored, and what it has decided.
-pub data Place { last_decision: Size?, choices: ProofOnly<Choices> }
+pub data Address { last_decision: Size?, choices: ProofOnly<Choices> }
 
 // A Branch for proofs, whose lists can be of any size.
 pub spec data Choices {
@@ -27,32 +27,32 @@ pub spec data Choices {
 
 pub fn Decisions.new() -> Decisions { Decisions { list: [] } }
 
-pub fn Place.root() -> Place {
-  Place { last_decision: none, choices: proof_only(Choices {}) }
+pub fn Address.root() -> Address {
+  Address { last_decision: none, choices: proof_only(Choices {}) }
 }
 
-// Returns the place of the branch that makes one more decision than its parent.
-pub fn Decisions.add(edit self, parent: Place, fact: FactId, choice: Choice) -> Place {
+// Returns the address of the branch that makes one more decision than its parent.
+pub fn Decisions.add(edit self, parent: Address, fact: FactId, choice: Choice) -> Address {
   proved require @has(parent)
   claim @has(result), result.choices == parent.choices.and_then(fact, choice)
   claim @extend(old self)
 
   choices: ProofOnly<Choices> = proof_only(parent.choices.and_then(fact, choice))
   @list.push(Decision { fact, choice, previous: parent, choices })
-  Place { last_decision: @list.size - 1, choices }
+  Address { last_decision: @list.size - 1, choices }
 }
 
-pub fn Decisions.branch_at(self, place: Place) -> Branch {
-  proved require @has(place)
-  claim place.choices.are_those_of(result)
+pub fn Decisions.branch_at(self, address: Address) -> Branch {
+  proved require @has(address)
+  claim address.choices.are_those_of(result)
 
-  var branch = Branch {}, rest = place
+  var branch = Branch {}, rest = address
   while rest.last_decision is some(at) {
     invariant @has(rest)
-    invariant branch.assumed + rest.choices.assumed == place.choices.assumed
-    invariant branch.rejected + rest.choices.rejected == place.choices.rejected
-    invariant branch.present + rest.choices.present == place.choices.present
-    invariant branch.absent + rest.choices.absent == place.choices.absent
+    invariant branch.assumed + rest.choices.assumed == address.choices.assumed
+    invariant branch.rejected + rest.choices.rejected == address.choices.rejected
+    invariant branch.present + rest.choices.present == address.choices.present
+    invariant branch.absent + rest.choices.absent == address.choices.absent
 
     decision = @list[at]
     match decision.choice {
@@ -95,13 +95,13 @@ pub spec fn Choices.leave_open(self, id: FactId) -> Bool {
   not @assumed.has(id) and not @rejected.has(id)
 }
 
-pub spec fn Decisions.has(self, place: Place) -> Bool { stores(@list, place) }
+pub spec fn Decisions.has(self, address: Address) -> Bool { stores(@list, address) }
 
 pub spec fn Decisions.extend(self, earlier: Decisions) -> Bool { earlier.list.is_prefix_of(@list) }
 
-spec fn stores(list: [Decision], place: Place) -> Bool {
-  match place.last_decision {
-    some(at) => at < list.size and list[at].choices == place.choices
-    none => place.choices == Choices {}
+spec fn stores(list: [Decision], address: Address) -> Bool {
+  match address.last_decision {
+    some(at) => at < list.size and list[at].choices == address.choices
+    none => address.choices == Choices {}
   }
 }

@@ -7,7 +7,7 @@ part proofs/frontier
 
 import ./bound { Split }
 import ./branch { Assessment, Branch, Outlook, part_costs_no_more }
-import ./decisions { Choice, Decisions, Place }
+import ./decisions { Choice, Decisions, Address }
 import ./problem { FactId, Problem }
 
 pub type Frontier {
@@ -28,7 +28,7 @@ type Status = unassessed | open(Split) | complete
 data Entry {
   // No explanation in the branch costs less. For a complete branch, this is its exact cost.
   bound: i128,
-  place: Place,
+  address: Address,
   assumed_count: Size,
   status: Status = :unassessed,
 }
@@ -38,7 +38,7 @@ pub fn Frontier.new(take problem: Problem) -> Frontier {
   claim every solution: List<FactId> { result.branches_with(solution) == 1 }
 
   var frontier = Frontier { problem: Frozen.of(problem), decisions: Decisions.new(), queue: Heap() }
-  frontier.enqueue(Entry { bound: 0, place: Place.root(), assumed_count: 0 })
+  frontier.enqueue(Entry { bound: 0, address: Address.root(), assumed_count: 0 })
   frontier
 }
 
@@ -105,12 +105,12 @@ pub fn Frontier.step(edit self) -> List<FactId>? {
     :open(:step(fact)) => @split_on_step(entry, fact)
     :open(:symptoms(symptoms)) => @split_on_symptoms(entry, symptoms)
     :complete => {
-      ids = @decisions.branch_at(entry.place).assumed.sorted()
-      prove have_same_items(ids, entry.place.choices.assumed)
+      ids = @decisions.branch_at(entry.address).assumed.sorted()
+      prove have_same_items(ids, entry.address.choices.assumed)
       prove @problem.total_cost(ids) == entry.bound
       prove every solution: List<FactId> {
         if @problem.is_solved_by(solution) {
-          entry.place.choices.allow(@problem.value, solution) == have_same_items(ids, solution)
+          entry.address.choices.allow(@problem.value, solution) == have_same_items(ids, solution)
         }
       }
 
@@ -129,7 +129,7 @@ fn Frontier.split(edit self, entry: Entry, candidates: [FactId]) {
   var assuming = entry
   for at, candidate in candidates {
     invariant every later in at..candidates.size {
-      assuming.place.choices.leave_open(candidates[later])
+      assuming.address.choices.leave_open(candidates[later])
     }
 
     invariant every solution: List<FactId> {
@@ -178,17 +178,17 @@ fn Frontier.split_on_symptoms(edit self, entry: Entry, symptoms: [FactId]) {
 
 fn Frontier.decide(edit self, parent: Entry, fact: FactId, choice: Choice) -> Entry {
   proved require @can_hold(parent)
-  proved require choice is :present | :absent or parent.place.choices.leave_open(fact)
+  proved require choice is :present | :absent or parent.address.choices.leave_open(fact)
   claim identical(@problem, old @problem),
     identical(@queue, old @queue),
     identical(@current, old @current)
   claim @can_hold(result), @can_hold(parent)
-  claim result.place.choices == parent.place.choices.and_then(fact, choice)
+  claim result.address.choices == parent.address.choices.and_then(fact, choice)
   claim result.bound == parent.bound
 
   Entry {
     bound: parent.bound,
-    place: @decisions.add(parent.place, fact, choice),
+    address: @decisions.add(parent.address, fact, choice),
     assumed_count: parent.assumed_count + Int(choice is :assumed),
   }
 }
@@ -198,7 +198,7 @@ fn Frontier.begin(edit self, entry: Entry, fallback: Entry?) {
   proved require if fallback is some(other) { @can_hold(other) and other.bound == entry.bound }
   claim @gained(old self, entry, fallback)
 
-  assessment = Assessment.start(@problem, @decisions.branch_at(entry.place))
+  assessment = Assessment.start(@problem, @decisions.branch_at(entry.address))
   @current = Work { entry, assessment, fallback }
 }
 
@@ -219,14 +219,14 @@ fn Frontier.carry_on(edit self, take work: Work) {
 // Returns the branch's new bound, or none if it's a dead end and has been dropped.
 fn Frontier.queue_assessed(edit self, entry: Entry, branch: Branch, outlook: Outlook) -> i128? {
   proved require @can_hold(entry),
-    entry.place.choices.are_those_of(branch),
+    entry.address.choices.are_those_of(branch),
     outlook.is_true_of(@problem.value, branch)
   claim @gained(old self, entry, none)
   claim identical(@decisions, old @decisions), identical(@current, old @current)
 
   spent = @problem.cost_of(branch.assumed)
   prove every solution: List<FactId> {
-    if entry.place.choices.allow(@problem.value, solution) {
+    if entry.address.choices.allow(@problem.value, solution) {
       spent <= @problem.assumed_cost(solution)
     }
   } by {
@@ -266,7 +266,7 @@ fn comes_first(a: Entry, b: Entry) -> Bool { (a.bound, a.tie_break()) < (b.bound
 // Where many branches tie, the search carries on with its latest dive. If that comes to nothing, it
 // starts again near the top, since the branches nearby tend to fail for the same reason.
 fn Entry.tie_break(self) -> (Int, Int) {
-  serial = @place.last_decision else 0
+  serial = @address.last_decision else 0
   match @status {
     :complete => (-2, serial)
     :open(_) => (-1, -serial)
@@ -278,7 +278,7 @@ fn Entry.tie_break(self) -> (Int, Int) {
 pub spec fn Frontier.branches_with(self, solution: [FactId]) -> Int {
   claim result >= 0
 
-  @queue.items().count(entry => entry.place.choices.allow(@problem.value, solution))
+  @queue.items().count(entry => entry.address.choices.allow(@problem.value, solution))
     + if @current is some(work) {
       count_in(@problem.value, work.entry, work.fallback, solution)
     } else {

@@ -4,8 +4,9 @@
 // the ends of routes that one rule needs together. Each rule on the way is an arc from one place to
 // the next. dues.stet says what that costs, and steiner.stet finds the cheapest tree.
 //
-// The branch's latest assumption would be spare unless a route went on from the places that it
-// gives. So those count as one node, the loose end, and all else that's known as another.
+// The tip of a branch is the last of its assumptions that a rule has made use of. That would be
+// spare unless a route went on from the places that it gives. So those count as one node, the loose
+// end, and all else that's known as another.
 part proofs/network
 
 import ../logic/laws { fires, follows_by_rules }
@@ -120,9 +121,9 @@ pub fn Network.new(take nodes: Nodes, known: World, options: Options, ledger: Le
 
   problem = known.problem.value
 
-  // A link that was assumed away from the route so far isn't its end.
-  latest = options.assumed.first_where(id => problem.by_premise[id].any(n => known.rule_applies(n)))
-  others = World.new(known.problem, options.assumed.filter(id => id != latest))
+  // A later assumption may lie away from the routes so far, and then nothing has to go on from it.
+  tip = options.assumed.first_where(id => problem.by_premise[id].any(n => known.rule_applies(n)))
+  others = World.new(known.problem, options.assumed.filter(id => id != tip))
 
   places = nodes.places.keys()
   dues = Dues.new(options, ledger, places)
@@ -136,10 +137,10 @@ pub fn Network.new(take nodes: Nodes, known: World, options: Options, ledger: Le
     arcs_into.push(nodes.arcs_to(place, dues, known, others, options))
   }
 
-  must_go_on = latest is not none and nodes.show_every_use(arcs_into, others, options)
+  must_go_on = tip is not none and nodes.show_every_use(arcs_into, others, options)
   graph = Graph { arcs_into, terminal_count: nodes.terminal_count, must_go_on }
   proof trees_bound_solutions(
-    Setting { graph, nodes, dues, options, known, others, latest: latest else 0 },
+    Setting { graph, nodes, dues, options, known, others, tip: tip else 0 },
     ledger,
   )
   Network { nodes, dues, steiner: Steiner.new(graph) }
@@ -189,8 +190,8 @@ fn Nodes.start_of(self, number: Size, known: World, others: World, options: Opti
   if premises.any(fact => known.has(fact) and not others.has(fact)) { loose_end } else { source }
 }
 
-// Whether the latest assumption can only be needed by way of a path from the loose end to a
-// terminal. That isn't so if it gives a symptom itself, or helps a rule along some other path.
+// Whether the tip can only be needed by way of a path from the loose end to a terminal. That isn't
+// so if it gives a symptom itself, or helps a rule along some other path.
 fn Nodes.show_every_use(self, arcs_into: [List<Arc>], others: World, options: Options) -> Bool {
   claim if result { shows_every_use(self, arcs_into, others, options) }
 
@@ -257,7 +258,7 @@ pub fn Network.finish(self, known: World, options: Options, ledger: Ledger) -> F
   :rough(Floor { extra_cost, split_on: @dispute(tree, world, ledger.expected) })
 }
 
-// Routes are decided from their starts, so that only the latest assumption leaves a loose end.
+// Routes are decided from their starts, so that only the tip leaves a loose end.
 fn Network.assumptions_of(self, tree: Tree, options: Options) -> List<FactId> {
   claim options.offer_all(result)
 

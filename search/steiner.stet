@@ -165,7 +165,7 @@ fn follow_arcs(graph: Graph, take costs: List<Amount>) -> Row {
 
 fn is_nearer(a: (Amount, Size), b: (Amount, Size)) -> Bool { a.0 < b.0 }
 
-// Where paths part, the one to the latest terminal comes first.
+// Where paths part, the one to the last terminal comes first.
 fn Steiner.arcs_from(self, root: Size, terminals: Group) -> List<(Arc, Size)> {
   var arcs = List<(Arc, Size)>(), waiting: List<(Size, Group)> = [(root, terminals)]
   while waiting.pop() is some((node, group)) {

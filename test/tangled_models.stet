@@ -21,12 +21,12 @@ fn draw_anywhere(edit rng: Rng, count: Size) -> List<Text> {
 // and conflicts in every layer.
 fn tangled_case(seed: Int, unit_cost: Int) -> Case {
   var case = Case {}, rng = random.new(seed)
-  for place in 0..width {
-    case.may_assume("0/{place}", unit_cost / 3 + rng.below(unit_cost))
+  for column in 0..width {
+    case.may_assume("0/{column}", unit_cost / 3 + rng.below(unit_cost))
     for layer in 0..top_layer {
       for _ in 0..3 {
         count = 1 + rng.below(2)
-        case.add_rule(draw(edit rng, count, layer), "{layer + 1}/{place}")
+        case.add_rule(draw(edit rng, count, layer), "{layer + 1}/{column}")
       }
     }
   }

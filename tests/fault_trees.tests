@@ -2,7 +2,7 @@
 import abduce { Model, Rule, explain }
 import random { Rng }
 
-// A layer, and a place in it. Layer 0 has the causes, and the top layer has the symptoms.
+// A layer, and a column in it. Layer 0 has the causes, and the top layer has the symptoms.
 type Event = (Int, Int)
 
 // Each event follows in three ways, from one or two events in the layer below.
@@ -37,16 +37,16 @@ fn first_costs(rules: [Rule<Event>], causes: [(Event, Int)], seen: [Event]) -> L
 // early assumption always turns out to be spare.
 test "explanations come quickly when every assumption is free" {
   rules = draw_rules(each(0..5), layers: 5, width: 100)
-  causes: List<(Event, Int)> = List.filled_by(100, place => ((0, place), 0))
-  seen: List<Event> = List.filled_by(8, place => (5, place))
+  causes: List<(Event, Int)> = List.filled_by(100, column => ((0, column), 0))
+  seen: List<Event> = List.filled_by(8, column => (5, column))
   expect first_costs(rules, causes, seen) == List.filled(20, i128(0))
 }
 
 test "the order in which a model is written doesn't change the costs that are found" {
   seed = each(0..20)
   var rng = random.new(seed), rules = draw_rules(seed, layers: 3, width: 40)
-  var causes: List<(Event, Int)> = List.filled_by(40, place => ((0, place), rng.below(100)))
-  seen: List<Event> = List.filled_by(5, place => (3, place))
+  var causes: List<(Event, Int)> = List.filled_by(40, column => ((0, column), rng.below(100)))
+  seen: List<Event> = List.filled_by(5, column => (3, column))
   expected = first_costs(rules, causes, seen)
   expect expected.size == 20
 
@@ -103,11 +103,11 @@ fn add_conflict(edit model: Model<Event>, edit rng: Rng, events: [Event]) -> Lis
 // Returns how many explanations were found.
 fn compare_with_padded(seed: Int) -> Size {
   var rng = random.new(-1 - seed)
-  causes: List<(Event, Int)> = List.filled_by(100, place => ((0, place), 10 + rng.below(90)))
+  causes: List<(Event, Int)> = List.filled_by(100, column => ((0, column), 10 + rng.below(90)))
   var plain = model_from(draw_rules(seed, layers: 4, width: 100), causes)
 
   // Each of these is seen, or is seen through an alarm or two.
-  certain: List<Event> = List.filled_by(3, place => (4, place))
+  certain: List<Event> = List.filled_by(3, column => (4, column))
   var seen = copy certain
   for edit event in seen {
     for _ in 0..rng.below(3) { event = add_alarm(edit plain, edit rng, event) }
@@ -162,10 +162,10 @@ fn add_light(edit model: Model<Event>, edit rng: Rng, steps: [Event], side: Int)
 // such conflict say what's right. Returns the costs that were found.
 fn compare_with_each_side(seed: Int) -> List<i128> {
   var rng = random.new(-1 - seed)
-  causes: List<(Event, Int)> = List.filled_by(100, place => ((0, place), 10 + rng.below(90)))
+  causes: List<(Event, Int)> = List.filled_by(100, column => ((0, column), 10 + rng.below(90)))
   var model = model_from(draw_rules(seed, layers: 4, width: 100), causes)
-  hot: List<Event> = List.filled_by(1 + seed % 2, place => (4, place))
-  cold: List<Event> = List.filled_by(1 + seed % 3, place => (4 - seed % 5 / 3, 50 + place))
+  hot: List<Event> = List.filled_by(1 + seed % 2, column => (4, column))
+  cold: List<Event> = List.filled_by(1 + seed % 3, column => (4 - seed % 5 / 3, 50 + column))
   seen = [add_light(edit model, edit rng, hot, 0), add_light(edit model, edit rng, cold, 1)]
 
   var expected = Map<List<Event>, i128>(), max_steps: Size = 1000

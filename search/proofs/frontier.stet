@@ -2,13 +2,13 @@
 part of frontier
 
 spec fn Frontier.can_hold(self, entry: Entry) -> Bool {
-  @decisions.has(entry.place) and entry.is_true_of(@problem.value)
+  @decisions.has(entry.address) and entry.is_true_of(@problem.value)
 }
 
 spec fn Frontier.can_do(self, work: Work) -> Bool {
   @can_hold(work.entry)
     and identical(work.assessment.problem, @problem.value)
-    and work.entry.place.choices.are_those_of(work.assessment.branch)
+    and work.entry.address.choices.are_those_of(work.assessment.branch)
     and if work.fallback is some(fallback) {
       @can_hold(fallback) and fallback.bound == work.entry.bound
     }
@@ -25,7 +25,7 @@ spec fn Frontier.gained(self, before: Frontier, entry: Entry, other: Entry?) -> 
 }
 
 spec fn Entry.is_true_of(self, problem: Problem) -> Bool {
-  choices = @place.choices
+  choices = @address.choices
   choices.assumed.all_distinct(id => id)
     and (every id in choices.rejected { not choices.assumed.has(id) })
     and (if @status is :open(:candidates(candidates)) { @can_split_on(candidates) })
@@ -47,11 +47,11 @@ spec fn Entry.is_true_of(self, problem: Problem) -> Bool {
 spec fn Entry.can_split_on(self, candidates: [FactId]) -> Bool {
   candidates.size > 0
     and candidates.all_distinct(id => id)
-    and every id in candidates { @place.choices.leave_open(id) }
+    and every id in candidates { @address.choices.leave_open(id) }
 }
 
 spec fn Entry.count_of(self, problem: Problem, solution: [FactId]) -> Int {
-  Int(@place.choices.allow(problem, solution))
+  Int(@address.choices.allow(problem, solution))
 }
 
 spec fn count_in(problem: Problem, entry: Entry, other: Entry?, solution: [FactId]) -> Int {

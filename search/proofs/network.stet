@@ -2,7 +2,7 @@
 // one at a time, and the tree gets an arc for each of them that's a place.
 part of network
 
-// The others are what the branch's assumptions give without the latest.
+// The others are what the branch's assumptions give without the tip.
 spec data Setting {
   graph: Graph,
   nodes: Nodes,
@@ -10,7 +10,7 @@ spec data Setting {
   options: Options,
   known: World,
   others: World,
-  latest: FactId,
+  tip: FactId,
 }
 
 proof fn trees_bound_solutions(setting: Setting, ledger: Ledger) {
@@ -22,9 +22,9 @@ proof fn trees_bound_solutions(setting: Setting, ledger: Ledger) {
   require setting.known.assumes_only(options.assumed)
   require every id in options.assumed { not options.offer(id) }
   require if setting.graph.must_go_on {
-    options.assumed.has(setting.latest)
+    options.assumed.has(setting.tip)
       and identical(setting.others.problem, options.world.problem)
-      and setting.others.assumes_only(all_but(options.assumed, setting.latest))
+      and setting.others.assumes_only(all_but(options.assumed, setting.tip))
   }
 
   claim every cost: i128 {
@@ -41,7 +41,7 @@ proof fn trees_bound_solutions(setting: Setting, ledger: Ledger) {
         options.offered_cost(solution) + options.world.problem.penalty(solution) - ledger.settled
       has_only_what_follows(setting.known, solution)
       if setting.graph.must_go_on {
-        has_only_what_follows(setting.others, all_but(solution, setting.latest))
+        has_only_what_follows(setting.others, all_but(solution, setting.tip))
       }
 
       prove setting.suits(solution)
@@ -145,7 +145,7 @@ proof fn assuming_has_an_arc(
   claim follows(rules, solution, id), setting.has_arc(solution, done, tree, id)
 
   follows_by_rules(rules, solution)
-  follows_by_rules(rules, all_but(solution, setting.latest))
+  follows_by_rules(rules, all_but(solution, setting.tip))
   prove setting.options.offer(id)
   prove own_costs(setting.options, solution, done.with_key(id))
     >= own_costs(setting.options, solution, done) + own_cost(setting.options, id)
@@ -180,14 +180,14 @@ proof fn applying_has_an_arc(
       if setting.graph.must_go_on
           and not setting.graph.goes_on(tree)
           and not reaches_onward(tree, arc.from) {
-        does_without_latest(setting, solution, done, tree, number, arc)
+        does_without_tip(setting, solution, done, tree, number, arc)
       }
     }
   }
 }
 
-// While no terminal is onward, a rule whose start isn't has no need of the latest assumption.
-proof fn does_without_latest(
+// While no terminal is onward, a rule whose start isn't has no need of the tip.
+proof fn does_without_tip(
   setting: Setting,
   solution: [FactId],
   done: SpecSet<FactId>,
@@ -197,7 +197,7 @@ proof fn does_without_latest(
 ) {
   spec options = setting.options
   spec rules = options.world.problem.rules
-  spec rest = all_but(solution, setting.latest)
+  spec rest = all_but(solution, setting.tip)
 
   require setting.suits(solution), setting.is_stage(solution, done, tree)
   require setting.graph.terminal_count == setting.nodes.terminal_count
@@ -248,8 +248,8 @@ proof fn takes_a_step(
   }
 }
 
-// Once all is derived, each terminal has been reached. If none is onward, the latest assumption was
-// spare, which can't be.
+// Once all is derived, each terminal has been reached. If none is onward, the tip was spare, which
+// can't be.
 proof fn spans(setting: Setting, solution: [FactId], done: SpecSet<FactId>, tree: [Growth]) {
   spec problem = setting.options.world.problem.value
 
@@ -260,7 +260,7 @@ proof fn spans(setting: Setting, solution: [FactId], done: SpecSet<FactId>, tree
 
   // Each symptom is a terminal, or is given by the other assumptions.
   if setting.graph.must_go_on and not setting.graph.goes_on(tree) {
-    prove problem.does_as_much(all_but(solution, setting.latest), solution)
+    prove problem.does_as_much(all_but(solution, setting.tip), solution)
   }
 }
 
@@ -289,11 +289,11 @@ spec fn Setting.suits(self, solution: [FactId]) -> Bool {
       at >= @nodes.terminal_count or follows(problem.rules, solution, place)
     })
     and if @graph.must_go_on {
-      solution.has(@latest)
-        and @known.holds(@latest)
-        and not @options.offer(@latest)
+      solution.has(@tip)
+        and @known.holds(@tip)
+        and not @options.offer(@tip)
         and every fact: FactId {
-          if @others.holds(fact) { follows(problem.rules, all_but(solution, @latest), fact) }
+          if @others.holds(fact) { follows(problem.rules, all_but(solution, @tip), fact) }
         }
     }
 }
@@ -311,7 +311,7 @@ spec fn Setting.is_stage(self, solution: [FactId], done: SpecSet<FactId>, tree: 
     and if @graph.must_go_on and not @graph.goes_on(tree) {
       every at, place in @nodes.places.keys() {
         if done.has(place) and not reaches_onward(tree, first_terminal + at) {
-          follows(rules, all_but(solution, @latest), place)
+          follows(rules, all_but(solution, @tip), place)
         }
       }
     }
@@ -344,7 +344,7 @@ spec fn Setting.can_cross(
     and reaches(tree, arc.from)
     and @paid(solution, done) + arc.cost <= @paid(solution, done.with_key(fact))
     and if @graph.must_go_on and not @graph.goes_on(tree) and not reaches_onward(tree, arc.from) {
-      follows(@options.world.problem.rules, all_but(solution, @latest), fact)
+      follows(@options.world.problem.rules, all_but(solution, @tip), fact)
     }
 }
 
