@@ -20,6 +20,7 @@ import ./disputes { Disputes }
 import ./ledger { Ledger, is_toll }
 import ./problem { FactId }
 import ./route { Route }
+import ./shape { Shape }
 import ./states { States }
 import ./sweep { Sweep }
 import ./world { World }
@@ -46,6 +47,7 @@ pub data Options {
   world: World,
   assumed: List<FactId>,
   present: List<FactId>,
+  shape: Frozen<Shape>,
 }
 
 // Whether the fact is a basic cause, which can be assumed, and can hold in no other way. In a
@@ -93,6 +95,7 @@ pub type Planning {
   unexplained: List<FactId>,
   disputes: Disputes,
   states: States,
+  shape: Frozen<Shape>,
   pub readonly options: ProofOnly<Options>,
 }
   claim @options.bear_out(@extra_cost), @options.offer_all(@sweep.candidates)
@@ -105,7 +108,7 @@ pub fn Pricing.new(take known: World, take options: Options, take ledger: Ledger
   claim identical(result.options, options)
 
   goals = known.problem.symptoms.keys() + options.present
-  route = if known.problem.is_network { Route.start(options) } else { none }
+  route = if options.shape.is_network { Route.start(options) } else { none }
   Pricing {
     options,
     route,
@@ -236,13 +239,14 @@ pub fn Planning.new(take pricing: Pricing) -> Planning {
   present = copy pricing.options.present
   possible = pricing.options.world.problem.symptoms.keys()
     .filter(symptom => pricing.options.world.has(symptom))
+  shape = copy pricing.options.shape
   has_assumed = not pricing.options.assumed.is_empty()
   Pricing { world: priced, mark, extra_cost, rivals, ledger, toll_counts, .. } = take pricing
   var world = priced
 
   goals = possible.filter(symptom => ledger.counts_on(symptom))
   var used = world.assumptions_behind(goals, mark)
-  if world.problem.is_network {
+  if shape.is_network {
     // A route is decided from its start, so that the latest assumption is always at its end.
     used.reverse()
   } else {
@@ -252,7 +256,7 @@ pub fn Planning.new(take pricing: Pricing) -> Planning {
     )
   }
 
-  states = States.behind(goals, used, world, mark, ledger.expected)
+  states = States.behind(goals, used, world, mark, ledger.expected, shape.value)
   world.undo_to(mark)
   unexplained = possible.filter(symptom => not world.has(symptom))
   Planning {
@@ -262,8 +266,9 @@ pub fn Planning.new(take pricing: Pricing) -> Planning {
     present,
     goals,
     unexplained,
-    disputes: Disputes.new(ledger, toll_counts, has_assumed),
+    disputes: Disputes.new(ledger, toll_counts, has_assumed, shape.value),
     states,
+    shape,
     options,
   }
 }
@@ -280,14 +285,15 @@ pub fn Planning.step(edit self) -> Bool {
 pub fn Planning.finish(take self) -> Estimate {
   claim @options.support(result)
 
-  Planning { extra_cost, mark, sweep, present, unexplained, disputes, states, .. } = take self
+  Planning { extra_cost, mark, sweep, present, unexplained, disputes, states, shape, .. } =
+    take self
   plan = sweep.kept.reversed()
   first = plan.first() else return Estimate { extra_cost, split_on: :symptoms(unexplained) }
 
   var world = sweep.into_world()
   world.undo_to(mark)
   if find_clash(edit world, present, plan) is some(clash) {
-    return Estimate { extra_cost, split_on: states.ahead_of(clash, world) }
+    return Estimate { extra_cost, split_on: states.ahead_of(clash, world, shape.value) }
   }
 
   // A plan that meets the bound is probably the branch's cheapest explanation, so it's tried whole.
@@ -296,7 +302,7 @@ pub fn Planning.finish(take self) -> Estimate {
   }
 
   if disputes.dearest_missed(world) is some(fact) {
-    return Estimate { extra_cost, split_on: states.ahead_of(:step(fact), world) }
+    return Estimate { extra_cost, split_on: states.ahead_of(:step(fact), world, shape.value) }
   }
 
   if states.largest() is some(state) { return Estimate { extra_cost, split_on: :step(state) } }
@@ -346,7 +352,7 @@ fn find_cut(goal: FactId, world: World, edit ledger: Ledger, options: Options) -
     spec earlier = wanted
     fact = wanted.key_at(next)
     next += 1
-    is_own_step = problem.has_one_use(fact) and not problem.by_conclusion[fact].is_empty()
+    is_own_step = options.shape.has_one_use(fact) and not problem.by_conclusion[fact].is_empty()
     if is_own_step and ledger.toll_on(fact) is some(toll) {
       tolls[fact] = toll
       continue

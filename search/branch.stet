@@ -8,6 +8,7 @@ import ./frontier { have_same_items }
 import ./ledger { Ledger, is_between }
 import ./network { Floor, Network, survey }
 import ./problem { FactId, Problem, all_but }
+import ./shape { Shape }
 import ./sweep { Sweep }
 import ./world { World, has_all_that_follows, has_only_what_follows }
 
@@ -43,11 +44,15 @@ type Stage =
 // Looks for an assumption that will be spare, whatever else is assumed later.
 data Check { known: World, options: Options, ledger: Ledger, others: Sweep }
 
-pub fn Assessment.start(problem: Frozen<Problem>, take branch: Branch) -> Assessment {
+pub fn Assessment.start(
+  problem: Frozen<Problem>,
+  shape: Frozen<Shape>,
+  take branch: Branch,
+) -> Assessment {
   proved require branch.assumed.all_distinct(id => id)
   claim identical(result.problem, problem.value), result.branch == branch
 
-  stage = first_stage(problem, branch)
+  stage = first_stage(problem, shape, branch)
   Assessment { problem: proof_only(problem.value), branch, stage }
 }
 
@@ -67,7 +72,7 @@ pub fn Assessment.step(edit self) -> Outlook? {
   if @stage is :done(outlook) { outlook } else { none }
 }
 
-fn first_stage(problem: Frozen<Problem>, branch: Branch) -> Stage {
+fn first_stage(problem: Frozen<Problem>, shape: Frozen<Shape>, branch: Branch) -> Stage {
   proved require branch.assumed.all_distinct(id => id)
   claim result.is_about(problem.value, branch)
 
@@ -85,7 +90,7 @@ fn first_stage(problem: Frozen<Problem>, branch: Branch) -> Stage {
 
   doomed = expected.doomed_facts(branch.absent)
   known.block_all(doomed)
-  options = find_options(branch, known, doomed)
+  options = find_options(branch, known, doomed, shape)
   if not options.world.has_goals() or not options.world.has_all(branch.present) {
     return :done(:dead_end)
   }
@@ -125,7 +130,7 @@ fn start_bound(take check: Check, branch: Branch) -> Stage {
   proved require check.is_about(check.known.problem.value, branch)
   claim result.is_about(check.known.problem.value, branch)
 
-  if not check.known.problem.is_network { return start_pricing(check, none, branch) }
+  if not check.options.shape.is_network { return start_pricing(check, none, branch) }
   match survey(check.known, check.options, check.ledger.expected) {
     :no_tree => start_pricing(check, none, branch)
     :undecided(fact) =>
@@ -189,7 +194,12 @@ fn after_planning_step(take planning: Planning, floor: Floor?, branch: Branch) -
   :done(:open(estimate))
 }
 
-fn find_options(branch: Branch, known: World, doomed: Set<FactId>) -> Options {
+fn find_options(
+  branch: Branch,
+  known: World,
+  doomed: Set<FactId>,
+  shape: Frozen<Shape>,
+) -> Options {
   proved require branch.assumed.all_distinct(id => id)
   proved require known.is_closed(), every id in branch.assumed { known.holds(id) }
   proved require every fact: FactId { known.blocked.has(fact) == doomed.has(fact) }
@@ -215,7 +225,7 @@ fn find_options(branch: Branch, known: World, doomed: Set<FactId>) -> Options {
     if is_available[candidate] { world.assume(candidate) }
   }
 
-  options = Options { is_available, world, assumed: branch.assumed, present: branch.present }
+  options = Options { is_available, world, assumed: branch.assumed, present: branch.present, shape }
 
   proof options_fit(options, branch, doomed)
   options

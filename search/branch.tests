@@ -22,7 +22,7 @@ fn outlook(
 }
 
 fn assess(problem: Frozen<Problem>, branch: Branch) -> Outlook {
-  var assessment = Assessment.start(problem, branch)
+  var assessment = Assessment.start(problem, Frozen.of(Shape.of(problem)), branch)
   loop {
     if assessment.step() is some(found) { return found }
   }

@@ -4,6 +4,7 @@
 import ../logic/model { Report }
 import ./ledger { Ledger }
 import ./problem { FactId }
+import ./shape { Shape }
 import ./world { World }
 
 // The reports that rule out a fact that the branch hasn't settled, by whether the bound is known to
@@ -19,6 +20,7 @@ pub fn Disputes.new(
   ledger: Ledger,
   take toll_counts: Map<FactId, Int>,
   has_assumed: Bool,
+  shape: Shape,
 ) -> Disputes {
   claim identical(result.toll_counts, toll_counts)
 
@@ -26,13 +28,13 @@ pub fn Disputes.new(
   var disputes = Disputes { overlooked: [], counted: [], toll_counts }
 
   // A route's tolls aren't counted until it's under way, so at its start they'd all be in dispute.
-  if problem.is_network and not has_assumed { return disputes }
+  if shape.is_network and not has_assumed { return disputes }
 
   for number, report in problem.reports {
     if report.side is :seen or report.price == 0 or ledger.expected.has(report.fact) { continue }
 
     // A route also pays tolls down side turnings, which adds nothing to the bound.
-    if ledger.unpaid[number] > 0 or problem.is_network {
+    if ledger.unpaid[number] > 0 or shape.is_network {
       disputes.overlooked.push(report)
     } else {
       disputes.counted.push(report)

@@ -9,9 +9,11 @@ import ./bound { Split }
 import ./branch { Assessment, Branch, Outlook, part_costs_no_more }
 import ./decisions { Choice, Decisions, Address }
 import ./problem { FactId, Problem }
+import ./shape { Shape }
 
 pub type Frontier {
   pub readonly problem: Frozen<Problem>,
+  shape: Frozen<Shape>,
   decisions: Decisions,
   queue: Heap<Entry>,
   current: Work? = none,
@@ -37,7 +39,9 @@ pub fn Frontier.new(take problem: Problem) -> Frontier {
   claim identical(result.problem.value, problem)
   claim every solution: List<FactId> { result.branches_with(solution) == 1 }
 
-  var frontier = Frontier { problem: Frozen.of(problem), decisions: Decisions.new(), queue: Heap() }
+  frozen = Frozen.of(problem)
+  shape = Frozen.of(Shape.of(frozen))
+  var frontier = Frontier { problem: frozen, shape, decisions: Decisions.new(), queue: Heap() }
   frontier.enqueue(Entry { bound: 0, address: Address.root(), assumed_count: 0 })
   frontier
 }
@@ -198,7 +202,7 @@ fn Frontier.begin(edit self, entry: Entry, fallback: Entry?) {
   proved require if fallback is some(other) { @can_hold(other) and other.bound == entry.bound }
   claim @gained(old self, entry, fallback)
 
-  assessment = Assessment.start(@problem, @decisions.branch_at(entry.address))
+  assessment = Assessment.start(@problem, @shape, @decisions.branch_at(entry.address))
   @current = Work { entry, assessment, fallback }
 }
 

@@ -15,6 +15,7 @@ import ./bound { Estimate, Options, Split, find_clash }
 import ./dues { Dues, all_follow, basics_are_assumed, owes_no_less }
 import ./ledger { Ledger }
 import ./problem { FactId, all_but }
+import ./shape { max_targets }
 import ./steiner {
   AnyTree, Arc, Graph, Growth, Steiner, Tree, first_terminal, loose_end, max_terminals, reaches,
   reaches_onward, source, tree_cost,
@@ -23,6 +24,9 @@ import ./world { World, has_only_what_follows }
 
 // A tree takes a cost for each place and each group of terminals. This many fill about 130 MB.
 const max_table_size = 1 << 22
+
+// A problem that's taken for a network mustn't have too many places to get to for a tree.
+expect max_targets <= max_terminals
 
 // A tree is only sought once the branch has decided which facts are its terminals, and only if
 // they're few.

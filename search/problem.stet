@@ -1,13 +1,13 @@
 // The part of a model that bears on some evidence, with numbers in place of the user's facts. The
 // search works on this, so its steps take no longer in a model that has many other rules.
+//
+// The answers rest on all that's here. What only affects speed is in shape.stet.
 part proofs/problem
 
 import ../logic/explanation { explains, needs, penalty, sets_aside }
 import ../logic/laws { by_induction, fires, follows_by_rules }
 import ../logic/model { Cost, Evidence, Model, Report, rules_of }
 import ../logic/rules { Rule, follows }
-import ./roles { Role, find_roles }
-import ./steiner { max_terminals }
 
 pub type FactId = Size
 
@@ -29,9 +29,6 @@ pub type Problem {
   pub readonly by_conclusion: List<List<Size>>,
   // Facts that hold whichever candidates explain the goals, such as the goals themselves.
   pub readonly certain: List<FactId> = [],
-  // Whether its solutions are mostly routes. This affects only how fast they're found.
-  pub readonly is_network: Bool = false,
-  pub readonly roles: List<Role> = [],
 }
   claim every fact in @certain { is_certain(@rules, @costs.size, @goals, fact) }
   claim is_index_of(@reports_of, @reports)
@@ -58,7 +55,6 @@ pub type Problem {
   }
 
 pub fn Problem.fact_count(self) -> Size { @by_premise.size }
-pub fn Problem.has_one_use(self, fact: FactId) -> Bool { @roles[fact] is :owned_by(_) }
 
 pub fn Problem.cost_of(self, candidates: [FactId]) -> i128 {
   claim result == @assumed_cost(candidates)
@@ -170,9 +166,6 @@ pub fn pose<Fact: Key + Copy + Owned>(
   }
 
   problem.certain = problem.find_certain(problem.goals)
-  problem.roles = find_roles(problem)
-  given_ids: List<FactId> = rules.consequences([]).filter_map(fact => relevant.facts.position(fact))
-  problem.is_network = problem.looks_like_network(given_ids)
   prove names.all_distinct(fact => fact)
   prove if candidates.all_distinct(fact => fact) { candidates.is_prefix_of(names) }
   prove problem.costs.size == candidates.size, problem.contradiction == names.size
@@ -246,55 +239,6 @@ fn Problem.shared_premises(self, effect: FactId) -> List<FactId> {
   }
 
   shared.into_list()
-}
-
-// A network has a few places to get to, and most of its candidates are links. A place is a fact
-// that rules lead to, and that isn't given. Treating other problems as networks tends to slow them
-// down.
-fn Problem.looks_like_network(self, given: [FactId]) -> Bool {
-  var is_place = @by_conclusion.map(numbers => not numbers.is_empty())
-  for fact in given { is_place[fact] = false }
-  targets = @symptoms.count(symptom => is_place[symptom] and not @rules_out(symptom))
-  if not (1 <= targets <= max_terminals) { return false }
-
-  place_counts = @rules.map(rule => rule.premises.count(premise => is_place[premise]))
-  on_the_way = @facts_behind_symptoms()
-  in_use = @cheapest_first.filter(id => not @by_premise[id].is_empty())
-  links = in_use.filter(id => not is_place[id] and @is_link(id, place_counts, on_the_way))
-
-  // A few rules that each take many assumptions are the states of a vote, and not steps on a route.
-  rule_count = Set.of(links.flat_map(id => @uses_of(id, on_the_way))).size
-  is_vote = rule_count <= 10 and links.size >= 5 * rule_count
-  2 * links.size > in_use.size and not is_vote
-}
-
-pub fn Problem.facts_behind_symptoms(self) -> Set<FactId> {
-  var facts = copy @symptoms, next = 0
-  while next < facts.size {
-    for number in @by_conclusion[facts.key_at(next)] { facts.extend(@rules[number].premises) }
-    next += 1
-  }
-
-  facts
-}
-
-// Returns the rules that lead on from a fact to one of these.
-pub fn Problem.uses_of(self, fact: FactId, on_the_way: Set<FactId>) -> List<Size> {
-  @by_premise[fact].filter(number => on_the_way.has(@rules[number].conclusion))
-}
-
-fn Problem.rules_out(self, fact: FactId) -> Bool {
-  @by_premise[fact].any(
-    number => @rules[number] == Rule { premises: [fact], conclusion: @contradiction }
-  )
-}
-
-// A link leads on from one place at a time, and has just two ends. Its conflicts and other effects
-// don't count, unless they're on the way to a symptom.
-fn Problem.is_link(self, candidate: FactId, place_counts: [Int], on_the_way: Set<FactId>) -> Bool {
-  numbers = @uses_of(candidate, on_the_way)
-  numbers.map(number => place_counts[number]).max() == 1
-    and Set.of(numbers.map(number => @rules[number].conclusion)).size <= 2
 }
 
 fn Problem.add_rule(edit self, take premises: List<FactId>, conclusion: FactId) {

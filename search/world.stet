@@ -110,40 +110,11 @@ pub fn World.assumptions_behind(self, goals: [FactId], mark: Size) -> List<FactI
   assumptions
 }
 
-// Returns steps in the same derivations that `expected` lacks, each with the inputs that it was
-// derived from. A step that only one rule uses is looked through, so an input is an assumption or a
-// step with other uses.
-pub fn World.steps_behind(
-  self,
-  goals: [FactId],
-  mark: Size,
-  expected: World,
-) -> Map<FactId, List<FactId>> {
-  var inputs = Map<FactId, List<FactId>>(), is_met = List.filled(@origins.size, false)
-  var waiting: List<(FactId, FactId?)> = goals.map(goal => (goal, none))
-  while waiting.pop() is some((fact, above)) {
-    if @position(fact) < mark or is_met[fact] { continue }
-    is_met[fact] = true
-
-    reason = @origin(fact).reason
-    var step = if expected.has(fact) { none } else { above else fact }
-    if step is some(user)
-        and user != fact
-        and (reason is :assumed or not @problem.has_one_use(fact)) {
-      inputs.get_or_insert(user, []).push(fact)
-      step = fact
-    }
-
-    if reason is :rule(number) {
-      for premise in @problem.rules[number].premises { waiting.push((premise, step)) }
-    }
-  }
-
-  inputs
-}
+// Whether a fact that holds was assumed, and not derived.
+pub fn World.was_assumed(self, fact: FactId) -> Bool { @origin(fact).reason is :assumed }
 
 // Returns what a fact that holds was derived from, which is nothing if it was assumed.
-pub fn World.premises_of(self, fact: FactId) -> List<FactId> {
+pub fn World.premises_of(self, fact: FactId) -> [FactId] {
   if @origin(fact).reason is :rule(number) { @problem.rules[number].premises } else { [] }
 }
 
