@@ -7,7 +7,7 @@ part proofs/problem
 import ../logic/explanation { explains, needs, penalty, sets_aside }
 import ../logic/laws { by_induction, fires, follows_by_rules }
 import ../logic/model { Cost, Evidence, Model, Report, rules_of }
-import ../logic/rules { Rule, follows }
+import ../logic/rules { Ancestry, Rule, follows }
 
 pub type FactId = Size
 
@@ -28,31 +28,21 @@ pub type Problem {
   pub readonly by_premise: List<List<Size>>,
   pub readonly by_conclusion: List<List<Size>>,
   // Facts that hold whichever candidates explain the goals, such as the goals themselves.
-  pub readonly certain: List<FactId> = [],
+  pub readonly certain: List<FactId>,
 }
   claim every fact in @certain { is_certain(@rules, @costs.size, @goals, fact) }
   claim is_index_of(@reports_of, @reports)
   claim every id in 0..@costs.size { @cheapest_first.has(id) }
-  claim every number, rule in @rules {
-    @by_conclusion.get(rule.conclusion) is some(numbers) and numbers.has(number)
-  }
+  claim is_by_conclusion(@by_conclusion, @rules)
+  claim is_by_premise(@by_premise, @rules)
 
-  claim every fact, numbers in @by_conclusion {
-    numbers.all_distinct(number => number)
-      and every number in numbers { number < @rules.size and @rules[number].conclusion == fact }
-  }
-
-  claim every rule in @rules {
-    every premise in rule.premises { premise < @by_premise.size }
-  }
-
-  claim every numbers in @by_premise {
-    every number in numbers { number < @rules.size }
-  }
-
-  claim every fact, numbers in @by_premise {
-    every number, rule in @rules { numbers.count_of(number) == rule.premises.count_of(fact) }
-  }
+// The part of a model that bears on some evidence, still in the user's terms. The facts begin with
+// the candidates. A conflict is a forbidden combination, or a fact that was firmly ruled out.
+data Excerpt<Fact: Key + Copy + Owned> {
+  facts: Set<Fact>,
+  rule_numbers: List<Size>,
+  conflicts: List<List<Fact>>,
+}
 
 pub fn Problem.fact_count(self) -> Size { @by_premise.size }
 
@@ -105,9 +95,31 @@ pub fn pose<Fact: Key + Copy + Owned>(
     }
   }
 
-  rules = rules_of(model)
+  excerpt = find_excerpt(model, evidence, candidates)
+  problem = Problem.new(
+    costs: candidates.map(fact => model.costs[fact]),
+    goals: Set.of(distinct_ids(excerpt.facts, evidence.seen)),
+    symptoms: Set.of(distinct_ids(excerpt.facts, evidence.symptoms())),
+    reports: number_reports(excerpt.facts, evidence.doubtful),
+    rules: number_rules(excerpt, rules_of(model).list),
+    contradiction: excerpt.facts.size,
+  )
 
-  // A rule or a conflict can be left out if even all the candidates together don't bring it about.
+  proof loses_nothing(problem, excerpt, model, evidence, candidates)
+  problem
+}
+
+// A rule or a conflict can be left out if even all the candidates together don't bring it about.
+fn find_excerpt<Fact: Key + Copy + Owned>(
+  model: Model<Fact>,
+  evidence: Evidence<Fact>,
+  candidates: [Fact],
+) -> Excerpt<Fact> {
+  claim if candidates.all_distinct(fact => fact) { candidates.is_prefix_of(result.facts.keys()) }
+  claim are_conflicts(result.conflicts, model, evidence)
+  claim has_numbers_for(result, rules_of(model).list, candidates)
+
+  rules = rules_of(model)
   reachable = rules.consequences(candidates)
   conflicts = (evidence.ruled_out.map(fact => List.filled(1, fact)) + model.forbidden).filter(
     facts => facts.all(fact => reachable.has(fact))
@@ -117,78 +129,75 @@ pub fn pose<Fact: Key + Copy + Owned>(
   prove if candidates.all_distinct(fact => fact) { roots.keys() == candidates }
   roots.extend(evidence.seen + conflicts.flat_map(facts => facts))
   roots.extend(evidence.doubtful.map(report => report.fact))
-  relevant = rules.trace_back(roots, rule => rule.premises.all(fact => reachable.has(fact)))
+  Ancestry { facts, rule_numbers } =
+    take rules.trace_back(roots, rule => rule.premises.all(fact => reachable.has(fact)))
+  Excerpt { facts, rule_numbers, conflicts }
+}
 
-  costs = candidates.map(fact => model.costs[fact])
-  contradiction = relevant.facts.size
-  reports = number_reports(relevant.facts, evidence.doubtful)
-  var problem = Problem {
+// Each conflict becomes a rule that leads to the contradiction.
+fn number_rules<Fact: Key + Copy + Owned>(
+  excerpt: Excerpt<Fact>,
+  rules: [Rule<Fact>],
+) -> List<Rule<FactId>> {
+  spec names = excerpt.facts.keys()
+
+  claim every own in result { is_from(names, own, rules, excerpt.conflicts) }
+  claim are_translated(names, result, rules, excerpt.rule_numbers)
+
+  var numbered = List<Rule<FactId>>()
+  for at, number in excerpt.rule_numbers {
+    invariant every own in numbered { is_from(names, own, rules, excerpt.conflicts) }
+    invariant are_translated(names, numbered, rules, excerpt.rule_numbers[..at])
+
+    rule = rules[number]
+    numbered.push(Rule {
+      premises: distinct_ids(excerpt.facts, rule.premises),
+      conclusion: id_of(excerpt.facts, rule.conclusion),
+    })
+  }
+
+  for facts in excerpt.conflicts {
+    invariant every own in numbered { is_from(names, own, rules, excerpt.conflicts) }
+    invariant are_translated(names, numbered, rules, excerpt.rule_numbers)
+
+    premises = distinct_ids(excerpt.facts, facts)
+    numbered.push(Rule { premises, conclusion: excerpt.facts.size })
+  }
+
+  numbered
+}
+
+// Works out the indexes and the certain facts. The contradiction has to have the last id.
+fn Problem.new(
+  take costs: List<Cost>,
+  take goals: Set<FactId>,
+  take symptoms: Set<FactId>,
+  take reports: List<Report<FactId>>,
+  take rules: List<Rule<FactId>>,
+  contradiction: FactId,
+) -> Problem {
+  claim result.costs == costs, identical(result.goals, goals), identical(result.symptoms, symptoms)
+  claim result.reports == reports, result.rules == rules, result.contradiction == contradiction
+
+  fact_count = contradiction + 1
+  cheapest_first = List.filled_by(costs.size, id => FactId(id)).sorted_by(id => costs[id])
+  reports_of = index_reports(reports, fact_count)
+  by_premise = index_premises(rules, fact_count)
+  by_conclusion = index_conclusions(rules, fact_count)
+  certain = find_certain(goals, rules, by_conclusion, costs.size)
+  Problem {
     costs,
-    cheapest_first: List.filled_by(costs.size, id => FactId(id)).sorted_by(id => costs[id]),
-    goals: Set.of(distinct_ids(relevant.facts, evidence.seen)),
-    symptoms: Set.of(distinct_ids(relevant.facts, evidence.symptoms())),
+    cheapest_first,
+    goals,
+    symptoms,
     reports,
-    reports_of: index_reports(reports, contradiction + 1),
+    reports_of,
     contradiction,
-    rules: [],
-    by_premise: List.filled(contradiction + 1, []),
-    by_conclusion: List.filled(contradiction + 1, []),
+    rules,
+    by_premise,
+    by_conclusion,
+    certain,
   }
-
-  spec names = relevant.facts.keys()
-  for at, number in relevant.rule_numbers {
-    invariant every own in problem.rules { is_from(names, own, rules.list, conflicts) }
-    invariant every done in relevant.rule_numbers[..at] {
-      rules.list.get(done) is some(given)
-        and any own in problem.rules { translates(names, own, given) }
-    }
-
-    rule = rules.list[number]
-    problem.add_rule(
-      distinct_ids(relevant.facts, rule.premises),
-      id_of(relevant.facts, rule.conclusion),
-    )
-  }
-
-  spec translated = problem.rules
-  prove every number, rule in rules.list {
-    if names.has(rule.conclusion) and fires(rules.list, candidates, rule) {
-      relevant.rule_numbers.has(number)
-    }
-  }
-
-  prove has_rules_for(names, translated, rules.list, candidates)
-  for facts in conflicts {
-    invariant every own in problem.rules { is_from(names, own, rules.list, conflicts) }
-    invariant translated.is_prefix_of(problem.rules)
-
-    problem.add_rule(distinct_ids(relevant.facts, facts), contradiction)
-  }
-
-  problem.certain = problem.find_certain(problem.goals)
-  prove names.all_distinct(fact => fact)
-  prove if candidates.all_distinct(fact => fact) { candidates.is_prefix_of(names) }
-  prove problem.costs.size == candidates.size, problem.contradiction == names.size
-  prove stands_for(names, problem.goals.keys(), evidence.seen)
-  prove are_symptoms(names, problem.symptoms, evidence)
-  prove are_reports(names, problem.reports, evidence.doubtful)
-  prove every own in translated { problem.rules.has(own) }
-  prove has_rules_for(names, problem.rules, rules.list, candidates)
-  prove every facts in conflicts {
-    model.forbidden.has(facts) or (facts.size == 1 and evidence.ruled_out.has(facts[0]))
-  }
-
-  prove every assumptions: List<Fact> {
-    if are_candidates(candidates, model, evidence) and explains(model, evidence, assumptions) {
-      problem.is_solved_by(ids_among(candidates, assumptions))
-        and problem.penalty(ids_among(candidates, assumptions))
-          == penalty(rules.list, evidence.doubtful, assumptions)
-    }
-  } by {
-    still_solves(problem, names, conflicts, model, evidence, candidates, assumptions)
-  }
-
-  problem
 }
 
 // Returns facts that hold in every solution that leads to the present ones, such as a state's
@@ -196,61 +205,78 @@ pub fn pose<Fact: Key + Copy + Owned>(
 pub fn Problem.certain_with(self, present: [FactId]) -> List<FactId> {
   claim @are_certain_with(result, present)
 
-  @certain + @find_certain(Set.of(present))
+  @certain + find_certain(Set.of(present), @rules, @by_conclusion, @costs.size)
 }
 
 // A certain fact that can't be assumed has to be derived, so a premise that all of its rules share
 // is certain too.
-fn Problem.find_certain(self, given: Set<FactId>) -> List<FactId> {
-  claim every fact in result { is_certain(@rules, @costs.size, given, fact) }
+fn find_certain(
+  given: Set<FactId>,
+  rules: [Rule<FactId>],
+  by_conclusion: [List<Size>],
+  candidate_count: Size,
+) -> List<FactId> {
+  proved require is_by_conclusion(by_conclusion, rules)
+  claim every fact in result { is_certain(rules, candidate_count, given, fact) }
 
   var certain = copy given, next = 0
   while next < certain.size {
-    invariant every fact in certain { is_certain(@rules, @costs.size, given, fact) }
+    invariant every fact in certain { is_certain(rules, candidate_count, given, fact) }
 
     effect = certain.key_at(next)
     next += 1
-    if effect < @costs.size { continue }
+    if effect < candidate_count { continue }
 
-    premises = @shared_premises(effect)
-    proof passes_back(self, given, effect, premises)
+    premises = shared_premises(rules, by_conclusion[effect])
+    proof passes_back(rules, candidate_count, given, effect, premises)
     certain.extend(premises)
   }
 
   certain.into_list()
 }
 
-fn Problem.shared_premises(self, effect: FactId) -> List<FactId> {
-  claim every rule in @rules {
-    if rule.conclusion == effect {
-      every fact in result { rule.premises.has(fact) }
-    }
+fn shared_premises(rules: [Rule<FactId>], numbers: [Size]) -> List<FactId> {
+  claim every number in numbers {
+    number < rules.size and every fact in result { rules[number].premises.has(fact) }
   }
 
-  numbers = @by_conclusion[effect]
   first = numbers.first() else return []
-  var shared = Set.of(@rules[first].premises)
+  var shared = Set.of(rules[first].premises)
   for at, number in numbers {
     invariant every done in numbers[..at] {
-      every fact in shared { @rules[done].premises.has(fact) }
+      done < rules.size and every fact in shared { rules[done].premises.has(fact) }
     }
 
-    shared = shared.intersection(Set.of(@rules[number].premises))
+    shared = shared.intersection(Set.of(rules[number].premises))
   }
 
   shared.into_list()
 }
 
-fn Problem.add_rule(edit self, take premises: List<FactId>, conclusion: FactId) {
-  proved require @certain.is_empty()
-  claim @certain.is_empty()
-  claim @rules == old @rules + [Rule { premises, conclusion }]
-  claim @costs == old @costs, identical(@goals, old @goals), @contradiction == old @contradiction
-  claim identical(@symptoms, old @symptoms), @reports == old @reports
+fn index_conclusions(rules: [Rule<FactId>], fact_count: Size) -> List<List<Size>> {
+  claim is_by_conclusion(result, rules)
 
-  file_under(edit @by_premise, premises, @rules.size)
-  @by_conclusion[conclusion].push(@rules.size)
-  @rules.push(Rule { premises, conclusion })
+  var index = List.filled(fact_count, List<Size>())
+  for number, rule in rules {
+    invariant is_by_conclusion(index, rules[..number])
+
+    index[rule.conclusion].push(number)
+  }
+
+  index
+}
+
+fn index_premises(rules: [Rule<FactId>], fact_count: Size) -> List<List<Size>> {
+  claim is_by_premise(result, rules)
+
+  var index = List.filled(fact_count, List<Size>())
+  for number, rule in rules {
+    invariant is_by_premise(index, rules[..number])
+
+    file_under(edit index, rule.premises, number)
+  }
+
+  index
 }
 
 fn file_under(edit index: List<List<Size>>, facts: [FactId], number: Size) {
@@ -341,6 +367,30 @@ pub spec fn Problem.are_certain_with(self, facts: [FactId], present: [FactId]) -
       every fact in facts { follows(@rules, solution, fact) }
     }
   }
+}
+
+// For each fact, the index has the number of each rule that concludes it, once.
+pub spec fn is_by_conclusion(index: [List<Size>], rules: [Rule<FactId>]) -> Bool {
+  (every number, rule in rules {
+    index.get(rule.conclusion) is some(numbers) and numbers.has(number)
+  })
+    and every fact, numbers in index {
+      numbers.all_distinct(number => number)
+        and every number in numbers { number < rules.size and rules[number].conclusion == fact }
+    }
+}
+
+// For each fact, the index has a rule's number as often as the rule has the fact as a premise.
+pub spec fn is_by_premise(index: [List<Size>], rules: [Rule<FactId>]) -> Bool {
+  (every rule in rules {
+    every premise in rule.premises { premise < index.size }
+  })
+    and (every numbers in index {
+      every number in numbers { number < rules.size }
+    })
+    and every fact, numbers in index {
+      every number, rule in rules { numbers.count_of(number) == rule.premises.count_of(fact) }
+    }
 }
 
 // Any candidates that lead to the goals lead to this fact too.

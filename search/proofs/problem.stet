@@ -28,6 +28,38 @@ proof fn lies_behind<Fact: Key + Copy + Owned>(
   }
 }
 
+proof fn loses_nothing<Fact: Key + Copy + Owned>(
+  problem: Problem,
+  excerpt: Excerpt<Fact>,
+  model: Model<Fact>,
+  evidence: Evidence<Fact>,
+  candidates: [Fact],
+) {
+  spec rules = rules_of(model).list
+  spec names = excerpt.facts.keys()
+
+  require if candidates.all_distinct(fact => fact) { candidates.is_prefix_of(names) }
+  require are_conflicts(excerpt.conflicts, model, evidence)
+  require has_numbers_for(excerpt, rules, candidates)
+  require problem.costs.size == candidates.size, problem.contradiction == names.size
+  require stands_for(names, problem.goals.keys(), evidence.seen)
+  require are_symptoms(names, problem.symptoms, evidence)
+  require are_reports(names, problem.reports, evidence.doubtful)
+  require every own in problem.rules { is_from(names, own, rules, excerpt.conflicts) }
+  require are_translated(names, problem.rules, rules, excerpt.rule_numbers)
+
+  claim every assumptions: List<Fact> {
+    if are_candidates(candidates, model, evidence) and explains(model, evidence, assumptions) {
+      problem.is_solved_by(ids_among(candidates, assumptions))
+        and problem.penalty(ids_among(candidates, assumptions))
+          == penalty(rules, evidence.doubtful, assumptions)
+    }
+  } by {
+    prove has_rules_for(names, problem.rules, rules, candidates)
+    still_solves(problem, names, excerpt.conflicts, model, evidence, candidates, assumptions)
+  }
+}
+
 proof fn still_solves<Fact: Key + Copy + Owned>(
   problem: Problem,
   names: [Fact],
@@ -42,10 +74,7 @@ proof fn still_solves<Fact: Key + Copy + Owned>(
 
   require explains(model, evidence, assumptions)
   require every fact in assumptions { candidates.has(fact) }
-  require every facts in conflicts {
-    model.forbidden.has(facts) or (facts.size == 1 and evidence.ruled_out.has(facts[0]))
-  }
-
+  require are_conflicts(conflicts, model, evidence)
   require names.size <= Size.max_items()
   require names.all_distinct(fact => fact), candidates.is_prefix_of(names)
   require problem.costs.size == candidates.size, problem.contradiction == names.size
@@ -123,17 +152,21 @@ proof fn derives_no_more<Fact: Key + Copy + Owned>(
   by_induction(own_rules, ids, id => id < names.size and follows(rules, facts, names[id]))
 }
 
-proof fn passes_back(problem: Problem, given: Set<FactId>, effect: FactId, premises: [FactId]) {
-  spec rules = problem.rules
-
-  require is_certain(rules, problem.costs.size, given, effect), effect >= problem.costs.size
+proof fn passes_back(
+  rules: [Rule<FactId>],
+  candidate_count: Size,
+  given: Set<FactId>,
+  effect: FactId,
+  premises: [FactId],
+) {
+  require is_certain(rules, candidate_count, given, effect), effect >= candidate_count
   require every rule in rules {
     if rule.conclusion == effect {
       every fact in premises { rule.premises.has(fact) }
     }
   }
 
-  claim every fact in premises { is_certain(rules, problem.costs.size, given, fact) } by {
+  claim every fact in premises { is_certain(rules, candidate_count, given, fact) } by {
     prove every assumed: List<FactId> {
       if not assumed.has(effect) and follows(rules, assumed, effect) {
         follows(rules, assumed, fact)
@@ -171,6 +204,40 @@ spec fn are_reports<Fact: Key + Copy + Owned>(
     names.get(report.fact) == given[at].fact
       and report.side == given[at].side
       and report.price == given[at].price
+  }
+}
+
+spec fn are_conflicts<Fact: Key + Copy + Owned>(
+  conflicts: [List<Fact>],
+  model: Model<Fact>,
+  evidence: Evidence<Fact>,
+) -> Bool {
+  every facts in conflicts {
+    model.forbidden.has(facts) or (facts.size == 1 and evidence.ruled_out.has(facts[0]))
+  }
+}
+
+// The excerpt has each rule that these assumptions fire, if it has the conclusion.
+spec fn has_numbers_for<Fact: Key + Copy + Owned>(
+  excerpt: Excerpt<Fact>,
+  rules: [Rule<Fact>],
+  assumed: [Fact],
+) -> Bool {
+  every number, rule in rules {
+    if excerpt.facts.has(rule.conclusion) and fires(rules, assumed, rule) {
+      excerpt.rule_numbers.has(number)
+    }
+  }
+}
+
+spec fn are_translated<Fact: Key + Copy + Owned>(
+  names: [Fact],
+  own_rules: [Rule<FactId>],
+  rules: [Rule<Fact>],
+  numbers: [Size],
+) -> Bool {
+  every number in numbers {
+    rules.get(number) is some(rule) and any own in own_rules { translates(names, own, rule) }
   }
 }
 
