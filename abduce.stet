@@ -19,10 +19,11 @@ part proofs/abduce
 import ./logic/explanation {
   are_needed, assumed_cost, confirm, explains, is_needed, is_right, penalty, total_cost,
 }
+import ./logic/laws { have_same_items }
 import ./logic/model as models { Evidence, rules_of }
 import ./logic/rules
 import ./logic/suggestion { best_split, effects_then_causes, is_no_better, tells_apart }
-import ./search/frontier { Frontier, have_same_items }
+import ./search/frontier { Frontier }
 import ./search/problem { FactId, Problem, find_candidates, ids_among, pose }
 
 pub type Model<Fact: Key + Copy + Owned> = models.Model<Fact>

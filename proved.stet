@@ -2,10 +2,10 @@
 // its proofs.
 import ./abduce { explain }
 import ./logic/explanation { Explanation, assumed_cost, explains, is_right, total_cost }
+import ./logic/laws { have_same_items }
 import ./logic/model { Cost, Evidence, Model, rules_of }
 import ./logic/rules { Rule, follows }
 import ./logic/suggestion { Suggestion, tells_apart }
-import ./search/frontier { have_same_items }
 
 // The promises of `Search`, in terms of nothing but what a caller passes in and gets back.
 pub fn cheapest_few(

@@ -1,4 +1,4 @@
-// What proofs need to know about `follows`.
+// What proofs need to know about `follows`, and about the lists of facts that it takes.
 import ./rules { Rule, follows, is_possible }
 
 // What's assumed follows, and so does the conclusion of a rule whose premises do.
@@ -39,4 +39,8 @@ pub spec fn fires<Fact: Key + Copy + Owned>(
   rule: Rule<Fact>,
 ) -> Bool {
   every premise in rule.premises { follows(rules, assumed, premise) }
+}
+
+pub spec fn have_same_items<Item: Key + Copy + Owned>(a: [Item], b: [Item]) -> Bool {
+  (every item in a { b.has(item) }) and every item in b { a.has(item) }
 }

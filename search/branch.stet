@@ -1,12 +1,13 @@
 // Sizes up one branch of the search.
 part proofs/branch
 
-import ../logic/laws { by_induction, fires, follows_by_rules }
+import ../logic/laws { by_induction, fires, follows_by_rules, have_same_items }
 import ../logic/rules { Rule, follows }
-import ./bound { Estimate, Options, Planning, Pricing }
-import ./frontier { have_same_items }
+import ./bound { Estimate, Options }
 import ./ledger { Ledger, is_between }
 import ./network { Floor, Network, survey }
+import ./planning { Planning }
+import ./pricing { Pricing }
 import ./problem { FactId, Problem, all_but }
 import ./shape { Shape }
 import ./sweep { Sweep }
@@ -177,7 +178,11 @@ fn after_pricing_step(take pricing: Pricing, floor: Floor?, branch: Branch) -> S
   proved require allows(pricing.options, floor)
   claim result.is_about(pricing.options.world.problem.value, branch)
 
-  if pricing.step() { :pricing(pricing, floor) } else { :planning(Planning.new(pricing), floor) }
+  if pricing.step() {
+    :pricing(pricing, floor)
+  } else {
+    :planning(Planning.new(pricing.finish()), floor)
+  }
 }
 
 fn after_planning_step(take planning: Planning, floor: Floor?, branch: Branch) -> Stage {

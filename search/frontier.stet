@@ -5,6 +5,7 @@
 // found twice, however many derivations it has.
 part proofs/frontier
 
+import ../logic/laws { have_same_items }
 import ./bound { Split }
 import ./branch { Assessment, Branch, Outlook, part_costs_no_more }
 import ./decisions { Choice, Decisions, Address }
@@ -288,8 +289,4 @@ pub spec fn Frontier.branches_with(self, solution: [FactId]) -> Int {
     } else {
       0
     }
-}
-
-pub spec fn have_same_items<Item: Key + Copy + Owned>(a: [Item], b: [Item]) -> Bool {
-  (every item in a { b.has(item) }) and every item in b { a.has(item) }
 }

@@ -6,7 +6,6 @@ part proofs/ledger
 
 import ../logic/model { Cost, Side }
 import ../logic/rules { follows }
-import ./bound { is_charged }
 import ./problem { FactId, Problem }
 import ./world { World }
 
@@ -148,4 +147,11 @@ pub spec fn is_toll(expected: World, fact: FactId, number: Size) -> Bool {
   expected.problem.reports.get(number) is some(report)
     and report.side is :ruled_out
     and expected.leads(fact, report.fact)
+}
+
+// The payment has been taken off each of the charged amounts, and none has gone up.
+pub spec fn is_charged(unpaid: [Cost], earlier: [Cost], charged: [Size], payment: Int) -> Bool {
+  unpaid.size == earlier.size
+    and (every id, left in unpaid { left <= earlier[id] })
+    and every id in charged { id < unpaid.size and unpaid[id] <= earlier[id] - payment }
 }

@@ -11,9 +11,10 @@ part proofs/network
 
 import ../logic/laws { fires, follows_by_rules }
 import ../logic/rules { Rule, follows, is_possible }
-import ./bound { Estimate, Options, Split, find_clash }
+import ./bound { Estimate, Options, Split }
 import ./dues { Dues, all_follow, basics_are_assumed, owes_no_less }
 import ./ledger { Ledger }
+import ./planning { find_clash }
 import ./problem { FactId, all_but }
 import ./shape { max_targets }
 import ./steiner {
