@@ -1,5 +1,6 @@
 // What every way of bounding a branch has in common: the options that it starts from, the estimate
-// that it gives, and what makes that estimate true. pricing.stet and network.stet find the bounds.
+// that it gives, and what makes that estimate true. pricing.stet and network.stet find the bounds,
+// and split.stet chooses the splits.
 import ../logic/laws { fires }
 import ../logic/rules { follows }
 import ./ledger { Ledger }
@@ -108,8 +109,11 @@ pub spec fn Options.basic_cost(self, solution: [FactId]) -> Int {
 
 // The estimate is a true bound, and only splits on candidates that are on offer.
 pub spec fn Options.support(self, estimate: Estimate) -> Bool {
-  @bear_out(estimate.extra_cost)
-    and if estimate.split_on is :candidates(ids) { ids.size > 0 and @offer_all(ids) }
+  @bear_out(estimate.extra_cost) and @can_split_on(estimate.split_on)
+}
+
+pub spec fn Options.can_split_on(self, split: Split) -> Bool {
+  if split is :candidates(ids) { ids.size > 0 and @offer_all(ids) }
 }
 
 // The bound isn't too high for any solution.

@@ -1,15 +1,17 @@
-// Sizes up one branch of the search.
+// Sizes up one branch of the search. It checks whether the branch has ended, and if not, bounds it:
+// by a tree in a network, and by pricing and planning where there's no exact tree.
 part proofs/branch
 
 import ../logic/laws { by_induction, fires, follows_by_rules, have_same_items }
 import ../logic/rules { Rule, follows }
 import ./bound { Estimate, Options }
 import ./ledger { Ledger, is_between }
-import ./network { Floor, Network, survey }
+import ./network { Network, survey }
 import ./planning { Planning }
 import ./pricing { Pricing }
 import ./problem { FactId, Problem, all_but }
 import ./shape { Shape }
+import ./split { Floor, before_tree, from_tree }
 import ./sweep { Sweep }
 import ./world { World, has_all_that_follows, has_only_what_follows }
 
@@ -134,8 +136,7 @@ fn start_bound(take check: Check, branch: Branch) -> Stage {
   if not check.options.shape.is_network { return start_pricing(check, none, branch) }
   match survey(check.known, check.options, check.ledger.expected) {
     :no_tree => start_pricing(check, none, branch)
-    :undecided(fact) =>
-      finish_with(Estimate { extra_cost: 0, split_on: :step(fact) }, check, branch)
+    :undecided(fact) => finish_with(before_tree(fact), check, branch)
     :ready(nodes) => {
       network = Network.new(nodes, check.known, check.options, check.ledger)
       :spanning(check, network)
@@ -150,10 +151,10 @@ fn after_spanning_step(take check: Check, take network: Network, branch: Branch)
 
   if network.step() { return :spanning(check, network) }
 
-  match network.finish(check.known, check.options, check.ledger) {
-    some(:exact(estimate)) => finish_with(estimate, check, branch)
-    some(:rough(floor)) => start_pricing(check, floor, branch)
-    none => start_pricing(check, none, branch)
+  found = network.finish(check.options, check.ledger) else return start_pricing(check, none, branch)
+  match from_tree(found, network, check.known, check.options, check.ledger.expected) {
+    :exact(estimate) => finish_with(estimate, check, branch)
+    :rough(floor) => start_pricing(check, floor, branch)
   }
 }
 
@@ -194,7 +195,7 @@ fn after_planning_step(take planning: Planning, floor: Floor?, branch: Branch) -
 
   spec options = planning.options
   var estimate = planning.finish()
-  if floor is some(from_tree) { estimate = from_tree.under(estimate) }
+  if floor is some(rough) { estimate = rough.under(estimate) }
   proof estimate_holds(estimate, options, branch)
   :done(:open(estimate))
 }

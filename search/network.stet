@@ -11,10 +11,9 @@ part proofs/network
 
 import ../logic/laws { fires, follows_by_rules }
 import ../logic/rules { Rule, follows, is_possible }
-import ./bound { Estimate, Options, Split }
+import ./bound { Options }
 import ./dues { Dues, all_follow, basics_are_assumed, owes_no_less }
 import ./ledger { Ledger }
-import ./planning { find_clash }
 import ./problem { FactId, all_but }
 import ./shape { max_targets }
 import ./steiner {
@@ -224,43 +223,18 @@ pub fn Network.step(edit self) -> Bool {
   @steiner.step()
 }
 
-// A tree's bound is rough if it has missed a cost or a price that several arcs share. Landmarks may
-// then give a higher one, and may know better what to split on.
-pub type Finding = exact(Estimate) | rough(Floor)
-pub data Floor { extra_cost: i128, split_on: Split? }
+// The bound from the cheapest tree, and the candidates that it takes.
+pub data TreePlan { extra_cost: i128, plan: List<FactId>, tree: Tree }
 
-pub fn Floor.under(self, take estimate: Estimate) -> Estimate {
-  if @extra_cost < estimate.extra_cost { return estimate }
-  Estimate { extra_cost: @extra_cost, split_on: @split_on else estimate.split_on }
-}
-
-// The steps have to have finished. Returns none if there's no tree.
-pub fn Network.finish(self, known: World, options: Options, ledger: Ledger) -> Finding? {
+// The steps have to have finished. Returns none if there's no tree, or if it takes no candidate.
+pub fn Network.finish(self, options: Options, ledger: Ledger) -> TreePlan? {
   proved require @is_within(options, ledger)
-  claim if result is some(:exact(estimate)) { options.support(estimate) }
-  claim if result is some(:rough(floor)) { floor.is_within(options) }
+  claim if result is some(found) { found.is_within(options) }
 
   tree = try @steiner.cheapest()
-  problem = known.problem.value
-  extra_cost = ledger.settled + tree.cost
-
   plan = @assumptions_of(tree, options)
   if plan.is_empty() { return none }
-
-  var world = copy known
-  if find_clash(edit world, options.present, plan) is some(split_on) {
-    return :exact(Estimate { extra_cost, split_on })
-  }
-
-  if @first_shared(plan, options) is some(shared) {
-    return :rough(Floor { extra_cost, split_on: :candidates([shared]) })
-  }
-
-  if problem.cost_of(plan) + world.penalty() <= extra_cost {
-    return :exact(Estimate { extra_cost, split_on: :candidates(plan) })
-  }
-
-  :rough(Floor { extra_cost, split_on: @dispute(tree, world, ledger.expected) })
+  TreePlan { extra_cost: ledger.settled + tree.cost, plan, tree }
 }
 
 // Routes are decided from their starts, so that only the tip leaves a loose end.
@@ -284,31 +258,25 @@ fn Network.assumptions_of(self, tree: Tree, options: Options) -> List<FactId> {
   used.into_list()
 }
 
-// Splits on the dearest report that the plan goes against without the tree having paid for it. The
-// world has what the plan leads to.
-fn Network.dispute(self, tree: Tree, world: World, expected: World) -> Split? {
-  claim result is none or result is some(:step(_))
+pub fn Network.has_several_routes(self) -> Bool { @nodes.terminal_count > 1 }
 
-  on_tree = Set.of(tree.arcs.map(((_, to)) => @nodes.place_at(to)))
-  missed = world.problem.reports.filter(report => {
-    if report.side is :seen or expected.has(report.fact) or not world.has(report.fact) {
-      return false
-    }
+pub fn Network.places_on(self, tree: Tree) -> Set<FactId> {
+  Set.of(tree.arcs.map(((_, to)) => @nodes.place_at(to)))
+}
 
-    // A cause that's already assumed can take a route to a place that's off the tree.
-    if @dues.carrier_of(report.fact) is some(carrier) and world.has(carrier) {
-      return @nodes.places.has(carrier) and not on_tree.has(carrier)
-    }
+// Whether a tree was charged the toll on an effect of its plan. It wasn't if a cause that's already
+// assumed takes a route to a place that's off the tree, or if several arcs share the effect.
+pub type Account = charged | off_tree | shared
 
-    // Otherwise the effect is shared, and for a single route, the landmarks' plan is better.
-    @nodes.terminal_count > 1
-  })
-
-  missed.max_by(report => report.price).map(dearest => Split.step(dearest.fact))
+// The world has what the plan leads to.
+pub fn Network.account_for(self, effect: FactId, on_tree: Set<FactId>, world: World) -> Account {
+  carrier = @dues.carrier_of(effect) else return :shared
+  if not world.has(carrier) { return :shared }
+  if @nodes.places.has(carrier) and not on_tree.has(carrier) { :off_tree } else { :charged }
 }
 
 // Returns a basic cause in the plan that some arc has the use of without being charged for it.
-fn Network.first_shared(self, plan: [FactId], options: Options) -> FactId? {
+pub fn Network.first_shared(self, plan: [FactId], options: Options) -> FactId? {
   claim if result is some(basic) { plan.has(basic) }
 
   problem = options.world.problem.value
@@ -339,7 +307,6 @@ pub spec fn Network.is_within(self, options: Options, ledger: Ledger) -> Bool {
   }
 }
 
-pub spec fn Floor.is_within(self, options: Options) -> Bool {
-  options.bear_out(@extra_cost)
-    and if @split_on is some(:candidates(ids)) { ids.size > 0 and options.offer_all(ids) }
+pub spec fn TreePlan.is_within(self, options: Options) -> Bool {
+  options.bear_out(@extra_cost) and @plan.size > 0 and options.offer_all(@plan)
 }

@@ -1,11 +1,17 @@
-// Chooses what to split on where the goals need some combination of states, as with a vote.
-//
-// The bound falls short there, since a landmark has causes of several states. That's best settled
-// by deciding which states hold, or it would be met again for every way of deriving them.
-import ./bound { Split }
+// Finds the states that a plan goes through, where the goals need some combination of them, as with
+// a vote. split.stet decides on those before it decides how to derive them.
+import ./pricing { Priced }
 import ./problem { FactId, Problem }
 import ./shape { Shape }
 import ./world { World }
+
+// A step with this many inputs, or causes of its own, has enough ways to be derived that it's
+// always worth deciding on. A place on a route or a carry in an adder has fewer, and splitting on
+// those slows a search down.
+const many = 5
+
+// With fewer than this many, deciding on the step would be no different from deciding on its cause.
+const several = 2
 
 // The states that a plan goes through, of those that its branch hasn't decided on.
 pub type States {
@@ -17,25 +23,17 @@ pub type States {
   contested: Set<FactId>,
 }
 
-// The world has the goals, by way of these causes, which were assumed since the trail had the size
-// `mark`.
-pub fn States.behind(
-  goals: [FactId],
-  causes: [FactId],
-  world: World,
-  mark: Size,
-  expected: World,
-  shape: Shape,
-) -> States {
-  problem = world.problem.value
+// The priced world has the goals, by way of these causes.
+pub fn States.behind(goals: [FactId], causes: [FactId], priced: Priced) -> States {
+  problem = priced.world.problem.value
+  shape = priced.options.shape.value
+  expected = priced.payments.ledger.expected
   var states = States { above: Map(), contested: Set() }
-  if shape.is_network { return states }
-
   contested = causes.filter(cause => not expected.has(shape.owner_of(cause)))
   states.contested = Set.of(if contested.is_empty() { causes } else { contested })
 
   // A step comes before those that are its inputs.
-  for step, inputs in steps_behind(goals, world, mark, expected, shape) {
+  for step, inputs in steps_behind(goals, priced.world, priced.mark, expected, shape) {
     if not states.above.has(step) and not is_state(step, inputs, problem, shape) { continue }
     topmost = states.above.get(step) else step
     for input in inputs { states.above[input] = topmost }
@@ -74,15 +72,16 @@ fn steps_behind(
   inputs
 }
 
-// A state has many inputs, many causes of its own, a few causes that are all its own, or a few
-// inputs that are its own causes or have theirs. Splitting on lesser steps slows tangled models
-// down.
+// Splitting on a step that's none of these slows tangled models down.
 fn is_state(step: FactId, inputs: [FactId], problem: Problem, shape: Shape) -> Bool {
-  own_causes = shape.own_causes(step)
-  inputs.size >= 5
-    or own_causes >= 5
-    or (own_causes >= 2 and shares_no_premise(step, problem, shape))
-    or inputs.count(id => shape.has_one_use(id) or shape.own_causes(id) >= 2) >= 2
+  // It takes many parts, or can come about in many ways.
+  if inputs.size >= many or shape.own_causes(step) >= many { return true }
+
+  // It's a shared part, which has nothing behind it but a few causes of its own.
+  if shape.own_causes(step) >= several and shares_no_premise(step, problem, shape) { return true }
+
+  // It takes a few parts that are its own causes, or have theirs.
+  inputs.count(id => shape.has_one_use(id) or shape.own_causes(id) >= several) >= several
 }
 
 fn shares_no_premise(step: FactId, problem: Problem, shape: Shape) -> Bool {
@@ -98,31 +97,22 @@ pub fn States.largest(self) -> FactId? {
   sizes.keys().max_by(state => sizes[state])
 }
 
-// A state may be too small to split on, and then its causes stand in for it.
 pub fn States.first_contested(self, plan: [FactId]) -> FactId? {
   claim if result is some(cause) { plan.has(cause) }
 
   plan.first_where(cause => @contested.has(cause))
 }
 
-// A conflict or a report about one part of a state waits until the state is decided on, since each
-// of its other parts may have one too. It doesn't wait for any other state. The world has what the
-// plan leads to.
-pub fn States.ahead_of(self, take split: Split, world: World, shape: Shape) -> Split {
-  claim result == split or result is :step(_)
-
-  var behind: Set<FactId> = match split {
-    :step(fact) => Set.of([fact])
-    :candidates(facts) | :symptoms(facts) => Set.of(facts)
-  }
-
-  var next = 0
+// Returns the state, if any, that this fact is a part of, or is an effect of a part of. The world
+// has what the plan leads to.
+pub fn States.above_part(self, fact: FactId, world: World, shape: Shape) -> FactId? {
+  var behind = Set.of([fact]), next = 0
   while next < behind.size {
-    fact = behind.key_at(next)
+    part = behind.key_at(next)
     next += 1
-    if @above.get(fact) is some(state) { return :step(state) }
-    if shape.roles[fact] is :owned_by(_) | :side_effect { behind.extend(world.premises_of(fact)) }
+    if @above.get(part) is some(state) { return state }
+    if shape.roles[part] is :owned_by(_) | :side_effect { behind.extend(world.premises_of(part)) }
   }
 
-  split
+  none
 }

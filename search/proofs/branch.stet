@@ -189,7 +189,7 @@ spec fn fits(options: Options, problem: Problem, branch: Branch) -> Bool {
 }
 
 spec fn allows(options: Options, floor: Floor?) -> Bool {
-  if floor is some(from_tree) { from_tree.is_within(options) }
+  if floor is some(rough) { rough.is_within(options) }
 }
 
 spec fn avoids_absent(problem: Problem, branch: Branch) -> Bool {
