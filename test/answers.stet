@@ -3,9 +3,9 @@
 // still stands.
 import abduce { Explanation, suggest, suggest_among }
 import random { Rng }
-import ./reference/cases { Case }
-import ./reference/deadline { first_ten }
-import ./reference/shapes { draw, shapes, with_doubts }
+import ./harness/searches { first_ten }
+import ./models/cases { Case }
+import ./models/networks { draw, shapes, with_doubts }
 
 data LeaderLost { name: Text, cost: i128 }
 

@@ -1,10 +1,9 @@
 // Draws large models with a doubtful report on every symptom, some of them wrong. The first ten
 // explanations have to come in time, and the first can't cost more than the true causes do.
 import random { Rng }
-import ./reference/cases { Case }
-import ./reference/deadline { first_ten }
-
-data WrongCosts { name: Text }
+import ./harness/failures { WrongCosts }
+import ./harness/searches { first_ten }
+import ./models/cases { Case }
 
 // A case, and what the causes that are really present would cost as its explanation.
 data Drawn { case: Case = Case {}, true_cost: Int = 0 }
@@ -66,8 +65,8 @@ fn catalog(edit rng: Rng, true_causes: Size, price: Int) -> Drawn {
 }
 
 fn check(name: Str, drawn: Drawn) {
-  leaders = first_ten(name, drawn.case)
-  if leaders.size < 10 or leaders[0].cost > drawn.true_cost { fail WrongCosts { name } }
+  costs = first_ten(name, drawn.case).map(found => found.cost)
+  if costs.size < 10 or costs[0] > drawn.true_cost { fail WrongCosts { name, costs } }
 }
 
 fn main() {

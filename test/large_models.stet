@@ -1,11 +1,10 @@
 // Runs the package on large models of several shapes, and prints how long each one takes.
 import abduce
 import random
-import ./reference/cases { Case }
+import ./harness/failures { SolversDisagree, WrongCosts }
+import ./harness/searches { leading_answers }
+import ./models/cases { Case }
 import ./reference/cut_sets { answers_up_to }
-
-data WrongCosts { name: Text }
-data SolversDisagree { name: Text }
 
 // 2,000 causes, each with 50 of 5,000 effects. Five are present, and 20 of their effects are seen.
 fn catalog() -> Case {
@@ -115,12 +114,12 @@ fn run(name: Str, case: Case, first: i128, tenth: i128) {
   var search = abduce.explain(model, case.seen, case.ruled_out)
   costs = search.next_few(10).map(found => found.cost)
   Console.print("{name}: {costs} in {Clock.monotonic() - start}")
-  if costs.first() != first or costs.get(9) != tenth { fail WrongCosts { name } }
+  if costs.first() != first or costs.get(9) != tenth { fail WrongCosts { name, costs } }
 }
 
 // Checks the ten cheapest explanations, and any that tie with them, against the second solver.
 fn compare(name: Str, case: Case) {
-  answers = case.leading_answers(10)
+  answers = leading_answers(case, 10)
   if answers != answers_up_to(case, answers[9].0) { fail SolversDisagree { name } }
   Console.print("{name}: the second solver finds the same {answers.size} explanations")
 }

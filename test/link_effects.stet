@@ -2,10 +2,10 @@
 // out. The first ten routes have to come in time, and cost what they would if the links themselves
 // were dearer or gone.
 import random { Rng }
-import ./reference/cases { Case }
-import ./reference/deadline { check_costs }
-import ./reference/routes { Network }
-import ./reference/shapes { draw, shapes, with_doubts }
+import ./harness/searches { check_costs }
+import ./models/cases { Case }
+import ./models/networks { Network, draw, shapes, with_doubts }
+import ./reference/routes { first_ten_costs }
 
 type Effect = alarm | three_alarms | alarm_and_light | powered_alarm | flow
 
@@ -60,7 +60,7 @@ fn check(edit rng: Rng, name: Str, network: Network, effect: Effect, percent_fir
     plain.links.push(dearer)
   }
 
-  check_costs("{name}, {effect}, {percent_firm}% firm", case, plain.first_ten_costs())
+  check_costs("{name}, {effect}, {percent_firm}% firm", case, first_ten_costs(plain))
 }
 
 fn main() {

@@ -1,17 +1,16 @@
 // Draws networks of about 400 links in several shapes. The first ten routes through each have to
 // come in time, and have to be those that a solver for networks finds.
 import random
-import ./reference/cases { Answer }
-import ./reference/deadline { first_ten }
-import ./reference/routes { Network }
-import ./reference/shapes { draw, shapes, with_doubts }
-
-data SolversDisagree { name: Text }
+import ./harness/failures { SolversDisagree }
+import ./harness/searches { first_ten }
+import ./models/cases { Answer }
+import ./models/networks { Network, draw, shapes, with_doubts }
+import ./reference/routes { routes_up_to }
 
 fn check(name: Str, network: Network) {
   answers: List<Answer> =
     first_ten(name, network.case()).map(found => (Int(found.cost), found.assumptions.sorted()))
-  expected = network.routes_up_to(answers.get(9)?.0 else Int.max_value())
+  expected = routes_up_to(network, answers.get(9)?.0 else Int.max_value())
   if answers.map(answer => answer.0) != expected.first_items(10).map(route => route.0)
       or not Set.of(expected).has_all(Set.of(answers))
       or Set.of(answers).size != answers.size {

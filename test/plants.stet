@@ -2,12 +2,12 @@
 // states may share parts, and the parts may have effects or be forbidden together. The first ten
 // explanations have to come in time, at the costs that are worked out part by part.
 import random { Rng }
-import ./reference/cases { Case }
-import ./reference/combinations { Gates, draw_gates, vote }
-import ./reference/deadline { check_costs }
+import ./harness/failures { TooFewRivals }
+import ./harness/searches { check_costs }
+import ./models/cases { Case }
+import ./models/gates { Gates, draw_gates, vote }
+import ./reference/combinations { state_choices }
 import ./reference/sums { all_of, one_of }
-
-data TooFewRivals { contested: Int }
 
 const plant_count = 3000
 const cause_count = 200
@@ -185,7 +185,7 @@ fn check(seed: Int) -> Size {
   forbidden = draw_forbidden(edit rng, parts_of)
   for parts in forbidden { plant.case.forbid(names(parts)) }
 
-  expected = one_of(gates.choices(parts_of).filter_map(states => {
+  expected = one_of(state_choices(gates, parts_of).filter_map(states => {
     parts = Set.of(states.flat_map(state => parts_of[state]))
     if forbidden.any(others => others.all(part => parts.has(part))) { return none }
     all_of(parts.keys().map(part => costs[part]))

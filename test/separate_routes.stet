@@ -2,10 +2,12 @@
 // route through each of them, or through two out of three. The first ten explanations have to come
 // in time, at the costs that are worked out from each network's own.
 import random { Rng }
-import ./reference/cases { Case }
-import ./reference/combinations { Gates, vote }
-import ./reference/deadline { check_costs }
-import ./reference/shapes { draw, shapes, with_doubts }
+import ./harness/searches { check_costs }
+import ./models/cases { Case }
+import ./models/gates { Gates, vote }
+import ./models/networks { draw, shapes, with_doubts }
+import ./reference/combinations { combined_costs }
+import ./reference/routes { first_ten_costs }
 import ./reference/sums { one_of }
 
 fn check(edit rng: Rng, gates: Gates, first_shape: Size) {
@@ -24,11 +26,11 @@ fn check(edit rng: Rng, gates: Gates, first_shape: Size) {
     network.add_to(edit case, prefix: "{state}/")
     case.add_rule(["{state}/place {network.place_count - 1}"], "state {state}")
     names.push(name)
-    states.push(network.first_ten_costs())
+    states.push(first_ten_costs(network))
   }
 
   gates.add_to(edit case)
-  costs = gates.costs(states)
+  costs = combined_costs(gates, states)
   check_costs("{gates.name} of {names}", case, costs)
 
   // Now neither route is sure to be needed.

@@ -1,7 +1,7 @@
 // Checks that no step of a search takes much longer than a pass over the model, so that a caller
 // of `next_within` can keep a deadline. Each model needs thousands of passes for one explanation.
 import abduce { Model, Report, Side }
-import unix { Process }
+import ./harness/searches { cpu_micros }
 
 data SlowStep { name: Text }
 data WrongAnswer { name: Text }
@@ -88,9 +88,6 @@ fn wide_vote(width: Size) -> Model<Text> {
 fn doubts(facts: [Text], side: Side, price: Int) -> List<Report<Text>> {
   facts.map(fact => Report { fact, side, price })
 }
-
-// This is processor time, so a busy machine doesn't add to it.
-fn cpu_micros() -> Int { Process.read_clock(:thread) / 1000 }
 
 // Finds the first explanation, and returns the time of the longest step in passes over the model.
 // A pass is the time that it takes to start the search, so a slow machine gives the same count.

@@ -1,10 +1,9 @@
 // Compares the package with a second solver, on tangled models that are too large for brute force.
 import random { Rng }
-import ./reference/cases { Case }
+import ./harness/failures { SolversDisagree, TooFewRivals }
+import ./harness/searches { leading_answers }
+import ./models/cases { Case }
 import ./reference/cut_sets { answers_up_to }
-
-data SolversDisagree { seed: Int }
-data TooFewRivals { contested: Int }
 
 const width = 40
 const top_layer = 3
@@ -50,9 +49,9 @@ fn main() {
 
     // The second solver's time grows steeply with the cost that it has to search up to.
     ceiling = 3 * unit_cost
-    answers = case.leading_answers(10).filter(((cost, _)) => cost <= ceiling)
+    answers = leading_answers(case, 10).filter(((cost, _)) => cost <= ceiling)
     if answers != answers_up_to(case, answers.get(9)?.0 else ceiling) {
-      fail SolversDisagree { seed }
+      fail SolversDisagree { name: "seed {seed}" }
     }
 
     if answers.size >= 10 { contested += 1 }

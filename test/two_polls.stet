@@ -1,8 +1,8 @@
 // Draws 200 racks of 40 hosts, and two doubtful polls that disagree on a few dozen of those. The
 // first ten explanations have to come in time, at the costs that are worked out rack by rack.
 import random { Rng }
-import ./reference/cases { Case }
-import ./reference/deadline { check_costs }
+import ./harness/searches { check_costs }
+import ./models/cases { Case }
 import ./reference/sums { all_of, one_of }
 
 const core_cost = 90

@@ -1,9 +1,10 @@
 // Draws models with about 200 causes, whose symptoms need some combination of a few states. The
 // first ten explanations have to come in time, at the costs that are worked out state by state.
 import random { Rng }
-import ./reference/cases { Case }
-import ./reference/combinations { Gates, draw_gates }
-import ./reference/deadline { check_costs }
+import ./harness/searches { check_costs }
+import ./models/cases { Case }
+import ./models/gates { Gates, draw_gates }
+import ./reference/combinations { combined_costs }
 import ./reference/sums { all_of, one_of }
 
 // With `close` costs, no way of deriving a state is much dearer than another.
@@ -52,7 +53,7 @@ fn check(edit rng: Rng, gates: Gates, widths: [Size], costs: Costs) {
   })
 
   gates.add_to(edit case)
-  check_costs("{gates.name}, {widths}, {costs}", case, gates.costs(states))
+  check_costs("{gates.name}, {widths}, {costs}", case, combined_costs(gates, states))
 }
 
 fn main() {

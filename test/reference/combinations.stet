@@ -1,68 +1,14 @@
-// Symptoms that need some combination of a few states. A set of states is a number, with a bit for
-// each of them.
-import random { Rng }
-import ./cases { Case }
+// Works out which sets of states explain some gates' symptoms, by trying every set. It shares no
+// code with the package.
+import ../models/gates { Gates, includes, members, sets_of }
 import ./sums { all_of, one_of }
 
-pub data Gates {
-  name: Text,
-  state_count: Size,
-  // For each symptom, the sets of states that give it.
-  symptoms: List<List<Int>>,
-  forbidden: List<Int> = [],
-  // Whether each of those sets has a fact of its own, between the states and the symptom.
-  has_steps: Bool = false,
-}
-
-pub fn vote(needed: Size, state_count: Size) -> Gates {
-  sets = sets_of(state_count).filter(set => members(set).size == needed)
-  Gates { name: "{needed} out of {state_count}", state_count, symptoms: [sets] }
-}
-
-pub fn draw_gates(edit rng: Rng) -> List<Gates> {
-  var all: List<Gates> = [
-    vote(2, 3),
-    vote(2, 4),
-    vote(3, 5),
-    Gates { ..vote(2, 3), name: "one pair forbidden", forbidden: [0b011] },
-    Gates { name: "three lights", state_count: 3, symptoms: [[1, 2], [2, 4], [1, 4]] },
-    Gates {
-      name: "any rules",
-      state_count: 5,
-      symptoms: List.filled_by(3, _ => List.filled_by(3, _ => draw_pair(edit rng))),
-      forbidden: [draw_pair(edit rng) | draw_pair(edit rng)],
-    },
-  ]
-
-  for edit gates in all { gates.has_steps = rng.below(2) == 0 }
-  all
-}
-
-fn draw_pair(edit rng: Rng) -> Int { (1 << rng.below(5)) | (1 << rng.below(5)) }
-
-pub fn Gates.add_to(self, edit case: Case) {
-  for number, sets in @symptoms {
-    symptom: Text = "symptom {number}"
-    case.seen.push(symptom)
-    for set in sets {
-      if @has_steps {
-        case.add_rule(names(set), "step {set}")
-        case.add_rule(["step {set}"], symptom)
-      } else {
-        case.add_rule(names(set), symptom)
-      }
-    }
-  }
-
-  for set in @forbidden { case.forbid(names(set)) }
-}
-
 // Returns the ten lowest costs of an explanation, from those of each state.
-pub fn Gates.costs(self, states: [List<Int>]) -> List<Int> {
-  chosen = sets_of(@state_count).filter(set => {
-    @are_met_by(set)
-      and not members(set).any(state => @are_met_by(set - (1 << state)))
-      and not @forbidden.any(other => includes(set, other))
+pub fn combined_costs(gates: Gates, states: [List<Int>]) -> List<Int> {
+  chosen = sets_of(gates.state_count).filter(set => {
+    are_met_by(gates, set)
+      and not members(set).any(state => are_met_by(gates, set - (1 << state)))
+      and not gates.forbidden.any(other => includes(set, other))
   })
 
   one_of(chosen.map(set => all_of(members(set).map(state => states[state]))))
@@ -70,15 +16,15 @@ pub fn Gates.costs(self, states: [List<Int>]) -> List<Int> {
 
 // Returns each set of states whose parts give the symptoms with none to spare, where states may
 // share parts. A set has every state that its parts give.
-pub fn Gates.choices(self, parts_of: [List<Size>]) -> List<List<Size>> {
-  chosen = sets_of(@state_count).filter(set => {
+pub fn state_choices(gates: Gates, parts_of: [List<Size>]) -> List<List<Size>> {
+  chosen = sets_of(gates.state_count).filter(set => {
     parts = members(set).flat_map(state => parts_of[state])
     given_by(parts, parts_of) == set
-      and @are_met_by(set)
+      and are_met_by(gates, set)
       and not parts.any(
-        spare => @are_met_by(given_by(parts.filter(part => part != spare), parts_of))
+        spare => are_met_by(gates, given_by(parts.filter(part => part != spare), parts_of))
       )
-      and not @forbidden.any(other => includes(set, other))
+      and not gates.forbidden.any(other => includes(set, other))
   })
 
   chosen.map(set => members(set))
@@ -93,14 +39,6 @@ fn given_by(parts: [Size], parts_of: [List<Size>]) -> Int {
   set
 }
 
-fn Gates.are_met_by(self, set: Int) -> Bool {
-  @symptoms.all(ways => ways.any(way => includes(set, way)))
-}
-
-fn sets_of(state_count: Size) -> List<Int> { List.filled_by(1 << state_count, set => Int(set)) }
-fn includes(whole: Int, part: Int) -> Bool { (whole & part) == part }
-fn names(set: Int) -> List<Text> { members(set).map(state => "state {state}") }
-
-fn members(set: Int) -> List<Size> {
-  List.filled_by(8, state => Size(state)).filter(state => includes(set, 1 << state))
+fn are_met_by(gates: Gates, set: Int) -> Bool {
+  gates.symptoms.all(ways => ways.any(way => includes(set, way)))
 }

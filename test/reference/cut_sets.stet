@@ -1,7 +1,7 @@
 // A second solver, for models that are too large for brute force. It shares no code with the
 // package, and works the other way round: forward, as fault tree analysis does. It lists each
 // fact's cut sets, which are the minimal sets of assumptions that derive it, up to a cost limit.
-import ./cases { Answer, Case }
+import ../models/cases { Answer, Case }
 
 // Its facts are in alphabetical order.
 data CutSet { cost: Int = 0, facts: List<Text> = [] }

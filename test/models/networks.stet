@@ -1,9 +1,48 @@
-// Draws networks in several shapes.
+// Networks of places and links, drawn in several shapes.
 import random { Rng }
-import ./routes { Link, Network }
+import ./cases { Case }
+
+pub data Link { from: Size, to: Size, cost: Int, is_one_way: Bool = false }
+
+// Routes lead from place 0 to the last place.
+pub data Network {
+  place_count: Size,
+  links: List<Link>,
+  ruled_out: List<Size> = [],
+  // The price of passing each place that's doubtfully ruled out, which place 0 never is.
+  tolls: Map<Size, Int> = Map(),
+  // The price of having no route, if the last place is only doubtfully seen.
+  price_of_none: Int? = none,
+}
 
 // The pairs of places that are linked.
 pub type Shape = List<(Size, Size)>
+
+pub fn Network.case(self) -> Case {
+  var case = Case {}
+  last: Text = "place {@place_count - 1}"
+  if @price_of_none is some(price) { case.doubt(last, :seen, price) } else { case.seen.push(last) }
+  @add_to(edit case, prefix: "")
+  case
+}
+
+// Adds all but the report on the last place. The name of each fact begins with the prefix.
+pub fn Network.add_to(self, edit case: Case, prefix: Str) {
+  for place in @ruled_out { case.ruled_out.push("{prefix}place {place}") }
+  for place, price in @tolls { case.doubt("{prefix}place {place}", :ruled_out, price) }
+
+  case.add_rule([], "{prefix}place 0")
+  for number, link in @links {
+    case.may_assume("{prefix}link {number}", link.cost)
+    for (from, to) in link.directions() {
+      case.add_rule(["{prefix}place {from}", "{prefix}link {number}"], "{prefix}place {to}")
+    }
+  }
+}
+
+pub fn Link.directions(self) -> List<(Size, Size)> {
+  if @is_one_way { [(@from, @to)] } else { [(@from, @to), (@to, @from)] }
+}
 
 // Each has about this many links, which has to be 100 or more.
 pub fn shapes(edit rng: Rng, links: Size) -> List<(Text, Shape)> {

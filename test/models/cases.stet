@@ -32,15 +32,3 @@ pub fn Case.model(self) -> abduce.Model<Text> {
 
   model
 }
-
-// Returns the package's first `count` explanations and any that tie with the last, sorted.
-pub fn Case.leading_answers(self, count: Size) -> List<Answer> {
-  model = @model()
-  var answers = List<Answer>()
-  for found in abduce.explain(model, @seen, @ruled_out, @doubtful) {
-    if answers.size >= count and found.cost > answers[count - 1].0 { break }
-    answers.push((Int(found.cost), found.assumptions.sorted()))
-  }
-
-  answers.sorted()
-}
