@@ -1,15 +1,9 @@
 // Large models in which every report is doubtful, and a few are wrong.
-import abduce { Explanation, Model, Report, explain, suggest_among }
+import abduce { Model, Report, explain, suggest_among }
 import random
+import ./helpers { costs_of, first_costs, first_few }
 
 const max_steps = 200_000
-
-// Returns the first ten explanations, or fewer if the search gets stuck.
-fn first_ten(model: Model<Text>, reports: [Report<Text>]) -> List<Explanation<Text>> {
-  var search = explain(model, seen: [], doubtful: reports), leaders = List<Explanation<Text>>()
-  while leaders.size < 10 and search.next_within(max_steps) is :found(found) { leaders.push(found) }
-  leaders
-}
 
 fn report(fact: Text, is_seen: Bool, price: Int) -> Report<Text> {
   Report { fact, side: if is_seen { :seen } else { :ruled_out }, price }
@@ -37,8 +31,9 @@ fn racks() -> Model<Text> {
 }
 
 test "one stale report doesn't hide a dead rack" {
-  leaders = first_ten(racks(), List.filled_by(8000, host => report("down {host}", host < 39, 25)))
-  expect leaders.map(found => found.cost) == [55, 65, 390, 395, 395, 395, 395, 395, 395, 395]
+  reports = List.filled_by(8000, host => report("down {host}", host < 39, 25))
+  leaders = first_few(explain(racks(), seen: [], doubtful: reports), max_steps)
+  expect costs_of(leaders) == [55, 65, 390, 395, 395, 395, 395, 395, 395, 395]
   for at, cause in ["switch 0", "power 0"] {
     expect leaders[at].assumptions == [cause]
     expect leaders[at].set_aside == [report("down 39", false, 25)]
@@ -52,7 +47,8 @@ test "nor does one in each of twenty dead racks, wherever they are" {
     report("down {host}", first <= host / 40 < first + 20 and host % 40 < 39, 25)
   })
 
-  expect first_ten(racks(), reports).map(found => found.cost) == [1100] + List.filled(9, i128(1110))
+  expect first_costs(explain(racks(), seen: [], doubtful: reports), max_steps)
+    == [1100] + List.filled(9, i128(1110))
 }
 
 test "nor do they where each ten racks share a cause too" {
@@ -65,14 +61,15 @@ test "nor do they where each ten racks share a cause too" {
   // The first two racks of each pod are dead.
   reports =
     List.filled_by(8000, host => report("down {host}", host % 400 < 80 and host % 40 < 39, 25))
-  expect first_ten(model, reports).map(found => found.cost) == [2200] + List.filled(9, i128(2210))
+  expect first_costs(explain(model, seen: [], doubtful: reports), max_steps)
+    == [2200] + List.filled(9, i128(2210))
 }
 
 test "a newer poll may contradict an older one, on four hosts in each of six racks" {
   older = List.filled_by(8000, host => report("down {host}", false, 10))
   newer = List.filled_by(24, n => report("down {n / 4 * 40 + n % 4}", true, 25))
-  leaders = first_ten(racks(), older + newer)
-  expect leaders.map(found => found.cost) == [480] + List.filled(9, i128(485))
+  leaders = first_few(explain(racks(), seen: [], doubtful: older + newer), max_steps)
+  expect costs_of(leaders) == [480] + List.filled(9, i128(485))
   expect leaders[0].assumptions == List.filled_by(24, n => "crash {n / 4 * 40 + n % 4}")
   expect leaders[0].set_aside == List.filled_by(24, n => older[n / 4 * 40 + n % 4])
 }
@@ -103,16 +100,15 @@ fn catalog(nth: Int) -> (Model<Text>, List<Report<Text>>) {
 
 test "three causes among 200 are found in spite of 16 wrong reports" {
   (model, reports) = catalog(nth: 20)
-  leaders = first_ten(model, reports)
-  expect leaders.map(found => found.cost)
-    == [805, 955, 1002, 1012, 1019, 1039, 1040, 1042, 1049, 1055]
+  leaders = first_few(explain(model, seen: [], doubtful: reports), max_steps)
+  expect costs_of(leaders) == [805, 955, 1002, 1012, 1019, 1039, 1040, 1042, 1049, 1055]
   expect leaders[0].assumptions == ["cause 20", "cause 75", "cause 130"]
   expect leaders[0].set_aside == List.filled_by(16, n => reports[20 * n])
 }
 
 test "explanations still come when one report in five is wrong" {
   (model, reports) = catalog(nth: 5)
-  expect first_ten(model, reports).size == 10
+  expect first_few(explain(model, seen: [], doubtful: reports), max_steps).size == 10
 }
 
 // Each answer is doubtful, so it removes no explanation. It only moves some further behind.

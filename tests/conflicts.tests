@@ -1,28 +1,9 @@
 // A search has to settle a conflict once, and not again for each way of deriving the facts in it.
 // That goes for what was seen, and for the steps on the way there.
 import abduce { Model, Report, explain }
+import ./helpers { first_costs }
 
 const max_steps = 10_000
-
-// Returns the costs of the first few explanations, or none if the search gets stuck.
-fn first_costs(
-  model: Model<Text>,
-  seen: [Text],
-  ruled_out: [Text] = [],
-  count: Size = 5,
-  doubtful: [Report<Text>] = [],
-) -> List<i128>? {
-  var search = explain(model, seen, ruled_out, doubtful), costs = List<i128>()
-  while costs.size < count {
-    match search.next_within(max_steps) {
-      :found(found) => costs.push(found.cost)
-      :finished => break
-      :paused => return none
-    }
-  }
-
-  costs
-}
 
 // A state takes all of its parts to go wrong, and each of those has two causes.
 fn add_state(edit model: Model<Text>, state: Str, part_count: Size, unit_cost: Int = 1) {
@@ -46,13 +27,13 @@ fn model_with(symptoms: [Text]) -> Model<Text> {
 test "two symptoms that are forbidden together have no explanations" {
   var model = model_with(["hot", "cold"])
   model.forbid(["hot", "cold"])
-  expect first_costs(model, ["hot", "cold"]) == List<i128>()
+  expect first_costs(explain(model, ["hot", "cold"]), max_steps).is_empty()
 }
 
 test "nor do two that lead to something that was ruled out" {
   var model = model_with(["hot", "wet"])
   model.add_rule(["hot", "wet"], "steam")
-  expect first_costs(model, ["hot", "wet"], ruled_out: ["steam"]) == List<i128>()
+  expect first_costs(explain(model, ["hot", "wet"], ruled_out: ["steam"]), max_steps).is_empty()
 }
 
 test "nor do two alarms for states that are forbidden together" {
@@ -60,7 +41,7 @@ test "nor do two alarms for states that are forbidden together" {
   model.add_rule(["hot"], "red light")
   model.add_rule(["cold"], "blue light")
   model.forbid(["hot", "cold"])
-  expect first_costs(model, ["red light", "blue light"]) == List<i128>()
+  expect first_costs(explain(model, ["red light", "blue light"]), max_steps).is_empty()
 }
 
 test "a state that's forbidden with a symptom gives way to a rare cause" {
@@ -69,7 +50,8 @@ test "a state that's forbidden with a symptom gives way to a rare cause" {
   model.may_assume("bad sensor", 100)
   model.add_rule(["bad sensor"], "blue light")
   model.forbid(["hot", "cold"])
-  expect first_costs(model, ["hot", "blue light"]) == [112, 113, 113, 113, 113]
+  expect first_costs(explain(model, ["hot", "blue light"]), max_steps, count: 5)
+    == [112, 113, 113, 113, 113]
 }
 
 test "so does one of two causes that are forbidden with a symptom" {
@@ -82,7 +64,8 @@ test "so does one of two causes that are forbidden with a symptom" {
   }
 
   model.forbid(["hot", "common cause of wet", "common cause of loud"])
-  expect first_costs(model, ["hot", "wet", "loud"]) == [122, 122, 123, 123, 123]
+  expect first_costs(explain(model, ["hot", "wet", "loud"]), max_steps, count: 5)
+    == [122, 122, 123, 123, 123]
 }
 
 // Each light comes from a state, or else from a bad sensor.
@@ -101,14 +84,14 @@ fn lights(part_count: Size) -> Model<Text> {
 test "if the states behind two lights are forbidden together, a sensor is bad" {
   var model = lights(2)
   model.forbid(["hot", "cold"])
-  expect first_costs(model, ["red", "blue"], count: 10)
+  expect first_costs(explain(model, ["red", "blue"]), max_steps)
     == [102, 102, 103, 103, 103, 103, 104, 104, 200]
 }
 
 test "that's found without trying each way to derive the states" {
   var model = lights(25)
   model.forbid(["hot", "cold"])
-  expect first_costs(model, ["red", "blue"], count: 10)
+  expect first_costs(explain(model, ["red", "blue"]), max_steps)
     == [125, 125, 126, 126, 126, 126, 126, 126, 126, 126]
 
   var search = explain(model, ["red", "blue"])
@@ -124,7 +107,7 @@ test "so it is if the states lead to something that was ruled out" {
   var model = lights(25)
   model.add_rule(["hot", "cold"], "crack")
   model.add_rule(["crack"], "leak")
-  expect first_costs(model, ["red", "blue"], ruled_out: ["leak"], count: 10)
+  expect first_costs(explain(model, ["red", "blue"], ruled_out: ["leak"]), max_steps)
     == [125, 125, 126, 126, 126, 126, 126, 126, 126, 126]
 }
 
@@ -134,7 +117,7 @@ test "or to something that was doubtfully ruled out, whether that's worth its pr
   model.add_rule(["crack"], "leak")
   (price, expected) = each((1000, [125, 125, 126, 126, 126]), (40, [90, 91, 91, 91, 91]))
   no_leak = Report<Text> { fact: "leak", side: :ruled_out, price }
-  expect first_costs(model, ["red", "blue"], doubtful: [no_leak])
+  expect first_costs(explain(model, ["red", "blue"], doubtful: [no_leak]), max_steps, count: 5)
     == expected.map(cost => i128(cost))
 }
 
@@ -142,7 +125,8 @@ test "of two doubtful lights whose states are forbidden together, one is set asi
   var model = lights(25)
   model.forbid(["hot", "cold"])
   both = ["red", "blue"].map(light => Report<Text> { fact: light, side: :seen, price: 60 })
-  expect first_costs(model, [], doubtful: both) == [85, 85, 86, 86, 86]
+  expect first_costs(explain(model, [], doubtful: both), max_steps, count: 5)
+    == [85, 85, 86, 86, 86]
 }
 
 // Each light comes from either of two states. Only dry and wet can hold together.
@@ -160,10 +144,10 @@ fn four_states(dry_and_wet_cost: Int) -> Model<Text> {
 test "if every pair of states is forbidden, the search finishes with no explanations" {
   var model = four_states(dry_and_wet_cost: 1)
   model.forbid(["dry", "wet"])
-  expect first_costs(model, ["red", "blue"]) == List<i128>()
+  expect first_costs(explain(model, ["red", "blue"]), max_steps).is_empty()
 }
 
 test "if one costly pair is allowed, it explains the lights" {
-  expect first_costs(four_states(dry_and_wet_cost: 10), ["red", "blue"], count: 10)
+  expect first_costs(explain(four_states(dry_and_wet_cost: 10), ["red", "blue"]), max_steps)
     == [240, 250, 250, 250, 250, 250, 250, 250, 250, 250]
 }

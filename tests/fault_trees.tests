@@ -1,6 +1,9 @@
 // Tests on models that are too large for brute force.
 import abduce { Model, Rule, explain }
 import random { Rng }
+import ./helpers { first_costs }
+
+const step_limit = 100_000
 
 // A layer, and a column in it. Layer 0 has the causes, and the top layer has the symptoms.
 type Event = (Int, Int)
@@ -27,19 +30,14 @@ fn model_from(rules: [Rule<Event>], causes: [(Event, Int)]) -> Model<Event> {
   model
 }
 
-fn first_costs(rules: [Rule<Event>], causes: [(Event, Int)], seen: [Event]) -> List<i128> {
-  model = model_from(rules, causes)
-  var search = explain(model, seen)
-  search.next_few(20).map(found => found.cost)
-}
-
 // Costs are no guide here, and a search that only backtracked would get lost in branches where an
 // early assumption always turns out to be spare.
 test "explanations come quickly when every assumption is free" {
   rules = draw_rules(each(0..5), layers: 5, width: 100)
   causes: List<(Event, Int)> = List.filled_by(100, column => ((0, column), 0))
   seen: List<Event> = List.filled_by(8, column => (5, column))
-  expect first_costs(rules, causes, seen) == List.filled(20, i128(0))
+  expect first_costs(explain(model_from(rules, causes), seen), step_limit, count: 20)
+    == List.filled(20, i128(0))
 }
 
 test "the order in which a model is written doesn't change the costs that are found" {
@@ -47,12 +45,13 @@ test "the order in which a model is written doesn't change the costs that are fo
   var rng = random.new(seed), rules = draw_rules(seed, layers: 3, width: 40)
   var causes: List<(Event, Int)> = List.filled_by(40, column => ((0, column), rng.below(100)))
   seen: List<Event> = List.filled_by(5, column => (3, column))
-  expected = first_costs(rules, causes, seen)
+  expected = first_costs(explain(model_from(rules, causes), seen), step_limit, count: 20)
   expect expected.size == 20
 
   rng.shuffle(edit rules)
   rng.shuffle(edit causes)
-  expect first_costs(rules, causes, seen.reversed()) == expected
+  expect first_costs(explain(model_from(rules, causes), seen.reversed()), step_limit, count: 20)
+    == expected
 }
 
 data Effort { costs: List<i128> = [], assumptions: List<List<Event>> = [], steps: Size = 0 }
@@ -124,8 +123,8 @@ fn compare_with_padded(seed: Int) -> Size {
   plain_ruled_out = add_conflict(edit plain, edit rng, others)
   padded_ruled_out = add_conflict(edit padded, edit rng, others + certain[rng.below(3)..])
 
-  expected = effort_of(plain, seen, plain_ruled_out, max_steps: 100_000)
-  expect expected.steps < 100_000
+  expected = effort_of(plain, seen, plain_ruled_out, max_steps: step_limit)
+  expect expected.steps < step_limit
 
   // A different order of rules can cost a few more steps, but trying each derivation costs
   // millions.
@@ -170,8 +169,8 @@ fn compare_with_each_side(seed: Int) -> List<i128> {
 
   var expected = Map<List<Event>, i128>(), max_steps: Size = 1000
   for steps in [hot, cold] {
-    side = effort_of(model, seen, ruled_out: steps, max_steps: 100_000)
-    expect side.steps < 100_000
+    side = effort_of(model, seen, ruled_out: steps, max_steps: step_limit)
+    expect side.steps < step_limit
     for at, cost in side.costs { expected[side.assumptions[at]] = cost }
 
     // There are up to six pairs to settle, but trying each derivation takes millions of steps.

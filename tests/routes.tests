@@ -1,27 +1,8 @@
 // A route through a network has an assumption for each of its links.
 import abduce { Model, Report, explain, suggest }
+import ./helpers { first_costs }
 
 const max_steps = 200_000
-
-// Returns the costs of the first `count` explanations, or none if the search gets stuck.
-fn first_costs(
-  model: Model<Text>,
-  seen: [Text],
-  ruled_out: [Text],
-  count: Size,
-  doubtful: [Report<Text>] = [],
-) -> List<i128>? {
-  var search = explain(model, seen, ruled_out, doubtful), costs = List<i128>()
-  while costs.size < count {
-    match search.next_within(max_steps) {
-      :found(found) => costs.push(found.cost)
-      :finished => break
-      :paused => return none
-    }
-  }
-
-  costs
-}
 
 fn add_link(edit model: Model<Text>, one_end: Text, other_end: Text, cost: Int) {
   link = "{one_end} to {other_end}"
@@ -48,19 +29,19 @@ fn grid(size: Size) -> Model<Text> {
 
 test "each route across a small grid is an explanation" {
   model = grid(3)
-  expect first_costs(model, ["2,2"], ruled_out: [], count: 13)
+  expect first_costs(explain(model, ["2,2"]), max_steps, count: 13)
     == [113, 119, 146, 185, 188, 191, 228, 248, 248, 288, 325, 383]
   expect explain(model, ["2,2"]).first()?.assumptions
     == ["0,0 to 1,0", "1,0 to 1,1", "1,1 to 1,2", "1,2 to 2,2"]
 }
 
 test "the cheapest routes across a large grid come without trying the rest" {
-  expect first_costs(grid(14), ["13,13"], ruled_out: [], count: 10)
+  expect first_costs(explain(grid(14), ["13,13"]), max_steps)
     == [752, 758, 767, 770, 773, 776, 782, 785, 785, 788]
 }
 
 test "they go around places that were ruled out" {
-  expect first_costs(grid(14), ["13,13"], ruled_out: ["1,1", "12,13"], count: 10)
+  expect first_costs(explain(grid(14), ["13,13"], ruled_out: ["1,1", "12,13"]), max_steps)
     == [815, 830, 833, 848, 851, 857, 863, 863, 866, 866]
 }
 
@@ -86,8 +67,8 @@ test "a price that two places bring about together isn't found again for each ro
 
   // These leave no way to the end but through both places.
   closed: List<Text> = ["12,12", "13,12"]
-  expected = first_costs(model, ["13,13"], closed, count: 10) else panic("there's no alarm yet")
-  expect first_costs(model, ["13,13"], closed, count: 10, doubtful: [no_alarm])
+  expected = first_costs(explain(model, ["13,13"], closed), max_steps)
+  expect first_costs(explain(model, ["13,13"], closed, doubtful: [no_alarm]), max_steps)
     == expected.map(cost => cost + price)
 }
 
@@ -96,7 +77,7 @@ test "an alarm on each link may be doubtfully ruled out" {
   links = model.costs.keys()
   for link in links { model.add_rule([link], "alarm {link}") }
   quiet = links.map(link => Report<Text> { fact: "alarm {link}", side: :ruled_out, price: 25 })
-  expect first_costs(model, ["13,13"], ruled_out: [], count: 10, doubtful: quiet)
+  expect first_costs(explain(model, ["13,13"], doubtful: quiet), max_steps)
     == [1402, 1408, 1417, 1420, 1423, 1426, 1432, 1435, 1435, 1438]
 }
 
@@ -112,28 +93,27 @@ test "an alarm may need two separate pipes" {
   }
 
   model.add_rule(["0/30", "1/30"], "alarm")
-  expect first_costs(model, ["alarm"], ruled_out: [], count: 10)
-    == [18314] + List.filled(9, i128(18693))
+  expect first_costs(explain(model, ["alarm"]), max_steps) == [18314] + List.filled(9, i128(18693))
 }
 
 test "the place that's suggested may be seen" {
   model = grid(14)
   var search = explain(model, ["13,13"])
   expect suggest(search.next_few(10))?.fact == "1,0"
-  expect first_costs(model, ["13,13", "1,0"], ruled_out: [], count: 10)
+  expect first_costs(explain(model, ["13,13", "1,0"]), max_steps)
     == [752, 767, 770, 775, 782, 785, 788, 790, 793, 797]
 }
 
 test "so may four places, with a fifth ruled out" {
   seen: List<Text> = ["13,13", "0,1", "0,2", "4,5", "7,10"]
-  expect first_costs(grid(14), seen, ruled_out: ["1,0"], count: 10)
+  expect first_costs(explain(grid(14), seen, ruled_out: ["1,0"]), max_steps)
     == [781, 785, 807, 811, 811, 815, 829, 832, 832, 833]
 }
 
 test "a place on the way may be doubtfully seen" {
   model = grid(14)
   on_the_way = Report<Text> { fact: "1,0", side: :seen, price: 25 }
-  expect first_costs(model, ["13,13"], ruled_out: [], count: 10, doubtful: [on_the_way])
+  expect first_costs(explain(model, ["13,13"], doubtful: [on_the_way]), max_steps)
     == [752, 767, 770, 775, 782, 783, 785, 788, 790, 793]
   expect explain(model, ["13,13"], doubtful: [on_the_way]).get(5)?.set_aside == [on_the_way]
 }
@@ -159,6 +139,6 @@ test "a small grid's links may be derived from other causes" {
     model.add_rule([other_end, link], one_end)
   }
 
-  expect first_costs(model, ["6,6"], ruled_out: [], count: 10)
-    == first_costs(plain, ["6,6"], ruled_out: [], count: 10)
+  expect first_costs(explain(model, ["6,6"]), max_steps)
+    == first_costs(explain(plain, ["6,6"]), max_steps)
 }

@@ -1,22 +1,9 @@
 // Where the symptoms need some combination of a few states, a search has to choose the combination
 // once, and not again for each way of deriving the states.
 import abduce { Model, Report, explain }
+import ./helpers { first_costs }
 
 const max_steps = 10_000
-
-// Returns the costs of the first ten explanations, or of fewer if the search gets stuck.
-fn first_costs(
-  model: Model<Text>,
-  seen: [Text],
-  ruled_out: [Text] = [],
-  doubtful: [Report<Text>] = [],
-  steps: Size = max_steps,
-) -> List<i128> {
-  var search = explain(model, seen, ruled_out, doubtful), costs = List<i128>()
-  while costs.size < 10 and search.next_within(steps) is :found(found) { costs.push(found.cost) }
-
-  costs
-}
 
 // Each of the states A, B and C takes all of its parts, and each part has two causes.
 fn three_states(part_count: Size, cost_of: fn(Int) -> Int) -> Model<Text> {
@@ -44,7 +31,8 @@ fn add_vote(edit model: Model<Text>) {
 test "an alarm may take two states out of three" {
   var model = three_states(35, varied)
   add_vote(edit model)
-  expect first_costs(model, ["alarm"]) == [21548, 21561] + List.filled(8, i128(21927))
+  expect first_costs(explain(model, ["alarm"]), max_steps)
+    == [21548, 21561] + List.filled(8, i128(21927))
 }
 
 test "so may three lights, which each take one of two" {
@@ -53,7 +41,7 @@ test "so may three lights, which each take one of two" {
     for state in [first, second] { model.add_rule([state], light) }
   }
 
-  expect first_costs(model, ["red", "blue", "green"])
+  expect first_costs(explain(model, ["red", "blue", "green"]), max_steps)
     == [15409, 15588, 15759] + List.filled(7, i128(15788))
 }
 
@@ -61,7 +49,7 @@ test "two of the three may be forbidden together" {
   var model = three_states(25, cause => 1 + cause % 2)
   add_vote(edit model)
   model.forbid(["A", "B"])
-  expect first_costs(model, ["alarm"]) == [50, 50] + List.filled(8, i128(51))
+  expect first_costs(explain(model, ["alarm"]), max_steps) == [50, 50] + List.filled(8, i128(51))
 }
 
 fn names(prefix: Str, count: Size) -> List<Text> { List.filled_by(count, n => "{prefix} {n}") }
@@ -99,13 +87,15 @@ fn doubt_all(effect: Str, count: Size) -> List<Report<Text>> {
 }
 
 test "an alarm may take three states out of four, with four parts each" {
-  expect first_costs(small_plant(), ["alarm"]) == [6384, 6385] + List.filled(8, i128(6400))
+  expect first_costs(explain(small_plant(), ["alarm"]), max_steps)
+    == [6384, 6385] + List.filled(8, i128(6400))
 }
 
 test "each part's light may be doubtfully ruled out" {
   model = small_plant()
   dark = doubt_all("light", 16)
-  expect first_costs(model, ["alarm"], doubtful: dark) == [6684, 6685] + List.filled(8, i128(6700))
+  expect first_costs(explain(model, ["alarm"], doubtful: dark), max_steps)
+    == [6684, 6685] + List.filled(8, i128(6700))
 
   var search = explain(model, ["alarm"], doubtful: dark)
   expect search.next_few(10).all(found => found.set_aside.size == 12)
@@ -121,32 +111,36 @@ test "a vote's contenders carry on from those that were given" {
 test "so may an effect of each cause" {
   var model = small_plant()
   for cause in 0..208 { model.add_rule(["cause {cause}"], "drip {cause}") }
-  expect first_costs(model, ["alarm"], doubtful: doubt_all("drip", 208))
+  expect first_costs(explain(model, ["alarm"], doubtful: doubt_all("drip", 208)), max_steps)
     == [6684, 6685] + List.filled(8, i128(6700))
 }
 
 test "the causes may cost about as much as the lights" {
   var model = large_plant()
   for cause in 0..200 { model.may_assume("cause {cause}", 10 + 37 * cause % 90) }
-  expect first_costs(model, ["alarm"], doubtful: doubt_all("light", 20))
+  expect first_costs(explain(model, ["alarm"], doubtful: doubt_all("light", 20)), max_steps)
     == [475, 477, 479] + List.filled(7, i128(480))
 }
 
 test "one light may be firmly ruled out too" {
-  expect first_costs(large_plant(), ["alarm"], ["light 0"], doubt_all("light", 20))
-    == [6762, 6768] + List.filled(8, i128(6778))
+  expect first_costs(
+    explain(large_plant(), ["alarm"], ["light 0"], doubt_all("light", 20)),
+    max_steps,
+  ) == [6762, 6768] + List.filled(8, i128(6778))
 }
 
 test "two parts with dark lights may be forbidden together" {
   var model = large_plant()
   model.forbid(["part 0", "part 4"])
-  expect first_costs(model, ["alarm"], doubtful: doubt_all("light", 20))
+  expect first_costs(explain(model, ["alarm"], doubtful: doubt_all("light", 20)), max_steps)
     == [6727, 6733] + List.filled(8, i128(6743))
 }
 
 test "every part may be in two states" {
-  expect first_costs(plant(state_count: 6, stride: 2, causes_per_part: 17), ["alarm"])
-    == [4128, 4144, 4144, 4144, 4144, 4144, 4144, 4156, 4160, 4160]
+  expect first_costs(
+    explain(plant(state_count: 6, stride: 2, causes_per_part: 17), ["alarm"]),
+    max_steps,
+  ) == [4128, 4144, 4144, 4144, 4144, 4144, 4144, 4156, 4160, 4160]
 }
 
 test "every part may be in a forbidden combination" {
@@ -155,7 +149,7 @@ test "every part may be in a forbidden combination" {
     model.forbid(["part {part}", "part {part + 4}", "part {part + 8}"])
   }
 
-  expect first_costs(model, ["alarm"]) == [6408] + List.filled(9, i128(6424))
+  expect first_costs(explain(model, ["alarm"]), max_steps) == [6408] + List.filled(9, i128(6424))
 }
 
 test "a state may also be assumed outright, while it shares many parts" {
@@ -177,7 +171,7 @@ test "a state may also be assumed outright, while it shares many parts" {
     }
   }
 
-  expect first_costs(model, ["alarm"], doubtful: doubt_all("light", 90), steps: 10 * max_steps)
+  expect first_costs(explain(model, ["alarm"], doubtful: doubt_all("light", 90)), 10 * max_steps)
     == [50612] + List.filled(9, i128(50733))
 }
 
@@ -202,6 +196,6 @@ test "any one state may do, with panel lights that parts of several states share
     dark.push(Report { fact: "panel {panel}", side: :ruled_out, price: 1000 + 379 * panel % 9000 })
   }
 
-  expect first_costs(model, ["alarm"], doubtful: dark)
+  expect first_costs(explain(model, ["alarm"], doubtful: dark), max_steps)
     == [95783, 95791, 95791, 95791, 95791, 95791, 95791, 95791, 95799, 95799]
 }
