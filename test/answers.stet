@@ -5,6 +5,7 @@ import abduce { Explanation, suggest, suggest_among }
 import random { Rng }
 import ./harness/searches { first_ten }
 import ./models/cases { Case }
+import ./models/facts { side_of }
 import ./models/networks { draw, shapes, with_doubts }
 
 data LeaderLost { name: Text, cost: i128 }
@@ -42,7 +43,7 @@ fn follow(edit rng: Rng, name: Str, take case: Case, checks: Checks) {
     is_firm = rng.below(100) < percent_firm
     price = [1, 25, 100, 100_000][rng.below(4)]
     if not is_firm {
-      case.doubt(check.fact, if is_seen { :seen } else { :ruled_out }, price)
+      case.doubt(check.fact, side_of(is_seen), price)
     } else if is_seen {
       case.seen.push(check.fact)
     } else {

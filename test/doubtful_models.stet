@@ -4,6 +4,7 @@ import random { Rng }
 import ./harness/failures { WrongCosts }
 import ./harness/searches { first_ten }
 import ./models/cases { Case }
+import ./models/facts { side_of }
 
 // A case, and what the causes that are really present would cost as its explanation.
 data Drawn { case: Case = Case {}, true_cost: Int = 0 }
@@ -14,7 +15,7 @@ fn Drawn.add_cause(edit self, cause: Str, cost: Int, is_present: Bool) {
 }
 
 fn Drawn.add_report(edit self, fact: Str, is_true: Bool, is_wrong: Bool, price: Int) {
-  @case.doubt(fact, if is_true != is_wrong { :seen } else { :ruled_out }, price)
+  @case.doubt(fact, side_of(is_true != is_wrong), price)
   if is_wrong { @true_cost += price }
 }
 

@@ -1,14 +1,13 @@
 // Checks that no step of a search takes much longer than a pass over the model, so that a caller
 // of `next_within` can keep a deadline. Each model needs thousands of passes for one explanation.
-import abduce { Model, Report, Side }
+import abduce { Model, Report }
 import ./harness/searches { cpu_micros }
+import ./models/facts { names, report_each }
 
 data SlowStep { name: Text }
 data WrongAnswer { name: Text }
 
 const max_passes = 10
-
-fn names(prefix: Str, count: Size) -> List<Text> { List.filled_by(count, n => "{prefix} {n}") }
 
 // One rule has all the parts as premises.
 fn wide_rule(width: Size, cost: Int) -> Model<Text> {
@@ -85,10 +84,6 @@ fn wide_vote(width: Size) -> Model<Text> {
   model
 }
 
-fn doubts(facts: [Text], side: Side, price: Int) -> List<Report<Text>> {
-  facts.map(fact => Report { fact, side, price })
-}
-
 // Finds the first explanation, and returns the time of the longest step in passes over the model.
 // A pass is the time that it takes to start the search, so a slow machine gives the same count.
 fn longest_step(
@@ -148,27 +143,27 @@ fn main() {
   check("ten places to get to", network(300, 2), on_the_way, assumption_count: 301)
 
   symptoms = names("symptom", 8000)
-  check("all set aside", separate_causes(8000), [], 0, doubts(symptoms, :seen, 0))
-  check("all kept", separate_causes(2000), [], 2000, doubts(symptoms[..2000], :seen, 2))
+  check("all set aside", separate_causes(8000), [], 0, report_each(symptoms, :seen, 0))
+  check("all kept", separate_causes(2000), [], 2000, report_each(symptoms[..2000], :seen, 2))
   check(
     "many tolls, far away",
     long_chain(500, 4000, 8000),
     ["link 0"],
     500,
-    doubts(symptoms, :ruled_out, 1),
+    report_each(symptoms, :ruled_out, 1),
   )
   check(
     "tolls along a route",
     network(500, 2000),
     ["place 501"],
     501,
-    doubts(names("place", 501), :ruled_out, 1),
+    report_each(names("place", 501), :ruled_out, 1),
   )
 
-  dark = doubts(names("light", 1500), :ruled_out, 1)
+  dark = report_each(names("light", 1500), :ruled_out, 1)
   check("tolls in a vote", wide_vote(500), ["alarm"], 2000, dark)
 
   repeats: List<Text> = List.filled(10_000, "symptom 0")
-  both_ways = doubts(repeats, :seen, 1) + doubts(repeats, :ruled_out, 1)
+  both_ways = report_each(repeats, :seen, 1) + report_each(repeats, :ruled_out, 1)
   check("one fact, many reports", separate_causes(1), [], 0, both_ways)
 }

@@ -1,13 +1,10 @@
 // Large models in which every report is doubtful, and a few are wrong.
 import abduce { Model, Report, explain, suggest_among }
 import random
+import ../test/models/facts { report, side_of }
 import ./helpers { costs_of, first_costs, first_few }
 
 const max_steps = 200_000
-
-fn report(fact: Text, is_seen: Bool, price: Int) -> Report<Text> {
-  Report { fact, side: if is_seen { :seen } else { :ruled_out }, price }
-}
 
 // There are 200 racks of 40 hosts.
 fn racks() -> Model<Text> {
@@ -31,12 +28,12 @@ fn racks() -> Model<Text> {
 }
 
 test "one stale report doesn't hide a dead rack" {
-  reports = List.filled_by(8000, host => report("down {host}", host < 39, 25))
+  reports = List.filled_by(8000, host => report("down {host}", side_of(host < 39), 25))
   leaders = first_few(explain(racks(), seen: [], doubtful: reports), max_steps)
   expect costs_of(leaders) == [55, 65, 390, 395, 395, 395, 395, 395, 395, 395]
   for at, cause in ["switch 0", "power 0"] {
     expect leaders[at].assumptions == [cause]
-    expect leaders[at].set_aside == [report("down 39", false, 25)]
+    expect leaders[at].set_aside == [report("down 39", :ruled_out, 25)]
   }
 }
 
@@ -44,7 +41,7 @@ test "one stale report doesn't hide a dead rack" {
 test "nor does one in each of twenty dead racks, wherever they are" {
   first = each(0, 180)
   reports = List.filled_by(8000, host => {
-    report("down {host}", first <= host / 40 < first + 20 and host % 40 < 39, 25)
+    report("down {host}", side_of(first <= host / 40 < first + 20 and host % 40 < 39), 25)
   })
 
   expect first_costs(explain(racks(), seen: [], doubtful: reports), max_steps)
@@ -59,15 +56,17 @@ test "nor do they where each ten racks share a cause too" {
   }
 
   // The first two racks of each pod are dead.
-  reports =
-    List.filled_by(8000, host => report("down {host}", host % 400 < 80 and host % 40 < 39, 25))
+  reports = List.filled_by(
+    8000,
+    host => report("down {host}", side_of(host % 400 < 80 and host % 40 < 39), 25),
+  )
   expect first_costs(explain(model, seen: [], doubtful: reports), max_steps)
     == [2200] + List.filled(9, i128(2210))
 }
 
 test "a newer poll may contradict an older one, on four hosts in each of six racks" {
-  older = List.filled_by(8000, host => report("down {host}", false, 10))
-  newer = List.filled_by(24, n => report("down {n / 4 * 40 + n % 4}", true, 25))
+  older = List.filled_by(8000, host => report("down {host}", :ruled_out, 10))
+  newer = List.filled_by(24, n => report("down {n / 4 * 40 + n % 4}", :seen, 25))
   leaders = first_few(explain(racks(), seen: [], doubtful: older + newer), max_steps)
   expect costs_of(leaders) == [480] + List.filled(9, i128(485))
   expect leaders[0].assumptions == List.filled_by(24, n => "crash {n / 4 * 40 + n % 4}")
@@ -77,7 +76,7 @@ test "a newer poll may contradict an older one, on four hosts in each of six rac
 test "a dead rack has few contenders, until the margin reaches the crowd behind them" {
   (margin, size) = each((60, 2), (335, 3), (340, 10))
   model = racks()
-  reports = List.filled_by(8000, host => report("down {host}", host < 39, 25))
+  reports = List.filled_by(8000, host => report("down {host}", side_of(host < 39), 25))
   var search = explain(model, seen: [], doubtful: reports)
   costs: List<i128> = [55, 65, 390, 395, 395, 395, 395, 395, 395, 395]
   expect search.contenders(margin, count: 10).map(found => found.cost) == costs[..size]
@@ -95,7 +94,10 @@ fn catalog(nth: Int) -> (Model<Text>, List<Report<Text>>) {
     }
   }
 
-  (model, List.filled_by(307, n => report("effect {n}", present.has(n) != (n % nth == 0), 40)))
+  (
+    model,
+    List.filled_by(307, n => report("effect {n}", side_of(present.has(n) != (n % nth == 0)), 40)),
+  )
 }
 
 test "three causes among 200 are found in spite of 16 wrong reports" {
@@ -131,7 +133,9 @@ test "checking until the contenders suggest nothing comes to an end, with one le
       return
     }
 
-    reports.push(report(check.fact, truth.predictions.has(check.fact) != (rng.below(10) == 0), 40))
+    reports.push(
+      report(check.fact, side_of(truth.predictions.has(check.fact) != (rng.below(10) == 0)), 40)
+    )
   }
 
   panic("there was still something to check")

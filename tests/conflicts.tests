@@ -1,6 +1,7 @@
 // A search has to settle a conflict once, and not again for each way of deriving the facts in it.
 // That goes for what was seen, and for the steps on the way there.
-import abduce { Model, Report, explain }
+import abduce { Model, explain }
+import ../test/models/facts { report, report_each }
 import ./helpers { first_costs }
 
 const max_steps = 10_000
@@ -116,7 +117,7 @@ test "or to something that was doubtfully ruled out, whether that's worth its pr
   model.add_rule(["hot", "cold"], "crack")
   model.add_rule(["crack"], "leak")
   (price, expected) = each((1000, [125, 125, 126, 126, 126]), (40, [90, 91, 91, 91, 91]))
-  no_leak = Report<Text> { fact: "leak", side: :ruled_out, price }
+  no_leak = report("leak", :ruled_out, price)
   expect first_costs(explain(model, ["red", "blue"], doubtful: [no_leak]), max_steps, count: 5)
     == expected.map(cost => i128(cost))
 }
@@ -124,7 +125,7 @@ test "or to something that was doubtfully ruled out, whether that's worth its pr
 test "of two doubtful lights whose states are forbidden together, one is set aside" {
   var model = lights(25)
   model.forbid(["hot", "cold"])
-  both = ["red", "blue"].map(light => Report<Text> { fact: light, side: :seen, price: 60 })
+  both = report_each(["red", "blue"], :seen, 60)
   expect first_costs(explain(model, [], doubtful: both), max_steps, count: 5)
     == [85, 85, 86, 86, 86]
 }

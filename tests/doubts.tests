@@ -1,5 +1,6 @@
 // Doubtful reports in a garden, where the explanations can be worked out by hand.
 import abduce { Explanation, Model, Report, Rule, Suggestion, explain, suggest, suggest_among }
+import ../test/models/facts { report }
 
 fn garden() -> Model<Text> {
   var model = Model<Text>.new()
@@ -12,9 +13,6 @@ fn garden() -> Model<Text> {
   model.forbid(["rain", "sprinkler"])
   model
 }
-
-fn saw(fact: Text, price: Int) -> Report<Text> { Report { fact, side: :seen, price } }
-fn missed(fact: Text, price: Int) -> Report<Text> { Report { fact, side: :ruled_out, price } }
 
 fn explain_all(
   seen: [Text],
@@ -30,7 +28,9 @@ fn summary(all_found: [Explanation<Text>]) -> List<Text> {
   all_found.map(found => "{found.assumptions.join("+")}={found.cost}")
 }
 
-fn road_and_roof() -> List<Report<Text>> { [saw("wet road", 6), missed("wet roof", 3)] }
+fn road_and_roof() -> List<Report<Text>> {
+  [report("wet road", :seen, 6), report("wet roof", :ruled_out, 3)]
+}
 
 test "an explanation may set aside a seen fact or a ruled-out one, at its price" {
   all_found = explain_all(["wet grass"], road_and_roof())
@@ -38,9 +38,9 @@ test "an explanation may set aside a seen fact or a ruled-out one, at its price"
 
   [both, rain, sprinkler] = all_found else panic("there are three")
   expect both.set_aside.is_empty()
-  expect rain.set_aside == [missed("wet roof", 3)] and rain.derivation.size == 3
+  expect rain.set_aside == [report("wet roof", :ruled_out, 3)] and rain.derivation.size == 3
   expect rain.derivation.any(step => step.premises == ["rain"] and step.conclusion == "wet roof")
-  expect sprinkler.set_aside == [saw("wet road", 6)] and sprinkler.derivation.size == 1
+  expect sprinkler.set_aside == [report("wet road", :seen, 6)] and sprinkler.derivation.size == 1
   expect not sprinkler.predictions.has("wet road")
 }
 
@@ -52,13 +52,18 @@ test "a fact with only a doubtful report is worth checking again" {
 }
 
 test "a fact with a firm report is never suggested, even if it has a doubtful one too" {
-  leaders = explain_all(["wet grass"], road_and_roof() + [missed("wet grass", 1)])
+  leaders = explain_all(["wet grass"], road_and_roof() + [report("wet grass", :ruled_out, 1)])
   expect suggest_among(leaders, ["wet grass"]) is none
   expect suggest(leaders) is some(check) and check.fact != "wet grass"
 }
 
 test "each report counts by itself, and they're listed in the order given" {
-  reports = [saw("wet roof", 4), missed("wet roof", 1), saw("hail", 2), missed("wet roof", 2)]
+  reports = [
+    report("wet roof", :seen, 4),
+    report("wet roof", :ruled_out, 1),
+    report("hail", :seen, 2),
+    report("wet roof", :ruled_out, 2),
+  ]
   all_found = explain_all(["wet grass"], reports)
   expect summary(all_found) == ["sprinkler=9", "rain=10"]
   expect all_found[0].set_aside == [reports[0], reports[2]]
@@ -66,13 +71,13 @@ test "each report counts by itself, and they're listed in the order given" {
 }
 
 test "a doubtful report that contradicts a firm one is set aside" {
-  reports = [saw("wet road", 7), missed("wet grass", 0)]
+  reports = [report("wet road", :seen, 7), report("wet grass", :ruled_out, 0)]
   all_found = explain_all(["wet grass"], reports, ruled_out: ["wet road"])
   expect summary(all_found) == ["sprinkler=10"] and all_found[0].set_aside == reports
 }
 
 test "prices add up exactly, even past the largest Int" {
-  reports = [saw("rain", Int.max_value()), saw("sprinkler", Int.max_value())]
+  reports = [report("rain", :seen, Int.max_value()), report("sprinkler", :seen, Int.max_value())]
   all_found = explain_all([], reports)
   expect summary(all_found)
     == ["sprinkler=9223372036854775810", "rain=9223372036854775812", "=18446744073709551614"]
@@ -81,7 +86,8 @@ test "prices add up exactly, even past the largest Int" {
 }
 
 test "an explanation still comes when setting its report aside is cheaper, or free" {
-  expect summary(explain_all([], [saw("wet road", 0)])) == ["=0", "street cleaning=4", "rain=5"]
+  expect summary(explain_all([], [report("wet road", :seen, 0)]))
+    == ["=0", "street cleaning=4", "rain=5"]
 }
 
 test "a report against what the rules already give is set aside, even by the empty explanation" {
@@ -89,7 +95,7 @@ test "a report against what the rules already give is set aside, even by the emp
   model.add_rule([], "mains")
   model.may_assume("fuse", 4)
   model.add_rule(["mains", "fuse"], "dark")
-  reports = [saw("dark", 6), missed("mains", 7)]
+  reports = [report("dark", :seen, 6), report("mains", :ruled_out, 7)]
 
   all_found = explain(model, seen: ["mains"], doubtful: reports).list()
   expect summary(all_found) == ["fuse=11", "=13"]
@@ -141,7 +147,7 @@ test "a search with no explanations has no contenders" {
 }
 
 test "a margin is exact, even past the largest Int" {
-  reports = [saw("rain", Int.max_value()), saw("sprinkler", Int.max_value())]
+  reports = [report("rain", :seen, Int.max_value()), report("sprinkler", :seen, Int.max_value())]
   all_found: List<Text> = [
     "sprinkler=9223372036854775810", "rain=9223372036854775812", "=18446744073709551614",
   ]

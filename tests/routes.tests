@@ -1,5 +1,6 @@
 // A route through a network has an assumption for each of its links.
 import abduce { Model, Report, explain, suggest }
+import ../test/models/facts { report }
 import ./helpers { first_costs }
 
 const max_steps = 200_000
@@ -48,9 +49,9 @@ test "they go around places that were ruled out" {
 test "a route may pass a place that's doubtfully ruled out, and there may be no route at all" {
   model = grid(14)
   reports: List<Report<Text>> = [
-    Report { fact: "13,13", side: :seen, price: 800 },
-    Report { fact: "1,1", side: :ruled_out, price: 25 },
-    Report { fact: "12,13", side: :ruled_out, price: 10 },
+    report("13,13", :seen, 800),
+    report("1,1", :ruled_out, 25),
+    report("12,13", :ruled_out, 10),
   ]
 
   var search = explain(model, seen: [], doubtful: reports)
@@ -63,7 +64,7 @@ test "a price that two places bring about together isn't found again for each ro
   var model = grid(14)
   model.add_rule(["11,13", "12,13"], "alarm")
   price = each(200, 1000)
-  no_alarm = Report<Text> { fact: "alarm", side: :ruled_out, price }
+  no_alarm = report("alarm", :ruled_out, price)
 
   // These leave no way to the end but through both places.
   closed: List<Text> = ["12,12", "13,12"]
@@ -76,7 +77,7 @@ test "an alarm on each link may be doubtfully ruled out" {
   var model = grid(14)
   links = model.costs.keys()
   for link in links { model.add_rule([link], "alarm {link}") }
-  quiet = links.map(link => Report<Text> { fact: "alarm {link}", side: :ruled_out, price: 25 })
+  quiet = links.map(link => report("alarm {link}", :ruled_out, 25))
   expect first_costs(explain(model, ["13,13"], doubtful: quiet), max_steps)
     == [1402, 1408, 1417, 1420, 1423, 1426, 1432, 1435, 1435, 1438]
 }
@@ -112,7 +113,7 @@ test "so may four places, with a fifth ruled out" {
 
 test "a place on the way may be doubtfully seen" {
   model = grid(14)
-  on_the_way = Report<Text> { fact: "1,0", side: :seen, price: 25 }
+  on_the_way = report("1,0", :seen, 25)
   expect first_costs(explain(model, ["13,13"], doubtful: [on_the_way]), max_steps)
     == [752, 767, 770, 775, 782, 783, 785, 788, 790, 793]
   expect explain(model, ["13,13"], doubtful: [on_the_way]).get(5)?.set_aside == [on_the_way]

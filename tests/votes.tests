@@ -1,6 +1,7 @@
 // Where the symptoms need some combination of a few states, a search has to choose the combination
 // once, and not again for each way of deriving the states.
 import abduce { Model, Report, explain }
+import ../test/models/facts { names, report, report_each }
 import ./helpers { first_costs }
 
 const max_steps = 10_000
@@ -52,8 +53,6 @@ test "two of the three may be forbidden together" {
   expect first_costs(explain(model, ["alarm"]), max_steps) == [50, 50] + List.filled(8, i128(51))
 }
 
-fn names(prefix: Str, count: Size) -> List<Text> { List.filled_by(count, n => "{prefix} {n}") }
-
 // The alarm takes three states. Each state takes four parts, and each part gives a light. With a
 // stride below four, neighboring states share parts.
 fn plant(state_count: Size, stride: Size, causes_per_part: Size) -> Model<Text> {
@@ -82,10 +81,6 @@ fn plant(state_count: Size, stride: Size, causes_per_part: Size) -> Model<Text> 
 fn small_plant() -> Model<Text> { plant(state_count: 4, stride: 4, causes_per_part: 13) }
 fn large_plant() -> Model<Text> { plant(state_count: 5, stride: 4, causes_per_part: 10) }
 
-fn doubt_all(effect: Str, count: Size) -> List<Report<Text>> {
-  names(effect, count).map(fact => Report<Text> { fact, side: :ruled_out, price: 25 })
-}
-
 test "an alarm may take three states out of four, with four parts each" {
   expect first_costs(explain(small_plant(), ["alarm"]), max_steps)
     == [6384, 6385] + List.filled(8, i128(6400))
@@ -93,7 +88,7 @@ test "an alarm may take three states out of four, with four parts each" {
 
 test "each part's light may be doubtfully ruled out" {
   model = small_plant()
-  dark = doubt_all("light", 16)
+  dark = report_each(names("light", 16), :ruled_out, 25)
   expect first_costs(explain(model, ["alarm"], doubtful: dark), max_steps)
     == [6684, 6685] + List.filled(8, i128(6700))
 
@@ -103,7 +98,7 @@ test "each part's light may be doubtfully ruled out" {
 
 test "a vote's contenders carry on from those that were given" {
   model = small_plant()
-  var search = explain(model, ["alarm"], doubtful: doubt_all("light", 16))
+  var search = explain(model, ["alarm"], doubtful: report_each(names("light", 16), :ruled_out, 25))
   expect search.contenders(margin: 1, count: 10).map(found => found.cost) == [6684, 6685]
   expect search.contenders(margin: 0, count: 3).map(found => found.cost) == [6700, 6700, 6700]
 }
@@ -111,20 +106,24 @@ test "a vote's contenders carry on from those that were given" {
 test "so may an effect of each cause" {
   var model = small_plant()
   for cause in 0..208 { model.add_rule(["cause {cause}"], "drip {cause}") }
-  expect first_costs(explain(model, ["alarm"], doubtful: doubt_all("drip", 208)), max_steps)
-    == [6684, 6685] + List.filled(8, i128(6700))
+  expect first_costs(
+    explain(model, ["alarm"], doubtful: report_each(names("drip", 208), :ruled_out, 25)),
+    max_steps,
+  ) == [6684, 6685] + List.filled(8, i128(6700))
 }
 
 test "the causes may cost about as much as the lights" {
   var model = large_plant()
   for cause in 0..200 { model.may_assume("cause {cause}", 10 + 37 * cause % 90) }
-  expect first_costs(explain(model, ["alarm"], doubtful: doubt_all("light", 20)), max_steps)
-    == [475, 477, 479] + List.filled(7, i128(480))
+  expect first_costs(
+    explain(model, ["alarm"], doubtful: report_each(names("light", 20), :ruled_out, 25)),
+    max_steps,
+  ) == [475, 477, 479] + List.filled(7, i128(480))
 }
 
 test "one light may be firmly ruled out too" {
   expect first_costs(
-    explain(large_plant(), ["alarm"], ["light 0"], doubt_all("light", 20)),
+    explain(large_plant(), ["alarm"], ["light 0"], report_each(names("light", 20), :ruled_out, 25)),
     max_steps,
   ) == [6762, 6768] + List.filled(8, i128(6778))
 }
@@ -132,8 +131,10 @@ test "one light may be firmly ruled out too" {
 test "two parts with dark lights may be forbidden together" {
   var model = large_plant()
   model.forbid(["part 0", "part 4"])
-  expect first_costs(explain(model, ["alarm"], doubtful: doubt_all("light", 20)), max_steps)
-    == [6727, 6733] + List.filled(8, i128(6743))
+  expect first_costs(
+    explain(model, ["alarm"], doubtful: report_each(names("light", 20), :ruled_out, 25)),
+    max_steps,
+  ) == [6727, 6733] + List.filled(8, i128(6743))
 }
 
 test "every part may be in two states" {
@@ -171,8 +172,10 @@ test "a state may also be assumed outright, while it shares many parts" {
     }
   }
 
-  expect first_costs(explain(model, ["alarm"], doubtful: doubt_all("light", 90)), 10 * max_steps)
-    == [50612] + List.filled(9, i128(50733))
+  expect first_costs(
+    explain(model, ["alarm"], doubtful: report_each(names("light", 90), :ruled_out, 25)),
+    10 * max_steps,
+  ) == [50612] + List.filled(9, i128(50733))
 }
 
 test "any one state may do, with panel lights that parts of several states share" {
@@ -193,7 +196,7 @@ test "any one state may do, with panel lights that parts of several states share
       model.add_rule(["part {(stride * panel + stride) % 64}"], "panel {panel}")
     }
 
-    dark.push(Report { fact: "panel {panel}", side: :ruled_out, price: 1000 + 379 * panel % 9000 })
+    dark.push(report("panel {panel}", :ruled_out, 1000 + 379 * panel % 9000))
   }
 
   expect first_costs(explain(model, ["alarm"], doubtful: dark), max_steps)

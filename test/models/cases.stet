@@ -1,5 +1,6 @@
 // A model and its evidence as plain lists, which both the package and a reference solver can read.
 import abduce
+import ./facts { report }
 
 pub data Case {
   rules: List<(List<Text>, Text)> = [],
@@ -21,7 +22,7 @@ pub fn Case.may_assume(edit self, fact: Str, cost: Int) { @costs[fact] = cost }
 pub fn Case.forbid(edit self, combination: [Text]) { @forbidden.push(combination) }
 
 pub fn Case.doubt(edit self, fact: Str, side: abduce.Side, price: Int) {
-  @doubtful.push(abduce.Report<Text> { fact, side, price })
+  @doubtful.push(report(fact, side, price))
 }
 
 pub fn Case.model(self) -> abduce.Model<Text> {
