@@ -1,17 +1,10 @@
-// Each fact is a letter, and "ab>c" is the rule that a and b together lead to c.
-fn rules_of(text: Str) -> RuleSet<Char> {
-  var rules = RuleSet<Char>.new()
-  for word in text.words() {
-    letters = word.char_list()
-    rules.add(Rule { premises: letters[..letters.size - 2], conclusion: letters[letters.size - 1] })
-  }
+import ../shorthand { letters, model_of }
 
-  rules
-}
+fn rule_set(text: Str) -> RuleSet<Char> { model_of(text).rules }
 
 fn what_follows(rules: Str, assumed: Str) -> Text {
-  facts = rules_of(rules).consequences(assumed.char_list())
-  facts.keys().sorted().map(letter => "{letter}").join("")
+  facts = rule_set(rules).consequences(assumed.char_list())
+  letters(facts.keys().sorted())
 }
 
 test "rules chain, in whatever order they were added" {
@@ -32,16 +25,16 @@ test "a circle of rules doesn't support itself" {
 }
 
 test "a derivation has just the rules that lead to the goals, each after those it relies on" {
-  rules = rules_of("bc>d a>x b>c a>b d>y")
-  expect rules.derivation(['a'], ['d']) == rules_of("a>b b>c bc>d").list
+  rules = rule_set("bc>d a>x b>c a>b d>y")
+  expect rules.derivation(['a'], ['d']) == rule_set("a>b b>c bc>d").list
 }
 
 test "a step that two goals share is taken once" {
-  rules = rules_of("a>b b>c b>d")
+  rules = rule_set("a>b b>c b>d")
   expect rules.derivation(['a'], ['c', 'd', 'c']) == rules.list
 }
 
 test "a derivation doesn't go around a circle" {
-  rules = rules_of("c>b b>c a>b c>a")
-  expect rules.derivation(['a'], ['a', 'c']) == rules_of("a>b b>c").list
+  rules = rule_set("c>b b>c a>b c>a")
+  expect rules.derivation(['a'], ['a', 'c']) == rule_set("a>b b>c").list
 }

@@ -1,6 +1,4 @@
-import ./problem { find_candidates, pose }
-import ../logic/model { Evidence }
-import ../shorthand { model_of, reports_of }
+import ./posed { Posed, posed }
 
 fn outlook(
   text: Str,
@@ -9,20 +7,12 @@ fn outlook(
   rejected: Str = "",
   doubtful: Str = "",
 ) -> Outlook {
-  model = model_of(text)
-  evidence = Evidence { seen: seen.char_list(), doubtful: reports_of(doubtful) }
-  candidates = find_candidates(model, evidence)
-  var branch = Branch {}
-  for id, letter in candidates {
-    if assumed.char_list().has(letter) { branch.assumed.push(id) }
-    if rejected.char_list().has(letter) { branch.rejected.push(id) }
-  }
-
-  assess(Frozen.of(pose(model, evidence, candidates)), branch)
+  case = posed(text, seen, doubtful)
+  assess(case, Branch { assumed: case.ids_of(assumed), rejected: case.ids_of(rejected) })
 }
 
-fn assess(problem: Frozen<Problem>, branch: Branch) -> Outlook {
-  var assessment = Assessment.start(problem, Frozen.of(Shape.of(problem)), branch)
+fn assess(case: Posed, branch: Branch) -> Outlook {
+  var assessment = Assessment.start(case.problem, case.shape, branch)
   loop {
     if assessment.step() is some(found) { return found }
   }
@@ -109,13 +99,11 @@ test "the bound passes over a cause or a step that would lead to a conflict" {
 // The cheap causes of s and t go by way of h and k, which are forbidden together. This splits that
 // problem, and assesses both parts with these assumptions. The ids of a to d are 0 to 3.
 fn parts_of_clash(assumed: [FactId]) -> List<Outlook> {
-  model = model_of("a=1 b=1 c=5 d=7 a>h b>k h>s k>t c>s d>t !hk")
-  evidence = Evidence<Char> { seen: ['s', 't'] }
-  problem = Frozen.of(pose(model, evidence, find_candidates(model, evidence)))
-  :open(Estimate { split_on: :step(step), .. }) = assess(problem, Branch {}) else return []
+  case = posed("a=1 b=1 c=5 d=7 a>h b>k h>s k>t c>s d>t !hk", "st")
+  :open(Estimate { split_on: :step(step), .. }) = assess(case, Branch {}) else return []
   [
-    assess(problem, Branch { assumed, present: [step] }),
-    assess(problem, Branch { assumed, absent: [step] }),
+    assess(case, Branch { assumed, present: [step] }),
+    assess(case, Branch { assumed, absent: [step] }),
   ]
 }
 
@@ -171,10 +159,8 @@ test "a doubtful symptom is decided on before a tree is sought" {
 
 // Assesses the branch in which the fact of the first report holds.
 fn outlook_with_step(text: Str, doubtful: Str) -> Outlook {
-  model = model_of(text)
-  evidence = Evidence<Char> { seen: ['s'], doubtful: reports_of(doubtful) }
-  problem = Frozen.of(pose(model, evidence, find_candidates(model, evidence)))
-  assess(problem, Branch { present: [problem.reports[0].fact] })
+  case = posed(text, "s", doubtful)
+  assess(case, Branch { present: [case.problem.reports[0].fact] })
 }
 
 test "a branch that has a state has its parts, with their effects and conflicts" {
@@ -186,14 +172,11 @@ test "a branch that has a state has its parts, with their effects and conflicts"
 // Returns the letter of what the whole search is first split on. That has to be one candidate, or
 // a step that's in a report.
 fn first_split(text: Str, doubtful: Str) -> Char? {
-  model = model_of(text)
-  evidence = Evidence<Char> { seen: ['s'], doubtful: reports_of(doubtful) }
-  candidates = find_candidates(model, evidence)
-  problem = Frozen.of(pose(model, evidence, candidates))
-  :open(estimate) = assess(problem, Branch {}) else return none
+  case = posed(text, "s", doubtful)
+  :open(estimate) = assess(case, Branch {}) else return none
   match estimate.split_on {
-    :candidates([id]) => candidates[id]
-    :step(id) => evidence.doubtful[try problem.reports.find_where(report => report.fact == id)].fact
+    :candidates([id]) => case.candidates[id]
+    :step(id) => case.reported(id)
     else => none
   }
 }

@@ -1,28 +1,24 @@
-import ../shorthand { letters, model_of, reports_of }
+import ../shorthand { letters }
+import ./posed { posed }
 
 test "the candidates are the assumable facts behind what was seen, in the model's order" {
-  model = model_of("c=1 z=1 a=1 s=1 a>m mc>s z>y")
-  expect letters(find_candidates(model, Evidence<Char> { seen: ['s'] })) == "cas"
+  expect letters(posed("c=1 z=1 a=1 s=1 a>m mc>s z>y").candidates) == "cas"
 }
 
 test "rules and conflicts that can't matter are left out" {
-  model = model_of("a=7 z=1 aa>s aq>s a>x z>y !az")
-  problem = pose(model, Evidence<Char> { seen: ['s', 's'], ruled_out: ['y'] }, ['a'])
+  problem = posed("a=7 z=1 aa>s aq>s a>x z>y !az", seen: "ss", ruled_out: "y").problem
   expect problem.costs == [7] and problem.goals.keys() == [1]
   expect problem.rules == [Rule<FactId> { premises: [0], conclusion: 1 }]
 }
 
 test "what's ruled out or forbidden leads to the contradiction" {
-  model = model_of("a=1 b=1 ab>s a>x !bx")
-  problem = pose(model, Evidence<Char> { seen: ['s'], ruled_out: ['x'] }, ['a', 'b'])
+  problem = posed("a=1 b=1 ab>s a>x !bx", ruled_out: "x").problem
   [ruled_out, forbidden] = problem.by_conclusion[problem.contradiction] else panic("two rules")
   expect problem.rules[ruled_out].premises == [3] and problem.rules[forbidden].premises == [1, 3]
 }
 
 test "each doubtful report is kept, and only a firm one is a goal or a conflict" {
-  model = model_of("a=1 a>s a>t a>x")
-  evidence = Evidence<Char> { seen: ['s'], doubtful: reports_of("+t4 -x5 +z6 -t7") }
-  problem = pose(model, evidence, ['a'])
+  problem = posed("a=1 a>s a>t a>x", doubtful: "+t4 -x5 +z6 -t7").problem
   expect problem.goals.keys() == [1] and problem.symptoms.keys() == [1, 2, 4]
   expect problem.reports.map(report => (report.fact, report.price))
     == [(2, 4), (3, 5), (4, 6), (2, 7)]
@@ -30,11 +26,7 @@ test "each doubtful report is kept, and only a firm one is a goal or a conflict"
   expect problem.by_conclusion[problem.contradiction].is_empty()
 }
 
-fn certain_count(text: Str) -> Size {
-  model = model_of(text)
-  evidence = Evidence<Char> { seen: ['s'] }
-  pose(model, evidence, find_candidates(model, evidence)).certain.size
-}
+fn certain_count(text: Str) -> Size { posed(text).problem.certain.size }
 
 test "a goal is certain, and so is a premise that every rule for a certain fact has" {
   expect certain_count("a=1 b=1 a>s b>s") == 1

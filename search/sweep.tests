@@ -1,10 +1,7 @@
-import ./problem { pose }
-import ../logic/model { Evidence }
-import ../shorthand { model_of }
+import ./posed { posed }
 
 test "each candidate is left out of a world with the earlier ones and the later ones that were kept" {
-  model = model_of("a=1 b=1 c=1 d=1 e=1 abcde>s")
-  problem = Frozen.of(pose(model, Evidence<Char> { seen: ['s'] }, "abcde".char_list()))
+  problem = posed("a=1 b=1 c=1 d=1 e=1 abcde>s").problem
   count = each(0..=5)
   to_keep = each(0..32)
   candidates = List.filled_by(count, id => FactId(id))

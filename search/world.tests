@@ -1,12 +1,7 @@
-import ./problem { pose }
-import ../logic/model { Evidence }
-import ../shorthand { model_of }
+import ./posed { posed }
 
 // The candidates a, b and c have the ids 0, 1 and 2.
-fn sample() -> Frozen<Problem> {
-  model = model_of("a=1 b=1 c=1 >k ak>m m>a mb>s c>s !mc")
-  Frozen.of(pose(model, Evidence<Char> { seen: ['s'] }, ['a', 'b', 'c']))
-}
+fn sample() -> Frozen<Problem> { posed("a=1 b=1 c=1 >k ak>m m>a mb>s c>s !mc").problem }
 
 test "a world reaches the goals or the contradiction as facts are assumed" {
   problem = sample()
