@@ -2,33 +2,15 @@
 import abduce { Model, Report, explain, suggest_among }
 import random
 import ../test/models/facts { report, side_of }
+import ../test/models/racks { host_count, plain_racks }
 import ./helpers { costs_of, first_costs, first_few }
 
 const max_steps = 200_000
 
-// There are 200 racks of 40 hosts.
-fn racks() -> Model<Text> {
-  var model = Model<Text>.new()
-  model.may_assume("core", 90)
-  for rack in 0..200 {
-    model.may_assume("switch {rack}", 30)
-    model.may_assume("power {rack}", 40)
-    for cause in ["switch {rack}", "power {rack}", "core"] { model.add_rule([cause], "cut {rack}") }
-    for slot in 0..40 {
-      host = 40 * rack + slot
-      model.may_assume("crash {host}", 10)
-      model.may_assume("cable {host}", 15)
-      for cause in ["cut {rack}", "crash {host}", "cable {host}"] {
-        model.add_rule([cause], "down {host}")
-      }
-    }
-  }
-
-  model
-}
+fn racks() -> Model<Text> { plain_racks().model() }
 
 test "one stale report doesn't hide a dead rack" {
-  reports = List.filled_by(8000, host => report("down {host}", side_of(host < 39), 25))
+  reports = List.filled_by(host_count, host => report("down {host}", side_of(host < 39), 25))
   leaders = first_few(explain(racks(), seen: [], doubtful: reports), max_steps)
   expect costs_of(leaders) == [55, 65, 390, 395, 395, 395, 395, 395, 395, 395]
   for at, cause in ["switch 0", "power 0"] {
@@ -40,7 +22,7 @@ test "one stale report doesn't hide a dead rack" {
 // The core is behind every symptom, so the bound can spend any stale report's price on it.
 test "nor does one in each of twenty dead racks, wherever they are" {
   first = each(0, 180)
-  reports = List.filled_by(8000, host => {
+  reports = List.filled_by(host_count, host => {
     report("down {host}", side_of(first <= host / 40 < first + 20 and host % 40 < 39), 25)
   })
 
@@ -57,7 +39,7 @@ test "nor do they where each ten racks share a cause too" {
 
   // The first two racks of each pod are dead.
   reports = List.filled_by(
-    8000,
+    host_count,
     host => report("down {host}", side_of(host % 400 < 80 and host % 40 < 39), 25),
   )
   expect first_costs(explain(model, seen: [], doubtful: reports), max_steps)
@@ -65,7 +47,7 @@ test "nor do they where each ten racks share a cause too" {
 }
 
 test "a newer poll may contradict an older one, on four hosts in each of six racks" {
-  older = List.filled_by(8000, host => report("down {host}", :ruled_out, 10))
+  older = List.filled_by(host_count, host => report("down {host}", :ruled_out, 10))
   newer = List.filled_by(24, n => report("down {n / 4 * 40 + n % 4}", :seen, 25))
   leaders = first_few(explain(racks(), seen: [], doubtful: older + newer), max_steps)
   expect costs_of(leaders) == [480] + List.filled(9, i128(485))
@@ -76,7 +58,7 @@ test "a newer poll may contradict an older one, on four hosts in each of six rac
 test "a dead rack has few contenders, until the margin reaches the crowd behind them" {
   (margin, size) = each((60, 2), (335, 3), (340, 10))
   model = racks()
-  reports = List.filled_by(8000, host => report("down {host}", side_of(host < 39), 25))
+  reports = List.filled_by(host_count, host => report("down {host}", side_of(host < 39), 25))
   var search = explain(model, seen: [], doubtful: reports)
   costs: List<i128> = [55, 65, 390, 395, 395, 395, 395, 395, 395, 395]
   expect search.contenders(margin, count: 10).map(found => found.cost) == costs[..size]
