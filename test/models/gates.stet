@@ -45,20 +45,20 @@ pub fn Gates.add_to(self, edit case: Case) {
     case.seen.push(symptom)
     for set in sets {
       if @has_steps {
-        case.add_rule(names(set), "step {set}")
+        case.add_rule(state_names(set), "step {set}")
         case.add_rule(["step {set}"], symptom)
       } else {
-        case.add_rule(names(set), symptom)
+        case.add_rule(state_names(set), symptom)
       }
     }
   }
 
-  for set in @forbidden { case.forbid(names(set)) }
+  for set in @forbidden { case.forbid(state_names(set)) }
 }
 
 pub fn sets_of(state_count: Size) -> List<Int> { List.filled_by(1 << state_count, set => Int(set)) }
 pub fn includes(whole: Int, part: Int) -> Bool { (whole & part) == part }
-fn names(set: Int) -> List<Text> { members(set).map(state => "state {state}") }
+pub fn state_names(set: Int) -> List<Text> { members(set).map(state => "state {state}") }
 
 pub fn members(set: Int) -> List<Size> {
   List.filled_by(8, state => Size(state)).filter(state => includes(set, 1 << state))
