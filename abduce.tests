@@ -1,4 +1,5 @@
 import ./shorthand { letters, model_of }
+import ./test/models/examples { pigeonholes }
 
 fn describe(found: Explanation<Char>) -> Text { "{letters(found.assumptions)}={found.cost}" }
 
@@ -82,28 +83,6 @@ test "a search carries on from where it stopped" {
   expect search.next() is none
 }
 
-test "contenders that tie come in the usual order" {
-  var model = Model<Text>.new()
-  for (cause, cost) in [("fuse", 4), ("bulb", 4), ("switch", 4), ("wiring", 5)] {
-    model.may_assume(cause, cost)
-    model.add_rule([cause], "dark")
-  }
-
-  (count, size) = each((10, 3), (2, 2))
-  var search = explain(model, seen: ["dark"]), usual = explain(model, seen: ["dark"])
-  tied = search.contenders(margin: 0, count: count)
-  expect tied.map(found => found.cost) == List.filled(size, i128(4))
-  expect tied == usual.next_few(size)
-}
-
-test "an explanation that's beyond the margin is left for a later call" {
-  model = model_of("a=1 b=2 c=4 d=5 e=7 a>s b>s c>s d>s e>s")
-  var search = explain(model, seen: ['s'])
-  expect search.contenders(margin: 1, count: 10).map(found => found.cost) == [1, 2]
-  expect search.contenders(margin: 2, count: 10).map(found => found.cost) == [4, 5]
-  expect search.next()?.cost == 7
-}
-
 // Each symptom has two causes of its own, so there are 2 to the power of `count` explanations.
 fn independent_symptoms(count: Size) -> (Model<Text>, List<Text>) {
   var model = Model<Text>.new()
@@ -154,35 +133,9 @@ test "a search that keeps pausing finds the same explanations" {
   expect all_found == explain(model, symptoms).map(found => found.assumptions)
 }
 
-// There's no way to put 15 pigeons in 14 holes, but it takes billions of steps to find that out.
-fn pigeonholes() -> (Model<Text>, List<Text>) {
-  var model = Model<Text>.new()
-  for pigeon in 0..15 {
-    for hole in 0..14 {
-      model.may_assume("{pigeon} in {hole}", 1)
-      model.add_rule(["{pigeon} in {hole}"], "{pigeon} housed")
-      for other in 0..pigeon { model.forbid(["{pigeon} in {hole}", "{other} in {hole}"]) }
-    }
-  }
-
-  (model, List.filled_by(15, pigeon => "{pigeon} housed"))
-}
-
 test "a step limit gets control back from a hopeless search" {
   (model, symptoms) = pigeonholes()
   var search = explain(model, symptoms)
-  expect search.next_within(100) is :paused
-}
-
-test "contenders don't wait for a hopeless search beyond the margin" {
-  var (model, symptoms) = pigeonholes()
-  model.may_assume("loft", 4)
-  model.add_rule(["loft"], "all housed")
-  model.add_rule(symptoms, "all housed")
-
-  // The holes would cost 15, which is just out.
-  var search = explain(model, seen: ["all housed"])
-  expect search.contenders(margin: 10, count: 10).map(found => found.assumptions) == [["loft"]]
   expect search.next_within(100) is :paused
 }
 

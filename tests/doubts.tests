@@ -1,18 +1,8 @@
 // Doubtful reports in a garden, where the explanations can be worked out by hand.
 import abduce { Explanation, Model, Report, Rule, Suggestion, explain, suggest, suggest_among }
+import ../test/models/examples { garden, road_and_roof }
 import ../test/models/facts { report }
-
-fn garden() -> Model<Text> {
-  var model = Model<Text>.new()
-  model.may_assume("rain", 5)
-  model.may_assume("sprinkler", 3)
-  model.may_assume("street cleaning", 4)
-  for effect in ["wet grass", "wet road", "wet roof"] { model.add_rule(["rain"], effect) }
-  model.add_rule(["sprinkler"], "wet grass")
-  model.add_rule(["street cleaning"], "wet road")
-  model.forbid(["rain", "sprinkler"])
-  model
-}
+import ./helpers { summary }
 
 fn explain_all(
   seen: [Text],
@@ -21,15 +11,6 @@ fn explain_all(
 ) -> List<Explanation<Text>> {
   model = garden()
   explain(model, seen, ruled_out, doubtful).list()
-}
-
-// Lists each explanation's assumptions and cost, as in "rain=5".
-fn summary(all_found: [Explanation<Text>]) -> List<Text> {
-  all_found.map(found => "{found.assumptions.join("+")}={found.cost}")
-}
-
-fn road_and_roof() -> List<Report<Text>> {
-  [report("wet road", :seen, 6), report("wet roof", :ruled_out, 3)]
 }
 
 test "an explanation may set aside a seen fact or a ruled-out one, at its price" {
@@ -101,57 +82,4 @@ test "a report against what the rules already give is set aside, even by the emp
   expect summary(all_found) == ["fuse=11", "=13"]
   expect all_found[0].set_aside == reports[1..] and all_found[1].set_aside == reports
   expect all_found[1].derivation == [Rule<Text> { premises: [], conclusion: "mains" }]
-}
-
-fn contenders_of(
-  seen: [Text],
-  doubtful: [Report<Text>],
-  margin: Int,
-  count: Size = 10,
-) -> List<Explanation<Text>> {
-  model = garden()
-  var search = explain(model, seen, doubtful: doubtful)
-  search.contenders(margin, count)
-}
-
-test "contenders are within the margin of the first, counting the reports that they set aside" {
-  margin = each(0..=2)
-  all_found: List<Text> = ["sprinkler+street cleaning=7", "rain=8", "sprinkler=9"]
-  expect summary(contenders_of(["wet grass"], road_and_roof(), margin)) == all_found[..margin + 1]
-}
-
-test "there are no more contenders than the count" {
-  expect summary(contenders_of(["wet grass"], road_and_roof(), margin: 100, count: 2))
-    == ["sprinkler+street cleaning=7", "rain=8"]
-  expect contenders_of(["wet grass"], road_and_roof(), margin: 100, count: 0).is_empty()
-}
-
-test "contenders start at the cheapest explanation that hasn't been given" {
-  model = garden()
-  var search = explain(model, seen: ["wet grass"], doubtful: road_and_roof())
-  expect search.next()?.cost == 7
-  expect summary(search.contenders(margin: 1, count: 10)) == ["rain=8", "sprinkler=9"]
-  expect search.contenders(margin: 1, count: 10).is_empty()
-}
-
-test "contenders can be the leaders for a suggestion" {
-  expect suggest(contenders_of(["wet grass"], road_and_roof(), margin: 1))
-    == Suggestion<Text> { fact: "wet roof", if_seen: [1], if_ruled_out: [0] }
-  expect suggest(contenders_of(["wet grass"], road_and_roof(), margin: 0)) is none
-}
-
-test "a search with no explanations has no contenders" {
-  model = garden()
-  var search = explain(model, seen: ["wet roof"], ruled_out: ["wet road"])
-  expect search.contenders(margin: 100, count: 10).is_empty()
-}
-
-test "a margin is exact, even past the largest Int" {
-  reports = [report("rain", :seen, Int.max_value()), report("sprinkler", :seen, Int.max_value())]
-  all_found: List<Text> = [
-    "sprinkler=9223372036854775810", "rain=9223372036854775812", "=18446744073709551614",
-  ]
-  expect summary(contenders_of([], reports, margin: 9223372036854775803)) == all_found[..2]
-  expect summary(contenders_of([], reports, margin: 9223372036854775804)) == all_found
-  expect summary(contenders_of([], reports, margin: Int.max_value())) == all_found
 }

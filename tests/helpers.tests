@@ -1,4 +1,4 @@
-// Takes the first few explanations from a search that could get stuck.
+// Takes the first few explanations from a search that could get stuck, and sums them up.
 import abduce { Explanation, Search, explain }
 import ../shorthand { model_of }
 
@@ -33,6 +33,11 @@ pub fn first_costs<Fact: Key + Copy + Owned>(
 
 pub fn costs_of<Fact: Key + Copy + Owned>(leaders: [Explanation<Fact>]) -> List<i128> {
   leaders.map(found => found.cost)
+}
+
+// Lists each explanation's assumptions and cost, as in "rain=5".
+pub fn summary(all_found: [Explanation<Text>]) -> List<Text> {
+  all_found.map(found => "{found.assumptions.join("+")}={found.cost}")
 }
 
 test "a search that's stuck isn't taken for one that has finished" {

@@ -1,32 +1,10 @@
 // A route through a network has an assumption for each of its links.
 import abduce { Model, Report, explain, suggest }
+import ../test/models/examples { grid }
 import ../test/models/facts { report }
 import ./helpers { first_costs }
 
 const max_steps = 200_000
-
-fn add_link(edit model: Model<Text>, one_end: Text, other_end: Text, cost: Int) {
-  link = "{one_end} to {other_end}"
-  model.may_assume(link, cost)
-  model.add_rule([one_end, link], other_end)
-  model.add_rule([other_end, link], one_end)
-}
-
-fn grid(size: Size) -> Model<Text> {
-  var model = Model<Text>.new()
-  model.add_rule([], "0,0")
-  for r in 0..size {
-    for c in 0..size {
-      k = 7 * r * r + 13 * c * c + 5 * r * c
-      if c + 1 < size { add_link(edit model, "{r},{c}", "{r},{c + 1}", 10 + k % 90) }
-      if r + 1 < size {
-        add_link(edit model, "{r},{c}", "{r + 1},{c}", 10 + (k + 31) % 90)
-      }
-    }
-  }
-
-  model
-}
 
 test "each route across a small grid is an explanation" {
   model = grid(3)
@@ -117,14 +95,6 @@ test "a place on the way may be doubtfully seen" {
   expect first_costs(explain(model, ["13,13"], doubtful: [on_the_way]), max_steps)
     == [752, 767, 770, 775, 782, 783, 785, 788, 790, 793]
   expect explain(model, ["13,13"], doubtful: [on_the_way]).get(5)?.set_aside == [on_the_way]
-}
-
-test "a network's contenders carry on from those that were given" {
-  model = grid(14)
-  var search = explain(model, ["13,13"])
-  expect search.contenders(margin: 15, count: 10).map(found => found.cost) == [752, 758, 767]
-  expect search.contenders(margin: 6, count: 10).map(found => found.cost) == [770, 773, 776]
-  expect search.next()?.cost == 782
 }
 
 // That's slow on a large grid, but splitting on places as if they were states is far slower.

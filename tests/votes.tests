@@ -55,13 +55,6 @@ test "each part's light may be doubtfully ruled out" {
   expect search.next_few(10).all(found => found.set_aside.size == 12)
 }
 
-test "a vote's contenders carry on from those that were given" {
-  model = small_plant()
-  var search = explain(model, ["alarm"], doubtful: report_each(names("light", 16), :ruled_out, 25))
-  expect search.contenders(margin: 1, count: 10).map(found => found.cost) == [6684, 6685]
-  expect search.contenders(margin: 0, count: 3).map(found => found.cost) == [6700, 6700, 6700]
-}
-
 test "so may an effect of each cause" {
   var model = small_plant()
   for cause in 0..208 { model.add_rule(["cause {cause}"], "drip {cause}") }

@@ -20,7 +20,7 @@ pub fn first_ten(name: Str, case: Case) -> List<Explanation<Text>> {
       :paused => {}
     }
 
-    if cpu_micros() - start > 1_000_000 * max_seconds { fail TooSlow { name } }
+    check_time(name, start)
   }
 
   Console.print("{name}: {leaders.map(found => found.cost)} in {(cpu_micros() - start) / 1000} ms")
@@ -43,6 +43,11 @@ pub fn leading_answers(case: Case, count: Size) -> List<Answer> {
   }
 
   answers.sorted()
+}
+
+// Fails if the time is up for a search that began when `cpu_micros` gave `start`.
+pub fn check_time(name: Str, start: Int) {
+  if cpu_micros() - start > 1_000_000 * max_seconds { fail TooSlow { name } }
 }
 
 // This is processor time, so a busy machine doesn't add to it.
