@@ -1,11 +1,9 @@
 // Checks that no step of a search takes much longer than a pass over the model, so that a caller
 // of `next_within` can keep a deadline. Each model needs thousands of passes for one explanation.
 import abduce { Model, Report }
+import ./harness/failures { TooSlow, WrongAnswer }
 import ./harness/searches { cpu_micros }
 import ./models/facts { names, report_each }
-
-data SlowStep { name: Text }
-data WrongAnswer { name: Text }
 
 const max_passes = 10
 
@@ -123,7 +121,7 @@ fn check(
     if longest_step(name, model, seen, assumption_count, doubtful) <= max_passes { return }
   }
 
-  fail SlowStep { name }
+  fail TooSlow { name }
 }
 
 fn main() {

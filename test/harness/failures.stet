@@ -10,3 +10,9 @@ pub data SolversDisagree { name: Text }
 
 // Only this many of the drawn models had ten explanations, so comparing them would show little.
 pub data TooFewRivals { contested: Int }
+
+// A new search passed over an explanation at this cost, which the latest answer left standing.
+pub data LeaderLost { name: Text, cost: i128 }
+
+// An explanation didn't have as many assumptions as it should.
+pub data WrongAnswer { name: Text }
