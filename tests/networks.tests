@@ -1,6 +1,6 @@
 // A route through a network has an assumption for each of its links.
 import abduce { Model, Report, explain, suggest }
-import ../test/models/examples { grid }
+import ../test/models/examples { derived_grid, grid }
 import ../test/models/facts { report }
 import ./helpers { first_costs }
 
@@ -99,17 +99,6 @@ test "a place on the way may be doubtfully seen" {
 
 // That's slow on a large grid, but splitting on places as if they were states is far slower.
 test "a small grid's links may be derived from other causes" {
-  plain = grid(7)
-  var model = Model<Text>.new()
-  model.add_rule([], "0,0")
-  for link, cost in plain.costs {
-    [one_end, _, other_end] = link.words().list() else panic("a link is named for its ends")
-    model.may_assume("cause of {link}", cost)
-    model.add_rule(["cause of {link}"], link)
-    model.add_rule([one_end, link], other_end)
-    model.add_rule([other_end, link], one_end)
-  }
-
-  expect first_costs(explain(model, ["6,6"]), max_steps)
-    == first_costs(explain(plain, ["6,6"]), max_steps)
+  expect first_costs(explain(derived_grid(7), ["6,6"]), max_steps)
+    == first_costs(explain(grid(7), ["6,6"]), max_steps)
 }

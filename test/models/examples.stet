@@ -32,29 +32,35 @@ pub fn pigeonholes() -> (Model<Text>, List<Text>) {
   (model, List.filled_by(15, pigeon => "{pigeon} housed"))
 }
 
-// Three of 200 causes are present. Each effect has a report, and every nth of those is wrong.
-pub fn catalog(nth: Int) -> (Model<Text>, List<Report<Text>>) {
+// Each of 200 causes gives ten of 307 effects, and each effect has a report. Those that are wrong
+// are the multiples of `nth`.
+pub fn catalog(
+  nth: Int?,
+  causes: [Int] = [20, 75, 130],
+  price: Int = 40,
+) -> (Model<Text>, List<Report<Text>>) {
   var model = Model<Text>.new(), present = Set<Int>()
   for c in 0..200 {
     model.may_assume("cause {c}", 10 + 37 * c % 90)
     for j in 0..10 {
       effect = (c * c + 17 * c * j + 31 * j * j) % 307
       model.add_rule(["cause {c}"], "effect {effect}")
-      if c is 20 | 75 | 130 { present.add(effect) }
+      if causes.has(c) { present.add(effect) }
     }
   }
 
-  (
-    model,
-    List.filled_by(307, n => report("effect {n}", side_of(present.has(n) != (n % nth == 0)), 40)),
-  )
+  reports = List.filled_by(307, n => {
+    is_wrong = nth is some(spacing) and n % spacing == 0
+    report("effect {n}", side_of(present.has(n) != is_wrong), price)
+  })
+
+  (model, reports)
 }
 
 fn add_link(edit model: Model<Text>, one_end: Text, other_end: Text, cost: Int) {
   link = "{one_end} to {other_end}"
   model.may_assume(link, cost)
-  model.add_rule([one_end, link], other_end)
-  model.add_rule([other_end, link], one_end)
+  add_crossing(edit model, link, needs: [link])
 }
 
 // Routes start from "0,0", and each link may be crossed either way.
@@ -72,4 +78,26 @@ pub fn grid(size: Size) -> Model<Text> {
   }
 
   model
+}
+
+// The same grid, but each link follows from a cause of its own.
+pub fn derived_grid(size: Size) -> Model<Text> {
+  var model = Model<Text>.new()
+  model.add_rule([], "0,0")
+  for link, cost in grid(size).costs {
+    model.may_assume("cause of {link}", cost)
+    model.add_rule(["cause of {link}"], link)
+    add_crossing(edit model, link, needs: [link])
+  }
+
+  model
+}
+
+// Lets a grid's link be crossed either way, if these facts hold.
+pub fn add_crossing(edit model: Model<Text>, link: Str, needs: [Text]) {
+  [one_end, _, other_end] = link.words().list() else panic("a link is named for its ends")
+  for (from, to) in [(one_end, other_end), (other_end, one_end)] {
+    start: List<Text> = [from]
+    model.add_rule(start + needs, to)
+  }
 }

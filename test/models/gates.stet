@@ -3,6 +3,8 @@
 import random { Rng }
 import ./cases { Case }
 
+const max_states = 16
+
 pub data Gates {
   name: Text,
   state_count: Size,
@@ -61,5 +63,5 @@ pub fn includes(whole: Int, part: Int) -> Bool { (whole & part) == part }
 pub fn state_names(set: Int) -> List<Text> { members(set).map(state => "state {state}") }
 
 pub fn members(set: Int) -> List<Size> {
-  List.filled_by(8, state => Size(state)).filter(state => includes(set, 1 << state))
+  List.filled_by(max_states, state => Size(state)).filter(state => includes(set, 1 << state))
 }

@@ -49,15 +49,15 @@ pub fn shapes(edit rng: Rng, links: Size) -> List<(Text, Shape)> {
   side = (links / 2).isqrt()
   [
     ("pipes", pipes(edit rng, links / 2)),
-    ("grid", grid(side, side)),
-    ("ladder", grid(2, links / 3 + 1)),
+    ("grid", lattice(side, side)),
+    ("ladder", lattice(2, links / 3 + 1)),
     ("band", main_line(edit rng, links, length: links / 2, reach: 5)),
     ("web", main_line(edit rng, links, length: links / 2, reach: links / 2)),
     ("few loops", main_line(edit rng, links, length: links - 4, reach: links / 4)),
   ]
 }
 
-fn grid(rows: Size, columns: Size) -> Shape {
+pub fn lattice(rows: Size, columns: Size) -> Shape {
   var pairs = Shape()
   for place in 0..rows * columns {
     if place % columns > 0 { pairs.push((place - 1, place)) }
@@ -83,7 +83,7 @@ fn pipes(edit rng: Rng, junctions: Size) -> Shape {
 
 // One long main, with links across it that each skip up to `reach` places.
 fn main_line(edit rng: Rng, links: Size, length: Size, reach: Size) -> Shape {
-  var pairs = grid(1, length)
+  var pairs = lattice(1, length)
   while pairs.size < links {
     from = rng.below(length - 1)
     pairs.push((from, from + 1 + rng.below(min(reach, length - 1 - from))))
