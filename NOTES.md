@@ -16,8 +16,8 @@ None.
 10. If I get fewer contenders than the count, no other explanation that I haven't yet been given is within the margin.
 
 ## Other rules
-- The first ten explanations must come within 10 seconds for the models below, and a conflict or a choice among a few steps must not cost work for each way of deriving those steps. README.md has to give every kind of model that's known to be slow, with true times.
-  - **Conflicts** are covered at any distance from the symptoms, whether the steps are forbidden together or lead to something that was ruled out, and whether the way around is costly or there's none. They have the promise on work, but no time. One that's unavoidable only by coincidence isn't covered.
+- The first ten explanations must come within 10 seconds for the models below, and a conflict among a few steps, or a choice among a few states, must not cost work for each way of deriving them. README.md has to give every kind of model that's known to be slow, with true times.
+  - **Conflicts** are covered at any distance from the symptoms, whether the steps are forbidden together or lead to something that was ruled out, and whether the way around is costly or there's none. They're held to that limit on work, and not to the 10 seconds. One that's unavoidable only by coincidence isn't covered.
   - **Votes,** and other combinations of up to six states, may have about 200 causes at varied costs, however few parts a state takes. Parts and causes may have effects of their own that are firmly or doubtfully ruled out, and parts may be shared between states or forbidden together. Votes whose causes each give several parts, share effects or have many conflicts aren't covered.
   - **Networks** may have up to about 400 links that are assumed at varied costs, and one symptom, which may need two or three routes that share no link or place. A few places, and effects that hang off the links, may be firmly or doubtfully ruled out. If the true route is among the first ten, the promise also holds after each of five true answers to suggestions, firm or doubtful. It doesn't cover other seen facts, links that are derived or also need a derived fact, or many doubtfully ruled-out effects that several links share.
   - **Models with every report in doubt** may have a few reports wrong. They're ones like 200 racks of 40 hosts with a report on each host, where a few dozen hosts in any racks may have reports that contradict each other, and 200 causes that each give 10 of about 300 effects, with a report on each effect and up to ten causes present. Many wrong reports, deep fault trees and long chains aren't covered.

@@ -1,7 +1,8 @@
 # abduce
-Works backward from observations, through if-then rules, to the cheapest sets of assumptions that would account for them. An assumption is paid for once however much it explains, so one cause of several symptoms tends to beat a separate cause for each. It also suggests what to check next.
+This package is for troubleshooting tools that have to say what might be behind some symptoms. You give it if-then rules, the facts that may be assumed and what each costs, and what was seen. It works backward to the sets of assumptions that would account for that, and gives them to you from the cheapest up. An assumption is paid for once however much it explains, so one cause of several symptoms tends to beat a separate cause for each. It also suggests what to check next.
 
-Add it to your project with `stet add PATH/TO/THIS/FOLDER local/abduce`.
+## Finding explanations
+Add the package to your project with `stet add PATH/TO/THIS/FOLDER local/abduce`. Then put this in src/main.stet, and run it with `stet run`.
 
 ```stet
 import local/abduce
@@ -40,7 +41,7 @@ fn main() {
 Check for: wet roof
 ```
 
-Add the answer to `seen` or `ruled_out`, and call `explain` again. demo/main.stet does that in a loop, to find out why a car won't start.
+Add the answer to `seen` or `ruled_out`, and call `explain` again. demo/main.stet does that in a loop, to find out why a car won't start, and `stet run demo/main.stet` runs it from this folder.
 
 ## Doubtful reports
 `seen` and `ruled_out` are firm, and no explanation goes against them. A report that may be stale or wrong goes in `doubtful`, with a price for disbelieving it.
@@ -90,79 +91,19 @@ A fact can be of any type that can be a Map's key, such as Text or a variant of 
 
 | Call | What it does |
 |-|-|
-| `model.add_rule(premises, conclusion)` | If all the premises hold, so does the conclusion. With no premises, it states something that you already know. |
-| `model.may_assume(fact, cost)` | Lets a fact be assumed. The cost is an Int that's 0 or more. Check one from outside with `abduce.Cost.of(n)`. |
-| `model.forbid(facts)` | These can't all hold at once, whether assumed or derived. |
-| `explain(model, seen, ruled_out, doubtful)` | Starts a search, which borrows the model. `ruled_out` and `doubtful` can be left out. |
-| `search.next()`, `search.next_few(count)` | Return the next explanations, from the cheapest up. A `for` loop works too. |
-| `search.contenders(margin, count)` | Like `next_few`, but returns only those that cost at most `margin` more than the first of them. The rest are left for later calls, in their usual order, ties included. The margin is an Int that's 0 or more. |
-| `search.next_within(max_steps)` | Returns `:found(explanation)`, `:finished` or `:paused`. A paused search can be resumed. |
-| `suggest(leaders)` | Returns the `fact`, of any kind, that splits them most evenly, with the positions of those that stand `if_seen` and `if_ruled_out`. |
-| `suggest_among(leaders, observable)` | The same, from just the facts that you can check. |
+| `model.add_rule(premises, conclusion)` | It says that if all the premises hold, so does the conclusion. With no premises, it states something that you already know. |
+| `model.may_assume(fact, cost)` | It lets a fact be assumed. The cost is an Int that's 0 or more. Check one from outside with `abduce.Cost.of(n)`. |
+| `model.forbid(facts)` | It says that these can't all hold at once, whether assumed or derived. |
+| `explain(model, seen, ruled_out, doubtful)` | It starts a search, which borrows the model. `ruled_out` and `doubtful` can be left out. |
+| `search.next()`, `search.next_few(count)` | They return the next explanations, from the cheapest up. A `for` loop works too. |
+| `search.contenders(margin, count)` | It's like `next_few`, but returns only those that cost at most `margin` more than the first of them. The rest are left for later calls, in their usual order, ties included. The margin is an Int that's 0 or more. |
+| `search.next_within(max_steps)` | It returns `:found(explanation)`, `:finished` or `:paused`. A paused search can be resumed. |
+| `suggest(leaders)` | It returns whichever `fact` splits them most evenly, with the positions of those that stand `if_seen` and `if_ruled_out`. |
+| `suggest_among(leaders, observable)` | It does the same, but chooses from just the facts that you can check. |
 
 An explanation has its `assumptions`, the reports that it has `set_aside`, the total `cost` of both (an i128, so it can't overflow), its `derivation`, and its `predictions`, which are all the facts that follow from it. The derivation reaches each seen fact that it keeps, and each ruled-out fact that it sets aside.
 
-## Speed
-The problem is NP-hard, so some models take exponential time and memory. If you can't vouch for a model, call `next_within` in a loop, and stop at your own deadline.
-
-You can overrun that deadline by one call, and each of its steps makes at most a few passes over the model and the reports. So the longest `next_within(1)` takes about as long as `explain` itself, or 2 ms for a rule with 8,000 premises. An explanation takes several steps for each of its assumptions.
-
-`contenders` has no step limit. It takes the steps that `next_few` would for the same count, but stops once nothing else can be within the margin.
-
-These are the times for the first ten explanations, on one core. The first four are in test/large_models.stet.
-
-| Model | Time |
-|-|-:|
-| 2,000 causes, 100,000 rules and 20 symptoms | 0.01 s |
-| A 64-bit adder with 8 stuck gates | 0.3 s |
-| A chain of 100,000 rules, with a cause at each link | 1 s |
-| A random fault tree with 5 layers, 15,000 rules and 5 symptoms | 0.2 s |
-| Two lights from states that are forbidden together, with 100 causes behind them | 0.003 s |
-| A "two out of three" alarm, with 210 causes behind its states | 0.02 s |
-| A "three out of four" alarm with 208 causes, and a light on each part that's doubtfully ruled out | 0.002 s |
-| A "three out of six" alarm with 204 causes, and every part in two states | 0.002 s |
-| Routes across a 14 by 14 grid, which has 364 links | 0.06 s |
-| The same, after five suggestions have been answered | 0.05 s |
-| An alarm that needs routes along three separate ladders, with 400 links in all | 0.2 s |
-| Routes along a ladder of 400 links | 0.8 s |
-| Routes across a 30 by 30 grid, which has 1,740 links | 0.6 s |
-
-These have only doubtful reports.
-
-| Model | Time |
-|-|-:|
-| 200 racks of 40 hosts, with a report on each host, one rack dead and one report stale | 0.02 s |
-| The same, with 100 racks dead and a stale report in each | 0.7 s |
-| The same, with all 200 dead | 2.5 s |
-| The same racks, with two polls that disagree on 24 hosts | 0.03 s |
-| 200 causes, with a report on each of 307 effects, and 16 of those wrong | 0.01 s |
-| 2,000 causes, with a report on each of 5,000 effects, and 1 in 100 wrong | 0.8 s |
-| Routes across a 14 by 14 grid, with three reports | 0.03 s |
-| The same, with every place doubtfully ruled out too | 0.06 s |
-| The same grid, with its end firmly seen, and an alarm on each link that's doubtfully ruled out | 0.06 s |
-
-A conflict between steps on the way is settled by trying with and without one of those steps, and not once for each way of deriving them. So is the choice of which states hold, where the symptoms need some combination of a few. Such a vote is quick with up to six states and about 200 causes, however few parts a state takes. Its parts and causes may have effects of their own that are ruled out, and its parts may be shared between states or forbidden together.
-
-A model is searched as a network if there are one to ten symptoms to get to, firm or doubtful, and most of what may be assumed is links. A link is a fact that's only ever assumed, and that leads from one place to another, by a rule such as `add_rule([place, link], next_place)` and perhaps one for the way back. It may have other effects too, such as an alarm. A symptom may need several separate routes, and then the end of each counts toward the ten.
-
-These kinds of model are known to be slow, and some of them are small:
-- **Many causes that cost the same.** The table's fault tree took 25 s when every cause cost 1. With 25 symptoms and 500 causes that each cost 1, there was no explanation after 90 s.
-- **Many unrelated groups of symptoms,** if each has a conflict or causes that overlap. Their times multiply: 12 groups of three symptoms took 2 s, and 14 groups took 10 s. Where groups share no causes or conflicts, explain each by itself.
-- **Explanations with a thousand assumptions or more.** Ten for a 256-bit adder with one stuck gate took 45 s, and one with 8,000 assumptions took 6 s.
-- **A conflict that's only unavoidable by coincidence.** If the steps in it aren't on the way to a symptom, but a separate set of rules derives them whenever the symptom holds, the search tries each way to avoid them. With a second copy of a fault tree of four layers and 100 causes, that took over 90 s. Where two steps always hold together, make them one fact.
-- **Votes whose causes each give several parts.** With "four out of six", about 200 causes and a doubtful report on each part's light, a second part for each cause took over 90 s where a state had four parts. With 8 or 16 parts it took 1 to 5 s.
-- **Votes whose causes share dear effects, or have many conflicts.** The same vote with 16 parts to a state took up to 18 s when each five causes shared an effect that was doubtfully ruled out at about a cause's cost, and 0.03 s at a price of 25. With 1,000 pairs of causes forbidden, most drawn votes were quick, but one took 11 s.
-- **Votes among many states.** With four parts to a state, "six out of twelve" took 0.1 s, and "eight out of sixteen" took 13 s.
-- **Routes to more than ten symptoms.** With ten, at random places in six networks of 400 links, the slowest took about 1 s. The 14 by 14 grid with twelve took over 90 s. A doubtful symptom counts, however low its price. A network of thousands of places allows fewer: eight at 10,000 places, and five at 100,000.
-- **Many effects that several links share, if they're doubtfully ruled out.** With an alarm for each four neighboring links, the 14 by 14 grid took 0.7 s, or 10 s with four more places seen, and a long main with 400 links took 58 s. With each alarm's links far apart, the grid took 17 s. An effect of just one link is quick, and so is a firm report.
-- **Routes whose links are derived from other causes.** A 10 by 10 grid took 70 s. The 14 by 14 grid took over 90 s with two symptoms, when one link in five also needed a derived fact. Let the links themselves be assumed.
-- **More than ten causes present at once, where causes overlap.** With a true, doubtful report on every effect, the 200 causes took 0.1 s with 30 present, 40 s with 40, and over 90 s with 50. With 35 present, and firm reports on just the effects that were seen, it took 23 s.
-- **Many wrong reports, where causes overlap.** The 200 causes took 0.1 s with one report in five wrong, 2.6 s with one in four, and over 90 s with one in three. That's with prices of 40 and costs of 10 to 99, and higher prices are slower: at 1,000, one in seven took 0.4 s and one in five over 90 s.
-- **Doubtful reports on every symptom of a deep fault tree.** With four layers and 100 symptoms that took up to 3 s, and with five layers and 1,000 symptoms over 90 s. Make the reports that you trust firm.
-- **A long chain with a doubtful report on every step.** With 20,000 steps, a cause at each and every report true, that took 17 s.
-- **Explanations that set aside a thousand seen facts or more.** The racks took 5 s with about 3,200 hosts seen down at random, at a price below any cause's.
-
-## What's proved, checked and tested
+## What's proved, and what's only tested
 **Checked on every call.** Each explanation is checked against your model before you get it, and one that failed would cause a panic. It's proved that the check can't be skipped, and that whatever passes it:
 - derives everything that was firmly seen, nothing that was firmly ruled out and no forbidden combination
 - assumes only what may be assumed, and would lose a seen fact, firm or doubtful, without any one assumption
@@ -187,16 +128,116 @@ All of this holds with doubtful reports too. The first five rules cover the whol
 
 The proofs are about calls that return, so they don't rule out a search that panics, runs forever or always pauses.
 
-Everything here is proved for facts that are Ints. For Text, the check and the first three rules are proved too, but not the rules about contenders, doubts and suggestions. Facts of your own type run the same code, with the same check on every call, but these proofs don't cover them.
+Everything here is proved for facts that are Ints. For Text, the check and the first three rules are proved too, but not all of the rules about contenders, doubts and suggestions. Facts of your own type run the same code, with the same check on every call, but these proofs don't cover them.
 
 **Only tested.**
-- That a search gets to each explanation, and to its end, without a panic. It's compared with brute force on 6,000 tangled models of up to nine assumable facts, half of them drawn to rule out or forbid symptoms, and on 2,000 small networks. With doubtful reports, it's compared on 2,000 more of each. So it is on 4,000 small networks with several symptoms, effects and gates.
-- The same for the leading explanations of larger models. A second solver, which shares no code with the package, works those out for the table's first and fourth models, and for 120 tangled ones with 40 or more assumable facts. A third does for 48 networks of about 400 links, each with firm reports and with doubtful ones.
-- That contenders which tie come in the usual order, and that asking for them changes nothing in the order of what's left. That's compared on 2,000 small models, along with brute force's costs. That they don't wait for a hard explanation beyond the margin is tested on one model, and that checking by them comes to an end, in 20 trials.
-- That a step is short. On thirteen models that need many steps for one explanation, six of them with up to 20,000 doubtful reports, test/step_times.stet allows no step more than about ten times as long as `explain` took.
-- That a conflict takes little more work for involving what was seen, on 100 fault trees.
-- That a conflict between steps takes little more work than ruling out each side of it in turn, on another 100.
-- That the first ten routes through each of those 48 networks come within 10 seconds. So do the first ten explanations for 48 drawn models of racks, or of 200 causes, in which every report is doubtful.
-- That they come within 10 seconds, at costs that are worked out separately, for 30 networks whose links have effects that are ruled out, 72 alarms that need separate routes, 108 combinations of a few states, 3,000 votes whose parts may be shared, forbidden together or monitored, and 220 sets of racks on which two polls disagree.
-- That they come within 10 seconds after each of five true answers, on 24 networks, and that no leader which still stands is lost.
-- That a derivation has no needless step, the order in which assumptions are listed, and how ties are broken.
+- **A search gets to each explanation, and to its end, without a panic.** That's compared with brute force on 16,000 small drawn models, which are tangled or are networks, and have firm or doubtful reports. The leading explanations of over 3,500 larger fault trees, networks, votes and racks are compared with solvers that share no code with the package, mostly by their costs alone.
+- **The quick kinds of model below are quick.** Each of those networks, votes and racks has to give its first ten explanations within 10 seconds. So do drawn catalogs with every report in doubt, and networks after each of five true answers, where no leader that still stands may be lost. On 200 fault trees, a conflict may take only a little more work than a search without it.
+- **A step is short.** On thirteen models with up to 20,000 reports, no step may take more than about ten times as long as `explain` did.
+- **Contenders leave a search's order as it was, ties included.** That's compared on 2,000 small models. One test shows that they don't wait for a hard explanation beyond the margin, and 20 trials show that checking by them comes to an end.
+- **The details of an answer are right.** Those are that a derivation has no needless step, the order in which assumptions are listed, and how ties are broken.
+
+## Will my model be quick?
+The problem is NP-hard, so some models take exponential time and memory, and some of those are small. Find your kind of model here. Its section has the times for the first ten explanations, on one core.
+
+| Kind of model | It's quick | It may be slow |
+|-|-|-|
+| [Any model](#any-model) | when costs vary | with many equal costs, many unrelated groups of symptoms, or explanations with a thousand parts |
+| [Fault trees, chains and circuits](#fault-trees-chains-and-circuits) | with a few firm symptoms, even if there are conflicts | with every symptom or step in doubt, or a conflict that arises by coincidence |
+| [Causes that each have many effects](#causes-that-each-have-many-effects) | with up to ten causes present, and a few reports wrong | with more causes present, or many reports wrong |
+| [Votes, such as "two out of three"](#votes) | with up to six states and about 200 causes | with more states, or causes that each give several parts, share effects or have many conflicts |
+| [Routes through a network](#routes-through-a-network) | with about 400 links, and up to ten symptoms | with more symptoms, links that are derived, or doubtful effects that links share |
+
+If you can't vouch for a model, call `next_within` in a loop, and stop at your own deadline. You can overrun that by one call, and each of its steps makes at most a few passes over the model and the reports. So the longest `next_within(1)` takes about as long as `explain` itself, or 2 ms for a rule with 8,000 premises. An explanation takes several steps for each of its assumptions.
+
+`contenders` has no step limit. It takes the steps that `next_few` would for the same count, but stops once nothing else can be within the margin.
+
+### Any model
+These can make a model of any kind slow.
+- **Many causes cost the same.** The fault tree below took 9 s when every cause cost 1. With 25 symptoms and 500 causes that each cost 1, there was no explanation after 90 s.
+- **There are many unrelated groups of symptoms,** each with a conflict or with causes that overlap. Their times multiply: 12 groups of three symptoms took 0.4 s, 14 took 2 s, and 16 took 10 s. Where groups share no causes or conflicts, explain each by itself.
+- **An explanation has a thousand assumptions or more.** Ten for a 256-bit adder with one stuck gate took 22 s, and one with 8,000 assumptions took 4 s.
+- **An explanation sets aside a thousand seen facts or more.** The racks below took 4 s with about 3,200 hosts seen down at random, at a price below any cause's.
+
+### Fault trees, chains and circuits
+These are quick with firm reports. A conflict between steps is settled once, and not again for each way of deriving them.
+
+| Model | Time |
+|-|-:|
+| A random fault tree with 5 layers, 15,000 rules and 5 symptoms | 0.2 s |
+| A chain of 100,000 rules, with a cause at each step | 0.7 s |
+| A 64-bit adder with 8 stuck gates | 0.2 s |
+| Two lights from states that are forbidden together, with 100 causes behind them | 0.002 s |
+
+They're slow in these cases.
+- **Every symptom of a deep fault tree has a doubtful report.** With four layers and 100 symptoms that took 2 s, and with five layers and 1,000 symptoms over 90 s. Make the reports that you trust firm.
+- **Every step of a long chain has a doubtful report.** With 20,000 steps, a cause at each and every report true, that took 16 s.
+- **A conflict is only unavoidable by coincidence.** If the steps in it aren't on the way to a symptom, but a separate set of rules derives them whenever the symptom holds, the search tries each way to avoid them. With a second copy of a fault tree of four layers and 100 causes, that took over 90 s. Where two steps always hold together, make them one fact.
+
+### Causes that each have many effects
+These are quick even if you doubt every report, as all but the first of these do. In the racks, a host is down because of a fault of its own, of its rack or of the core.
+
+| Model | Time |
+|-|-:|
+| A catalog of 2,000 causes, with 100,000 rules and 20 firm symptoms | 0.01 s |
+| The same, with a report on each of 5,000 effects, and 1 in 100 wrong | 1 s |
+| A catalog of 200 causes, with a report on each of 307 effects, and 16 of those wrong | 0.01 s |
+| 200 racks of 40 hosts, with a report on each host, one rack dead and one report stale | 0.01 s |
+| The same, with 100 racks dead and a stale report in each | 0.6 s |
+| The same, with all 200 dead | 2.5 s |
+| The same racks, with two polls that disagree on 24 hosts | 0.01 s |
+
+Where the causes overlap, as in a catalog, they're slow in these cases.
+- **More than ten causes are present at once.** With a true, doubtful report on every effect, the 200 causes took 0.04 s with 30 present, 21 s with 40, and over 90 s with 50. With 35 present, and firm reports on just the effects that were seen, they took 11 s.
+- **Many reports are wrong.** The 200 causes took 0.1 s with one report in five wrong, 2.5 s with one in four, and over 90 s with one in three. That's with prices of 40 and costs of 10 to 99, and higher prices are slower. At 1,000, one in seven took 0.4 s, and one in five over 90 s.
+
+### Votes
+In a vote, the symptoms need some combination of a few states, each state takes all of its parts, and each part has causes. That's quick with up to six states and about 200 causes, however few parts a state takes. Parts and causes may have effects of their own that are ruled out, and parts may be shared between states or forbidden together.
+
+| Model | Time |
+|-|-:|
+| A "two out of three" alarm, with 210 causes behind its states | 0.01 s |
+| A "three out of four" alarm with 208 causes, and a light on each part that's doubtfully ruled out | 0.001 s |
+| A "three out of six" alarm with 204 causes, and every part in two states | 0.001 s |
+
+Votes are slow in these cases. All but the first were timed on "four out of six", with about 200 causes and a doubtful report on each part's light.
+- **There are many states.** With four parts to a state, "six out of twelve" took 0.1 s, and "eight out of sixteen" took 13 s.
+- **The causes each give several parts.** A second part for each cause took over 90 s where a state had four parts. With 8 or 16 parts it took 2 to 3 s.
+- **The causes share effects whose reports have high prices.** With 16 parts to a state, it took 11 s when each five causes shared an effect that was doubtfully ruled out at about a cause's cost, and 0.02 s at a price of 25.
+- **The causes have many conflicts.** With 1,000 pairs of causes forbidden, it took under 0.1 s with four parts to a state, and up to 10 s with eight.
+
+### Routes through a network
+A model is searched as a network if there are one to ten symptoms to get to, firm or doubtful, and most of what may be assumed is links. A link is a fact that's only ever assumed, and that leads from one place to another, by a rule such as `add_rule([place, link], next_place)` and perhaps one for the way back. It may have other effects too, such as an alarm. A symptom may need several separate routes, and then the end of each counts toward the ten.
+
+| Model | Time |
+|-|-:|
+| A 14 by 14 grid, which has 364 links | 0.02 s |
+| The same, after five suggestions have been answered | 0.02 s |
+| The same grid, with just three doubtful reports, or with every place doubtfully ruled out too | 0.02 s |
+| The same grid, with its end firmly seen, and an alarm on each link that's doubtfully ruled out | 0.03 s |
+| A 30 by 30 grid, which has 1,740 links | 0.2 s |
+| A ladder of 400 links | 0.3 s |
+| An alarm that needs routes along three separate ladders, with 400 links in all | 0.2 s |
+| Ten symptoms at random places, in the slowest of six networks of 400 links | 0.7 s |
+
+Networks are slow in these cases.
+- **There are more than ten symptoms.** The 14 by 14 grid with twelve took over 90 s. A doubtful symptom counts, however low its price. A network of thousands of places allows fewer: eight at 10,000 places, and five at 100,000.
+- **Links are derived from other causes.** A 10 by 10 grid took 37 s. The 14 by 14 grid took over 90 s with two symptoms, when one link in five also needed a derived fact. Let the links themselves be assumed.
+- **Many effects are shared by several links, and are doubtfully ruled out.** With an alarm for each four neighboring links, the 14 by 14 grid took 0.3 s, or over 90 s with four more places seen, and a long main with 400 links took about 90 s. With each alarm's links far apart, the grid took 10 s. An effect of just one link is quick, and so is a firm report.
+
+## Working on the package
+SPEC.md is the owner's brief, and NOTES.md has the rules that a change must keep. A change has to pass `stet prove --thorough` and `stet test --thorough --scripts`.
+
+| Where | What's there |
+|-|-|
+| abduce.stet | It has the calls that users make. |
+| logic/ | It says what an explanation is, and checks each one against the user's own model. |
+| search/ | It proposes the explanations, and its own README.md is a guide to it. |
+| proved.stet, and each proofs/ | They have the claims that span several calls, and the lemmas. |
+| x.tests, beside x.stet | It tests that one module. |
+| tests/ | It has the tests that use the package as a caller would, by subject. `stet test` runs them, and they limit a search by its steps. |
+| test/ | It has scripts, which are programs that only run with `--scripts`. They're for what needs a real clock or a large model, and they limit a search by its time. |
+| test/models/ | It builds and draws the models for both of those folders. |
+| test/reference/ | It has the independent solvers. Like the brute force in tests/, they must share no code with the package, however alike they look. |
+| test/harness/ | It runs and times a search for the scripts. |
+| slow/ | It has a program that measures the times above, which the gate doesn't run. |
