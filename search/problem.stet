@@ -126,7 +126,6 @@ fn find_excerpt<Fact: Key + Copy + Owned>(
   )
 
   var roots = Set.of(candidates)
-  prove if candidates.all_distinct(fact => fact) { roots.keys() == candidates }
   roots.extend(evidence.seen + conflicts.flat_map(facts => facts))
   roots.extend(evidence.doubtful.map(report => report.fact))
   Ancestry { facts, rule_numbers } =
@@ -146,7 +145,6 @@ fn number_rules<Fact: Key + Copy + Owned>(
 
   var numbered = List<Rule<FactId>>()
   for at, number in excerpt.rule_numbers {
-    invariant every own in numbered { is_from(names, own, rules, excerpt.conflicts) }
     invariant are_translated(names, numbered, rules, excerpt.rule_numbers[..at])
 
     rule = rules[number]
@@ -157,9 +155,6 @@ fn number_rules<Fact: Key + Copy + Owned>(
   }
 
   for facts in excerpt.conflicts {
-    invariant every own in numbered { is_from(names, own, rules, excerpt.conflicts) }
-    invariant are_translated(names, numbered, rules, excerpt.rule_numbers)
-
     premises = distinct_ids(excerpt.facts, facts)
     numbered.push(Rule { premises, conclusion: excerpt.facts.size })
   }
@@ -257,11 +252,7 @@ fn index_conclusions(rules: [Rule<FactId>], fact_count: Size) -> List<List<Size>
   claim is_by_conclusion(result, rules)
 
   var index = List.filled(fact_count, List<Size>())
-  for number, rule in rules {
-    invariant is_by_conclusion(index, rules[..number])
-
-    index[rule.conclusion].push(number)
-  }
+  for number, rule in rules { index[rule.conclusion].push(number) }
 
   index
 }
@@ -270,11 +261,7 @@ fn index_premises(rules: [Rule<FactId>], fact_count: Size) -> List<List<Size>> {
   claim is_by_premise(result, rules)
 
   var index = List.filled(fact_count, List<Size>())
-  for number, rule in rules {
-    invariant is_by_premise(index, rules[..number])
-
-    file_under(edit index, rule.premises, number)
-  }
+  for number, rule in rules { file_under(edit index, rule.premises, number) }
 
   index
 }

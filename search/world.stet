@@ -250,30 +250,23 @@ fn World.add(edit self, fact: FactId, reason: Reason) {
   var next = @trail.size
   record(edit @trail, edit @origins, fact, reason)
   while next < @trail.size {
-    invariant old @trail.size <= next <= @trail.size
     invariant is_trail(@trail, @origins), are_justified(@origins, problem.rules)
     invariant are_counted(@missing, problem.rules, @trail[..next], @blocked)
-    invariant extends(@origins, old @origins, old @trail.size, fact, reason)
     invariant have_fired(@missing, old @missing, @origins, problem.rules)
 
     spec counts = @missing
     spec known = @trail[..=next]
     premise = @trail[next]
     proof one_more_fact(problem, @trail[..next], premise)
-    prove known == @trail[..next] + [premise]
     for at, number in problem.by_premise[premise] {
-      invariant known.is_prefix_of(@trail)
       invariant is_trail(@trail, @origins), are_justified(@origins, problem.rules)
       invariant extends(@origins, old @origins, old @trail.size, fact, reason)
-      invariant have_fired(@missing, old @missing, @origins, problem.rules)
       invariant every other, count in @missing {
         count == counts[other] - problem.by_premise[premise][..at].count_of(other)
       }
 
       @missing[number] -= 1
       if @missing[number] == 0 {
-        prove problem.by_premise[premise][..at].count_of(number)
-          < problem.by_premise[premise].count_of(number)
         prove lacking(problem.rules[number], known) == 0
         prove justifies(
           :rule(number),
@@ -287,7 +280,6 @@ fn World.add(edit self, fact: FactId, reason: Reason) {
     }
 
     next += 1
-    prove @trail[..next] == known
   }
 }
 

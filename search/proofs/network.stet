@@ -168,8 +168,6 @@ proof fn applying_has_an_arc(
   claim setting.has_arc(solution, done, tree, rules[number].conclusion)
 
   rule = rules[number]
-  prove own_costs(options, solution, done.with_key(rule.conclusion))
-    >= own_costs(options, solution, done)
   if setting.nodes.places.keys().find(rule.conclusion) is some(at) {
     arcs = setting.graph.arcs_into[first_terminal + at]
     prove every arc in arcs {

@@ -55,7 +55,6 @@ proof fn loses_nothing<Fact: Key + Copy + Owned>(
           == penalty(rules, evidence.doubtful, assumptions)
     }
   } by {
-    prove has_rules_for(names, problem.rules, rules, candidates)
     still_solves(problem, names, excerpt.conflicts, model, evidence, candidates, assumptions)
   }
 }
