@@ -11,15 +11,15 @@ const max_passes = 10
 fn wide_rule(width: Size, cost: Int) -> Model<Text> {
   var model = Model<Text>.new()
   for part in names("part", width) { model.may_assume(part, cost) }
-  model.add_rule(names("part", width), "link 0")
+  model.add_rule(names("part", width), "step 0")
   model
 }
 
 // A chain of rules leads on from there, and the symptoms all hang from its end.
 fn long_chain(parts: Size, length: Size, symptoms: Size) -> Model<Text> {
   var model = wide_rule(parts, cost: 1)
-  for at in 0..length { model.add_rule(["link {at}"], "link {at + 1}") }
-  for symptom in names("symptom", symptoms) { model.add_rule(["link {length}"], symptom) }
+  for at in 0..length { model.add_rule(["step {at}"], "step {at + 1}") }
+  for symptom in names("symptom", symptoms) { model.add_rule(["step {length}"], symptom) }
 
   model
 }
@@ -125,7 +125,7 @@ fn check(
 }
 
 fn main() {
-  check("free premises", wide_rule(8000, cost: 0), ["link 0"], assumption_count: 8000)
+  check("free premises", wide_rule(8000, cost: 0), ["step 0"], assumption_count: 8000)
   check("many causes, far away", long_chain(2000, 4000, 1), ["symptom 0"], assumption_count: 2000)
   check(
     "many symptoms, far away",
@@ -146,7 +146,7 @@ fn main() {
   check(
     "many tolls, far away",
     long_chain(500, 4000, 8000),
-    ["link 0"],
+    ["step 0"],
     500,
     report_each(symptoms, :ruled_out, 1),
   )
