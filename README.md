@@ -138,7 +138,7 @@ Everything here is proved for facts that are Ints. For Text, the check and the f
 - **The details of an answer are right.** Those are that a derivation has no needless step, the order in which assumptions are listed, and how ties are broken.
 
 ## Will my model be quick?
-The problem is NP-hard, so some models take exponential time and memory, and some of those are small. Find your kind of model here. Its section has the times for the first ten explanations, on one core.
+The problem is NP-hard, so some models take exponential time and memory, and some of those are small. Find your kind of model here. Its section has the times for the first ten explanations, on one core, and those vary by about a fifth from run to run.
 
 | Kind of model | It's quick | It may be slow |
 |-|-|-|
@@ -204,7 +204,7 @@ Votes are slow in these cases. All but the first were timed on "four out of six"
 - **There are many states.** With four parts to a state, "six out of twelve" took 0.1 s, and "eight out of sixteen" took 13 s.
 - **The causes each give several parts.** A second part for each cause took over 90 s where a state had four parts. With 8 or 16 parts it took 2 to 3 s.
 - **The causes share effects whose reports have high prices.** With 16 parts to a state, it took 11 s when each five causes shared an effect that was doubtfully ruled out at about a cause's cost, and 0.02 s at a price of 25.
-- **The causes have many conflicts.** With 1,000 pairs of causes forbidden, it took under 0.1 s with four parts to a state, and up to 10 s with eight.
+- **The causes have many conflicts.** With 1,000 pairs of causes forbidden, it took under 0.1 s with four parts to a state, and up to 11 s with eight.
 
 ### Routes through a network
 A model is searched as a network if there are one to ten symptoms to get to, firm or doubtful, and most of what may be assumed is links. A link is a fact that's only ever assumed, and that leads from one place to another, by a rule such as `add_rule([place, link], next_place)` and perhaps one for the way back. It may have other effects too, such as an alarm. A symptom may need several separate routes, and then the end of each counts toward the ten.
